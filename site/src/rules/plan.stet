@@ -1,0 +1,109 @@
+// What's settled before the day: the people, the objects and the numbers on their bags.
+import json { Json }
+import unicode
+import ./ledger { Name }
+import ./people { Person }
+import ./seals { Seal }
+
+// `spare_seal` is on the bag of its twin, if it has one.
+pub data Equipment { name: Text, seal: Seal, spare_seal: Seal? = none }
+
+// `equipment` begins with the machine that makes the key. There's a card for each custodian, in
+// order, and any further cards are spares.
+pub data Plan {
+  title: Text,
+  chair: Name,
+  custodians: List<Name>,
+  deputies: List<Name>,
+  witnesses: List<Name>,
+  threshold: Int,
+  witnesses_needed: Int,
+  equipment: List<Equipment>,
+  card_seals: List<Seal>,
+  is_rehearsal: Bool = false,
+}
+
+pub Plan is Json
+
+pub fn Plan.people(self) -> List<Person> {
+  @custodians.map(name => Person { name, role: :custodian })
+    + @deputies.map(name => Person { name, role: :deputy })
+    + @witnesses.map(name => Person { name, role: :witness })
+}
+
+pub fn card_name(index: Int) -> Text { "Card {index + 1}" }
+
+pub fn Equipment.spare_name(self) -> Text { "{@name} (spare)" }
+
+// Returns a sentence for each thing that stops the ceremony from being held.
+pub fn Plan.problems(self) -> List<Text> {
+  @naming_problems() + @counting_problems() + @stock_problems()
+}
+
+fn Plan.naming_problems(self) -> List<Text> {
+  var found = List<Text>()
+  names = @people().map(person => person.name) + [@chair]
+  if @title.is_blank() { found.push("Say which election this is for.") }
+  if names.any(is_nameless) { found.push("Give everyone a name.") }
+  for name in repeated(names) {
+    found.push("{name} is listed more than once. Each person has one role.")
+  }
+
+  found
+}
+
+fn Plan.counting_problems(self) -> List<Text> {
+  var found = List<Text>()
+  if @threshold < 2 {
+    found.push("It must take at least 2 cards, or one person could act alone.")
+  }
+
+  if @threshold > @custodians.size {
+    found.push("It can't take more cards than there are custodians.")
+  }
+
+  if @witnesses_needed < 1 { found.push("Each step needs at least 1 witness.") }
+  if @witnesses_needed > @witnesses.size {
+    found.push("A step can't need more witnesses than are listed.")
+  }
+
+  found
+}
+
+fn Plan.stock_problems(self) -> List<Text> {
+  var found = List<Text>()
+  if @equipment.is_empty() { found.push("List the machine that makes the key.") }
+  if @card_seals.size < @custodians.size { found.push("Each custodian needs a card.") }
+  var names = List.filled_by(@card_seals.size, card_name)
+  var seals = @card_seals.map(seal => "{seal}")
+  for piece in @equipment {
+    names.push(piece.name)
+    seals.push("{piece.seal}")
+    if piece.spare_seal is some(seal) {
+      names.push(piece.spare_name())
+      seals.push("{seal}")
+    }
+  }
+
+  if names.any(is_nameless) { found.push("Give each piece of equipment a name.") }
+  for name in repeated(names) { found.push("More than one object is called {name}.") }
+  for seal in repeated(seals) { found.push("Seal {seal} is on more than one bag.") }
+  found
+}
+
+// Neither capitals nor spaces make two people out of one.
+fn name_key(name: Str) -> Text { unicode.name_key(name).replace(" ", "") }
+
+pub fn is_nameless(name: Str) -> Bool { name_key(name).is_blank() }
+
+pub fn is_same_name(a: Str, b: Str) -> Bool { name_key(a) == name_key(b) }
+
+// Returns the first spelling of each name that comes more than once.
+fn repeated(names: [Text]) -> List<Text> {
+  var spellings = Map<Text, List<Text>>()
+  for name in names {
+    if not is_nameless(name) { spellings.get_or_insert(name_key(name), []).push(name) }
+  }
+
+  spellings.values().filter(all => all.size > 1).map(all => all[0])
+}

@@ -1,0 +1,44 @@
+import ./rehearsal { sample_plan }
+
+expect sample_plan.problems().is_empty()
+
+test "nobody has two roles, however their name is typed" {
+  plan = Plan { ..sample_plan, witnesses: ["CHEN  wei", "ruth adler"] }
+  expect plan.problems() == [
+    "Chen Wei is listed more than once. Each person has one role.",
+    "ruth adler is listed more than once. Each person has one role.",
+  ]
+}
+
+test "it takes from two cards to all of them, and from one witness to all of them" {
+  n = each(-1..=6)
+  expect Plan { ..sample_plan, threshold: n }.problems().is_empty() == (2 <= n <= 4)
+  expect Plan { ..sample_plan, witnesses_needed: n }.problems().is_empty() == (1 <= n <= 3)
+}
+
+test "no two objects share a name or a seal" {
+  plan = Plan {
+    ..sample_plan,
+    equipment: [Equipment { name: "card 2", seal: 7, spare_seal: 51403 }],
+  }
+
+  expect plan.problems()
+    == ["More than one object is called Card 2.", "Seal 51403 is on more than one bag."]
+}
+
+test "a plan says all that it lacks" {
+  plan = Plan {
+    ..sample_plan,
+    title: " ",
+    deputies: ["", ""],
+    equipment: [],
+    card_seals: [1, 2, 3],
+  }
+
+  expect plan.problems() == [
+    "Say which election this is for.",
+    "Give everyone a name.",
+    "List the machine that makes the key.",
+    "Each custodian needs a card.",
+  ]
+}
