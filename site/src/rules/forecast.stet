@@ -1,0 +1,35 @@
+// Looks ahead by playing the rest of the ceremony on a copy of the room, with nothing going wrong.
+import ./script { Cue, next_cue }
+import ./seals { Seal }
+import ./situation { Situation }
+import ./steps { Step, perform }
+
+// A step to come, and the room as it will be just before.
+pub data Foreseen { cue: Cue, room: Situation }
+
+pub fn forecast(take room: Situation) -> List<Foreseen> {
+  var ahead = List<Foreseen>()
+  while next_cue(room) is some(cue) {
+    ahead.push(Foreseen { cue, room })
+    perform(edit room, cue.step, good_number(room, cue.step)) catch _ {
+      panic("the script only asks for what the ledger allows")
+    }
+  }
+
+  ahead
+}
+
+// A number with which the step goes smoothly: the one on record, or an unused one for a new bag.
+pub fn good_number(room: Situation, step: Step) -> Seal? {
+  match step {
+    :check_seal(id) => room.item(id).seal
+    :seal(_) => unused_number(room)
+    else => none
+  }
+}
+
+fn unused_number(room: Situation) -> Seal {
+  var number: Seal = 70001
+  while room.ledger.has_used(number) { number += 1 }
+  number
+}
