@@ -1,0 +1,80 @@
+// A ceremony is its plan and all that has happened since. `Ceremony.record` is the only way to add
+// to that, and there's no way to take anything back.
+import json { Json }
+import ./ledger { Name }
+import ./people { Quorum }
+import ./plan { Plan }
+import ./script { next_cue }
+import ./seals { Seal }
+import ./situation { Situation }
+import ./steps { Step, keeper_for, perform }
+
+pub data Tick { step: Step, signers: List<Name>, number: Seal? = none }
+pub type Action = tick(Tick)
+pub data Event { at: Moment, action: Action }
+
+// What's saved. Everything else is worked out again from this, by the same rules.
+pub data Record { plan: Plan, events: List<Event> = [] }
+pub Record is Json
+
+pub data Entry { event: Event, before: Situation }
+
+pub type Refusal = out_of_turn | unwitnessed
+
+pub type Ceremony {
+  pub readonly plan: Plan,
+  pub readonly room: Situation,
+  pub readonly log: List<Entry> = [],
+}
+  // No step is ticked without its witnesses.
+  claim every entry in @log {
+    if entry.event.action is :tick(tick) { is_witnessed(@plan, entry.before, tick) }
+  }
+  claim @room.ledger.threshold == @plan.threshold
+
+pub fn quorum_for(plan: Plan, room: Situation, step: Step) -> Quorum {
+  claim result.witnesses == plan.witnesses_needed
+
+  Quorum { witnesses: plan.witnesses_needed, keeper: keeper_for(room, step) }
+}
+
+fn is_witnessed(plan: Plan, room: Situation, tick: Tick) -> Bool {
+  spec seen_by =
+    room.people.count(p => p.role == :witness and p.is_present and tick.signers.has(p.name))
+  claim if result { seen_by >= plan.witnesses_needed }
+  claim if result and keeper_for(room, tick.step) is some(keeper) { tick.signers.has(keeper) }
+
+  quorum_for(plan, room, tick.step).is_met(room.people, tick.signers)
+}
+
+pub fn Ceremony.new(plan: Plan) -> Ceremony { Ceremony { plan, room: Situation(plan) } }
+
+pub fn Ceremony.record(edit self, event: Event) {
+  claim if fails { identical(self, old self) }
+  claim if succeeds { @log == old @log + [Entry { event, before: old @room }] }
+
+  // Nothing makes the ledger forget a broken seal, or lose track of an item.
+  claim every seal in old @room.ledger.broken { @room.ledger.broken.has(seal) }
+  claim @room.ledger.items.size == old @room.ledger.items.size
+
+  var room = @room
+  match event.action {
+    :tick(tick) => {
+      if next_cue(room)?.step != tick.step { fail Refusal.out_of_turn }
+      if not is_witnessed(@plan, room, tick) { fail Refusal.unwitnessed }
+      perform(edit room, tick.step, tick.number)
+    }
+  }
+
+  @log.push(Entry { event, before: replace(edit @room, room) })
+}
+
+// Returns none if the plan or any event breaks a rule, as one that was edited by hand may.
+pub fn Record.replay(self) -> Ceremony? {
+  var ceremony = Ceremony(@plan) catch _ { return none }
+  for event in @events {
+    ceremony.record(event) catch _ { return none }
+  }
+
+  ceremony
+}

@@ -1,0 +1,38 @@
+import ./ceremony { Action, Ceremony, Event, Tick }
+import ./forecast { good_number }
+import ./script { next_cue }
+import ./seals { Seal }
+import ./steps { Step }
+
+// The items of the sample plan.
+pub const machine = 0
+pub const spare_machine = 1
+pub const drive = 2
+pub const card_1 = 4
+pub const card_2 = 5
+pub const card_3 = 6
+pub const card_5 = 8
+
+pub fn act(edit ceremony: Ceremony, action: Action) {
+  ceremony.record(Event { at: Clock.now(), action })
+}
+
+pub fn next_step(ceremony: Ceremony) -> Step {
+  next_cue(ceremony.room)?.step else panic("the ceremony is over")
+}
+
+// Ticks the next step, which everyone confirms.
+pub fn tick(edit ceremony: Ceremony, number: Seal? = none) {
+  step = next_step(ceremony)
+  signers = ceremony.room.people.map(person => person.name)
+  act(edit ceremony, :tick(Tick {
+    step,
+    signers,
+    number: number else good_number(ceremony.room, step),
+  }))
+}
+
+// Ticks steps until this one is next.
+pub fn go_to(edit ceremony: Ceremony, step: Step) {
+  while next_step(ceremony) != step { tick(edit ceremony) }
+}
