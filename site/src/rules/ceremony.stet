@@ -1,6 +1,7 @@
 // A ceremony is its plan and all that has happened since. `Ceremony.record` is the only way to add
 // to that, and there's no way to take anything back.
 import json { Json }
+import ./incidents { Report, take_report }
 import ./ledger { Name }
 import ./people { Quorum }
 import ./plan { Plan }
@@ -10,7 +11,7 @@ import ./situation { Situation }
 import ./steps { Step, keeper_for, perform }
 
 pub data Tick { step: Step, signers: List<Name>, number: Seal? = none }
-pub type Action = tick(Tick)
+pub type Action = tick(Tick) | report(Report)
 pub data Event { at: Moment, action: Action }
 
 // What's saved. Everything else is worked out again from this, by the same rules.
@@ -59,6 +60,7 @@ pub fn Ceremony.record(edit self, event: Event) {
 
   var room = @room
   match event.action {
+    :report(report) => take_report(edit room, report)
     :tick(tick) => {
       if next_cue(room)?.step != tick.step { fail Refusal.out_of_turn }
       if not is_witnessed(@plan, room, tick) { fail Refusal.unwitnessed }

@@ -1,5 +1,6 @@
 import ./ceremony { Action, Ceremony, Event, Tick }
 import ./forecast { good_number }
+import ./incidents { Report }
 import ./script { next_cue }
 import ./seals { Seal }
 import ./steps { Step }
@@ -16,6 +17,8 @@ pub const card_5 = 8
 pub fn act(edit ceremony: Ceremony, action: Action) {
   ceremony.record(Event { at: Clock.now(), action })
 }
+
+pub fn report(edit ceremony: Ceremony, what: Report) { act(edit ceremony, :report(what)) }
 
 pub fn next_step(ceremony: Ceremony) -> Step {
   next_cue(ceremony.room)?.step else panic("the ceremony is over")

@@ -22,7 +22,7 @@ pub fn next_cue(room: Situation) -> Cue? {
     :unpacking => Cue { part: :equipment, step: unpack(room) else :make_key }
     :issuing => issue(room) else read_back(room) else Cue { part: :closing, step: :wipe }
     :packing => Cue { part: :closing, step: pack(room) else :close }
-    :closed => none
+    :closed | :called_off => none
   }
 }
 

@@ -1,25 +1,34 @@
 // How things stand in the room. The script keeps no place of its own: it works out each step from
 // this, which is what lets it find its way back after any number of mishaps.
-import ./ledger { Item, ItemId, Ledger, Name, Threshold }
+import ./incidents { Halt, Incident }
+import ./ledger { Item, ItemId, Ledger, Name, Place, Threshold }
 import ./people { Person }
 import ./plan { Plan, card_name }
 
-pub type Phase = not_begun | roll_call | unpacking | issuing | packing | closed
+pub type Phase = not_begun | roll_call | unpacking | issuing | packing | closed | called_off
 
 // One share of the key, with the card that's meant for it and the person who's to keep that.
 pub data Seat { custodian: Name, card: ItemId }
 
 pub data Situation {
   ledger: Ledger,
+  chair: Name,
   people: List<Person>,
   seats: List<Seat> = [],
   // The equipment that's in use, beginning with the machine that makes the key.
   equipment: List<ItemId> = [],
+  // The spare for each piece of equipment that has one.
+  twins: Map<ItemId, ItemId> = Map(),
   phase: Phase = :not_begun,
   // The cards that have a share of the key.
   written: List<ItemId> = [],
   // The items whose present seal has been read out, and was right.
   checked: List<ItemId> = [],
+  unannounced: List<Incident> = [],
+  halt: Halt? = none,
+  // The items that can no longer be trusted.
+  struck: List<ItemId> = [],
+  is_key_spoiled: Bool = false,
 }
 
 pub data UnsoundPlan {}
@@ -28,6 +37,7 @@ pub fn Situation.new(plan: Plan) -> Situation {
   if not plan.problems().is_empty() { fail UnsoundPlan {} }
   var room = Situation {
     ledger: Ledger(Threshold.of(plan.threshold) else fail UnsoundPlan {}),
+    chair: plan.chair,
     people: plan.people(),
   }
 
@@ -37,9 +47,13 @@ pub fn Situation.new(plan: Plan) -> Situation {
 
 fn Situation.fill_safe(edit self, plan: Plan) {
   for piece in plan.equipment {
-    @equipment.push(@ledger.items.size)
+    id = @ledger.items.size
+    @equipment.push(id)
     @ledger.stock(piece.name, false, piece.seal)
-    if piece.spare_seal is some(seal) { @ledger.stock(piece.spare_name(), false, seal) }
+    if piece.spare_seal is some(seal) {
+      @twins[id] = @ledger.items.size
+      @ledger.stock(piece.spare_name(), false, seal)
+    }
   }
 
   for index, seal in plan.card_seals {
@@ -53,6 +67,12 @@ fn Situation.fill_safe(edit self, plan: Plan) {
 
 pub fn Situation.item(self, id: ItemId) -> read Item { @ledger.items[id] }
 
+pub fn Situation.ids(self) -> List<ItemId> { List.filled_by(@ledger.items.size, id => id) }
+
+pub fn Situation.items_at(self, place: Place) -> List<ItemId> {
+  @ids().filter(id => @item(id).place == place)
+}
+
 pub fn Situation.machine(self) -> ItemId { @equipment[0] }
 
 pub fn Situation.is_sealed(self, id: ItemId) -> Bool { @item(id).seal is not none }
@@ -61,3 +81,32 @@ pub fn Situation.is_sealed(self, id: ItemId) -> Bool { @item(id).seal is not non
 pub fn Situation.custodian_of(self, id: ItemId) -> Name? {
   @seats.first_where(seat => seat.card == id)?.custodian
 }
+
+pub fn Situation.holder_of(self, id: ItemId) -> Name? {
+  if @item(id).place is :held_by(name) { name } else { none }
+}
+
+pub fn Situation.is_outside(self, id: ItemId) -> Bool {
+  @people.any(person => not person.is_present and @holder_of(id) == person.name)
+}
+
+// Whether someone may keep this card. The cards that they're yet to be given count too, so that the
+// script never plans a step that the ledger would refuse.
+pub fn Situation.can_keep(self, name: Name, card: ItemId) -> Bool {
+  if not @people.any(p => p.name == name and p.is_present and not p.is_stood_down) { return false }
+  if @item(card).handlers.has(name) { return true }
+  cards =
+    @ids().count(id => id == card or @item(id).handlers.has(name) or @custodian_of(id) == name)
+  cards < @ledger.threshold
+}
+
+// A custodian who has gone with their card leaves nothing to take over.
+pub fn Situation.is_vacant(self, seat: Seat) -> Bool {
+  not @is_outside(seat.card) and not @can_keep(seat.custodian, seat.card)
+}
+
+pub fn Situation.is_over(self) -> Bool { @phase is :closed | :called_off }
+
+pub fn Situation.can_recess(self) -> Bool { @halt is none or @halt == :mishap }
+
+pub fn Situation.stop(edit self) { @halt = @halt else :mishap }

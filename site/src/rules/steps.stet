@@ -1,6 +1,7 @@
 // The steps of a ceremony: who has to confirm each, and what it changes.
 import json { Json }
-import ./ledger { ItemId, Name, Place }
+import ./incidents { strike }
+import ./ledger { Breach, ItemId, Name, Place }
 import ./seals { Seal }
 import ./situation { Situation }
 
@@ -49,7 +50,13 @@ pub fn perform(edit room: Situation, step: Step, number: Seal?) {
 
 fn check_seal(edit room: Situation, id: ItemId, reading: Seal) {
   if room.item(id).place == :safe { room.ledger.carry(id, :table) }
-  if room.item(id).seal == reading { room.checked.push(id) }
+  on_record = room.item(id).seal else fail Breach.not_sealed
+  if reading == on_record {
+    room.checked.push(id)
+  } else {
+    room.unannounced.push(:wrong_seal(id, on_record, reading))
+    strike(edit room, id)
+  }
 }
 
 fn unseal(edit room: Situation, id: ItemId) {

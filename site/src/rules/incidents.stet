@@ -1,0 +1,85 @@
+// What can happen that the script didn't ask for. These are facts, so they change the room at once,
+// and the witnesses confirm each one when it's announced.
+import json { Json }
+import ./ledger { ItemId, Name }
+import ./people { Person, Role }
+import ./plan { is_nameless, is_same_name }
+import ./seals { Seal }
+import ./situation { Situation }
+
+pub type Report =
+  | left(name: Name, took_cards: Bool)
+  | returned(Name)
+  | joined(Name, Role)
+  | recess
+  | call_off
+
+pub Report is Json
+
+pub type Incident = reported(Report) | wrong_seal(id: ItemId, on_record: Seal, reading: Seal)
+
+// Why the planned script has stopped.
+pub type Halt = mishap | recess | for_good
+
+pub type BadReport = not_here | not_away | name_missing | name_taken | not_now
+
+pub fn take_report(edit room: Situation, report: Report) {
+  if room.is_over() { fail BadReport.not_now }
+  match report {
+    :left(name, took_cards) => note_departure(edit room, name, took_cards)
+    :returned(name) => note_return(edit room, name)
+    :joined(name, role) => sign_in(edit room, name, role)
+    :recess if room.can_recess() => room.halt = :recess
+    :call_off if room.halt != :for_good => room.halt = :for_good
+    :recess | :call_off => fail BadReport.not_now
+  }
+
+  room.unannounced.push(:reported(report))
+}
+
+fn note_departure(edit room: Situation, name: Name, took_cards: Bool) {
+  at = room.people.find_where(p => p.name == name and p.is_present) else fail BadReport.not_here
+  room.people[at].is_present = false
+  for card in room.items_at(:held_by(name)) {
+    if not took_cards {
+      room.ledger.carry(card, :table)
+      room.checked.retain(other => other != card)
+    } else if room.phase != :packing {
+      strike(edit room, card)
+    }
+  }
+
+  if room.seats.any(seat => room.is_vacant(seat)) { room.stop() }
+}
+
+fn note_return(edit room: Situation, name: Name) {
+  at = room.people.find_where(p => p.name == name and not p.is_present) else fail BadReport.not_away
+  room.people[at].is_present = true
+  if room.items_at(:held_by(name)).any(card => room.struck.has(card)) { room.stop() }
+}
+
+fn sign_in(edit room: Situation, name: Name, role: Role) {
+  if role == :custodian { fail BadReport.not_now }
+  if is_nameless(name) { fail BadReport.name_missing }
+  if is_same_name(name, room.chair) or room.people.any(person => is_same_name(name, person.name)) {
+    fail BadReport.name_taken
+  }
+
+  room.people.push(Person { name, role })
+}
+
+// Takes an item out of use for good. That spoils the key if it had any part in it, and whoever was
+// keeping it stands down.
+pub fn strike(edit room: Situation, id: ItemId) {
+  if room.struck.has(id) { return }
+  room.struck.push(id)
+  room.stop()
+  if room.written.has(id) or (room.phase == :issuing and room.equipment.has(id)) {
+    room.is_key_spoiled = true
+  }
+
+  holder = room.holder_of(id)
+  for edit person in room.people {
+    if holder == person.name { person.is_stood_down = true }
+  }
+}
