@@ -11,6 +11,7 @@ pub fn forecast(take room: Situation) -> List<Foreseen> {
   var ahead = List<Foreseen>()
   while next_cue(room) is some(cue) {
     ahead.push(Foreseen { cue, room })
+    if cue.step is :await_deputy(_) { break }
     perform(edit room, cue.step, good_number(room, cue.step)) catch _ {
       panic("the script only asks for what the ledger allows")
     }

@@ -18,8 +18,8 @@ pub Report is Json
 
 pub type Incident = reported(Report) | wrong_seal(id: ItemId, on_record: Seal, reading: Seal)
 
-// Why the planned script has stopped.
-pub type Halt = mishap | recess | for_good
+// Why the planned script has stopped. Once all is well again, it's only for `reopening` the bags.
+pub type Halt = mishap | recess | for_good | reopening
 
 pub type BadReport = not_here | not_away | name_missing | name_taken | not_now
 
@@ -42,8 +42,7 @@ fn note_departure(edit room: Situation, name: Name, took_cards: Bool) {
   room.people[at].is_present = false
   for card in room.items_at(:held_by(name)) {
     if not took_cards {
-      room.ledger.carry(card, :table)
-      room.checked.retain(other => other != card)
+      room.put_down(card)
     } else if room.phase != :packing {
       strike(edit room, card)
     }

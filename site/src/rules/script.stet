@@ -1,5 +1,6 @@
 // Chooses the next step. The cards are opened, written and sealed again one at a time, so a mishap
 // finds at most one of them exposed.
+import ./detour { mend }
 import ./ledger { ItemId }
 import ./situation { Situation }
 import ./steps { Step }
@@ -10,18 +11,46 @@ pub table Part | title: Str {
   cards        | "The cards"
   read_back    | "Reading back the seals"
   closing      | "Closing"
+  detour       | "Detour"
 }
 
 pub data Cue { part: Part, step: Step }
 
 // Returns none once the ceremony is over.
 pub fn next_cue(room: Situation) -> Cue? {
+  if room.phase == :not_begun or room.is_over() { return planned_cue(room) }
+  if room.unannounced.first() is some(incident) {
+    return Cue { part: :detour, step: :announce(incident) }
+  }
+
+  step: Step = match room.halt {
+    none => return planned_cue(room)
+    some(:reopening) => reopen(room) else :resume
+    else => mend(room) else reopen(room) else :resume
+  }
+
+  Cue { part: :detour, step }
+}
+
+// A detour only opens a bag when the planned script is waiting for it.
+fn reopen(room: Situation) -> Step? {
+  step = try planned_cue(room)?.step
+  match step {
+    :check_seal(id) | :unseal(id) if room.to_reopen.has(id) => step
+    else => none
+  }
+}
+
+fn planned_cue(room: Situation) -> Cue? {
   match room.phase {
     :not_begun => Cue { part: :opening, step: :open }
     :roll_call => Cue { part: :opening, step: :call_roll }
-    :unpacking => Cue { part: :equipment, step: unpack(room) else :make_key }
-    :issuing => issue(room) else read_back(room) else Cue { part: :closing, step: :wipe }
-    :packing => Cue { part: :closing, step: pack(room) else :close }
+    :unpacking => unpack(room) else Cue { part: :equipment, step: :make_key }
+    :issuing => unpack(room)
+      else issue(room)
+      else read_back(room)
+      else Cue { part: :closing, step: :wipe }
+    :packing => read_back(room) else Cue { part: :closing, step: pack(room) else :close }
     :closed | :called_off => none
   }
 }
@@ -31,8 +60,9 @@ fn open_bag(room: Situation, id: ItemId) -> Step {
   if room.checked.has(id) { :unseal(id) } else { :check_seal(id) }
 }
 
-fn unpack(room: Situation) -> Step? {
-  open_bag(room, try room.equipment.first_where(id => room.is_sealed(id)))
+fn unpack(room: Situation) -> Cue? {
+  piece = try room.equipment.first_where(id => room.is_sealed(id))
+  Cue { part: :equipment, step: open_bag(room, piece) }
 }
 
 fn issue(room: Situation) -> Cue? {
@@ -53,7 +83,9 @@ fn issue(room: Situation) -> Cue? {
 }
 
 fn read_back(room: Situation) -> Cue? {
-  unread = try room.seats.first_where(seat => not room.checked.has(seat.card))
+  unread = try room.seats.first_where(
+    seat => not room.checked.has(seat.card) and not room.is_outside(seat.card)
+  )
   Cue { part: :read_back, step: :check_seal(unread.card) }
 }
 

@@ -29,6 +29,8 @@ pub data Situation {
   // The items that can no longer be trusted.
   struck: List<ItemId> = [],
   is_key_spoiled: Bool = false,
+  // The bags that the detour has to open before the planned script can go on.
+  to_reopen: List<ItemId> = [],
 }
 
 pub data UnsoundPlan {}
@@ -90,6 +92,11 @@ pub fn Situation.is_outside(self, id: ItemId) -> Bool {
   @people.any(person => not person.is_present and @holder_of(id) == person.name)
 }
 
+// What's in the room and out of its bag.
+pub fn Situation.exposed(self) -> List<ItemId> {
+  @ids().filter(id => not @is_sealed(id) and not @is_outside(id))
+}
+
 // Whether someone may keep this card. The cards that they're yet to be given count too, so that the
 // script never plans a step that the ledger would refuse.
 pub fn Situation.can_keep(self, name: Name, card: ItemId) -> Bool {
@@ -105,8 +112,16 @@ pub fn Situation.is_vacant(self, seat: Seat) -> Bool {
   not @is_outside(seat.card) and not @can_keep(seat.custodian, seat.card)
 }
 
+// Whoever picks it up will have its seal checked afresh.
+pub fn Situation.put_down(edit self, card: ItemId) {
+  @ledger.carry(card, :table)
+  @checked.retain(other => other != card)
+}
+
 pub fn Situation.is_over(self) -> Bool { @phase is :closed | :called_off }
 
-pub fn Situation.can_recess(self) -> Bool { @halt is none or @halt == :mishap }
+pub fn Situation.can_recess(self) -> Bool { @halt != :recess and @halt != :for_good }
 
-pub fn Situation.stop(edit self) { @halt = @halt else :mishap }
+pub fn Situation.stop(edit self) {
+  if @halt is none or @halt == :reopening { @halt = :mishap }
+}

@@ -1,6 +1,6 @@
 // The steps of a ceremony: who has to confirm each, and what it changes.
 import json { Json }
-import ./incidents { strike }
+import ./incidents { Incident, strike }
 import ./ledger { Breach, ItemId, Name, Place }
 import ./seals { Seal }
 import ./situation { Situation }
@@ -17,18 +17,39 @@ pub type Step =
   | wipe
   | stow(ItemId)
   | close
+  // The rest only come in a detour.
+  | announce(Incident)
+  | quarantine(ItemId)
+  | void_key
+  | bring_spare(struck: ItemId, spare: ItemId)
+  | surrender(ItemId)
+  | appoint(card: ItemId, successor: Name)
+  | await_deputy(ItemId)
+  | hand_over(ItemId)
+  | adjourn
+  | resume
+  | call_off(lacking: ItemId?)
 
 pub Step is Json
 
-pub data NumberMissing {}
+pub type NotReady = number_missing | nobody_to_appoint
 
 // The person who has to confirm a step along with the witnesses, since it's about their card.
 pub fn keeper_for(room: Situation, step: Step) -> Name? {
   match step {
-    :check_seal(id) | :unseal(id) | :seal(id) => room.custodian_of(id)
-    :write_share(card) | :withdraw(card) => room.custodian_of(card)
+    :check_seal(id) | :unseal(id) | :seal(id) => keeper_of(room, id)
+    :write_share(card) | :withdraw(card) | :hand_over(card) => keeper_of(room, card)
+    :quarantine(id) | :surrender(id) => room.holder_of(id)
+    :appoint(_, successor) => successor
     else => none
   }
+}
+
+// Who has an item, or else is about to. That's nobody while its custodian is being replaced.
+fn keeper_of(room: Situation, id: ItemId) -> Name? {
+  if room.holder_of(id) is some(holder) { return holder }
+  custodian = try room.custodian_of(id)
+  if room.can_keep(custodian, id) { custodian } else { none }
 }
 
 // `number` is what was read from the bag, in a step that checks one or seals one.
@@ -36,15 +57,26 @@ pub fn perform(edit room: Situation, step: Step, number: Seal?) {
   match step {
     :open => room.phase = :roll_call
     :call_roll => room.phase = :unpacking
-    :check_seal(id) => check_seal(edit room, id, number else fail NumberMissing {})
+    :check_seal(id) => check_seal(edit room, id, number else fail NotReady.number_missing)
     :unseal(id) => unseal(edit room, id)
     :make_key => room.phase = :issuing
     :write_share(id) => write_share(edit room, id)
-    :withdraw(id) => room.ledger.carry(id, place_when_open(room, id))
-    :seal(id) => seal(edit room, id, number else fail NumberMissing {})
+    :withdraw(id) => room.ledger.carry(id, rightful_place(room, id))
+    :seal(id) => seal(edit room, id, number else fail NotReady.number_missing)
     :wipe => room.phase = :packing
     :stow(id) => room.ledger.carry(id, :safe)
     :close => room.phase = :closed
+    :announce(_) => _ = room.unannounced.remove(0)
+    :quarantine(id) => room.ledger.carry(id, :evidence_box)
+    :void_key => void_key(edit room)
+    :bring_spare(struck, spare) => bring_spare(edit room, struck, spare)
+    :surrender(card) => room.put_down(card)
+    :appoint(card, successor) => appoint(edit room, card, successor)
+    :await_deputy(_) => fail NotReady.nobody_to_appoint
+    :hand_over(card) => room.ledger.carry(card, rightful_place(room, card))
+    :adjourn => adjourn(edit room)
+    :resume => resume(edit room)
+    :call_off(_) => room.phase = :called_off
   }
 }
 
@@ -61,7 +93,9 @@ fn check_seal(edit room: Situation, id: ItemId, reading: Seal) {
 
 fn unseal(edit room: Situation, id: ItemId) {
   room.ledger.unseal(id)
-  room.ledger.carry(id, place_when_open(room, id))
+  room.ledger.carry(id, rightful_place(room, id))
+  room.to_reopen.retain(other => other != id)
+  if room.halt is not none { room.halt = :reopening }
 }
 
 fn write_share(edit room: Situation, card: ItemId) {
@@ -72,8 +106,49 @@ fn write_share(edit room: Situation, card: ItemId) {
 fn seal(edit room: Situation, id: ItemId, number: Seal) {
   room.ledger.seal(id, number)
   room.checked.retain(other => other != id)
+  if room.halt is not none and not room.written.has(id) { room.to_reopen.push(id) }
 }
 
-fn place_when_open(room: Situation, id: ItemId) -> Place {
-  :held_by(room.custodian_of(id) else return :table)
+// Every card has to be written again, so those that have gone home are of no more use.
+fn void_key(edit room: Situation) {
+  room.phase = :unpacking
+  room.is_key_spoiled = false
+  room.written.clear()
+  room.checked.clear()
+  for card in room.ids().filter(id => room.is_outside(id) and not room.struck.has(id)) {
+    room.struck.push(card)
+  }
+}
+
+fn bring_spare(edit room: Situation, struck: ItemId, spare: ItemId) {
+  for edit piece in room.equipment {
+    if piece == struck { piece = spare }
+  }
+
+  for edit seat in room.seats {
+    if seat.card == struck { seat.card = spare }
+  }
+
+  room.to_reopen.push(spare)
+}
+
+fn appoint(edit room: Situation, card: ItemId, successor: Name) {
+  for edit seat in room.seats {
+    if seat.card == card { seat.custodian = successor }
+  }
+}
+
+// A seal that was right before a break has to be read again after it.
+fn adjourn(edit room: Situation) {
+  room.halt = :mishap
+  room.checked.clear()
+}
+
+fn resume(edit room: Situation) {
+  room.halt = none
+  room.to_reopen.clear()
+}
+
+fn rightful_place(room: Situation, id: ItemId) -> Place {
+  :held_by(keeper_of(room, id) else return :table)
 }

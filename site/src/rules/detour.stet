@@ -1,0 +1,80 @@
+// Chooses the next step while the planned script is halted. Each line of `mend` looks for one kind
+// of trouble, the most urgent first, so a mishap in the middle of a detour needs no special case.
+import ./ledger { ItemId, Name }
+import ./situation { Situation }
+import ./steps { Step }
+
+// Returns none when nothing is left to put right.
+pub fn mend(room: Situation) -> Step? {
+  secure(room)
+    else quarantine(room)
+    else wind_up(room)
+    else adjourn(room)
+    else void_key(room)
+    else bring_spare(room)
+    else fill_vacancy(room)
+    else hand_over(room)
+}
+
+// The machine can't be bagged with a card in it, so that comes out first.
+fn secure(room: Situation) -> Step? {
+  exposed = room.exposed()
+  id = try (exposed.first_where(it => room.item(it).is_card) else exposed.first())
+  if room.item(id).place is :inside(_) { :withdraw(id) } else { :seal(id) }
+}
+
+fn quarantine(room: Situation) -> Step? {
+  :quarantine(
+    try room.struck.first_where(
+      id => not room.is_outside(id) and room.item(id).place != :evidence_box
+    )
+  )
+}
+
+// The ceremony can't go on without something that has no spare.
+fn wind_up(room: Situation) -> Step? {
+  lacking = to_replace(room).first_where(id => spare_for(room, id) is none)
+  if lacking is none and room.halt != :for_good { return none }
+  :stow(room.items_at(:table).first() else return :call_off(lacking))
+}
+
+fn adjourn(room: Situation) -> Step? {
+  if room.halt == :recess { :adjourn } else { none }
+}
+
+fn void_key(room: Situation) -> Step? {
+  if room.is_key_spoiled { :void_key } else { none }
+}
+
+fn bring_spare(room: Situation) -> Step? {
+  id = try to_replace(room).first()
+  :bring_spare(id, try spare_for(room, id))
+}
+
+fn to_replace(room: Situation) -> List<ItemId> {
+  room.struck.filter(id => room.equipment.has(id) or room.custodian_of(id) is not none)
+}
+
+fn spare_for(room: Situation, id: ItemId) -> ItemId? {
+  if not room.item(id).is_card { return room.twins.get(id) }
+  room.items_at(:safe).first_where(it => room.item(it).is_card and room.custodian_of(it) is none)
+}
+
+fn fill_vacancy(room: Situation) -> Step? {
+  card = try room.seats.first_where(seat => room.is_vacant(seat))?.card
+  if room.holder_of(card) is not none { return :surrender(card) }
+  :appoint(card, successor(room, card) else return :await_deputy(card))
+}
+
+// Someone who has no card comes first. Failing that, a custodian takes another, as long as they're
+// still short of the threshold.
+fn successor(room: Situation, card: ItemId) -> Name? {
+  able = room.people.filter(person => person.role != :witness and room.can_keep(person.name, card))
+  able.min_by(person => room.seats.count(seat => seat.custodian == person.name))?.name
+}
+
+// Whoever takes a bag from the table has its seal checked first.
+fn hand_over(room: Situation) -> Step? {
+  card = try room.seats.first_where(seat => room.item(seat.card).place == :table)?.card
+  if room.checked.has(card) { :hand_over(card) } else { :check_seal(card) }
+}

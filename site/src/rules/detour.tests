@@ -1,0 +1,93 @@
+import ./ceremony { Ceremony }
+import ./forecast { forecast }
+import ./helpers {
+  card_1, card_2, card_3, card_5, drive, go_to, machine, next_step, report, spare_machine, tick,
+}
+import ./plan { Plan }
+import ./rehearsal { sample_plan }
+import ./steps { NotReady }
+
+// The steps of the detour that lies ahead, apart from its announcements.
+fn detour(ceremony: Ceremony) -> List<Step> {
+  ahead = forecast(ceremony.room).filter(it => it.cue.part == :detour)
+  ahead.map(it => it.cue.step).filter(step => step is not :announce(_))
+}
+
+fn at_step(step: Step, plan: Plan = sample_plan) -> Ceremony {
+  var ceremony = Ceremony(plan)
+  go_to(edit ceremony, step)
+  ceremony
+}
+
+test "a custodian leaves while their card is in the machine" {
+  var ceremony = at_step(:withdraw(card_2))
+  report(edit ceremony, :left("Ben Lindqvist", false))
+  expect detour(ceremony) == [
+    :withdraw(card_2), :seal(card_2), :seal(machine), :seal(drive),
+    :appoint(card_2, "Elif Demir"), :check_seal(card_2), :hand_over(card_2),
+    :check_seal(machine), :unseal(machine), :check_seal(drive), :unseal(drive), :resume,
+  ]
+}
+
+test "the machine's seal is wrong, and then so is its spare's" {
+  var ceremony = at_step(:check_seal(machine))
+  tick(edit ceremony, number: 1)
+  expect detour(ceremony) == [
+    :quarantine(machine), :bring_spare(machine, spare_machine),
+    :check_seal(spare_machine), :unseal(spare_machine), :resume,
+  ]
+  go_to(edit ceremony, :check_seal(spare_machine))
+  tick(edit ceremony, number: 2)
+  expect detour(ceremony) == [:quarantine(spare_machine), :call_off(spare_machine)]
+}
+
+test "a wrong seal on a written card voids the key, and its custodian stands down" {
+  var ceremony = at_step(:seal(card_3))
+  go_to(edit ceremony, :check_seal(card_2))
+  tick(edit ceremony, number: 1)
+  expect detour(ceremony)[..6] == [
+    :seal(machine), :seal(drive), :quarantine(card_2), :void_key,
+    :bring_spare(card_2, card_5), :appoint(card_5, "Elif Demir"),
+  ]
+  expect forecast(ceremony.room).count(it => it.cue.step is :write_share(_)) == 4
+}
+
+test "with no deputy, a custodian takes a second card if that's too few to act alone" {
+  var ceremony = at_step(:close, plan: Plan { ..sample_plan, deputies: [] })
+  report(edit ceremony, :left("Chen Wei", false))
+  expect detour(ceremony)[0] == :appoint(card_3, "Amara Okafor")
+}
+
+test "if a second card would be enough, the ceremony waits for a new deputy" {
+  var ceremony = at_step(:close, plan: Plan { ..sample_plan, deputies: [], threshold: 2 })
+  report(edit ceremony, :left("Chen Wei", false))
+  tick(edit ceremony)
+  expect detour(ceremony) == [:await_deputy(card_3)]
+  expect tick(edit ceremony) fails NotReady.nobody_to_appoint
+  report(edit ceremony, :joined("Zed", :deputy))
+  expect detour(ceremony)
+    == [:appoint(card_3, "Zed"), :check_seal(card_3), :hand_over(card_3), :resume]
+}
+
+test "a custodian who comes back in time gets their card again" {
+  var ceremony = at_step(:close)
+  report(edit ceremony, :left("Amara Okafor", false))
+  report(edit ceremony, :returned("Amara Okafor"))
+  expect detour(ceremony) == [:check_seal(card_1), :hand_over(card_1), :resume]
+}
+
+test "a recess seals everything, even what another detour has just reopened" {
+  var ceremony = at_step(:write_share(card_1))
+  report(edit ceremony, :recess)
+  expect detour(ceremony)[..4] == [:seal(card_1), :seal(machine), :seal(drive), :adjourn]
+  go_to(edit ceremony, :unseal(drive))
+  report(edit ceremony, :recess)
+  expect detour(ceremony) == [
+    :seal(machine), :adjourn,
+    :check_seal(machine), :unseal(machine), :check_seal(drive), :unseal(drive),
+    :check_seal(card_1), :unseal(card_1), :resume,
+  ]
+  go_to(edit ceremony, :resume)
+  tick(edit ceremony)
+  expect next_step(ceremony) == :write_share(card_1)
+}
