@@ -1,0 +1,125 @@
+// What the chair reads out in a detour.
+import ../rules/incidents { Incident, Report }
+import ../rules/ledger { Item, ItemId }
+import ../rules/situation { Situation }
+import ./lines { Line, bag_of }
+import ./phrases { the }
+
+pub fn describe(report: Report) -> Text {
+  match report {
+    :left(name, false) => "{name} has left the room"
+    :left(name, true) => "{name} has left the room, taking what they held"
+    :returned(name) => "{name} has come back"
+    :joined(name, role) => "{name} has joined as a {role.name}"
+    :recess => "A recess has been called"
+    :call_off => "The chair is calling the ceremony off"
+  }
+}
+
+pub fn announce(room: Situation, incident: Incident) -> Line {
+  match incident {
+    :wrong_seal(id, on_record, reading) => Line {
+      title: "Announce the wrong seal on {the(room.item(id))}",
+      speech: "Please stop. The seal on {the(room.item(id))} reads {reading}, and the record says "
+        + "{on_record}. That bag will not be opened, and what is in it will not be used.",
+      aside: "Let the observers see the bag. Nobody should touch anything else.",
+    }
+    :reported(report) => Line {
+      title: "Announce: {describe(report)}",
+      speech: if room.halt is none {
+        "This is for the record. {describe(report)}."
+      } else {
+        "{describe(report)}. Please touch nothing until I ask you to."
+      },
+    }
+  }
+}
+
+pub fn quarantine(item: Item, holder: Text?) -> Line {
+  request = match holder {
+    some(name) => "{name}, you now stand down. Please put"
+    none => "We now put"
+  }
+
+  Line {
+    title: "Quarantine {the(item)}",
+    speech: "{request} the bag with {the(item)} in the evidence box, unopened.",
+    aside: "It stays there for whoever looks into this afterward.",
+  }
+}
+
+pub fn void_key() -> Line {
+  Line {
+    title: "Declare the key void",
+    speech: "Part of the key may have been exposed, so I declare that key void, with every share "
+      + "of it. We will make a new key, and write every card afresh.",
+  }
+}
+
+pub fn bring_spare(struck: Item, spare: Item) -> Line {
+  Line {
+    title: "Replace {the(struck)} with {the(spare)}",
+    speech: "I strike {the(struck)} from this ceremony. In its place we will use {the(spare)}, "
+      + "which is sealed in the safe.",
+  }
+}
+
+pub fn surrender(card: Item, holder: Str) -> Line {
+  Line {
+    title: "Take {card.name} back from {holder}",
+    speech: "{holder}, since you have stood down, please put {card.name} on the table, in its bag.",
+  }
+}
+
+pub fn appoint(room: Situation, id: ItemId, successor: Str) -> Line {
+  card = room.item(id)
+  has_another = room.seats.any(seat => seat.custodian == successor)
+  reason = "No deputy is free. Even with this card, {successor} has too few to act alone. "
+  Line {
+    title: "Swear in {successor} for {card.name}",
+    speech: (if has_another { reason } else { "" })
+      + "{successor}, will you take charge of {card.name} in place of "
+      + "{room.custodian_of(id) else "its custodian"}, keep it sealed, and bring it to the count?",
+    aside: "Wait for a clear “I will”.",
+  }
+}
+
+pub fn await_deputy(card: Item) -> Line {
+  Line {
+    title: "Find a deputy for {card.name}",
+    speech: "No deputy is free to take {card.name}, and no custodian may take it, since nobody may "
+      + "handle enough cards to act alone. It stays sealed where it is until someone comes.",
+  }
+}
+
+pub fn hand_over(card: Item, keeper: Str) -> Line {
+  Line {
+    title: "Hand {card.name} to {keeper}",
+    speech: "{keeper}, please take {bag_of(card)} from the table. {card.name} is now in your keeping.",
+  }
+}
+
+pub fn adjourn() -> Line {
+  Line {
+    title: "Take the recess",
+    speech: "Everything is under seal, and we are in recess. No bag is to leave this room.",
+    aside: "Tick this step when everyone is back.",
+  }
+}
+
+pub fn resume() -> Line {
+  Line {
+    title: "Return to the script",
+    speech: "That ends the detour, and all of it is on the record. We now return to the script.",
+  }
+}
+
+pub fn call_off(room: Situation, lacking: ItemId?) -> Line {
+  reason = lacking.map(id => "There is no spare left for {the(room.item(id))}. ") else ""
+  Line {
+    title: "Call the ceremony off",
+    speech: "{reason}Everything in this room is under seal. Any key that was made today is void, "
+      + "and must not be used. This ceremony is called off.",
+    aside: "Lock the safe.",
+  }
+}

@@ -1,0 +1,28 @@
+import ../rules/ceremony { Ceremony }
+import ../rules/helpers { card_2, go_to, machine, next_step, report, tick }
+import ../rules/rehearsal { sample_plan }
+
+fn speech_at(edit ceremony: Ceremony, step: Step) -> Text {
+  go_to(edit ceremony, step)
+  line_for(ceremony.plan, ceremony.room, step).speech
+}
+
+test "a check doesn't give the number away, and a wrong one is announced with both numbers" {
+  var ceremony = Ceremony(sample_plan)
+  expect not speech_at(edit ceremony, :check_seal(machine)).contains("40117")
+  tick(edit ceremony, number: 40711)
+  step = next_step(ceremony)
+  expect speech_at(edit ceremony, step)
+    .contains("the Key machine reads 40711, and the record says 40117.")
+}
+
+test "the words follow a card from its custodian to their deputy" {
+  var ceremony = Ceremony(sample_plan)
+  expect speech_at(edit ceremony, :withdraw(card_2))
+    .starts_with("Ben Lindqvist, please take Card 2")
+  report(edit ceremony, :left("Ben Lindqvist", false))
+  expect speech_at(edit ceremony, :withdraw(card_2)).starts_with("I am ejecting Card 2")
+  oath = speech_at(edit ceremony, :appoint(card_2, "Elif Demir"))
+  expect oath.starts_with("Elif Demir, will you take charge of Card 2 in place of Ben Lindqvist,")
+  expect speech_at(edit ceremony, :close).contains("Elif Demir holds Card 2, in bag 70002.")
+}

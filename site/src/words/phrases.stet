@@ -1,0 +1,26 @@
+// Small pieces of English that the script and the records share.
+import ../rules/ledger { Item, Place }
+
+// As in "Ann, Bo and Cy".
+pub fn listed(names: [Text]) -> Text {
+  last = names.last() else return "nobody"
+  if names.size == 1 { last } else { "{names[..names.size - 1].join(", ")} and {last}" }
+}
+
+// An item's name inside a sentence, as in "Card 2" or "the Key machine".
+pub fn the(item: Item) -> Text {
+  if item.is_card { item.name } else { "the {item.name}" }
+}
+
+pub fn whereabouts(place: Place, items: [Item]) -> Text {
+  match place {
+    :safe => "In the safe"
+    :table => "On the table"
+    :evidence_box => "In the evidence box"
+    :held_by(name) => "With {name}"
+    :inside(host) => "In {the(items[host])}"
+  }
+}
+
+expect listed([]) == "nobody" and listed(["Ann"]) == "Ann"
+expect listed(["Ann", "Bo", "Cy"]) == "Ann, Bo and Cy"
