@@ -71,6 +71,12 @@ pub fn Ceremony.record(edit self, event: Event) {
   @log.push(Entry { event, before: replace(edit @room, room) })
 }
 
+pub fn Ceremony.steps_done(self) -> Int { @log.count(entry => entry.event.action is :tick(_)) }
+
+pub fn Ceremony.to_record(self) -> Record {
+  Record { plan: @plan, events: @log.map(entry => entry.event) }
+}
+
 // Returns none if the plan or any event breaks a rule, as one that was edited by hand may.
 pub fn Record.replay(self) -> Ceremony? {
   var ceremony = Ceremony(@plan) catch _ { return none }
@@ -79,4 +85,12 @@ pub fn Record.replay(self) -> Ceremony? {
   }
 
   ceremony
+}
+
+// Returns false if the rules refuse the event.
+pub fn Record.add(edit self, event: Event) -> Bool {
+  var ceremony = @replay() else return false
+  ceremony.record(event) catch _ { return false }
+  @events.push(event)
+  true
 }

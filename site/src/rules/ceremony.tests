@@ -28,7 +28,7 @@ test "a card can't go back under the number that it came out of" {
 test "a saved record plays back to the same ceremony, unless a step has been cut out of it" {
   var ceremony = Ceremony(sample_plan)
   go_to(edit ceremony, :close)
-  saved = json.encode(Record { plan: sample_plan, events: ceremony.log.map(entry => entry.event) })
+  saved = json.encode(ceremony.to_record())
   var record = json.decode<Record>(saved)
   expect record.replay() == ceremony
   _ = record.events.remove(2)

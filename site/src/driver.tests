@@ -1,0 +1,40 @@
+// Works the page as a chair would.
+import json
+import test_tabs { BrowserTab, css, open_tab }
+import ./rules/ceremony { Ceremony }
+import ./rules/helpers { go_to }
+import ./rules/plan { Plan }
+import ./rules/rehearsal { sample_plan }
+import ./rules/steps { Step }
+
+pub fn open_on(ceremony: Ceremony) -> BrowserTab {
+  tab = open_tab("/")
+  tab.store(:unsent, "ceremony", `{"record":` + json.encode(ceremony.to_record()) + "}")
+  tab
+}
+
+// Opens the page on a ceremony that has gone smoothly as far as this step.
+pub fn open_at(step: Step, plan: Plan = sample_plan) -> BrowserTab {
+  var ceremony = Ceremony(plan)
+  go_to(edit ceremony, step)
+  open_on(ceremony)
+}
+
+pub fn rehearse() -> BrowserTab {
+  tab = open_tab("/")
+  tab.click("Try a rehearsal")
+  tab
+}
+
+pub fn heading(tab: BrowserTab) -> Text { tab.texts(css(".prompter > header h2")).join("") }
+
+pub fn sign(tab: BrowserTab, keeper: Str? = none) {
+  tab.click("Grace Tan confirms")
+  tab.click("Hugo Silva confirms")
+  if keeper is some(name) { tab.click("{name} confirms") }
+}
+
+pub fn sign_and_tick(tab: BrowserTab, keeper: Str? = none) {
+  sign(tab, keeper: keeper)
+  tab.click("Tick this step")
+}

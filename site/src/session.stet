@@ -1,0 +1,21 @@
+// The ceremony that this browser has open. Only its record is saved, and the rest is played back
+// from that, so a reload or a second tab shows just the same.
+import json { Json }
+import storage
+import ./rules/ceremony { Action, Ceremony, Event, Record }
+
+data Saved { record: Record? = none }
+Saved is Json
+
+// What's in the `unsent` area outlives a browser that crashes.
+live saved = storage.slot("ceremony", Saved {}, area: :unsent)
+
+pub live ceremony: Ceremony? = @saved.value.record?.replay()
+
+pub fn open(record: Record) { @saved.set(Saved { record }) }
+
+// Returns false, and changes nothing, if the rules refuse the action.
+pub fn record(action: Action) -> Bool {
+  event = Event { at: Clock.now(), action }
+  @saved.change(it => edit it.record is some(record) and record.add(event))
+}

@@ -1,0 +1,87 @@
+// The step that's being read aloud, with all that it takes to tick it.
+import icons { Icon }
+import widgets/dialog
+import widgets/toasts
+import ../rules/ceremony { Ceremony, Tick, quorum_for }
+import ../rules/ledger { Name }
+import ../rules/script { Cue }
+import ../rules/seals { read_seal }
+import ../session
+import ../words/lines { line_for }
+import ./seal_fields { SealFields, Typed }
+import ./signers { Signers, waiting_for }
+
+pub view Prompter(ceremony: Ceremony, cue: Cue) {
+  live line = line_for(ceremony.plan, ceremony.room, cue.step)
+
+  <article class="prompter paper" class.detour={cue.part == :detour}>
+    <header>
+      <p class="eyebrow">"Step {ceremony.steps_done() + 1} · {cue.part.title}"</p>
+      <h2 tabindex="-1" autofocus>{@line.title}</h2>
+    </header>
+    <div class="reading">
+      <p class="eyebrow"><Icon name={icons.speech}/>"Read aloud"</p>
+      <blockquote>{@line.speech}</blockquote>
+      if not @line.aside.is_empty() { <p class="aside">{@line.aside}</p> }
+    </div>
+    <TickForm ceremony={ceremony} cue={cue}/>
+  </article>
+}
+
+view TickForm(ceremony: Ceremony, cue: Cue) {
+  var signers: List<Name> = []
+  var typed = Typed {}
+  var has_tried = false
+  var is_doubting = false
+
+  live quorum = quorum_for(ceremony.plan, ceremony.room, cue.step)
+  live is_witnessed = @quorum.is_met(ceremony.room.people, @signers)
+  live problem = @typed.problem(ceremony.room.ledger, cue.step)
+  live tick = Tick { step: cue.step, signers: @signers, number: read_seal(@typed.number) }
+
+  fn submit() {
+    @has_tried = true
+    if @problem is not none { return }
+    @is_doubting = cue.step is :check_seal(id) and ceremony.room.item(id).seal != @tick.number
+    if not @is_doubting { record() }
+  }
+
+  fn record() {
+    if not session.record(:tick(@tick)) {
+      toasts.show("That step couldn't be ticked.", kind: :error)
+    }
+  }
+
+  <form on.submit={submit()}>
+    <SealFields ceremony={ceremony} step={cue.step} typed={edit @typed}/>
+    if @has_tried and @problem is some(problem) {
+      <p class="alert danger" role="alert">{problem}</p>
+    }
+    <Signers people={ceremony.room.people} quorum={@quorum} signers={edit @signers}/>
+    <div class="ticking">
+      <button class="primary" disabled={not @is_witnessed}>
+        <Icon name={icons.check}/>"Tick this step"
+      </button>
+      <p class="waiting" role="status">
+        {waiting_for(@quorum.without(ceremony.room.people, @signers))}
+      </p>
+    </div>
+  </form>
+  if @is_doubting {
+    <WrongSeal tick={@tick} on.confirm={record()} on.close={@is_doubting = false}/>
+  }
+}
+
+// A slip of the tongue or of a finger shouldn't cost a card, so the bag gets a second reading.
+view WrongSeal(tick: Tick, on.confirm, on.close) {
+  reading = tick.number else return
+
+  <dialog.AlertDialog aria-labelledby="wrong-seal" on.close={on.close()}>
+    <h2 id="wrong-seal">"{reading} isn't the number on record"</h2>
+    <p>"Have the bag read once more. If it really says {reading}, it can't be trusted."</p>
+    <footer>
+      <button autofocus on.click={on.close()}>"Read it again"</button>
+      <button class="danger" on.click={on.confirm()}>"The seal is wrong"</button>
+    </footer>
+  </dialog.AlertDialog>
+}
