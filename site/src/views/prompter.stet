@@ -8,6 +8,7 @@ import ../rules/script { Cue }
 import ../rules/seals { read_seal }
 import ../session
 import ../words/lines { line_for }
+import ./preview { DetourPreview }
 import ./seal_fields { SealFields, Typed }
 import ./signers { Signers, waiting_for }
 
@@ -68,17 +69,23 @@ view TickForm(ceremony: Ceremony, cue: Cue) {
     </div>
   </form>
   if @is_doubting {
-    <WrongSeal tick={@tick} on.confirm={record()} on.close={@is_doubting = false}/>
+    <WrongSeal
+      ceremony={ceremony}
+      tick={@tick}
+      on.confirm={record()}
+      on.close={@is_doubting = false}
+    />
   }
 }
 
 // A slip of the tongue or of a finger shouldn't cost a card, so the bag gets a second reading.
-view WrongSeal(tick: Tick, on.confirm, on.close) {
+view WrongSeal(ceremony: Ceremony, tick: Tick, on.confirm, on.close) {
   reading = tick.number else return
 
   <dialog.AlertDialog aria-labelledby="wrong-seal" on.close={on.close()}>
     <h2 id="wrong-seal">"{reading} isn't the number on record"</h2>
     <p>"Have the bag read once more. If it really says {reading}, it can't be trusted."</p>
+    <DetourPreview ceremony={ceremony} action={:tick(tick)}/>
     <footer>
       <button autofocus on.click={on.close()}>"Read it again"</button>
       <button class="danger" on.click={on.confirm()}>"The seal is wrong"</button>

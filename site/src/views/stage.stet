@@ -1,14 +1,24 @@
+// The screen from which the ceremony is led.
 import ../rules/ceremony { Ceremony }
 import ../rules/script { next_cue }
+import ../words/outline { outline }
 import ./prompter { Prompter }
+import ./script_list { ScriptList }
 
 pub view Stage(ceremony: Ceremony) {
-  <main class="flow">
-    if next_cue(ceremony.room) is some(cue) {
-      // Each step starts with nobody's confirmation, and with nothing typed.
-      <Prompter key={ceremony.log.size} ceremony={ceremony} cue={cue}/>
-    } else {
-      <h2>"The ceremony is closed"</h2>
-    }
-  </main>
+  live headings = outline(ceremony)
+
+  <div class="stage">
+    <div class="lectern">
+      if next_cue(ceremony.room) is some(cue) {
+        // Each step starts with nobody's confirmation, and with nothing typed.
+        <Prompter key={ceremony.log.size} ceremony={ceremony} cue={cue}/>
+      } else {
+        <h2>"The ceremony is closed"</h2>
+      }
+    </div>
+    <div class="outline">
+      <ScriptList headings={@headings} current={ceremony.steps_done() + 1}/>
+    </div>
+  </div>
 }
