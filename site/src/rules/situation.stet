@@ -84,6 +84,8 @@ pub fn Situation.custodian_of(self, id: ItemId) -> Name? {
   @seats.first_where(seat => seat.card == id)?.custodian
 }
 
+pub fn Situation.has_seat(self, name: Str) -> Bool { @seats.any(seat => seat.custodian == name) }
+
 pub fn Situation.holder_of(self, id: ItemId) -> Name? {
   if @item(id).place is :held_by(name) { name } else { none }
 }

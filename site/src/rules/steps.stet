@@ -34,6 +34,16 @@ pub Step is Json
 
 pub type NotReady = number_missing | nobody_to_appoint
 
+// The item that all eyes should be on.
+pub fn Step.subject(self) -> ItemId? {
+  match self {
+    :check_seal(id) | :unseal(id) | :write_share(id) | :withdraw(id) | :seal(id) | :stow(id) => id
+    :quarantine(id) | :surrender(id) | :await_deputy(id) | :hand_over(id) => id
+    :bring_spare(_, id) | :appoint(id, _) => id
+    else => none
+  }
+}
+
 // The person who has to confirm a step along with the witnesses, since it's about their card.
 pub fn keeper_for(room: Situation, step: Step) -> Name? {
   match step {

@@ -3,6 +3,7 @@ import ../rules/ceremony { Ceremony }
 import ../rules/script { next_cue }
 import ../words/outline { outline }
 import ./prompter { Prompter }
+import ./room { Room }
 import ./script_list { ScriptList }
 
 pub view Stage(ceremony: Ceremony) {
@@ -17,6 +18,7 @@ pub view Stage(ceremony: Ceremony) {
         <h2>"The ceremony is closed"</h2>
       }
     </div>
+    <div class="floor"><Room room={ceremony.room}/></div>
     <div class="outline">
       <ScriptList headings={@headings} current={ceremony.steps_done() + 1}/>
     </div>

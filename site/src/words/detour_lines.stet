@@ -73,7 +73,7 @@ pub fn surrender(card: Item, holder: Str) -> Line {
 
 pub fn appoint(room: Situation, id: ItemId, successor: Str) -> Line {
   card = room.item(id)
-  has_another = room.seats.any(seat => seat.custodian == successor)
+  has_another = room.has_seat(successor)
   reason = "No deputy is free. Even with this card, {successor} has too few to act alone. "
   Line {
     title: "Swear in {successor} for {card.name}",

@@ -1,5 +1,7 @@
 // Small pieces of English that the script and the records share.
 import ../rules/ledger { Item, Place }
+import ../rules/people { Person }
+import ../rules/situation { Situation }
 
 // As in "Ann, Bo and Cy".
 pub fn listed(names: [Text]) -> Text {
@@ -19,6 +21,16 @@ pub fn whereabouts(place: Place, items: [Item]) -> Text {
     :evidence_box => "In the evidence box"
     :held_by(name) => "With {name}"
     :inside(host) => "In {the(items[host])}"
+  }
+}
+
+// The part that someone has now, which may not be the one that they came for.
+pub fn standing(room: Situation, person: Person) -> Text {
+  if person.is_stood_down { return "Stood down" }
+  match (person.role, room.has_seat(person.name)) {
+    (:deputy, true) => "Acting custodian"
+    (:custodian, false) => "Former custodian"
+    else => person.role.label
   }
 }
 
