@@ -73,6 +73,10 @@ pub fn Ceremony.record(edit self, event: Event) {
 
 pub fn Ceremony.steps_done(self) -> Int { @log.count(entry => entry.event.action is :tick(_)) }
 
+pub fn Ceremony.lacks_witnesses(self) -> Bool {
+  @room.people.count(it => it.role == :witness and it.is_present) < @plan.witnesses_needed
+}
+
 pub fn Ceremony.to_record(self) -> Record {
   Record { plan: @plan, events: @log.map(entry => entry.event) }
 }

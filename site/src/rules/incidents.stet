@@ -3,7 +3,7 @@
 import json { Json }
 import ./ledger { ItemId, Name }
 import ./people { Person, Role }
-import ./plan { is_nameless, is_same_name }
+import ./plan { is_nameless }
 import ./seals { Seal }
 import ./situation { Situation }
 
@@ -60,9 +60,7 @@ fn note_return(edit room: Situation, name: Name) {
 fn sign_in(edit room: Situation, name: Name, role: Role) {
   if role == :custodian { fail BadReport.not_now }
   if is_nameless(name) { fail BadReport.name_missing }
-  if is_same_name(name, room.chair) or room.people.any(person => is_same_name(name, person.name)) {
-    fail BadReport.name_taken
-  }
+  if room.knows(name) { fail BadReport.name_taken }
 
   room.people.push(Person { name, role })
 }

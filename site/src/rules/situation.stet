@@ -3,7 +3,7 @@
 import ./incidents { Halt, Incident }
 import ./ledger { Item, ItemId, Ledger, Name, Place, Threshold }
 import ./people { Person }
-import ./plan { Plan, card_name }
+import ./plan { Plan, card_name, is_same_name }
 
 pub type Phase = not_begun | roll_call | unpacking | issuing | packing | closed | called_off
 
@@ -82,6 +82,10 @@ pub fn Situation.is_sealed(self, id: ItemId) -> Bool { @item(id).seal is not non
 // Who's to keep this card. Equipment has nobody, and nor does a card that's not in use.
 pub fn Situation.custodian_of(self, id: ItemId) -> Name? {
   @seats.first_where(seat => seat.card == id)?.custodian
+}
+
+pub fn Situation.knows(self, name: Str) -> Bool {
+  is_same_name(name, @chair) or @people.any(person => is_same_name(name, person.name))
 }
 
 pub fn Situation.has_seat(self, name: Str) -> Bool { @seats.any(seat => seat.custodian == name) }

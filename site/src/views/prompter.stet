@@ -25,8 +25,21 @@ pub view Prompter(ceremony: Ceremony, cue: Cue) {
       <blockquote>{@line.speech}</blockquote>
       if not @line.aside.is_empty() { <p class="aside">{@line.aside}</p> }
     </div>
-    <TickForm ceremony={ceremony} cue={cue}/>
+    if ceremony.lacks_witnesses() {
+      <Hold>"There are too few witnesses in the room to tick any step."</Hold>
+    } else if cue.step is :await_deputy(_) {
+      <Hold>"There's nobody in the room who may take this card."</Hold>
+    } else {
+      <TickForm ceremony={ceremony} cue={cue}/>
+    }
   </article>
+}
+
+view Hold(children: view()) {
+  <p class="hold alert warning">
+    <Icon name={icons.circle_pause}/>
+    <span><b>"On hold. "</b>children()" Press “Someone arrived” when that changes."</span>
+  </p>
 }
 
 view TickForm(ceremony: Ceremony, cue: Cue) {

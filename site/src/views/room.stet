@@ -94,5 +94,7 @@ view Things(room: Situation, place: Place) {
 fn shape_of(room: Situation, id: ItemId) -> Shape {
   if room.written.has(id) { return :written_card }
   if room.item(id).is_card { return :blank_card }
+
+  // The ledger begins with the machine that makes the key.
   if id == 0 or room.twins.get(0) == id { :machine } else { :other_equipment }
 }

@@ -1,5 +1,5 @@
 .signers { display: flex; flex-flow: row wrap; gap: 0.5rem; margin: 0; padding: 0; border: 0 }
-legend { margin-bottom: 0.5rem; padding: 0 }
+legend { margin: 0; padding: 0 0 0.5rem }
 
 label {
   display: flex;

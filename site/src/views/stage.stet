@@ -2,6 +2,7 @@
 import ../rules/ceremony { Ceremony }
 import ../rules/script { next_cue }
 import ../words/outline { outline }
+import ./mishaps { Mishaps }
 import ./prompter { Prompter }
 import ./room { Room }
 import ./script_list { ScriptList }
@@ -14,6 +15,7 @@ pub view Stage(ceremony: Ceremony) {
       if next_cue(ceremony.room) is some(cue) {
         // Each step starts with nobody's confirmation, and with nothing typed.
         <Prompter key={ceremony.log.size} ceremony={ceremony} cue={cue}/>
+        <Mishaps key={ceremony.log.size} ceremony={ceremony}/>
       } else {
         <h2>"The ceremony is closed"</h2>
       }

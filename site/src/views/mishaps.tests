@@ -1,0 +1,80 @@
+import test_tabs { BrowserTab, css, role }
+import ../driver { heading, open_at, sign_and_tick }
+import ../rules/helpers { card_1, card_2 }
+import ../rules/plan { Plan }
+import ../rules/rehearsal { sample_plan }
+
+with test_tabs
+
+fn report_departure(tab: BrowserTab, name: Str) {
+  tab.click("Someone left")
+  tab.type("Who left?", name)
+  tab.click("Put it on the record")
+}
+
+test "a deputy is sworn in, checks the bag and takes it" {
+  tab = open_at(:close)
+  report_departure(tab, "Ben Lindqvist")
+  expect tab.texts(css(".baize .name")) == ["Card 2"]
+  sign_and_tick(tab)
+  expect heading(tab) == "Swear in Elif Demir for Card 2"
+  sign_and_tick(tab, keeper: "Elif Demir")
+  tab.type("Number on the bag", "70002")
+  sign_and_tick(tab, keeper: "Elif Demir")
+  sign_and_tick(tab, keeper: "Elif Demir")
+  sign_and_tick(tab)
+  expect tab.has_text(css("blockquote"), "Elif Demir holds Card 2, in bag 70002.")
+}
+
+test "the chair is warned before voiding the key, and can think again" {
+  tab = open_at(:seal(card_2))
+  tab.type("Number on the new bag", "123")
+  tab.click("Someone left")
+  expect tab.is_disabled("Put it on the record")
+  tab.type("Who left?", "Amara Okafor")
+  tab.click("Taken out of the room")
+  expect tab.has_text(css("dialog .alert"), "The key will be void")
+  tab.type("Who left?", "Ben Lindqvist")
+  expect tab.is_checked("Left on the table") and tab.count(css("dialog .alert")) == 0
+  tab.click("Cancel")
+  expect heading(tab) == "Seal Card 2" and tab.value("Number on the new bag") == "123"
+}
+
+test "with too few witnesses, nothing can be ticked until one comes back" {
+  tab = open_at(:make_key)
+  report_departure(tab, "Grace Tan")
+  expect tab.is_visible("Tick this step")
+  report_departure(tab, "Ines Moreau")
+  expect tab.has_text(css(".hold"), "too few witnesses") and not tab.is_visible("Tick this step")
+  tab.click("Someone arrived")
+  tab.type("Who arrived?", "Grace Tan")
+  tab.click("Put it on the record")
+  for _ in 0..3 { sign_and_tick(tab) }
+  expect heading(tab) == "Make the key"
+}
+
+test "a card that nobody may take waits for someone who's really new" {
+  tab = open_at(:close, plan: Plan { ..sample_plan, threshold: 2, deputies: [] })
+  report_departure(tab, "Chen Wei")
+  sign_and_tick(tab)
+  expect heading(tab) == "Find a deputy for Card 3" and not tab.is_visible("Tick this step")
+  tab.click("Someone arrived")
+  tab.type("Their name", "amara okafor ")
+  expect tab.has_text(role(:alert), "already has that name")
+    and tab.is_disabled("Put it on the record")
+  tab.type("Their name", " Zed ")
+  tab.click("Put it on the record")
+  sign_and_tick(tab)
+  expect heading(tab) == "Swear in Zed for Card 3"
+}
+
+test "a recess can't be called twice over, and nor can the ceremony be called off twice" {
+  tab = open_at(:seal(card_1))
+  for button in ["Recess", "Call it off"] {
+    tab.click(button)
+    tab.click("Put it on the record")
+    expect tab.is_disabled(button)
+  }
+
+  expect tab.texts(css(".step-title")).last() == "Call the ceremony off"
+}
