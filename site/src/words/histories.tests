@@ -1,0 +1,49 @@
+import ../rules/helpers { card_1, go_to, report }
+import ../rules/rehearsal { sample_plan }
+
+// Amara leaves after step 11, with Card 1 written and in her hand.
+fn interrupted() -> List<History> {
+  var ceremony = Ceremony(sample_plan)
+  go_to(edit ceremony, :seal(card_1))
+  report(edit ceremony, :left("Amara Okafor", false))
+  go_to(edit ceremony, :resume)
+  histories(ceremony)
+}
+
+fn told(name: Str) -> List<Text> {
+  changes =
+    interrupted().filter(history => history.name == name).flat_map(history => history.changes)
+  changes.map(it => "{it.step else 0}: {it.place}, {it.state}")
+}
+
+expect told("Card 1") == [
+  "0: In the safe, In bag 51403",
+  "8: On the table, In bag 51403",
+  "9: With Amara Okafor, Exposed",
+  "10: In the Key machine, Exposed",
+  "11: With Amara Okafor, Exposed",
+  "0: On the table, Exposed",
+  "13: On the table, In bag 70001",
+  "18: With Elif Demir, In bag 70001",
+]
+
+expect told("Bag 51403") == [
+  "0: In the safe, Holds Card 1",
+  "8: On the table, Holds Card 1",
+  "9: In the evidence box, Cut open",
+]
+
+expect told("Bag 70001") == ["13: On the table, Holds Card 1", "18: With Elif Demir, Holds Card 1"]
+expect told("Card 6") == ["0: In the safe, In bag 51995"]
+
+// There are ten items, the ten bags that they came in, and three new bags.
+expect interrupted().size == 23
+
+test "the spreadsheet has a row for each change" {
+  rows = csv.rows(as_csv(interrupted()[..1]), ',')
+  expect rows.size == 6
+  expect rows[1]
+    == ["Key machine", "", "", "In the safe", "In bag 40117", "Before the ceremony", ""]
+  expect rows[3][1] == "4"
+    and rows[3][3..6] == ["On the table", "Exposed", "Unseal the Key machine"]
+}

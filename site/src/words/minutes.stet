@@ -1,0 +1,50 @@
+// What was said and done, event by event.
+import ../rules/ceremony { Ceremony, Tick }
+import ../rules/ledger { Name }
+import ../rules/script { Part, next_cue }
+import ./detour_lines { describe }
+import ./lines { line_for }
+
+// A report isn't a step, so it has no number, no speech and no signers.
+pub data Minute {
+  number: Int? = none,
+  at: Moment,
+  part: Part,
+  title: Text,
+  speech: Text = "",
+  reading: Text = "",
+  signers: List<Name> = [],
+}
+
+pub fn minutes(ceremony: Ceremony) -> List<Minute> {
+  var found = List<Minute>(), number = 0
+  for entry in ceremony.log {
+    at = entry.event.at
+    match entry.event.action {
+      :report(report) => found.push(Minute { at, part: :detour, title: describe(report) })
+      :tick(tick) => {
+        number += 1
+        line = line_for(ceremony.plan, entry.before, tick.step)
+        found.push(Minute {
+          number,
+          at,
+          part: next_cue(entry.before)?.part else panic("a step was ticked in its turn"),
+          title: line.title,
+          speech: line.speech,
+          reading: reading_in(tick),
+          signers: tick.signers,
+        })
+      }
+    }
+  }
+
+  found
+}
+
+fn reading_in(tick: Tick) -> Text {
+  match (tick.step, tick.number) {
+    (:check_seal(_), some(number)) => "The seal read {number}."
+    (:seal(_), some(number)) => "The new bag is {number}."
+    else => ""
+  }
+}
