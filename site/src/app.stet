@@ -1,9 +1,9 @@
 import widgets/toasts
 import ./session
-import ./views/stage { Stage }
+import ./views/desk { Desk }
 import ./views/welcome { Welcome }
 
 view Page() {
-  if session.ceremony is some(ceremony) { <Stage ceremony={ceremony}/> } else { <Welcome/> }
+  if session.ceremony is some(ceremony) { <Desk ceremony={ceremony}/> } else { <Welcome/> }
   <toasts.ToastList/>
 }

@@ -3,7 +3,7 @@ import ./forecast { good_number }
 import ./incidents { Report }
 import ./script { next_cue }
 import ./seals { Seal }
-import ./steps { Step }
+import ./steps { Step, keeper_for }
 
 // The items of the sample plan.
 pub const machine = 0
@@ -24,10 +24,12 @@ pub fn next_step(ceremony: Ceremony) -> Step {
   next_cue(ceremony.room)?.step else panic("the ceremony is over")
 }
 
-// Ticks the next step, which everyone confirms.
+// Ticks the next step, with just the confirmations that it needs.
 pub fn tick(edit ceremony: Ceremony, number: Seal? = none) {
   step = next_step(ceremony)
-  signers = ceremony.room.people.map(person => person.name)
+  witnesses = ceremony.room.people.filter(person => person.role == :witness and person.is_present)
+  var signers = witnesses[..ceremony.plan.witnesses_needed].map(person => person.name)
+  if keeper_for(ceremony.room, step) is some(keeper) { signers.insert(0, keeper) }
   act(edit ceremony, :tick(Tick {
     step,
     signers,

@@ -2,7 +2,7 @@
 import icons { Icon }
 import widgets/dialog
 import widgets/toasts
-import ../rules/ceremony { Ceremony, Tick, quorum_for }
+import ../rules/ceremony { Action, Ceremony, Tick, quorum_for }
 import ../rules/ledger { Name }
 import ../rules/script { Cue }
 import ../rules/seals { read_seal }
@@ -93,12 +93,14 @@ view TickForm(ceremony: Ceremony, cue: Cue) {
 
 // A slip of the tongue or of a finger shouldn't cost a card, so the bag gets a second reading.
 view WrongSeal(ceremony: Ceremony, tick: Tick, on.confirm, on.close) {
+  live finding = Action.tick(tick)
+
   reading = tick.number else return
 
   <dialog.AlertDialog aria-labelledby="wrong-seal" on.close={on.close()}>
     <h2 id="wrong-seal">"{reading} isn't the number on record"</h2>
     <p>"Have the bag read once more. If it really says {reading}, it can't be trusted."</p>
-    <DetourPreview ceremony={ceremony} action={:tick(tick)}/>
+    <DetourPreview ceremony={ceremony} action={@finding}/>
     <footer>
       <button autofocus on.click={on.close()}>"Read it again"</button>
       <button class="danger" on.click={on.confirm()}>"The seal is wrong"</button>

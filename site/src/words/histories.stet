@@ -23,7 +23,7 @@ pub Change is fields.Fields
 
 pub data History { name: Text, changes: List<Change> }
 
-pub fn stays(ceremony: Ceremony, id: ItemId) -> List<Stay> {
+pub fn item_stays(ceremony: Ceremony, id: ItemId) -> List<Stay> {
   stays_of(ceremony.log.map(entry => copy entry.before.item(id)) + [ceremony.room.item(id)])
 }
 
@@ -33,7 +33,7 @@ pub fn histories(ceremony: Ceremony) -> List<History> {
   var of_items = List<History>(), of_bags = Map<Seal, List<Change>>()
   for id, item in items {
     var changes = List<Change>(), last_seal: Seal? = none
-    for stay in stays(ceremony, id) {
+    for stay in item_stays(ceremony, id) {
       place = whereabouts(stay.place, items)
       changes.push(change_at(events, stay.from, place, sealing(stay.seal)))
       if stay.seal is some(seal) {

@@ -1,0 +1,48 @@
+import test_tabs { css }
+import ../driver { open_at, rehearse, sign }
+import ../rules/helpers { card_2 }
+
+with test_tabs
+
+test "a card's line and its table tell the same story" {
+  tab = open_at(:write_share(card_2))
+  tab.click("Custody")
+  line = `[aria-label="Where Card 1 has been"]`
+  expect tab.texts(css("{line} .caption")) == [
+    "Safe · 51403",
+    "Table · 51403",
+    "Amara Okafor",
+    "In the machine",
+    "Amara Okafor",
+    "Amara Okafor · 70001",
+  ]
+
+  // Fourteen steps are done. The card left the safe at the eighth, and was sealed at the twelfth.
+  for (bar, width) in [
+    ("{line} > :first-child", 8),
+    ("{line} > :last-child", 3),
+    (".run:last-child", 7),
+  ] {
+    expect tab.attribute(css(bar), "style")?.replace(";", "") == "flex-grow: {width}"
+  }
+
+  expect tab.texts(css(".run")) == ["Opening", "The equipment", "The cards"]
+  tab.click("Card 2")
+  expect tab.texts(css("td:nth-child(1)"))
+    == ["Before the ceremony", "13. Check the seal on Card 2", "14. Unseal Card 2"]
+  expect tab.texts(css("td:nth-child(5)")).last() == "Ben Lindqvist, Grace Tan, Hugo Silva"
+  tab.type("Object or bag", "Bag 51529")
+  expect tab.texts(css("td:nth-child(3)")) == ["In the safe", "On the table", "In the evidence box"]
+
+  tab.click("Download all as CSV")
+  expect tab.downloads()[0].text().contains("With Ben Lindqvist,Exposed,Unseal Card 2")
+}
+
+test "a look at the records keeps a step's confirmations" {
+  tab = rehearse()
+  sign(tab)
+  tab.click("Custody")
+  expect tab.count(css(".track .stay")) == 10 and not tab.is_visible("Tick this step")
+  tab.click("Script")
+  expect not tab.is_disabled("Tick this step")
+}

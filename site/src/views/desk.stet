@@ -1,0 +1,41 @@
+// The frame round an open ceremony.
+import icons { Icon }
+import widgets/tabs
+import ../rules/ceremony { Ceremony }
+import ./custody { Custody }
+import ./stage { Stage }
+
+pub table Sheet | label: Str {
+  script        | "Script"
+  custody       | "Custody"
+}
+
+pub view Desk(ceremony: Ceremony) {
+  var sheet = Sheet.script
+
+  <header class="masthead dark">
+    <h1>
+      <Icon name={icons.stamp}/>
+      <span class="title">{ceremony.plan.title}</span>
+      if ceremony.plan.is_rehearsal { <span class="badge warning">"Rehearsal"</span> }
+    </h1>
+    <div class="sheets">
+      <tabs.Tabs
+        id="sheets"
+        aria-label="Views"
+        items={Sheet.all}
+        selected={@sheet}
+        on.select={@sheet = value}
+      >
+        view label(tab) { {tab.label} }
+      </tabs.Tabs>
+    </div>
+  </header>
+  <main>
+    <tabs.Panel id="sheets" class="panel">
+      // The script is only hidden, so that a glance at the records doesn't undo a half-ticked step.
+      <div hidden={@sheet != :script}><Stage ceremony={ceremony}/></div>
+      if @sheet == :custody { <Custody ceremony={ceremony}/> }
+    </tabs.Panel>
+  </main>
+}

@@ -1,0 +1,26 @@
+.scroller { overflow-x: auto }
+.timeline { display: grid; grid-template-columns: 10rem minmax(0, 1fr); gap: 0.35rem 0.5rem; padding: 3px }
+button { padding-inline: 0.5rem; border-radius: 6px; font-size: 0.875rem; text-align: start; overflow-wrap: anywhere }
+button[aria-pressed="true"] { background: var(--selected); font-weight: 600 }
+.track { display: flex }
+.run, .stay { flex-basis: 0; min-width: 0; font-size: 0.75rem }
+.run span, .caption { display: block; padding-inline: 0.4rem; overflow: hidden; text-overflow: ellipsis; white-space: nowrap }
+.run { box-shadow: inset 1px 0 var(--input); color: var(--muted-foreground); font-weight: 600; line-height: 1.6rem }
+.run.detour { background: var(--detour-paper); color: var(--detour) }
+
+.stay { container-type: inline-size; align-content: center; min-height: 2rem; border-radius: 4px; box-shadow: inset -1px 0 var(--paper); color: white }
+.sealed { border-top: 5px solid #d2382e }
+.at-safe { background: light-dark(#d5dade, #434b52); color: light-dark(#272d32, white) }
+.at-table { background: #24705a }
+.at-person { background: #35579b }
+.at-machine { background: var(--gold); color: #2b2105 }
+.at-evidence { background: repeating-linear-gradient(-45deg, #0000 0 6px, #0002 6px 12px) #75562b }
+
+@container (max-width: 2.9rem) {
+  .caption { display: none }
+}
+
+.legend { display: flex; flex-wrap: wrap; gap: 0.4rem 1.25rem; margin: 0; padding: 0; font-size: 0.85rem; list-style: none }
+.legend li { display: flex; align-items: center; gap: 0.4rem; margin: 0 }
+.legend .stay { flex: 0 0 1.4rem; width: 1.4rem; min-height: 1rem; box-shadow: none }
+.legend .sealed { background: var(--rule) }
