@@ -20,7 +20,9 @@
   --lift: 0 1px 2px #0000000f, 0 10px 30px -12px #3a2c1038;
 }
 
-body { background: var(--desk) }
+@media screen {
+  body { background: var(--desk) }
+}
 
 .eyebrow {
   margin: 0;

@@ -4,10 +4,12 @@ import widgets/tabs
 import ../rules/ceremony { Ceremony }
 import ./custody { Custody }
 import ./stage { Stage }
+import ./transcript { Transcript }
 
 pub table Sheet | label: Str {
   script        | "Script"
   custody       | "Custody"
+  minutes       | "Minutes"
 }
 
 pub view Desk(ceremony: Ceremony) {
@@ -34,8 +36,9 @@ pub view Desk(ceremony: Ceremony) {
   <main>
     <tabs.Panel id="sheets" class="panel">
       // The script is only hidden, so that a glance at the records doesn't undo a half-ticked step.
-      <div hidden={@sheet != :script}><Stage ceremony={ceremony}/></div>
+      <div hidden={@sheet != :script}><Stage ceremony={ceremony} on.show={@sheet = value}/></div>
       if @sheet == :custody { <Custody ceremony={ceremony}/> }
+      if @sheet == :minutes { <Transcript ceremony={ceremony}/> }
     </tabs.Panel>
   </main>
 }

@@ -2,12 +2,14 @@
 import ../rules/ceremony { Ceremony }
 import ../rules/script { next_cue }
 import ../words/outline { outline }
+import ./desk { Sheet }
+import ./ending { Ending }
 import ./mishaps { Mishaps }
 import ./prompter { Prompter }
 import ./room { Room }
 import ./script_list { ScriptList }
 
-pub view Stage(ceremony: Ceremony) {
+pub view Stage(ceremony: Ceremony, on.show: Sheet) {
   live headings = outline(ceremony)
 
   <div class="stage">
@@ -17,7 +19,7 @@ pub view Stage(ceremony: Ceremony) {
         <Prompter key={ceremony.log.size} ceremony={ceremony} cue={cue}/>
         <Mishaps key={ceremony.log.size} ceremony={ceremony}/>
       } else {
-        <h2>"The ceremony is closed"</h2>
+        <Ending ceremony={ceremony} on.show={on.show(value)}/>
       }
     </div>
     <div class="floor"><Room room={ceremony.room}/></div>

@@ -1,0 +1,92 @@
+// The minutes, laid out to be printed and signed.
+import icons { Icon }
+import locale
+import ../rules/ceremony { Ceremony }
+import ../rules/situation { Phase }
+import ../words/histories { histories }
+import ../words/minutes { Minute, minutes }
+import ../words/phrases { listed, standing }
+import ./custody { HistoryTable }
+
+table outcome(phase: Phase) -> Str {
+  :closed     => "The ceremony was completed."
+  :called_off => "The ceremony was called off, and left no key."
+  else        => "The ceremony isn't over yet."
+}
+
+pub view Transcript(ceremony: Ceremony) {
+  var has_histories = false
+
+  live events = minutes(ceremony)
+
+  <div class="transcript">
+    <div class="row tools">
+      <label>
+        <input type="checkbox" checked={edit @has_histories}/>"Attach every custody history"
+      </label>
+      <button class="primary end" on.click={Window.print()}>
+        <Icon name={icons.printer}/>"Print"
+      </button>
+    </div>
+    <article class="paper">
+      <Preamble ceremony={ceremony}/>
+      <h3>"Proceedings"</h3>
+      if @events.is_empty() {
+        <p class="muted">"Each step will appear here once it's ticked."</p>
+      }
+      <ol class="events">
+        for index, minute in @events key index { <Proceeding minute={minute}/> }
+      </ol>
+      <h3>"Signatures"</h3>
+      <ul class="signatures">
+        <li>"{ceremony.plan.chair}, chair"</li>
+        for person in ceremony.room.people {
+          <li>"{person.name}, {standing(ceremony.room, person).lower_ascii()}"</li>
+        }
+      </ul>
+      if @has_histories {
+        for index, history in histories(ceremony) key index {
+          <section class="history">
+            <h3>"History of {history.name}"</h3><HistoryTable history={history}/>
+          </section>
+        }
+      }
+    </article>
+  </div>
+}
+
+view Preamble(ceremony: Ceremony) {
+  plan = ceremony.plan
+
+  <header>
+    <p class="eyebrow">
+      if plan.is_rehearsal { "Minutes of a rehearsal" } else { "Minutes of the key ceremony" }
+    </p>
+    <h2>{plan.title}</h2>
+    if ceremony.log.first() is some(first) {
+      <p class="muted">
+        "{locale.moment_date(first.event.at, :long)} · Times are in {locale.zone_name() else "local time"}"
+      </p>
+    }
+    <p class="summary">
+      "{plan.threshold} of {plan.custodians.size} cards open the count. "
+      "Each step needs {plan.witnesses_needed.with_noun("witness", "witnesses")}. "
+      <b>{outcome(ceremony.room.phase)}</b>
+    </p>
+  </header>
+}
+
+view Proceeding(minute: Minute) {
+  <li class.detour={minute.part == :detour}>
+    <time>{locale.moment_time(minute.at, :medium)}</time>
+    <div>
+      if minute.number is some(number) {
+        <h4>"{number}. {minute.title}"</h4>
+        <p class="speech">"“{minute.speech}”"</p>
+        <p class="attested">{"{minute.reading} Confirmed by {listed(minute.signers)}.".trim()}</p>
+      } else {
+        <h4>"Reported: {minute.title}"</h4>
+      }
+    </div>
+  </li>
+}
