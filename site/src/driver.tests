@@ -38,3 +38,21 @@ pub fn sign_and_tick(tab: BrowserTab, keeper: Str? = none) {
   sign(tab, keeper: keeper)
   tab.click("Tick this step")
 }
+
+pub fn fill_in_plan() -> BrowserTab {
+  tab = open_tab("/")
+  tab.click("Plan a ceremony")
+  tab.type("Election", "Club vote")
+  tab.type("Chair", "Cat ")
+  for index, name in ["Ann", "Bo", "Cy"] {
+    tab.type("Custodian {index + 1}", name)
+    tab.type("Seal on Card {index + 1}", "{index + 11}")
+  }
+
+  tab.type("Witness 1", "Grace Tan")
+  tab.type("Witness 2", "Hugo Silva")
+  tab.type("Its seal", "20")
+  tab.type("Deputy 1", "Di")
+  tab.type("Seal on spare card 1", "14")
+  tab
+}

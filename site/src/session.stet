@@ -3,14 +3,20 @@
 import json { Json }
 import storage
 import ./rules/ceremony { Action, Ceremony, Event, Record }
+import ./rules/draft { Draft }
 
 data Saved { record: Record? = none }
 Saved is Json
 
 // What's in the `unsent` area outlives a browser that crashes.
 live saved = storage.slot("ceremony", Saved {}, area: :unsent)
+live saved_draft = storage.slot("draft", Draft {})
 
 pub live ceremony: Ceremony? = @saved.value.record?.replay()
+
+pub live draft = @saved_draft.value
+
+pub fn save_draft(edited: Draft) { @saved_draft.set(edited) }
 
 pub fn open(record: Record) { @saved.set(Saved { record }) }
 

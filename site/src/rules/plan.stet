@@ -36,9 +36,9 @@ pub fn card_name(index: Int) -> Text { "Card {index + 1}" }
 pub fn Equipment.spare_name(self) -> Text { "{@name} (spare)" }
 
 // Returns a sentence for each thing that stops the ceremony from being held.
-pub fn Plan.problems(self) -> List<Text> {
-  @naming_problems() + @counting_problems() + @stock_problems()
-}
+pub fn Plan.problems(self) -> List<Text> { @cast_problems() + @stock_problems() }
+
+pub fn Plan.cast_problems(self) -> List<Text> { @naming_problems() + @counting_problems() }
 
 fn Plan.naming_problems(self) -> List<Text> {
   var found = List<Text>()

@@ -1,0 +1,45 @@
+import test_tabs { css, open_tab }
+import ../driver { fill_in_plan }
+
+with test_tabs
+
+test "an empty plan says what it needs, and can't begin" {
+  tab = open_tab("/")
+  tab.click("Plan a ceremony")
+  expect tab.texts(css(".readiness li")) == [
+    "Say which election this is for.",
+    "Give everyone a name.",
+    "Give a seal number, in digits, for: Card 1, Card 2, Card 3, Card 4, Key machine.",
+  ]
+  expect tab.is_disabled("Begin the ceremony") and tab.is_disabled("Rehearse it first")
+}
+
+test "a plan outlasts a reload, and becomes the script" {
+  tab = fill_in_plan()
+  tab.click("Remove Custodian 1")
+  tab.reload()
+  tab.click("Plan a ceremony")
+  tab.click("Begin the ceremony")
+  expect tab.has_text(css("blockquote"), "Club vote. I am Cat,")
+  expect tab.has_text(css("blockquote"), "we hand out 2 cards. It will take 2 of them")
+  expect tab.texts(css(".seats b")) == ["Bo", "Cy"]
+  expect tab.texts(css(".safe .tape")) == ["Seal 20", "Seal 12", "Seal 13", "Seal 14"]
+}
+
+test "slips in a plan are caught" {
+  (field, typed, complaint) = each(
+    ("Seal on spare card 1", "0-11", "Seal 11 is on more than one bag."),
+    ("Witness 2", " ann", "Ann is listed more than once. Each person has one role."),
+    ("Spare's seal, if any", "2l", "Give a seal number, in digits, for: Key machine (spare)."),
+  )
+  tab = fill_in_plan()
+  tab.type(field, typed)
+  expect tab.texts(css(".readiness li")) == [complaint]
+}
+
+test "losing a custodian doesn't quietly lower the threshold" {
+  tab = fill_in_plan()
+  tab.type("Cards needed to open the count", "3")
+  tab.click("Remove Custodian 3")
+  expect tab.texts(css(".readiness li")) == ["It can't take more cards than there are custodians."]
+}
