@@ -1,15 +1,20 @@
 import site
+import widgets/dialog
 import widgets/toasts
 import ./session
 import ./views/desk { Desk }
 import ./views/planner { Planner }
+import ./views/record_files { DamageNotice }
 import ./views/welcome { Welcome }
 
 const config = site.Config { base: "./" }
 
+claim before session.forget() { dialog.confirm returned true }
+
 view Page() {
   var is_planning = false
 
+  if session.is_damaged { <DamageNotice/> }
   if session.ceremony is some(ceremony) {
     <Desk ceremony={ceremony}/>
   } else if @is_planning {
@@ -17,5 +22,6 @@ view Page() {
   } else {
     <Welcome on.plan={@is_planning = true}/>
   }
+  <dialog.ConfirmDialog/>
   <toasts.ToastList/>
 }

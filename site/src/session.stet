@@ -14,11 +14,28 @@ live saved_draft = storage.slot("draft", Draft {})
 
 pub live ceremony: Ceremony? = @saved.value.record?.replay()
 
+pub live is_damaged =
+  @saved.is_unreadable or (@saved.value.record is not none and @ceremony is none)
+
 pub live draft = @saved_draft.value
 
 pub fn save_draft(edited: Draft) { @saved_draft.set(edited) }
 
-pub fn open(record: Record) { @saved.set(Saved { record }) }
+pub fn saved_text() -> Text { Storage.get(:unsent, "ceremony") else "" }
+
+// This never replaces a ceremony, such as one that another tab has just opened.
+pub fn open(record: Record) {
+  @saved.change(it => if it.record?.replay() is none { it.record = copy record })
+}
+
+pub fn forget() {
+  if @ceremony is some(ceremony) and not ceremony.plan.is_rehearsal {
+    broken = copy ceremony.room.ledger.broken
+    @saved_draft.change(it => it.drop_seals(broken))
+  }
+
+  @saved.set(Saved {})
+}
 
 // Returns false, and changes nothing, if the rules refuse the action.
 pub fn record(action: Action) -> Bool {

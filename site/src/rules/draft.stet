@@ -46,6 +46,20 @@ pub fn Draft.judge(self) -> Verdict {
   if problems.is_empty() { :ready(plan) } else { :unfinished(problems) }
 }
 
+// Blanks these numbers, so that the next ceremony isn't planned with bags that were cut open.
+pub fn Draft.drop_seals(edit self, broken: [Seal]) {
+  for edit row in @custodians { drop_seal(edit row.seal, broken) }
+  for edit typed in @spare_card_seals { drop_seal(edit typed, broken) }
+  for edit row in @equipment {
+    drop_seal(edit row.seal, broken)
+    drop_seal(edit row.spare_seal, broken)
+  }
+}
+
+fn drop_seal(edit typed: Text, broken: [Seal]) {
+  if read_seal(typed) is some(seal) and broken.has(seal) { typed = "" }
+}
+
 fn Draft.read_cards(self, edit unread: List<Text>) -> List<Seal> {
   var seals = List<Seal>()
   for index, typed in @custodians.map(row => row.seal) + @spare_card_seals {

@@ -3,6 +3,7 @@ import icons { Icon }
 import widgets/tabs
 import ../rules/ceremony { Ceremony }
 import ./custody { Custody }
+import ./record_files { RecordMenu }
 import ./stage { Stage }
 import ./transcript { Transcript }
 
@@ -32,6 +33,7 @@ pub view Desk(ceremony: Ceremony) {
         view label(tab) { {tab.label} }
       </tabs.Tabs>
     </div>
+    <RecordMenu is_rehearsal={ceremony.plan.is_rehearsal}/>
   </header>
   <main>
     <tabs.Panel id="sheets" class="panel">

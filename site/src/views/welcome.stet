@@ -2,6 +2,7 @@ import icons { Drawing, Icon }
 import ../rules/ceremony { Record }
 import ../rules/rehearsal { sample_plan }
 import ../session
+import ./record_files { OpenRecord }
 import ./thing { Thing }
 
 pub view Welcome(on.plan) {
@@ -19,6 +20,7 @@ pub view Welcome(on.plan) {
             "Try a rehearsal"
           </button>
           <button on.click={on.plan()}>"Plan a ceremony"</button>
+          <OpenRecord/>
         </div>
       </div>
       <StillLife/>

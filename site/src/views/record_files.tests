@@ -1,0 +1,51 @@
+import test_tabs { BrowserTab, css, open_tab }
+import ../driver { fill_in_plan, heading, open_at, sign_and_tick }
+
+with test_tabs
+
+fn choose_file(tab: BrowserTab, text: Str) {
+  tab.add_file("record.json", "application/json", text.bytes)
+  tab.type(css("input[type=file]"), "record.json")
+}
+
+test "a record carries on in another browser, unless it has been made to break a rule" {
+  tab = open_at(:make_key)
+  tab.click("More")
+  tab.click("Download the record")
+  saved = tab.downloads()[0].text()
+
+  other = open_tab("/", browser: "other")
+  choose_file(other, "a shopping list")
+  expect other.is_visible("That file isn't the record of a ceremony.")
+  choose_file(other, saved.replace(`["Grace Tan","Hugo Silva"]`, `["Grace Tan","Grace Tan"]`))
+  expect other.is_visible("That record breaks the ceremony's rules. It may have been altered.")
+  choose_file(other, saved)
+  expect heading(other) == "Make the key"
+}
+
+test "a real ceremony is downloaded as it's put away, and its broken seals leave the plan" {
+  (start, downloads, seal) = each(("Begin the ceremony", 1, ""), ("Rehearse it first", 0, "20"))
+  tab = fill_in_plan()
+  tab.click(start)
+  for step in 1..=4 {
+    if step == 3 { tab.type("Number on the bag", "20") }
+    sign_and_tick(tab)
+  }
+
+  for answer in ["Cancel", if downloads == 1 { "Download and remove" } else { "End it" }] {
+    expect heading(tab) == "Make the key"
+    tab.click("More")
+    tab.click(if downloads == 1 { "Put the ceremony away…" } else { "End the rehearsal…" })
+    tab.click(answer)
+  }
+
+  expect tab.downloads().size == downloads
+  expect tab.value("Its seal") == seal and tab.value("Seal on Card 1") == "11"
+}
+
+test "a damaged save isn't passed over in silence" {
+  tab = open_tab("/")
+  tab.store(:unsent, "ceremony", "torn")
+  tab.click("Download what was saved")
+  expect tab.downloads()[0].text() == "torn"
+}
