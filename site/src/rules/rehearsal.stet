@@ -1,4 +1,8 @@
+import ./ceremony { Ceremony, Tick }
+import ./forecast { good_number }
 import ./plan { Equipment, Plan }
+import ./script { next_cue }
+import ./steps { keeper_for }
 
 // A made-up ceremony to practice on.
 pub const sample_plan = Plan {
@@ -15,4 +19,17 @@ pub const sample_plan = Plan {
   ],
   card_seals: [51403, 51529, 51648, 51771, 51886, 51995],
   is_rehearsal: true,
+}
+
+// The next step as an imaginary cast would confirm it, or none if it has to wait for someone.
+pub fn stand_in_tick(ceremony: Ceremony) -> Tick? {
+  claim if not ceremony.plan.is_rehearsal { result is none }
+
+  if not ceremony.plan.is_rehearsal or ceremony.lacks_witnesses() { return none }
+  room = ceremony.room
+  step = try next_cue(room)?.step
+  if step is :await_deputy(_) { return none }
+  var signers = room.people.filter(it => it.role == :witness and it.is_present).map(it => it.name)
+  if keeper_for(room, step) is some(keeper) { signers.insert(0, keeper) }
+  Tick { step, signers, number: good_number(room, step) }
 }

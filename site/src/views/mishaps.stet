@@ -12,18 +12,23 @@ import ./preview { DetourPreview }
 
 type Question = departure | arrival | recess | call_off
 
-pub view Mishaps(ceremony: Ceremony) {
+pub view Mishaps(ceremony: Ceremony, on.interrupt) {
   var asking: Question? = none
+
+  fn ask(question: Question) {
+    @asking = question
+    on.interrupt()
+  }
 
   <section class="mishaps">
     <h3 class="eyebrow">"Has something happened?"</h3>
     <div class="row">
-      <button on.click={@asking = :departure}><Icon name={icons.log_out}/>"Someone left"</button>
-      <button on.click={@asking = :arrival}><Icon name={icons.log_in}/>"Someone arrived"</button>
-      <button disabled={not ceremony.room.can_recess()} on.click={@asking = :recess}>
+      <button on.click={ask(:departure)}><Icon name={icons.log_out}/>"Someone left"</button>
+      <button on.click={ask(:arrival)}><Icon name={icons.log_in}/>"Someone arrived"</button>
+      <button disabled={not ceremony.room.can_recess()} on.click={ask(:recess)}>
         <Icon name={icons.coffee}/>"Recess"
       </button>
-      <button disabled={ceremony.room.halt == :for_good} on.click={@asking = :call_off}>
+      <button disabled={ceremony.room.halt == :for_good} on.click={ask(:call_off)}>
         <Icon name={icons.ban}/>"Call it off"
       </button>
     </div>

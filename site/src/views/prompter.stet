@@ -11,14 +11,18 @@ import ../words/lines { line_for }
 import ./preview { DetourPreview }
 import ./seal_fields { SealFields, Typed }
 import ./signers { Signers, waiting_for }
+import ./stand_ins { PropBag }
 
-pub view Prompter(ceremony: Ceremony, cue: Cue) {
+pub view Prompter(ceremony: Ceremony, cue: Cue, is_watched: Bool) {
+  // While a rehearsal plays itself, the focus stays on its Pause button.
+  var takes_focus = not is_watched
+
   live line = line_for(ceremony.plan, ceremony.room, cue.step)
 
   <article class="prompter paper" class.detour={cue.part == :detour}>
     <header>
       <p class="eyebrow">"Step {ceremony.steps_done() + 1} · {cue.part.title}"</p>
-      <h2 tabindex="-1" autofocus>{@line.title}</h2>
+      <h2 tabindex="-1" autofocus={@takes_focus}>{@line.title}</h2>
     </header>
     <div class="reading">
       <p class="eyebrow"><Icon name={icons.speech}/>"Read aloud"</p>
@@ -68,6 +72,9 @@ view TickForm(ceremony: Ceremony, cue: Cue) {
 
   <form on.submit={submit()}>
     <SealFields ceremony={ceremony} step={cue.step} typed={edit @typed}/>
+    if ceremony.plan.is_rehearsal {
+      <PropBag room={ceremony.room} step={cue.step} typed={edit @typed}/>
+    }
     if @has_tried and @problem is some(problem) {
       <p class="alert danger" role="alert">{problem}</p>
     }

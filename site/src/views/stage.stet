@@ -8,16 +8,22 @@ import ./mishaps { Mishaps }
 import ./prompter { Prompter }
 import ./room { Room }
 import ./script_list { ScriptList }
+import ./stand_ins { Autoplay }
 
 pub view Stage(ceremony: Ceremony, on.show: Sheet) {
+  var is_playing = false
+
   live headings = outline(ceremony)
 
   <div class="stage">
     <div class="lectern">
       if next_cue(ceremony.room) is some(cue) {
+        if ceremony.plan.is_rehearsal {
+          <Autoplay ceremony={ceremony} is_playing={edit @is_playing}/>
+        }
         // Each step starts with nobody's confirmation, and with nothing typed.
-        <Prompter key={ceremony.log.size} ceremony={ceremony} cue={cue}/>
-        <Mishaps key={ceremony.log.size} ceremony={ceremony}/>
+        <Prompter key={ceremony.log.size} ceremony={ceremony} cue={cue} is_watched={@is_playing}/>
+        <Mishaps key={ceremony.log.size} ceremony={ceremony} on.interrupt={@is_playing = false}/>
       } else {
         <Ending ceremony={ceremony} on.show={on.show(value)}/>
       }

@@ -1,0 +1,39 @@
+import test_tabs { css, wait }
+import ../driver { heading, open_at, rehearse, sign_and_tick }
+import ../rules/helpers { card_1, machine }
+import ../rules/plan { Plan }
+import ../rules/rehearsal { sample_plan }
+
+with test_tabs
+
+test "the cast plays until something is reported, and then plays the detour too" {
+  tab = rehearse()
+  tab.click("Let the cast play")
+  wait(6.5s)  // The first step is ticked at once, and the sixth after six seconds.
+  tab.click("Someone left")
+  wait(1m)
+  expect heading(tab) == "Make the key"
+  tab.type("Who left?", "Chen Wei")
+  tab.click("Put it on the record")
+  tab.click("Let the cast play")
+  wait(2m)
+
+  // The detour announces, seals two bags, swears in a deputy, checks and opens both, and returns.
+  expect tab.texts(css(".ending dd")) == ["46", "8", "1"]
+}
+
+test "a rehearsal reads its own bags" {
+  tab = open_at(:seal(card_1))
+  tab.click("Take a new bag")
+  sign_and_tick(tab, keeper: "Amara Okafor")
+  tab.click("Hear the right number")
+  expect tab.is_visible("Matches the record")
+  tab.click("Hear a wrong one")
+  expect tab.value("Number on the bag") == "51528"
+}
+
+test "a real ceremony has no stand-ins" {
+  tab = open_at(:check_seal(machine), plan: Plan { ..sample_plan, is_rehearsal: false })
+  expect tab.is_visible("Tick this step")
+  expect not tab.is_visible(each("Let the cast play", "Hear the right number"))
+}
