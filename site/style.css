@@ -21,8 +21,10 @@
 }
 
 @media screen {
-  body { background: var(--desk) }
+  html, body { background: var(--desk) }
 }
+
+h2, h3 { font-family: var(--serif) }
 
 .eyebrow {
   margin: 0;
@@ -33,6 +35,7 @@
 }
 
 .paper {
+  --background: var(--paper);
   padding: clamp(1rem, 2.4vw, 2.25rem);
   border: 1px solid var(--rule);
   border-radius: 12px;

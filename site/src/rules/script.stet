@@ -9,7 +9,7 @@ pub table Part | title: Str {
   opening      | "Opening"
   equipment    | "The equipment"
   cards        | "The cards"
-  read_back    | "Reading back the seals"
+  read_back    | "Read-back"
   closing      | "Closing"
   detour       | "Detour"
 }

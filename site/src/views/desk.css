@@ -8,12 +8,13 @@
   padding-inline: 1.25rem;
   background: var(--deep-green);
   color: #f6f1e4;
+  color-scheme: dark;
 }
 
 h1 { display: flex; flex: 1; align-items: center; gap: 0.6rem; min-width: 0; height: var(--masthead-height); margin: 0; font-size: 1.25rem }
 h1 :global(svg) { flex: none; color: var(--gold) }
 .title { overflow: hidden; text-overflow: ellipsis; white-space: nowrap }
-.badge { flex: none; font-family: var(--font-sans) }
+.badge { flex: none; font-family: var(--font-sans); letter-spacing: 0 }
 .sheets :global([role="tablist"]) { border: 0; box-shadow: none; --muted-foreground: #c2d3cb }
 .panel { margin: 0; padding: 0 }
 

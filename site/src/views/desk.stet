@@ -16,7 +16,7 @@ pub table Sheet | label: Str {
 pub view Desk(ceremony: Ceremony) {
   var sheet = Sheet.script
 
-  <header class="masthead dark">
+  <header class="masthead">
     <h1>
       <Icon name={icons.stamp}/>
       <span class="title">{ceremony.plan.title}</span>

@@ -2,6 +2,7 @@ import icons { Icon }
 import ../rules/ceremony { Ceremony }
 import ../words/outline { outline, sections }
 import ./desk { Sheet }
+import ./record_files
 
 pub view Ending(ceremony: Ceremony, on.show: Sheet) {
   is_complete = ceremony.room.phase == :closed
@@ -30,6 +31,7 @@ pub view Ending(ceremony: Ceremony, on.show: Sheet) {
     <div class="row">
       <button class="primary" on.click={on.show(:custody)}>"See the chain of custody"</button>
       <button on.click={on.show(:minutes)}>"Read the minutes"</button>
+      <button class="ghost" on.click={record_files.put_away()}>"Start another…"</button>
     </div>
   </article>
 }

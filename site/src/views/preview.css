@@ -5,6 +5,6 @@
   background: var(--detour-paper);
 }
 
-h3 { color: var(--detour) }
+.preview h3 { color: var(--detour) }
 ol { max-height: 34dvh; margin: 0.4rem 0 0; padding-inline-start: 1.75rem; overflow-y: auto; font-size: 0.875rem }
 li { margin: 0 }

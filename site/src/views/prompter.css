@@ -28,4 +28,11 @@ form { display: grid; gap: 1rem; max-width: none; padding-top: 1.25rem; border-t
 .ticking button { min-height: 2.9rem; padding-inline: 1.4rem; font-size: 1.05rem }
 .waiting { margin: 0; color: var(--muted-foreground) }
 
+@media (max-height: 52rem), (max-width: 44rem) {
+  .prompter { gap: 0.75rem; padding-block: 1rem }
+  .reading { min-height: 9rem }
+  blockquote { font-size: clamp(1.35rem, 1.8vw, 1.6rem) }
+  form { gap: 0.75rem; padding-top: 0.75rem }
+}
+
 @keyframes appear { from { opacity: 0; translate: 0 0.3rem } }

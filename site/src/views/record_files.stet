@@ -14,7 +14,7 @@ fn download_record() {
   Files.download(File([json.encode(ceremony.to_record())], "ceremony-record.json"))
 }
 
-action put_away() {
+pub action put_away() {
   skip if running
 
   is_real = session.ceremony?.plan.is_rehearsal == false

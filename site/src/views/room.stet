@@ -22,6 +22,14 @@ pub view Room(room: Situation) {
         <Attendee room={room} person={person}/>
       }
     </ul>
+    if not @outside.is_empty() {
+      <div class="zone outside">
+        <h3 class="eyebrow"><Icon name={icons.door_open}/>"Out of the room"</h3>
+        <ul>
+          for person in @outside { <Attendee room={room} person={person}/> }
+        </ul>
+      </div>
+    }
     <div class="zone safe">
       <h3 class="eyebrow"><Icon name={icons.vault}/>"In the safe"</h3>
       <Things room={room} place={:safe}/>
@@ -33,14 +41,6 @@ pub view Room(room: Situation) {
         <Attendee room={room} person={person}/>
       }
     </ul>
-    if not @outside.is_empty() {
-      <div class="zone outside">
-        <h3 class="eyebrow"><Icon name={icons.door_open}/>"Out of the room"</h3>
-        <ul>
-          for person in @outside { <Attendee room={room} person={person}/> }
-        </ul>
-      </div>
-    }
   </section>
 }
 

@@ -1,5 +1,5 @@
 .stage { display: grid; grid-template-columns: minmax(0, 1fr); gap: 1.25rem; padding: 1rem }
-.lectern { display: grid; grid-template-columns: minmax(0, 1fr); align-content: start; gap: 1rem }
+.lectern { display: flex; flex-direction: column; gap: 0.75rem }
 
 @media (min-width: 54rem) {
   .stage { grid-template-columns: minmax(0, 1fr) 23rem }
@@ -18,5 +18,6 @@
 
   .outline { order: -1; padding-block: 0.75rem }
   .lectern, .floor { position: relative; padding: 1.25rem 1rem; overflow-y: auto; scrollbar-width: thin }
+  .lectern { padding-bottom: 0; scroll-padding-bottom: 6rem }
   .floor { padding-inline-start: 0.25rem }
 }

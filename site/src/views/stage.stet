@@ -23,7 +23,7 @@ pub view Stage(ceremony: Ceremony, on.show: Sheet) {
         }
         // Each step starts with nobody's confirmation, and with nothing typed.
         <Prompter key={ceremony.log.size} ceremony={ceremony} cue={cue} is_watched={@is_playing}/>
-        <Mishaps key={ceremony.log.size} ceremony={ceremony} on.interrupt={@is_playing = false}/>
+        <Mishaps ceremony={ceremony} on.interrupt={@is_playing = false}/>
       } else {
         <Ending ceremony={ceremony} on.show={on.show(value)}/>
       }

@@ -1,6 +1,17 @@
 .scroller { overflow-x: auto }
-.timeline { display: grid; grid-template-columns: 10rem minmax(0, 1fr); gap: 0.35rem 0.5rem; padding: 3px }
-button { padding-inline: 0.5rem; border-radius: 6px; font-size: 0.875rem; text-align: start; overflow-wrap: anywhere }
+.timeline { display: grid; grid-template-columns: min(10rem, 24vw) minmax(0, 1fr); gap: 0.35rem 0.5rem; padding: 3px }
+
+button {
+  position: sticky;
+  inset-inline-start: 0;
+  z-index: 1;
+  padding-inline: 0.5rem;
+  background: var(--paper);
+  font-size: 0.875rem;
+  text-align: start;
+  overflow-wrap: anywhere;
+}
+
 button[aria-pressed="true"] { background: var(--selected); font-weight: 600 }
 .track { display: flex }
 .run, .stay { flex-basis: 0; min-width: 0; font-size: 0.75rem }
