@@ -30,29 +30,53 @@ pub fn item_stays(ceremony: Ceremony, id: ItemId) -> List<Stay> {
 // The items come first, in the ledger's order, and then the bags.
 pub fn histories(ceremony: Ceremony) -> List<History> {
   (events, items) = (minutes(ceremony), ceremony.room.ledger.items)
-  var of_items = List<History>(), of_bags = Map<Seal, List<Change>>()
+  var of_items = List<History>(), of_bags = List<History>()
   for id, item in items {
-    var changes = List<Change>(), last_seal: Seal? = none
-    for stay in item_stays(ceremony, id) {
-      place = whereabouts(stay.place, items)
-      changes.push(change_at(events, stay.from, place, sealing(stay.seal)))
-      if stay.seal is some(seal) {
-        of_bags.get_or_insert(seal, [])
-          .push(change_at(events, stay.from, place, "Holds {the(item)}"))
-      } else if last_seal is some(seal) {
-        of_bags.get_or_insert(seal, [])
-          .push(change_at(events, stay.from, "In the evidence box", "Cut open"))
+    stays = item_stays(ceremony, id)
+    doubt = wrong_reading(ceremony, events, id)
+    changes =
+      stays.map(it => change_at(events, it.from, whereabouts(it.place, items), sealing(it.seal)))
+    of_items.push(History { name: item.name, changes: merged(changes, doubt) })
+
+    for seal in Set.of(stays.filter_map(stay => stay.seal)) {
+      in_bag = stays.filter(stay => stay.seal == seal)
+      moves = in_bag.map(
+        it => change_at(events, it.from, whereabouts(it.place, items), "Holds {the(item)}")
+      )
+
+      // A bag that's in doubt is never opened, so it can only be the item's last.
+      fate = if item.seal == seal {
+        copy doubt
+      } else {
+        change_at(events, in_bag[in_bag.size - 1].until, "In the evidence box", "Cut open")
       }
 
-      last_seal = stay.seal
+      of_bags.push(History { name: "Bag {seal}", changes: merged(moves, fate) })
     }
-
-    of_items.push(History { name: item.name, changes })
   }
 
-  of_items + of_bags
-    .map((seal, changes) => History { name: "Bag {seal}", changes })
-    .sorted_by(it => it.name)
+  of_items + of_bags.sorted_by(history => history.name)
+}
+
+// A wrong seal belongs in an object's history, even if nothing moved when it was found.
+fn wrong_reading(ceremony: Ceremony, events: [Minute], id: ItemId) -> Change? {
+  for index, entry in ceremony.log {
+    :tick(tick) = entry.event.action else continue
+    reading = tick.number else continue
+    if tick.step != :check_seal(id) or entry.before.item(id).seal == reading { continue }
+    after = ceremony.log.get(index + 1)?.before else ceremony.room
+    place = whereabouts(after.item(id).place, after.ledger.items)
+    return change_at(events, index + 1, place, "Wrong seal: it read {reading}")
+  }
+
+  none
+}
+
+fn merged(take changes: List<Change>, take extra: Change?) -> List<Change> {
+  added = extra else return changes
+  changes.retain(change => change.moment != added.moment)
+  changes.push(added)
+  changes.sorted_by(change => change.moment)
 }
 
 pub fn sealing(seal: Seal?) -> Text { "In bag {seal else return "Exposed"}" }

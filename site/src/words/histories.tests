@@ -1,4 +1,4 @@
-import ../rules/helpers { card_1, go_to, report }
+import ../rules/helpers { card_1, go_to, report, tick }
 import ../rules/rehearsal { sample_plan }
 
 // Amara leaves after step 11, with Card 1 written and in her hand.
@@ -46,4 +46,18 @@ test "the spreadsheet has a row for each change" {
     == ["Key machine", "", "", "In the safe", "In bag 40117", "Before the ceremony", ""]
   expect rows[3][1] == "4"
     and rows[3][3..6] == ["On the table", "Exposed", "Unseal the Key machine"]
+}
+
+test "a wrong seal shows in the history of the card and of its bag" {
+  var ceremony = Ceremony(sample_plan)
+  go_to(edit ceremony, :seal(card_1))
+  go_to(edit ceremony, :check_seal(card_1))
+  tick(edit ceremony, number: 99)
+  go_to(edit ceremony, :void_key)
+  name = each("Card 1", "Bag 70001")
+  history = histories(ceremony).first_where(it => it.name == name) else panic("no history")
+  [.., found, set_aside] = history.changes else panic("too short")
+  expect (found.step, found.place, found.state)
+    == (28, "With Amara Okafor", "Wrong seal: it read 99")
+  expect set_aside.place == "In the evidence box"
 }
