@@ -54,9 +54,19 @@ pub fn Ceremony.record(edit self, event: Event) {
   claim if fails { identical(self, old self) }
   claim if succeeds { @log == old @log + [Entry { event, before: old @room }] }
 
-  // Nothing makes the ledger forget a broken seal, or lose track of an item.
+  // Nothing makes the ledger forget an item, a bag or who has held what.
   claim every seal in old @room.ledger.broken { @room.ledger.broken.has(seal) }
   claim @room.ledger.items.size == old @room.ledger.items.size
+  claim every id, item in old @room.ledger.items {
+    now = @room.ledger.items[id]
+    now.is_card == item.is_card and every name in item.handlers { now.handlers.has(name) }
+  }
+
+  claim every id, item in old @room.ledger.items {
+    if item.seal is some(seal) {
+      @room.ledger.items[id].seal == seal or @room.ledger.broken.has(seal)
+    }
+  }
 
   var room = @room
   match event.action {
