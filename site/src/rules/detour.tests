@@ -91,3 +91,25 @@ test "a recess seals everything, even what another detour has just reopened" {
   tick(edit ceremony)
   expect next_step(ceremony) == :write_share(card_1)
 }
+
+test "a custodian who stands down gives up their second card too" {
+  var ceremony = at_step(:wipe, plan: Plan { ..sample_plan, deputies: [] })
+  report(edit ceremony, :left("Chen Wei", false))
+  go_to(edit ceremony, :wipe)
+  report(edit ceremony, :recess)
+  go_to(edit ceremony, :check_seal(card_1))
+  tick(edit ceremony, number: 1)
+  expect detour(ceremony)[5..8]
+    == [:appoint(card_5, "Ben Lindqvist"), :surrender(card_3), :appoint(card_3, "Dara Murphy")]
+}
+
+test "a card that has gone home is replaced if the key has to be made again" {
+  var ceremony = at_step(:close)
+  report(edit ceremony, :left("Amara Okafor", true))
+  report(edit ceremony, :left("Ben Lindqvist", false))
+  go_to(edit ceremony, :check_seal(card_2))
+  tick(edit ceremony, number: 1)
+  go_to(edit ceremony, :close)
+  expect ceremony.room.struck == [card_2, card_1]
+  expect ceremony.room.seats[..2].map(seat => seat.custodian) == ["Farid Haddad", "Elif Demir"]
+}
