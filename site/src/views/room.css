@@ -44,4 +44,7 @@ small { color: var(--muted-foreground) }
   background: var(--paper);
 }
 
-.seats .who { flex: 1 1 4rem; flex-direction: column; align-items: start; gap: 0.25rem }
+/* A long name pushes the card onto the next line before it's broken itself. */
+.seats .who { flex: 1 1 min-content; flex-direction: column; align-items: start; gap: 0.25rem }
+.seats .who p { display: block; max-width: 100%; overflow-wrap: break-word }
+.seats .who small { display: block }

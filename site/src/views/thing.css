@@ -5,7 +5,8 @@
   align-content: start;
   justify-items: center;
   gap: 0.3em;
-  width: 6.4em;
+  width: min-content;
+  min-width: 6.4em;
   padding-bottom: 0.4em;
   border: 1px dashed color-mix(in srgb, currentColor 45%, transparent);
   border-radius: 0.3em 0.3em 0.7em 0.7em;
@@ -21,7 +22,7 @@
   color: #1d2a30;
 }
 
-.tape { justify-self: stretch; padding: 0.25em 0; text-align: center; font-style: italic; overflow-wrap: anywhere }
+.tape { justify-self: stretch; padding: 0.25em; text-align: center; font-style: italic }
 
 .bagged .tape {
   border-radius: 0.22em 0.22em 0 0;
