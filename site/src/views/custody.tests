@@ -17,6 +17,10 @@ test "a card's line and its table tell the same story" {
     "Amara Okafor · 70001",
   ]
 
+  expect tab.texts(css("{line} .sealed"))
+    == ["Safe · 51403", "Table · 51403", "Amara Okafor · 70001"]
+  expect tab.count(css("{line} .at-person")) == 3
+
   // Fourteen steps are done. The card left the safe at the eighth, and was sealed at the twelfth.
   for (bar, width) in [
     ("{line} > :first-child", 8),

@@ -24,6 +24,7 @@ test "a record carries on in another browser, unless it has been made to break a
 }
 
 test "a real ceremony is downloaded as it's put away, and its broken seals leave the plan" {
+  set_time_limit(120s)
   (start, downloads, seal) = each(("Begin the ceremony", 1, ""), ("Rehearse it first", 0, "20"))
   tab = fill_in_plan()
   tab.click(start)

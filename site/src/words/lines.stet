@@ -1,6 +1,6 @@
 // What the chair reads out at each step.
 import ../rules/ledger { Item, ItemId }
-import ../rules/people { Role }
+import ../rules/people { Person, Role }
 import ../rules/plan { Plan }
 import ../rules/situation { Situation }
 import ../rules/steps { Step, keeper_for }
@@ -54,7 +54,13 @@ fn open(plan: Plan) -> Line {
 }
 
 fn present(room: Situation, role: Role) -> Text {
-  listed(room.people.filter(it => it.role == role and it.is_present).map(it => it.name))
+  listed(room.people.filter(it => it.is_present and role_now(room, it) == role).map(it => it.name))
+}
+
+// A deputy may have been sworn in before the roll is called.
+fn role_now(room: Situation, person: Person) -> Role {
+  if person.role == :witness { return :witness }
+  if room.has_seat(person.name) { :custodian } else { :deputy }
 }
 
 fn call_roll(plan: Plan, room: Situation) -> Line {

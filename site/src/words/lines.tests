@@ -26,3 +26,15 @@ test "the words follow a card from its custodian to their deputy" {
   expect oath.starts_with("Elif Demir, will you take charge of Card 2 in place of Ben Lindqvist,")
   expect speech_at(edit ceremony, :close).contains("Elif Demir holds Card 2, in bag 70002.")
 }
+
+test "the opening gives the plan's numbers, and the roll has people as they now stand" {
+  var ceremony = Ceremony(sample_plan)
+  report(edit ceremony, :left("Chen Wei", false))
+  expect speech_at(edit ceremony, :open).contains("we hand out 4 cards. It will take 3 of them")
+  expect speech_at(edit ceremony, :call_roll)
+    == "Please answer to your name. "
+      + "As custodian: Amara Okafor, Ben Lindqvist, Dara Murphy and Elif Demir. "
+      + "As deputy: Farid Haddad. As witness: Grace Tan, Hugo Silva and Ines Moreau. "
+      + "No step counts until it is confirmed by 2 witnesses."
+  expect speech_at(edit ceremony, :make_key).contains("split it into 4 shares")
+}
