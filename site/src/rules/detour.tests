@@ -1,11 +1,14 @@
 import ./ceremony { Ceremony }
 import ./forecast { forecast }
 import ./helpers {
-  card_1, card_2, card_3, card_5, drive, go_to, machine, next_step, report, spare_machine, tick,
+  card_1, card_2, card_3, card_4, card_5, drive, go_to, machine, next_step, report, spare_machine,
+  tick,
 }
 import ./plan { Plan }
 import ./rehearsal { sample_plan }
 import ./steps { NotReady }
+
+fn steps_ahead(ceremony: Ceremony) -> List<Step> { forecast(ceremony.room).map(it => it.cue.step) }
 
 // The steps of the detour that lies ahead, apart from its announcements.
 fn detour(ceremony: Ceremony) -> List<Step> {
@@ -112,4 +115,48 @@ test "a card that has gone home is replaced if the key has to be made again" {
   go_to(edit ceremony, :close)
   expect ceremony.room.struck == [card_2, card_1]
   expect ceremony.room.seats[..2].map(seat => seat.custodian) == ["Farid Haddad", "Elif Demir"]
+}
+
+test "after a recess that follows the wipe, every card's seal is read again" {
+  var ceremony = at_step(:seal(machine))
+  report(edit ceremony, :recess)
+  expect steps_ahead(ceremony) == [
+    :announce(:reported(:recess)), :seal(machine), :seal(drive), :adjourn, :resume,
+    :check_seal(card_1), :check_seal(card_2), :check_seal(card_3), :check_seal(card_4),
+    :stow(machine), :stow(drive), :close,
+  ]
+}
+
+test "a card that has gone home misses that reading, unless it comes back" {
+  var ceremony = at_step(:close)
+  report(edit ceremony, :left("Ben Lindqvist", true))
+  report(edit ceremony, :recess)
+  go_to(edit ceremony, :check_seal(card_1))
+  expect steps_ahead(ceremony)
+    == [:check_seal(card_1), :check_seal(card_3), :check_seal(card_4), :close]
+  go_to(edit ceremony, :close)
+  report(edit ceremony, :returned("Ben Lindqvist"))
+  expect steps_ahead(ceremony)[1..] == [:check_seal(card_2), :close]
+}
+
+test "a struck card that's brought back goes into the evidence box, in a bag" {
+  (leaves_at, bagging) = each(
+    (Step.write_share(card_1), [Step.seal(card_1)][..]),
+    (Step.check_seal(card_2), List<Step>()[..]),
+  )
+  var ceremony = at_step(leaves_at)
+  report(edit ceremony, :left("Amara Okafor", true))
+  go_to(edit ceremony, :close)
+  report(edit ceremony, :returned("Amara Okafor"))
+  expect detour(ceremony) == bagging + [:quarantine(card_1), :resume]
+  go_to(edit ceremony, :close)
+  expect ceremony.room.item(card_1).place == :evidence_box
+}
+
+test "a struck card that's brought back stops the bags from being reopened" {
+  var ceremony = at_step(:write_share(card_1))
+  report(edit ceremony, :left("Amara Okafor", true))
+  go_to(edit ceremony, :unseal(drive))
+  report(edit ceremony, :returned("Amara Okafor"))
+  expect detour(ceremony)[..3] == [:seal(card_1), :seal(machine), :quarantine(card_1)]
 }

@@ -12,6 +12,7 @@ pub const drive = 2
 pub const card_1 = 4
 pub const card_2 = 5
 pub const card_3 = 6
+pub const card_4 = 7
 pub const card_5 = 8
 
 pub fn act(edit ceremony: Ceremony, action: Action) {

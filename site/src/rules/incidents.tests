@@ -46,6 +46,15 @@ test "a report that can't be true is refused" {
     :joined(each("chen wei", "Ruth Adler"), :witness),
   ) fails BadReport.name_taken
   expect report(edit ceremony, :joined(" ", :deputy)) fails BadReport.name_missing
+  expect report(edit ceremony, :joined("Zed", :custodian)) fails BadReport.not_now
   report(edit ceremony, :call_off)
   expect report(edit ceremony, each(Report.recess, Report.call_off)) fails BadReport.not_now
+}
+
+test "nothing can be reported once the ceremony is over" {
+  var ceremony = Ceremony(sample_plan)
+  go_to(edit ceremony, :close)
+  tick(edit ceremony)
+  late = each(Report.left("Chen Wei", false), Report.joined("Zed", :witness), Report.recess)
+  expect report(edit ceremony, late) fails BadReport.not_now
 }
