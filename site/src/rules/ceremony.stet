@@ -16,7 +16,7 @@ pub data Event { at: Moment, action: Action }
 
 // What's saved. Everything else is worked out again from this, by the same rules.
 pub data Record { plan: Plan, events: List<Event> = [] }
-pub Record is Json
+pub Record is Json { is_saved = true }
 
 pub data Entry { event: Event, before: Situation }
 

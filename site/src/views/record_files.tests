@@ -1,5 +1,6 @@
 import test_tabs { BrowserTab, css, open_tab }
 import ../driver { fill_in_plan, heading, open_at, sign_and_tick }
+import ../rules/old_records
 
 with test_tabs
 
@@ -21,6 +22,19 @@ test "a record carries on in another browser, unless it has been made to break a
   expect other.is_visible("That record breaks the ceremony's rules. It may have been altered.")
   choose_file(other, saved)
   expect heading(other) == "Make the key"
+}
+
+test "a record from an earlier version opens, from a file or from the browser's storage" {
+  tab = open_tab("/")
+  if each(true, false) {
+    choose_file(tab, old_records.on_hold)
+  } else {
+    tab.store(:unsent, "ceremony", `{"record":` + old_records.on_hold + "}")
+  }
+
+  expect heading(tab) == "Find a deputy for Card 4"
+  tab.click("Minutes")
+  expect tab.texts(css(".attested"))[7] == "The seal read 21. Confirmed by Ann, Wes and Xia."
 }
 
 test "a real ceremony is downloaded as it's put away, and its broken seals leave the plan" {

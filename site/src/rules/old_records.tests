@@ -1,0 +1,72 @@
+// Records that an earlier version saved, with a line break put before each event. Between them they
+// have every step that can be ticked and every kind of report.
+//
+// An official may hold a file like these, so never edit one or write it afresh to make a test pass.
+// If the form or the order of steps has to change, go on reading the old one, and add a new file.
+import json
+import ./ceremony { Ceremony, Record }
+import ./helpers { next_step, report, tick }
+
+pub const smooth: Str = embed "old_records/smooth.json"
+pub const eventful: Str = embed "old_records/eventful.json"
+pub const no_spare: Str = embed "old_records/no_spare.json"
+pub const called_off: Str = embed "old_records/called_off.json"
+pub const on_hold: Str = embed "old_records/on_hold.json"
+
+fn opened(saved: Str) -> Ceremony {
+  json.decode<Record>(saved).replay() else panic("the rules refuse an old record")
+}
+
+fn whereabouts(ceremony: Ceremony) -> List<Text> {
+  ceremony.room.ledger.items.map(item => {
+    place = match item.place {
+      :held_by(name) => name
+      :safe => "safe"
+      :table => "table"
+      :evidence_box => "evidence"
+      :inside(_) => "machine"
+    }
+
+    "{item.name}: {place}, {item.seal else 0}"
+  })
+}
+
+test "an old record of a smooth ceremony" {
+  ceremony = opened(smooth)
+  expect ceremony.room.phase == :closed and ceremony.steps_done() == 31
+  expect ceremony.plan.title == "Élection du conseil" and not ceremony.plan.is_rehearsal
+  expect "{ceremony.log[0].event.at}" == "2027-03-01T09:00:41.000252Z"
+  expect whereabouts(ceremony) == [
+    "Laptop: safe, 70004", "Laptop (spare): safe, 11", "Drive: safe, 70005",
+    "Card 1: Ann, 70001", "Card 2: Bo, 70002", "Card 3: Cy, 70003",
+    "Card 4: safe, 24", "Card 5: safe, 25",
+  ]
+}
+
+test "an old record with two wrong seals, two recesses and a second key" {
+  ceremony = opened(eventful)
+  expect ceremony.room.phase == :closed and ceremony.log.size == 117
+  expect whereabouts(ceremony) == [
+    "Laptop: evidence, 10", "Laptop (spare): safe, 70014", "Drive: safe, 70015",
+    "Card 1: evidence, 70001", "Card 2: Cy, 70012", "Card 3: Cy, 70013",
+    "Card 4: Eve, 70011", "Card 5: safe, 25",
+  ]
+  expect ceremony.room.item(4).handlers == ["Bo", "Di", "Ann", "Cy"]
+}
+
+test "old records of ceremonies that were called off" {
+  (saved, is_rehearsal, broken) =
+    each((no_spare, false, [10][..]), (called_off, true, [10, 999_999_999_999, 21][..]))
+  ceremony = opened(saved)
+  expect ceremony.room.phase == :called_off and ceremony.plan.is_rehearsal == is_rehearsal
+  expect ceremony.room.ledger.broken.map(seal => Int(seal)) == broken
+}
+
+test "an old record that stops in a detour can be carried on to the end" {
+  var ceremony = opened(on_hold)
+  expect next_step(ceremony) == :await_deputy(6)
+  report(edit ceremony, :joined("Eve", :deputy))
+  while not ceremony.room.is_over() { tick(edit ceremony) }
+  expect ceremony.room.phase == :closed
+  expect ceremony.room.seats.map(seat => seat.custodian) == ["Eve", "Bo", "Cy"]
+}
