@@ -2,7 +2,8 @@
 import random
 import ./ceremony { Ceremony }
 import ./helpers { next_step, report, tick }
-import ./plan { Plan }
+import ./observer { observe }
+import ./plan { Equipment, Plan }
 import ./rehearsal { sample_plan }
 import ./steps { keeper_for }
 
@@ -16,15 +17,56 @@ test "whatever goes wrong, the script reaches a safe end" (
   set_time_limit(120s)
   var rng = random.new(seed)
   deputies = if has_deputies { sample_plan.deputies } else { [] }
-  var ceremony = Ceremony(Plan { ..sample_plan, threshold, deputies })
+  play(Plan { ..sample_plan, threshold, deputies }, edit rng)
+}
+
+test "and so it does for any cast, equipment and spares" (seed: u32) {
+  set_time_limit(120s)
+  var rng = random.new(seed)
+  play(random_plan(edit rng), edit rng)
+}
+
+// The seals begin near the numbers that `forecast` makes up for new bags, so that those may be
+// taken.
+fn random_plan(edit rng: random.Rng) -> Plan {
+  (custodians, witnesses) = (2 + rng.below(5), 1 + rng.below(3))
+  var seals = List.filled_by(20, index => Seal(69990 + index))
+  rng.shuffle(edit seals)
+  var equipment = List<Equipment>()
+  for index in 0..1 + rng.below(3) {
+    spare_seal: Seal? = if rng.below(3) > 0 { seals[10 + index] } else { none }
+    equipment.push(Equipment { name: "Device {index}", seal: seals[15 + index], spare_seal })
+  }
+
+  Plan {
+    title: "An election",
+    chair: "The chair",
+    custodians: List.filled_by(custodians, index => "Custodian {index}"),
+    deputies: List.filled_by(rng.below(4), index => "Deputy {index}"),
+    witnesses: List.filled_by(witnesses, index => "Witness {index}"),
+    threshold: 2 + rng.below(custodians - 1),
+    witnesses_needed: 1 + rng.below(witnesses),
+    equipment,
+    card_seals: seals[..custodians + rng.below(5)],
+  }
+}
+
+fn play(plan: Plan, edit rng: random.Rng) {
+  var ceremony = Ceremony(plan)
   for _ in 0..rng.below(10) {
     // Half the mishaps follow closely on the last, so that they land inside its detour.
     for _ in 0..rng.below(if rng.below(2) == 0 { 5 } else { 40 }) { advance(edit ceremony) }
-    if not ceremony.room.is_over() { make_trouble(edit ceremony, rng.below(30), rng.below(100)) }
+    if ceremony.room.is_over() { break }
+    make_trouble(edit ceremony, rng.below(30), rng.below(100))
+
+    // The main screen looks ahead after every event, and a panic there would blank it.
+    ahead = forecast(ceremony.room)
+    expect ahead.last()?.cue.step is some(:close | :call_off(_) | :await_deputy(_))
   }
 
   for _ in 0..200 { advance(edit ceremony) }
   expect_safe_end(ceremony)
+  observe(ceremony)
 }
 
 fn make_trouble(edit ceremony: Ceremony, kind: Int, pick: Int) {
@@ -43,7 +85,8 @@ fn advance(edit ceremony: Ceremony) {
   if ceremony.room.is_over() { return }
   (before, step) = (ceremony.room, next_step(ceremony))
   newcomer = "Newcomer {before.people.size}"
-  if before.people.count(person => person.role == :witness and person.is_present) < 2 {
+  witnesses = before.people.count(person => person.role == :witness and person.is_present)
+  if witnesses < ceremony.plan.witnesses_needed {
     report(edit ceremony, :joined(newcomer, :witness))
   } else if step is :await_deputy(_) {
     report(edit ceremony, :joined(newcomer, :deputy))

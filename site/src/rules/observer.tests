@@ -1,0 +1,203 @@
+// An observer who has read the README, and objects to anything that it rules out. They see the
+// people, the objects and the steps. They keep their own notes, and never look at the script's, such
+// as `checked` or `struck`, nor ask it who should confirm a step.
+import ./ceremony { Ceremony, Tick }
+import ./incidents { Report }
+import ./ledger { ItemId, Name }
+import ./plan { Plan }
+import ./script { next_cue }
+import ./situation { Situation }
+import ./steps { Step }
+
+type Notes {
+  plan: Plan,
+  // The equipment and cards that are in use, and who's meant to keep each of those cards.
+  in_use: List<ItemId>,
+  custodians: Map<ItemId, Name>,
+  // The bags that were read right, and haven't been changed, put down or left for a recess since.
+  trusted: Set<ItemId> = Set(),
+  doubted: Set<ItemId> = Set(),
+  stood_down: Set<Name> = Set(),
+  // All that has had a part in the present key.
+  in_key: Set<ItemId> = Set(),
+  is_wiped: Bool = false,
+  is_recess_due: Bool = false,
+  is_end_due: Bool = false,
+  unannounced: Int = 0,
+}
+
+// Each step has to have been ticked with no more confirmations than the script asked for.
+pub fn observe(ceremony: Ceremony) {
+  rooms = ceremony.log.map(entry => entry.before) + [ceremony.room]
+  var notes = Notes(ceremony.plan, rooms[0])
+  for at, entry in ceremony.log {
+    (before, after) = (rooms[at], rooms[at + 1])
+    if next_cue(before)?.step is some(:await_deputy(card)) {
+      expect not before.people.any(person => notes.may_take(before, person.name, card))
+    }
+
+    match entry.event.action {
+      :report(report) => notes.hear(before, report, after)
+      :tick(tick) => {
+        notes.expect_right_signers(before, tick, after)
+        notes.expect_safe(before, tick.step)
+        notes.expect_needed(before, tick.step)
+        notes.see(before, tick)
+      }
+    }
+  }
+}
+
+fn Notes.new(plan: Plan, room: Situation) -> Notes {
+  cards = room.ids().filter(id => room.item(id).is_card)[..plan.custodians.size]
+  equipment = room.ids().filter(id => plan.equipment.any(it => it.name == room.item(id).name))
+  var custodians = Map<ItemId, Name>()
+  for index, card in cards { custodians[card] = plan.custodians[index] }
+  Notes { plan, in_use: equipment + cards, custodians }
+}
+
+fn Notes.hear(edit self, before: Situation, report: Report, after: Situation) {
+  @unannounced += 1
+  if report == :recess { @is_recess_due = true }
+  if report == :call_off { @is_end_due = true }
+  for id in before.ids() {
+    var place = copy before.item(id).place
+    if report is :left(name, took_cards) and place == :held_by(name) {
+      if not took_cards {
+        place = :table
+        _ = @trusted.swap_remove(id)
+      } else if not @is_wiped {
+        @doubt(before, id)
+      }
+    }
+
+    expect after.item(id).place == place and after.item(id).seal == before.item(id).seal
+  }
+}
+
+fn Notes.doubt(edit self, room: Situation, id: ItemId) {
+  if @doubted.has(id) { return }
+  _ = @doubted.add(id)
+  if room.holder_of(id) is some(holder) { _ = @stood_down.add(holder) }
+}
+
+fn Notes.see(edit self, before: Situation, tick: Tick) {
+  match tick.step {
+    :announce(_) => @unannounced -= 1
+    :check_seal(id) if tick.number == before.item(id).seal => _ = @trusted.add(id)
+    :check_seal(id) => {
+      @doubt(before, id)
+      @unannounced += 1
+    }
+    :seal(id) | :surrender(id) => _ = @trusted.swap_remove(id)
+    :make_key => @in_key = Set.of(@in_use.filter(id => not before.item(id).is_card))
+    :write_share(card) => _ = @in_key.add(card)
+    :wipe => @is_wiped = true
+    :void_key => {
+      (@in_key, @is_wiped) = (Set<ItemId>(), false)
+      for id in before.ids().filter(it => before.is_outside(it)) { _ = @doubted.add(id) }
+    }
+    :bring_spare(struck, spare) => {
+      @in_use = @in_use.map(id => if id == struck { spare } else { id })
+      if @custodians.swap_remove(struck) is some(custodian) { @custodians[spare] = custodian }
+    }
+    :appoint(card, successor) => @custodians[card] = successor
+    :adjourn => (@trusted, @is_recess_due) = (Set<ItemId>(), false)
+    else => {}
+  }
+}
+
+fn Notes.expect_right_signers(self, before: Situation, tick: Tick, after: Situation) {
+  witnesses = before.people.filter(it => it.role == :witness and it.is_present).map(it => it.name)
+  expect tick.signers.count(name => witnesses.has(name)) == @plan.witnesses_needed
+  asked = tick.signers.first_where(name => not witnesses.has(name))
+  expect asked == @who_confirms(before, tick.step, after)
+
+  // Only the object that the step names is touched, and a card only goes to its own custodian.
+  for id in before.ids().filter(it => before.item(it) != after.item(it)) {
+    expect tick.step.subject() == id
+    if after.holder_of(id) is some(taker) and before.holder_of(id) != taker {
+      expect @custodians.get(id) == taker and @may_take(before, taker, id)
+    }
+  }
+}
+
+// That's whoever has the card, gets it or is sworn in for it. A bag that nobody holds is read or
+// sealed before the person who's to have it.
+fn Notes.who_confirms(self, before: Situation, step: Step, after: Situation) -> Name? {
+  if step is :appoint(_, successor) { return successor }
+  id = try step.subject()
+  if (before.holder_of(id) else after.holder_of(id)) is some(holder) { return holder }
+  custodian = try @custodians.get(id)
+  is_due = step is :check_seal(_) or (step is :seal(_) and @may_take(before, custodian, id))
+  if is_due { custodian } else { none }
+}
+
+fn Notes.may_take(self, room: Situation, name: Name, card: ItemId) -> Bool {
+  is_here = room.people.any(it => it.name == name and it.is_present and it.role != :witness)
+  others = room.ids().count(
+    id => id != card and (room.item(id).handlers.has(name) or @custodians.get(id) == name)
+  )
+  is_here
+    and not @stood_down.has(name)
+    and (room.item(card).handlers.has(name) or others + 1 < @plan.threshold)
+}
+
+fn Notes.expect_safe(self, room: Situation, step: Step) {
+  if step is not :announce(_) | :open { expect @unannounced == 0 }
+  if step is :unseal(id) | :hand_over(id) { expect @trusted.has(id) and not @doubted.has(id) }
+  if step is :make_key | :write_share(_) | :wipe {
+    expect @in_use.all(id => room.item(id).is_card or not room.is_sealed(id))
+  }
+
+  if step is :wipe | :close {
+    for card, custodian in @custodians {
+      expect @in_key.has(card) and room.holder_of(card) == custodian and room.is_sealed(card)
+      expect @trusted.has(card) or (step == :close and room.is_outside(card))
+    }
+  }
+
+  // At most one card lies open.
+  expect room.exposed().count(id => room.item(id).is_card and not @doubted.has(id)) <= 1
+
+  // No bag is opened, and the planned script doesn't go on, while anything is amiss.
+  if step is :unseal(_) | :resume or (next_cue(room)?.part != :detour and step != :open) {
+    expect not @is_recess_due and not @is_end_due
+    for id in @doubted {
+      expect not @in_use.has(id) and not @in_key.has(id)
+      expect room.item(id).place == :evidence_box or room.is_outside(id)
+    }
+
+    for card, custodian in @custodians {
+      expect room.is_outside(card) or @may_take(room, custodian, card)
+    }
+  }
+}
+
+// A script that gave up, or waited, at every mishap would be safe too.
+fn Notes.expect_needed(self, room: Situation, step: Step) {
+  match step {
+    :quarantine(id) => expect @doubted.has(id) and room.is_sealed(id)
+    :void_key => expect @doubted.any(id => @in_key.has(id))
+    :adjourn => expect @is_recess_due
+    :bring_spare(struck, spare) => expect @doubted.has(struck) and @can_replace(room, struck, spare)
+    :call_off(none) => expect @is_end_due
+    :call_off(some(lacking)) => {
+      expect @doubted.has(lacking) and @in_use.has(lacking)
+      expect not room.ids().any(spare => @can_replace(room, lacking, spare))
+    }
+    :appoint(card, successor) => {
+      expect not @may_take(room, @custodians[card], card)
+      able = room.people.map(it => it.name).filter(name => @may_take(room, name, card))
+      expect able.has(successor)
+      if @custodians.values().has(successor) { expect able.all(it => @custodians.values().has(it)) }
+    }
+    else => {}
+  }
+}
+
+fn Notes.can_replace(self, room: Situation, struck: ItemId, spare: ItemId) -> Bool {
+  (lost, found) = (room.item(struck), room.item(spare))
+  is_alike = if lost.is_card { found.is_card } else { found.name == "{lost.name} (spare)" }
+  is_alike and found.place == :safe and not @in_use.has(spare) and not @doubted.has(spare)
+}
