@@ -3,8 +3,11 @@
 //
 // An official may hold a file like these, so never edit one or write it afresh to make a test pass.
 // If the form or the order of steps has to change, go on reading the old one, and add a new file.
+import codec
 import json
+import sha256
 import ./ceremony { Ceremony, Record }
+import ./chance { random_ceremony }
 import ./helpers { next_step, report, tick }
 
 pub const smooth: Str = embed "old_records/smooth.json"
@@ -69,4 +72,20 @@ test "an old record that stops in a detour can be carried on to the end" {
   while not ceremony.room.is_over() { tick(edit ceremony) }
   expect ceremony.room.phase == :closed
   expect ceremony.room.seats.map(seat => seat.custodian) == ["Eve", "Bo", "Cy"]
+}
+
+// The files above can't have every detour, so this stands for a thousand more. If it fails, some
+// record that could be saved today will no longer open. The only other reason is an edit to
+// chance.tests, and then take the new value in a commit that leaves the rules alone.
+test "the steps come in the order that they always have, and ask for the same people" {
+  set_time_limit(120s)
+  var hash = sha256.Sha256()
+  for seed in 0..1000 {
+    for entry in random_ceremony(u32(seed)).log {
+      :tick(ticked) = entry.event.action else continue
+      hash.add(json.encode(ticked.step) + ticked.signers.join(","))
+    }
+  }
+
+  expect codec.hex(hash.digest()[..8]) == "817925dccd6b5f57"
 }
