@@ -1,4 +1,6 @@
+import ../rules/chance { random_ceremony }
 import ../rules/helpers { card_1, go_to, report, tick }
+import ../rules/ledger { Item, Ledger }
 import ../rules/rehearsal { sample_plan }
 
 // Amara leaves after step 11, with Card 1 written and in her hand.
@@ -60,4 +62,36 @@ test "a wrong seal shows in the history of the card and of its bag" {
   expect (found.step, found.place, found.state)
     == (28, "With Amara Okafor", "Wrong seal: it read 99")
   expect set_aside.place == "In the evidence box"
+}
+
+test "after any mishaps, each history says where its object was at every moment" (seed: u32) {
+  set_time_limit(120s)
+  ceremony = random_ceremony(seed)
+  ledgers = ceremony.log.map(entry => entry.before.ledger) + [ceremony.room.ledger]
+  all = Map.of(histories(ceremony), history => (history.name, history.changes))
+  for moment, ledger in ledgers {
+    truth = stocktake(ledger)
+    for name, changes in all {
+      latest = changes.last_where(change => change.moment <= moment)
+      expect latest?.place == truth.get(name)?.0
+      if latest is some(change) and not change.state.starts_with("Wrong seal") {
+        expect change.state == truth[name].1
+      }
+    }
+
+    expect truth.all((name, _) => all.has(name))
+  }
+}
+
+// The place and state of each item and each bag.
+fn stocktake(ledger: Ledger) -> Map<Text, (Text, Text)> {
+  var found = Map<Text, (Text, Text)>()
+  for seal in ledger.broken { found["Bag {seal}"] = ("In the evidence box", "Cut open") }
+  for item in ledger.items {
+    place = whereabouts(item.place, ledger.items)
+    found[item.name] = (place, item.seal.map(seal => "In bag {seal}") else "Exposed")
+    if item.seal is some(seal) { found["Bag {seal}"] = (place, "Holds {the(item)}") }
+  }
+
+  found
 }
