@@ -35,9 +35,14 @@ pub fn announce(room: Situation, incident: Incident) -> Line {
   }
 }
 
-pub fn quarantine(item: Item, holder: Text?) -> Line {
-  request = match holder {
-    some(name) => "{name}, you now stand down. Please put"
+// Someone who took their card home when that was allowed loses it if the key is voided, but isn't
+// stood down.
+pub fn quarantine(room: Situation, id: ItemId) -> Line {
+  item = room.item(id)
+  request = match room.holder_of(id) {
+    some(name) if room.people.any(it => it.name == name and it.is_stood_down) =>
+      "{name}, you now stand down. Please put"
+    some(name) => "{name}, your card belongs to a key that is void. Please put"
     none => "We now put"
   }
 

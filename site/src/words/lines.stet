@@ -27,7 +27,7 @@ pub fn line_for(plan: Plan, room: Situation, step: Step) -> Line {
     :stow(id) => stow(room.item(id))
     :close => close(room)
     :announce(incident) => detour_lines.announce(room, incident)
-    :quarantine(id) => detour_lines.quarantine(room.item(id), keeper)
+    :quarantine(id) => detour_lines.quarantine(room, id)
     :void_key => detour_lines.void_key()
     :bring_spare(struck, spare) => detour_lines.bring_spare(room.item(struck), room.item(spare))
     :surrender(card) => detour_lines.surrender(room.item(card), keeper else "Custodian")

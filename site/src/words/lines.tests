@@ -1,5 +1,6 @@
 import ../rules/ceremony { Ceremony }
-import ../rules/helpers { card_2, go_to, machine, next_step, report, tick }
+import ../rules/chance { random_ceremony }
+import ../rules/helpers { card_1, card_2, go_to, machine, next_step, report, tick }
 import ../rules/rehearsal { sample_plan }
 
 fn speech_at(edit ceremony: Ceremony, step: Step) -> Text {
@@ -37,4 +38,47 @@ test "the opening gives the plan's numbers, and the roll has people as they now 
       + "As deputy: Farid Haddad. As witness: Grace Tan, Hugo Silva and Ines Moreau. "
       + "No step counts until it is confirmed by 2 witnesses."
   expect speech_at(edit ceremony, :make_key).contains("split it into 4 shares")
+}
+
+test "someone who took their card home isn't told to stand down when its key is voided" {
+  var ceremony = Ceremony(sample_plan)
+  go_to(edit ceremony, :close)
+  report(edit ceremony, :left("Amara Okafor", true))
+  report(edit ceremony, :recess)
+  go_to(edit ceremony, :check_seal(card_2))
+  tick(edit ceremony, number: 1)
+  expect speech_at(edit ceremony, :quarantine(card_2))
+    .starts_with("Ben Lindqvist, you now stand down.")
+  go_to(edit ceremony, :void_key)
+  tick(edit ceremony)
+  report(edit ceremony, :returned("Amara Okafor"))
+  expect speech_at(edit ceremony, :quarantine(card_1))
+    .starts_with("Amara Okafor, your card belongs to a key that is void. Please put the bag")
+  expect speech_at(edit ceremony, :close).contains("Amara Okafor holds Card 6")
+}
+
+test "after any mishaps, a step's words name what it touches, and whose hands that's in" (
+  seed: u32,
+) {
+  set_time_limit(120s)
+  ceremony = random_ceremony(seed)
+  for at, entry in ceremony.log {
+    :tick(ticked) = entry.event.action else continue
+    (before, after) = (entry.before, ceremony.log.get(at + 1)?.before else ceremony.room)
+    line = line_for(ceremony.plan, before, ticked.step)
+    for id in before.ids().filter(it => before.item(it) != after.item(it)) {
+      expect line.title.contains(before.item(id).name)
+        and line.speech.contains(before.item(id).name)
+      if (before.holder_of(id) else after.holder_of(id)) is some(holder) {
+        expect line.speech.contains("{holder}, ")
+      }
+    }
+
+    for person in before.people {
+      if line.speech.starts_with("{person.name}, ") { expect ticked.signers.has(person.name) }
+      if line.speech.starts_with("{person.name}, you now stand down") {
+        expect person.is_stood_down
+      }
+    }
+  }
 }
