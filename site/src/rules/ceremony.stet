@@ -8,6 +8,7 @@ import ./plan { Plan }
 import ./script { next_cue }
 import ./seals { Seal }
 import ./situation { Situation }
+import ./soundness { can_be_taken, is_sound }
 import ./steps { Step, keeper_for, perform }
 
 pub data Tick { step: Step, signers: List<Name>, number: Seal? = none }
@@ -32,6 +33,7 @@ pub type Ceremony {
     if entry.event.action is :tick(tick) { is_witnessed(@plan, entry.before, tick) }
   }
   claim @room.ledger.threshold == @plan.threshold
+  claim is_sound(@room)
 
 pub fn quorum_for(plan: Plan, room: Situation, step: Step) -> Quorum {
   claim result.witnesses == plan.witnesses_needed
@@ -53,6 +55,14 @@ pub fn Ceremony.new(plan: Plan) -> Ceremony { Ceremony { plan, room: Situation(p
 pub fn Ceremony.record(edit self, event: Event) {
   claim if fails { identical(self, old self) }
   claim if succeeds { @log == old @log + [Entry { event, before: old @room }] }
+
+  // The step that the script asks for is never refused, once it has its witnesses and its number.
+  claim if event.action is :tick(tick) and next_cue(old @room) returns cue {
+    succeeds
+      == (cue?.step == tick.step
+        and is_witnessed(@plan, old @room, tick)
+        and can_be_taken(old @room, tick.step, tick.number))
+  }
 
   // Nothing makes the ledger forget an item, a bag or who has held what.
   claim every seal in old @room.ledger.broken { @room.ledger.broken.has(seal) }

@@ -2,10 +2,13 @@
 // of trouble, the most urgent first, so a mishap in the middle of a detour needs no special case.
 import ./ledger { ItemId, Name }
 import ./situation { Situation }
+import ./soundness { is_secured, may_ask_for }
 import ./steps { Step }
 
 // Returns none when nothing is left to put right.
 pub fn mend(room: Situation) -> Step? {
+  claim may_ask_for(room, result)
+
   secure(room)
     else quarantine(room)
     else wind_up(room)
@@ -18,12 +21,17 @@ pub fn mend(room: Situation) -> Step? {
 
 // The machine can't be bagged with a card in it, so that comes out first.
 fn secure(room: Situation) -> Step? {
+  claim may_ask_for(room, result)
+  claim if result is none { is_secured(room) }
+
   exposed = room.exposed()
   id = try (exposed.first_where(it => room.item(it).is_card) else exposed.first())
   if room.item(id).place is :inside(_) { :withdraw(id) } else { :seal(id) }
 }
 
 fn quarantine(room: Situation) -> Step? {
+  claim if is_secured(room) { may_ask_for(room, result) }
+
   :quarantine(
     try room.struck.first_where(
       id => not room.is_outside(id) and room.item(id).place != :evidence_box
@@ -33,6 +41,8 @@ fn quarantine(room: Situation) -> Step? {
 
 // The ceremony can't go on without something that has no spare.
 fn wind_up(room: Situation) -> Step? {
+  claim if is_secured(room) { may_ask_for(room, result) }
+
   lacking = to_replace(room).first_where(id => spare_for(room, id) is none)
   if lacking is none and room.halt != :for_good { return none }
   :stow(room.items_at(:table).first() else return :call_off(lacking))
@@ -47,6 +57,8 @@ fn void_key(room: Situation) -> Step? {
 }
 
 fn bring_spare(room: Situation) -> Step? {
+  claim if is_secured(room) { may_ask_for(room, result) }
+
   id = try to_replace(room).first()
   :bring_spare(id, try spare_for(room, id))
 }
@@ -61,6 +73,8 @@ fn spare_for(room: Situation, id: ItemId) -> ItemId? {
 }
 
 fn fill_vacancy(room: Situation) -> Step? {
+  claim if is_secured(room) { may_ask_for(room, result) }
+
   card = try room.seats.first_where(seat => room.is_vacant(seat))?.card
   if room.holder_of(card) is not none { return :surrender(card) }
   :appoint(card, successor(room, card) else return :await_deputy(card))
@@ -75,6 +89,8 @@ fn successor(room: Situation, card: ItemId) -> Name? {
 
 // Whoever takes a bag from the table has its seal checked first.
 fn hand_over(room: Situation) -> Step? {
+  claim if is_secured(room) { may_ask_for(room, result) }
+
   card = try room.seats.first_where(seat => room.item(seat.card).place == :table)?.card
   if room.checked.has(card) { :hand_over(card) } else { :check_seal(card) }
 }

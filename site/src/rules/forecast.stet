@@ -2,12 +2,19 @@
 import ./script { Cue, next_cue }
 import ./seals { Seal }
 import ./situation { Situation }
+import ./soundness { is_sound }
 import ./steps { Step, perform }
 
 // A step to come, and the room as it will be just before.
 pub data Foreseen { cue: Cue, room: Situation }
 
 pub fn forecast(take room: Situation) -> List<Foreseen> {
+  proved require is_sound(room)
+
+  // The ledger never refuses a step. What's left out is looking up an item, and running out of
+  // 12-digit numbers.
+  claim never panics except [Situation.item, unused_number]
+
   var ahead = List<Foreseen>()
   while next_cue(room) is some(cue) {
     ahead.push(Foreseen { cue, room })

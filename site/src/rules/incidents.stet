@@ -6,6 +6,7 @@ import ./people { Person, Role }
 import ./plan { is_nameless }
 import ./seals { Seal }
 import ./situation { Situation }
+import ./soundness { is_sound }
 
 pub type Report =
   | left(name: Name, took_cards: Bool)
@@ -24,6 +25,9 @@ pub type Halt = mishap | recess | for_good | reopening
 pub type BadReport = not_here | not_away | name_missing | name_taken | not_now
 
 pub fn take_report(edit room: Situation, report: Report) {
+  proved require is_sound(room)
+  claim if succeeds { is_sound(room) }
+
   if room.is_over() { fail BadReport.not_now }
   match report {
     :left(name, took_cards) => note_departure(edit room, name, took_cards)
@@ -38,6 +42,9 @@ pub fn take_report(edit room: Situation, report: Report) {
 }
 
 fn note_departure(edit room: Situation, name: Name, took_cards: Bool) {
+  proved require is_sound(room)
+  claim is_sound(room)
+
   at = room.people.find_where(p => p.name == name and p.is_present) else fail BadReport.not_here
   room.people[at].is_present = false
   for card in room.items_at(:held_by(name)) {
@@ -68,6 +75,9 @@ fn sign_in(edit room: Situation, name: Name, role: Role) {
 // Takes an item out of use for good. That spoils the key if it had any part in it, and whoever was
 // keeping it stands down.
 pub fn strike(edit room: Situation, id: ItemId) {
+  proved require is_sound(room), id < room.ledger.items.size
+  claim is_sound(room) and identical(room.ledger, old room.ledger)
+
   if room.struck.has(id) { return }
   room.struck.push(id)
   room.stop()

@@ -90,6 +90,12 @@ pub fn Ledger.has_used(self, seal: Seal) -> Bool {
 
 fn Ledger.is_hosting(self, id: ItemId) -> Bool { @items.any(item => item.place == :inside(id)) }
 
+// Whether this card would leave someone short of the threshold.
+pub spec fn Ledger.may_hold(self, name: Name, id: ItemId) -> Bool {
+  id < @items.size
+    and (@items[id].handlers.has(name) or cards_handled(@items, name) + 1 < @threshold)
+}
+
 // Enters an item that's sealed in the safe.
 pub fn Ledger.stock(edit self, name: Str, is_card: Bool, seal: Seal) {
   claim fails == old @has_used(seal)

@@ -1,6 +1,6 @@
 // An observer who has read the README, and objects to anything that it rules out. They see the
-// people, the objects and the steps. They keep their own notes, and never look at the script's, such
-// as `checked` or `struck`, nor ask it who should confirm a step.
+// people, the objects and the steps. They keep their own notes, and never look at the script's,
+// such as `checked` or `struck`, nor ask it who should confirm a step.
 import ./ceremony { Ceremony, Tick }
 import ./incidents { Report }
 import ./ledger { ItemId, Name }
@@ -135,9 +135,8 @@ fn Notes.who_confirms(self, before: Situation, step: Step, after: Situation) -> 
 
 fn Notes.may_take(self, room: Situation, name: Name, card: ItemId) -> Bool {
   is_here = room.people.any(it => it.name == name and it.is_present and it.role != :witness)
-  others = room.ids().count(
-    id => id != card and (room.item(id).handlers.has(name) or @custodians.get(id) == name)
-  )
+  others = room.ids()
+    .count(id => id != card and (room.item(id).handlers.has(name) or @custodians.get(id) == name))
   is_here
     and not @stood_down.has(name)
     and (room.item(card).handlers.has(name) or others + 1 < @plan.threshold)

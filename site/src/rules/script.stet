@@ -3,6 +3,7 @@
 import ./detour { mend }
 import ./ledger { ItemId }
 import ./situation { Situation }
+import ./soundness { are_all_issued, is_unpacked, may_ask_for }
 import ./steps { Step }
 
 pub table Part | title: Str {
@@ -18,6 +19,8 @@ pub data Cue { part: Part, step: Step }
 
 // Returns none once the ceremony is over.
 pub fn next_cue(room: Situation) -> Cue? {
+  claim may_ask_for(room, result?.step)
+
   if room.phase == :not_begun or room.is_over() { return planned_cue(room) }
   if room.unannounced.first() is some(incident) {
     return Cue { part: :detour, step: :announce(incident) }
@@ -42,6 +45,8 @@ fn reopen(room: Situation) -> Step? {
 }
 
 fn planned_cue(room: Situation) -> Cue? {
+  claim may_ask_for(room, result?.step)
+
   match room.phase {
     :not_begun => Cue { part: :opening, step: :open }
     :roll_call => Cue { part: :opening, step: :call_roll }
@@ -66,6 +71,9 @@ fn unpack(room: Situation) -> Cue? {
 }
 
 fn issue(room: Situation) -> Cue? {
+  claim if result is none { are_all_issued(room) }
+  claim if room.phase == :issuing and is_unpacked(room) { may_ask_for(room, result?.step) }
+
   for seat in room.seats {
     card = seat.card
     step: Step = match (room.written.has(card), room.is_sealed(card)) {

@@ -4,6 +4,7 @@ import ./incidents { Halt, Incident }
 import ./ledger { Item, ItemId, Ledger, Name, Place, Threshold }
 import ./people { Person }
 import ./plan { Plan, card_name, is_same_name }
+import ./soundness { is_sound }
 
 pub type Phase = not_begun | roll_call | unpacking | issuing | packing | closed | called_off
 
@@ -36,6 +37,8 @@ pub data Situation {
 pub data UnsoundPlan {}
 
 pub fn Situation.new(plan: Plan) -> Situation {
+  claim if succeeds { is_sound(result) }
+
   if not plan.problems().is_empty() { fail UnsoundPlan {} }
   var room = Situation {
     ledger: Ledger(Threshold.of(plan.threshold) else fail UnsoundPlan {}),
@@ -48,6 +51,10 @@ pub fn Situation.new(plan: Plan) -> Situation {
 }
 
 fn Situation.fill_safe(edit self, plan: Plan) {
+  proved require identical(self, Situation { ledger: @ledger, chair: @chair, people: @people })
+  proved require @ledger.items.is_empty(), not plan.equipment.is_empty()
+  claim if succeeds { is_sound(self) }
+
   for piece in plan.equipment {
     id = @ledger.items.size
     @equipment.push(id)
@@ -72,6 +79,11 @@ pub fn Situation.item(self, id: ItemId) -> read Item { @ledger.items[id] }
 pub fn Situation.ids(self) -> List<ItemId> { List.filled_by(@ledger.items.size, id => id) }
 
 pub fn Situation.items_at(self, place: Place) -> List<ItemId> {
+  claim every id in result { id < @ledger.items.size and @item(id).place == place }
+  claim every id, item in @ledger.items {
+    if item.place == place { result.has(id) }
+  }
+
   @ids().filter(id => @item(id).place == place)
 }
 
@@ -100,12 +112,20 @@ pub fn Situation.is_outside(self, id: ItemId) -> Bool {
 
 // What's in the room and out of its bag.
 pub fn Situation.exposed(self) -> List<ItemId> {
+  claim every id in result {
+    id < @ledger.items.size and not @is_sealed(id) and not @is_outside(id)
+  }
+
+  claim every id in 0..@ledger.items.size { @is_sealed(id) or @is_outside(id) or result.has(id) }
+
   @ids().filter(id => not @is_sealed(id) and not @is_outside(id))
 }
 
 // Whether someone may keep this card. The cards that they're yet to be given count too, so that the
 // script never plans a step that the ledger would refuse.
 pub fn Situation.can_keep(self, name: Name, card: ItemId) -> Bool {
+  claim if result { @ledger.may_hold(name, card) }
+
   if not @people.any(p => p.name == name and p.is_present and not p.is_stood_down) { return false }
   if @item(card).handlers.has(name) { return true }
   cards =

@@ -4,6 +4,7 @@ import ./incidents { Incident, strike }
 import ./ledger { Breach, ItemId, Name, Place }
 import ./seals { Seal }
 import ./situation { Situation }
+import ./soundness { can_be_taken, is_due, is_equipment, is_sound }
 
 pub type Step =
   | open
@@ -64,6 +65,11 @@ fn keeper_of(room: Situation, id: ItemId) -> Name? {
 
 // `number` is what was read from the bag, in a step that checks one or seals one.
 pub fn perform(edit room: Situation, step: Step, number: Seal?) {
+  proved require is_sound(room), is_due(room, step)
+  claim succeeds == can_be_taken(old room, step, number)
+  claim if succeeds { is_sound(room) }
+  claim never panics
+
   match step {
     :open => room.phase = :roll_call
     :call_roll => room.phase = :unpacking
@@ -91,6 +97,9 @@ pub fn perform(edit room: Situation, step: Step, number: Seal?) {
 }
 
 fn check_seal(edit room: Situation, id: ItemId, reading: Seal) {
+  proved require is_sound(room), is_due(room, :check_seal(id))
+  claim succeeds and is_sound(room)
+
   if room.item(id).place == :safe { room.ledger.carry(id, :table) }
   on_record = room.item(id).seal else fail Breach.not_sealed
   if reading == on_record {
@@ -102,6 +111,9 @@ fn check_seal(edit room: Situation, id: ItemId, reading: Seal) {
 }
 
 fn unseal(edit room: Situation, id: ItemId) {
+  proved require is_sound(room), is_due(room, :unseal(id))
+  claim succeeds and is_sound(room)
+
   room.ledger.unseal(id)
   room.ledger.carry(id, rightful_place(room, id))
   room.to_reopen.retain(other => other != id)
@@ -109,11 +121,18 @@ fn unseal(edit room: Situation, id: ItemId) {
 }
 
 fn write_share(edit room: Situation, card: ItemId) {
+  proved require is_sound(room), is_due(room, :write_share(card))
+  claim succeeds and is_sound(room)
+
   room.ledger.carry(card, :inside(room.machine()))
   room.written.push(card)
 }
 
 fn seal(edit room: Situation, id: ItemId, number: Seal) {
+  proved require is_sound(room), is_due(room, :seal(id))
+  claim fails == (old room).ledger.has_used(number)
+  claim if succeeds { is_sound(room) }
+
   room.ledger.seal(id, number)
   room.checked.retain(other => other != id)
   if room.halt is not none and not room.written.has(id) { room.to_reopen.push(id) }
@@ -121,6 +140,9 @@ fn seal(edit room: Situation, id: ItemId, number: Seal) {
 
 // Every card has to be written again, so those that have gone home are of no more use.
 fn void_key(edit room: Situation) {
+  proved require is_sound(room), is_due(room, :void_key)
+  claim is_sound(room)
+
   room.phase = :unpacking
   room.is_key_spoiled = false
   room.written.clear()
@@ -131,6 +153,9 @@ fn void_key(edit room: Situation) {
 }
 
 fn bring_spare(edit room: Situation, struck: ItemId, spare: ItemId) {
+  proved require is_sound(room), is_due(room, :bring_spare(struck, spare))
+  claim is_sound(room)
+
   for edit piece in room.equipment {
     if piece == struck { piece = spare }
   }
@@ -143,6 +168,9 @@ fn bring_spare(edit room: Situation, struck: ItemId, spare: ItemId) {
 }
 
 fn appoint(edit room: Situation, card: ItemId, successor: Name) {
+  proved require is_sound(room), is_due(room, :appoint(card, successor))
+  claim is_sound(room)
+
   for edit seat in room.seats {
     if seat.card == card { seat.custodian = successor }
   }
@@ -160,5 +188,9 @@ fn resume(edit room: Situation) {
 }
 
 fn rightful_place(room: Situation, id: ItemId) -> Place {
+  proved require id < room.ledger.items.size
+  claim result == :table or result is :held_by(name) and room.ledger.may_hold(name, id)
+  claim if is_equipment(room, id) and is_sound(room) { result == :table }
+
   :held_by(keeper_of(room, id) else return :table)
 }

@@ -1,0 +1,118 @@
+// What the proofs know about the room between events, and about each step as it's asked for. None
+// of this runs. `next_cue` only asks for a step that's due, `perform` can take any step that's due,
+// and both a step and a report leave the room sound.
+import ./ledger { ItemId }
+import ./seals { Seal }
+import ./situation { Situation }
+import ./steps { Step }
+
+pub spec fn is_sound(room: Situation) -> Bool {
+  is_stocked(room) and is_tidy(room) and is_in_turn(room)
+}
+
+// There's a machine, and each list names the kind of item that it should.
+spec fn is_stocked(room: Situation) -> Bool {
+  room.equipment.size > 0
+    and (every id in room.equipment { is_equipment(room, id) })
+    and (every _, spare in room.twins { is_equipment(room, spare) })
+    and (every seat in room.seats { is_card(room, seat.card) })
+    and (every id in room.struck { id < room.ledger.items.size })
+}
+
+// Nobody holds equipment, and it's only ever open on the table.
+spec fn is_tidy(room: Situation) -> Bool {
+  every item in room.ledger.items {
+    if not item.is_card {
+      item.place is not :held_by(_) and (item.seal is not none or item.place == :table)
+    }
+  }
+}
+
+// The cards are written one at a time, and all are in bags after the wipe.
+spec fn is_in_turn(room: Situation) -> Bool {
+  is_slot_right = every id, item in room.ledger.items {
+    if item.place is :inside(_) { room.written.has(id) and has_turn(room, id) }
+  }
+
+  is_slot_right
+    and (room.phase != :packing or every seat in room.seats { is_bagged(room, seat.card) })
+}
+
+pub spec fn may_ask_for(room: Situation, step: Step?) -> Bool {
+  if is_sound(room) and step is some(next) { is_due(room, next) } else { true }
+}
+
+pub spec fn is_due(room: Situation, step: Step) -> Bool {
+  match step {
+    :open | :call_roll | :make_key | :void_key | :close | :call_off(_) => is_slot_empty(room)
+    :check_seal(id) | :stow(id) | :quarantine(id) => is_bagged(room, id)
+    :unseal(id) => is_bagged(room, id) and room.phase != :packing and is_slot_empty(room)
+    :write_share(card) =>
+      is_card(room, card) and is_bare(room, card) and has_turn(room, card) and is_slot_empty(room)
+    :withdraw(card) | :surrender(card) | :hand_over(card) => is_card(room, card)
+    :seal(id) => is_bare(room, id)
+      and room.ledger.items[id].place is not :inside(_)
+      and (is_card(room, id) or is_slot_empty(room))
+    :wipe => is_slot_empty(room) and are_all_issued(room)
+    :announce(incident) => room.unannounced.first() == incident
+    :bring_spare(struck, spare) => is_slot_empty(room)
+      and is_bagged(room, spare)
+      and is_card(room, struck) == is_card(room, spare)
+    :appoint(_, _) => is_slot_empty(room)
+    :await_deputy(card) => is_card(room, card)
+    :adjourn | :resume => true
+  }
+}
+
+// A step can be taken unless it waits for someone, or lacks a number that it can use.
+pub spec fn can_be_taken(room: Situation, step: Step, number: Seal?) -> Bool {
+  match step {
+    :await_deputy(_) => false
+    :check_seal(_) => number is not none
+    :seal(_) => number is some(seal) and not room.ledger.has_used(seal)
+    else => true
+  }
+}
+
+spec fn is_card(room: Situation, id: ItemId) -> Bool {
+  id < room.ledger.items.size and room.ledger.items[id].is_card
+}
+
+pub spec fn is_equipment(room: Situation, id: ItemId) -> Bool {
+  id < room.ledger.items.size and not room.ledger.items[id].is_card
+}
+
+spec fn is_bagged(room: Situation, id: ItemId) -> Bool {
+  id < room.ledger.items.size and room.ledger.items[id].seal is not none
+}
+
+spec fn is_bare(room: Situation, id: ItemId) -> Bool {
+  id < room.ledger.items.size and room.ledger.items[id].seal is none
+}
+
+spec fn is_issued(room: Situation, card: ItemId) -> Bool {
+  room.written.has(card) and is_bagged(room, card)
+}
+
+pub spec fn are_all_issued(room: Situation) -> Bool {
+  every seat in room.seats { is_issued(room, seat.card) }
+}
+
+spec fn has_turn(room: Situation, card: ItemId) -> Bool {
+  room.phase == :issuing
+    and is_unpacked(room)
+    and room.seats.first_where(seat => not is_issued(room, seat.card))?.card == card
+}
+
+pub spec fn is_unpacked(room: Situation) -> Bool {
+  every id in room.equipment { is_bare(room, id) }
+}
+
+spec fn is_slot_empty(room: Situation) -> Bool {
+  every item in room.ledger.items { item.place is not :inside(_) }
+}
+
+// All that's in the room is in a bag.
+pub spec fn is_secured(room: Situation) -> Bool {
+  every id, item in room.ledger.items { item.seal is not none or room.is_outside(id) }
+}
