@@ -5,6 +5,7 @@ import ./incidents { Report, take_report }
 import ./ledger { Name }
 import ./people { Quorum }
 import ./plan { Plan }
+import ./promises { has_consent, only_puts_down }
 import ./script { next_cue }
 import ./seals { Seal }
 import ./situation { Situation }
@@ -63,6 +64,13 @@ pub fn Ceremony.record(edit self, event: Event) {
         and is_witnessed(@plan, old @room, tick)
         and can_be_taken(old @room, tick.step, tick.number))
   }
+
+  // These say who has to confirm a step by what it does, and don't take `keeper_for`'s word for it.
+  claim if succeeds and event.action is :tick(tick) {
+    has_consent(old @room, tick.step, tick.signers, @room)
+  }
+
+  claim if succeeds and event.action is :report(report) { only_puts_down(old @room, report, @room) }
 
   // Nothing makes the ledger forget an item, a bag or who has held what.
   claim every seal in old @room.ledger.broken { @room.ledger.broken.has(seal) }

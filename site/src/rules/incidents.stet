@@ -1,9 +1,10 @@
 // What can happen that the script didn't ask for. These are facts, so they change the room at once,
 // and the witnesses confirm each one when it's announced.
 import json { Json }
-import ./ledger { ItemId, Name }
+import ./ledger { Item, ItemId, Name }
 import ./people { Person, Role }
 import ./plan { is_nameless }
+import ./promises { only_puts_down }
 import ./seals { Seal }
 import ./situation { Situation }
 import ./soundness { is_sound }
@@ -26,7 +27,7 @@ pub type BadReport = not_here | not_away | name_missing | name_taken | not_now
 
 pub fn take_report(edit room: Situation, report: Report) {
   proved require is_sound(room)
-  claim if succeeds { is_sound(room) }
+  claim if succeeds { is_sound(room) and only_puts_down(old room, report, room) }
 
   if room.is_over() { fail BadReport.not_now }
   match report {
@@ -44,10 +45,22 @@ pub fn take_report(edit room: Situation, report: Report) {
 fn note_departure(edit room: Situation, name: Name, took_cards: Bool) {
   proved require is_sound(room)
   claim is_sound(room)
+  claim if succeeds { only_puts_down(old room, :left(name, took_cards), room) }
 
   at = room.people.find_where(p => p.name == name and p.is_present) else fail BadReport.not_here
   room.people[at].is_present = false
-  for card in room.items_at(:held_by(name)) {
+  held = room.items_at(:held_by(name))
+  for done, card in held {
+    invariant room.ledger.items.size == (old room).ledger.items.size
+    invariant every id, was in (old room).ledger.items {
+      room.ledger.items[id]
+        == if not took_cards and held[..done].has(id) { Item { ..was, place: :table } } else { was }
+    }
+
+    prove every id: ItemId {
+      held[..done + 1].has(id) == (held[..done].has(id) or id == card)
+    }
+
     if not took_cards {
       room.put_down(card)
     } else if room.phase != :packing {

@@ -145,6 +145,7 @@ pub fn Ledger.carry(edit self, id: ItemId, to: Place) {
   claim if fails { identical(self, old self) } else { @items[id].place == to }
   claim @items[id].seal == old @items[id].seal and @items[id].is_card == old @items[id].is_card
   claim every name in old @items[id].handlers { @items[id].handlers.has(name) }
+  claim if succeeds and to is not :held_by(_) { @items[id] == Item { ..old @items[id], place: to } }
 
   if @is_hosting(id) { fail Breach.in_use }
   if to is :inside(host) {
@@ -161,6 +162,23 @@ pub fn Ledger.carry(edit self, id: ItemId, to: Place) {
   }
 
   @items[id].place = to
+}
+
+// At most this one item has changed, and nothing about it has been forgotten.
+pub spec fn Ledger.follows(self, before: Ledger, changed: ItemId?) -> Bool {
+  @threshold == before.threshold
+    and @items.size == before.items.size
+    and (every seal in before.broken { @broken.has(seal) })
+    and every id, was in before.items {
+      now = @items[id]
+      if changed == id {
+        now.is_card == was.is_card
+          and (every name in was.handlers { now.handlers.has(name) })
+          and (if was.seal is some(seal) { now.seal == seal or @broken.has(seal) } else { true })
+      } else {
+        now == was
+      }
+    }
 }
 
 // No object appears or vanishes, and all but one are as they were.

@@ -45,7 +45,8 @@ pub spec fn may_ask_for(room: Situation, step: Step?) -> Bool {
 pub spec fn is_due(room: Situation, step: Step) -> Bool {
   match step {
     :open | :call_roll | :make_key | :void_key | :close | :call_off(_) => is_slot_empty(room)
-    :check_seal(id) | :stow(id) | :quarantine(id) => is_bagged(room, id)
+    :check_seal(id) | :quarantine(id) => is_bagged(room, id)
+    :stow(id) => is_bagged(room, id) and room.ledger.items[id].place == :table
     :unseal(id) => is_bagged(room, id) and room.phase != :packing and is_slot_empty(room)
     :write_share(card) =>
       is_card(room, card) and is_bare(room, card) and has_turn(room, card) and is_slot_empty(room)

@@ -3,7 +3,7 @@ import json { Json }
 import ./incidents { Incident, strike }
 import ./ledger { Breach, ItemId, Name, Place }
 import ./seals { Seal }
-import ./situation { Situation }
+import ./situation { Seat, Situation }
 import ./soundness { can_be_taken, is_due, is_equipment, is_sound }
 
 pub type Step =
@@ -70,6 +70,23 @@ pub fn perform(edit room: Situation, step: Step, number: Seal?) {
   claim if succeeds { is_sound(room) }
   claim never panics
 
+  // It touches no item but its subject, and no hands but its keeper's.
+  claim if succeeds { room.ledger.follows(old room.ledger, step.subject()) }
+  claim if succeeds
+      and step.subject() is some(id)
+      and step is not :bring_spare(_, _) | :appoint(_, _) {
+    every place in [(old room).item(id).place, room.item(id).place] {
+      if place is :held_by(name) { keeper_for(old room, step) == name }
+    }
+  }
+
+  claim if step is :bring_spare(_, _) | :appoint(_, _) { identical(room.ledger, old room.ledger) }
+  claim room.seats.size == old room.seats.size
+  claim every at, seat in room.seats {
+    seat.custodian == (old room.seats)[at].custodian
+      or (step is :appoint(_, successor) and seat.custodian == successor)
+  }
+
   match step {
     :open => room.phase = :roll_call
     :call_roll => room.phase = :unpacking
@@ -114,8 +131,9 @@ fn unseal(edit room: Situation, id: ItemId) {
   proved require is_sound(room), is_due(room, :unseal(id))
   claim succeeds and is_sound(room)
 
+  place = rightful_place(room, id)
   room.ledger.unseal(id)
-  room.ledger.carry(id, rightful_place(room, id))
+  room.ledger.carry(id, place)
   room.to_reopen.retain(other => other != id)
   if room.halt is not none { room.halt = :reopening }
 }
@@ -169,7 +187,12 @@ fn bring_spare(edit room: Situation, struck: ItemId, spare: ItemId) {
 
 fn appoint(edit room: Situation, card: ItemId, successor: Name) {
   proved require is_sound(room), is_due(room, :appoint(card, successor))
-  claim is_sound(room)
+  claim is_sound(room) and identical(room, Situation { ..old room, seats: room.seats })
+  claim room.seats == (old room.seats).map(seat => if seat.card == card {
+    Seat { custodian: successor, card }
+  } else {
+    seat
+  })
 
   for edit seat in room.seats {
     if seat.card == card { seat.custodian = successor }

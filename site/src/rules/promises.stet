@@ -1,0 +1,38 @@
+// What the people at a ceremony can count on, in words that don't lean on the code that sees to it.
+// The claims in ceremony.stet say that these hold.
+import ./incidents { Report }
+import ./ledger { Item, Name }
+import ./situation { Situation }
+import ./steps { Step }
+
+// No card reaches or leaves anyone's hands, or has its bag read, cut or changed there, without
+// their word. Nor is anyone made a custodian without it.
+pub spec fn has_consent(before: Situation, step: Step, signers: [Name], after: Situation) -> Bool {
+  (were, are) = (before.ledger.items, after.ledger.items)
+  if are.size != were.size or after.seats.size != before.seats.size { return false }
+  holders_agree = every id, was in were {
+    if are[id] != was or step == :check_seal(id) {
+      is_signed_for(was, signers) and is_signed_for(are[id], signers)
+    }
+  }
+
+  holders_agree and every at, seat in after.seats {
+    seat.custodian == before.seats[at].custodian or signers.has(seat.custodian)
+  }
+}
+
+spec fn is_signed_for(item: Item, signers: [Name]) -> Bool {
+  if item.place is :held_by(name) { signers.has(name) } else { true }
+}
+
+// Nobody confirms a report, so all that it can do is move what someone left behind to the table.
+pub spec fn only_puts_down(before: Situation, report: Report, after: Situation) -> Bool {
+  (were, are) = (before.ledger.items, after.ledger.items)
+  after.seats == before.seats
+    and after.ledger.broken == before.ledger.broken
+    and are.size == were.size
+    and every id, was in were {
+      is_left_behind = report is :left(name, false) and was.place == :held_by(name)
+      are[id] == if is_left_behind { Item { ..was, place: :table } } else { was }
+    }
+}
