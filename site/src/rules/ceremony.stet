@@ -34,7 +34,9 @@ pub type Ceremony {
     if entry.event.action is :tick(tick) { is_witnessed(@plan, entry.before, tick) }
   }
   claim @room.ledger.threshold == @plan.threshold
+  claim @plan.witnesses_needed >= 1 and @room.chair == @plan.chair
   claim is_sound(@room)
+  claim every entry in @log { is_sound(entry.before) }
 
 pub fn quorum_for(plan: Plan, room: Situation, step: Step) -> Quorum {
   claim result.witnesses == plan.witnesses_needed

@@ -3,6 +3,7 @@ import json { Json }
 import unicode
 import ./ledger { Name }
 import ./people { Person }
+import ./promises { have_own_names }
 import ./seals { Seal }
 
 // `spare_seal` is on the bag of its twin, if it has one.
@@ -36,11 +37,17 @@ pub fn card_name(index: Int) -> Text { "Card {index + 1}" }
 pub fn Equipment.spare_name(self) -> Text { "{@name} (spare)" }
 
 // Returns a sentence for each thing that stops the ceremony from being held.
-pub fn Plan.problems(self) -> List<Text> { @cast_problems() + @stock_problems() }
+pub fn Plan.problems(self) -> List<Text> {
+  claim if result.is_empty() { @witnesses_needed >= 1 and have_own_names(@people(), @chair) }
+
+  @cast_problems() + @stock_problems()
+}
 
 pub fn Plan.cast_problems(self) -> List<Text> { @naming_problems() + @counting_problems() }
 
 fn Plan.naming_problems(self) -> List<Text> {
+  claim if result.is_empty() { have_own_names(@people(), @chair) }
+
   var found = List<Text>()
   names = @people().map(person => person.name) + [@chair]
   if @title.is_blank() { found.push("Say which election this is for.") }
@@ -100,8 +107,17 @@ pub fn is_same_name(a: Str, b: Str) -> Bool { name_key(a) == name_key(b) }
 
 // Returns the first spelling of each name that comes more than once.
 fn repeated(names: [Text]) -> List<Text> {
+  claim if result.is_empty() {
+    every at, name in names { is_nameless(name) or not names[..at].has(name) }
+  }
+
   var spellings = Map<Text, List<Text>>()
-  for name in names {
+  for done, name in names {
+    invariant every at, earlier in names[..done] {
+      is_nameless(earlier)
+        or (spellings.get(name_key(earlier))?.size else 0) > Int(names[..at].has(earlier))
+    }
+
     if not is_nameless(name) { spellings.get_or_insert(name_key(name), []).push(name) }
   }
 

@@ -2,8 +2,29 @@
 // The claims in ceremony.stet say that these hold.
 import ./incidents { Report }
 import ./ledger { Item, Name }
+import ./people { Person }
 import ./situation { Situation }
 import ./steps { Step }
+
+// Everyone has a name of their own, so nobody is counted as two witnesses, and nobody who keeps or
+// holds a card is a witness or the chair.
+pub spec fn has_roles_apart(room: Situation) -> Bool {
+  have_own_names(room.people, room.chair)
+    and (every seat in room.seats { can_be_custodian(room, seat.custodian) })
+    and every item in room.ledger.items {
+      if item.place is :held_by(name) { can_be_custodian(room, name) }
+    }
+}
+
+pub spec fn have_own_names(people: [Person], chair: Name) -> Bool {
+  every at, person in people {
+    person.name != chair and every earlier in 0..at { people[earlier].name != person.name }
+  }
+}
+
+pub spec fn can_be_custodian(room: Situation, name: Name) -> Bool {
+  any person in room.people { person.name == name and person.role != :witness }
+}
 
 // No card reaches or leaves anyone's hands, or has its bag read, cut or changed there, without
 // their word. Nor is anyone made a custodian without it.

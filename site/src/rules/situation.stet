@@ -4,6 +4,7 @@ import ./incidents { Halt, Incident }
 import ./ledger { Item, ItemId, Ledger, Name, Place, Threshold }
 import ./people { Person }
 import ./plan { Plan, card_name, is_same_name }
+import ./promises { have_own_names }
 import ./soundness { is_sound }
 
 pub type Phase = not_begun | roll_call | unpacking | issuing | packing | closed | called_off
@@ -53,6 +54,8 @@ pub fn Situation.new(plan: Plan) -> Situation {
 fn Situation.fill_safe(edit self, plan: Plan) {
   proved require identical(self, Situation { ledger: @ledger, chair: @chair, people: @people })
   proved require @ledger.items.is_empty(), not plan.equipment.is_empty()
+  proved require have_own_names(@people, @chair)
+  proved require every name in plan.custodians { @people.has(Person { name, role: :custodian }) }
   claim if succeeds { is_sound(self) }
 
   for piece in plan.equipment {

@@ -2,12 +2,13 @@
 // of this runs. `next_cue` only asks for a step that's due, `perform` can take any step that's due,
 // and both a step and a report leave the room sound.
 import ./ledger { ItemId }
+import ./promises { can_be_custodian, has_roles_apart }
 import ./seals { Seal }
 import ./situation { Situation }
 import ./steps { Step }
 
 pub spec fn is_sound(room: Situation) -> Bool {
-  is_stocked(room) and is_tidy(room) and is_in_turn(room)
+  is_stocked(room) and is_tidy(room) and is_in_turn(room) and has_roles_apart(room)
 }
 
 // There's a machine, and each list names the kind of item that it should.
@@ -59,7 +60,7 @@ pub spec fn is_due(room: Situation, step: Step) -> Bool {
     :bring_spare(struck, spare) => is_slot_empty(room)
       and is_bagged(room, spare)
       and is_card(room, struck) == is_card(room, spare)
-    :appoint(_, _) => is_slot_empty(room)
+    :appoint(_, successor) => is_slot_empty(room) and can_be_custodian(room, successor)
     :await_deputy(card) => is_card(room, card)
     :adjourn | :resume => true
   }
