@@ -5,7 +5,7 @@ import ./incidents { Report, take_report }
 import ./ledger { Name }
 import ./people { Quorum }
 import ./plan { Plan }
-import ./promises { has_consent, only_puts_down }
+import ./promises { has_consent, is_safe, only_puts_down }
 import ./script { next_cue }
 import ./seals { Seal }
 import ./situation { Situation }
@@ -73,6 +73,18 @@ pub fn Ceremony.record(edit self, event: Event) {
   }
 
   claim if succeeds and event.action is :report(report) { only_puts_down(old @room, report, @room) }
+
+  // A wrong seal, or being carried off before the wipe, strikes an item for good.
+  claim every id in old @room.struck { @room.struck.has(id) }
+  claim if succeeds and event.action is :tick(tick) and tick.step is :check_seal(id) {
+    tick.number == (old @room).item(id).seal or @room.struck.has(id)
+  }
+
+  claim if succeeds and event.action is :report(:left(name, true)) and old @room.phase != :packing {
+    every id, item in @room.ledger.items { item.place != :held_by(name) or @room.struck.has(id) }
+  }
+
+  claim if succeeds and event.action is :tick(tick) { is_safe(old @room, tick.step) }
 
   // Nothing makes the ledger forget an item, a bag or who has held what.
   claim every seal in old @room.ledger.broken { @room.ledger.broken.has(seal) }

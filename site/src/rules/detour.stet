@@ -1,13 +1,15 @@
 // Chooses the next step while the planned script is halted. Each line of `mend` looks for one kind
 // of trouble, the most urgent first, so a mishap in the middle of a detour needs no special case.
 import ./ledger { ItemId, Name }
+import ./promises { is_all_clear, is_secured }
 import ./situation { Situation }
-import ./soundness { is_secured, may_ask_for }
+import ./soundness { is_halted, is_sound, may_ask_for }
 import ./steps { Step }
 
 // Returns none when nothing is left to put right.
 pub fn mend(room: Situation) -> Step? {
-  claim may_ask_for(room, result)
+  claim if is_halted(room) { may_ask_for(room, result) }
+  claim if is_sound(room) and result is none { is_all_clear(room) }
 
   secure(room)
     else quarantine(room)
@@ -21,7 +23,7 @@ pub fn mend(room: Situation) -> Step? {
 
 // The machine can't be bagged with a card in it, so that comes out first.
 fn secure(room: Situation) -> Step? {
-  claim may_ask_for(room, result)
+  claim if is_halted(room) { may_ask_for(room, result) }
   claim if result is none { is_secured(room) }
 
   exposed = room.exposed()
@@ -30,8 +32,6 @@ fn secure(room: Situation) -> Step? {
 }
 
 fn quarantine(room: Situation) -> Step? {
-  claim if is_secured(room) { may_ask_for(room, result) }
-
   :quarantine(
     try room.struck.first_where(
       id => not room.is_outside(id) and room.item(id).place != :evidence_box
@@ -41,8 +41,6 @@ fn quarantine(room: Situation) -> Step? {
 
 // The ceremony can't go on without something that has no spare.
 fn wind_up(room: Situation) -> Step? {
-  claim if is_secured(room) { may_ask_for(room, result) }
-
   lacking = to_replace(room).first_where(id => spare_for(room, id) is none)
   if lacking is none and room.halt != :for_good { return none }
   :stow(room.items_at(:table).first() else return :call_off(lacking))
@@ -57,8 +55,6 @@ fn void_key(room: Situation) -> Step? {
 }
 
 fn bring_spare(room: Situation) -> Step? {
-  claim if is_secured(room) { may_ask_for(room, result) }
-
   id = try to_replace(room).first()
   :bring_spare(id, try spare_for(room, id))
 }
@@ -73,8 +69,6 @@ fn spare_for(room: Situation, id: ItemId) -> ItemId? {
 }
 
 fn fill_vacancy(room: Situation) -> Step? {
-  claim if is_secured(room) { may_ask_for(room, result) }
-
   card = try room.seats.first_where(seat => room.is_vacant(seat))?.card
   if room.holder_of(card) is not none { return :surrender(card) }
   :appoint(card, successor(room, card) else return :await_deputy(card))
@@ -89,8 +83,6 @@ fn successor(room: Situation, card: ItemId) -> Name? {
 
 // Whoever takes a bag from the table has its seal checked first.
 fn hand_over(room: Situation) -> Step? {
-  claim if is_secured(room) { may_ask_for(room, result) }
-
   card = try room.seats.first_where(seat => room.item(seat.card).place == :table)?.card
   if room.checked.has(card) { :hand_over(card) } else { :check_seal(card) }
 }

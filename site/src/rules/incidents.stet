@@ -7,7 +7,7 @@ import ./plan { is_nameless }
 import ./promises { only_puts_down }
 import ./seals { Seal }
 import ./situation { Situation }
-import ./soundness { is_sound }
+import ./soundness { is_halted, is_sound }
 
 pub type Report =
   | left(name: Name, took_cards: Bool)
@@ -46,11 +46,21 @@ fn note_departure(edit room: Situation, name: Name, took_cards: Bool) {
   proved require is_sound(room)
   claim is_sound(room)
   claim if succeeds { only_puts_down(old room, :left(name, took_cards), room) }
+  claim every id in old room.struck { room.struck.has(id) }
+  claim if succeeds and took_cards and old room.phase != :packing {
+    every id, item in room.ledger.items { item.place != :held_by(name) or room.struck.has(id) }
+  }
 
   at = room.people.find_where(p => p.name == name and p.is_present) else fail BadReport.not_here
   room.people[at].is_present = false
   held = room.items_at(:held_by(name))
   for done, card in held {
+    invariant is_sound(room) and room.phase == old room.phase
+    invariant if took_cards and room.phase != :packing {
+      every id in held[..done] { room.struck.has(id) }
+    }
+
+    invariant is_halted(room) or every id in held { took_cards or not room.struck.has(id) }
     invariant room.ledger.items.size == (old room).ledger.items.size
     invariant every id, was in (old room).ledger.items {
       room.ledger.items[id]
@@ -90,6 +100,9 @@ fn sign_in(edit room: Situation, name: Name, role: Role) {
 pub fn strike(edit room: Situation, id: ItemId) {
   proved require is_sound(room), id < room.ledger.items.size
   claim is_sound(room) and identical(room.ledger, old room.ledger)
+  claim every other: ItemId {
+    room.struck.has(other) == (other == id or (old room.struck).has(other))
+  }
 
   if room.struck.has(id) { return }
   room.struck.push(id)

@@ -1,7 +1,7 @@
 // What the people at a ceremony can count on, in words that don't lean on the code that sees to it.
 // The claims in ceremony.stet say that these hold.
 import ./incidents { Report }
-import ./ledger { Item, Name }
+import ./ledger { Item, ItemId, Name }
 import ./people { Person }
 import ./situation { Situation }
 import ./steps { Step }
@@ -56,4 +56,59 @@ pub spec fn only_puts_down(before: Situation, report: Report, after: Situation) 
       is_left_behind = report is :left(name, false) and was.place == :held_by(name)
       are[id] == if is_left_behind { Item { ..was, place: :table } } else { was }
     }
+}
+
+// Each item that's been struck is out of use, and is in the evidence box unless it has left the
+// room.
+pub spec fn is_all_clear(room: Situation) -> Bool {
+  not room.is_key_spoiled and every id in room.struck {
+    id < room.ledger.items.size
+      and (has_left(room, id) or room.ledger.items[id].place == :evidence_box)
+      and not is_in_use(room, id)
+  }
+}
+
+// Whoever holds it is out of the room.
+pub spec fn has_left(room: Situation, id: ItemId) -> Bool {
+  id < room.ledger.items.size and any person in room.people {
+    not person.is_present and room.ledger.items[id].place == :held_by(person.name)
+  }
+}
+
+pub spec fn is_in_use(room: Situation, id: ItemId) -> Bool {
+  room.equipment.has(id) or any seat in room.seats { seat.card == id }
+}
+
+// What has to be so before each of the steps that could do harm.
+pub spec fn is_safe(room: Situation, step: Step) -> Bool {
+  match step {
+    :unseal(id) | :write_share(id) => is_all_clear(room) and is_in_use(room, id)
+    :make_key | :resume => is_all_clear(room)
+    :wipe | :close => is_all_clear(room) and are_all_issued(room)
+    :appoint(_, _) | :hand_over(_) | :adjourn | :call_off(_) => is_secured(room)
+    // Nothing that had a part in the key is replaced until that key has been voided.
+    :bring_spare(struck, _) => is_secured(room) and not has_part_in_key(room, struck)
+    else => true
+  }
+}
+
+pub spec fn has_part_in_key(room: Situation, id: ItemId) -> Bool {
+  room.written.has(id) or (room.phase == :issuing and room.equipment.has(id))
+}
+
+// All that's in the room is in a bag.
+pub spec fn is_secured(room: Situation) -> Bool {
+  every id, item in room.ledger.items { item.seal is not none or has_left(room, id) }
+}
+
+pub spec fn are_all_issued(room: Situation) -> Bool {
+  every seat in room.seats { is_issued(room, seat.card) }
+}
+
+pub spec fn is_issued(room: Situation, card: ItemId) -> Bool {
+  room.written.has(card) and is_bagged(room, card)
+}
+
+pub spec fn is_bagged(room: Situation, id: ItemId) -> Bool {
+  id < room.ledger.items.size and room.ledger.items[id].seal is not none
 }

@@ -2,8 +2,9 @@
 // finds at most one of them exposed.
 import ./detour { mend }
 import ./ledger { ItemId }
+import ./promises { are_all_issued, is_all_clear }
 import ./situation { Situation }
-import ./soundness { are_all_issued, is_unpacked, may_ask_for }
+import ./soundness { is_unpacked, may_ask_for }
 import ./steps { Step }
 
 pub table Part | title: Str {
@@ -45,7 +46,7 @@ fn reopen(room: Situation) -> Step? {
 }
 
 fn planned_cue(room: Situation) -> Cue? {
-  claim may_ask_for(room, result?.step)
+  claim if is_all_clear(room) { may_ask_for(room, result?.step) }
 
   match room.phase {
     :not_begun => Cue { part: :opening, step: :open }
@@ -72,7 +73,9 @@ fn unpack(room: Situation) -> Cue? {
 
 fn issue(room: Situation) -> Cue? {
   claim if result is none { are_all_issued(room) }
-  claim if room.phase == :issuing and is_unpacked(room) { may_ask_for(room, result?.step) }
+  claim if room.phase == :issuing and is_unpacked(room) and is_all_clear(room) {
+    may_ask_for(room, result?.step)
+  }
 
   for seat in room.seats {
     card = seat.card

@@ -4,7 +4,7 @@ import ./incidents { Halt, Incident }
 import ./ledger { Item, ItemId, Ledger, Name, Place, Threshold }
 import ./people { Person }
 import ./plan { Plan, card_name, is_same_name }
-import ./promises { have_own_names }
+import ./promises { has_left, have_own_names, is_bagged }
 import ./soundness { is_sound }
 
 pub type Phase = not_begun | roll_call | unpacking | issuing | packing | closed | called_off
@@ -110,16 +110,20 @@ pub fn Situation.holder_of(self, id: ItemId) -> Name? {
 }
 
 pub fn Situation.is_outside(self, id: ItemId) -> Bool {
+  claim result == has_left(self, id)
+
   @people.any(person => not person.is_present and @holder_of(id) == person.name)
 }
 
 // What's in the room and out of its bag.
 pub fn Situation.exposed(self) -> List<ItemId> {
   claim every id in result {
-    id < @ledger.items.size and not @is_sealed(id) and not @is_outside(id)
+    id < @ledger.items.size and not is_bagged(self, id) and not has_left(self, id)
   }
 
-  claim every id in 0..@ledger.items.size { @is_sealed(id) or @is_outside(id) or result.has(id) }
+  claim every id in 0..@ledger.items.size {
+    is_bagged(self, id) or has_left(self, id) or result.has(id)
+  }
 
   @ids().filter(id => not @is_sealed(id) and not @is_outside(id))
 }

@@ -2,13 +2,20 @@
 // of this runs. `next_cue` only asks for a step that's due, `perform` can take any step that's due,
 // and both a step and a report leave the room sound.
 import ./ledger { ItemId }
-import ./promises { can_be_custodian, has_roles_apart }
+import ./promises {
+  are_all_issued, can_be_custodian, has_part_in_key, has_roles_apart, is_all_clear, is_bagged,
+  is_issued, is_safe,
+}
 import ./seals { Seal }
 import ./situation { Situation }
 import ./steps { Step }
 
 pub spec fn is_sound(room: Situation) -> Bool {
-  is_stocked(room) and is_tidy(room) and is_in_turn(room) and has_roles_apart(room)
+  is_stocked(room)
+    and is_tidy(room)
+    and is_in_turn(room)
+    and has_roles_apart(room)
+    and is_wary(room)
 }
 
 // There's a machine, and each list names the kind of item that it should.
@@ -29,23 +36,44 @@ spec fn is_tidy(room: Situation) -> Bool {
   }
 }
 
-// The cards are written one at a time, and all are in bags after the wipe.
+// The cards are written one at a time, and all are written and bagged by the wipe.
 spec fn is_in_turn(room: Situation) -> Bool {
   is_slot_right = every id, item in room.ledger.items {
     if item.place is :inside(_) { room.written.has(id) and has_turn(room, id) }
   }
 
-  is_slot_right
-    and (room.phase != :packing or every seat in room.seats { is_bagged(room, seat.card) })
+  is_slot_right and (room.phase != :packing or are_all_issued(room))
 }
+
+// Whatever is struck halts the script, and spoils the key if it had a part in that.
+spec fn is_wary(room: Situation) -> Bool {
+  (is_halted(room) or is_all_clear(room))
+    and (room.is_key_spoiled or every id in room.struck { not has_part_in_key(room, id) })
+}
+
+pub spec fn is_halted(room: Situation) -> Bool { room.halt is some(:mishap | :recess | :for_good) }
 
 pub spec fn may_ask_for(room: Situation, step: Step?) -> Bool {
   if is_sound(room) and step is some(next) { is_due(room, next) } else { true }
 }
 
 pub spec fn is_due(room: Situation, step: Step) -> Bool {
+  is_safe(room, step) and is_possible(room, step) and fits_halt(room, step)
+}
+
+// Only a detour changes who and what is in use, or touches something that's struck.
+spec fn fits_halt(room: Situation, step: Step) -> Bool {
   match step {
-    :open | :call_roll | :make_key | :void_key | :close | :call_off(_) => is_slot_empty(room)
+    :void_key | :bring_spare(_, _) | :appoint(_, _) => is_halted(room)
+    else => is_halted(room)
+      or if step.subject() is some(id) { not room.struck.has(id) } else { true }
+  }
+}
+
+spec fn is_possible(room: Situation, step: Step) -> Bool {
+  match step {
+    :open | :call_roll | :make_key | :wipe | :void_key | :close | :call_off(_) =>
+      is_slot_empty(room)
     :check_seal(id) | :quarantine(id) => is_bagged(room, id)
     :stow(id) => is_bagged(room, id) and room.ledger.items[id].place == :table
     :unseal(id) => is_bagged(room, id) and room.phase != :packing and is_slot_empty(room)
@@ -55,12 +83,13 @@ pub spec fn is_due(room: Situation, step: Step) -> Bool {
     :seal(id) => is_bare(room, id)
       and room.ledger.items[id].place is not :inside(_)
       and (is_card(room, id) or is_slot_empty(room))
-    :wipe => is_slot_empty(room) and are_all_issued(room)
     :announce(incident) => room.unannounced.first() == incident
     :bring_spare(struck, spare) => is_slot_empty(room)
+      and room.struck.has(struck)
       and is_bagged(room, spare)
       and is_card(room, struck) == is_card(room, spare)
-    :appoint(_, successor) => is_slot_empty(room) and can_be_custodian(room, successor)
+    :appoint(card, successor) =>
+      is_card(room, card) and is_slot_empty(room) and can_be_custodian(room, successor)
     :await_deputy(card) => is_card(room, card)
     :adjourn | :resume => true
   }
@@ -84,20 +113,8 @@ pub spec fn is_equipment(room: Situation, id: ItemId) -> Bool {
   id < room.ledger.items.size and not room.ledger.items[id].is_card
 }
 
-spec fn is_bagged(room: Situation, id: ItemId) -> Bool {
-  id < room.ledger.items.size and room.ledger.items[id].seal is not none
-}
-
 spec fn is_bare(room: Situation, id: ItemId) -> Bool {
   id < room.ledger.items.size and room.ledger.items[id].seal is none
-}
-
-spec fn is_issued(room: Situation, card: ItemId) -> Bool {
-  room.written.has(card) and is_bagged(room, card)
-}
-
-pub spec fn are_all_issued(room: Situation) -> Bool {
-  every seat in room.seats { is_issued(room, seat.card) }
 }
 
 spec fn has_turn(room: Situation, card: ItemId) -> Bool {
@@ -112,9 +129,4 @@ pub spec fn is_unpacked(room: Situation) -> Bool {
 
 spec fn is_slot_empty(room: Situation) -> Bool {
   every item in room.ledger.items { item.place is not :inside(_) }
-}
-
-// All that's in the room is in a bag.
-pub spec fn is_secured(room: Situation) -> Bool {
-  every id, item in room.ledger.items { item.seal is not none or room.is_outside(id) }
 }

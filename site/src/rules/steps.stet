@@ -66,9 +66,11 @@ fn keeper_of(room: Situation, id: ItemId) -> Name? {
 // `number` is what was read from the bag, in a step that checks one or seals one.
 pub fn perform(edit room: Situation, step: Step, number: Seal?) {
   proved require is_sound(room), is_due(room, step)
+  proved require if step.subject() is some(id) { id < room.ledger.items.size }
   claim succeeds == can_be_taken(old room, step, number)
   claim if succeeds { is_sound(room) }
   claim never panics
+  claim every id in old room.struck { room.struck.has(id) }
 
   // It touches no item but its subject, and no hands but its keeper's.
   claim if succeeds { room.ledger.follows(old room.ledger, step.subject()) }
