@@ -5,11 +5,13 @@ import ./incidents { Report, take_report }
 import ./ledger { Name }
 import ./people { Quorum }
 import ./plan { Plan }
-import ./promises { has_consent, is_safe, only_puts_down }
+import ./promises {
+  has_consent, is_bagged, is_read, is_safe, is_vouched_for, only_puts_down, was_written,
+}
 import ./script { next_cue }
 import ./seals { Seal }
 import ./situation { Situation }
-import ./soundness { can_be_taken, is_sound }
+import ./soundness { can_be_taken, is_breaking_off, is_sound }
 import ./steps { Step, keeper_for, perform }
 
 pub data Tick { step: Step, signers: List<Name>, number: Seal? = none }
@@ -37,6 +39,11 @@ pub type Ceremony {
   claim @plan.witnesses_needed >= 1 and @room.chair == @plan.chair
   claim is_sound(@room)
   claim every entry in @log { is_sound(entry.before) }
+  // The script's notes agree with the log.
+  claim every card in @room.written { was_written(@log, card) }
+  claim is_breaking_off(@room) or every id in @room.checked {
+    if is_bagged(@room, id) { is_read(@log, @room, id) }
+  }
 
 pub fn quorum_for(plan: Plan, room: Situation, step: Step) -> Quorum {
   claim result.witnesses == plan.witnesses_needed
@@ -85,6 +92,9 @@ pub fn Ceremony.record(edit self, event: Event) {
   }
 
   claim if succeeds and event.action is :tick(tick) { is_safe(old @room, tick.step) }
+  claim if succeeds and event.action is :tick(tick) {
+    is_vouched_for(old @log, old @room, tick.step)
+  }
 
   // Nothing makes the ledger forget an item, a bag or who has held what.
   claim every seal in old @room.ledger.broken { @room.ledger.broken.has(seal) }

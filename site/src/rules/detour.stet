@@ -3,13 +3,13 @@
 import ./ledger { ItemId, Name }
 import ./promises { is_all_clear, is_secured }
 import ./situation { Situation }
-import ./soundness { is_halted, is_sound, may_ask_for }
+import ./soundness { is_breaking_off, is_halted, is_sound, may_ask_for }
 import ./steps { Step }
 
 // Returns none when nothing is left to put right.
 pub fn mend(room: Situation) -> Step? {
   claim if is_halted(room) { may_ask_for(room, result) }
-  claim if is_sound(room) and result is none { is_all_clear(room) }
+  claim if is_sound(room) and result is none { is_all_clear(room) and not is_breaking_off(room) }
 
   secure(room)
     else quarantine(room)

@@ -7,7 +7,7 @@ import ./plan { is_nameless }
 import ./promises { only_puts_down }
 import ./seals { Seal }
 import ./situation { Situation }
-import ./soundness { is_halted, is_sound }
+import ./soundness { is_breaking_off, is_halted, is_sound }
 
 pub type Report =
   | left(name: Name, took_cards: Bool)
@@ -28,6 +28,9 @@ pub type BadReport = not_here | not_away | name_missing | name_taken | not_now
 pub fn take_report(edit room: Situation, report: Report) {
   proved require is_sound(room)
   claim if succeeds { is_sound(room) and only_puts_down(old room, report, room) }
+  claim room.written == old room.written
+  claim every id in room.checked { (old room.checked).has(id) }
+  claim if succeeds and (report == :recess or is_breaking_off(old room)) { is_breaking_off(room) }
 
   if room.is_over() { fail BadReport.not_now }
   match report {
@@ -46,6 +49,7 @@ fn note_departure(edit room: Situation, name: Name, took_cards: Bool) {
   proved require is_sound(room)
   claim is_sound(room)
   claim if succeeds { only_puts_down(old room, :left(name, took_cards), room) }
+  claim if is_breaking_off(old room) { is_breaking_off(room) }
   claim every id in old room.struck { room.struck.has(id) }
   claim if succeeds and took_cards and old room.phase != :packing {
     every id, item in room.ledger.items { item.place != :held_by(name) or room.struck.has(id) }
@@ -60,6 +64,7 @@ fn note_departure(edit room: Situation, name: Name, took_cards: Bool) {
       every id in held[..done] { room.struck.has(id) }
     }
 
+    invariant if is_breaking_off(old room) { is_breaking_off(room) }
     invariant is_halted(room) or every id in held { took_cards or not room.struck.has(id) }
     invariant room.ledger.items.size == (old room).ledger.items.size
     invariant every id, was in (old room).ledger.items {

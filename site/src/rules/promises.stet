@@ -1,8 +1,10 @@
 // What the people at a ceremony can count on, in words that don't lean on the code that sees to it.
 // The claims in ceremony.stet say that these hold.
+import ./ceremony { Entry }
 import ./incidents { Report }
 import ./ledger { Item, ItemId, Name }
 import ./people { Person }
+import ./seals { Seal }
 import ./situation { Situation }
 import ./steps { Step }
 
@@ -111,4 +113,40 @@ pub spec fn is_issued(room: Situation, card: ItemId) -> Bool {
 
 pub spec fn is_bagged(room: Situation, id: ItemId) -> Bool {
   id < room.ledger.items.size and room.ledger.items[id].seal is not none
+}
+
+// What the log has to show before a bag is opened or handed over, and before the last steps.
+pub spec fn is_vouched_for(log: [Entry], room: Situation, step: Step) -> Bool {
+  match step {
+    :unseal(id) | :hand_over(id) => is_read(log, room, id)
+    :wipe | :close => every seat in room.seats {
+      was_written(log, seat.card) and (is_read(log, room, seat.card) or has_left(room, seat.card))
+    }
+    else => true
+  }
+}
+
+pub spec fn is_read(log: [Entry], room: Situation, id: ItemId) -> Bool {
+  is_bagged(room, id) and was_read(log, id, room.ledger.items[id].seal)
+}
+
+// This number was read from the item's bag, and no recess has been called or taken since.
+pub spec fn was_read(log: [Entry], id: ItemId, seal: Seal?) -> Bool {
+  latest = log.last() else return false
+  match latest.event.action {
+    :tick(tick) if tick.step == :check_seal(id) and tick.number == seal => true
+    :tick(tick) if tick.step == :adjourn => false
+    :report(:recess) => false
+    else => was_read(log[..log.size - 1], id, seal)
+  }
+}
+
+// A share was written to the card, and no key has been made or voided since.
+pub spec fn was_written(log: [Entry], card: ItemId) -> Bool {
+  latest = log.last() else return false
+  match latest.event.action {
+    :tick(tick) if tick.step == :write_share(card) => true
+    :tick(tick) if tick.step is :make_key | :void_key => false
+    else => was_written(log[..log.size - 1], card)
+  }
 }

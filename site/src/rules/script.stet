@@ -4,7 +4,7 @@ import ./detour { mend }
 import ./ledger { ItemId }
 import ./promises { are_all_issued, is_all_clear }
 import ./situation { Situation }
-import ./soundness { is_unpacked, may_ask_for }
+import ./soundness { is_breaking_off, is_unpacked, may_ask_for }
 import ./steps { Step }
 
 pub table Part | title: Str {
@@ -46,7 +46,7 @@ fn reopen(room: Situation) -> Step? {
 }
 
 fn planned_cue(room: Situation) -> Cue? {
-  claim if is_all_clear(room) { may_ask_for(room, result?.step) }
+  claim if is_all_clear(room) and not is_breaking_off(room) { may_ask_for(room, result?.step) }
 
   match room.phase {
     :not_begun => Cue { part: :opening, step: :open }
@@ -73,7 +73,10 @@ fn unpack(room: Situation) -> Cue? {
 
 fn issue(room: Situation) -> Cue? {
   claim if result is none { are_all_issued(room) }
-  claim if room.phase == :issuing and is_unpacked(room) and is_all_clear(room) {
+  claim if room.phase == :issuing
+      and is_unpacked(room)
+      and is_all_clear(room)
+      and not is_breaking_off(room) {
     may_ask_for(room, result?.step)
   }
 

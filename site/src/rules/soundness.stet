@@ -3,8 +3,8 @@
 // and both a step and a report leave the room sound.
 import ./ledger { ItemId }
 import ./promises {
-  are_all_issued, can_be_custodian, has_part_in_key, has_roles_apart, is_all_clear, is_bagged,
-  is_issued, is_safe,
+  are_all_issued, can_be_custodian, has_left, has_part_in_key, has_roles_apart, is_all_clear,
+  is_bagged, is_issued, is_safe,
 }
 import ./seals { Seal }
 import ./situation { Situation }
@@ -42,7 +42,9 @@ spec fn is_in_turn(room: Situation) -> Bool {
     if item.place is :inside(_) { room.written.has(id) and has_turn(room, id) }
   }
 
-  is_slot_right and (room.phase != :packing or are_all_issued(room))
+  is_slot_right
+    and (not is_before_key(room) or room.written.is_empty())
+    and (room.phase != :packing or are_all_issued(room))
 }
 
 // Whatever is struck halts the script, and spoils the key if it had a part in that.
@@ -53,12 +55,17 @@ spec fn is_wary(room: Situation) -> Bool {
 
 pub spec fn is_halted(room: Situation) -> Bool { room.halt is some(:mishap | :recess | :for_good) }
 
+pub spec fn is_breaking_off(room: Situation) -> Bool { room.halt is some(:recess | :for_good) }
+
 pub spec fn may_ask_for(room: Situation, step: Step?) -> Bool {
   if is_sound(room) and step is some(next) { is_due(room, next) } else { true }
 }
 
 pub spec fn is_due(room: Situation, step: Step) -> Bool {
-  is_safe(room, step) and is_possible(room, step) and fits_halt(room, step)
+  is_safe(room, step)
+    and is_possible(room, step)
+    and fits_halt(room, step)
+    and fits_readings(room, step)
 }
 
 // Only a detour changes who and what is in use, or touches something that's struck.
@@ -70,10 +77,22 @@ spec fn fits_halt(room: Situation, step: Step) -> Bool {
   }
 }
 
+// The script relies on no reading while a recess, or the end, has been called.
+spec fn fits_readings(room: Situation, step: Step) -> Bool {
+  match step {
+    :unseal(id) | :hand_over(id) =>
+      not is_breaking_off(room) and room.checked.has(id) and is_bagged(room, id)
+    :wipe | :close => not is_breaking_off(room)
+      and every seat in room.seats { room.checked.has(seat.card) or has_left(room, seat.card) }
+    :resume => not is_breaking_off(room)
+    else => true
+  }
+}
+
 spec fn is_possible(room: Situation, step: Step) -> Bool {
   match step {
-    :open | :call_roll | :make_key | :wipe | :void_key | :close | :call_off(_) =>
-      is_slot_empty(room)
+    :open | :call_roll | :make_key => is_slot_empty(room) and is_before_key(room)
+    :wipe | :void_key | :close | :call_off(_) => is_slot_empty(room)
     :check_seal(id) | :quarantine(id) => is_bagged(room, id)
     :stow(id) => is_bagged(room, id) and room.ledger.items[id].place == :table
     :unseal(id) => is_bagged(room, id) and room.phase != :packing and is_slot_empty(room)
@@ -103,6 +122,10 @@ pub spec fn can_be_taken(room: Situation, step: Step, number: Seal?) -> Bool {
     :seal(_) => number is some(seal) and not room.ledger.has_used(seal)
     else => true
   }
+}
+
+spec fn is_before_key(room: Situation) -> Bool {
+  room.phase is :not_begun | :roll_call | :unpacking
 }
 
 spec fn is_card(room: Situation, id: ItemId) -> Bool {

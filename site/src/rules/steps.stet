@@ -2,9 +2,10 @@
 import json { Json }
 import ./incidents { Incident, strike }
 import ./ledger { Breach, ItemId, Name, Place }
+import ./promises { is_bagged }
 import ./seals { Seal }
 import ./situation { Seat, Situation }
-import ./soundness { can_be_taken, is_due, is_equipment, is_sound }
+import ./soundness { can_be_taken, is_breaking_off, is_due, is_equipment, is_sound }
 
 pub type Step =
   | open
@@ -71,6 +72,27 @@ pub fn perform(edit room: Situation, step: Step, number: Seal?) {
   claim if succeeds { is_sound(room) }
   claim never panics
   claim every id in old room.struck { room.struck.has(id) }
+
+  // How it keeps the notes of what's been written and read.
+  claim if succeeds {
+    every card in room.written {
+      step == :write_share(card)
+        or ((old room.written).has(card) and step is not :make_key | :void_key)
+    }
+  }
+
+  claim if succeeds and step != :adjourn and is_breaking_off(old room) { is_breaking_off(room) }
+  claim if succeeds {
+    every id in room.checked {
+      if is_bagged(room, id) {
+        seal = room.ledger.items[id].seal
+        (step == :check_seal(id) and number == seal)
+          or (step != :adjourn
+            and (old room.checked).has(id)
+            and (old room).ledger.items[id].seal == seal)
+      }
+    }
+  }
 
   // It touches no item but its subject, and no hands but its keeper's.
   claim if succeeds { room.ledger.follows(old room.ledger, step.subject()) }
