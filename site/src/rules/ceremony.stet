@@ -39,6 +39,8 @@ pub type Ceremony {
   claim @plan.witnesses_needed >= 1 and @room.chair == @plan.chair
   claim is_sound(@room)
   claim every entry in @log { is_sound(entry.before) }
+  // No method takes anything back, even one that's added later.
+  claim every method { @plan == old @plan and @log.starts_with(old @log) }
   // The script's notes agree with the log.
   claim every card in @room.written { was_written(@log, card) }
   claim is_breaking_off(@room) or every id in @room.checked {
@@ -130,11 +132,18 @@ pub fn Ceremony.lacks_witnesses(self) -> Bool {
 }
 
 pub fn Ceremony.to_record(self) -> Record {
+  claim result.plan == @plan and result.events == @log.map(entry => entry.event)
+
   Record { plan: @plan, events: @log.map(entry => entry.event) }
 }
 
 // Returns none if the plan or any event breaks a rule, as one that was edited by hand may.
 pub fn Record.replay(self) -> Ceremony? {
+  // No event is skipped or altered on the way in.
+  claim if result is some(ceremony) {
+    ceremony.plan == @plan and ceremony.log.map(entry => entry.event) == @events
+  }
+
   var ceremony = Ceremony(@plan) catch _ { return none }
   for event in @events {
     ceremony.record(event) catch _ { return none }
@@ -145,6 +154,14 @@ pub fn Record.replay(self) -> Ceremony? {
 
 // Returns false if the rules refuse the event.
 pub fn Record.add(edit self, event: Event) -> Bool {
+  claim if result {
+    identical(self, Record { ..old self, events: old @events + [event] })
+  } else {
+    identical(self, old self)
+  }
+
+  claim if result { Ceremony.record(event: event) returned _ }
+
   var ceremony = @replay() else return false
   ceremony.record(event) catch _ { return false }
   @events.push(event)

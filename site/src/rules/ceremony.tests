@@ -1,3 +1,4 @@
+import ./chance { random_ceremony }
 import ./helpers { act, card_1, card_2, go_to, tick }
 import ./ledger { Breach }
 import ./rehearsal { sample_plan }
@@ -33,4 +34,36 @@ test "a saved record plays back to the same ceremony, unless a step has been cut
   expect record.replay() == ceremony
   _ = record.events.remove(2)
   expect record.replay() is none
+}
+
+test "any ceremony plays back from its file to just the same" (seed: u32) {
+  set_time_limit(120s)
+  ceremony = random_ceremony(seed)
+  expect json.decode<Record>(json.encode(ceremony.to_record())).replay() == ceremony
+}
+
+// Two tabs can show the same step, and each adds its tick to whatever was saved last.
+test "a saved record takes a step once, and takes nothing that would make it unreadable" {
+  opening = Event {
+    at: Clock.now(),
+    action: :tick(Tick { step: :open, signers: sample_plan.witnesses }),
+  }
+
+  var record = Record { plan: sample_plan }
+  expect not record.add(Event { ..opening, action: :tick(Tick { step: :open, signers: [] }) })
+  expect record.add(opening)
+  expect not record.add(opening)
+  expect record.events == [opening] and record.replay()?.steps_done() == 1
+}
+
+test "a record with an unsound plan neither opens nor grows" {
+  unsound = each(
+    Plan { ..sample_plan, threshold: 1 },
+    Plan { ..sample_plan, witnesses_needed: 0 },
+    Plan { ..sample_plan, witnesses: ["Grace Tan", "Grace Tan"] },
+    Plan { ..sample_plan, card_seals: [1, 2, 3, 40117] },
+  )
+  var record = Record { plan: unsound }
+  expect record.replay() is none
+  expect not record.add(Event { at: Clock.now(), action: :report(:recess) })
 }

@@ -67,6 +67,17 @@ test "a new bag needs an unused number, which is read back the same" {
   expect heading(tab) == "Check the seal on Card 2"
 }
 
+test "a step that couldn't be saved isn't passed over in silence" {
+  tab = rehearse()
+  tab.set_storage_full(true)
+  sign_and_tick(tab)
+  expect tab.is_visible("Your changes couldn't be saved on this device.")
+  tab.set_storage_full(false)
+  sign_and_tick(tab)
+  tab.reload()
+  expect heading(tab) == "Check the seal on the Key machine"
+}
+
 test "a second tab follows along, and drops what was confirmed for a step that has passed" {
   first = rehearse()
   second = open_tab("/")

@@ -1,5 +1,7 @@
+import json
 import test_tabs { css, wait }
 import ../driver { heading, open_at, rehearse, sign_and_tick }
+import ../rules/ceremony { Record }
 import ../rules/helpers { card_1, machine }
 import ../rules/plan { Plan }
 import ../rules/rehearsal { sample_plan }
@@ -36,4 +38,13 @@ test "a real ceremony has no stand-ins" {
   tab = open_at(:check_seal(machine), plan: Plan { ..sample_plan, is_rehearsal: false })
   expect tab.is_visible("Tick this step")
   expect not tab.is_visible(each("Let the cast play", "Hear the right number"))
+}
+
+test "the cast stops if another tab puts a real ceremony in the rehearsal's place" {
+  tab = rehearse()
+  tab.click("Let the cast play")
+  real = Record { plan: Plan { ..sample_plan, is_rehearsal: false } }
+  tab.store(:unsent, "ceremony", `{"record":` + json.encode(real) + "}")
+  wait(1m)
+  expect heading(tab) == "Open the ceremony"
 }
