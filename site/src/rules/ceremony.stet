@@ -6,7 +6,8 @@ import ./ledger { Name }
 import ./people { Quorum }
 import ./plan { Plan }
 import ./promises {
-  has_consent, is_bagged, is_read, is_safe, is_vouched_for, only_puts_down, was_written,
+  follows_the_door, has_consent, has_same_people, is_bagged, is_read, is_safe, is_vouched_for,
+  only_puts_down, was_written,
 }
 import ./script { next_cue }
 import ./seals { Seal }
@@ -37,6 +38,7 @@ pub type Ceremony {
   }
   claim @room.ledger.threshold == @plan.threshold
   claim @plan.witnesses_needed >= 1 and @room.chair == @plan.chair
+  claim @room.seats.size == @plan.custodians.size
   claim is_sound(@room)
   claim every entry in @log { is_sound(entry.before) }
   // No method takes anything back, even one that's added later.
@@ -83,6 +85,14 @@ pub fn Ceremony.record(edit self, event: Event) {
 
   claim if succeeds and event.action is :report(report) { only_puts_down(old @room, report, @room) }
 
+  // Who counts as being in the room is just what was reported.
+  claim if succeeds {
+    match event.action {
+      :report(report) => follows_the_door(old @room, report, @room)
+      :tick(_) => has_same_people(old @room, @room)
+    }
+  }
+
   // A wrong seal, or being carried off before the wipe, strikes an item for good.
   claim every id in old @room.struck { @room.struck.has(id) }
   claim if succeeds and event.action is :tick(tick) and tick.step is :check_seal(id) {
@@ -93,6 +103,7 @@ pub fn Ceremony.record(edit self, event: Event) {
     every id, item in @room.ledger.items { item.place != :held_by(name) or @room.struck.has(id) }
   }
 
+  // No step is ticked at a time when it could do harm.
   claim if succeeds and event.action is :tick(tick) { is_safe(old @room, tick.step) }
   claim if succeeds and event.action is :tick(tick) {
     is_vouched_for(old @log, old @room, tick.step)

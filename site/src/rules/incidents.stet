@@ -4,7 +4,7 @@ import json { Json }
 import ./ledger { Item, ItemId, Name }
 import ./people { Person, Role }
 import ./plan { is_nameless }
-import ./promises { only_puts_down }
+import ./promises { follows_the_door, has_same_people, only_puts_down }
 import ./seals { Seal }
 import ./situation { Situation }
 import ./soundness { is_breaking_off, is_halted, is_sound }
@@ -28,6 +28,7 @@ pub type BadReport = not_here | not_away | name_missing | name_taken | not_now
 pub fn take_report(edit room: Situation, report: Report) {
   proved require is_sound(room)
   claim if succeeds { is_sound(room) and only_puts_down(old room, report, room) }
+  claim if succeeds { follows_the_door(old room, report, room) }
   claim room.written == old room.written
   claim every id in room.checked { (old room.checked).has(id) }
   claim if succeeds and (report == :recess or is_breaking_off(old room)) { is_breaking_off(room) }
@@ -49,6 +50,7 @@ fn note_departure(edit room: Situation, name: Name, took_cards: Bool) {
   proved require is_sound(room)
   claim is_sound(room)
   claim if succeeds { only_puts_down(old room, :left(name, took_cards), room) }
+  claim if succeeds { follows_the_door(old room, :left(name, took_cards), room) }
   claim if is_breaking_off(old room) { is_breaking_off(room) }
   claim every id in old room.struck { room.struck.has(id) }
   claim if succeeds and took_cards and old room.phase != :packing {
@@ -64,6 +66,7 @@ fn note_departure(edit room: Situation, name: Name, took_cards: Bool) {
       every id in held[..done] { room.struck.has(id) }
     }
 
+    invariant follows_the_door(old room, :left(name, took_cards), room)
     invariant if is_breaking_off(old room) { is_breaking_off(room) }
     invariant is_halted(room) or every id in held { took_cards or not room.struck.has(id) }
     invariant room.ledger.items.size == (old room).ledger.items.size
@@ -105,6 +108,7 @@ fn sign_in(edit room: Situation, name: Name, role: Role) {
 pub fn strike(edit room: Situation, id: ItemId) {
   proved require is_sound(room), id < room.ledger.items.size
   claim is_sound(room) and identical(room.ledger, old room.ledger)
+  claim has_same_people(old room, room)
   claim every other: ItemId {
     room.struck.has(other) == (other == id or (old room.struck).has(other))
   }

@@ -39,6 +39,7 @@ pub fn Equipment.spare_name(self) -> Text { "{@name} (spare)" }
 // Returns a sentence for each thing that stops the ceremony from being held.
 pub fn Plan.problems(self) -> List<Text> {
   claim if result.is_empty() { @witnesses_needed >= 1 and have_own_names(@people(), @chair) }
+  claim if result.is_empty() { @card_seals.size >= @custodians.size }
 
   @cast_problems() + @stock_problems()
 }

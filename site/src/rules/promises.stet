@@ -28,6 +28,24 @@ pub spec fn can_be_custodian(room: Situation, name: Name) -> Bool {
   any person in room.people { person.name == name and person.role != :witness }
 }
 
+// Whoever was last reported to have left is out of the room, and nobody's name or role changes.
+pub spec fn follows_the_door(before: Situation, report: Report, after: Situation) -> Bool {
+  after.people.size == before.people.size + Int(report is :joined(_, _))
+    and every at, was in before.people {
+      now = after.people[at]
+      is_present = report != :left(was.name, true)
+        and report != :left(was.name, false)
+        and (was.is_present or report == :returned(was.name))
+      now.name == was.name and now.role == was.role and now.is_present == is_present
+    }
+}
+
+pub spec fn has_same_people(before: Situation, after: Situation) -> Bool {
+  after.people.size == before.people.size and every at, was in before.people {
+    after.people[at] == Person { ..was, is_stood_down: after.people[at].is_stood_down }
+  }
+}
+
 // No card reaches or leaves anyone's hands, or has its bag read, cut or changed there, without
 // their word. Nor is anyone made a custodian without it.
 pub spec fn has_consent(before: Situation, step: Step, signers: [Name], after: Situation) -> Bool {

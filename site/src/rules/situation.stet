@@ -38,7 +38,9 @@ pub data Situation {
 pub data UnsoundPlan {}
 
 pub fn Situation.new(plan: Plan) -> Situation {
-  claim if succeeds { is_sound(result) }
+  claim if succeeds {
+    is_sound(result) and result.seats.size == plan.custodians.size
+  }
 
   if not plan.problems().is_empty() { fail UnsoundPlan {} }
   var room = Situation {
@@ -57,6 +59,9 @@ fn Situation.fill_safe(edit self, plan: Plan) {
   proved require have_own_names(@people, @chair)
   proved require every name in plan.custodians { @people.has(Person { name, role: :custodian }) }
   claim if succeeds { is_sound(self) }
+  claim if succeeds {
+    @seats.size == min(plan.custodians.size, plan.card_seals.size)
+  }
 
   for piece in plan.equipment {
     id = @ledger.items.size

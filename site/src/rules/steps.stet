@@ -2,7 +2,7 @@
 import json { Json }
 import ./incidents { Incident, strike }
 import ./ledger { Breach, ItemId, Name, Place }
-import ./promises { is_bagged }
+import ./promises { has_same_people, is_bagged }
 import ./seals { Seal }
 import ./situation { Seat, Situation }
 import ./soundness { can_be_taken, is_breaking_off, is_due, is_equipment, is_sound }
@@ -72,6 +72,11 @@ pub fn perform(edit room: Situation, step: Step, number: Seal?) {
   claim if succeeds { is_sound(room) }
   claim never panics
   claim every id in old room.struck { room.struck.has(id) }
+  claim if succeeds and step is :check_seal(id) {
+    number == (old room).ledger.items[id].seal or room.struck.has(id)
+  }
+
+  claim has_same_people(old room, room)
 
   // How it keeps the notes of what's been written and read.
   claim if succeeds {
@@ -140,6 +145,7 @@ pub fn perform(edit room: Situation, step: Step, number: Seal?) {
 fn check_seal(edit room: Situation, id: ItemId, reading: Seal) {
   proved require is_sound(room), is_due(room, :check_seal(id))
   claim succeeds and is_sound(room)
+  claim if is_breaking_off(old room) { is_breaking_off(room) }
 
   if room.item(id).place == :safe { room.ledger.carry(id, :table) }
   on_record = room.item(id).seal else fail Breach.not_sealed
