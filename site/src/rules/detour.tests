@@ -6,7 +6,7 @@ import ./helpers {
 }
 import ./plan { Plan }
 import ./rehearsal { sample_plan }
-import ./steps { NotReady }
+import ./steps { NotReady, keeper_for }
 
 fn steps_ahead(ceremony: Ceremony) -> List<Step> { forecast(ceremony.room).map(it => it.cue.step) }
 
@@ -159,4 +159,28 @@ test "a struck card that's brought back stops the bags from being reopened" {
   go_to(edit ceremony, :unseal(drive))
   report(edit ceremony, :returned("Amara Okafor"))
   expect detour(ceremony)[..3] == [:seal(card_1), :seal(machine), :quarantine(card_1)]
+}
+
+test "two bare cards are sealed in their order, each by whoever has it" {
+  var ceremony = at_step(:write_share(card_1))
+  report(edit ceremony, :left("Amara Okafor", true))
+  go_to(edit ceremony, :withdraw(card_5))
+  report(edit ceremony, :returned("Amara Okafor"))
+  expect detour(ceremony)[..3] == [:seal(card_1), :withdraw(card_5), :seal(card_5)]
+  go_to(edit ceremony, :seal(card_1))
+  expect keeper_for(ceremony.room, :seal(card_1)) == "Amara Okafor"
+}
+
+test "a custodian for whom a spare would be one card too many keeps the card that they have" {
+  var ceremony = at_step(:wipe, plan: Plan { ..sample_plan, deputies: [] })
+  report(edit ceremony, :left("Chen Wei", false))
+  go_to(edit ceremony, :wipe)
+  report(edit ceremony, :left("Amara Okafor", false))
+  report(edit ceremony, :returned("Amara Okafor"))
+  go_to(edit ceremony, :check_seal(card_3))
+  tick(edit ceremony, number: 1)
+  expect detour(ceremony) == [
+    :quarantine(card_3), :void_key, :bring_spare(card_3, card_5), :appoint(card_5, "Ben Lindqvist"),
+    :check_seal(machine), :unseal(machine), :check_seal(drive), :unseal(drive), :resume,
+  ]
 }

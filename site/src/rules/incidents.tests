@@ -20,6 +20,15 @@ test "a card that's carried off is struck, and spoils the key if it has a share"
   expect ceremony.room.struck == [card_1] and ceremony.room.is_key_spoiled == has_share
 }
 
+test "a struck card that's carried off again is struck only once" {
+  var ceremony = Ceremony(sample_plan)
+  go_to(edit ceremony, :seal(card_1))
+  report(edit ceremony, :left("Amara Okafor", true))
+  report(edit ceremony, :returned("Amara Okafor"))
+  report(edit ceremony, :left("Amara Okafor", true))
+  expect ceremony.room.struck == [card_1]
+}
+
 test "a custodian may take their card home once the machine has been wiped" {
   var ceremony = Ceremony(sample_plan)
   go_to(edit ceremony, :close)

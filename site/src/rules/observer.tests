@@ -3,7 +3,7 @@
 // such as `checked` or `struck`, nor ask it who should confirm a step.
 import ./ceremony { Ceremony, Tick }
 import ./incidents { Report }
-import ./ledger { ItemId, Name }
+import ./ledger { ItemId, Name, Place }
 import ./plan { Plan }
 import ./script { next_cue }
 import ./situation { Situation }
@@ -40,6 +40,7 @@ pub fn observe(ceremony: Ceremony) {
       :report(report) => notes.hear(before, report, after)
       :tick(tick) => {
         notes.expect_right_signers(before, tick, after)
+        expect_done(before, tick, after)
         notes.expect_safe(before, tick.step)
         notes.expect_needed(before, tick.step)
         notes.see(before, tick)
@@ -104,6 +105,29 @@ fn Notes.see(edit self, before: Situation, tick: Tick) {
     :appoint(card, successor) => @custodians[card] = successor
     :adjourn => (@trusted, @is_recess_due) = (Set<ItemId>(), false)
     else => {}
+  }
+}
+
+// The step's object ends up as its words say.
+fn expect_done(before: Situation, tick: Tick, after: Situation) {
+  id = tick.step.subject() else return
+  (was, now) = (before.item(id), after.item(id))
+  expect match tick.step {
+    :check_seal(_) => now.place == if was.place == :safe { Place.table } else { was.place }
+    :unseal(_) => if was.is_card { now.place is :held_by(_) } else { now.place == :table }
+    :write_share(_) => now.place == :inside(before.machine())
+    :withdraw(_) => was.place is :inside(_) and now.place is :table | :held_by(_)
+    :stow(_) => now.place == :safe
+    :quarantine(_) => now.place == :evidence_box
+    :surrender(_) => now.place == :table
+    :hand_over(_) => was.place == :table and now.place is :held_by(_)
+    else => now.place == was.place
+  }
+
+  expect now.seal == match tick.step {
+    :seal(_) => tick.number
+    :unseal(_) => none
+    else => was.seal
   }
 }
 

@@ -26,6 +26,9 @@ test "no two objects share a name or a seal" {
     == ["More than one object is called Card 2.", "Seal 51403 is on more than one bag."]
 }
 
+expect Plan { ..sample_plan, equipment: [Equipment { name: " ", seal: 7 }] }.problems()
+  == ["Give each piece of equipment a name."]
+
 test "a plan says all that it lacks" {
   plan = Plan {
     ..sample_plan,
