@@ -6,8 +6,8 @@ import ./ledger { Name }
 import ./people { Quorum }
 import ./plan { Plan }
 import ./promises {
-  follows_the_door, has_consent, has_same_people, is_bagged, is_read, is_safe, is_vouched_for,
-  only_puts_down, was_written,
+  earns_phase, follows_the_door, has_consent, has_same_people, is_bagged, is_read, is_safe,
+  is_vouched_for, only_puts_down, was_written,
 }
 import ./script { next_cue }
 import ./seals { Seal }
@@ -107,6 +107,12 @@ pub fn Ceremony.record(edit self, event: Event) {
   claim if succeeds and event.action is :tick(tick) { is_safe(old @room, tick.step) }
   claim if succeeds and event.action is :tick(tick) {
     is_vouched_for(old @log, old @room, tick.step)
+  }
+
+  claim if event.action is :tick(tick) {
+    earns_phase(old @room, tick.step, @room)
+  } else {
+    @room.phase == old @room.phase
   }
 
   // Nothing makes the ledger forget an item, a bag or who has held what.

@@ -104,11 +104,27 @@ pub spec fn is_safe(room: Situation, step: Step) -> Bool {
   match step {
     :unseal(id) | :write_share(id) => is_all_clear(room) and is_in_use(room, id)
     :make_key | :resume => is_all_clear(room)
-    :wipe | :close => is_all_clear(room) and are_all_issued(room)
+    :wipe => is_all_clear(room) and are_all_issued(room)
+    :close => is_all_clear(room) and are_all_issued(room) and room.phase == :packing
     :appoint(_, _) | :hand_over(_) | :adjourn | :call_off(_) => is_secured(room)
     // Nothing that had a part in the key is replaced until that key has been voided.
     :bring_spare(struck, _) => is_secured(room) and not has_part_in_key(room, struck)
     else => true
+  }
+}
+
+// Only the wipe counts as one, and only the closing step completes the ceremony.
+pub spec fn earns_phase(before: Situation, step: Step, after: Situation) -> Bool {
+  match after.phase {
+    :packing => before.phase == :packing or step == :wipe
+    :closed => before.phase == :closed or step == :close
+    else => true
+  }
+}
+
+pub spec fn has_one_share_a_card(room: Situation) -> Bool {
+  every at, seat in room.seats {
+    every earlier in 0..at { room.seats[earlier].card != seat.card }
   }
 }
 

@@ -3,8 +3,8 @@
 // and both a step and a report leave the room sound.
 import ./ledger { ItemId }
 import ./promises {
-  are_all_issued, can_be_custodian, has_left, has_part_in_key, has_roles_apart, is_all_clear,
-  is_bagged, is_issued, is_safe,
+  are_all_issued, can_be_custodian, has_left, has_one_share_a_card, has_part_in_key,
+  has_roles_apart, is_all_clear, is_bagged, is_issued, is_safe,
 }
 import ./seals { Seal }
 import ./situation { Situation }
@@ -15,6 +15,7 @@ pub spec fn is_sound(room: Situation) -> Bool {
     and is_tidy(room)
     and is_in_turn(room)
     and has_roles_apart(room)
+    and has_one_share_a_card(room)
     and is_wary(room)
 }
 
@@ -106,6 +107,7 @@ spec fn is_possible(room: Situation, step: Step) -> Bool {
     :bring_spare(struck, spare) => is_slot_empty(room)
       and room.struck.has(struck)
       and is_bagged(room, spare)
+      and (every seat in room.seats { seat.card != spare })
       and is_card(room, struck) == is_card(room, spare)
     :appoint(card, successor) =>
       is_card(room, card) and is_slot_empty(room) and can_be_custodian(room, successor)

@@ -2,7 +2,7 @@
 import json { Json }
 import ./incidents { Incident, strike }
 import ./ledger { Breach, ItemId, Name, Place }
-import ./promises { has_same_people, is_bagged }
+import ./promises { earns_phase, has_same_people, is_bagged }
 import ./seals { Seal }
 import ./situation { Seat, Situation }
 import ./soundness { can_be_taken, is_breaking_off, is_due, is_equipment, is_sound }
@@ -76,7 +76,7 @@ pub fn perform(edit room: Situation, step: Step, number: Seal?) {
     number == (old room).ledger.items[id].seal or room.struck.has(id)
   }
 
-  claim has_same_people(old room, room)
+  claim has_same_people(old room, room) and earns_phase(old room, step, room)
 
   // How it keeps the notes of what's been written and read.
   claim if succeeds {
