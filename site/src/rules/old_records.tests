@@ -74,9 +74,10 @@ test "an old record that stops in a detour can be carried on to the end" {
   expect ceremony.room.seats.map(seat => seat.custodian) == ["Eve", "Bo", "Cy"]
 }
 
-// The files above can't have every detour, so this stands for a thousand more. If it fails, some
-// record that could be saved today will no longer open. The only other reason is an edit to
-// chance.tests, and then take the new value in a commit that leaves the rules alone.
+// The files above can't have every detour, so this stands for a thousand more. If it fails, the
+// script has changed, and records that were saved before may no longer open. The only other reason
+// is an edit to chance.tests or helpers.tests. Then take the new value, in a commit that leaves the
+// rules alone.
 test "the steps come in the order that they always have, and ask for the same people" {
   set_time_limit(120s)
   var hash = sha256.Sha256()
