@@ -146,6 +146,7 @@ fn check_seal(edit room: Situation, id: ItemId, reading: Seal) {
   proved require is_sound(room), is_due(room, :check_seal(id))
   claim succeeds and is_sound(room)
   claim if is_breaking_off(old room) { is_breaking_off(room) }
+  claim reading == (old room).ledger.items[id].seal or room.struck.has(id)
 
   if room.item(id).place == :safe { room.ledger.carry(id, :table) }
   on_record = room.item(id).seal else fail Breach.not_sealed
