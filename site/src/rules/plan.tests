@@ -45,3 +45,9 @@ test "a plan says all that it lacks" {
     "Each custodian needs a card.",
   ]
 }
+
+test "a name that was pasted with a no-break space, or typed on a phone, is the same person" {
+  (typed, again) = each(("Chen Wei", "Chen\u{a0}Wei"), ("Dara O'Neil", "Dara O’Neil"))
+  plan = Plan { ..sample_plan, custodians: [typed, again], threshold: 2 }
+  expect plan.problems() == ["{typed} is listed more than once. Each person has one role."]
+}
