@@ -1,3 +1,6 @@
+import ./ceremony { Ceremony }
+import ./helpers { report }
+import ./incidents { BadReport }
 import ./rehearsal { sample_plan }
 
 expect sample_plan.problems().is_empty()
@@ -51,3 +54,40 @@ test "a name that was pasted with a no-break space, or typed on a phone, is the 
   plan = Plan { ..sample_plan, custodians: [typed, again], threshold: 2 }
   expect plan.problems() == ["{typed} is listed more than once. Each person has one role."]
 }
+
+// Unicode's own lists say which characters leave no mark on the page.
+fn inkless_chars() -> List<Char> {
+  var found = List<Char>()
+  for property in ["White_Space", "Default_Ignorable_Code_Point"] {
+    ranges = unicode.property_ranges(property) else panic("Unicode has this property")
+    for range in ranges.chunks(2) {
+      for code in range[0]..=range[1] { found.push(Char(u32(code))) }
+    }
+  }
+
+  found
+}
+
+fn expect_one_person(name: Str, twin: Str) {
+  plan = Plan { ..sample_plan, chair: name }
+  expect not Plan { ..plan, deputies: [twin] }.problems().is_empty()
+  var ceremony = Ceremony(plan)
+  expect report(edit ceremony, :joined(twin, :deputy)) fails BadReport.name_taken
+}
+
+test "nothing that leaves no mark makes a name, or a new person out of an old one" {
+  set_time_limit(120s)
+  for blank in inkless_chars() {
+    expect is_nameless("{blank}")
+    expect_one_person("Zoë Hart", "Z{blank}oe{blank}\u{308}{blank}Hart{blank}")
+  }
+}
+
+test "nor does the form that a keyboard gives a letter, an apostrophe or a hyphen" {
+  (apostrophe, hyphen) = (each("'", "’", "‘", "ʼ"), each("-", "\u{2010}", "\u{2011}", "–"))
+  first = each("Sofia", "Soﬁa", "Ｓｏｆｉａ")
+  expect_one_person("Sofia O'Neil-Hart", "{first} O{apostrophe}Neil{hyphen}Hart")
+}
+
+expect not is_same_name("Zoë Hart", each("Zoe Hart", "Zoë Hart 2", "Zoë B. Hart"))
+expect not is_same_name("Drive 1.1", "Drive 11")
