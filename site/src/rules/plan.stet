@@ -99,8 +99,21 @@ fn Plan.stock_problems(self) -> List<Text> {
   found
 }
 
-// Neither capitals nor spaces make two people out of one.
-fn name_key(name: Str) -> Text { unicode.name_key(name).replace(" ", "") }
+// Capitals, spaces, invisible characters and a keyboard's habits don't make two people out of one.
+fn name_key(name: Str) -> Text {
+  var marks = ""
+  for c in unicode.nfkc(name).chars {
+    if not c.is_space() and not unicode.is_default_ignorable(c) { marks.push_char(plain_form(c)) }
+  }
+
+  unicode.name_key(marks)
+}
+
+table plain_form(c: Char) -> Char {
+  '‘' or '’' or 'ʼ'       => '\''
+  '\u{2010}'..='\u{2015}' => '-'
+  else                    => c
+}
 
 pub fn is_nameless(name: Str) -> Bool { name_key(name).is_blank() }
 
