@@ -1,6 +1,8 @@
 import test_tabs { BrowserTab, css, open_tab }
 import ../driver { fill_in_plan, heading, open_at, sign_and_tick }
 import ../rules/old_records
+import ../rules/plan { Plan }
+import ../rules/rehearsal { sample_plan }
 
 with test_tabs
 
@@ -63,4 +65,15 @@ test "a damaged save isn't passed over in silence" {
   tab.store(:unsent, "ceremony", "torn")
   tab.click("Download what was saved")
   expect tab.downloads()[0].text() == "torn"
+}
+
+// A page isn't told if its download was blocked, or if "Save as" was canceled.
+test "a real ceremony stays in the browser if its file didn't arrive" {
+  tab = open_at(:make_key, plan: Plan { ..sample_plan, is_rehearsal: false })
+  tab.click("More")
+  tab.click("Put the ceremony away…")
+  expect tab.downloads().size == 1
+  tab.press("escape")
+  tab.reload()
+  expect heading(tab) == "Make the key"
 }
