@@ -11,6 +11,11 @@ const config = site.Config { base: "./" }
 
 claim before session.forget() { dialog.confirm returned true }
 
+// Nobody is asked to give up a record until they've had the chance to see that its file arrived.
+claim before dialog.confirm(_, _, _, _, is_destructive) {
+  if is_destructive { Files.download called }
+}
+
 view Page() {
   var is_planning = false
 
