@@ -9,7 +9,10 @@ import ./views/welcome { Welcome }
 
 const config = site.Config { base: "./" }
 
-claim before session.forget() { dialog.confirm returned true }
+claim before session.forget(record) {
+  dialog.confirm returned true
+    and (record.plan.is_rehearsal or record_files.download(record) called)
+}
 
 // Nobody is asked to give up a record until they've had the chance to see that its file arrived.
 claim before dialog.confirm(_, _, _, _, is_destructive) {

@@ -28,13 +28,20 @@ pub fn open(record: Record) {
   @saved.change(it => if it.record?.replay() is none { it.record = copy record })
 }
 
-pub fn forget() {
-  if @ceremony is some(ceremony) and not ceremony.plan.is_rehearsal {
+// Returns false, and changes nothing, if what's saved is no longer this record.
+pub fn forget(record: Record) -> Bool {
+  is_forgotten = @saved.change(it => {
+    if it.record != record { return false }
+    it.record = none
+    true
+  })
+
+  if is_forgotten and not record.plan.is_rehearsal and record.replay() is some(ceremony) {
     broken = copy ceremony.room.ledger.broken
     @saved_draft.change(it => it.drop_seals(broken))
   }
 
-  @saved.set(Saved {})
+  is_forgotten
 }
 
 // Returns false, and changes nothing, if the rules refuse the action.

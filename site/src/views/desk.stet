@@ -33,7 +33,7 @@ pub view Desk(ceremony: Ceremony) {
         view label(tab) { {tab.label} }
       </tabs.Tabs>
     </div>
-    <RecordMenu is_rehearsal={ceremony.plan.is_rehearsal}/>
+    <RecordMenu ceremony={ceremony}/>
   </header>
   <main>
     <tabs.Panel id="sheets" class="panel">

@@ -6,38 +6,37 @@ import uploads
 import widgets/dialog
 import widgets/menus
 import widgets/toasts
-import ../rules/ceremony { Record }
+import ../rules/ceremony { Ceremony, Record }
 import ../session
 
-fn download_record() {
-  ceremony = session.ceremony else return
-  Files.download(File([json.encode(ceremony.to_record())], "ceremony-record.json"))
-}
+const file_name = "ceremony-record.json"
+
+pub fn download(record: Record) { Files.download(File([json.encode(record)], file_name)) }
 
 pub action put_away() {
   skip if running
 
-  is_real = session.ceremony?.plan.is_rehearsal == false
-  is_sure = if is_real {
-    await dialog.confirm(
-      "Put this ceremony away?",
-      detail: "Its record is downloaded, and removed from this browser. Open that file to carry on.",
-      accept: "Download and remove",
-      is_destructive: true,
-    )
-  } else {
+  record = session.ceremony?.to_record() else return
+  is_sure = if record.plan.is_rehearsal {
     await dialog.confirm(
       "End this rehearsal?",
       detail: "Its record is thrown away.",
       accept: "End it",
     )
+  } else {
+    // The page can't tell whether a download was blocked or canceled, so the chair has to look.
+    download(record)
+    await dialog.confirm(
+      "Put this ceremony away?",
+      detail: "First see that {file_name} has been saved, since that will be the only copy. Open it to carry on.",
+      accept: "It's saved, so remove it",
+      is_destructive: true,
+    )
   }
 
-  if not is_sure { return }
-
-  // Another tab may have begun a real ceremony while the question was up.
-  if session.ceremony?.plan.is_rehearsal == false { download_record() }
-  session.forget()
+  if is_sure and not session.forget(record) {
+    toasts.show("The ceremony has changed in another tab, so it's been kept.", kind: :error)
+  }
 }
 
 action open_file(file: File) {
@@ -56,12 +55,12 @@ action open_file(file: File) {
   session.open(record)
 }
 
-pub view RecordMenu(is_rehearsal: Bool) {
+pub view RecordMenu(ceremony: Ceremony) {
   <menus.Menu class="ghost icon" aria-label="More">
     view label() { <Icon name={icons.ellipsis}/> }
-    <menus.MenuItem on.click={download_record()}>"Download the record"</menus.MenuItem>
+    <menus.MenuItem on.click={download(ceremony.to_record())}>"Download the record"</menus.MenuItem>
     <menus.MenuItem on.click={put_away()}>
-      if is_rehearsal { "End the rehearsal…" } else { "Put the ceremony away…" }
+      if ceremony.plan.is_rehearsal { "End the rehearsal…" } else { "Put the ceremony away…" }
     </menus.MenuItem>
   </menus.Menu>
 }

@@ -41,7 +41,7 @@ test "a record from an earlier version opens, from a file or from the browser's 
 
 test "a real ceremony is downloaded as it's put away, and its broken seals leave the plan" {
   set_time_limit(120s)
-  (start, downloads, seal) = each(("Begin the ceremony", 1, ""), ("Rehearse it first", 0, "20"))
+  (start, downloads, seal) = each(("Begin the ceremony", 2, ""), ("Rehearse it first", 0, "20"))
   tab = fill_in_plan()
   tab.click(start)
   for step in 1..=4 {
@@ -49,10 +49,10 @@ test "a real ceremony is downloaded as it's put away, and its broken seals leave
     sign_and_tick(tab)
   }
 
-  for answer in ["Cancel", if downloads == 1 { "Download and remove" } else { "End it" }] {
+  for answer in ["Cancel", if downloads > 0 { "It's saved, so remove it" } else { "End it" }] {
     expect heading(tab) == "Make the key"
     tab.click("More")
-    tab.click(if downloads == 1 { "Put the ceremony away…" } else { "End the rehearsal…" })
+    tab.click(if downloads > 0 { "Put the ceremony away…" } else { "End the rehearsal…" })
     tab.click(answer)
   }
 
@@ -76,4 +76,16 @@ test "a real ceremony stays in the browser if its file didn't arrive" {
   tab.press("escape")
   tab.reload()
   expect heading(tab) == "Make the key"
+}
+
+test "a ceremony that has gone on in another tab isn't removed for a file that lacks its steps" {
+  tab = open_at(:make_key, plan: Plan { ..sample_plan, is_rehearsal: false })
+  other = open_tab("/")
+  tab.click("More")
+  tab.click("Put the ceremony away…")
+  sign_and_tick(other)
+  tab.click("It's saved, so remove it")
+  expect tab.is_visible("The ceremony has changed in another tab, so it's been kept.")
+  tab.reload()
+  expect heading(tab) == "Check the seal on Card 1"
 }
