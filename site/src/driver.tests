@@ -7,9 +7,13 @@ import ./rules/plan { Plan }
 import ./rules/rehearsal { sample_plan }
 import ./rules/steps { Step }
 
+pub fn saved_text(ceremony: Ceremony) -> Text {
+  `{"record":` + json.encode(ceremony.to_record()) + "}"
+}
+
 pub fn open_on(ceremony: Ceremony) -> BrowserTab {
   tab = open_tab("/")
-  tab.store(:unsent, "ceremony", `{"record":` + json.encode(ceremony.to_record()) + "}")
+  tab.store(:unsent, "ceremony", saved_text(ceremony))
   tab
 }
 

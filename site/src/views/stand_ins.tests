@@ -1,8 +1,8 @@
 import json
 import test_tabs { css, wait }
-import ../driver { heading, open_at, rehearse, sign_and_tick }
-import ../rules/ceremony { Record }
-import ../rules/helpers { card_1, machine }
+import ../driver { heading, open_at, rehearse, saved_text, sign_and_tick }
+import ../rules/ceremony { Ceremony, Record }
+import ../rules/helpers { card_1, go_to, machine }
 import ../rules/plan { Plan }
 import ../rules/rehearsal { sample_plan }
 
@@ -47,4 +47,16 @@ test "the cast stops if another tab puts a real ceremony in the rehearsal's plac
   tab.store(:unsent, "ceremony", `{"record":` + json.encode(real) + "}")
   wait(1m)
   expect heading(tab) == "Open the ceremony"
+}
+
+// A tab that the browser has frozen misses what the others save.
+test "a cast that was left playing in a sleeping tab confirms nothing in a real ceremony" {
+  tab = rehearse()
+  tab.click("Let the cast play")
+  var real = Ceremony(Plan { ..sample_plan, is_rehearsal: false })
+  go_to(edit real, :call_roll)
+  tab.store(:unsent, "ceremony", saved_text(real), is_heard: false)
+  wait(1m)
+  tab.reload()
+  expect heading(tab) == "Call the roll"
 }
