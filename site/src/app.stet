@@ -24,7 +24,8 @@ view Page() {
 
   if session.is_damaged { <DamageNotice/> }
   if session.ceremony is some(ceremony) {
-    <Desk ceremony={ceremony}/>
+    // Nothing that was marked or typed for one ceremony carries over to another.
+    <Desk key={ceremony.plan} ceremony={ceremony}/>
   } else if @is_planning {
     <Planner on.back={@is_planning = false}/>
   } else {

@@ -1,12 +1,9 @@
 // The ceremony that this browser has open. Only its record is saved, and the rest is played back
 // from that, so a reload or a second tab shows just the same.
-import json { Json }
 import storage
 import ./rules/ceremony { Action, Ceremony, Event, Record }
 import ./rules/draft { Draft }
-
-data Saved { record: Record? = none }
-Saved is Json
+import ./rules/saved { Saved }
 
 // What's in the `unsent` area outlives a browser that crashes.
 live saved = storage.slot("ceremony", Saved {}, area: :unsent)
@@ -30,12 +27,7 @@ pub fn open(record: Record) {
 
 // Returns false, and changes nothing, if what's saved is no longer this record.
 pub fn forget(record: Record) -> Bool {
-  is_forgotten = @saved.change(it => {
-    if it.record != record { return false }
-    it.record = none
-    true
-  })
-
+  is_forgotten = @saved.change(it => it.forget(record))
   if is_forgotten and not record.plan.is_rehearsal and record.replay() is some(ceremony) {
     broken = copy ceremony.room.ledger.broken
     @saved_draft.change(it => it.drop_seals(broken))
@@ -44,8 +36,9 @@ pub fn forget(record: Record) -> Bool {
   is_forgotten
 }
 
-// Returns false, and changes nothing, if the rules refuse the action.
+// Returns false, and changes nothing, if the rules refuse the action or this tab is out of date.
 pub fn record(action: Action) -> Bool {
+  shown = copy @saved.value.record else return false
   event = Event { at: Clock.now(), action }
-  @saved.change(it => edit it.record is some(record) and record.add(event))
+  @saved.change(it => it.add(shown, event))
 }

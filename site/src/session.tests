@@ -1,3 +1,4 @@
+import json
 import test_tabs { BrowserTab, css }
 import ./driver { open_on, sign }
 import ./rules/ceremony { Ceremony }
