@@ -43,8 +43,19 @@ pub fn sign_and_tick(tab: BrowserTab, keeper: Str? = none) {
   tab.click("Tick this step")
 }
 
+pub fn put_ceremony_away(tab: BrowserTab) {
+  tab.click("More")
+  tab.click("Put the ceremony away…")
+  tab.click("It's saved, so remove it")
+}
+
 pub fn fill_in_plan() -> BrowserTab {
   tab = open_tab("/")
+  fill_in(tab)
+  tab
+}
+
+pub fn fill_in(tab: BrowserTab) {
   tab.click("Plan a ceremony")
   tab.type("Election", "Club vote")
   tab.type("Chair", "Cat ")
@@ -58,5 +69,4 @@ pub fn fill_in_plan() -> BrowserTab {
   tab.type("Its seal", "20")
   tab.type("Deputy 1", "Di")
   tab.type("Seal on spare card 1", "14")
-  tab
 }

@@ -1,5 +1,5 @@
-import test_tabs { BrowserTab, css, open_tab }
-import ../driver { fill_in_plan, heading, open_at, sign_and_tick }
+import test_tabs { BrowserTab, css, open_tab, role }
+import ../driver { fill_in, fill_in_plan, heading, open_at, put_ceremony_away, sign_and_tick }
 import ../rules/old_records
 import ../rules/plan { Plan }
 import ../rules/rehearsal { sample_plan }
@@ -88,4 +88,28 @@ test "a ceremony that has gone on in another tab isn't removed for a file that l
   expect tab.is_visible("The ceremony has changed in another tab, so it's been kept.")
   tab.reload()
   expect heading(tab) == "Check the seal on Card 1"
+}
+
+test "a seal that was broken in one ceremony can't go on a bag in the next" {
+  set_time_limit(120s)
+  tab = open_at(:make_key, plan: Plan { ..sample_plan, is_rehearsal: false })
+  put_ceremony_away(tab)
+  fill_in(tab)
+  tab.type("Its seal", "40117")
+  expect tab.texts(css(".readiness li")) == ["Seal 40117 was broken in an earlier ceremony."]
+
+  tab.type("Its seal", "20")
+  tab.click("Begin the ceremony")
+  for step in 1..=4 {
+    if step == 3 { tab.type("Number on the bag", "20") }
+    sign_and_tick(tab)
+  }
+
+  tab.click("Recess")
+  tab.click("Put it on the record")
+  sign_and_tick(tab)
+  tab.type("Number on the new bag", "40238")
+  tab.type("As it's read back", "40238")
+  sign_and_tick(tab)
+  expect tab.has_text(role(:alert), "Seal 40238 has been broken")
 }
