@@ -6,7 +6,7 @@ import ./rules/draft { Draft }
 import ./rules/saved { Saved }
 
 // What's in the `unsent` area outlives a browser that crashes.
-live saved = storage.slot("ceremony", Saved {}, area: :unsent)
+live saved = storage.slot("ceremony", Saved(), area: :unsent)
 live saved_draft = storage.slot("draft", Draft {})
 
 pub live ceremony: Ceremony? = @saved.value.record?.replay()
@@ -14,16 +14,15 @@ pub live ceremony: Ceremony? = @saved.value.record?.replay()
 pub live is_damaged =
   @saved.is_unreadable or (@saved.value.record is not none and @ceremony is none)
 
+pub live retired = @saved.value.retired
+
 pub live draft = @saved_draft.value
 
 pub fn save_draft(edited: Draft) { @saved_draft.set(edited) }
 
 pub fn saved_text() -> Text { Storage.get(:unsent, "ceremony") else "" }
 
-// This never replaces a ceremony, such as one that another tab has just opened.
-pub fn open(record: Record) {
-  @saved.change(it => if it.record?.replay() is none { it.record = copy record })
-}
+pub fn open(record: Record) { @saved.change(it => it.open(record)) }
 
 // Returns false, and changes nothing, if what's saved is no longer this record.
 pub fn forget(record: Record) -> Bool {

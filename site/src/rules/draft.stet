@@ -22,7 +22,15 @@ pub Draft is Json
 
 pub type Verdict = ready(Plan) | unfinished(List<Text>)
 
-pub fn Draft.judge(self) -> Verdict {
+// `retired` has the seals that were broken in earlier ceremonies.
+pub fn Draft.judge(self, retired: [Seal]) -> Verdict {
+  claim if result is :ready(plan) {
+    every seal in retired {
+      not plan.card_seals.has(seal)
+        and every piece in plan.equipment { piece.seal != seal and piece.spare_seal != seal }
+    }
+  }
+
   var unread = List<Text>()
   plan = Plan {
     title: @title.trim(),

@@ -2,9 +2,23 @@
 // tab was showing. It's refused, and returns false, if that isn't the one that's saved.
 import json { Json }
 import ./ceremony { Event, Record }
+import ./seals { Seal }
 
-pub data Saved { record: Record? = none }
+pub type Saved {
+  pub readonly record: Record? = none,
+  // The seals that were broken in the real ceremonies that have been put away.
+  pub readonly retired: List<Seal> = [],
+}
+  claim every method { @retired.starts_with(old @retired) }
+
 pub Saved is Json
+
+pub fn Saved.new() -> Saved { Saved {} }
+
+// This never replaces a ceremony, such as one that another tab has just opened.
+pub fn Saved.open(edit self, record: Record) {
+  if @record?.replay() is none { @record = record }
+}
 
 pub fn Saved.add(edit self, shown: Record, event: Event) -> Bool {
   claim if result {
@@ -13,12 +27,22 @@ pub fn Saved.add(edit self, shown: Record, event: Event) -> Bool {
     identical(self, old self)
   }
 
+  claim if result
+      and not shown.plan.is_rehearsal
+      and event.action is :tick(tick)
+      and tick.step is :seal(_) {
+    every seal in @retired { tick.number != seal }
+  }
+
   @record == shown and edit @record is some(record) and record.add(event)
 }
 
 pub fn Saved.forget(edit self, shown: Record) -> Bool {
   claim result == (old @record == shown)
   claim if result { @record is none } else { identical(self, old self) }
+  claim if result and not shown.plan.is_rehearsal and shown.replay() is some(ceremony) {
+    every seal in ceremony.room.ledger.broken { @retired.has(seal) }
+  }
 
   if @record != shown { return false }
   @record = none

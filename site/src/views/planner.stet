@@ -73,7 +73,7 @@ pub view Planner(on.back) {
         rows={edit @draft.spare_card_seals}
       />
     </section>
-    <Readiness verdict={@draft.judge()}/>
+    <Readiness verdict={@draft.judge(session.retired)}/>
   </main>
 }
 
