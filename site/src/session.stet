@@ -26,13 +26,10 @@ pub fn open(record: Record) { @saved.change(it => it.open(record)) }
 
 // Returns false, and changes nothing, if what's saved is no longer this record.
 pub fn forget(record: Record) -> Bool {
-  is_forgotten = @saved.change(it => it.forget(record))
-  if is_forgotten and not record.plan.is_rehearsal and record.replay() is some(ceremony) {
-    broken = copy ceremony.room.ledger.broken
-    @saved_draft.change(it => it.drop_seals(broken))
-  }
-
-  is_forgotten
+  if not @saved.change(it => it.forget(record)) { return false }
+  broken = copy @retired
+  @saved_draft.change(it => it.drop_seals(broken))
+  true
 }
 
 // Returns false, and changes nothing, if the rules refuse the action or this tab is out of date.

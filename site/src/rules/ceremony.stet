@@ -19,6 +19,11 @@ pub data Tick { step: Step, signers: List<Name>, number: Seal? = none }
 pub type Action = tick(Tick) | report(Report)
 pub data Event { at: Moment, action: Action }
 
+// The number of the bag that this seals, if it seals one.
+pub fn Event.new_seal(self) -> Seal? {
+  if @action is :tick(tick) and tick.step is :seal(_) { tick.number } else { none }
+}
+
 // What's saved. Everything else is worked out again from this, by the same rules.
 pub data Record { plan: Plan, events: List<Event> = [] }
 pub Record is Json { is_saved = true }

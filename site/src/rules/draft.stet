@@ -45,12 +45,14 @@ pub fn Draft.judge(self, retired: [Seal]) -> Verdict {
   }
 
   // The stock can't be judged while some of it is missing from the plan.
-  problems = if unread.is_empty() {
+  var problems = if unread.is_empty() {
     plan.problems()
   } else {
     plan.cast_problems() + ["Give a seal number, in digits, for: {unread.join(", ")}."]
   }
 
+  reused = retired.filter(seal => plan.has_seal(seal))
+  problems += reused.map(seal => "Seal {seal} was broken in an earlier ceremony.")
   if problems.is_empty() { :ready(plan) } else { :unfinished(problems) }
 }
 

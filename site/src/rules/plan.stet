@@ -36,6 +36,10 @@ pub fn card_name(index: Int) -> Text { "Card {index + 1}" }
 
 pub fn Equipment.spare_name(self) -> Text { "{@name} (spare)" }
 
+pub fn Plan.has_seal(self, seal: Seal) -> Bool {
+  @card_seals.has(seal) or @equipment.any(piece => piece.seal == seal or piece.spare_seal == seal)
+}
+
 // Returns a sentence for each thing that stops the ceremony from being held.
 pub fn Plan.problems(self) -> List<Text> {
   claim if result.is_empty() { @witnesses_needed >= 1 and have_own_names(@people(), @chair) }

@@ -34,6 +34,10 @@ pub fn Saved.add(edit self, shown: Record, event: Event) -> Bool {
     every seal in @retired { tick.number != seal }
   }
 
+  if not shown.plan.is_rehearsal and event.new_seal() is some(seal) and @retired.has(seal) {
+    return false
+  }
+
   @record == shown and edit @record is some(record) and record.add(event)
 }
 
@@ -45,6 +49,10 @@ pub fn Saved.forget(edit self, shown: Record) -> Bool {
   }
 
   if @record != shown { return false }
+  if not shown.plan.is_rehearsal and shown.replay() is some(ceremony) {
+    @retired += ceremony.room.ledger.broken.filter(seal => not @retired.has(seal))
+  }
+
   @record = none
   true
 }

@@ -54,7 +54,7 @@ view TickForm(ceremony: Ceremony, cue: Cue) {
 
   live quorum = quorum_for(ceremony.plan, ceremony.room, cue.step)
   live is_witnessed = @quorum.is_met(ceremony.room.people, @signers)
-  live problem = @typed.problem(ceremony.room.ledger, cue.step)
+  live problem = @typed.problem(ceremony, session.retired, cue.step)
   live tick = Tick { step: cue.step, signers: @signers, number: read_seal(@typed.number) }
 
   fn submit() {

@@ -1,0 +1,34 @@
+import json
+import ./ceremony { Ceremony, Tick }
+import ./helpers { card_1, go_to }
+import ./plan { Plan }
+import ./rehearsal { sample_plan }
+
+fn record_at_sealing(plan: Plan) -> Record {
+  var ceremony = Ceremony(plan)
+  go_to(edit ceremony, :seal(card_1))
+  ceremony.to_record()
+}
+
+test "a real ceremony retires each broken seal once, however often it's put away" {
+  is_rehearsal = each(false, true)
+  record = record_at_sealing(Plan { ..sample_plan, is_rehearsal })
+  var saved = Saved()
+  for _ in 0..2 {
+    saved.open(record)
+    expect saved.forget(record)
+  }
+
+  expect saved.retired.map(seal => Int(seal))
+    == if is_rehearsal { [] } else { [40117, 40238, 51403] }
+}
+
+test "a retired number only stops a real ceremony's new bag" {
+  (is_rehearsal, number) = (each(false, true), Seal(each(800, 801)))
+  record = record_at_sealing(Plan { ..sample_plan, is_rehearsal })
+  var saved = json.decode<Saved>(`{"retired":[800]}`)
+  saved.open(record)
+  sealing = Tick { step: :seal(card_1), signers: sample_plan.witnesses + ["Amara Okafor"], number }
+  expect saved.add(record, Event { at: Clock.now(), action: :tick(sealing) })
+    == (is_rehearsal or number == 801)
+}
