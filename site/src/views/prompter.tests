@@ -88,3 +88,16 @@ test "a second tab follows along, and drops what was confirmed for a step that h
   first.reload()
   expect heading(first) == "Check the seal on the Key machine"
 }
+
+test "a new bag can't have the number that was read from a wrong seal" {
+  tab = open_at(:check_seal(card_1))
+  tab.type("Number on the bag", "800")
+  sign_and_tick(tab, keeper: "Amara Okafor")
+  tab.click("The seal is wrong")
+  sign_and_tick(tab)
+  tab.type("Number on the new bag", "800")
+  tab.type("As it's read back", "800")
+  sign_and_tick(tab)
+  expect heading(tab) == "Seal the Key machine"
+  expect tab.has_text(role(:alert), "Seal 800 was read from a bag that can't be trusted")
+}
