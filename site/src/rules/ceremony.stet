@@ -184,6 +184,13 @@ pub fn Record.add(edit self, event: Event) -> Bool {
 
   claim if result { Ceremony.record(event: event) returned _ }
 
+  // A new bag's number hasn't been read out before, even from a bag that should have had another.
+  claim if result and event.action is :tick(sealing) and sealing.step is :seal(_) {
+    every earlier in old @events {
+      if earlier.action is :tick(tick) { tick.number != sealing.number }
+    }
+  }
+
   var ceremony = @replay() else return false
   ceremony.record(event) catch _ { return false }
   @events.push(event)
