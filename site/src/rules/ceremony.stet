@@ -19,6 +19,11 @@ pub data Tick { step: Step, signers: List<Name>, number: Seal? = none }
 pub type Action = tick(Tick) | report(Report)
 pub data Event { at: Moment, action: Action }
 
+// The number that was read out, rightly or not.
+fn Event.number(self) -> Seal? {
+  if @action is :tick(tick) { tick.number } else { none }
+}
+
 // The number of the bag that this seals, if it seals one.
 pub fn Event.new_seal(self) -> Seal? {
   if @action is :tick(tick) and tick.step is :seal(_) { tick.number } else { none }
@@ -149,6 +154,8 @@ pub fn Ceremony.record(edit self, event: Event) {
 
 pub fn Ceremony.steps_done(self) -> Int { @log.count(entry => entry.event.action is :tick(_)) }
 
+pub fn Ceremony.numbers_read(self) -> List<Seal> { @log.filter_map(entry => entry.event.number()) }
+
 pub fn Ceremony.lacks_witnesses(self) -> Bool {
   @room.people.count(it => it.role == :witness and it.is_present) < @plan.witnesses_needed
 }
@@ -192,6 +199,9 @@ pub fn Record.add(edit self, event: Event) -> Bool {
   }
 
   var ceremony = @replay() else return false
+
+  // This isn't one of `Ceremony.record`'s rules, since older records may break it and have to open.
+  if event.new_seal() is some(seal) and ceremony.numbers_read().has(seal) { return false }
   ceremony.record(event) catch _ { return false }
   @events.push(event)
   true

@@ -1,7 +1,7 @@
 import ./chance { random_ceremony }
 import ./helpers { act, card_1, card_2, go_to, tick }
 import ./ledger { Breach }
-import ./rehearsal { sample_plan }
+import ./rehearsal { sample_plan, stand_in_tick }
 
 test "a step needs two witnesses, and the custodian whose card it's about" {
   var ceremony = Ceremony(sample_plan)
@@ -66,4 +66,17 @@ test "a record with an unsound plan neither opens nor grows" {
   var record = Record { plan: unsound }
   expect record.replay() is none
   expect not record.add(Event { at: Clock.now(), action: :report(:recess) })
+}
+
+test "a wrong seal's number can't be added for a new bag, but a record that has one still opens" {
+  var ceremony = Ceremony(sample_plan)
+  go_to(edit ceremony, :check_seal(card_1))
+  tick(edit ceremony, number: 70001)
+  tick(edit ceremony)
+  offered = stand_in_tick(ceremony) else panic("the machine is to be sealed")
+  reusing = Event { at: Clock.now(), action: :tick(Tick { ..offered, number: 70001 }) }
+  var record = ceremony.to_record()
+  expect Record { ..record, events: record.events + [reusing] }.replay() is not none
+  expect not record.add(reusing)
+  expect record.add(Event { ..reusing, action: :tick(offered) })
 }

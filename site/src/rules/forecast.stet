@@ -28,16 +28,16 @@ pub fn forecast(take room: Situation) -> List<Foreseen> {
 }
 
 // A number with which the step goes smoothly: the one on record, or an unused one for a new bag.
-pub fn good_number(room: Situation, step: Step) -> Seal? {
+pub fn good_number(room: Situation, step: Step, avoiding: [Seal] = []) -> Seal? {
   match step {
     :check_seal(id) => room.item(id).seal
-    :seal(_) => unused_number(room)
+    :seal(_) => unused_number(room, avoiding)
     else => none
   }
 }
 
-fn unused_number(room: Situation) -> Seal {
+fn unused_number(room: Situation, avoiding: [Seal]) -> Seal {
   var number: Seal = 70001
-  while room.ledger.has_used(number) { number += 1 }
+  while room.ledger.has_used(number) or avoiding.has(number) { number += 1 }
   number
 }

@@ -31,5 +31,5 @@ pub fn stand_in_tick(ceremony: Ceremony) -> Tick? {
   if step is :await_deputy(_) { return none }
   var signers = room.people.filter(it => it.role == :witness and it.is_present).map(it => it.name)
   if keeper_for(room, step) is some(keeper) { signers.insert(0, keeper) }
-  Tick { step, signers, number: good_number(room, step) }
+  Tick { step, signers, number: good_number(room, step, avoiding: ceremony.numbers_read()) }
 }

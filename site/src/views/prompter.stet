@@ -73,7 +73,7 @@ view TickForm(ceremony: Ceremony, cue: Cue) {
   <form on.submit={submit()}>
     <SealFields ceremony={ceremony} step={cue.step} typed={edit @typed}/>
     if ceremony.plan.is_rehearsal {
-      <PropBag room={ceremony.room} step={cue.step} typed={edit @typed}/>
+      <PropBag ceremony={ceremony} step={cue.step} typed={edit @typed}/>
     }
     if @has_tried and @problem is some(problem) {
       <p class="alert danger" role="alert">{problem}</p>

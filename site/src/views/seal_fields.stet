@@ -22,6 +22,10 @@ pub fn Typed.problem(self, ceremony: Ceremony, retired: [Seal], step: Step) -> T
     return "Seal {number} is already on another bag. Take a new one."
   }
 
+  if ceremony.numbers_read().has(number) {
+    return "Seal {number} was read from a bag that can't be trusted. Take another bag."
+  }
+
   if read_seal(@read_back) != number { return "The two readings differ. Have the bag read again." }
   none
 }

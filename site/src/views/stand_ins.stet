@@ -3,7 +3,6 @@ import icons { Icon }
 import ../rules/ceremony { Ceremony }
 import ../rules/forecast { good_number }
 import ../rules/rehearsal { stand_in_tick }
-import ../rules/situation { Situation }
 import ../rules/steps { Step }
 import ../session
 import ./seal_fields { Typed }
@@ -30,8 +29,8 @@ pub view Autoplay(ceremony: Ceremony, edit is_playing: Bool) {
   </div>
 }
 
-pub view PropBag(room: Situation, step: Step, edit typed: Typed) {
-  number = good_number(room, step) else return
+pub view PropBag(ceremony: Ceremony, step: Step, edit typed: Typed) {
+  number = good_number(ceremony.room, step, avoiding: ceremony.numbers_read()) else return
 
   <p class="prop">
     "In this rehearsal:"
