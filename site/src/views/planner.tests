@@ -43,3 +43,13 @@ test "losing a custodian doesn't quietly lower the threshold" {
   tab.click("Remove Custodian 3")
   expect tab.texts(css(".readiness li")) == ["It can't take more cards than there are custodians."]
 }
+
+test "a planner that was left open in another tab doesn't wipe the plan" {
+  idle = open_tab("/")
+  idle.click("Plan a ceremony")
+  tab = fill_in_plan()
+  idle.type("Election", "Club election")
+  tab.reload()
+  tab.click("Plan a ceremony")
+  expect tab.value("Election") == "Club election" and tab.value("Seal on Card 2") == "12"
+}
