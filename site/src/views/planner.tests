@@ -1,3 +1,4 @@
+import random
 import test_tabs { css, open_tab }
 import ../driver { fill_in_plan }
 
@@ -52,4 +53,30 @@ test "a planner that was left open in another tab doesn't wipe the plan" {
   tab.reload()
   tab.click("Plan a ceremony")
   expect tab.value("Election") == "Club election" and tab.value("Seal on Card 2") == "12"
+}
+
+test "whichever tab each change is made in, both end with the plan that one tab would have" {
+  set_time_limit(120s)
+  var rng = random.new(u32(each(0..4)))
+  (tabs, alone) = ([open_tab("/"), open_tab("/")], open_tab("/", browser: "alone"))
+  for tab in tabs[..] + [alone] { tab.click("Plan a ceremony") }
+  for turn in 0..10 {
+    change = rng.below(6)
+    for tab in [tabs[rng.below(2)], alone] {
+      match change {
+        0 => tab.type("Election", "{turn}")
+        1 => tab.type("Seal on Card 2", "{turn}")
+        2 => tab.click("Add a witness")
+        3 => tab.click("Add a custodian")
+        4 => tab.type("Witnesses needed for each step", "{1 + turn % 2}")
+        else => {
+          tab.click("Back")
+          tab.click("Plan a ceremony")
+        }
+      }
+    }
+  }
+
+  for tab in tabs { expect tab.screen() == alone.screen() }
+  expect tabs[0].stored(:local, "draft") == alone.stored(:local, "draft")
 }
