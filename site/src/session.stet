@@ -16,10 +16,6 @@ pub live is_damaged =
 
 pub live retired = @saved.value.retired
 
-pub live draft = @saved_draft.value
-
-pub fn save_draft(edited: Draft) { @saved_draft.set(edited) }
-
 pub fn saved_text() -> Text { Storage.get(:unsent, "ceremony") else "" }
 
 pub fn open(record: Record) { @saved.change(it => it.open(record)) }

@@ -1,17 +1,22 @@
 import icons { Icon }
+import storage
 import ../rules/ceremony { Record }
-import ../rules/draft { Verdict }
+import ../rules/draft { Draft, Verdict }
 import ../rules/plan { Plan }
 import ../session
 import ./plan_fields { Count, Custodians, EquipmentList, Rows }
 
 pub view Planner(on.back) {
-  var draft = session.draft
+  // The fields are tied to a copy, which has to follow other tabs or it would save over their work.
+  live saved = storage.slot("draft", Draft {}, on.outside_change: catch_up())
+  var draft: Draft = @saved.value
+
+  fn catch_up() { @draft = @saved.value }
 
   task keep_draft {
     restart on @draft
 
-    session.save_draft(@draft)
+    if @draft != @saved.value { @saved.set(@draft) }
   }
 
   <main class="planner">
