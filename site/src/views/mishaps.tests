@@ -1,6 +1,7 @@
 import test_tabs { BrowserTab, css, role }
-import ../driver { heading, open_at, sign_and_tick }
-import ../rules/helpers { card_1, card_2 }
+import ../driver { heading, open_at, open_on, sign_and_tick }
+import ../rules/ceremony { Ceremony }
+import ../rules/helpers { card_1, card_2, go_to, report }
 import ../rules/plan { Plan }
 import ../rules/rehearsal { sample_plan }
 
@@ -77,4 +78,16 @@ test "a recess can't be called twice over, and nor can the ceremony be called of
   }
 
   expect tab.texts(css(".step-title")).last() == "Call the ceremony off"
+}
+
+test "a mishap that ends the ceremony says so, even if it voids the key first" {
+  var ceremony = Ceremony(Plan { ..sample_plan, card_seals: sample_plan.card_seals[..5] })
+  go_to(edit ceremony, :close)
+  report(edit ceremony, :left("Amara Okafor", true))
+  report(edit ceremony, :recess)
+  go_to(edit ceremony, :check_seal(card_2))
+  tab = open_on(ceremony)
+  tab.type("Number on the bag", "1")
+  sign_and_tick(tab, keeper: "Ben Lindqvist")
+  expect tab.texts(css("dialog .alert")) == ["The ceremony will end without a key."]
 }
