@@ -44,12 +44,18 @@ pub fn consequence_of(take ceremony: Ceremony, action: Action) -> Consequence? {
   detour = forecast(ceremony.room).filter(ahead => ahead.cue.part == :detour)
   Consequence {
     detour: detour.map(ahead => line_for(ceremony.plan, ahead.room, ahead.cue.step).title),
-    warning: detour.filter_map(ahead => warning_for(ahead.cue.step)).first(),
+    warning: warning_about(detour.map(ahead => ahead.cue.step)),
   }
 }
 
-table warning_for(step: Step) -> Text? {
-  :call_off(_)     => "The ceremony will end without a key."
+fn warning_about(steps: [Step]) -> Text? {
+  // A key may be voided on the way, but then no new one follows.
+  if steps.last() is some(:call_off(_)) { return "The ceremony will end without a key." }
+  setbacks = steps.filter_map(setback_in)
+  if setbacks.is_empty() { none } else { setbacks.join(" ") }
+}
+
+table setback_in(step: Step) -> Text? {
   :void_key        => "The key will be void, and every card will have to be written again."
   :await_deputy(_) => "The ceremony will be on hold until a deputy comes."
   else             => none
