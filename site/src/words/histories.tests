@@ -1,5 +1,5 @@
 import ../rules/chance { random_ceremony }
-import ../rules/helpers { card_1, go_to, report, tick }
+import ../rules/helpers { card_1, card_2, go_to, report, tick }
 import ../rules/ledger { Item, Ledger }
 import ../rules/rehearsal { sample_plan }
 
@@ -62,6 +62,17 @@ test "a wrong seal shows in the history of the card and of its bag" {
   expect (found.step, found.place, found.state)
     == (28, "With Amara Okafor", "Wrong seal: it read 99")
   expect set_aside.place == "In the evidence box"
+}
+
+test "a card's history shows that it was carried off, and struck for it" {
+  var ceremony = Ceremony(sample_plan)
+  go_to(edit ceremony, :check_seal(card_2))
+  report(edit ceremony, :left("Amara Okafor", true))
+  go_to(edit ceremony, :close)
+  history = histories(ceremony).first_where(it => it.name == "Card 1") else panic("no history")
+  last = history.changes.last() else panic("no changes")
+  expect last.cause == "Amara Okafor has left the room, taking what they held"
+  expect (last.place, last.state) == ("With Amara Okafor, out of the room", "In bag 70001, struck")
 }
 
 test "after any mishaps, each history says where its object was at every moment" (seed: u32) {
