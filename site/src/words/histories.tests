@@ -1,7 +1,7 @@
 import ../rules/chance { random_ceremony }
 import ../rules/helpers { card_1, card_2, go_to, report, tick }
-import ../rules/ledger { Item, Ledger }
 import ../rules/rehearsal { sample_plan }
+import ../rules/situation { Situation }
 
 // Amara leaves after step 11, with Card 1 written and in her hand.
 fn interrupted() -> List<History> {
@@ -75,13 +75,13 @@ test "a card's history shows that it was carried off, and struck for it" {
   expect (last.place, last.state) == ("With Amara Okafor, out of the room", "In bag 70001, struck")
 }
 
-test "after any mishaps, each history says where its object was at every moment" (seed: u32) {
+test "after any mishaps, each history says how its object stood at every moment" (seed: u32) {
   set_time_limit(120s)
   ceremony = random_ceremony(seed)
-  ledgers = ceremony.log.map(entry => entry.before.ledger) + [ceremony.room.ledger]
+  rooms = ceremony.log.map(entry => entry.before) + [ceremony.room]
   all = Map.of(histories(ceremony), history => (history.name, history.changes))
-  for moment, ledger in ledgers {
-    truth = stocktake(ledger)
+  for moment, room in rooms {
+    truth = stocktake(room)
     for name, changes in all {
       latest = changes.last_where(change => change.moment <= moment)
       expect latest?.place == truth.get(name)?.0
@@ -95,12 +95,15 @@ test "after any mishaps, each history says where its object was at every moment"
 }
 
 // The place and state of each item and each bag.
-fn stocktake(ledger: Ledger) -> Map<Text, (Text, Text)> {
+fn stocktake(room: Situation) -> Map<Text, (Text, Text)> {
   var found = Map<Text, (Text, Text)>()
-  for seal in ledger.broken { found["Bag {seal}"] = ("In the evidence box", "Cut open") }
-  for item in ledger.items {
-    place = whereabouts(item.place, ledger.items)
-    found[item.name] = (place, item.seal.map(seal => "In bag {seal}") else "Exposed")
+  for seal in room.ledger.broken { found["Bag {seal}"] = ("In the evidence box", "Cut open") }
+  for id, item in room.ledger.items {
+    is_away = room.people.any(it => not it.is_present and item.place == :held_by(it.name))
+    place = whereabouts(item.place, room.ledger.items)
+      + if is_away { ", out of the room" } else { "" }
+    state = item.seal.map(seal => "In bag {seal}") else "Exposed"
+    found[item.name] = (place, state + if room.struck.has(id) { ", struck" } else { "" })
     if item.seal is some(seal) { found["Bag {seal}"] = (place, "Holds {the(item)}") }
   }
 
