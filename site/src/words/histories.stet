@@ -4,6 +4,7 @@ import fields
 import ../rules/ceremony { Ceremony }
 import ../rules/ledger { ItemId }
 import ../rules/seals { Seal }
+import ../rules/situation { Situation }
 import ../rules/stays { Stay, stays_of }
 import ./minutes { Minute, minutes }
 import ./phrases { the, whereabouts }
@@ -29,20 +30,21 @@ pub fn item_stays(ceremony: Ceremony, id: ItemId) -> List<Stay> {
 
 // The items come first, in the ledger's order, and then the bags.
 pub fn histories(ceremony: Ceremony) -> List<History> {
-  (events, items) = (minutes(ceremony), ceremony.room.ledger.items)
+  events = minutes(ceremony)
   var of_items = List<History>(), of_bags = List<History>()
-  for id, item in items {
+  for id, item in ceremony.room.ledger.items {
     stays = item_stays(ceremony, id)
     doubt = wrong_reading(ceremony, events, id)
-    changes =
-      stays.map(it => change_at(events, it.from, whereabouts(it.place, items), sealing(it.seal)))
+    moments = Set.of(stays.map(stay => Int(stay.from)) + turning_points(ceremony, id))
+    states = moments.keys().sorted().map(moment => state_at(ceremony, id, moment))
+    changes = states.map(it => change_at(events, it.moment, it.place, it.condition()))
     of_items.push(History { name: item.name, changes: merged(changes, doubt) })
 
     for seal in Set.of(stays.filter_map(stay => stay.seal)) {
       in_bag = stays.filter(stay => stay.seal == seal)
-      moves = in_bag.map(
-        it => change_at(events, it.from, whereabouts(it.place, items), "Holds {the(item)}")
-      )
+      moves = states
+        .filter(it => it.seal == seal)
+        .map(it => change_at(events, it.moment, it.place, "Holds {the(item)}"))
 
       // A bag that's in doubt is never opened, so it can only be the item's last.
       fate = if item.seal == seal {
@@ -58,14 +60,49 @@ pub fn histories(ceremony: Ceremony) -> List<History> {
   of_items + of_bags.sorted_by(history => history.name)
 }
 
+// An item at one moment.
+data State { moment: Int, place: Text, seal: Seal?, is_struck: Bool }
+
+fn state_at(ceremony: Ceremony, id: ItemId, moment: Int) -> State {
+  room = room_at(ceremony, moment)
+  place = whereabouts(room.item(id).place, room.ledger.items)
+  State {
+    moment,
+    place: if room.is_outside(id) { "{place}, out of the room" } else { place },
+    seal: room.item(id).seal,
+    is_struck: room.struck.has(id),
+  }
+}
+
+fn State.condition(self) -> Text {
+  if @is_struck { "{sealing(@seal)}, struck" } else { sealing(@seal) }
+}
+
+fn room_at(ceremony: Ceremony, moment: Int) -> read Situation {
+  if moment < ceremony.log.size { ceremony.log[moment].before } else { ceremony.room }
+}
+
+// A card can leave the room, come back or be struck without changing hands, which no stay shows.
+fn turning_points(ceremony: Ceremony, id: ItemId) -> List<Int> {
+  var found = List<Int>()
+  for moment in 1..=ceremony.log.size {
+    was = room_at(ceremony, moment - 1)
+    now = room_at(ceremony, moment)
+    if was.is_outside(id) != now.is_outside(id) or was.struck.has(id) != now.struck.has(id) {
+      found.push(moment)
+    }
+  }
+
+  found
+}
+
 // A wrong seal belongs in an object's history, even if nothing moved when it was found.
 fn wrong_reading(ceremony: Ceremony, events: [Minute], id: ItemId) -> Change? {
   for index, entry in ceremony.log {
     :tick(tick) = entry.event.action else continue
     reading = tick.number else continue
     if tick.step != :check_seal(id) or entry.before.item(id).seal == reading { continue }
-    after = ceremony.log.get(index + 1)?.before else ceremony.room
-    place = whereabouts(after.item(id).place, after.ledger.items)
+    place = state_at(ceremony, id, index + 1).place
     return change_at(events, index + 1, place, "Wrong seal: it read {reading}")
   }
 

@@ -1,7 +1,6 @@
 import ../rules/chance { random_ceremony }
 import ../rules/helpers { card_1, card_2, go_to, report, tick }
 import ../rules/rehearsal { sample_plan }
-import ../rules/situation { Situation }
 
 // Amara leaves after step 11, with Card 1 written and in her hand.
 fn interrupted() -> List<History> {
