@@ -1,6 +1,6 @@
-import test_tabs { css }
+import test_tabs { css, wait }
 import ../driver { open_at, open_on, sign_and_tick }
-import ../rules/helpers { card_1, go_to, report, tick }
+import ../rules/helpers { card_1, go_to, machine, report, tick }
 import ../rules/rehearsal { sample_plan }
 
 with test_tabs
@@ -40,4 +40,14 @@ test "the minutes of one that was called off have its mishaps, and every history
   expect tab.count(css(".signatures li")) == 10
   tab.click("Attach every custody history")
   expect tab.count(css(".history")) == 23
+}
+
+test "a step that's taken after an overnight recess is dated the next day" {
+  tab = open_at(:unseal(machine))
+  wait(24h)
+  sign_and_tick(tab)
+  tab.click("Minutes")
+  expect tab.texts(css(".events time")).last()?.starts_with("Mar 2, 2027") == true
+  tab.click("Attach every custody history")
+  expect tab.texts(css("td:nth-child(2)"))[2].starts_with("Mar 2, 2027")
 }
