@@ -1,5 +1,6 @@
-import test_tabs { css, wait }
-import ../driver { open_at, open_on, sign_and_tick }
+import test_tabs { css, open_blank_tab, wait }
+import time
+import ../driver { open_at, open_on, saved_text, sign_and_tick }
 import ../rules/helpers { card_1, go_to, machine, report, tick }
 import ../rules/rehearsal { sample_plan }
 
@@ -50,4 +51,36 @@ test "a step that's taken after an overnight recess is dated the next day" {
   expect tab.texts(css(".events time")).last()?.starts_with("Mar 2, 2027") == true
   tab.click("Attach every custody history")
   expect tab.texts(css("td:nth-child(2)"))[2].starts_with("Mar 2, 2027")
+}
+
+test "the minutes and the histories give each step's own day, where the ceremony is held" {
+  set_time_limit(120s)
+  (zone, offset) = each(("Pacific/Auckland", 13h), ("America/Los_Angeles", -8h))
+  var ceremony = Ceremony(sample_plan)
+  go_to(edit ceremony, :make_key)
+
+  // These cross midnight in each zone and in UTC, and come round to the same day a year later.
+  var record = ceremony.to_record()
+  for index, hours in [0, 1, 3, 16, 24, 366 * 24] { record.events[index].at += 1h * hours }
+  days = record.events.map(event => time.date(event.at + offset))
+  dates = days.map(day => "Mar {day.day}, {day.year}")
+
+  tab = open_blank_tab()
+  tab.set_time_zone(zone)
+  tab.visit("/")
+  tab.store(:unsent, "ceremony", saved_text(record.replay() else panic("only the times differ")))
+  tab.click("Minutes")
+  expect tab.has_text(css(".transcript header"), "March 1, 2027")
+  for index, shown in tab.texts(css(".events time")) {
+    expect if days[index] == days[0] {
+      not shown.contains("Mar")
+    } else {
+      shown.starts_with(dates[index])
+    }
+  }
+
+  // The machine is moved at the third and fourth steps, and the drive at the next two.
+  tab.click("Attach every custody history")
+  times = tab.texts(css("td:nth-child(2)")).filter(shown => not shown.is_empty())
+  for index, date in dates[2..] { expect times[index].starts_with(date) }
 }
