@@ -45,7 +45,7 @@ pub view Custody(ceremony: Ceremony) {
 pub view HistoryTable(history: History) {
   live columns = [
     data_table.column("cause", "What happened", sortable: false, cell_class: "wrap"),
-    data_table.column("at", "Time", sortable: false),
+    data_table.column("at", "Time", sortable: false, cell_class: "wrap"),
     data_table.column("place", "Where", sortable: false, cell_class: "wrap"),
     data_table.column("state", "State", sortable: false, cell_class: "wrap"),
     data_table.column("signers", "Confirmed by", sortable: false, cell_class: "wrap"),
@@ -57,7 +57,7 @@ pub view HistoryTable(history: History) {
     view cell(change, field) {
       match field {
         "cause" if change.step is some(step) => "{step}. {change.cause}"
-        "at" => if change.at is some(at) { {locale.moment_time(at, :medium)} }
+        "at" => if change.at is some(at) { {locale.date_time(at, time_style: :medium)} }
         else => "{@table.cell_text(change, field)}"
       }
     }

@@ -35,7 +35,9 @@ pub view Transcript(ceremony: Ceremony) {
         <p class="muted">"Each step will appear here once it's ticked."</p>
       }
       <ol class="events">
-        for index, minute in @events key index { <Proceeding minute={minute}/> }
+        for index, minute in @events key index {
+          <Proceeding minute={minute} began={@events[0].at}/>
+        }
       </ol>
       <h3>"Signatures"</h3>
       <ul class="signatures">
@@ -76,9 +78,16 @@ view Preamble(ceremony: Ceremony) {
   </header>
 }
 
-view Proceeding(minute: Minute) {
+view Proceeding(minute: Minute, began: Moment) {
+  // The preamble only gives the day on which the ceremony began.
+  time = if locale.local_date(minute.at) == locale.local_date(began) {
+    locale.moment_time(minute.at, :medium)
+  } else {
+    locale.date_time(minute.at, time_style: :medium)
+  }
+
   <li class.detour={minute.part == :detour}>
-    <time>{locale.moment_time(minute.at, :medium)}</time>
+    <time>{time}</time>
     <div>
       if minute.number is some(number) {
         <h4>"{number}. {minute.title}"</h4>
