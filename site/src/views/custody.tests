@@ -50,3 +50,10 @@ test "a look at the records keeps a step's confirmations" {
   tab.click("Script")
   expect not tab.is_disabled("Tick this step")
 }
+
+test "the spreadsheet says that it's UTF-8, so that Excel doesn't garble a name with an accent" {
+  tab = rehearse()
+  tab.click("Custody")
+  tab.click("Download all as CSV")
+  expect tab.downloads()[0].body.starts_with("\u{feff}Object,Step,")
+}
