@@ -11,6 +11,11 @@ pub view Custody(ceremony: Ceremony) {
 
   live all = histories(ceremony)
 
+  // Excel garbles accents unless the file begins with a byte-order mark.
+  fn download_csv() {
+    Files.download(File(["\u{feff}" + as_csv(@all)], "custody.csv"))
+  }
+
   <div class="custody">
     <section class="paper">
       <header>
@@ -20,7 +25,7 @@ pub view Custody(ceremony: Ceremony) {
             "Each line is one object, from the first step to the latest. Pick one to read its history."
           </p>
         </hgroup>
-        <button on.click={Files.download(File([as_csv(@all)], "custody.csv"))}>
+        <button on.click={download_csv()}>
           <Icon name={icons.download}/>"Download all as CSV"
         </button>
       </header>
