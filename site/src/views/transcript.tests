@@ -3,6 +3,7 @@ import time
 import ../driver { open_at, open_on, saved_text, sign_and_tick }
 import ../rules/helpers { card_1, go_to, machine, report, tick }
 import ../rules/rehearsal { sample_plan }
+import ../rules/steps { Step }
 
 with test_tabs
 
@@ -83,4 +84,17 @@ test "the minutes and the histories give each step's own day, where the ceremony
   tab.click("Attach every custody history")
   times = tab.texts(css("td:nth-child(2)")).filter(shown => not shown.is_empty())
   for index, date in dates[2..] { expect times[index].starts_with(date) }
+}
+
+// Nothing is wiped, so a key that has been made is still on the machine or on the cards.
+test "whenever a ceremony is called off, its minutes forbid the key, and don't say that it's gone" {
+  set_time_limit(120s)
+  var ceremony = Ceremony(sample_plan)
+  go_to(edit ceremony, each(Step.make_key, Step.seal(card_1), Step.wipe, Step.close))
+  report(edit ceremony, :call_off)
+  while not ceremony.room.is_over() { tick(edit ceremony) }
+  tab = open_on(ceremony)
+  tab.click("Minutes")
+  expect tab.texts(css(".summary b"))
+    == ["The ceremony was called off, and no key from it may be used."]
 }
