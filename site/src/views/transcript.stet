@@ -10,7 +10,7 @@ import ./custody { HistoryTable }
 
 table outcome(phase: Phase) -> Str {
   :closed     => "The ceremony was completed."
-  :called_off => "The ceremony was called off, and left no key."
+  :called_off => "The ceremony was called off, and no key from it may be used."
   else        => "The ceremony isn't over yet."
 }
 
