@@ -2,12 +2,12 @@
 // to that, and there's no way to take anything back.
 import json { Json }
 import ./incidents { Report, take_report }
-import ./ledger { Name }
+import ./ledger { ItemId, Name }
 import ./people { Quorum }
 import ./plan { Plan }
 import ./promises {
-  earns_phase, follows_the_door, has_consent, has_same_people, is_bagged, is_read, is_safe,
-  is_vouched_for, only_puts_down, was_written,
+  earns_phase, follows_the_door, has_consent, has_same_people, is_bagged, is_key_live, is_read,
+  is_safe, is_vouched_for, only_puts_down, was_written,
 }
 import ./script { next_cue }
 import ./seals { Seal }
@@ -54,7 +54,8 @@ pub type Ceremony {
   // No method takes anything back, even one that's added later.
   claim every method { @plan == old @plan and @log.starts_with(old @log) }
   // The script's notes agree with the log.
-  claim every card in @room.written { was_written(@log, card) }
+  claim every card: ItemId { @room.written.has(card) == was_written(@log, card) }
+  claim (@room.phase == :issuing) == is_key_live(@log)
   claim is_breaking_off(@room) or every id in @room.checked {
     if is_bagged(@room, id) { is_read(@log, @room, id) }
   }

@@ -149,10 +149,13 @@ pub spec fn is_bagged(room: Situation, id: ItemId) -> Bool {
   id < room.ledger.items.size and room.ledger.items[id].seal is not none
 }
 
-// What the log has to show before a bag is opened or handed over, and before the last steps.
+// What the log has to show before each step that relies on an earlier one.
 pub spec fn is_vouched_for(log: [Entry], room: Situation, step: Step) -> Bool {
   match step {
     :unseal(id) | :hand_over(id) => is_read(log, room, id)
+    :write_share(_) => is_key_live(log)
+    :bring_spare(struck, _) =>
+      not was_written(log, struck) and not (is_key_live(log) and room.equipment.has(struck))
     :wipe | :close => every seat in room.seats {
       was_written(log, seat.card) and (is_read(log, room, seat.card) or has_left(room, seat.card))
     }
@@ -182,5 +185,15 @@ pub spec fn was_written(log: [Entry], card: ItemId) -> Bool {
     :tick(tick) if tick.step == :write_share(card) => true
     :tick(tick) if tick.step is :make_key | :void_key => false
     else => was_written(log[..log.size - 1], card)
+  }
+}
+
+// A key has been made, and hasn't been voided, wiped or given up since.
+pub spec fn is_key_live(log: [Entry]) -> Bool {
+  latest = log.last() else return false
+  match latest.event.action {
+    :tick(tick) if tick.step == :make_key => true
+    :tick(tick) if tick.step is :void_key | :wipe | :call_off(_) => false
+    else => is_key_live(log[..log.size - 1])
   }
 }

@@ -78,12 +78,17 @@ pub fn perform(edit room: Situation, step: Step, number: Seal?) {
 
   claim has_same_people(old room, room) and earns_phase(old room, step, room)
 
-  // How it keeps the notes of what's been written and read.
+  // How it keeps the notes of what's been made, written and read.
   claim if succeeds {
-    every card in room.written {
-      step == :write_share(card)
-        or ((old room.written).has(card) and step is not :make_key | :void_key)
+    every card: ItemId {
+      is_still_written = (old room.written).has(card) and step is not :make_key | :void_key
+      room.written.has(card) == (step == :write_share(card) or is_still_written)
     }
+  }
+
+  claim if succeeds {
+    is_still_live = old room.phase == :issuing and step is not :void_key | :wipe | :call_off(_)
+    (room.phase == :issuing) == (step == :make_key or is_still_live)
   }
 
   claim if succeeds and step != :adjourn and is_breaking_off(old room) { is_breaking_off(room) }
