@@ -25,6 +25,10 @@ pub type Verdict = ready(Plan) | unfinished(List<Text>)
 // `retired` has the seals that were broken in earlier ceremonies.
 pub fn Draft.judge(self, retired: [Seal]) -> Verdict {
   claim if result is :ready(plan) {
+    plan.threshold == @threshold and plan.witnesses_needed == @witnesses_needed
+  }
+
+  claim if result is :ready(plan) {
     every seal in retired {
       not plan.card_seals.has(seal)
         and every piece in plan.equipment { piece.seal != seal and piece.spare_seal != seal }

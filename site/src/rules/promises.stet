@@ -105,7 +105,8 @@ pub spec fn is_safe(room: Situation, step: Step) -> Bool {
     :unseal(id) | :write_share(id) => is_all_clear(room) and is_in_use(room, id)
     :make_key | :resume => is_all_clear(room)
     :wipe => is_all_clear(room) and are_all_issued(room)
-    :close => is_all_clear(room) and are_all_issued(room) and room.phase == :packing
+    :close =>
+      is_all_clear(room) and are_all_issued(room) and room.phase == :packing and is_packed(room)
     :appoint(_, _) | :hand_over(_) | :adjourn | :call_off(_) => is_secured(room)
     // Nothing that had a part in the key is replaced until that key has been voided.
     :bring_spare(struck, _) => is_secured(room) and not has_part_in_key(room, struck)
@@ -135,6 +136,13 @@ pub spec fn has_part_in_key(room: Situation, id: ItemId) -> Bool {
 // All that's in the room is in a bag.
 pub spec fn is_secured(room: Situation) -> Bool {
   every id, item in room.ledger.items { item.seal is not none or has_left(room, id) }
+}
+
+// The equipment that was used is in its bags, and off the table.
+spec fn is_packed(room: Situation) -> Bool {
+  every id in room.equipment {
+    is_bagged(room, id) and room.ledger.items[id].place != :table
+  }
 }
 
 pub spec fn are_all_issued(room: Situation) -> Bool {
