@@ -78,13 +78,14 @@ pub fn surrender(card: Item, holder: Str) -> Line {
 
 pub fn appoint(room: Situation, id: ItemId, successor: Str) -> Line {
   card = room.item(id)
+  predecessor = room.custodian_of(id) else panic("someone is only sworn in for a card that's in use")
   has_another = room.has_seat(successor)
   reason = "No deputy is free. Even with this card, {successor} has too few to act alone. "
   Line {
     title: "Swear in {successor} for {card.name}",
     speech: (if has_another { reason } else { "" })
       + "{successor}, will you take charge of {card.name} in place of "
-      + "{room.custodian_of(id) else "its custodian"}, keep it sealed, and bring it to the count?",
+      + "{predecessor}, keep it sealed, and bring it to the count?",
     aside: "Wait for a clear “I will”.",
   }
 }

@@ -20,7 +20,7 @@ pub fn line_for(plan: Plan, room: Situation, step: Step) -> Line {
     :check_seal(id) => check_seal(room.item(id))
     :unseal(id) => unseal(room.item(id), keeper)
     :make_key => make_key(plan, machine)
-    :write_share(card) => write_share(room.item(card), machine, keeper else "Custodian")
+    :write_share(card) => write_share(room.item(card), machine, addressee(keeper))
     :withdraw(card) => withdraw(room.item(card), machine, keeper)
     :seal(id) => seal(room, id)
     :wipe => wipe(machine)
@@ -30,18 +30,23 @@ pub fn line_for(plan: Plan, room: Situation, step: Step) -> Line {
     :quarantine(id) => detour_lines.quarantine(room, id)
     :void_key => detour_lines.void_key()
     :bring_spare(struck, spare) => detour_lines.bring_spare(room.item(struck), room.item(spare))
-    :surrender(card) => detour_lines.surrender(room.item(card), keeper else "Custodian")
+    :surrender(card) => detour_lines.surrender(room.item(card), addressee(keeper))
     :appoint(card, successor) => detour_lines.appoint(room, card, successor)
     :await_deputy(card) => detour_lines.await_deputy(room.item(card))
-    :hand_over(card) => detour_lines.hand_over(room.item(card), keeper else "Custodian")
+    :hand_over(card) => detour_lines.hand_over(room.item(card), addressee(keeper))
     :adjourn => detour_lines.adjourn()
     :resume => detour_lines.resume()
     :call_off(lacking) => detour_lines.call_off(room, lacking)
   }
 }
 
+fn addressee(keeper: Text?) -> Text { keeper else panic("this step is asked of a card's keeper") }
+
 // As in "bag 51403".
-pub fn bag_of(item: Item) -> Text { "bag {item.seal else return "its bag"}" }
+pub fn bag_of(item: Item) -> Text {
+  seal = item.seal else panic("the script only names the bag of what's in one")
+  "bag {seal}"
+}
 
 fn open(plan: Plan) -> Line {
   Line {
