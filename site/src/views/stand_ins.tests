@@ -60,3 +60,13 @@ test "a cast that was left playing in a sleeping tab confirms nothing in a real 
   tab.reload()
   expect heading(tab) == "Call the roll"
 }
+
+test "a rehearsal can be ended while its cast plays on" {
+  tab = rehearse()
+  tab.click("Let the cast play")
+  tab.click("More")
+  tab.click("End the rehearsal…")
+  wait(5s)
+  tab.click("End it")
+  expect tab.is_visible("Try a rehearsal")
+}
