@@ -15,8 +15,10 @@ pub Saved is Json
 
 pub fn Saved.new() -> Saved { Saved {} }
 
-// This never replaces a ceremony, such as one that another tab has just opened.
 pub fn Saved.open(edit self, record: Record) {
+  // This never replaces a ceremony, such as one that another tab has just opened.
+  claim if old @record?.replay() is none { @record == record } else { identical(self, old self) }
+
   if @record?.replay() is none { @record = record }
 }
 

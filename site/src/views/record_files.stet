@@ -7,6 +7,7 @@ import widgets/dialog
 import widgets/menus
 import widgets/toasts
 import ../rules/ceremony { Ceremony, Record }
+import ../rules/plan { Plan }
 import ../session
 
 const file_name = "ceremony-record.json"
@@ -17,26 +18,38 @@ pub action put_away() {
   skip if running
 
   record = session.ceremony?.to_record() else return
-  is_sure = if record.plan.is_rehearsal {
-    await dialog.confirm(
-      "End this rehearsal?",
-      detail: "Its record is thrown away.",
-      accept: "End it",
-    )
-  } else {
-    // The page can't tell whether a download was blocked or canceled, so the chair has to look.
-    download(record)
-    await dialog.confirm(
-      "Put this ceremony away?",
-      detail: "First see that {file_name} has been saved, since that will be the only copy. Open it to carry on.",
-      accept: "It's saved, so remove it",
-      is_destructive: true,
-    )
-  }
+  if record.plan.is_rehearsal { await end_rehearsal(record.plan) } else { await file_away(record) }
+}
 
-  if is_sure and not session.forget(record) {
-    toasts.show("The ceremony has changed in another tab, so it's been kept.", kind: :error)
-  }
+fn end_rehearsal(plan: Plan) {
+  is_sure = await dialog.confirm(
+    "End this rehearsal?",
+    detail: "Its record is thrown away.",
+    accept: "End it",
+  )
+
+  if not is_sure { return }
+
+  // The cast may have played on while the question was up.
+  latest = session.ceremony?.to_record() else return
+  if latest.plan != plan or not session.forget(latest) { say_kept() }
+}
+
+// The page can't tell whether a download was blocked or canceled, so the chair has to look.
+fn file_away(record: Record) {
+  download(record)
+  is_sure = await dialog.confirm(
+    "Put this ceremony away?",
+    detail: "First see that {file_name} has been saved, since that will be the only copy. Open it to carry on.",
+    accept: "It's saved, so remove it",
+    is_destructive: true,
+  )
+
+  if is_sure and not session.forget(record) { say_kept() }
+}
+
+fn say_kept() {
+  toasts.show("The ceremony has changed in another tab, so it's been kept.", kind: :error)
 }
 
 action open_file(file: File) {

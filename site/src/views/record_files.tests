@@ -1,7 +1,6 @@
 import test_tabs { BrowserTab, css, open_tab, role }
 import ../driver { fill_in, fill_in_plan, heading, open_at, put_ceremony_away, sign_and_tick }
 import ../rules/old_records
-import ../rules/plan { Plan }
 import ../rules/rehearsal { sample_plan }
 
 with test_tabs

@@ -78,7 +78,8 @@ pub fn surrender(card: Item, holder: Str) -> Line {
 
 pub fn appoint(room: Situation, id: ItemId, successor: Str) -> Line {
   card = room.item(id)
-  predecessor = room.custodian_of(id) else panic("someone is only sworn in for a card that's in use")
+  predecessor =
+    room.custodian_of(id) else panic("someone is only sworn in for a card that's in use")
   has_another = room.has_seat(successor)
   reason = "No deputy is free. Even with this card, {successor} has too few to act alone. "
   Line {
