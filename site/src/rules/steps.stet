@@ -152,6 +152,9 @@ fn check_seal(edit room: Situation, id: ItemId, reading: Seal) {
   claim succeeds and is_sound(room)
   claim if is_breaking_off(old room) { is_breaking_off(room) }
   claim reading == (old room).ledger.items[id].seal or room.struck.has(id)
+  claim every other in room.checked {
+    (old room.checked).has(other) or (other == id and reading == room.ledger.items[id].seal)
+  }
 
   if room.item(id).place == :safe { room.ledger.carry(id, :table) }
   on_record = room.item(id).seal else fail Breach.not_sealed
