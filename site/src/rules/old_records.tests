@@ -8,16 +8,27 @@ import json
 import sha256
 import ./ceremony { Ceremony, Record }
 import ./chance { random_ceremony }
-import ./helpers { next_step, report, tick }
+import ./helpers { drive, machine, next_step, report, tick }
+import ./steps { Step }
 
 pub const smooth: Str = embed "old_records/smooth.json"
 pub const eventful: Str = embed "old_records/eventful.json"
 pub const no_spare: Str = embed "old_records/no_spare.json"
 pub const called_off: Str = embed "old_records/called_off.json"
 pub const on_hold: Str = embed "old_records/on_hold.json"
+pub const unwiped: Str = embed "old_records/unwiped.json"
+pub const second_key: Str = embed "old_records/second_key.json"
 
 fn opened(saved: Str) -> Ceremony {
   json.decode<Record>(saved).replay() else panic("the rules refuse an old record")
+}
+
+fn steps_of(ceremony: Ceremony) -> List<Step> {
+  ceremony.log.filter_map(entry => if entry.event.action is :tick(ticked) {
+    ticked.step
+  } else {
+    none
+  })
 }
 
 fn whereabouts(ceremony: Ceremony) -> List<Text> {
@@ -72,6 +83,22 @@ test "an old record that stops in a detour can be carried on to the end" {
   while not ceremony.room.is_over() { tick(edit ceremony) }
   expect ceremony.room.phase == :closed
   expect ceremony.room.seats.map(seat => seat.custodian) == ["Eve", "Bo", "Cy"]
+}
+
+test "an old record that was called off just before the wipe" {
+  ceremony = opened(unwiped)
+  expect ceremony.room.phase == :called_off
+  expect steps_of(ceremony)[31..] == [
+    :announce(:reported(:call_off)), :seal(machine), :seal(drive),
+    :stow(machine), :stow(drive), :call_off(none),
+  ]
+}
+
+test "an old record that stops before its second key goes on by the script that it began with" {
+  var ceremony = opened(second_key)
+  expect steps_of(ceremony)[21..] == [:unseal(drive), :resume] and next_step(ceremony) == :make_key
+  while not ceremony.room.is_over() { tick(edit ceremony) }
+  expect ceremony.room.phase == :closed and ceremony.steps_done() == 23 + 31
 }
 
 // The files above can't have every detour, so this stands for a thousand more. If it fails, the

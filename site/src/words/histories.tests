@@ -1,3 +1,5 @@
+import codec
+import sha256
 import ../rules/chance { random_ceremony }
 import ../rules/helpers { card_1, card_2, go_to, report, tick }
 import ../rules/rehearsal { sample_plan }
@@ -107,4 +109,20 @@ fn stocktake(room: Situation) -> Map<Text, (Text, Text)> {
   }
 
   found
+}
+
+// This goes with the fingerprint of the steps in old_records.tests, and changes for the same
+// reasons.
+test "a record that was saved earlier has the histories that it always had" {
+  set_time_limit(120s)
+  var hash = sha256.Sha256()
+  for seed in 0..200 {
+    for history in histories(random_ceremony(u32(seed))) {
+      for it in history.changes {
+        hash.add("{history.name} {it.step else 0} {it.place} {it.state} {it.cause} {it.signers}")
+      }
+    }
+  }
+
+  expect codec.hex(hash.digest()[..8]) == "a76c77573b5fd9a8"
 }
