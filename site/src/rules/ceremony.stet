@@ -1,6 +1,7 @@
 // A ceremony is its plan and all that has happened since. `Ceremony.record` is the only way to add
 // to that, and there's no way to take anything back.
 import json { Json }
+import ./edition { Edition }
 import ./incidents { Report, take_report }
 import ./ledger { ItemId, Name }
 import ./people { Quorum }
@@ -30,8 +31,19 @@ pub fn Event.new_seal(self) -> Seal? {
 }
 
 // What's saved. Everything else is worked out again from this, by the same rules.
-pub data Record { plan: Plan, events: List<Event> = [] }
-pub Record is Json { is_saved = true }
+pub data Record { plan: Plan, events: List<Event> = [], edition: Edition = :second }
+
+pub Record is Json {
+  is_saved = true
+  version = 2
+  fn upgrade(take old: RecordV1) -> Record {
+    Record { plan: old.plan, events: old.events, edition: :first }
+  }
+}
+
+// A record that was saved while there was only one script.
+data RecordV1 { plan: Plan, events: List<Event> = [] }
+pub RecordV1 is Json
 
 pub data Entry { event: Event, before: Situation }
 
@@ -53,6 +65,7 @@ pub type Ceremony {
   claim every entry in @log { is_sound(entry.before) }
   // No method takes anything back, even one that's added later.
   claim every method { @plan == old @plan and @log.starts_with(old @log) }
+  claim every method { @room.edition == old @room.edition }
   // The script's notes agree with the log.
   claim every card: ItemId { @room.written.has(card) == was_written(@log, card) }
   claim (@room.phase == :issuing) == is_key_live(@log)
@@ -75,7 +88,9 @@ fn is_witnessed(plan: Plan, room: Situation, tick: Tick) -> Bool {
   quorum_for(plan, room, tick.step).is_met(room.people, tick.signers)
 }
 
-pub fn Ceremony.new(plan: Plan) -> Ceremony { Ceremony { plan, room: Situation(plan) } }
+pub fn Ceremony.new(plan: Plan, edition: Edition = :second) -> Ceremony {
+  Ceremony { plan, room: Situation(plan, edition: edition) }
+}
 
 pub fn Ceremony.record(edit self, event: Event) {
   claim if fails { identical(self, old self) }
@@ -163,8 +178,9 @@ pub fn Ceremony.lacks_witnesses(self) -> Bool {
 
 pub fn Ceremony.to_record(self) -> Record {
   claim result.plan == @plan and result.events == @log.map(entry => entry.event)
+  claim result.edition == @room.edition
 
-  Record { plan: @plan, events: @log.map(entry => entry.event) }
+  Record { plan: @plan, events: @log.map(entry => entry.event), edition: @room.edition }
 }
 
 // Returns none if the plan or any event breaks a rule, as one that was edited by hand may.
@@ -174,7 +190,9 @@ pub fn Record.replay(self) -> Ceremony? {
     ceremony.plan == @plan and ceremony.log.map(entry => entry.event) == @events
   }
 
-  var ceremony = Ceremony(@plan) catch _ { return none }
+  claim if result is some(ceremony) { ceremony.room.edition == @edition }
+
+  var ceremony = Ceremony(@plan, edition: @edition) catch _ { return none }
   for event in @events {
     ceremony.record(event) catch _ { return none }
   }

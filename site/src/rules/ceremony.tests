@@ -36,9 +36,9 @@ test "a saved record plays back to the same ceremony, unless a step has been cut
   expect record.replay() is none
 }
 
-test "any ceremony plays back from its file to just the same" (seed: u32) {
+test "any ceremony plays back from its file to just the same" (seed: u32, edition: Edition) {
   set_time_limit(120s)
-  ceremony = random_ceremony(seed)
+  ceremony = random_ceremony(seed, edition: edition)
   expect json.decode<Record>(json.encode(ceremony.to_record())).replay() == ceremony
 }
 

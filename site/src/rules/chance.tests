@@ -1,15 +1,16 @@
 // Makes up whole ceremonies in which anything may go wrong at any time.
 import random
 import ./ceremony { Ceremony }
+import ./edition { Edition }
 import ./helpers { next_step, report, tick }
 import ./plan { Equipment, Plan }
 import ./script { next_cue }
 import ./seals { Seal }
 import ./situation { Situation }
 
-pub fn random_ceremony(seed: u32) -> Ceremony {
+pub fn random_ceremony(seed: u32, edition: Edition = :second) -> Ceremony {
   var rng = random.new(seed)
-  play(random_plan(edit rng), edit rng)
+  play(Ceremony(random_plan(edit rng), edition: edition), edit rng)
 }
 
 // The seals begin near the numbers that `forecast` makes up for new bags, so that those may be
@@ -37,8 +38,7 @@ fn random_plan(edit rng: random.Rng) -> Plan {
   }
 }
 
-pub fn play(plan: Plan, edit rng: random.Rng) -> Ceremony {
-  var ceremony = Ceremony(plan)
+pub fn play(take ceremony: Ceremony, edit rng: random.Rng) -> Ceremony {
   for _ in 0..rng.below(14) {
     // Half the mishaps follow closely on the last, so that they land inside its detour. Some wait
     // for the read-back or the wipe, since few steps come after those and most is at stake there.

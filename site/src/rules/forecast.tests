@@ -2,6 +2,7 @@
 import random
 import ./ceremony { Ceremony }
 import ./chance { play, random_ceremony }
+import ./edition { Edition }
 import ./observer { observe }
 import ./plan { Plan }
 import ./rehearsal { sample_plan }
@@ -13,16 +14,19 @@ test "whatever goes wrong, the script reaches a safe end" (
   seed: u32,
   threshold: CardsNeeded,
   has_deputies: Bool,
+  edition: Edition,
 ) {
   set_time_limit(120s)
   var rng = random.new(seed)
   deputies = if has_deputies { sample_plan.deputies } else { [] }
-  expect_no_harm(play(Plan { ..sample_plan, threshold, deputies }, edit rng))
+  expect_no_harm(
+    play(Ceremony(Plan { ..sample_plan, threshold, deputies }, edition: edition), edit rng)
+  )
 }
 
-test "and so it does for any cast, equipment and spares" (seed: u32) {
+test "and so it does for any cast, equipment and spares" (seed: u32, edition: Edition) {
   set_time_limit(120s)
-  expect_no_harm(random_ceremony(seed))
+  expect_no_harm(random_ceremony(seed, edition: edition))
 }
 
 fn expect_no_harm(ceremony: Ceremony) {

@@ -19,6 +19,9 @@ pub const on_hold: Str = embed "old_records/on_hold.json"
 pub const unwiped: Str = embed "old_records/unwiped.json"
 pub const second_key: Str = embed "old_records/second_key.json"
 
+// What the planner saved in the same version.
+pub const draft: Str = embed "old_records/draft.json"
+
 fn opened(saved: Str) -> Ceremony {
   json.decode<Record>(saved).replay() else panic("the rules refuse an old record")
 }
@@ -109,7 +112,7 @@ test "the steps come in the order that they always have, and ask for the same pe
   set_time_limit(120s)
   var hash = sha256.Sha256()
   for seed in 0..1000 {
-    for entry in random_ceremony(u32(seed)).log {
+    for entry in random_ceremony(u32(seed), edition: :first).log {
       :tick(ticked) = entry.event.action else continue
       hash.add(json.encode(ticked.step) + ticked.signers.join(","))
     }

@@ -11,7 +11,7 @@ pub type Saved {
 }
   claim every method { @retired.starts_with(old @retired) }
 
-pub Saved is Json
+pub Saved is Json { is_saved = true }
 
 pub fn Saved.new() -> Saved { Saved {} }
 

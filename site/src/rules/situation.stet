@@ -1,5 +1,6 @@
 // How things stand in the room. The script keeps no place of its own: it works out each step from
 // this, which is what lets it find its way back after any number of mishaps.
+import ./edition { Edition }
 import ./incidents { Halt, Incident }
 import ./ledger { Item, ItemId, Ledger, Name, Place, Threshold }
 import ./people { Person }
@@ -13,6 +14,7 @@ pub type Phase = not_begun | roll_call | unpacking | issuing | packing | closed 
 pub data Seat { custodian: Name, card: ItemId }
 
 pub data Situation {
+  edition: Edition,
   ledger: Ledger,
   chair: Name,
   people: List<Person>,
@@ -37,13 +39,14 @@ pub data Situation {
 
 pub data UnsoundPlan {}
 
-pub fn Situation.new(plan: Plan) -> Situation {
+pub fn Situation.new(plan: Plan, edition: Edition = :second) -> Situation {
   claim if succeeds {
-    is_sound(result) and result.seats.size == plan.custodians.size
+    is_sound(result) and result.seats.size == plan.custodians.size and result.edition == edition
   }
 
   if not plan.problems().is_empty() { fail UnsoundPlan {} }
   var room = Situation {
+    edition,
     ledger: Ledger(Threshold.of(plan.threshold) else fail UnsoundPlan {}),
     chair: plan.chair,
     people: plan.people(),
@@ -54,7 +57,13 @@ pub fn Situation.new(plan: Plan) -> Situation {
 }
 
 fn Situation.fill_safe(edit self, plan: Plan) {
-  proved require identical(self, Situation { ledger: @ledger, chair: @chair, people: @people })
+  proved require identical(self, Situation {
+    edition: @edition,
+    ledger: @ledger,
+    chair: @chair,
+    people: @people,
+  })
+
   proved require @ledger.items.is_empty(), not plan.equipment.is_empty()
   proved require have_own_names(@people, @chair)
   proved require every name in plan.custodians { @people.has(Person { name, role: :custodian }) }

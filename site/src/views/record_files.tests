@@ -1,3 +1,4 @@
+import json
 import test_tabs { BrowserTab, css, open_tab, role }
 import ../driver { fill_in, fill_in_plan, heading, open_at, put_ceremony_away, sign_and_tick }
 import ../rules/old_records
@@ -36,6 +37,39 @@ test "a record from an earlier version opens, from a file or from the browser's 
   expect heading(tab) == "Find a deputy for Card 4"
   tab.click("Minutes")
   expect tab.texts(css(".attested"))[7] == "The seal read 21. Confirmed by Ann, Wes and Xia."
+}
+
+fn downloaded(tab: BrowserTab) -> Record {
+  tab.click("More")
+  tab.click("Download the record")
+  json.decode<Record>(tab.downloads()[0].text())
+}
+
+test "an earlier record keeps its script when it's carried on, reloaded and downloaded" {
+  set_time_limit(120s)
+  tab = open_tab("/")
+  if each(true, false) {
+    choose_file(tab, old_records.second_key)
+  } else {
+    tab.store(:unsent, "ceremony", `{"record":` + old_records.second_key + "}")
+  }
+
+  expect heading(tab) == "Make the key"
+  sign_and_tick(tab)
+  tab.reload()
+  expect heading(tab) == "Check the seal on Card 5"
+  expect downloaded(tab).edition == :first
+}
+
+test "however a ceremony is begun, it has the new script, even from a plan that was saved earlier" {
+  set_time_limit(120s)
+  tab = open_tab("/")
+  tab.store(:local, "draft", old_records.draft)
+  start = each("Try a rehearsal", "Begin the ceremony", "Rehearse it first")
+  if start != "Try a rehearsal" { tab.click("Plan a ceremony") }
+  tab.click(start)
+  tab.reload()
+  expect downloaded(tab).edition == :second
 }
 
 test "a real ceremony is downloaded as it's put away, and its broken seals leave the plan" {

@@ -117,7 +117,7 @@ test "a record that was saved earlier has the histories that it always had" {
   set_time_limit(120s)
   var hash = sha256.Sha256()
   for seed in 0..200 {
-    for history in histories(random_ceremony(u32(seed))) {
+    for history in histories(random_ceremony(u32(seed), edition: :first)) {
       for it in history.changes {
         hash.add("{history.name} {it.step else 0} {it.place} {it.state} {it.cause} {it.signers}")
       }
