@@ -1,5 +1,6 @@
 import ../rules/chance { random_ceremony }
-import ../rules/helpers { next_step, report, tick }
+import ../rules/helpers { card_2, go_to, next_step, report, tick }
+import ../rules/rehearsal { sample_plan }
 
 // What comes of the ceremony if it's played on, with nothing more going wrong.
 fn outcomes(take ceremony: Ceremony) -> List<Text> {
@@ -33,4 +34,48 @@ test "before any mishap, the chair is warned of just what comes of it" (seed: u3
       expect warned.contains(outcome) == expected.has(outcome)
     }
   }
+}
+
+fn titles_ahead(ceremony: Ceremony) -> List<Text> {
+  outline(ceremony)[ceremony.steps_done()..].map(heading => heading.title)
+}
+
+test "a void key is erased before the next one is made, and the closing wipe still comes" {
+  var ceremony = Ceremony(sample_plan)
+  go_to(edit ceremony, :check_seal(card_2))
+  report(edit ceremony, :left("Amara Okafor", true))
+  titles = titles_ahead(ceremony)
+  expect titles[1..13] == [
+    "Seal the Key machine",
+    "Seal the Boot drive",
+    "Declare the key void",
+    "Replace Card 1 with Card 5",
+    "Swear in Elif Demir for Card 5",
+    "Check the seal on the Key machine",
+    "Unseal the Key machine",
+    "Check the seal on the Boot drive",
+    "Unseal the Boot drive",
+    "Erase the void key from the Key machine",
+    "Return to the script",
+    "Make the key",
+  ]
+  expect titles.count(title => title.starts_with("Erase")) == 1
+  expect titles[13..].has("Wipe the Key machine")
+}
+
+test "a ceremony that's called off erases its key before the machine goes in the safe" {
+  var ceremony = Ceremony(sample_plan)
+  go_to(edit ceremony, :withdraw(card_2))
+  report(edit ceremony, :call_off)
+  expect titles_ahead(ceremony) == [
+    "Announce: The chair is calling the ceremony off",
+    "Take Card 2 out",
+    "Seal Card 2",
+    "Erase the void key from the Key machine",
+    "Seal the Key machine",
+    "Seal the Boot drive",
+    "Put the Key machine in the safe",
+    "Put the Boot drive in the safe",
+    "Call the ceremony off",
+  ]
 }
