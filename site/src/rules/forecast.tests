@@ -3,6 +3,7 @@ import random
 import ./ceremony { Ceremony }
 import ./chance { play, random_ceremony }
 import ./edition { Edition }
+import ./helpers { report }
 import ./observer { observe }
 import ./plan { Plan }
 import ./rehearsal { sample_plan }
@@ -27,6 +28,17 @@ test "whatever goes wrong, the script reaches a safe end" (
 test "and so it does for any cast, equipment and spares" (seed: u32, edition: Edition) {
   set_time_limit(120s)
   expect_no_harm(random_ceremony(seed, edition: edition))
+}
+
+// Few random ceremonies are called off by the chair, and fewer have a mishap after that.
+test "and wherever it's called off" (seed: u32, edition: Edition) {
+  set_time_limit(120s)
+  var rng = random.new(seed)
+  var record = random_ceremony(seed, edition: edition).to_record()
+  record.events.truncate(rng.below(record.events.size))
+  var ceremony = record.replay() else panic("a record can stop anywhere")
+  if ceremony.room.halt != :for_good { report(edit ceremony, :call_off) }
+  expect_no_harm(play(ceremony, edit rng))
 }
 
 fn expect_no_harm(ceremony: Ceremony) {

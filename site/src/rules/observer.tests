@@ -20,6 +20,8 @@ type Notes {
   stood_down: Set<Name> = Set(),
   // All that has had a part in the present key.
   in_key: Set<ItemId> = Set(),
+  // The machines that have a key on them, be it good or void.
+  loaded: Set<ItemId> = Set(),
   is_wiped: Bool = false,
   is_recess_due: Bool = false,
   is_end_due: Bool = false,
@@ -43,6 +45,7 @@ pub fn observe(ceremony: Ceremony) {
         expect_done(before, tick, after)
         notes.expect_safe(before, tick.step)
         notes.expect_needed(before, tick.step)
+        if ceremony.room.edition != :first { notes.expect_no_stray_key(before, tick.step) }
         notes.see(before, tick)
       }
     }
@@ -56,6 +59,8 @@ fn Notes.new(plan: Plan, room: Situation) -> Notes {
   for index, card in cards { custodians[card] = plan.custodians[index] }
   Notes { plan, in_use: equipment + cards, custodians }
 }
+
+fn Notes.machine(self) -> ItemId { @in_use[0] }
 
 fn Notes.hear(edit self, before: Situation, report: Report, after: Situation) {
   @unannounced += 1
@@ -91,9 +96,15 @@ fn Notes.see(edit self, before: Situation, tick: Tick) {
       @unannounced += 1
     }
     :seal(id) | :surrender(id) => _ = @trusted.swap_remove(id)
-    :make_key => @in_key = Set.of(@in_use.filter(id => not before.item(id).is_card))
+    :make_key => {
+      @in_key = Set.of(@in_use.filter(id => not before.item(id).is_card))
+      _ = @loaded.add(@machine())
+    }
     :write_share(card) => _ = @in_key.add(card)
-    :wipe => @is_wiped = true
+    :wipe => {
+      @is_wiped = true
+      _ = @loaded.swap_remove(@machine())
+    }
     :void_key => {
       (@in_key, @is_wiped) = (Set<ItemId>(), false)
       for id in before.ids().filter(it => before.is_outside(it)) { _ = @doubted.add(id) }
@@ -194,6 +205,18 @@ fn Notes.expect_safe(self, room: Situation, step: Step) {
     for card, custodian in @custodians {
       expect room.is_outside(card) or @may_take(room, custodian, card)
     }
+  }
+}
+
+// A key is only ever left on a machine that's in doubt, and so can't be opened.
+fn Notes.expect_no_stray_key(self, room: Situation, step: Step) {
+  match step {
+    :make_key => expect not @loaded.has(@machine())
+    :stow(id) => expect not @loaded.has(id)
+    :close | :call_off(_) => for id in @loaded {
+      expect @doubted.has(id) and room.item(id).place == :evidence_box
+    }
+    else => {}
   }
 }
 
