@@ -2,6 +2,7 @@
 // of trouble, the most urgent first, so a mishap in the middle of a detour needs no special case.
 import ./ledger { ItemId, Name }
 import ./promises { is_all_clear, is_secured }
+import ./script { open_bag }
 import ./situation { Situation }
 import ./soundness { is_breaking_off, is_halted, is_sound, may_ask_for }
 import ./steps { Step }
@@ -28,7 +29,9 @@ fn secure(room: Situation) -> Step? {
 
   exposed = room.exposed()
   id = try (exposed.first_where(it => room.item(it).is_card) else exposed.first())
-  if room.item(id).place is :inside(_) { :withdraw(id) } else { :seal(id) }
+  if room.item(id).place is :inside(_) { return :withdraw(id) }
+  is_last_chance = id == room.machine() and room.is_winding_up()
+  if is_last_chance and room.has_key_to_erase() { :erase(id) } else { :seal(id) }
 }
 
 fn quarantine(room: Situation) -> Step? {
@@ -39,11 +42,11 @@ fn quarantine(room: Situation) -> Step? {
   )
 }
 
-// The ceremony can't go on without something that has no spare.
+// Once the machine's bag is open, `secure` has it erased and bagged afresh.
 fn wind_up(room: Situation) -> Step? {
-  lacking = to_replace(room).first_where(id => spare_for(room, id) is none)
-  if lacking is none and room.halt != :for_good { return none }
-  :stow(room.items_at(:table).first() else return :call_off(lacking))
+  if not room.is_winding_up() { return none }
+  if room.has_key_to_erase() { return open_bag(room, room.machine()) }
+  :stow(room.items_at(:table).first() else return :call_off(room.lacking()))
 }
 
 fn adjourn(room: Situation) -> Step? {
@@ -55,17 +58,8 @@ fn void_key(room: Situation) -> Step? {
 }
 
 fn bring_spare(room: Situation) -> Step? {
-  id = try to_replace(room).first()
-  :bring_spare(id, try spare_for(room, id))
-}
-
-fn to_replace(room: Situation) -> List<ItemId> {
-  room.struck.filter(id => room.equipment.has(id) or room.custodian_of(id) is not none)
-}
-
-fn spare_for(room: Situation, id: ItemId) -> ItemId? {
-  if not room.item(id).is_card { return room.twins.get(id) }
-  room.items_at(:safe).first_where(it => room.item(it).is_card and room.custodian_of(it) is none)
+  id = try room.to_replace().first()
+  :bring_spare(id, try room.spare_for(id))
 }
 
 fn fill_vacancy(room: Situation) -> Step? {

@@ -181,6 +181,96 @@ test "a custodian for whom a spare would be one card too many keeps the card tha
   tick(edit ceremony, number: 1)
   expect detour(ceremony) == [
     :quarantine(card_3), :void_key, :bring_spare(card_3, card_5), :appoint(card_5, "Ben Lindqvist"),
-    :check_seal(machine), :unseal(machine), :check_seal(drive), :unseal(drive), :resume,
+    :check_seal(machine), :unseal(machine), :check_seal(drive), :unseal(drive),
+    :erase(machine), :resume,
   ]
+}
+
+fn erasings_ahead(ceremony: Ceremony) -> Int { steps_ahead(ceremony).count(it => it is :erase(_)) }
+
+// The cards have been written as far as Card 1, and everything is sealed for a break.
+fn in_recess(plan: Plan = sample_plan) -> Ceremony {
+  var ceremony = at_step(:check_seal(card_2), plan: plan)
+  report(edit ceremony, :recess)
+  go_to(edit ceremony, :adjourn)
+  ceremony
+}
+
+test "a card that goes home after the wipe voids nothing, and erases nothing" {
+  var ceremony = at_step(:seal(machine))
+  report(edit ceremony, :left("Amara Okafor", true))
+  expect steps_ahead(ceremony)[1..]
+    == [:seal(machine), :stow(machine), :seal(drive), :stow(drive), :close]
+}
+
+test "a struck machine keeps its key, unopened, and its spare has none to erase" {
+  var ceremony = in_recess()
+  go_to(edit ceremony, :check_seal(machine))
+  tick(edit ceremony, number: 999)
+  expect detour(ceremony) == [
+    :quarantine(machine), :void_key, :bring_spare(machine, spare_machine),
+    :check_seal(spare_machine), :unseal(spare_machine), :check_seal(drive), :unseal(drive), :resume,
+  ]
+  expect erasings_ahead(ceremony) == 0
+}
+
+test "a call-off erases nothing before the key is made, or after the wipe" {
+  var ceremony = at_step(each(Step.make_key, Step.seal(machine)))
+  report(edit ceremony, :call_off)
+  expect detour(ceremony)
+    == [:seal(machine), :seal(drive), :stow(machine), :stow(drive), :call_off(none)]
+}
+
+test "a call-off opens the machine's bag to erase it, and no other" {
+  var ceremony = in_recess()
+  report(edit ceremony, :call_off)
+  expect detour(ceremony) == [
+    :check_seal(machine), :unseal(machine), :erase(machine), :seal(machine),
+    :stow(machine), :stow(drive), :call_off(none),
+  ]
+  go_to(edit ceremony, :call_off(none))
+  expect [machine, drive].map(id => ceremony.room.item(id).seal) == [70004, 70003]
+}
+
+test "if the machine's seal is wrong then, it's set aside, and the call-off goes on" {
+  var ceremony = in_recess()
+  report(edit ceremony, :call_off)
+  go_to(edit ceremony, :check_seal(machine))
+  tick(edit ceremony, number: 999)
+  expect detour(ceremony) == [:quarantine(machine), :stow(drive), :call_off(none)]
+}
+
+test "a call-off doesn't open the machine on a reading from before a recess" {
+  var ceremony = in_recess()
+  go_to(edit ceremony, :unseal(machine))
+  report(edit ceremony, :recess)
+  report(edit ceremony, :call_off)
+  expect detour(ceremony)[..2] == [:check_seal(machine), :unseal(machine)]
+}
+
+test "when the spares run out, the machine is erased once, and ends sealed in the safe" {
+  var ceremony = at_step(:check_seal(card_4))
+  for name in sample_plan.custodians[..3] { report(edit ceremony, :left(name, true)) }
+  expect erasings_ahead(ceremony) == 1
+  go_to(edit ceremony, :call_off(card_3))
+  expect ceremony.room.item(machine).place == :safe and ceremony.room.is_sealed(machine)
+}
+
+test "something that's struck and has no spare is set aside before the machine is opened" {
+  var ceremony = in_recess(plan: Plan { ..sample_plan, card_seals: sample_plan.card_seals[..4] })
+  report(edit ceremony, :left("Amara Okafor", true))
+  go_to(edit ceremony, :unseal(machine))
+  report(edit ceremony, :returned("Amara Okafor"))
+  expect detour(ceremony) == [
+    :quarantine(card_1), :unseal(machine), :erase(machine), :seal(machine),
+    :stow(machine), :stow(drive), :call_off(card_1),
+  ]
+}
+
+test "erasing lets nobody take a card home" {
+  var ceremony = at_step(:wipe)
+  report(edit ceremony, :call_off)
+  go_to(edit ceremony, :seal(machine))
+  report(edit ceremony, :left("Ben Lindqvist", true))
+  expect ceremony.room.keyed.is_empty() and ceremony.room.struck == [card_2]
 }

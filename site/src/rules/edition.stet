@@ -3,6 +3,9 @@ import json { Json }
 // Which script a ceremony follows. A record only opens by the script that it was ticked under, so a
 // change to the order of steps makes a new edition, and a ceremony keeps the one that it began
 // with.
-pub type Edition = first | second
+pub type Edition =
+  | first
+  // This one erases a void key.
+  | second
 
 pub Edition is Json

@@ -38,7 +38,7 @@ pub fn take_report(edit room: Situation, report: Report) {
     :left(name, took_cards) => note_departure(edit room, name, took_cards)
     :returned(name) => note_return(edit room, name)
     :joined(name, role) => sign_in(edit room, name, role)
-    :recess if room.can_recess() => room.halt = :recess
+    :recess if room.can_recess() => call_recess(edit room)
     :call_off if room.halt != :for_good => room.halt = :for_good
     :recess | :call_off => fail BadReport.not_now
   }
@@ -101,6 +101,13 @@ fn sign_in(edit room: Situation, name: Name, role: Role) {
   if room.knows(name) { fail BadReport.name_taken }
 
   room.people.push(Person { name, role })
+}
+
+// The ceremony may be called off before the recess is ticked, and that can't rely on a reading
+// from before the break.
+fn call_recess(edit room: Situation) {
+  room.halt = :recess
+  room.checked.clear()
 }
 
 // Takes an item out of use for good. That spoils the key if it had any part in it, and whoever was

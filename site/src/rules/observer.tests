@@ -64,7 +64,7 @@ fn Notes.machine(self) -> ItemId { @in_use[0] }
 
 fn Notes.hear(edit self, before: Situation, report: Report, after: Situation) {
   @unannounced += 1
-  if report == :recess { @is_recess_due = true }
+  if report == :recess { (@trusted, @is_recess_due) = (Set<ItemId>(), true) }
   if report == :call_off { @is_end_due = true }
   for id in before.ids() {
     var place = copy before.item(id).place
@@ -105,6 +105,7 @@ fn Notes.see(edit self, before: Situation, tick: Tick) {
       @is_wiped = true
       _ = @loaded.swap_remove(@machine())
     }
+    :erase(id) => _ = @loaded.swap_remove(id)
     :void_key => {
       (@in_key, @is_wiped) = (Set<ItemId>(), false)
       for id in before.ids().filter(it => before.is_outside(it)) { _ = @doubted.add(id) }
@@ -194,7 +195,14 @@ fn Notes.expect_safe(self, room: Situation, step: Step) {
   // At most one card lies open.
   expect room.exposed().count(id => room.item(id).is_card and not @doubted.has(id)) <= 1
 
-  // No bag is opened, and the planned script doesn't go on, while anything is amiss.
+  // A call-off opens one bag, to erase its key, once all that's in doubt is out of the way.
+  if step is :unseal(id) and room.edition != :first and @is_ending(room) {
+    expect id == @machine() and @loaded.has(id) and room.exposed().is_empty()
+    expect @doubted.all(it => room.item(it).place == :evidence_box or room.is_outside(it))
+    return
+  }
+
+  // No other is opened, and the planned script doesn't go on, while anything is amiss.
   if step is :unseal(_) | :resume or (next_cue(room)?.part != :detour and step != :open) {
     expect not @is_recess_due and not @is_end_due
     for id in @doubted {
@@ -212,6 +220,7 @@ fn Notes.expect_safe(self, room: Situation, step: Step) {
 fn Notes.expect_no_stray_key(self, room: Situation, step: Step) {
   match step {
     :make_key => expect not @loaded.has(@machine())
+    :seal(id) if @is_ending(room) => expect not @loaded.has(id)
     :stow(id) => expect not @loaded.has(id)
     :close | :call_off(_) => for id in @loaded {
       expect @doubted.has(id) and room.item(id).place == :evidence_box
@@ -225,6 +234,12 @@ fn Notes.expect_needed(self, room: Situation, step: Step) {
   match step {
     :quarantine(id) => expect @doubted.has(id) and room.is_sealed(id)
     :void_key => expect @doubted.any(id => @in_key.has(id))
+    :erase(id) => {
+      expect room.edition != :first and @loaded.has(id) and not @doubted.has(id)
+      expect not room.is_sealed(id) and not room.exposed().any(it => room.item(it).is_card)
+      is_unpacked = @in_use.all(it => room.item(it).is_card or not room.is_sealed(it))
+      expect @is_ending(room) or (@in_key.is_empty() and is_unpacked)
+    }
     :adjourn => expect @is_recess_due
     :bring_spare(struck, spare) => expect @doubted.has(struck) and @can_replace(room, struck, spare)
     :call_off(none) => expect @is_end_due
@@ -240,6 +255,11 @@ fn Notes.expect_needed(self, room: Situation, step: Step) {
     }
     else => {}
   }
+}
+
+fn Notes.is_ending(self, room: Situation) -> Bool {
+  lost = @in_use.filter(id => @doubted.has(id))
+  @is_end_due or lost.any(id => not room.ids().any(spare => @can_replace(room, id, spare)))
 }
 
 fn Notes.can_replace(self, room: Situation, struck: ItemId, spare: ItemId) -> Bool {

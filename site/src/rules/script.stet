@@ -36,11 +36,12 @@ pub fn next_cue(room: Situation) -> Cue? {
   Cue { part: :detour, step }
 }
 
-// A detour only opens a bag when the planned script is waiting for it.
+// A detour only opens a bag, or erases a key, when the planned script is waiting for that.
 fn reopen(room: Situation) -> Step? {
   step = try planned_cue(room)?.step
   match step {
     :check_seal(id) | :unseal(id) if room.to_reopen.has(id) => step
+    :erase(_) => step
     else => none
   }
 }
@@ -51,7 +52,7 @@ fn planned_cue(room: Situation) -> Cue? {
   match room.phase {
     :not_begun => Cue { part: :opening, step: :open }
     :roll_call => Cue { part: :opening, step: :call_roll }
-    :unpacking => unpack(room) else Cue { part: :equipment, step: :make_key }
+    :unpacking => unpack(room) else erase(room) else Cue { part: :equipment, step: :make_key }
     :issuing => unpack(room)
       else issue(room)
       else read_back(room)
@@ -62,13 +63,17 @@ fn planned_cue(room: Situation) -> Cue? {
 }
 
 // No bag is cut open until its number has been checked.
-fn open_bag(room: Situation, id: ItemId) -> Step {
+pub fn open_bag(room: Situation, id: ItemId) -> Step {
   if room.checked.has(id) { :unseal(id) } else { :check_seal(id) }
 }
 
 fn unpack(room: Situation) -> Cue? {
   piece = try room.equipment.first_where(id => room.is_sealed(id))
   Cue { part: :equipment, step: open_bag(room, piece) }
+}
+
+fn erase(room: Situation) -> Cue? {
+  if room.has_key_to_erase() { Cue { part: :detour, step: :erase(room.machine()) } } else { none }
 }
 
 fn issue(room: Situation) -> Cue? {

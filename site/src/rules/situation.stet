@@ -26,6 +26,8 @@ pub data Situation {
   phase: Phase = :not_begun,
   // The cards that have a share of the key.
   written: List<ItemId> = [],
+  // The machines that hold a key, be it good or void.
+  keyed: List<ItemId> = [],
   // The items whose present seal has been read out, and was right.
   checked: List<ItemId> = [],
   unannounced: List<Incident> = [],
@@ -163,6 +165,28 @@ pub fn Situation.is_vacant(self, seat: Seat) -> Bool {
 pub fn Situation.put_down(edit self, card: ItemId) {
   @ledger.carry(card, :table)
   @checked.retain(other => other != card)
+}
+
+pub fn Situation.to_replace(self) -> List<ItemId> {
+  @struck.filter(id => @equipment.has(id) or @custodian_of(id) is not none)
+}
+
+pub fn Situation.spare_for(self, id: ItemId) -> ItemId? {
+  if not @item(id).is_card { return @twins.get(id) }
+  @items_at(:safe).first_where(it => @item(it).is_card and @custodian_of(it) is none)
+}
+
+// The ceremony can't go on without something that has no spare.
+pub fn Situation.lacking(self) -> ItemId? {
+  @to_replace().first_where(id => @spare_for(id) is none)
+}
+
+pub fn Situation.is_winding_up(self) -> Bool { @halt == :for_good or @lacking() is not none }
+
+// A machine that's struck is never opened, so it keeps its key.
+pub fn Situation.has_key_to_erase(self) -> Bool {
+  is_void = @phase != :issuing or @is_winding_up()
+  @edition != :first and is_void and @keyed.has(@machine()) and not @struck.has(@machine())
 }
 
 pub fn Situation.is_over(self) -> Bool { @phase is :closed | :called_off }

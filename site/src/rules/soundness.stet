@@ -94,6 +94,7 @@ spec fn is_possible(room: Situation, step: Step) -> Bool {
   match step {
     :open | :call_roll | :make_key => is_slot_empty(room) and is_before_key(room)
     :wipe | :void_key | :close | :call_off(_) => is_slot_empty(room)
+    :erase(id) => is_equipment(room, id)
     :check_seal(id) | :quarantine(id) => is_bagged(room, id)
     :stow(id) => is_bagged(room, id) and room.ledger.items[id].place == :table
     :unseal(id) => is_bagged(room, id) and room.phase != :packing and is_slot_empty(room)

@@ -23,6 +23,7 @@ pub type Step =
   | announce(Incident)
   | quarantine(ItemId)
   | void_key
+  | erase(ItemId)
   | bring_spare(struck: ItemId, spare: ItemId)
   | surrender(ItemId)
   | appoint(card: ItemId, successor: Name)
@@ -40,7 +41,7 @@ pub type NotReady = number_missing | nobody_to_appoint
 pub fn Step.subject(self) -> ItemId? {
   match self {
     :check_seal(id) | :unseal(id) | :write_share(id) | :withdraw(id) | :seal(id) | :stow(id) => id
-    :quarantine(id) | :surrender(id) | :await_deputy(id) | :hand_over(id) => id
+    :quarantine(id) | :surrender(id) | :await_deputy(id) | :hand_over(id) | :erase(id) => id
     :bring_spare(_, id) | :appoint(id, _) => id
     else => none
   }
@@ -126,16 +127,17 @@ pub fn perform(edit room: Situation, step: Step, number: Seal?) {
     :call_roll => room.phase = :unpacking
     :check_seal(id) => check_seal(edit room, id, number else fail NotReady.number_missing)
     :unseal(id) => unseal(edit room, id)
-    :make_key => room.phase = :issuing
+    :make_key => make_key(edit room)
     :write_share(id) => write_share(edit room, id)
     :withdraw(id) => room.ledger.carry(id, rightful_place(room, id))
     :seal(id) => seal(edit room, id, number else fail NotReady.number_missing)
-    :wipe => room.phase = :packing
+    :wipe => wipe(edit room)
     :stow(id) => room.ledger.carry(id, :safe)
     :close => room.phase = :closed
     :announce(_) => _ = room.unannounced.remove(0)
     :quarantine(id) => room.ledger.carry(id, :evidence_box)
     :void_key => void_key(edit room)
+    :erase(id) => erase(edit room, id)
     :bring_spare(struck, spare) => bring_spare(edit room, struck, spare)
     :surrender(card) => room.put_down(card)
     :appoint(card, successor) => appoint(edit room, card, successor)
@@ -174,7 +176,12 @@ fn unseal(edit room: Situation, id: ItemId) {
   room.ledger.unseal(id)
   room.ledger.carry(id, place)
   room.to_reopen.retain(other => other != id)
-  if room.halt is not none { room.halt = :reopening }
+  if room.halt is not none and not room.is_winding_up() { room.halt = :reopening }
+}
+
+fn make_key(edit room: Situation) {
+  room.phase = :issuing
+  room.keyed.push(room.machine())
 }
 
 fn write_share(edit room: Situation, card: ItemId) {
@@ -193,6 +200,18 @@ fn seal(edit room: Situation, id: ItemId, number: Seal) {
   room.ledger.seal(id, number)
   room.checked.retain(other => other != id)
   if room.halt is not none and not room.written.has(id) { room.to_reopen.push(id) }
+}
+
+fn wipe(edit room: Situation) {
+  machine = room.machine()
+  room.phase = :packing
+  room.keyed.retain(other => other != machine)
+}
+
+// Unlike the wipe, this doesn't finish a key, so the cards that have its shares can't go home.
+fn erase(edit room: Situation, machine: ItemId) {
+  room.keyed.retain(other => other != machine)
+  if room.phase == :issuing { room.is_key_spoiled = true }
 }
 
 // Every card has to be written again, so those that have gone home are of no more use.

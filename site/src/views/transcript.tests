@@ -31,9 +31,10 @@ test "the minutes of one that was called off have its mishaps, and every history
   tick(edit ceremony)
   tab = open_on(ceremony)
 
-  // After 11 steps come the announcement, three bags to seal, two to put away, and the end.
+  // After 11 steps come the announcement, the erasing, three bags to seal, two to put away, and
+  // the end.
   expect tab.is_visible("The ceremony was called off")
-    and tab.texts(css(".ending dd")) == ["18", "3", "1"]
+    and tab.texts(css(".ending dd")) == ["19", "3", "1"]
   tab.click("Minutes")
   expect tab.texts(css(".events .detour h4"))[..2] == [
     "Reported: The chair is calling the ceremony off",
@@ -86,7 +87,7 @@ test "the minutes and the histories give each step's own day, where the ceremony
   for index, date in dates[2..] { expect times[index].starts_with(date) }
 }
 
-// Nothing is wiped, so a key that has been made is still on the machine or on the cards.
+// Only the machine is erased, so a key that has been made may still be on the cards.
 test "whenever a ceremony is called off, its minutes forbid the key, and don't say that it's gone" {
   set_time_limit(120s)
   var ceremony = Ceremony(sample_plan)

@@ -61,6 +61,15 @@ pub fn void_key() -> Line {
   }
 }
 
+pub fn erase(machine: Item) -> Line {
+  Line {
+    title: "Erase the void key from {the(machine)}",
+    speech: "The key on {the(machine)} is void, and must never be used. I am erasing it now, so "
+      + "that nothing is stored on the machine.",
+    aside: "Turn the screen to the witnesses. This isn't the closing wipe, so no card may go home.",
+  }
+}
+
 pub fn bring_spare(struck: Item, spare: Item) -> Line {
   Line {
     title: "Replace {the(struck)} with {the(spare)}",
