@@ -2,17 +2,10 @@
 import icons { Icon }
 import locale
 import ../rules/ceremony { Ceremony }
-import ../rules/situation { Phase }
 import ../words/histories { histories }
-import ../words/minutes { Minute, minutes }
+import ../words/minutes { Minute, minutes, outcome }
 import ../words/phrases { listed, standing }
 import ./custody { HistoryTable }
-
-table outcome(phase: Phase) -> Str {
-  :closed     => "The ceremony was completed."
-  :called_off => "The ceremony was called off, and no key from it may be used."
-  else        => "The ceremony isn't over yet."
-}
 
 pub view Transcript(ceremony: Ceremony) {
   var has_histories = false
@@ -73,7 +66,7 @@ view Preamble(ceremony: Ceremony) {
     <p class="summary">
       "{plan.threshold} of {plan.custodians.size} cards open the count. "
       "Each step needs {plan.witnesses_needed.with_noun("witness", "witnesses")}. "
-      <b>{outcome(ceremony.room.phase)}</b>
+      <b>{outcome(ceremony.room)}</b>
     </p>
   </header>
 }

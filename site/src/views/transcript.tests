@@ -1,7 +1,8 @@
-import test_tabs { css, open_blank_tab, wait }
+import test_tabs { css, open_blank_tab, open_tab, wait }
 import time
 import ../driver { open_at, open_on, saved_text, sign_and_tick }
-import ../rules/helpers { card_1, go_to, machine, report, tick }
+import ../rules/helpers { card_1, card_2, go_to, machine, report, tick }
+import ../rules/old_records
 import ../rules/rehearsal { sample_plan }
 import ../rules/steps { Step }
 
@@ -98,4 +99,39 @@ test "whenever a ceremony is called off, its minutes forbid the key, and don't s
   tab.click("Minutes")
   expect tab.texts(css(".summary b"))
     == ["The ceremony was called off, and no key from it may be used."]
+}
+
+test "the outcome says that a machine was set aside with a key on it" {
+  var ceremony = Ceremony(sample_plan)
+  go_to(edit ceremony, :check_seal(card_2))
+  report(edit ceremony, :recess)
+  go_to(edit ceremony, :check_seal(machine))
+  tick(edit ceremony, number: 999)
+  while not ceremony.room.is_over() { tick(edit ceremony) }
+  tab = open_on(ceremony)
+  tab.click("Minutes")
+  expect tab.texts(css(".summary b")) == [
+    "The ceremony was completed. The Key machine in the evidence box may still hold a void key.",
+  ]
+}
+
+test "the minutes of a call-off have the erasing, unless they're from before there was one" {
+  set_time_limit(120s)
+  var ceremony = Ceremony(sample_plan)
+  go_to(edit ceremony, :wipe)
+  report(edit ceremony, :call_off)
+  while not ceremony.room.is_over() { tick(edit ceremony) }
+  is_new = each(true, false)
+  tab = open_tab("/")
+  saved = if is_new { saved_text(ceremony) } else { `{"record":` + old_records.unwiped + "}" }
+  tab.store(:unsent, "ceremony", saved)
+  tab.click("Minutes")
+  expect tab.texts(css(".events h4"))[33]
+    == if is_new {
+      "33. Erase the void key from the Key machine"
+    } else {
+      "33. Seal the Key machine"
+    }
+
+  expect tab.texts(css(".transcript")).join("").lower_ascii().contains("eras") == is_new
 }

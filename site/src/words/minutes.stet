@@ -2,6 +2,7 @@
 import ../rules/ceremony { Ceremony, Tick }
 import ../rules/ledger { Name }
 import ../rules/script { Part, next_cue }
+import ../rules/situation { Phase, Situation }
 import ./detour_lines { describe }
 import ./lines { line_for }
 
@@ -47,4 +48,17 @@ fn reading_in(tick: Tick) -> Text {
     (:seal(_), some(number)) => "The new bag is {number}."
     else => ""
   }
+}
+
+pub fn outcome(room: Situation) -> Text {
+  unerased = room.items_at(:evidence_box).filter(id => room.keyed.has(id))
+  warnings =
+    unerased.map(id => " The {room.item(id).name} in the evidence box may still hold a void key.")
+  ending(room.phase) + warnings.join("")
+}
+
+table ending(phase: Phase) -> Str {
+  :closed     => "The ceremony was completed."
+  :called_off => "The ceremony was called off, and no key from it may be used."
+  else        => "The ceremony isn't over yet."
 }
