@@ -274,3 +274,26 @@ test "erasing lets nobody take a card home" {
   report(edit ceremony, :left("Ben Lindqvist", true))
   expect ceremony.room.keyed.is_empty() and ceremony.room.struck == [card_2]
 }
+
+test "each deputy hears the seal read before taking a bag that was read to someone else" {
+  var ceremony = at_step(:unseal(card_1))
+  for (leaver, deputy) in [("Amara Okafor", "Elif Demir"), ("Elif Demir", "Farid Haddad")] {
+    report(edit ceremony, :left(leaver, false))
+    go_to(edit ceremony, :appoint(card_1, deputy))
+    tick(edit ceremony)
+    expect detour(ceremony)[..2] == [:check_seal(card_1), :hand_over(card_1)]
+    expect keeper_for(ceremony.room, :check_seal(card_1)) == deputy
+    tick(edit ceremony)
+  }
+}
+
+test "so does a custodian who's sworn in again for a bag that they once heard read" {
+  var ceremony = at_step(:unseal(card_1))
+  report(edit ceremony, :left("Amara Okafor", false))
+  go_to(edit ceremony, :appoint(card_1, "Elif Demir"))
+  tick(edit ceremony)
+  report(edit ceremony, :left("Elif Demir", false))
+  report(edit ceremony, :returned("Amara Okafor"))
+  expect detour(ceremony)[..3]
+    == [:appoint(card_1, "Amara Okafor"), :check_seal(card_1), :hand_over(card_1)]
+}
