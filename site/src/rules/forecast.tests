@@ -1,7 +1,7 @@
 // Looks for harm in ceremonies that have random mishaps.
 import random
 import ./ceremony { Ceremony }
-import ./chance { play, random_ceremony }
+import ./chance { play, random_ceremony, restless_ceremony }
 import ./edition { Edition }
 import ./helpers { report }
 import ./observer { observe }
@@ -28,6 +28,11 @@ test "whatever goes wrong, the script reaches a safe end" (
 test "and so it does for any cast, equipment and spares" (seed: u32, edition: Edition) {
   set_time_limit(120s)
   expect_no_harm(random_ceremony(seed, edition: edition))
+}
+
+test "and however often its cards change hands" (seed: u32, edition: Edition) {
+  set_time_limit(120s)
+  expect_no_harm(restless_ceremony(seed, edition: edition))
 }
 
 // Few random ceremonies are called off by the chair, and fewer have a mishap after that.

@@ -16,6 +16,8 @@ type Notes {
   custodians: Map<ItemId, Name>,
   // The bags that were read right, and haven't been changed, put down or left for a recess since.
   trusted: Set<ItemId> = Set(),
+  // Who confirmed the latest reading of each bag, unless someone has been sworn in for it since.
+  listeners: Map<ItemId, List<Name>> = Map(),
   doubted: Set<ItemId> = Set(),
   stood_down: Set<Name> = Set(),
   // All that has had a part in the present key.
@@ -45,7 +47,11 @@ pub fn observe(ceremony: Ceremony) {
         expect_done(before, tick, after)
         notes.expect_safe(before, tick.step)
         notes.expect_needed(before, tick.step)
-        if ceremony.room.edition != :first { notes.expect_no_stray_key(before, tick.step) }
+        if ceremony.room.edition != :first {
+          notes.expect_no_stray_key(before, tick.step)
+          notes.expect_heard(before, after)
+        }
+
         notes.see(before, tick)
       }
     }
@@ -90,7 +96,10 @@ fn Notes.doubt(edit self, room: Situation, id: ItemId) {
 fn Notes.see(edit self, before: Situation, tick: Tick) {
   match tick.step {
     :announce(_) => @unannounced -= 1
-    :check_seal(id) if tick.number == before.item(id).seal => _ = @trusted.add(id)
+    :check_seal(id) if tick.number == before.item(id).seal => {
+      _ = @trusted.add(id)
+      @listeners[id] = tick.signers
+    }
     :check_seal(id) => {
       @doubt(before, id)
       @unannounced += 1
@@ -114,7 +123,10 @@ fn Notes.see(edit self, before: Situation, tick: Tick) {
       @in_use = @in_use.map(id => if id == struck { spare } else { id })
       if @custodians.swap_remove(struck) is some(custodian) { @custodians[spare] = custodian }
     }
-    :appoint(card, successor) => @custodians[card] = successor
+    :appoint(card, successor) => {
+      @custodians[card] = successor
+      @listeners[card] = []
+    }
     :adjourn => (@trusted, @is_recess_due) = (Set<ItemId>(), false)
     else => {}
   }
@@ -226,6 +238,15 @@ fn Notes.expect_no_stray_key(self, room: Situation, step: Step) {
       expect @doubted.has(id) and room.item(id).place == :evidence_box
     }
     else => {}
+  }
+}
+
+// Whatever step puts a bag in someone's hands, they confirmed its reading.
+fn Notes.expect_heard(self, before: Situation, after: Situation) {
+  for id in before.ids().filter(it => before.is_sealed(it)) {
+    if after.holder_of(id) is some(taker) and before.holder_of(id) != taker {
+      expect @trusted.has(id) and @listeners[id].has(taker)
+    }
   }
 }
 
