@@ -57,14 +57,16 @@ pub fn play(take ceremony: Ceremony, edit rng: random.Rng) -> Ceremony {
   ceremony
 }
 
-// Here cards change hands far more often: whoever is wanted for a step walks out, and others return.
+// Here cards change hands far more often: whoever is wanted for a step walks out, and others
+// return.
 pub fn restless_ceremony(seed: u32, edition: Edition = :second) -> Ceremony {
   var rng = random.new(seed)
   var ceremony = Ceremony(random_plan(edit rng), edition: edition)
   for _ in 0..30 {
     advance_until(edit ceremony, rng.below(8), _ => false)
     if ceremony.room.is_over() { break }
-    if rng.below(2) == 0 and rng.choice(ceremony.room.people.filter(it => not it.is_present)) is some(absentee) {
+    if rng.below(2) == 0
+        and rng.choice(ceremony.room.people.filter(it => not it.is_present)) is some(absentee) {
       report(edit ceremony, :returned(absentee.name))
     } else if keeper_for(ceremony.room, next_step(ceremony)) is some(keeper) {
       report(edit ceremony, :left(keeper, rng.below(8) == 0))

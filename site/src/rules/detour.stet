@@ -5,7 +5,7 @@ import ./promises { is_all_clear, is_secured }
 import ./script { open_bag }
 import ./situation { Situation }
 import ./soundness { is_breaking_off, is_halted, is_sound, may_ask_for }
-import ./steps { Step }
+import ./steps { Step, has_good_reading }
 
 // Returns none when nothing is left to put right.
 pub fn mend(room: Situation) -> Step? {
@@ -78,5 +78,5 @@ fn successor(room: Situation, card: ItemId) -> Name? {
 // Whoever takes a bag from the table has its seal checked first.
 fn hand_over(room: Situation) -> Step? {
   card = try room.seats.first_where(seat => room.item(seat.card).place == :table)?.card
-  if room.checked.has(card) { :hand_over(card) } else { :check_seal(card) }
+  if has_good_reading(room, card) { :hand_over(card) } else { :check_seal(card) }
 }

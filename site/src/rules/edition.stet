@@ -5,7 +5,7 @@ import json { Json }
 // with.
 pub type Edition =
   | first
-  // This one erases a void key.
+  // This one erases a void key, and has whoever takes a bag hear it read.
   | second
 
 pub Edition is Json

@@ -5,7 +5,7 @@ import ./ledger { ItemId }
 import ./promises { are_all_issued, is_all_clear }
 import ./situation { Situation }
 import ./soundness { is_breaking_off, is_unpacked, may_ask_for }
-import ./steps { Step }
+import ./steps { Step, has_good_reading }
 
 pub table Part | title: Str {
   opening      | "Opening"
@@ -64,7 +64,7 @@ fn planned_cue(room: Situation) -> Cue? {
 
 // No bag is cut open until its number has been checked.
 pub fn open_bag(room: Situation, id: ItemId) -> Step {
-  if room.checked.has(id) { :unseal(id) } else { :check_seal(id) }
+  if has_good_reading(room, id) { :unseal(id) } else { :check_seal(id) }
 }
 
 fn unpack(room: Situation) -> Cue? {

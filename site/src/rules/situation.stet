@@ -30,6 +30,8 @@ pub data Situation {
   keyed: List<ItemId> = [],
   // The items whose present seal has been read out, and was right.
   checked: List<ItemId> = [],
+  // Who confirmed each card's latest reading as its keeper, unless someone has been sworn in since.
+  heard_by: Map<ItemId, Name> = Map(),
   unannounced: List<Incident> = [],
   halt: Halt? = none,
   // The items that can no longer be trusted.

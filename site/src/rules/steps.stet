@@ -65,6 +65,11 @@ fn keeper_of(room: Situation, id: ItemId) -> Name? {
   if room.can_keep(custodian, id) { custodian } else { none }
 }
 
+// Whether a bag can be cut open or handed over without being read again.
+pub fn has_good_reading(room: Situation, id: ItemId) -> Bool {
+  room.checked.has(id) and (room.edition == :first or room.heard_by.get(id) == keeper_of(room, id))
+}
+
 // `number` is what was read from the bag, in a step that checks one or seals one.
 pub fn perform(edit room: Situation, step: Step, number: Seal?) {
   proved require is_sound(room), is_due(room, step)
@@ -158,6 +163,11 @@ fn check_seal(edit room: Situation, id: ItemId, reading: Seal) {
     (old room.checked).has(other) or (other == id and reading == room.ledger.items[id].seal)
   }
 
+  match keeper_of(room, id) {
+    some(keeper) => room.heard_by[id] = keeper
+    none => _ = room.heard_by.swap_remove(id)
+  }
+
   if room.item(id).place == :safe { room.ledger.carry(id, :table) }
   on_record = room.item(id).seal else fail Breach.not_sealed
   if reading == on_record {
@@ -245,7 +255,8 @@ fn bring_spare(edit room: Situation, struck: ItemId, spare: ItemId) {
 
 fn appoint(edit room: Situation, card: ItemId, successor: Name) {
   proved require is_sound(room), is_due(room, :appoint(card, successor))
-  claim is_sound(room) and identical(room, Situation { ..old room, seats: room.seats })
+  claim is_sound(room)
+    and identical(room, Situation { ..old room, seats: room.seats, heard_by: room.heard_by })
   claim room.seats == (old room.seats).map(seat => if seat.card == card {
     Seat { custodian: successor, card }
   } else {
@@ -255,6 +266,8 @@ fn appoint(edit room: Situation, card: ItemId, successor: Name) {
   for edit seat in room.seats {
     if seat.card == card { seat.custodian = successor }
   }
+
+  _ = room.heard_by.swap_remove(card)
 }
 
 // A seal that was right before a break has to be read again after it.
