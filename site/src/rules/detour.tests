@@ -297,3 +297,15 @@ test "so does a custodian who's sworn in again for a bag that they once heard re
   expect detour(ceremony)[..3]
     == [:appoint(card_1, "Amara Okafor"), :check_seal(card_1), :hand_over(card_1)]
 }
+
+test "a free card goes to whoever would then have held the fewest" {
+  (leaver, card, heir) =
+    each(("Ben Lindqvist", card_2, "Farid Haddad"), ("Elif Demir", card_1, "Amara Okafor"))
+  var ceremony = at_step(:check_seal(card_2))
+  report(edit ceremony, :left("Amara Okafor", false))
+  go_to(edit ceremony, :check_seal(card_2))
+  report(edit ceremony, :returned("Amara Okafor"))
+  go_to(edit ceremony, :check_seal(card_3))
+  report(edit ceremony, :left(leaver, false))
+  expect detour(ceremony).filter(step => step is :appoint(_, _)) == [:appoint(card, heir)]
+}
