@@ -271,11 +271,24 @@ fn Notes.expect_needed(self, room: Situation, step: Step) {
     :appoint(card, successor) => {
       expect not @may_take(room, @custodians[card], card)
       able = room.people.map(it => it.name).filter(name => @may_take(room, name, card))
-      expect able.has(successor)
-      if @custodians.values().has(successor) { expect able.all(it => @custodians.values().has(it)) }
+      at = able.find(successor) else panic("{successor} may not take the card")
+      expect able[..at].all(it => @has_better_right(room, card, successor, it))
+      expect not able.any(it => @has_better_right(room, card, it, successor))
     }
     else => {}
   }
+}
+
+// If neither has, the card goes to the one who's listed first.
+fn Notes.has_better_right(self, room: Situation, card: ItemId, name: Name, rival: Name) -> Bool {
+  seats = @custodians.values().count(it => it == name)
+  rival_seats = @custodians.values().count(it => it == rival)
+  if seats > 0 or rival_seats > 0 or room.edition == :first { return seats < rival_seats }
+  others_held(room, card, name) < others_held(room, card, rival)
+}
+
+fn others_held(room: Situation, card: ItemId, name: Name) -> Int {
+  room.ids().count(id => id != card and room.item(id).handlers.has(name))
 }
 
 fn Notes.is_ending(self, room: Situation) -> Bool {
