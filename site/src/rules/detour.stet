@@ -72,7 +72,14 @@ fn fill_vacancy(room: Situation) -> Step? {
 // still short of the threshold.
 fn successor(room: Situation, card: ItemId) -> Name? {
   able = room.people.filter(person => person.role != :witness and room.can_keep(person.name, card))
-  able.min_by(person => room.seats.count(seat => seat.custodian == person.name))?.name
+  able.min_by(person => rank(room, person.name, card))?.name
+}
+
+// Of those who have no card, the lowest is the one who would then have held the fewest.
+fn rank(room: Situation, name: Name, card: ItemId) -> (Int, Int) {
+  seats = room.seats.count(seat => seat.custodian == name)
+  if seats > 0 or room.edition == :first { return (seats, 0) }
+  (0, room.ids().count(id => id == card or room.item(id).handlers.has(name)))
 }
 
 // Whoever takes a bag from the table has its seal checked first.

@@ -5,7 +5,8 @@ import json { Json }
 // with.
 pub type Edition =
   | first
-  // This one erases a void key, and has whoever takes a bag hear it read.
+  // This one erases a void key, has whoever takes a bag hear it read, and gives a free card to
+  // whoever would then have held the fewest.
   | second
 
 pub Edition is Json
