@@ -8,12 +8,13 @@ import ./people { Quorum }
 import ./plan { Plan }
 import ./promises {
   earns_phase, follows_the_door, has_consent, has_same_people, is_bagged, is_key_live, is_read,
-  is_safe, is_vouched_for, only_puts_down, was_written,
+  is_safe, is_vouched_for, only_puts_down, was_written, holds_key, leaves_no_key,
+  takes_no_bag_unheard, was_heard,
 }
 import ./script { next_cue }
 import ./seals { Seal }
 import ./situation { Situation }
-import ./soundness { can_be_taken, is_breaking_off, is_sound }
+import ./soundness { can_be_taken, is_sound }
 import ./steps { Step, keeper_for, perform }
 
 pub data Tick { step: Step, signers: List<Name>, number: Seal? = none }
@@ -69,8 +70,14 @@ pub type Ceremony {
   // The script's notes agree with the log.
   claim every card: ItemId { @room.written.has(card) == was_written(@log, card) }
   claim (@room.phase == :issuing) == is_key_live(@log)
-  claim is_breaking_off(@room) or every id in @room.checked {
+  claim every id: ItemId { @room.keyed.has(id) == holds_key(@log, id) }
+  claim every id in @room.checked {
     if is_bagged(@room, id) { is_read(@log, @room, id) }
+  }
+  claim every id in @room.checked {
+    if is_bagged(@room, id) and @room.heard_by.get(id) is some(name) {
+      was_heard(@log, id, @room.ledger.items[id].seal, name)
+    }
   }
 
 pub fn quorum_for(plan: Plan, room: Situation, step: Step) -> Quorum {
@@ -134,6 +141,13 @@ pub fn Ceremony.record(edit self, event: Event) {
   claim if succeeds and event.action is :tick(tick) {
     is_vouched_for(old @log, old @room, tick.step)
   }
+
+  // The first edition didn't see to these two.
+  claim if succeeds and @room.edition != :first and event.action is :tick(tick) {
+    leaves_no_key(old @log, old @room, tick.step)
+  }
+
+  claim if succeeds and @room.edition != :first { takes_no_bag_unheard(old @log, old @room, @room) }
 
   claim if event.action is :tick(tick) {
     earns_phase(old @room, tick.step, @room)

@@ -22,7 +22,8 @@ pub fn mend(room: Situation) -> Step? {
     else hand_over(room)
 }
 
-// The machine can't be bagged with a card in it, so that comes out first.
+// The machine can't be bagged with a card in it, so that comes out first. If the ceremony is being
+// called off, this is also the last chance to erase it.
 fn secure(room: Situation) -> Step? {
   claim if is_halted(room) { may_ask_for(room, result) }
   claim if result is none { is_secured(room) }
@@ -30,8 +31,7 @@ fn secure(room: Situation) -> Step? {
   exposed = room.exposed()
   id = try (exposed.first_where(it => room.item(it).is_card) else exposed.first())
   if room.item(id).place is :inside(_) { return :withdraw(id) }
-  is_last_chance = id == room.machine() and room.is_winding_up()
-  if is_last_chance and room.has_key_to_erase() { :erase(id) } else { :seal(id) }
+  if room.is_winding_up() and room.machine_to_erase() == id { :erase(id) } else { :seal(id) }
 }
 
 fn quarantine(room: Situation) -> Step? {
@@ -45,7 +45,7 @@ fn quarantine(room: Situation) -> Step? {
 // Once the machine's bag is open, `secure` has it erased and bagged afresh.
 fn wind_up(room: Situation) -> Step? {
   if not room.is_winding_up() { return none }
-  if room.has_key_to_erase() { return open_bag(room, room.machine()) }
+  if room.machine_to_erase() is some(machine) { return open_bag(room, machine) }
   :stow(room.items_at(:table).first() else return :call_off(room.lacking()))
 }
 

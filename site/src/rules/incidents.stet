@@ -30,6 +30,8 @@ pub fn take_report(edit room: Situation, report: Report) {
   claim if succeeds { is_sound(room) and only_puts_down(old room, report, room) }
   claim if succeeds { follows_the_door(old room, report, room) }
   claim room.written == old room.written and room.phase == old room.phase
+  claim room.keyed == old room.keyed and identical(room.heard_by, old room.heard_by)
+  claim if succeeds and report == :recess { room.checked.is_empty() }
   claim every id in room.checked { (old room.checked).has(id) }
   claim if succeeds and (report == :recess or is_breaking_off(old room)) { is_breaking_off(room) }
 

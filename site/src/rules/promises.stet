@@ -78,14 +78,41 @@ pub spec fn only_puts_down(before: Situation, report: Report, after: Situation) 
     }
 }
 
-// Each item that's been struck is out of use, and is in the evidence box unless it has left the
-// room.
+// Each item that's been struck is out of use, and set aside.
 pub spec fn is_all_clear(room: Situation) -> Bool {
-  not room.is_key_spoiled and every id in room.struck {
+  not room.is_key_spoiled
+    and are_struck_set_aside(room)
+    and every id in room.struck { not is_in_use(room, id) }
+}
+
+// Each is in the evidence box, unless it has left the room.
+pub spec fn are_struck_set_aside(room: Situation) -> Bool {
+  every id in room.struck {
     id < room.ledger.items.size
       and (has_left(room, id) or room.ledger.items[id].place == :evidence_box)
-      and not is_in_use(room, id)
   }
+}
+
+// The chair has called the ceremony off, or something that it needs is struck and has no spare.
+pub spec fn is_given_up(room: Situation) -> Bool {
+  room.halt == :for_good
+    or any id in room.struck { is_in_use(room, id) and not has_spare(room, id) }
+}
+
+pub spec fn has_spare(room: Situation, id: ItemId) -> Bool {
+  if id < room.ledger.items.size and not room.ledger.items[id].is_card { return room.twins.has(id) }
+  any spare, item in room.ledger.items {
+    item.is_card and item.place == :safe and every seat in room.seats { seat.card != spare }
+  }
+}
+
+// It's the machine that's in use, it can be trusted, and it holds a key that's of no more use.
+spec fn is_erasable(room: Situation, id: ItemId) -> Bool {
+  room.edition != :first
+    and room.equipment.first() == id
+    and not room.struck.has(id)
+    and room.keyed.has(id)
+    and (room.phase != :issuing or is_given_up(room))
 }
 
 // Whoever holds it is out of the room.
@@ -102,7 +129,10 @@ pub spec fn is_in_use(room: Situation, id: ItemId) -> Bool {
 // What has to be so before each of the steps that could do harm.
 pub spec fn is_safe(room: Situation, step: Step) -> Bool {
   match step {
+    :unseal(id) if is_given_up(room) =>
+      is_secured(room) and are_struck_set_aside(room) and is_erasable(room, id)
     :unseal(id) | :write_share(id) => is_all_clear(room) and is_in_use(room, id)
+    :erase(id) => is_erasable(room, id) and not is_bagged(room, id)
     :make_key | :resume => is_all_clear(room)
     :wipe => is_all_clear(room) and are_all_issued(room)
     :close =>
@@ -114,11 +144,12 @@ pub spec fn is_safe(room: Situation, step: Step) -> Bool {
   }
 }
 
-// Only the wipe counts as one, and only the closing step completes the ceremony.
+// Only the wipe counts as one, and only the closing step or the call-off ends the ceremony.
 pub spec fn earns_phase(before: Situation, step: Step, after: Situation) -> Bool {
   match after.phase {
     :packing => before.phase == :packing or step == :wipe
     :closed => before.phase == :closed or step == :close
+    :called_off => before.phase == :called_off or step is :call_off(_)
     else => true
   }
 }
@@ -161,13 +192,33 @@ pub spec fn is_bagged(room: Situation, id: ItemId) -> Bool {
 pub spec fn is_vouched_for(log: [Entry], room: Situation, step: Step) -> Bool {
   match step {
     :unseal(id) | :hand_over(id) => is_read(log, room, id)
-    :write_share(_) => is_key_live(log)
+    :write_share(_) => is_key_live(log) and holds_key(log, room.equipment.first())
     :bring_spare(struck, _) =>
       not was_written(log, struck) and not (is_key_live(log) and room.equipment.has(struck))
     :wipe | :close => every seat in room.seats {
       was_written(log, seat.card) and (is_read(log, room, seat.card) or has_left(room, seat.card))
     }
     else => true
+  }
+}
+
+// No key is made on top of another, and the only machine that's put away with one is a struck one.
+pub spec fn leaves_no_key(log: [Entry], room: Situation, step: Step) -> Bool {
+  match step {
+    :make_key => not holds_key(log, room.equipment.first())
+    :stow(id) => not holds_key(log, id)
+    :close | :call_off(_) => every id: ItemId { room.struck.has(id) or not holds_key(log, id) }
+    else => true
+  }
+}
+
+// Whoever comes to hold what was in a bag has confirmed the reading of that bag.
+pub spec fn takes_no_bag_unheard(log: [Entry], before: Situation, after: Situation) -> Bool {
+  (were, are) = (before.ledger.items, after.ledger.items)
+  are.size == were.size and every id, was in were {
+    if was.seal is not none and are[id].place != was.place and are[id].place is :held_by(name) {
+      was_heard(log, id, was.seal, name)
+    }
   }
 }
 
@@ -183,6 +234,30 @@ pub spec fn was_read(log: [Entry], id: ItemId, seal: Seal?) -> Bool {
     :tick(tick) if tick.step == :adjourn => false
     :report(:recess) => false
     else => was_read(log[..log.size - 1], id, seal)
+  }
+}
+
+// They confirmed that reading, and nobody has been sworn in for the card since.
+pub spec fn was_heard(log: [Entry], id: ItemId, seal: Seal?, name: Name) -> Bool {
+  latest = log.last() else return false
+  match latest.event.action {
+    :tick(tick) if tick.step == :check_seal(id) and tick.number == seal => tick.signers.has(name)
+    :tick(tick) if tick.step is :appoint(card, _) and card == id => false
+    :tick(tick) if tick.step == :adjourn => false
+    :report(:recess) => false
+    else => was_heard(log[..log.size - 1], id, seal, name)
+  }
+}
+
+// A key was made on this machine, which hasn't been wiped or erased since.
+pub spec fn holds_key(log: [Entry], id: ItemId?) -> Bool {
+  latest = log.last() else return false
+  is_machine = latest.before.equipment.first() == id
+  match latest.event.action {
+    :tick(tick) if tick.step == :make_key and is_machine => true
+    :tick(tick) if tick.step == :wipe and is_machine => false
+    :tick(tick) if tick.step is :erase(erased) and id == erased => false
+    else => holds_key(log[..log.size - 1], id)
   }
 }
 

@@ -73,7 +73,7 @@ fn unpack(room: Situation) -> Cue? {
 }
 
 fn erase(room: Situation) -> Cue? {
-  if room.has_key_to_erase() { Cue { part: :detour, step: :erase(room.machine()) } } else { none }
+  Cue { part: :detour, step: :erase(try room.machine_to_erase()) }
 }
 
 fn issue(room: Situation) -> Cue? {

@@ -5,7 +5,7 @@ import ./incidents { Halt, Incident }
 import ./ledger { Item, ItemId, Ledger, Name, Place, Threshold }
 import ./people { Person }
 import ./plan { Plan, card_name, is_same_name }
-import ./promises { has_left, have_own_names, is_bagged }
+import ./promises { has_left, have_own_names, is_bagged, is_given_up }
 import ./soundness { is_sound }
 
 pub type Phase = not_begun | roll_call | unpacking | issuing | packing | closed | called_off
@@ -183,12 +183,16 @@ pub fn Situation.lacking(self) -> ItemId? {
   @to_replace().first_where(id => @spare_for(id) is none)
 }
 
-pub fn Situation.is_winding_up(self) -> Bool { @halt == :for_good or @lacking() is not none }
+pub fn Situation.is_winding_up(self) -> Bool {
+  claim result == is_given_up(self)
+
+  @halt == :for_good or @lacking() is not none
+}
 
 // A machine that's struck is never opened, so it keeps its key.
-pub fn Situation.has_key_to_erase(self) -> Bool {
-  is_void = @phase != :issuing or @is_winding_up()
-  @edition != :first and is_void and @keyed.has(@machine()) and not @struck.has(@machine())
+pub fn Situation.machine_to_erase(self) -> ItemId? {
+  if @edition == :first or (@phase == :issuing and not @is_winding_up()) { return none }
+  @keyed.first_where(id => not @struck.has(id))
 }
 
 pub fn Situation.is_over(self) -> Bool { @phase is :closed | :called_off }

@@ -4,11 +4,11 @@
 import ./ledger { ItemId }
 import ./promises {
   are_all_issued, can_be_custodian, has_left, has_one_share_a_card, has_part_in_key,
-  has_roles_apart, is_all_clear, is_bagged, is_issued, is_safe,
+  has_roles_apart, is_all_clear, is_bagged, is_issued, is_safe, is_given_up,
 }
 import ./seals { Seal }
 import ./situation { Situation }
-import ./steps { Step }
+import ./steps { Step, has_good_reading }
 
 pub spec fn is_sound(room: Situation) -> Bool {
   is_stocked(room)
@@ -17,6 +17,7 @@ pub spec fn is_sound(room: Situation) -> Bool {
     and has_roles_apart(room)
     and has_one_share_a_card(room)
     and is_wary(room)
+    and is_key_in_place(room)
 }
 
 // There's a machine, and each list names the kind of item that it should.
@@ -54,6 +55,15 @@ spec fn is_wary(room: Situation) -> Bool {
     and (room.is_key_spoiled or every id in room.struck { not has_part_in_key(room, id) })
 }
 
+// A good key is on the machine that's in use, and any other is on one that's struck.
+spec fn is_key_in_place(room: Situation) -> Bool {
+  machine = room.equipment.first() else return false
+  (room.phase != :issuing or room.is_key_spoiled or room.keyed.has(machine))
+    and (room.edition == :first or every id in room.keyed {
+      room.struck.has(id) or (id == machine and room.phase != :packing)
+    })
+}
+
 pub spec fn is_halted(room: Situation) -> Bool { room.halt is some(:mishap | :recess | :for_good) }
 
 pub spec fn is_breaking_off(room: Situation) -> Bool { room.halt is some(:recess | :for_good) }
@@ -67,6 +77,7 @@ pub spec fn is_due(room: Situation, step: Step) -> Bool {
     and is_possible(room, step)
     and fits_halt(room, step)
     and fits_readings(room, step)
+    and fits_keys(room, step)
 }
 
 // Only a detour changes who and what is in use, or touches something that's struck.
@@ -78,14 +89,23 @@ spec fn fits_halt(room: Situation, step: Step) -> Bool {
   }
 }
 
-// The script relies on no reading while a recess, or the end, has been called.
+// While a recess or the end has been called, the script only relies on a reading to erase a key.
 spec fn fits_readings(room: Situation, step: Step) -> Bool {
   match step {
+    :unseal(id) if is_given_up(room) => has_good_reading(room, id) and is_bagged(room, id)
     :unseal(id) | :hand_over(id) =>
-      not is_breaking_off(room) and room.checked.has(id) and is_bagged(room, id)
+      not is_breaking_off(room) and has_good_reading(room, id) and is_bagged(room, id)
     :wipe | :close => not is_breaking_off(room)
       and every seat in room.seats { room.checked.has(seat.card) or has_left(room, seat.card) }
     :resume => not is_breaking_off(room)
+    else => true
+  }
+}
+
+spec fn fits_keys(room: Situation, step: Step) -> Bool {
+  room.edition == :first or match step {
+    :make_key | :close | :call_off(_) => every id in room.keyed { room.struck.has(id) }
+    :stow(id) => not room.keyed.has(id)
     else => true
   }
 }
@@ -100,7 +120,8 @@ spec fn is_possible(room: Situation, step: Step) -> Bool {
     :unseal(id) => is_bagged(room, id) and room.phase != :packing and is_slot_empty(room)
     :write_share(card) =>
       is_card(room, card) and is_bare(room, card) and has_turn(room, card) and is_slot_empty(room)
-    :withdraw(card) | :surrender(card) | :hand_over(card) => is_card(room, card)
+    :withdraw(card) => is_card(room, card) and is_bare(room, card)
+    :surrender(card) | :hand_over(card) => is_card(room, card)
     :seal(id) => is_bare(room, id)
       and room.ledger.items[id].place is not :inside(_)
       and (is_card(room, id) or is_slot_empty(room))

@@ -97,6 +97,25 @@ pub fn perform(edit room: Situation, step: Step, number: Seal?) {
     (room.phase == :issuing) == (step == :make_key or is_still_live)
   }
 
+  claim if succeeds {
+    every id: ItemId {
+      is_machine = (old room.equipment).first() == id
+      is_cleared = step == :erase(id) or (step == :wipe and is_machine)
+      room.keyed.has(id)
+        == ((step == :make_key and is_machine) or ((old room.keyed).has(id) and not is_cleared))
+    }
+  }
+
+  claim if succeeds {
+    every id, name in room.heard_by {
+      if step == :check_seal(id) and number == (old room).ledger.items[id].seal {
+        keeper_for(old room, step) == name
+      } else {
+        (old room.heard_by).get(id) == name and not (step is :appoint(card, _) and card == id)
+      }
+    }
+  }
+
   claim if succeeds and step != :adjourn and is_breaking_off(old room) { is_breaking_off(room) }
   claim if succeeds {
     every id in room.checked {
@@ -117,6 +136,15 @@ pub fn perform(edit room: Situation, step: Step, number: Seal?) {
       and step is not :bring_spare(_, _) | :appoint(_, _) {
     every place in [(old room).item(id).place, room.item(id).place] {
       if place is :held_by(name) { keeper_for(old room, step) == name }
+    }
+  }
+
+  claim if succeeds and room.edition != :first {
+    every id, was in (old room).ledger.items {
+      now = room.ledger.items[id]
+      if was.seal is not none and now.place != was.place and now.place is :held_by(name) {
+        (old room.checked).has(id) and (old room.heard_by).get(id) == name
+      }
     }
   }
 
@@ -163,15 +191,12 @@ fn check_seal(edit room: Situation, id: ItemId, reading: Seal) {
     (old room.checked).has(other) or (other == id and reading == room.ledger.items[id].seal)
   }
 
-  match keeper_of(room, id) {
-    some(keeper) => room.heard_by[id] = keeper
-    none => _ = room.heard_by.swap_remove(id)
-  }
-
+  keeper = keeper_of(room, id)
   if room.item(id).place == :safe { room.ledger.carry(id, :table) }
   on_record = room.item(id).seal else fail Breach.not_sealed
   if reading == on_record {
     room.checked.push(id)
+    if keeper is some(name) { room.heard_by[id] = name } else { _ = room.heard_by.swap_remove(id) }
   } else {
     room.unannounced.push(:wrong_seal(id, on_record, reading))
     strike(edit room, id)
@@ -183,10 +208,10 @@ fn unseal(edit room: Situation, id: ItemId) {
   claim succeeds and is_sound(room)
 
   place = rightful_place(room, id)
+  if room.halt is not none and not room.is_winding_up() { room.halt = :reopening }
   room.ledger.unseal(id)
   room.ledger.carry(id, place)
   room.to_reopen.retain(other => other != id)
-  if room.halt is not none and not room.is_winding_up() { room.halt = :reopening }
 }
 
 fn make_key(edit room: Situation) {
