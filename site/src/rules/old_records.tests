@@ -7,7 +7,8 @@ import codec
 import json
 import sha256
 import ./ceremony { Ceremony, Record }
-import ./chance { random_ceremony }
+import ./chance { random_ceremony, restless_ceremony }
+import ./edition { Edition }
 import ./helpers { drive, machine, next_step, report, tick }
 import ./steps { Step }
 
@@ -19,7 +20,10 @@ pub const on_hold: Str = embed "old_records/on_hold.json"
 pub const unwiped: Str = embed "old_records/unwiped.json"
 pub const second_key: Str = embed "old_records/second_key.json"
 
-// What the planner saved in the same version.
+// This one has the second edition of the script, and those above have the first.
+pub const erased_twice: Str = embed "old_records/erased_twice.json"
+
+// What the planner saved while there was only the first.
 pub const draft: Str = embed "old_records/draft.json"
 
 fn opened(saved: Str) -> Ceremony {
@@ -104,19 +108,38 @@ test "an old record that stops before its second key goes on by the script that 
   expect ceremony.room.phase == :closed and ceremony.steps_done() == 23 + 31
 }
 
+test "a record in which a key is erased after a void, and another in a call-off" {
+  ceremony = opened(erased_twice)
+  expect ceremony.room.edition == :second and ceremony.room.phase == :called_off
+  expect steps_of(ceremony).count(step => step == :erase(machine)) == 2
+}
+
 // The files above can't have every detour, so this stands for a thousand more. If it fails, the
 // script has changed, and records that were saved before may no longer open. The only other reason
 // is an edit to chance.tests or helpers.tests. Then take the new value, in a commit that leaves the
 // rules alone.
 test "the steps come in the order that they always have, and ask for the same people" {
   set_time_limit(120s)
+  (edition, expected) =
+    each((Edition.first, "817925dccd6b5f57"), (Edition.second, "1a7c764da8cbc5f8"))
+  expect fingerprint(1000, seed => random_ceremony(seed, edition: edition)) == expected
+}
+
+test "and so they do when the cards keep changing hands" {
+  set_time_limit(120s)
+  (edition, expected) =
+    each((Edition.first, "47ee5cf0456f40ba"), (Edition.second, "fe7dbf556bc42aec"))
+  expect fingerprint(300, seed => restless_ceremony(seed, edition: edition)) == expected
+}
+
+fn fingerprint(count: u32, make: fn(u32) -> Ceremony) -> Text {
   var hash = sha256.Sha256()
-  for seed in 0..1000 {
-    for entry in random_ceremony(u32(seed), edition: :first).log {
+  for seed in 0..count {
+    for entry in make(seed).log {
       :tick(ticked) = entry.event.action else continue
       hash.add(json.encode(ticked.step) + ticked.signers.join(","))
     }
   }
 
-  expect codec.hex(hash.digest()[..8]) == "817925dccd6b5f57"
+  codec.hex(hash.digest()[..8])
 }

@@ -1,6 +1,7 @@
 import codec
 import sha256
 import ../rules/chance { random_ceremony }
+import ../rules/edition { Edition }
 import ../rules/helpers { card_1, card_2, go_to, report, tick }
 import ../rules/rehearsal { sample_plan }
 
@@ -76,9 +77,12 @@ test "a card's history shows that it was carried off, and struck for it" {
   expect (last.place, last.state) == ("With Amara Okafor, out of the room", "In bag 70001, struck")
 }
 
-test "after any mishaps, each history says how its object stood at every moment" (seed: u32) {
+test "after any mishaps, each history says how its object stood at every moment" (
+  seed: u32,
+  edition: Edition,
+) {
   set_time_limit(120s)
-  ceremony = random_ceremony(seed)
+  ceremony = random_ceremony(seed, edition: edition)
   rooms = ceremony.log.map(entry => entry.before) + [ceremony.room]
   all = Map.of(histories(ceremony), history => (history.name, history.changes))
   for moment, room in rooms {

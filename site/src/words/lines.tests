@@ -1,5 +1,6 @@
 import ../rules/ceremony { Ceremony }
 import ../rules/chance { random_ceremony }
+import ../rules/edition { Edition }
 import ../rules/helpers { card_1, card_2, go_to, machine, next_step, report, tick }
 import ../rules/rehearsal { sample_plan }
 
@@ -59,9 +60,10 @@ test "someone who took their card home isn't told to stand down when its key is 
 
 test "after any mishaps, a step's words name what it touches, and whose hands that's in" (
   seed: u32,
+  edition: Edition,
 ) {
   set_time_limit(120s)
-  ceremony = random_ceremony(seed)
+  ceremony = random_ceremony(seed, edition: edition)
   for at, entry in ceremony.log {
     :tick(ticked) = entry.event.action else continue
     (before, after) = (entry.before, ceremony.log.get(at + 1)?.before else ceremony.room)

@@ -1,4 +1,5 @@
 import ../rules/chance { random_ceremony }
+import ../rules/edition { Edition }
 import ../rules/helpers { card_2, go_to, next_step, report, tick }
 import ../rules/rehearsal { sample_plan }
 
@@ -19,10 +20,13 @@ fn outcomes(take ceremony: Ceremony) -> List<Text> {
   if ceremony.room.phase == :closed { found } else { ["end without a key"] }
 }
 
-test "before any mishap, the chair is warned of just what comes of it" (seed: u32) {
+test "before any mishap, the chair is warned of just what comes of it" (
+  seed: u32,
+  edition: Edition,
+) {
   set_time_limit(120s)
-  whole = random_ceremony(seed)
-  var ceremony = Ceremony(whole.plan)
+  whole = random_ceremony(seed, edition: edition)
+  var ceremony = Ceremony(whole.plan, edition: edition)
   for entry in whole.log {
     before = copy ceremony
     ceremony.record(entry.event)
