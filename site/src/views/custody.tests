@@ -1,6 +1,9 @@
-import test_tabs { css }
+import csv
+import test_tabs { TestFile, css }
 import ../driver { open_at, rehearse, sign }
 import ../rules/helpers { card_2 }
+import ../rules/plan { Plan }
+import ../rules/rehearsal { sample_plan }
 
 with test_tabs
 
@@ -56,4 +59,25 @@ test "the spreadsheet says that it's UTF-8, so that Excel doesn't garble a name 
   tab.click("Custody")
   tab.click("Download all as CSV")
   expect tab.downloads()[0].body.starts_with("\u{feff}Object,Step,")
+}
+
+fn spreadsheet(is_rehearsal: Bool) -> TestFile {
+  tab = open_at(:close, plan: Plan { ..sample_plan, is_rehearsal })
+  tab.click("Custody")
+  tab.click("Download all as CSV")
+  file = copy tab.downloads()[0]
+  tab.close()
+  file
+}
+
+test "a rehearsal's spreadsheet says so in its name and on every row, and a real one doesn't" {
+  set_time_limit(120s)
+  (real, practice) = (spreadsheet(false), spreadsheet(true))
+  expect (real.name, practice.name) == ("custody.csv", "rehearsal-custody.csv")
+  expect real.text().contains("Object,Step,Time,Where,State,What happened,Confirmed by\r\n")
+  (real_rows, practice_rows) = (csv.rows(real.text(), ','), csv.rows(practice.text(), ','))
+  expect practice_rows.size == real_rows.size and real_rows.all(row => row.size == 7)
+  for at, row in practice_rows {
+    expect row[0] == real_rows[at][0] and row[3..] == real_rows[at][3..] + ["Rehearsal"]
+  }
 }
