@@ -13,7 +13,9 @@ pub view Custody(ceremony: Ceremony) {
 
   // Excel garbles accents unless the file begins with a byte-order mark.
   fn download_csv() {
-    Files.download(File(["\u{feff}" + as_csv(@all)], "custody.csv"))
+    is_rehearsal = ceremony.plan.is_rehearsal
+    name = if is_rehearsal { "rehearsal-custody.csv" } else { "custody.csv" }
+    Files.download(File(["\u{feff}" + as_csv(@all, is_rehearsal)], name))
   }
 
   <div class="custody">

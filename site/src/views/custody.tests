@@ -65,7 +65,7 @@ fn spreadsheet(is_rehearsal: Bool) -> TestFile {
   tab = open_at(:close, plan: Plan { ..sample_plan, is_rehearsal })
   tab.click("Custody")
   tab.click("Download all as CSV")
-  file = copy tab.downloads()[0]
+  file = copy tab.downloads().last() else panic("nothing was downloaded")
   tab.close()
   file
 }

@@ -132,14 +132,19 @@ fn change_at(events: [Minute], moment: Int, place: Str, state: Str) -> Change {
   }
 }
 
-pub fn as_csv(all: [History]) -> Text {
+// A rehearsal has the real names and seals, so each of its rows is marked, in case it's copied out.
+pub fn as_csv(all: [History], is_rehearsal: Bool) -> Text {
   var out = csv.Writer.for_people(',')
-  out.write_row(["Object", "Step", "Time", "Where", "State", "What happened", "Confirmed by"])
+  var titles: List<Text> = [
+    "Object", "Step", "Time", "Where", "State", "What happened", "Confirmed by",
+  ]
+  if is_rehearsal { titles.push("Rehearsal") }
+  out.write_row(titles)
   for history in all {
     for change in history.changes {
       step = change.step.map(number => "{number}") else ""
       time = change.at.map(at => "{at}") else ""
-      out.write_row([
+      var row: List<Text> = [
         history.name,
         step,
         time,
@@ -147,7 +152,9 @@ pub fn as_csv(all: [History]) -> Text {
         change.state,
         change.cause,
         change.signers,
-      ])
+      ]
+      if is_rehearsal { row.push("Rehearsal") }
+      out.write_row(row)
     }
   }
 

@@ -44,7 +44,7 @@ expect told("Card 6") == ["0: In the safe, In bag 51995"]
 expect interrupted().size == 23
 
 test "the spreadsheet has a row for each change" {
-  rows = csv.rows(as_csv(interrupted()[..1]), ',')
+  rows = csv.rows(as_csv(interrupted()[..1], false), ',')
   expect rows.size == 6
   expect rows[1]
     == ["Key machine", "", "", "In the safe", "In bag 40117", "Before the ceremony", ""]
