@@ -1,8 +1,11 @@
 import json
 import test_tabs { BrowserTab, css, open_tab, role }
 import ../driver { fill_in, fill_in_plan, heading, open_at, put_ceremony_away, sign_and_tick }
+import ../rules/helpers { drive, machine }
 import ../rules/old_records
 import ../rules/rehearsal { sample_plan }
+import ../rules/saved { Saved }
+import ../rules/steps { Step }
 
 with test_tabs
 
@@ -145,4 +148,20 @@ test "a seal that was broken in one ceremony can't go on a bag in the next" {
   tab.type("As it's read back", "40238")
   sign_and_tick(tab)
   expect tab.has_text(role(:alert), "Seal 40238 has been broken")
+}
+
+test "the question before putting a ceremony away says how many seals that bars for good" {
+  set_time_limit(120s)
+  (step, count, warning) = each(
+    (Step.unseal(machine), 0, "It has no broken seals, so none will be barred in this browser."),
+    (Step.unseal(drive), 1, "Its 1 broken seal will be barred in this browser for good"),
+    (Step.close, 6, "Its 6 broken seals will be barred in this browser for good"),
+  )
+  tab = open_at(step, plan: Plan { ..sample_plan, is_rehearsal: false })
+  tab.click("More")
+  tab.click("Put the ceremony away…")
+  expect tab.has_text(css("dialog"), warning)
+  tab.click("It's saved, so remove it")
+  kept = json.decode<Saved>(tab.stored(:unsent, "ceremony") else panic("nothing is saved"))
+  expect kept.record is none and kept.retired.size == count
 }
