@@ -17,8 +17,12 @@ pub fn download(record: Record) { Files.download(File([json.encode(record)], fil
 pub action put_away() {
   skip if running
 
-  record = session.ceremony?.to_record() else return
-  if record.plan.is_rehearsal { await end_rehearsal(record.plan) } else { await file_away(record) }
+  ceremony = copy session.ceremony else return
+  if ceremony.plan.is_rehearsal {
+    await end_rehearsal(ceremony.plan)
+  } else {
+    await file_away(ceremony)
+  }
 }
 
 fn end_rehearsal(plan: Plan) {
@@ -36,16 +40,27 @@ fn end_rehearsal(plan: Plan) {
 }
 
 // The page can't tell whether a download was blocked or canceled, so the chair has to look.
-fn file_away(record: Record) {
+fn file_away(ceremony: Ceremony) {
+  record = ceremony.to_record()
   download(record)
   is_sure = await dialog.confirm(
     "Put this ceremony away?",
-    detail: "First see that {file_name} has been saved, since that will be the only copy. Open it to carry on.",
+    detail: "First see that {file_name} has been saved, since that will be the only copy. Open it to carry on. "
+      + barring(ceremony.room.ledger.broken.size),
     accept: "It's saved, so remove it",
     is_destructive: true,
   )
 
   if is_sure and not session.forget(record) { say_kept() }
+}
+
+fn barring(broken: Int) -> Text {
+  if broken == 0 {
+    return "It has no broken seals, so none will be barred in this browser."
+  }
+
+  "Its {broken.with_noun("broken seal", "broken seals")} will be barred in this browser for good, "
+    + "so no other ceremony here can use the same {if broken == 1 { "number" } else { "numbers" }}."
 }
 
 fn say_kept() {
