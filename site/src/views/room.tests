@@ -1,5 +1,5 @@
 import test_tabs { css }
-import ../driver { open_at, open_on }
+import ../driver { heading, open_at, open_on, sign, sign_and_tick }
 import ../rules/ceremony { Ceremony }
 import ../rules/helpers { card_1, card_2, card_5, go_to, report, tick }
 import ../rules/rehearsal { sample_plan }
@@ -33,4 +33,23 @@ test "a struck card is drawn in the evidence box, or with whoever carried it off
   expect tab.texts(css(".seats b")) == ["Ben Lindqvist", "Chen Wei", "Dara Murphy", "Elif Demir"]
   expect tab.texts(css(".seats li:last-child .who small")) == ["Acting custodian"]
   expect tab.texts(css(".seats li:last-child .name")) == ["Card 6"]
+}
+
+test "a deputy has to confirm a reading, and its number is hidden until that's ticked" {
+  set_time_limit(120s)
+  var ceremony = Ceremony(sample_plan)
+  go_to(edit ceremony, :unseal(card_1))
+  report(edit ceremony, :left("Amara Okafor", false))
+  go_to(edit ceremony, :appoint(card_1, "Elif Demir"))
+  tab = open_on(ceremony)
+  expect tab.screen().contains("51403")
+  sign_and_tick(tab, keeper: "Elif Demir")
+  expect heading(tab) == "Check the seal on Card 1" and not tab.screen().contains("51403")
+  tab.type("Number on the bag", "51403")
+  sign(tab)
+  expect tab.is_disabled("Tick this step") and not tab.has_text(css(".room"), "51403")
+  tab.click("Elif Demir confirms")
+  tab.click("Tick this step")
+  expect heading(tab) == "Hand Card 1 to Elif Demir"
+  expect tab.texts(css(".subject .tape")) == ["Seal 51403"]
 }
