@@ -1,7 +1,8 @@
 import test_tabs { css }
-import ../driver { heading, open_at, open_on, sign, sign_and_tick }
+import ../driver { heading, open_at, open_on, saved_text, sign, sign_and_tick }
 import ../rules/ceremony { Ceremony }
-import ../rules/helpers { card_1, card_2, card_5, go_to, report, tick }
+import ../rules/chance { random_ceremony }
+import ../rules/helpers { card_1, card_2, card_5, go_to, next_step, report, tick }
 import ../rules/rehearsal { sample_plan }
 
 with test_tabs
@@ -52,4 +53,39 @@ test "a deputy has to confirm a reading, and its number is hidden until that's t
   tab.click("Tick this step")
   expect heading(tab) == "Hand Card 1 to Elif Demir"
   expect tab.texts(css(".subject .tape")) == ["Seal 51403"]
+}
+
+// A ceremony that has stopped at a check, for each kind of check that turns up in random ones.
+fn kinds_of_check() -> List<Ceremony> {
+  var found = Map<Text, Ceremony>()
+  for seed in 0..100 {
+    whole = random_ceremony(u32(seed))
+    var ceremony = Ceremony(whole.plan)
+    for entry in whole.log {
+      ceremony.record(entry.event)
+      room = ceremony.room
+      cue = next_cue(room) else continue
+      :check_seal(id) = cue.step else continue
+      place = if room.holder_of(id) is none { "{room.item(id).place == :safe}" } else { "held" }
+      kind = "{cue.part.name} {place} {room.item(id).is_card} {room.is_winding_up()}"
+      if not found.has(kind) { found[kind] = ceremony }
+    }
+  }
+
+  found.values()
+}
+
+test "whatever bag is being checked, and wherever it is, its number alone is off the screen" {
+  set_time_limit(120s)
+  checks = kinds_of_check()
+  expect checks.size >= 8
+  tab = open_on(checks[0])
+  for ceremony in checks {
+    tab.store(:unsent, "ceremony", saved_text(ceremony))
+    screen = tab.screen()
+    for id, item in ceremony.room.ledger.items {
+      seal = item.seal else continue
+      expect screen.contains("{seal}") == (next_step(ceremony) != :check_seal(id))
+    }
+  }
 }
