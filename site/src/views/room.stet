@@ -72,15 +72,21 @@ view Things(room: Situation, place: Place) {
   ids = room.items_at(place)
 
   if ids.is_empty() { return }
+
+  step = next_cue(room)?.step
+
   <div class="things">
     for id in ids {
       item = room.item(id)
+
+      // The chair has to type the number that they hear, and not one that they can see.
       <Thing
         name={item.name}
         shape={shape_of(room, id)}
         seal={item.seal}
         is_struck={room.struck.has(id)}
-        is_subject={next_cue(room)?.step.subject() == id}
+        is_subject={step?.subject() == id}
+        is_number_hidden={step == :check_seal(id)}
       />
       if not room.items_at(:inside(id)).is_empty() {
         <div class="slot">

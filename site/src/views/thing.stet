@@ -10,6 +10,7 @@ pub view Thing(
   seal: Seal?,
   is_struck: Bool = false,
   is_subject: Bool = false,
+  is_number_hidden: Bool = false,
 ) {
   <div
     class="thing"
@@ -17,7 +18,9 @@ pub view Thing(
     class.struck={is_struck}
     class.subject={is_subject}
   >
-    if seal is some(number) {
+    if is_number_hidden {
+      <span class="tape">"to be read"</span>
+    } else if seal is some(number) {
       <span class="tape digits"><span class="sr-only">"Seal "</span>"{number}"</span>
     } else {
       <span class="tape">"exposed"</span>
