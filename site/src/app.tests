@@ -1,6 +1,6 @@
 import test_tabs { css }
-import ./driver { fill_in_plan, open_at }
-import ./rules/helpers { card_2 }
+import ./driver { fill_in_plan, open_at, sign_and_tick }
+import ./rules/helpers { card_2, machine }
 
 with test_tabs
 
@@ -19,6 +19,31 @@ test "the planner and the front page fit a phone" {
   expect not tab.overflows_horizontally(css("html"))
   tab.click("Back")
   expect not tab.overflows_horizontally(css("html"))
+}
+
+test "every dialog's heading stands clear of what's below it" {
+  set_time_limit(120s)
+  tab = open_at(:check_seal(machine))
+  for opener in [
+    "Someone left", "Someone arrived", "Recess", "Call it off", "More", "Tick this step",
+  ] {
+    match opener {
+      "More" => {
+        tab.click(opener)
+        tab.click("End the rehearsal…")
+      }
+      "Tick this step" => {
+        tab.type("Number on the bag", "9")
+        sign_and_tick(tab)
+      }
+      else => tab.click(opener)
+    }
+
+    title = tab.bounding_box(css("dialog h2"))
+    below = tab.bounding_box(css("dialog h2 + *"))
+    expect below.y - (title.y + title.height) >= 4.0
+    tab.press("escape")
+  }
 }
 
 test "random presses never crash the page" {
