@@ -6,7 +6,7 @@
 }
 
 .detour header .eyebrow { color: var(--detour) }
-h2 { margin: 0.2rem 0 0; font: 600 1.15rem/1.3 var(--font-sans); outline: none }
+.prompter > header h2 { margin: 0.2rem 0 0; font: 600 1.15rem/1.3 var(--font-sans); outline: none }
 
 /* Most speeches fit in this height, so the controls below stay put from one step to the next. */
 .reading { display: grid; align-content: start; gap: 0.6rem; min-height: 13.5rem }
