@@ -91,3 +91,18 @@ test "a mishap that ends the ceremony says so, even if it voids the key first" {
   sign_and_tick(tab, keeper: "Ben Lindqvist")
   expect tab.texts(css("dialog .alert")) == ["The ceremony will end without a key."]
 }
+
+test "even a call-off waits for witnesses, and the notice says that an observer can be one" {
+  set_time_limit(120s)
+  var ceremony = Ceremony(sample_plan)
+  go_to(edit ceremony, :seal(card_1))
+  for name in sample_plan.witnesses[1..] { report(edit ceremony, :left(name, false)) }
+  report(edit ceremony, :call_off)
+  tab = open_on(ceremony)
+  expect tab.has_text(css(".hold"), "An observer can be signed in as a witness.")
+  expect not tab.is_visible("Tick this step")
+  tab.click("Someone arrived")
+  tab.type("Their name", "Olu")
+  tab.click("Put it on the record")
+  expect tab.is_visible("Tick this step") and tab.texts(css(".signers b")) == ["Grace Tan", "Olu"]
+}

@@ -30,7 +30,9 @@ pub view Prompter(ceremony: Ceremony, cue: Cue, is_watched: Bool) {
       if not @line.aside.is_empty() { <p class="aside">{@line.aside}</p> }
     </div>
     if ceremony.lacks_witnesses() {
-      <Hold>"There are too few witnesses in the room to tick any step."</Hold>
+      <Hold advice=" An observer can be signed in as a witness.">
+        "There are too few witnesses in the room to tick any step."
+      </Hold>
     } else if cue.step is :await_deputy(_) {
       <Hold>"There's nobody in the room who may take this card."</Hold>
     } else {
@@ -39,10 +41,10 @@ pub view Prompter(ceremony: Ceremony, cue: Cue, is_watched: Bool) {
   </article>
 }
 
-view Hold(children: view()) {
+view Hold(advice: Str = "", children: view()) {
   <p class="hold alert warning">
     <Icon name={icons.circle_pause}/>
-    <span><b>"On hold. "</b>children()" Press “Someone arrived” when that changes."</span>
+    <span><b>"On hold. "</b>children()" Press “Someone arrived” when that changes.{advice}"</span>
   </p>
 }
 
