@@ -7,9 +7,9 @@ import ./ledger { ItemId, Name }
 import ./people { Quorum }
 import ./plan { Plan }
 import ./promises {
-  earns_phase, follows_the_door, has_consent, has_same_people, is_bagged, is_key_live, is_read,
-  is_safe, is_vouched_for, only_puts_down, was_written, holds_key, leaves_no_key,
-  takes_no_bag_unheard, was_heard,
+  earns_phase, follows_the_door, has_consent, has_same_people, holds_key, is_bagged, is_key_live,
+  is_read, is_safe, is_vouched_for, leaves_no_key, only_puts_down, takes_no_bag_unheard, was_heard,
+  was_written,
 }
 import ./script { next_cue }
 import ./seals { Seal }

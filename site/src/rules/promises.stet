@@ -86,7 +86,7 @@ pub spec fn is_all_clear(room: Situation) -> Bool {
 }
 
 // Each is in the evidence box, unless it has left the room.
-pub spec fn are_struck_set_aside(room: Situation) -> Bool {
+spec fn are_struck_set_aside(room: Situation) -> Bool {
   every id in room.struck {
     id < room.ledger.items.size
       and (has_left(room, id) or room.ledger.items[id].place == :evidence_box)
@@ -99,7 +99,7 @@ pub spec fn is_given_up(room: Situation) -> Bool {
     or any id in room.struck { is_in_use(room, id) and not has_spare(room, id) }
 }
 
-pub spec fn has_spare(room: Situation, id: ItemId) -> Bool {
+spec fn has_spare(room: Situation, id: ItemId) -> Bool {
   if id < room.ledger.items.size and not room.ledger.items[id].is_card { return room.twins.has(id) }
   any spare, item in room.ledger.items {
     item.is_card and item.place == :safe and every seat in room.seats { seat.card != spare }

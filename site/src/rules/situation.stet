@@ -189,7 +189,8 @@ pub fn Situation.is_winding_up(self) -> Bool {
   @halt == :for_good or @lacking() is not none
 }
 
-// A machine that's struck is never opened, so it keeps its key.
+// A key is erased once it's void, or the ceremony is being called off. A machine that's struck is
+// never opened, so it keeps its key.
 pub fn Situation.machine_to_erase(self) -> ItemId? {
   if @edition == :first or (@phase == :issuing and not @is_winding_up()) { return none }
   @keyed.first_where(id => not @struck.has(id))

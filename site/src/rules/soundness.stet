@@ -4,7 +4,7 @@
 import ./ledger { ItemId }
 import ./promises {
   are_all_issued, can_be_custodian, has_left, has_one_share_a_card, has_part_in_key,
-  has_roles_apart, is_all_clear, is_bagged, is_issued, is_safe, is_given_up,
+  has_roles_apart, is_all_clear, is_bagged, is_given_up, is_issued, is_safe,
 }
 import ./seals { Seal }
 import ./situation { Situation }
@@ -102,6 +102,7 @@ spec fn fits_readings(room: Situation, step: Step) -> Bool {
   }
 }
 
+// Erasing comes before a new key, the safe and the end.
 spec fn fits_keys(room: Situation, step: Step) -> Bool {
   room.edition == :first or match step {
     :make_key | :close | :call_off(_) => every id in room.keyed { room.struck.has(id) }

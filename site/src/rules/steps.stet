@@ -208,6 +208,8 @@ fn unseal(edit room: Situation, id: ItemId) {
   claim succeeds and is_sound(room)
 
   place = rightful_place(room, id)
+
+  // A call-off only opens the machine to erase it, and doesn't go back to the script.
   if room.halt is not none and not room.is_winding_up() { room.halt = :reopening }
   room.ledger.unseal(id)
   room.ledger.carry(id, place)
@@ -243,7 +245,8 @@ fn wipe(edit room: Situation) {
   room.keyed.retain(other => other != machine)
 }
 
-// Unlike the wipe, this doesn't finish a key, so the cards that have its shares can't go home.
+// Unlike the wipe, this leaves the phase alone, so no card may go home. A call-off erases a key
+// that was never declared void, and nothing may go on with that one either.
 fn erase(edit room: Situation, machine: ItemId) {
   room.keyed.retain(other => other != machine)
   if room.phase == :issuing { room.is_key_spoiled = true }

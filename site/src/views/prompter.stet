@@ -30,7 +30,7 @@ pub view Prompter(ceremony: Ceremony, cue: Cue, is_watched: Bool) {
       if not @line.aside.is_empty() { <p class="aside">{@line.aside}</p> }
     </div>
     if ceremony.lacks_witnesses() {
-      <Hold advice=" An observer can be signed in as a witness.">
+      <Hold advice="An observer can be signed in as a witness.">
         "There are too few witnesses in the room to tick any step."
       </Hold>
     } else if cue.step is :await_deputy(_) {
@@ -44,7 +44,7 @@ pub view Prompter(ceremony: Ceremony, cue: Cue, is_watched: Bool) {
 view Hold(advice: Str = "", children: view()) {
   <p class="hold alert warning">
     <Icon name={icons.circle_pause}/>
-    <span><b>"On hold. "</b>children()" Press “Someone arrived” when that changes.{advice}"</span>
+    <span><b>"On hold. "</b>children()" Press “Someone arrived” when that changes. {advice}"</span>
   </p>
 }
 
