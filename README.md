@@ -24,7 +24,7 @@ The proofs cover every plan that's accepted, and any run of steps and mishaps, i
 | Every object has exactly one holder or container. | A card or piece of equipment has one place, by its type, and no event adds or loses one. A bag is round one item or has been cut open, never both. Only a bare card can be inside something, and that's open equipment on the table. A step touches one item at most, and a report only moves the cards that someone left behind. | That a step moves the object that its words name, to where they say, and that the room is drawn to match. |
 | No step gives one person enough cards to act alone. | Nobody holds as many cards as the plan's threshold, or has held that many one after another. Blank and struck cards count too. No witness holds a card, and nor does the chair. | That the script finds someone who may take a card if there's anyone, and never picks someone who stood down. |
 | A broken seal's number is never reused. | A number that comes off an item is listed as broken, stays listed, and is never on a bag again in that ceremony. Putting a real ceremony away retires its broken seals in that browser, and a retired number can't go into a plan, or onto a real ceremony's new bag. Nor can a new bag take a number that was read from a wrong seal. | That "0042" and "4-2" are read as 42, and that the planner is given the retired numbers. |
-| A step can't be ticked without its witnesses. | Each ticked step was confirmed by the plan's number of witnesses, which is at least one. They have different names, and none was reported to be out of the room. No step moves a card to or from someone's hands, or reads, cuts or changes its bag there, unless they confirm it. Nobody is sworn in unless they confirm that. | That a custodian also confirms the sealing of their card while nobody holds it, and in the first edition its reading. That names count as one person if they differ only in capitals, spaces, invisible characters or the form of a letter, apostrophe or hyphen. That the boxes that were marked are the names that are recorded. |
+| A step can't be ticked without its witnesses. | Each ticked step was confirmed by the plan's number of witnesses, which is at least one. They have different names, and none was reported to be out of the room. No step moves a card to or from someone's hands, or reads, cuts or changes its bag there, unless they confirm it. Nobody is sworn in unless they confirm that. | That a custodian also confirms the reading or sealing of their card while nobody holds it. That names count as one person if they differ only in capitals, spaces, invisible characters or the form of a letter, apostrophe or hyphen. That the boxes that were marked are the names that are recorded. |
 
 These are proved of the script and its detours:
 
