@@ -62,6 +62,30 @@ Check these against your own election's procedures. They describe the second edi
 - **A recess** seals everything, and the seals of all that's in use are read again afterward, apart from equipment that's finished with.
 - **The safe, the table and the evidence box count as containers.** The chair bags and fetches things in full view, and is never recorded as holding one.
 
+## Damage or loss
+
+The chair can report any object that's in the room and not in the evidence box, with a note for the minutes. A first-edition ceremony has no such button.
+
+| What's wrong | It's offered for | What follows |
+|-|-|-|
+| Its bag tore in full view | A bag that was sealed or read right since the last recess was called, and hasn't left the room since | Nothing is struck. Once all that's struck is dealt with, its seal is read, and it's unsealed and sealed afresh. If a recess or a call-off comes before it's unsealed, or it leaves the room, it counts as found damaged. |
+| Its bag was found damaged | Any bag | All that follows a wrong seal. |
+| It doesn't work | Anything that's out of its bag | It's struck, sealed, quarantined and replaced. Nobody stands down, but a card still counts among those that its custodian has held. A machine is never wiped or erased. |
+| It's missing | Anything but a card in the machine, or the machine with a card in it | It's struck and replaced, and whoever held it stands down. It stays on the record where it last was. |
+| It has turned up | Anything that's missing | It's put on the table, sealed if it's bare, and quarantined. |
+
+The key is void just when it would be for a wrong seal. What's already struck can only be reported missing or found. A struck spare that wasn't in use isn't replaced, and no longer counts as a spare. Equipment that's struck after the wipe voids nothing, and needs no spare unless a new key has to be made. Putting a real ceremony away bars the numbers of its damaged and missing bags.
+
+Two rules must always hold. Nothing that was found damaged, failed or went missing is ever used again, and no ceremony closes on a key that such an object holds, whole or in part. While an object is missing, nothing moves it and no step asks anyone to handle it.
+
+The ticket left these open, so check them too:
+
+- **A bag that tears once a recess or a call-off is under way** counts as found damaged at once. That includes a call-off for lack of a spare. Whenever a tear comes to count as damage, that's announced as a step of its own.
+- **A bag that was sealed for a recess** was sealed after that was called, so it can be reported torn in full view after the break, even before it's read again.
+- **A torn bag is changed** after any deputy is sworn in, and before any card is handed over. A card that leaves the room while it's out of its bag is struck, even after the wipe.
+- **A bag that went missing** is barred even if it turns up, and so is a torn one that was never changed.
+- **Whoever loses a card that's already struck,** or carries off one that failed before the wipe, stands down.
+
 ## What it can't do
 
 There's no button for replacing the chair, for someone who takes one of their two cards, or for a thing that goes missing from the table or the machine. A seal's number has up to 12 digits, and one with letters is refused, since leaving them out would make A17 and B17 one seal.
