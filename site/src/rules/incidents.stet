@@ -23,6 +23,10 @@ pub type Incident = reported(Report) | wrong_seal(id: ItemId, on_record: Seal, r
 // Why the planned script has stopped. Once all is well again, it's only for `reopening` the bags.
 pub type Halt = mishap | recess | for_good | reopening
 
+// Why an item was struck. A card that has `gone_home` after the wipe is struck if its key is
+// voided.
+pub type Cause = wrong_seal | carried_off | gone_home
+
 pub type BadReport = not_here | not_away | name_missing | name_taken | not_now
 
 pub fn take_report(edit room: Situation, report: Report) {
@@ -84,7 +88,7 @@ fn note_departure(edit room: Situation, name: Name, took_cards: Bool) {
     if not took_cards {
       room.put_down(card)
     } else if room.phase != :packing {
-      strike(edit room, card)
+      strike(edit room, card, :carried_off)
     }
   }
 
@@ -114,7 +118,7 @@ fn call_recess(edit room: Situation) {
 
 // Takes an item out of use for good. That spoils the key if it had any part in it, and whoever was
 // keeping it stands down.
-pub fn strike(edit room: Situation, id: ItemId) {
+pub fn strike(edit room: Situation, id: ItemId, cause: Cause) {
   proved require is_sound(room), id < room.ledger.items.size
   claim is_sound(room) and identical(room.ledger, old room.ledger)
   claim has_same_people(old room, room)
@@ -124,6 +128,7 @@ pub fn strike(edit room: Situation, id: ItemId) {
 
   if room.struck.has(id) { return }
   room.struck.push(id)
+  room.struck_for[id] = cause
   room.stop()
   if room.written.has(id) or (room.phase == :issuing and room.equipment.has(id)) {
     room.is_key_spoiled = true

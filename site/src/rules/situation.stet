@@ -1,7 +1,7 @@
 // How things stand in the room. The script keeps no place of its own: it works out each step from
 // this, which is what lets it find its way back after any number of mishaps.
 import ./edition { Edition }
-import ./incidents { Halt, Incident }
+import ./incidents { Cause, Halt, Incident }
 import ./ledger { Item, ItemId, Ledger, Name, Place, Threshold }
 import ./people { Person }
 import ./plan { Plan, card_name, is_same_name }
@@ -36,6 +36,8 @@ pub data Situation {
   halt: Halt? = none,
   // The items that can no longer be trusted.
   struck: List<ItemId> = [],
+  // The reason for which each was first struck.
+  struck_for: Map<ItemId, Cause> = Map(),
   is_key_spoiled: Bool = false,
   // The bags that the detour has to open before the planned script can go on.
   to_reopen: List<ItemId> = [],

@@ -199,7 +199,7 @@ fn check_seal(edit room: Situation, id: ItemId, reading: Seal) {
     if keeper is some(name) { room.heard_by[id] = name } else { _ = room.heard_by.swap_remove(id) }
   } else {
     room.unannounced.push(:wrong_seal(id, on_record, reading))
-    strike(edit room, id)
+    strike(edit room, id, :wrong_seal)
   }
 }
 
@@ -263,6 +263,7 @@ fn void_key(edit room: Situation) {
   room.checked.clear()
   for card in room.ids().filter(id => room.is_outside(id) and not room.struck.has(id)) {
     room.struck.push(card)
+    room.struck_for[card] = :gone_home
   }
 }
 

@@ -1,9 +1,11 @@
 // The minutes, laid out to be printed and signed.
 import icons { Icon }
 import locale
+import extra/data_table
 import ../rules/ceremony { Ceremony }
+import ../rules/situation { Situation }
 import ../words/histories { histories }
-import ../words/minutes { Minute, minutes, outcome }
+import ../words/minutes { Minute, inventory, minutes, outcome }
 import ../words/phrases { listed, standing }
 import ./custody { HistoryTable }
 
@@ -32,6 +34,7 @@ pub view Transcript(ceremony: Ceremony) {
           <Proceeding minute={minute} began={@events[0].at}/>
         }
       </ol>
+      <Inventory room={ceremony.room}/>
       <h3>"Signatures"</h3>
       <ul class="signatures">
         <li>"{ceremony.plan.chair}, chair"</li>
@@ -69,6 +72,25 @@ view Preamble(ceremony: Ceremony) {
       <b>{outcome(ceremony.room)}</b>
     </p>
   </header>
+}
+
+view Inventory(room: Situation) {
+  live columns = [
+    data_table.column("name", "Object", sortable: false, cell_class: "wrap"),
+    data_table.column("place", "Where", sortable: false, cell_class: "wrap"),
+    data_table.column("seal", "Seal", sortable: false, cell_class: "wrap"),
+    data_table.column("why_struck", "Why it was struck", sortable: false, cell_class: "wrap"),
+  ]
+  live rows = inventory(room)
+
+  // One page has them all, since a long list without pages only draws the rows that are in view.
+  live query = data_table.Query { page_size: @rows.size }
+  live table = data_table.table(@rows, row => row.name, @columns, query: @query)
+
+  <section class="inventory">
+    <h3>"Cards and equipment"</h3>
+    <data_table.Table table={@table} label="Cards and equipment"/>
+  </section>
 }
 
 view Proceeding(minute: Minute, began: Moment) {

@@ -3,7 +3,9 @@ import time
 import ../driver { open_at, open_on, saved_text, sign_and_tick }
 import ../rules/helpers { card_1, card_2, go_to, machine, report, tick }
 import ../rules/old_records
+import ../rules/plan { Plan }
 import ../rules/rehearsal { sample_plan }
+import ../rules/seals { Seal }
 import ../rules/steps { Step }
 
 with test_tabs
@@ -53,7 +55,7 @@ test "a step that's taken after an overnight recess is dated the next day" {
   tab.click("Minutes")
   expect tab.texts(css(".events time")).last()?.starts_with("Mar 2, 2027") == true
   tab.click("Attach every custody history")
-  expect tab.texts(css("td:nth-child(2)"))[2].starts_with("Mar 2, 2027")
+  expect tab.texts(css(".history td:nth-child(2)"))[2].starts_with("Mar 2, 2027")
 }
 
 test "the minutes and the histories give each step's own day, where the ceremony is held" {
@@ -84,7 +86,7 @@ test "the minutes and the histories give each step's own day, where the ceremony
 
   // The machine is moved at the third and fourth steps, and the drive at the next two.
   tab.click("Attach every custody history")
-  times = tab.texts(css("td:nth-child(2)")).filter(shown => not shown.is_empty())
+  times = tab.texts(css(".history td:nth-child(2)")).filter(shown => not shown.is_empty())
   for index, date in dates[2..] { expect times[index].starts_with(date) }
 }
 
@@ -134,4 +136,39 @@ test "the minutes of a call-off have the erasing, unless they're from before the
     }
 
   expect tab.texts(css(".transcript")).join("").lower_ascii().contains("eras") == is_new
+}
+
+test "a table before the signatures has each object's place and seal, and why it was struck" {
+  var ceremony = Ceremony(Plan { ..sample_plan, card_seals: sample_plan.card_seals + [52000] })
+  go_to(edit ceremony, :write_share(card_1))
+  report(edit ceremony, :left("Amara Okafor", true))
+  go_to(edit ceremony, :close)
+  report(edit ceremony, :left("Chen Wei", true))
+  report(edit ceremony, :recess)
+  go_to(edit ceremony, :check_seal(card_2))
+  tick(edit ceremony, number: 9)
+  go_to(edit ceremony, :void_key)
+  tick(edit ceremony)
+  tab = open_on(ceremony)
+  tab.click("Minutes")
+  expect tab.texts(css(".transcript h3")) == ["Proceedings", "Cards and equipment", "Signatures"]
+  rows = tab.texts(css(".inventory td")).chunks(4).map(cells => cells.join("|"))
+  expect rows.size == 11 and rows[0] == "Key machine|In the safe|70007|"
+  expect rows[4..8] == [
+    "Card 1|With Amara Okafor, out of the room|Not in a bag|It was taken out of the room",
+    "Card 2|In the evidence box|70004|Its seal was wrong",
+    "Card 3|With Chen Wei, out of the room|70005|It had gone home when its key was voided",
+    "Card 4|With Dara Murphy|70006|",
+  ]
+}
+
+test "that table has every row, however far down the page it is" {
+  set_time_limit(120s)
+  card_seals = List.filled_by(120, index => Seal(index + 1))
+  tab = open_at(:close, plan: Plan { ..sample_plan, card_seals })
+  tab.resize(1000, 600)
+  tab.click("Minutes")
+  expect tab.bounding_box(css(".inventory")).y > 600.0
+  expect tab.texts(css(".inventory td:nth-child(1)"))[4..]
+    == List.filled_by(120, index => "Card {index + 1}")
 }

@@ -7,7 +7,7 @@ import ../rules/seals { Seal }
 import ../rules/situation { Situation }
 import ../rules/stays { Stay, stays_of }
 import ./minutes { Minute, minutes }
-import ./phrases { the, whereabouts }
+import ./phrases { place_of, the }
 
 // A change in where an object is or in how it's sealed, and the event that made it.
 pub data Change {
@@ -65,10 +65,9 @@ data State { moment: Int, place: Text, seal: Seal?, is_struck: Bool }
 
 fn state_at(ceremony: Ceremony, id: ItemId, moment: Int) -> State {
   room = room_at(ceremony, moment)
-  place = whereabouts(room.item(id).place, room.ledger.items)
   State {
     moment,
-    place: if room.is_outside(id) { "{place}, out of the room" } else { place },
+    place: place_of(room, id),
     seal: room.item(id).seal,
     is_struck: room.struck.has(id),
   }

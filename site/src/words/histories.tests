@@ -4,6 +4,7 @@ import ../rules/chance { random_ceremony }
 import ../rules/edition { Edition }
 import ../rules/helpers { card_1, card_2, go_to, report, tick }
 import ../rules/rehearsal { sample_plan }
+import ./phrases { whereabouts }
 
 // Amara leaves after step 11, with Card 1 written and in her hand.
 fn interrupted() -> List<History> {

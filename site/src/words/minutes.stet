@@ -1,10 +1,12 @@
 // What was said and done, event by event.
+import fields
 import ../rules/ceremony { Ceremony, Tick }
 import ../rules/ledger { Name }
 import ../rules/script { Part, next_cue }
 import ../rules/situation { Phase, Situation }
 import ./detour_lines { describe }
 import ./lines { line_for }
+import ./phrases { place_of, reason_for }
 
 // A report isn't a step, so it has no number, no speech and no signers.
 pub data Minute {
@@ -48,6 +50,20 @@ fn reading_in(tick: Tick) -> Text {
     (:seal(_), some(number)) => "The new bag is {number}."
     else => ""
   }
+}
+
+// How one card or piece of equipment stands. `why_struck` is empty if it wasn't.
+pub data Holding { key name: Text, place: Text, seal: Text, why_struck: Text }
+
+pub Holding is fields.Fields
+
+pub fn inventory(room: Situation) -> List<Holding> {
+  room.ids().map(id => Holding {
+    name: room.item(id).name,
+    place: place_of(room, id),
+    seal: room.item(id).seal.map(seal => "{seal}") else "Not in a bag",
+    why_struck: room.struck_for.get(id).map(cause => Text(reason_for(cause))) else "",
+  })
 }
 
 pub fn outcome(room: Situation) -> Text {

@@ -1,5 +1,6 @@
 // Small pieces of English that the script and the records share.
-import ../rules/ledger { Item, Place }
+import ../rules/incidents { Cause }
+import ../rules/ledger { Item, ItemId, Place }
 import ../rules/people { Person }
 import ../rules/situation { Situation }
 
@@ -22,6 +23,17 @@ pub fn whereabouts(place: Place, items: [Item]) -> Text {
     :held_by(name) => "With {name}"
     :inside(host) => "In {the(items[host])}"
   }
+}
+
+pub fn place_of(room: Situation, id: ItemId) -> Text {
+  place = whereabouts(room.item(id).place, room.ledger.items)
+  if room.is_outside(id) { "{place}, out of the room" } else { place }
+}
+
+pub table reason_for(cause: Cause) -> Str {
+  :wrong_seal  => "Its seal was wrong"
+  :carried_off => "It was taken out of the room"
+  :gone_home   => "It had gone home when its key was voided"
 }
 
 // The part that someone has now, which may not be the one that they came for.
