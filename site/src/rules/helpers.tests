@@ -1,25 +1,33 @@
 import ./ceremony { Action, Ceremony, Event, Tick }
 import ./forecast { good_number }
 import ./incidents { Report }
+import ./ledger { ItemId }
 import ./script { next_cue }
 import ./seals { Seal }
 import ./steps { Step, keeper_for }
+import ./troubles { Trouble }
 
 // The items of the sample plan.
 pub const machine = 0
 pub const spare_machine = 1
 pub const drive = 2
+pub const spare_drive = 3
 pub const card_1 = 4
 pub const card_2 = 5
 pub const card_3 = 6
 pub const card_4 = 7
 pub const card_5 = 8
+pub const card_6 = 9
 
 pub fn act(edit ceremony: Ceremony, action: Action) {
   ceremony.record(Event { at: Clock.now(), action })
 }
 
 pub fn report(edit ceremony: Ceremony, what: Report) { act(edit ceremony, :report(what)) }
+
+pub fn report_trouble(edit ceremony: Ceremony, id: ItemId, trouble: Trouble, note: Str = "") {
+  report(edit ceremony, :trouble(id, trouble, note))
+}
 
 pub fn next_step(ceremony: Ceremony) -> Step {
   next_cue(ceremony.room)?.step else panic("the ceremony is over")
@@ -41,4 +49,8 @@ pub fn tick(edit ceremony: Ceremony, number: Seal? = none) {
 // Ticks steps until this one is next.
 pub fn go_to(edit ceremony: Ceremony, step: Step) {
   while next_step(ceremony) != step { tick(edit ceremony) }
+}
+
+pub fn finish(edit ceremony: Ceremony) {
+  while not ceremony.room.is_over() { tick(edit ceremony) }
 }

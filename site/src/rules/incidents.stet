@@ -8,6 +8,7 @@ import ./promises { follows_the_door, has_same_people, only_puts_down }
 import ./seals { Seal }
 import ./situation { Situation }
 import ./soundness { is_breaking_off, is_halted, is_sound }
+import ./troubles { Trouble, note_trouble }
 
 pub type Report =
   | left(name: Name, took_cards: Bool)
@@ -15,6 +16,7 @@ pub type Report =
   | joined(Name, Role)
   | recess
   | call_off
+  | trouble(id: ItemId, trouble: Trouble, note: Text)
 
 pub Report is Json
 
@@ -23,9 +25,8 @@ pub type Incident = reported(Report) | wrong_seal(id: ItemId, on_record: Seal, r
 // Why the planned script has stopped. Once all is well again, it's only for `reopening` the bags.
 pub type Halt = mishap | recess | for_good | reopening
 
-// Why an item was struck. A card that has `gone_home` after the wipe is struck if its key is
-// voided.
-pub type Cause = wrong_seal | carried_off | gone_home
+// Why an item was struck. A card that has `gone_home` is struck if its key is voided.
+pub type Cause = wrong_seal | carried_off | gone_home | damaged | failed
 
 pub type BadReport = not_here | not_away | name_missing | name_taken | not_now
 
@@ -47,6 +48,7 @@ pub fn take_report(edit room: Situation, report: Report) {
     :recess if room.can_recess() => call_recess(edit room)
     :call_off if room.halt != :for_good => room.halt = :for_good
     :recess | :call_off => fail BadReport.not_now
+    :trouble(id, trouble, _) => note_trouble(edit room, id, trouble)
   }
 
   room.unannounced.push(:reported(report))
@@ -117,7 +119,7 @@ fn call_recess(edit room: Situation) {
 }
 
 // Takes an item out of use for good. That spoils the key if it had any part in it, and whoever was
-// keeping it stands down.
+// keeping it stands down, unless it has only failed.
 pub fn strike(edit room: Situation, id: ItemId, cause: Cause) {
   proved require is_sound(room), id < room.ledger.items.size
   claim is_sound(room) and identical(room.ledger, old room.ledger)
@@ -126,14 +128,15 @@ pub fn strike(edit room: Situation, id: ItemId, cause: Cause) {
     room.struck.has(other) == (other == id or (old room.struck).has(other))
   }
 
-  if room.struck.has(id) { return }
-  room.struck.push(id)
-  room.struck_for[id] = cause
-  room.stop()
-  if room.written.has(id) or (room.phase == :issuing and room.equipment.has(id)) {
-    room.is_key_spoiled = true
+  if cause == :carried_off and room.struck_for.get(id) == :gone_home { return }
+  if not room.struck.has(id) {
+    room.struck.push(id)
+    room.struck_for[id] = cause
   }
 
+  room.stop()
+  if room.is_in_key(id) { room.is_key_spoiled = true }
+  if cause == :failed { return }
   holder = room.holder_of(id)
   for edit person in room.people {
     if holder == person.name { person.is_stood_down = true }

@@ -171,13 +171,24 @@ pub fn Situation.put_down(edit self, card: ItemId) {
   @checked.retain(other => other != card)
 }
 
+pub fn Situation.is_in_key(self, id: ItemId) -> Bool {
+  @written.has(id) or (@phase == :issuing and @equipment.has(id))
+}
+
+// After the wipe, the equipment is only needed if another key has to be made.
 pub fn Situation.to_replace(self) -> List<ItemId> {
-  @struck.filter(id => @equipment.has(id) or @custodian_of(id) is not none)
+  needs_equipment = @phase is not :packing | :closed or @is_key_spoiled
+  @struck.filter(id => (needs_equipment and @equipment.has(id)) or @custodian_of(id) is not none)
 }
 
 pub fn Situation.spare_for(self, id: ItemId) -> ItemId? {
-  if not @item(id).is_card { return @twins.get(id) }
-  @items_at(:safe).first_where(it => @item(it).is_card and @custodian_of(it) is none)
+  if not @item(id).is_card {
+    twin = try @twins.get(id)
+    return if @struck.has(twin) { none } else { twin }
+  }
+
+  @items_at(:safe)
+    .first_where(it => @item(it).is_card and @custodian_of(it) is none and not @struck.has(it))
 }
 
 // The ceremony can't go on without something that has no spare.

@@ -110,6 +110,7 @@ view Proceeding(minute: Minute, began: Moment) {
         <p class="attested">{"{minute.reading} Confirmed by {listed(minute.signers)}.".trim()}</p>
       } else {
         <h4>"Reported: {minute.title}"</h4>
+        if not minute.note.is_empty() { <p class="note">"Note: {minute.note}"</p> }
       }
     </div>
   </li>

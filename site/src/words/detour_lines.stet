@@ -4,8 +4,9 @@ import ../rules/ledger { Item, ItemId }
 import ../rules/situation { Situation }
 import ./lines { Line, bag_of }
 import ./phrases { the }
+import ./trouble_lines
 
-pub fn describe(report: Report) -> Text {
+pub fn describe(room: Situation, report: Report) -> Text {
   match report {
     :left(name, false) => "{name} has left the room"
     :left(name, true) => "{name} has left the room, taking what they held"
@@ -13,6 +14,7 @@ pub fn describe(report: Report) -> Text {
     :joined(name, role) => "{name} has joined as a {role.name}"
     :recess => "A recess has been called"
     :call_off => "The chair is calling the ceremony off"
+    :trouble(id, trouble, _) => trouble_lines.describe(room.item(id), trouble)
   }
 }
 
@@ -24,12 +26,13 @@ pub fn announce(room: Situation, incident: Incident) -> Line {
         + "{on_record}. That bag will not be opened, and what is in it will not be used.",
       aside: "Let the observers see the bag. Nobody should touch anything else.",
     }
+    :reported(:trouble(id, trouble, _)) => trouble_lines.announce(room, id, trouble)
     :reported(report) => Line {
-      title: "Announce: {describe(report)}",
+      title: "Announce: {describe(room, report)}",
       speech: if room.halt is none {
-        "This is for the record. {describe(report)}."
+        "This is for the record. {describe(room, report)}."
       } else {
-        "{describe(report)}. Please touch nothing until I ask you to."
+        "{describe(room, report)}. Please touch nothing until I ask you to."
       },
     }
   }
@@ -42,6 +45,7 @@ pub fn quarantine(room: Situation, id: ItemId) -> Line {
   request = match room.holder_of(id) {
     some(name) if room.people.any(it => it.name == name and it.is_stood_down) =>
       "{name}, you now stand down. Please put"
+    some(name) if room.struck_for.get(id) == :failed => "{name}, please put"
     some(name) => "{name}, your card belongs to a key that is void. Please put"
     none => "We now put"
   }
@@ -53,11 +57,17 @@ pub fn quarantine(room: Situation, id: ItemId) -> Line {
   }
 }
 
-pub fn void_key() -> Line {
+pub fn void_key(room: Situation) -> Line {
+  reason = if room.struck_for.all((id, cause) => cause == :failed or not room.is_in_key(id)) {
+    "Something that had a part in the key has failed"
+  } else {
+    "Part of the key may have been exposed"
+  }
+
   Line {
     title: "Declare the key void",
-    speech: "Part of the key may have been exposed, so I declare that key void, with every share "
-      + "of it. We will make a new key, and write every card afresh.",
+    speech: "{reason}, so I declare that key void, with every share of it. We will make a new "
+      + "key, and write every card afresh.",
   }
 }
 

@@ -28,7 +28,7 @@ pub fn line_for(plan: Plan, room: Situation, step: Step) -> Line {
     :close => close(room)
     :announce(incident) => detour_lines.announce(room, incident)
     :quarantine(id) => detour_lines.quarantine(room, id)
-    :void_key => detour_lines.void_key()
+    :void_key => detour_lines.void_key(room)
     :erase(id) => detour_lines.erase(room.item(id))
     :bring_spare(struck, spare) => detour_lines.bring_spare(room.item(struck), room.item(spare))
     :surrender(card) => detour_lines.surrender(room.item(card), addressee(keeper))

@@ -17,6 +17,7 @@ pub data Minute {
   speech: Text = "",
   reading: Text = "",
   signers: List<Name> = [],
+  note: Text = "",
 }
 
 pub fn minutes(ceremony: Ceremony) -> List<Minute> {
@@ -24,7 +25,12 @@ pub fn minutes(ceremony: Ceremony) -> List<Minute> {
   for entry in ceremony.log {
     at = entry.event.at
     match entry.event.action {
-      :report(report) => found.push(Minute { at, part: :detour, title: describe(report) })
+      :report(report) => found.push(Minute {
+        at,
+        part: :detour,
+        title: describe(entry.before, report),
+        note: if report is :trouble(_, _, note) { note } else { "" },
+      })
       :tick(tick) => {
         number += 1
         line = line_for(ceremony.plan, entry.before, tick.step)

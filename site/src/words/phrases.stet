@@ -15,6 +15,10 @@ pub fn the(item: Item) -> Text {
   if item.is_card { item.name } else { "the {item.name}" }
 }
 
+pub fn the_at_start(item: Item) -> Text {
+  if item.is_card { item.name } else { "The {item.name}" }
+}
+
 pub fn whereabouts(place: Place, items: [Item]) -> Text {
   match place {
     :safe => "In the safe"
@@ -34,6 +38,8 @@ pub table reason_for(cause: Cause) -> Str {
   :wrong_seal  => "Its seal was wrong"
   :carried_off => "It was taken out of the room"
   :gone_home   => "It had gone home when its key was voided"
+  :damaged     => "Its bag was found damaged"
+  :failed      => "It didn't work"
 }
 
 // The part that someone has now, which may not be the one that they came for.

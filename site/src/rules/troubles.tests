@@ -1,0 +1,182 @@
+import ../words/lines { Line, line_for }
+import ../words/minutes { outcome }
+import ./ceremony { Ceremony }
+import ./forecast { forecast }
+import ./helpers {
+  card_1, card_2, card_3, card_4, card_5, card_6, drive, finish, go_to, machine, next_step, report,
+  report_trouble, spare_drive, spare_machine, tick,
+}
+import ./rehearsal { sample_plan }
+import ./steps { Step }
+
+const reopening: List<Text> = [
+  "Check the seal on the Key machine",
+  "Unseal the Key machine",
+  "Check the seal on the Boot drive",
+  "Unseal the Boot drive",
+]
+
+fn at_step(step: Step) -> Ceremony {
+  var ceremony = Ceremony(sample_plan)
+  go_to(edit ceremony, step)
+  ceremony
+}
+
+fn after(step: Step, id: ItemId, trouble: Trouble) -> Ceremony {
+  var ceremony = at_step(step)
+  report_trouble(edit ceremony, id, trouble)
+  ceremony
+}
+
+fn lines_ahead(ceremony: Ceremony) -> List<Line> {
+  forecast(ceremony.room).map(it => line_for(ceremony.plan, it.room, it.cue.step))
+}
+
+fn titles(ceremony: Ceremony) -> List<Text> { lines_ahead(ceremony).map(line => line.title) }
+
+fn will_say(ceremony: Ceremony, words: Str) -> Bool {
+  lines_ahead(ceremony).any(line => line.speech.contains(words))
+}
+
+fn count_ahead(ceremony: Ceremony, start: Str) -> Int {
+  titles(ceremony).count(title => title.starts_with(start))
+}
+
+fn stood_down(ceremony: Ceremony) -> List<Text> {
+  ceremony.room.people.filter(person => person.is_stood_down).map(person => person.name)
+}
+
+fn offered(ceremony: Ceremony, id: ItemId) -> List<Trouble> {
+  Trouble.all.filter(trouble => can_report(ceremony.room, id, trouble))
+}
+
+test "a card that fails at its writing is replaced, and still counts for its custodian" {
+  var ceremony = after(:write_share(card_2), card_2, :failed)
+  expect titles(ceremony)[..14]
+    == [
+      "Announce: Card 2 doesn't work",
+      "Seal Card 2",
+      "Seal the Key machine",
+      "Seal the Boot drive",
+      "Quarantine Card 2",
+      "Replace Card 2 with Card 5",
+    ]
+      + reopening
+      + [
+        "Check the seal on Card 5",
+        "Unseal Card 5",
+        "Return to the script",
+        "Write a share to Card 5",
+      ]
+  expect count_ahead(ceremony, "Write a share to Card 1") == 0
+  expect not will_say(ceremony, "stand") and not will_say(ceremony, "void")
+  expect will_say(ceremony, "Ben Lindqvist, please put the bag with Card 2 in the evidence box")
+  go_to(edit ceremony, :write_share(card_5))
+  report_trouble(edit ceremony, card_5, :failed)
+  expect titles(ceremony)[5..7] == ["Replace Card 5 with Card 6", "Swear in Elif Demir for Card 6"]
+  expect stood_down(ceremony).is_empty()
+}
+
+test "a card that fails once it's written voids the key, and nobody stands down" {
+  ceremony = after(each(Step.withdraw(card_2), Step.seal(card_2)), card_2, :failed)
+  expect will_say(ceremony, "Something that had a part in the key has failed, so I declare")
+  expect count_ahead(ceremony, "Write") == 4 and count_ahead(ceremony, "Swear") == 0
+}
+
+test "whoever carries off a card that has failed stands down after all" {
+  var ceremony = after(:write_share(card_2), card_2, :failed)
+  report(edit ceremony, :left("Ben Lindqvist", true))
+  expect stood_down(ceremony) == ["Ben Lindqvist"] and ceremony.room.struck == [card_2]
+}
+
+test "a machine that fails with a card in it is set aside with its key" {
+  var ceremony = after(:withdraw(card_2), machine, :failed)
+  expect titles(ceremony)[..8] == [
+    "Announce: The Key machine doesn't work",
+    "Take Card 2 out",
+    "Seal Card 2",
+    "Seal the Key machine",
+    "Seal the Boot drive",
+    "Quarantine the Key machine",
+    "Declare the key void",
+    "Replace the Key machine with the Key machine (spare)",
+  ]
+  expect count_ahead(ceremony, "Erase") == 0
+  finish(edit ceremony)
+  expect outcome(ceremony.room)
+    == "The ceremony was completed. The Key machine in the evidence box may still hold a void key."
+}
+
+test "a drive that fails voids the key too, which is erased once" {
+  ceremony = after(:withdraw(card_2), drive, :failed)
+  expect count_ahead(ceremony, "Declare the key void") == 1
+  expect count_ahead(ceremony, "Erase the void key from the Key machine") == 1
+}
+
+test "a machine that fails before the key is made voids nothing" {
+  expect count_ahead(after(:make_key, machine, :failed), "Declare") == 0
+}
+
+test "a machine that fails at a call-off's erasing keeps its key, and the call-off goes on" {
+  var ceremony = at_step(:check_seal(card_2))
+  report(edit ceremony, :call_off)
+  go_to(edit ceremony, :erase(machine))
+  report_trouble(edit ceremony, machine, :failed)
+  expect titles(ceremony)[1..] == [
+    "Seal the Key machine",
+    "Seal the Boot drive",
+    "Quarantine the Key machine",
+    "Put the Boot drive in the safe",
+    "Call the ceremony off",
+  ]
+  finish(edit ceremony)
+  expect outcome(ceremony.room).ends_with("in the evidence box may still hold a void key.")
+}
+
+test "a machine that fails at the wipe voids the key, and its spare writes every card again" {
+  var ceremony = after(:wipe, machine, :failed)
+  expect count_ahead(ceremony, "Declare the key void") == 1
+  expect lines_ahead(ceremony).count(it => it.speech.contains("into the Key machine (spare),")) == 4
+  expect titles(ceremony).filter(it => it.starts_with("Wipe")) == ["Wipe the Key machine (spare)"]
+}
+
+test "a damaged bag from the safe is set aside unopened, and the key stands" {
+  var ceremony = after(:check_seal(card_3), card_3, :damaged)
+  expect count_ahead(ceremony, "Declare") == 0 and count_ahead(ceremony, "Unseal Card 3") == 0
+  finish(edit ceremony)
+  expect ceremony.room.phase == :closed and ceremony.room.holder_of(card_5) == "Chen Wei"
+  expect ceremony.room.item(card_3).place == :evidence_box
+}
+
+test "a damaged bag at the read-back has the detour of a wrong seal" {
+  var ceremony = at_step(:seal(card_4))
+  go_to(edit ceremony, :check_seal(card_1))
+  var misread = copy ceremony
+  tick(edit misread, number: 1)
+  report_trouble(edit ceremony, card_1, :damaged)
+  expect lines_ahead(ceremony)[1..] == lines_ahead(misread)[1..]
+  expect will_say(ceremony, "Amara Okafor, you now stand down")
+  expect titles(ceremony)[4..7]
+    == ["Declare the key void", "Replace Card 1 with Card 5", "Swear in Elif Demir for Card 5"]
+}
+
+test "equipment that's struck after the wipe needs a spare only for another key" {
+  var ceremony = after(:seal(machine), drive, :failed)
+  has_spare = each(true, false)
+  if not has_spare { report_trouble(edit ceremony, spare_drive, :damaged) }
+  expect count_ahead(ceremony, "Replace") == 0 and titles(ceremony).last() == "Close the ceremony"
+  go_to(edit ceremony, :close)
+  report_trouble(edit ceremony, card_1, :damaged)
+  expect titles(ceremony).has("Replace the Boot drive with the Boot drive (spare)") == has_spare
+  expect will_say(ceremony, "There is no spare left for the Boot drive.") == not has_spare
+}
+
+test "a report is refused for what isn't there, what's set aside, and in the first edition" {
+  var ceremony = after(:check_seal(card_2), card_2, :damaged)
+  report(edit ceremony, :left("Amara Okafor", true))
+  go_to(edit ceremony, :resume)
+  trouble = each(Trouble.all)
+  expect report_trouble(edit ceremony, each(card_1, card_2, 10), trouble) fails BadReport.not_now
+  var earlier = Ceremony(sample_plan, edition: :first)
+  expect report_trouble(edit earlier, card_1, trouble) fails BadReport.not_now
+}
