@@ -36,9 +36,7 @@ fn secure(room: Situation) -> Step? {
 
 fn quarantine(room: Situation) -> Step? {
   :quarantine(
-    try room.struck.first_where(
-      id => not room.is_outside(id) and room.item(id).place != :evidence_box
-    )
+    try room.struck.first_where(id => room.is_at_hand(id) and room.item(id).place != :evidence_box)
   )
 }
 
@@ -46,7 +44,7 @@ fn quarantine(room: Situation) -> Step? {
 fn wind_up(room: Situation) -> Step? {
   if not room.is_winding_up() { return none }
   if room.machine_to_erase() is some(machine) { return open_bag(room, machine) }
-  :stow(room.items_at(:table).first() else return :call_off(room.lacking()))
+  :stow(room.found_at(:table).first() else return :call_off(room.lacking()))
 }
 
 fn adjourn(room: Situation) -> Step? {

@@ -26,7 +26,7 @@ pub type Incident = reported(Report) | wrong_seal(id: ItemId, on_record: Seal, r
 pub type Halt = mishap | recess | for_good | reopening
 
 // Why an item was struck. A card that has `gone_home` is struck if its key is voided.
-pub type Cause = wrong_seal | carried_off | gone_home | damaged | failed
+pub type Cause = wrong_seal | carried_off | gone_home | damaged | failed | missing
 
 pub type BadReport = not_here | not_away | name_missing | name_taken | not_now
 
@@ -67,7 +67,7 @@ fn note_departure(edit room: Situation, name: Name, took_cards: Bool) {
 
   at = room.people.find_where(p => p.name == name and p.is_present) else fail BadReport.not_here
   room.people[at].is_present = false
-  held = room.items_at(:held_by(name))
+  held = room.found_at(:held_by(name))
   for done, card in held {
     invariant is_sound(room) and room.phase == old room.phase
     invariant if took_cards and room.phase != :packing {
@@ -100,7 +100,7 @@ fn note_departure(edit room: Situation, name: Name, took_cards: Bool) {
 fn note_return(edit room: Situation, name: Name) {
   at = room.people.find_where(p => p.name == name and not p.is_present) else fail BadReport.not_away
   room.people[at].is_present = true
-  if room.items_at(:held_by(name)).any(card => room.struck.has(card)) { room.stop() }
+  if room.found_at(:held_by(name)).any(card => room.struck.has(card)) { room.stop() }
 }
 
 fn sign_in(edit room: Situation, name: Name, role: Role) {

@@ -109,6 +109,7 @@ fn read_back(room: Situation) -> Cue? {
 }
 
 fn pack(room: Situation) -> Step? {
-  piece = try room.equipment.first_where(id => room.item(id).place == :table)
+  piece =
+    try room.equipment.first_where(id => room.item(id).place == :table and not room.missing.has(id))
   if room.is_sealed(piece) { :stow(piece) } else { :seal(piece) }
 }

@@ -38,6 +38,8 @@ pub data Situation {
   struck: List<ItemId> = [],
   // The reason for which each was first struck.
   struck_for: Map<ItemId, Cause> = Map(),
+  // The ledger has each of these where it was last seen.
+  missing: List<ItemId> = [],
   is_key_spoiled: Bool = false,
   // The bags that the detour has to open before the planned script can go on.
   to_reopen: List<ItemId> = [],
@@ -110,6 +112,11 @@ pub fn Situation.items_at(self, place: Place) -> List<ItemId> {
   @ids().filter(id => @item(id).place == place)
 }
 
+// What's really there, and not just on the record.
+pub fn Situation.found_at(self, place: Place) -> List<ItemId> {
+  @items_at(place).filter(id => not @missing.has(id))
+}
+
 pub fn Situation.machine(self) -> ItemId { @equipment[0] }
 
 pub fn Situation.is_sealed(self, id: ItemId) -> Bool { @item(id).seal is not none }
@@ -135,6 +142,10 @@ pub fn Situation.is_outside(self, id: ItemId) -> Bool {
   @people.any(person => not person.is_present and @holder_of(id) == person.name)
 }
 
+pub fn Situation.is_at_hand(self, id: ItemId) -> Bool {
+  not @is_outside(id) and not @missing.has(id)
+}
+
 // What's in the room and out of its bag.
 pub fn Situation.exposed(self) -> List<ItemId> {
   claim every id in result {
@@ -145,7 +156,7 @@ pub fn Situation.exposed(self) -> List<ItemId> {
     is_bagged(self, id) or has_left(self, id) or result.has(id)
   }
 
-  @ids().filter(id => not @is_sealed(id) and not @is_outside(id))
+  @ids().filter(id => not @is_sealed(id) and @is_at_hand(id))
 }
 
 // Whether someone may keep this card. The cards that they're yet to be given count too, so that the

@@ -180,3 +180,103 @@ test "a report is refused for what isn't there, what's set aside, and in the fir
   var earlier = Ceremony(sample_plan, edition: :first)
   expect report_trouble(edit earlier, card_1, trouble) fails BadReport.not_now
 }
+
+test "a card that's missing stays with its last holder, who stands down" {
+  var ceremony = after(:check_seal(card_2), card_1, :missing)
+  expect will_say(ceremony, "Amara Okafor was holding it, and now stands down.")
+  expect stood_down(ceremony) == ["Amara Okafor"] and count_ahead(ceremony, "Quarantine") == 0
+  expect titles(ceremony)[3..6]
+    == ["Declare the key void", "Replace Card 1 with Card 5", "Swear in Elif Demir for Card 5"]
+  expect will_say(ceremony, "Every card that is in use is sealed and accounted for.")
+  go_to(edit ceremony, :make_key)
+  report(edit ceremony, :left("Amara Okafor", each(false, true)))
+  expect offered(ceremony, card_1) == [:found]
+  report(edit ceremony, :returned("Amara Okafor"))
+  expect titles(ceremony)[2] == "Make the key"
+  finish(edit ceremony)
+  expect outcome(ceremony.room)
+    == "The ceremony was completed. Card 1 is missing, and was last with Amara Okafor."
+}
+
+test "one that turns up is put on the table and set aside, and the second key stands" {
+  var ceremony = after(:check_seal(card_2), card_1, :missing)
+  go_to(edit ceremony, :make_key)
+  tick(edit ceremony)
+  report_trouble(edit ceremony, card_1, :found)
+  expect ceremony.room.item(card_1).place == :table
+  expect titles(ceremony)[..9]
+    == [
+      "Announce: Card 1 has turned up",
+      "Seal the Key machine",
+      "Seal the Boot drive",
+      "Quarantine Card 1",
+    ]
+      + reopening
+      + ["Return to the script"]
+  expect count_ahead(ceremony, "Declare") == 0
+  finish(edit ceremony)
+  expect outcome(ceremony.room) == "The ceremony was completed."
+}
+
+test "what turns up bare is sealed first" {
+  var ceremony = after(:make_key, drive, :missing)
+  expect count_ahead(ceremony, "Seal the Boot drive") == 1 and count_ahead(ceremony, "Quar") == 0
+  go_to(edit ceremony, :close)
+  report_trouble(edit ceremony, drive, :found)
+  expect titles(ceremony)[1..4]
+    == ["Seal the Boot drive", "Quarantine the Boot drive", "Return to the script"]
+}
+
+test "neither the machine nor the card that's in it can be missing" {
+  ceremony = at_step(:withdraw(card_2))
+  expect offered(ceremony, each(machine, card_2)) == [:failed]
+  expect offered(ceremony, drive) == [:failed, :missing]
+}
+
+test "what's struck can only go missing, and then its holder stands down" {
+  var ceremony = after(:write_share(card_2), card_2, :failed)
+  expect offered(ceremony, card_2) == [:missing]
+  report_trouble(edit ceremony, card_2, :missing)
+  expect stood_down(ceremony) == ["Ben Lindqvist"] and count_ahead(ceremony, "Seal Card 2") == 0
+}
+
+test "a spare that's struck isn't replaced, and no longer counts as one" {
+  var ceremony = after(:call_roll, card_5, :missing)
+  report_trouble(edit ceremony, spare_machine, :damaged)
+  expect titles(ceremony)[2..5]
+    == ["Quarantine the Key machine (spare)", "Return to the script", "Call the roll"]
+  go_to(edit ceremony, :write_share(card_2))
+  report_trouble(edit ceremony, card_2, :failed)
+  expect titles(ceremony).has("Replace Card 2 with Card 6")
+  go_to(edit ceremony, :write_share(card_6))
+  report_trouble(edit ceremony, machine, :failed)
+  go_to(edit ceremony, :call_off(machine))
+}
+
+test "a drive that's missing after the wipe changes nothing else" {
+  var ceremony = after(:seal(drive), drive, :missing)
+  cards = ceremony.room.ledger.items[card_1..].map(card => card)
+  expect titles(ceremony)[1..] == ["Return to the script", "Close the ceremony"]
+  finish(edit ceremony)
+  expect ceremony.room.ledger.items[card_1..] == cards
+  expect outcome(ceremony.room)
+    == "The ceremony was completed. The Boot drive is missing, and was last on the table."
+}
+
+test "a machine that goes missing in a recess may hold a void key" {
+  var ceremony = at_step(:check_seal(card_2))
+  report(edit ceremony, :recess)
+  go_to(edit ceremony, :adjourn)
+  report_trouble(edit ceremony, machine, :missing)
+  expect titles(ceremony)[1..4] == [
+    "Take the recess",
+    "Declare the key void",
+    "Replace the Key machine with the Key machine (spare)",
+  ]
+  expect will_say(ceremony, "Everything that is not missing is under seal")
+  expect will_say(ceremony, "I am starting the Key machine (spare)")
+  finish(edit ceremony)
+  expect outcome(ceremony.room)
+    == "The ceremony was completed. "
+      + "The Key machine is missing, and may hold a void key. It was last on the table."
+}

@@ -63,7 +63,7 @@ view Departure(ceremony: Ceremony, on.close) {
   var took_cards = false
 
   live room = ceremony.room
-  live held = @room.items_at(:held_by(@name)).map(id => @room.item(id).name)
+  live held = @room.found_at(:held_by(@name)).map(id => @room.item(id).name)
   live report: Report? = if @name.is_empty() { none } else { :left(@name, @took_cards) }
 
   <ReportDialog

@@ -125,10 +125,11 @@ pub fn hand_over(card: Item, keeper: Str) -> Line {
   }
 }
 
-pub fn adjourn() -> Line {
+pub fn adjourn(room: Situation) -> Line {
+  secured = if room.missing.is_empty() { "Everything" } else { "Everything that is not missing" }
   Line {
     title: "Take the recess",
-    speech: "Everything is under seal, and we are in recess. No bag is to leave this room.",
+    speech: "{secured} is under seal, and we are in recess. No bag is to leave this room.",
     aside: "Tick this step when everyone is back.",
   }
 }

@@ -23,7 +23,7 @@ pub fn line_for(plan: Plan, room: Situation, step: Step) -> Line {
     :write_share(card) => write_share(room.item(card), machine, addressee(keeper))
     :withdraw(card) => withdraw(room.item(card), machine, keeper)
     :seal(id) => seal(room, id)
-    :wipe => wipe(machine)
+    :wipe => wipe(room, machine)
     :stow(id) => stow(room.item(id))
     :close => close(room)
     :announce(incident) => detour_lines.announce(room, incident)
@@ -35,7 +35,7 @@ pub fn line_for(plan: Plan, room: Situation, step: Step) -> Line {
     :appoint(card, successor) => detour_lines.appoint(room, card, successor)
     :await_deputy(card) => detour_lines.await_deputy(room.item(card))
     :hand_over(card) => detour_lines.hand_over(room.item(card), addressee(keeper))
-    :adjourn => detour_lines.adjourn()
+    :adjourn => detour_lines.adjourn(room)
     :resume => detour_lines.resume()
     :call_off(lacking) => detour_lines.call_off(room, lacking)
   }
@@ -151,10 +151,11 @@ fn seal(room: Situation, id: ItemId) -> Line {
   }
 }
 
-fn wipe(machine: Item) -> Line {
+fn wipe(room: Situation, machine: Item) -> Line {
+  cards = if room.missing.any(id => room.item(id).is_card) { "card that is in use" } else { "card" }
   Line {
     title: "Wipe {the(machine)}",
-    speech: "Every card is sealed and accounted for. I am erasing {the(machine)} and switching it "
+    speech: "Every {cards} is sealed and accounted for. I am erasing {the(machine)} and switching it "
       + "off. From now on, the key exists only on the cards.",
   }
 }

@@ -1,12 +1,12 @@
 // What was said and done, event by event.
 import fields
 import ../rules/ceremony { Ceremony, Tick }
-import ../rules/ledger { Name }
+import ../rules/ledger { ItemId, Name }
 import ../rules/script { Part, next_cue }
 import ../rules/situation { Phase, Situation }
 import ./detour_lines { describe }
 import ./lines { line_for }
-import ./phrases { place_of, reason_for }
+import ./phrases { place_of, reason_for, the_at_start, where_it_is }
 
 // A report isn't a step, so it has no number, no speech and no signers.
 pub data Minute {
@@ -73,10 +73,18 @@ pub fn inventory(room: Situation) -> List<Holding> {
 }
 
 pub fn outcome(room: Situation) -> Text {
-  unerased = room.items_at(:evidence_box).filter(id => room.keyed.has(id))
-  warnings =
-    unerased.map(id => " The {room.item(id).name} in the evidence box may still hold a void key.")
-  ending(room.phase) + warnings.join("")
+  warnings = room.ids().filter_map(id => warning_about(room, id))
+  ending(room.phase) + warnings.map(warning => " {warning}").join("")
+}
+
+fn warning_about(room: Situation, id: ItemId) -> Text? {
+  (name, place) = (the_at_start(room.item(id)), where_it_is(room, id))
+  match (room.missing.has(id), room.struck.has(id) and room.keyed.has(id)) {
+    (true, true) => "{name} is missing, and may hold a void key. It was last {place}."
+    (true, false) => "{name} is missing, and was last {place}."
+    (false, true) => "{name} {place} may still hold a void key."
+    (false, false) => none
+  }
 }
 
 table ending(phase: Phase) -> Str {

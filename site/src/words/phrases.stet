@@ -29,7 +29,14 @@ pub fn whereabouts(place: Place, items: [Item]) -> Text {
   }
 }
 
+// The same inside a sentence, as in "on the table".
+pub fn where_it_is(room: Situation, id: ItemId) -> Text {
+  place = whereabouts(room.item(id).place, room.ledger.items)
+  place[..1].lower_ascii() + place[1..]
+}
+
 pub fn place_of(room: Situation, id: ItemId) -> Text {
+  if room.missing.has(id) { return "Missing, last {where_it_is(room, id)}" }
   place = whereabouts(room.item(id).place, room.ledger.items)
   if room.is_outside(id) { "{place}, out of the room" } else { place }
 }
@@ -40,6 +47,7 @@ pub table reason_for(cause: Cause) -> Str {
   :gone_home   => "It had gone home when its key was voided"
   :damaged     => "Its bag was found damaged"
   :failed      => "It didn't work"
+  :missing     => "It went missing"
 }
 
 // The part that someone has now, which may not be the one that they came for.

@@ -9,6 +9,8 @@ pub fn describe(item: Item, trouble: Trouble) -> Text {
   match trouble {
     :damaged => "The bag with {the(item)} was found damaged"
     :failed => "{the_at_start(item)} doesn't work"
+    :missing => "{the_at_start(item)} is missing"
+    :found => "{the_at_start(item)} has turned up"
   }
 }
 
@@ -17,6 +19,10 @@ pub fn announce(room: Situation, id: ItemId, trouble: Trouble) -> Line {
   upshot = match trouble {
     :damaged => "That bag will not be opened, and what is in it will not be used."
     :failed => "It will not be used again."
+    :missing if room.holder_of(id) is some(name) =>
+      "It will not be used, even if it turns up. {name} was holding it, and now stands down."
+    :missing => "It will not be used, even if it turns up."
+    :found => "It is put on the table, and will not be used."
   }
 
   Line {
