@@ -19,6 +19,7 @@ pub fn mend(room: Situation) -> Step? {
     else void_key(room)
     else bring_spare(room)
     else fill_vacancy(room)
+    else change_bag(room)
     else hand_over(room)
 }
 
@@ -79,6 +80,9 @@ fn rank(room: Situation, name: Name, card: ItemId) -> (Int, Int) {
   if seats > 0 or room.edition == :first { return (seats, 0) }
   (0, room.ids().count(id => id == card or room.item(id).handlers.has(name)))
 }
+
+// Once a torn bag is open, `secure` has what was in it sealed afresh.
+fn change_bag(room: Situation) -> Step? { open_bag(room, try room.torn.first()) }
 
 // Whoever takes a bag from the table has its seal checked first.
 fn hand_over(room: Situation) -> Step? {

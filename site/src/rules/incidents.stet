@@ -8,7 +8,7 @@ import ./promises { follows_the_door, has_same_people, only_puts_down }
 import ./seals { Seal }
 import ./situation { Situation }
 import ./soundness { is_breaking_off, is_halted, is_sound }
-import ./troubles { Trouble, note_trouble }
+import ./troubles { Trouble, give_up_on_tear, note_trouble, settle_tears }
 
 pub type Report =
   | left(name: Name, took_cards: Bool)
@@ -20,13 +20,17 @@ pub type Report =
 
 pub Report is Json
 
-pub type Incident = reported(Report) | wrong_seal(id: ItemId, on_record: Seal, reading: Seal)
+pub type Incident =
+  | reported(Report)
+  | wrong_seal(id: ItemId, on_record: Seal, reading: Seal)
+  // A bag that tore in full view wasn't changed in time, and now counts as found damaged.
+  | left_torn(ItemId)
 
 // Why the planned script has stopped. Once all is well again, it's only for `reopening` the bags.
 pub type Halt = mishap | recess | for_good | reopening
 
 // Why an item was struck. A card that has `gone_home` is struck if its key is voided.
-pub type Cause = wrong_seal | carried_off | gone_home | damaged | failed | missing
+pub type Cause = wrong_seal | carried_off | gone_home | torn | damaged | failed | missing
 
 pub type BadReport = not_here | not_away | name_missing | name_taken | not_now
 
@@ -41,6 +45,7 @@ pub fn take_report(edit room: Situation, report: Report) {
   claim if succeeds and (report == :recess or is_breaking_off(old room)) { is_breaking_off(room) }
 
   if room.is_over() { fail BadReport.not_now }
+  room.unannounced.push(:reported(report))
   match report {
     :left(name, took_cards) => note_departure(edit room, name, took_cards)
     :returned(name) => note_return(edit room, name)
@@ -51,7 +56,7 @@ pub fn take_report(edit room: Situation, report: Report) {
     :trouble(id, trouble, _) => note_trouble(edit room, id, trouble)
   }
 
-  room.unannounced.push(:reported(report))
+  settle_tears(edit room)
 }
 
 fn note_departure(edit room: Situation, name: Name, took_cards: Bool) {
@@ -87,14 +92,20 @@ fn note_departure(edit room: Situation, name: Name, took_cards: Bool) {
       held[..done + 1].has(id) == (held[..done].has(id) or id == card)
     }
 
-    if not took_cards {
-      room.put_down(card)
-    } else if room.phase != :packing {
-      strike(edit room, card, :carried_off)
-    }
+    if took_cards { carry_off(edit room, card) } else { room.put_down(card) }
   }
 
   if room.seats.any(seat => room.is_vacant(seat)) { room.stop() }
+}
+
+// A card may only go home after the wipe, and in a bag that's whole.
+fn carry_off(edit room: Situation, card: ItemId) {
+  room.in_view.retain(other => other != card)
+  if room.torn.has(card) {
+    give_up_on_tear(edit room, card)
+  } else if room.phase != :packing or not room.is_sealed(card) {
+    strike(edit room, card, :carried_off)
+  }
 }
 
 fn note_return(edit room: Situation, name: Name) {
@@ -116,6 +127,7 @@ fn sign_in(edit room: Situation, name: Name, role: Role) {
 fn call_recess(edit room: Situation) {
   room.halt = :recess
   room.checked.clear()
+  room.in_view.clear()
 }
 
 // Takes an item out of use for good. That spoils the key if it had any part in it, and whoever was
@@ -134,6 +146,7 @@ pub fn strike(edit room: Situation, id: ItemId, cause: Cause) {
     room.struck_for[id] = cause
   }
 
+  room.torn.retain(other => other != id)
   room.stop()
   if room.is_in_key(id) { room.is_key_spoiled = true }
   if cause == :failed { return }

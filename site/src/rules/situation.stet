@@ -32,6 +32,10 @@ pub data Situation {
   checked: List<ItemId> = [],
   // Who confirmed each card's latest reading as its keeper, unless someone has been sworn in since.
   heard_by: Map<ItemId, Name> = Map(),
+  // The items that were sealed or read right since the last recess was called, and haven't left.
+  in_view: List<ItemId> = [],
+  // The items whose bags tore in full view, and are yet to be changed.
+  torn: List<ItemId> = [],
   unannounced: List<Incident> = [],
   halt: Halt? = none,
   // The items that can no longer be trusted.

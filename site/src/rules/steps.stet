@@ -6,6 +6,7 @@ import ./promises { earns_phase, has_same_people, is_bagged }
 import ./seals { Seal }
 import ./situation { Seat, Situation }
 import ./soundness { can_be_taken, is_breaking_off, is_due, is_equipment, is_sound }
+import ./troubles { settle_tears }
 
 pub type Step =
   | open
@@ -180,6 +181,9 @@ pub fn perform(edit room: Situation, step: Step, number: Seal?) {
     :resume => resume(edit room)
     :call_off(_) => room.phase = :called_off
   }
+
+  // A step may have shown that the spares have run out.
+  settle_tears(edit room)
 }
 
 fn check_seal(edit room: Situation, id: ItemId, reading: Seal) {
@@ -196,6 +200,7 @@ fn check_seal(edit room: Situation, id: ItemId, reading: Seal) {
   on_record = room.item(id).seal else fail Breach.not_sealed
   if reading == on_record {
     room.checked.push(id)
+    room.in_view.push(id)
     if keeper is some(name) { room.heard_by[id] = name } else { _ = room.heard_by.swap_remove(id) }
   } else {
     room.unannounced.push(:wrong_seal(id, on_record, reading))
@@ -209,8 +214,12 @@ fn unseal(edit room: Situation, id: ItemId) {
 
   place = rightful_place(room, id)
 
-  // A call-off only opens the machine to erase it, and doesn't go back to the script.
-  if room.halt is not none and not room.is_winding_up() { room.halt = :reopening }
+  // What comes out of a torn bag is sealed again, and so is a machine that a call-off erases.
+  if room.halt is not none and not room.is_winding_up() and not room.torn.has(id) {
+    room.halt = :reopening
+  }
+
+  room.torn.retain(other => other != id)
   room.ledger.unseal(id)
   room.ledger.carry(id, place)
   room.to_reopen.retain(other => other != id)
@@ -235,6 +244,7 @@ fn seal(edit room: Situation, id: ItemId, number: Seal) {
   claim if succeeds { is_sound(room) }
 
   room.ledger.seal(id, number)
+  room.in_view.push(id)
   room.checked.retain(other => other != id)
   if room.halt is not none and not room.written.has(id) { room.to_reopen.push(id) }
 }

@@ -3,7 +3,7 @@ import ./incidents { BadReport, strike }
 import ./ledger { ItemId }
 import ./situation { Situation }
 
-pub type Trouble = damaged | failed | missing | found
+pub type Trouble = torn | damaged | failed | missing | found
 
 pub fn can_report(room: Situation, id: ItemId, trouble: Trouble) -> Bool {
   if room.edition == :first or id >= room.ledger.items.size { return false }
@@ -14,6 +14,7 @@ pub fn can_report(room: Situation, id: ItemId, trouble: Trouble) -> Bool {
     :found => false
     :missing => place is not :inside(_) and room.items_at(:inside(id)).is_empty()
     _ if room.struck.has(id) => false
+    :torn => room.in_view.has(id) and room.is_sealed(id) and not room.torn.has(id)
     :damaged => room.is_sealed(id)
     :failed => not room.is_sealed(id)
   }
@@ -22,6 +23,11 @@ pub fn can_report(room: Situation, id: ItemId, trouble: Trouble) -> Bool {
 pub fn note_trouble(edit room: Situation, id: ItemId, trouble: Trouble) {
   if not can_report(room, id, trouble) { fail BadReport.not_now }
   match trouble {
+    :torn => {
+      room.torn.push(id)
+      room.checked.retain(other => other != id)
+      room.stop()
+    }
     :damaged => strike(edit room, id, :damaged)
     :failed => strike(edit room, id, :failed)
     :missing => {
@@ -34,4 +40,16 @@ pub fn note_trouble(edit room: Situation, id: ItemId, trouble: Trouble) {
       room.stop()
     }
   }
+}
+
+// A torn bag is only trusted while the room is watching it, and neither a recess nor a call-off
+// stops to change one.
+pub fn settle_tears(edit room: Situation) {
+  if room.torn.is_empty() or not (room.halt == :recess or room.is_winding_up()) { return }
+  for id in copy room.torn { give_up_on_tear(edit room, id) }
+}
+
+pub fn give_up_on_tear(edit room: Situation, id: ItemId) {
+  strike(edit room, id, :torn)
+  room.unannounced.push(:left_torn(id))
 }

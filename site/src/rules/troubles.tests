@@ -1,13 +1,16 @@
 import ../words/lines { Line, line_for }
 import ../words/minutes { outcome }
+import ../words/outline { consequence_of }
 import ./ceremony { Ceremony }
 import ./forecast { forecast }
 import ./helpers {
   card_1, card_2, card_3, card_4, card_5, card_6, drive, finish, go_to, machine, next_step, report,
   report_trouble, spare_drive, spare_machine, tick,
 }
+import ./incidents { Report }
+import ./ledger { Breach }
 import ./rehearsal { sample_plan }
-import ./steps { Step }
+import ./steps { Step, keeper_for }
 
 const reopening: List<Text> = [
   "Check the seal on the Key machine",
@@ -279,4 +282,114 @@ test "a machine that goes missing in a recess may hold a void key" {
   expect outcome(ceremony.room)
     == "The ceremony was completed. "
       + "The Key machine is missing, and may hold a void key. It was last on the table."
+}
+
+const changing_card_1: List<Text> = ["Check the seal on Card 1", "Unseal Card 1", "Seal Card 1"]
+
+test "a bag that tears in full view is read and changed, and nothing is struck" {
+  var ceremony = after(:check_seal(card_2), card_1, :torn)
+  expect titles(ceremony)[..11]
+    == [
+      "Announce: The bag with Card 1 tore in full view",
+      "Seal the Key machine",
+      "Seal the Boot drive",
+    ]
+      + changing_card_1
+      + reopening
+      + ["Return to the script"]
+  expect offered(ceremony, card_1) == [:damaged, :missing]
+  for step in [Step.check_seal(card_1), :unseal(card_1), :seal(card_1)] {
+    go_to(edit ceremony, step)
+    expect keeper_for(ceremony.room, step) == "Amara Okafor"
+  }
+
+  expect tick(edit ceremony, number: 70001) fails Breach.seal_used(70001)
+  expect count_ahead(ceremony, "Declare") == 0
+  finish(edit ceremony)
+  expect ceremony.room.holder_of(card_1) == "Amara Okafor" and ceremony.room.struck.is_empty()
+}
+
+test "a tear is only in full view if the bag has been watched since it was sealed or read" {
+  var ceremony = at_step(:check_seal(card_2))
+  expect offered(ceremony, card_1) == [:torn, :damaged, :missing]
+  expect offered(ceremony, card_3) == [:damaged, :missing]
+  report(edit ceremony, :recess)
+  go_to(edit ceremony, :check_seal(machine))
+  expect not offered(ceremony, card_1).has(:torn) and offered(ceremony, machine).has(:torn)
+  go_to(edit ceremony, :close)
+  expect offered(ceremony, card_1).has(:torn)
+  report(edit ceremony, :left("Amara Okafor", true))
+  report(edit ceremony, :returned("Amara Okafor"))
+  expect not offered(ceremony, card_1).has(:torn)
+}
+
+test "a recess before a torn bag is opened strikes its card, and the chair is warned" {
+  var ceremony = after(:check_seal(card_2), card_1, :torn)
+  go_to(edit ceremony, each(Step.seal(machine), Step.unseal(card_1)))
+  expect consequence_of(ceremony, :report(:recess))?.warning
+    == "The torn bag will count as found damaged, so Card 1 will be struck and Amara Okafor will "
+      + "stand down. The key will be void, and every card will have to be written again."
+  report(edit ceremony, :recess)
+  expect titles(ceremony)[1] == "Announce that the torn bag with Card 1 counts as damaged"
+  expect ceremony.room.struck == [card_1] and stood_down(ceremony) == ["Amara Okafor"]
+  expect count_ahead(ceremony, "Declare") == 1 and count_ahead(ceremony, "Unseal Card 1") == 0
+}
+
+test "a recess once it's open only has it sealed" {
+  var ceremony = after(:check_seal(card_2), card_1, :torn)
+  go_to(edit ceremony, :seal(card_1))
+  report(edit ceremony, :recess)
+  expect titles(ceremony)[1..3] == ["Seal Card 1", "Take the recess"]
+  expect ceremony.room.struck.is_empty()
+}
+
+test "a bag that tears once a recess or a call-off is under way counts as damaged" {
+  var ceremony = at_step(:write_share(card_2))
+  report(edit ceremony, each(Report.recess, Report.call_off))
+  go_to(edit ceremony, :seal(drive))
+  report_trouble(edit ceremony, card_2, :torn)
+  expect ceremony.room.struck == [card_2] and count_ahead(ceremony, "Unseal Card 2") == 0
+}
+
+test "and so does one that's still torn when the spares run out" {
+  var ceremony = after(:check_seal(card_4), card_4, :damaged)
+  report_trouble(edit ceremony, card_1, :torn)
+  for card in [card_2, card_3] { report_trouble(edit ceremony, card, :missing) }
+  expect ceremony.room.torn == [card_1] and titles(ceremony).has("Quarantine Card 1")
+  go_to(edit ceremony, :call_off(card_3))
+  expect ceremony.room.struck_for.get(card_1) == :torn
+}
+
+test "what's struck is dealt with before a torn bag is opened" {
+  var ceremony = after(:check_seal(card_2), card_1, :torn)
+  report_trouble(edit ceremony, card_2, :damaged)
+  expect titles(ceremony)[4..9]
+    == ["Quarantine Card 2", "Replace Card 2 with Card 5"] + changing_card_1
+}
+
+test "a torn bag that's left behind isn't handed over, but changed by the deputy" {
+  var ceremony = after(:close, card_1, :torn)
+  report(edit ceremony, :left("Amara Okafor", false))
+  expect titles(ceremony)[2..]
+    == ["Swear in Elif Demir for Card 1"]
+      + changing_card_1
+      + ["Return to the script", "Check the seal on Card 1", "Close the ceremony"]
+}
+
+test "even after the wipe, a card can't go home in a torn bag, or in none" {
+  var ceremony = after(:close, card_1, :torn)
+  go_to(edit ceremony, each(Step.unseal(card_1), Step.seal(card_1)))
+  report(edit ceremony, :left("Amara Okafor", true))
+  expect stood_down(ceremony) == ["Amara Okafor"] and count_ahead(ceremony, "Declare") == 1
+}
+
+test "equipment whose bag tears in the safe goes back there in a new one" {
+  expect titles(after(:close, drive, :torn))[1..] == [
+    "Check the seal on the Boot drive",
+    "Unseal the Boot drive",
+    "Seal the Boot drive",
+    "Return to the script",
+    "Put the Boot drive in the safe",
+    "Close the ceremony",
+  ]
 }

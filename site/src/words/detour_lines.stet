@@ -26,6 +26,7 @@ pub fn announce(room: Situation, incident: Incident) -> Line {
         + "{on_record}. That bag will not be opened, and what is in it will not be used.",
       aside: "Let the observers see the bag. Nobody should touch anything else.",
     }
+    :left_torn(id) => trouble_lines.left_torn(room.item(id))
     :reported(:trouble(id, trouble, _)) => trouble_lines.announce(room, id, trouble)
     :reported(report) => Line {
       title: "Announce: {describe(room, report)}",

@@ -4,6 +4,7 @@ import ../rules/forecast { forecast }
 import ../rules/script { Part, next_cue }
 import ../rules/steps { Step }
 import ./lines { line_for }
+import ./trouble_lines { torn_warning }
 
 pub data Heading { key number: Int, title: Text, part: Part }
 
@@ -42,17 +43,22 @@ pub data Consequence { detour: List<Text>, warning: Text? }
 pub fn consequence_of(take ceremony: Ceremony, action: Action) -> Consequence? {
   ceremony.record(Event { at: Moment.from_ms(0), action }) catch _ { return none }
   detour = forecast(ceremony.room).filter(ahead => ahead.cue.part == :detour)
+  var warnings = List<Text>()
+  for incident in ceremony.room.unannounced {
+    if incident is :left_torn(id) { warnings.push(torn_warning(ceremony.room, id)) }
+  }
+
+  warnings += warnings_about(detour.map(ahead => ahead.cue.step))
   Consequence {
     detour: detour.map(ahead => line_for(ceremony.plan, ahead.room, ahead.cue.step).title),
-    warning: warning_about(detour.map(ahead => ahead.cue.step)),
+    warning: if warnings.is_empty() { none } else { warnings.join(" ") },
   }
 }
 
-fn warning_about(steps: [Step]) -> Text? {
+fn warnings_about(steps: [Step]) -> List<Text> {
   // A key may be voided on the way, but then no new one follows.
-  if steps.last() is some(:call_off(_)) { return "The ceremony will end without a key." }
-  setbacks = steps.filter_map(setback_in)
-  if setbacks.is_empty() { none } else { setbacks.join(" ") }
+  if steps.last() is some(:call_off(_)) { return ["The ceremony will end without a key."] }
+  steps.filter_map(setback_in)
 }
 
 table setback_in(step: Step) -> Text? {

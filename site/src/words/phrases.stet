@@ -45,6 +45,7 @@ pub table reason_for(cause: Cause) -> Str {
   :wrong_seal  => "Its seal was wrong"
   :carried_off => "It was taken out of the room"
   :gone_home   => "It had gone home when its key was voided"
+  :torn        => "Its bag tore, and counted as found damaged"
   :damaged     => "Its bag was found damaged"
   :failed      => "It didn't work"
   :missing     => "It went missing"
