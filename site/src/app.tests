@@ -25,7 +25,8 @@ test "every dialog's heading stands clear of what's below it" {
   set_time_limit(120s)
   tab = open_at(:check_seal(machine))
   for opener in [
-    "Someone left", "Someone arrived", "Recess", "Call it off", "More", "Tick this step",
+    "Someone left", "Someone arrived", "Damage or loss", "Recess", "Call it off", "More",
+    "Tick this step",
   ] {
     match opener {
       "More" => {

@@ -43,6 +43,14 @@ pub fn sign_and_tick(tab: BrowserTab, keeper: Str? = none) {
   tab.click("Tick this step")
 }
 
+pub fn report_damage(tab: BrowserTab, object: Str, trouble: Str, note: Str = "") {
+  tab.click("Damage or loss")
+  tab.type("Which object?", object)
+  tab.click(trouble)
+  tab.type("Note for the minutes (optional)", note)
+  tab.click("Put it on the record")
+}
+
 pub fn put_ceremony_away(tab: BrowserTab) {
   tab.click("More")
   tab.click("Put the ceremony away…")

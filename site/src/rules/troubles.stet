@@ -3,7 +3,13 @@ import ./incidents { BadReport, strike }
 import ./ledger { ItemId }
 import ./situation { Situation }
 
-pub type Trouble = torn | damaged | failed | missing | found
+pub table Trouble | label: Str {
+  torn            | "Its bag tore in full view"
+  damaged         | "Its bag was found damaged"
+  failed          | "It doesn't work"
+  missing         | "It's missing"
+  found           | "It has turned up"
+}
 
 pub fn can_report(room: Situation, id: ItemId, trouble: Trouble) -> Bool {
   if room.edition == :first or id >= room.ledger.items.size { return false }
@@ -18,6 +24,10 @@ pub fn can_report(room: Situation, id: ItemId, trouble: Trouble) -> Bool {
     :damaged => room.is_sealed(id)
     :failed => not room.is_sealed(id)
   }
+}
+
+pub fn troubles_for(room: Situation, id: ItemId) -> List<Trouble> {
+  Trouble.all.filter(trouble => can_report(room, id, trouble))
 }
 
 pub fn note_trouble(edit room: Situation, id: ItemId, trouble: Trouble) {

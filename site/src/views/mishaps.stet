@@ -6,11 +6,12 @@ import ../rules/ceremony { Ceremony }
 import ../rules/incidents { Report }
 import ../rules/people { Role }
 import ../rules/plan { is_nameless }
+import ../rules/troubles { Trouble, troubles_for }
 import ../session
 import ../words/phrases { listed, standing }
 import ./preview { DetourPreview }
 
-type Question = departure | arrival | recess | call_off
+type Question = departure | arrival | trouble | recess | call_off
 
 pub view Mishaps(ceremony: Ceremony, on.interrupt) {
   var asking: Question? = none
@@ -25,6 +26,11 @@ pub view Mishaps(ceremony: Ceremony, on.interrupt) {
     <div class="row">
       <button on.click={ask(:departure)}><Icon name={icons.log_out}/>"Someone left"</button>
       <button on.click={ask(:arrival)}><Icon name={icons.log_in}/>"Someone arrived"</button>
+      if ceremony.room.edition != :first {
+        <button on.click={ask(:trouble)}>
+          <Icon name={icons.triangle_alert}/>"Damage or loss"
+        </button>
+      }
       <button disabled={not ceremony.room.can_recess()} on.click={ask(:recess)}>
         <Icon name={icons.coffee}/>"Recess"
       </button>
@@ -39,6 +45,7 @@ pub view Mishaps(ceremony: Ceremony, on.interrupt) {
   match question {
     :departure => <Departure ceremony={ceremony} on.close={@asking = none}/>
     :arrival => <Arrival ceremony={ceremony} on.close={@asking = none}/>
+    :trouble => <DamageOrLoss ceremony={ceremony} on.close={@asking = none}/>
     :recess => <ReportDialog
       title="Call a recess?"
       ceremony={ceremony}
@@ -148,6 +155,58 @@ view Arrival(ceremony: Ceremony, on.close) {
         </select>
       </label>
     }
+  </ReportDialog>
+}
+
+view DamageOrLoss(ceremony: Ceremony, on.close) {
+  var name = ""
+  var trouble: Trouble? = none
+  var note = ""
+
+  live room = ceremony.room
+  live candidates = @room.ids().filter(id => not troubles_for(@room, id).is_empty())
+  live chosen = @candidates.first_where(id => @room.item(id).name == @name)
+  live offered = @chosen.map(id => troubles_for(@room, id)) else []
+  live report: Report? = match (@chosen, @trouble) {
+    (some(id), some(what)) if @offered.has(what) => :trouble(id, what, @note.trim())
+    else => none
+  }
+
+  <ReportDialog
+    title="Report damage or loss"
+    ceremony={ceremony}
+    report={@report}
+    on.close={on.close()}
+  >
+    <label>
+      "Which object?"
+      <select value={edit @name} on.change={@trouble = none}>
+        <option value="">"Choose…"</option>
+        for id in @candidates {
+          item = @room.item(id)
+          <option value={item.name}>
+            if @room.missing.has(id) { "{item.name} (missing)" } else { {item.name} }
+          </option>
+        }
+      </select>
+    </label>
+    if not @offered.is_empty() {
+      <fieldset>
+        <legend>"What has happened to it?"</legend>
+        for choice in @offered {
+          <label>
+            <input
+              type="radio"
+              name="trouble"
+              checked={@trouble == choice}
+              on.change={@trouble = choice}
+            />
+            {choice.label}
+          </label>
+        }
+      </fieldset>
+    }
+    <label>"Note for the minutes (optional)" <input autocomplete="off" value={edit @note}/></label>
   </ReportDialog>
 }
 

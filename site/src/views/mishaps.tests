@@ -1,7 +1,9 @@
-import test_tabs { BrowserTab, css, role }
-import ../driver { heading, open_at, open_on, sign_and_tick }
-import ../rules/ceremony { Ceremony }
-import ../rules/helpers { card_1, card_2, go_to, report }
+import json
+import test_tabs { BrowserTab, css, open_tab, role }
+import ../driver { heading, open_at, open_on, report_damage, sign_and_tick }
+import ../rules/ceremony { Ceremony, Record }
+import ../rules/helpers { card_1, card_2, card_3, go_to, machine, report, report_trouble }
+import ../rules/old_records
 import ../rules/plan { Plan }
 import ../rules/rehearsal { sample_plan }
 
@@ -105,4 +107,103 @@ test "even a call-off waits for witnesses, and the notice says that an observer 
   tab.type("Their name", "Olu")
   tab.click("Put it on the record")
   expect tab.is_visible("Tick this step") and tab.texts(css(".signers b")) == ["Grace Tan", "Olu"]
+}
+
+test "a failure is previewed, announced, and noted in the minutes" {
+  set_time_limit(120s)
+  tab = open_at(:write_share(card_2))
+  tab.click("Damage or loss")
+  tab.type("Which object?", "Card 2")
+  expect tab.is_disabled("Put it on the record")
+  tab.click("It doesn't work")
+  tab.type("Note for the minutes (optional)", " Reader shows error 6A82 ")
+  expect tab.texts(css(".preview li"))[..2] == ["Announce: Card 2 doesn't work", "Seal Card 2"]
+  expect tab.count(css("dialog .alert")) == 0
+  tab.click("Put it on the record")
+  expect heading(tab) == "Announce: Card 2 doesn't work"
+  sign_and_tick(tab)
+  for keeper in [some("Ben Lindqvist"), none, none] {
+    tab.click("Take a new bag")
+    sign_and_tick(tab, keeper: keeper)
+  }
+
+  sign_and_tick(tab, keeper: "Ben Lindqvist")
+  tab.click("Minutes")
+  expect tab.texts(css(".events .note")) == ["Note: Reader shows error 6A82"]
+  expect tab.texts(css(".inventory td"))[20..24]
+    == ["Card 2", "In the evidence box", "70002", "It didn't work"]
+}
+
+test "only what applies is offered, and a choice doesn't carry over to another object" {
+  set_time_limit(120s)
+  tab = open_at(:withdraw(card_2))
+  tab.click("Damage or loss")
+  for (object, troubles) in [
+    ("Key machine", "It doesn't work"),
+    ("Card 2", "It doesn't work"),
+    ("Boot drive", "It doesn't work|It's missing"),
+    ("Card 1", "Its bag tore in full view|Its bag was found damaged|It's missing"),
+    ("Card 3", "Its bag was found damaged|It's missing"),
+  ] {
+    tab.type("Which object?", object)
+    offered = tab.texts(css("dialog fieldset label"))
+    expect offered.join("|") == troubles and tab.is_disabled("Put it on the record")
+    tab.click(offered[offered.size - 1])
+    expect not tab.is_disabled("Put it on the record")
+  }
+}
+
+test "what's out of the room or set aside isn't offered, and what's missing can turn up" {
+  set_time_limit(120s)
+  var ceremony = Ceremony(sample_plan)
+  go_to(edit ceremony, :check_seal(card_3))
+  report(edit ceremony, :left("Ben Lindqvist", true))
+  report_trouble(edit ceremony, machine, :failed)
+  report_trouble(edit ceremony, card_1, :missing)
+  go_to(edit ceremony, :make_key)
+  tab = open_on(ceremony)
+  tab.click("Damage or loss")
+  expect tab.texts(css("dialog option"))[1..] == [
+    "Key machine (spare)", "Boot drive", "Boot drive (spare)", "Card 1 (missing)",
+    "Card 3", "Card 4", "Card 5", "Card 6",
+  ]
+  tab.click("Cancel")
+  tab.click("Someone left")
+  tab.type("Who left?", "Amara Okafor")
+  expect not tab.is_visible("Left on the table")
+  tab.click("Cancel")
+  report_damage(tab, "Card 1 (missing)", "It has turned up")
+  expect tab.texts(css(".baize .name")).has("Card 1")
+}
+
+test "a recess's preview warns that a torn bag will count as damaged" {
+  tab = open_at(:check_seal(card_2))
+  report_damage(tab, "Card 1", "Its bag tore in full view")
+  sign_and_tick(tab)
+  tab.click("Recess")
+  expect tab.has_text(
+    css("dialog .alert"),
+    "Card 1 will be struck and Amara Okafor will stand down",
+  )
+  expect tab.has_text(css("dialog .alert"), "The key will be void")
+}
+
+test "a report that another tab has overtaken can't be made" {
+  set_time_limit(120s)
+  tab = open_at(:check_seal(card_2))
+  other = open_tab("/")
+  tab.click("Damage or loss")
+  tab.type("Which object?", "Card 1")
+  tab.click("Its bag tore in full view")
+  report_damage(other, "Card 1", "It's missing")
+  expect tab.texts(css("dialog fieldset label")) == ["It has turned up"]
+  expect tab.is_disabled("Put it on the record")
+}
+
+test "an unfinished record gets the button, unless it follows the first edition" {
+  (saved, has_button) = each((old_records.erased_twice, true), (old_records.second_key, false))
+  var record = json.decode<Record>(saved)
+  record.events.truncate(20)
+  tab = open_on(record.replay() else panic("a record can stop anywhere"))
+  expect tab.is_visible("Someone left") and tab.is_visible("Damage or loss") == has_button
 }
