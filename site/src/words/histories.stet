@@ -44,7 +44,7 @@ pub fn histories(ceremony: Ceremony) -> List<History> {
       in_bag = stays.filter(stay => stay.seal == seal)
       moves = states
         .filter(it => it.seal == seal)
-        .map(it => change_at(events, it.moment, it.place, "Holds {the(item)}"))
+        .map(it => change_at(events, it.moment, it.place, it.flagged("Holds {the(item)}")))
 
       // A bag that's in doubt is never opened, so it can only be the item's last.
       fate = if item.seal == seal {
@@ -61,7 +61,7 @@ pub fn histories(ceremony: Ceremony) -> List<History> {
 }
 
 // An item at one moment.
-data State { moment: Int, place: Text, seal: Seal?, is_struck: Bool }
+data State { moment: Int, place: Text, seal: Seal?, is_struck: Bool, trouble: Text? }
 
 fn state_at(ceremony: Ceremony, id: ItemId, moment: Int) -> State {
   room = room_at(ceremony, moment)
@@ -70,24 +70,42 @@ fn state_at(ceremony: Ceremony, id: ItemId, moment: Int) -> State {
     place: place_of(room, id),
     seal: room.item(id).seal,
     is_struck: room.struck.has(id),
+    trouble: trouble_with(room, id),
   }
 }
 
+// A wrong seal has a row of its own, and a card that was carried off has its place.
+fn trouble_with(room: Situation, id: ItemId) -> Text? {
+  if room.missing.has(id) { return "missing" }
+  if room.torn.has(id) { return "bag torn in full view" }
+  match try room.struck_for.get(id) {
+    :torn => "bag torn, and counted as damaged"
+    :damaged => "bag found damaged"
+    :failed => "doesn't work"
+    :missing => "was missing"
+    :wrong_seal | :carried_off | :gone_home => none
+  }
+}
+
+fn State.flagged(self, state: Str) -> Text { "{state} ({@trouble else return state})" }
+
 fn State.condition(self) -> Text {
-  if @is_struck { "{sealing(@seal)}, struck" } else { sealing(@seal) }
+  @flagged(if @is_struck { "{sealing(@seal)}, struck" } else { sealing(@seal) })
 }
 
 fn room_at(ceremony: Ceremony, moment: Int) -> read Situation {
   if moment < ceremony.log.size { ceremony.log[moment].before } else { ceremony.room }
 }
 
-// A card can leave the room, come back or be struck without changing hands, which no stay shows.
+// An item can leave the room, come back or be reported without changing hands.
 fn turning_points(ceremony: Ceremony, id: ItemId) -> List<Int> {
   var found = List<Int>()
   for moment in 1..=ceremony.log.size {
     was = room_at(ceremony, moment - 1)
     now = room_at(ceremony, moment)
-    if was.is_outside(id) != now.is_outside(id) or was.struck.has(id) != now.struck.has(id) {
+    if (was.is_outside(id) != now.is_outside(id) and not now.missing.has(id))
+        or was.struck.has(id) != now.struck.has(id)
+        or trouble_with(was, id) != trouble_with(now, id) {
       found.push(moment)
     }
   }

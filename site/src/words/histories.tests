@@ -2,7 +2,7 @@ import codec
 import sha256
 import ../rules/chance { random_ceremony }
 import ../rules/edition { Edition }
-import ../rules/helpers { card_1, card_2, go_to, report, tick }
+import ../rules/helpers { card_1, card_2, go_to, report, report_trouble, tick }
 import ../rules/rehearsal { sample_plan }
 import ./phrases { whereabouts }
 
@@ -130,4 +130,48 @@ test "a record that was saved earlier has the histories that it always had" {
   }
 
   expect codec.hex(hash.digest()[..8]) == "a76c77573b5fd9a8"
+}
+
+fn rows_since(ceremony: Ceremony, moment: Int, name: Str) -> List<Text> {
+  history = histories(ceremony).first_where(it => it.name == name) else panic("no history")
+  history.changes.filter(it => it.moment > moment).map(it => "{it.cause}|{it.place}|{it.state}")
+}
+
+test "a failure shows in the histories of the card and of the bag that it's put in" {
+  var ceremony = Ceremony(sample_plan)
+  go_to(edit ceremony, :write_share(card_2))
+  report_trouble(edit ceremony, card_2, :failed)
+  go_to(edit ceremony, :resume)
+  expect rows_since(ceremony, 14, "Card 2") == [
+    "Card 2 doesn't work|With Ben Lindqvist|Exposed, struck (doesn't work)",
+    "Seal Card 2|With Ben Lindqvist|In bag 70002, struck (doesn't work)",
+    "Quarantine Card 2|In the evidence box|In bag 70002, struck (doesn't work)",
+  ]
+  expect as_csv(histories(ceremony), false).contains("Holds Card 2 (doesn't work),Seal Card 2,")
+}
+
+test "a bag's history says that it tore, and the next bag's doesn't" {
+  var ceremony = Ceremony(sample_plan)
+  go_to(edit ceremony, :check_seal(card_2))
+  report_trouble(edit ceremony, card_1, :torn)
+  go_to(edit ceremony, :resume)
+  expect rows_since(ceremony, 12, "Bag 70001") == [
+    "The bag with Card 1 tore in full view|With Amara Okafor|Holds Card 1 (bag torn in full view)",
+    "Unseal Card 1|In the evidence box|Cut open",
+  ]
+  expect rows_since(ceremony, 12, "Bag 70004") == ["Seal Card 1|With Amara Okafor|Holds Card 1"]
+}
+
+test "what's missing doesn't leave the room with its last holder" {
+  var ceremony = Ceremony(sample_plan)
+  go_to(edit ceremony, :check_seal(card_2))
+  report_trouble(edit ceremony, card_1, :damaged)
+  report_trouble(edit ceremony, card_1, :missing)
+  report(edit ceremony, :left("Amara Okafor", false))
+  report_trouble(edit ceremony, card_1, :found)
+  expect rows_since(ceremony, 12, "Bag 70001") == [
+    "The bag with Card 1 was found damaged|With Amara Okafor|Holds Card 1 (bag found damaged)",
+    "Card 1 is missing|Missing, last with Amara Okafor|Holds Card 1 (missing)",
+    "Card 1 has turned up|On the table|Holds Card 1 (bag found damaged)",
+  ]
 }
