@@ -186,6 +186,18 @@ pub fn Ceremony.steps_done(self) -> Int { @log.count(entry => entry.event.action
 
 pub fn Ceremony.numbers_read(self) -> List<Seal> { @log.filter_map(entry => entry.event.number()) }
 
+// The number of the bag that this reports as torn, damaged or missing.
+pub fn Entry.spoiled_bag(self) -> Seal? {
+  :report(:trouble(id, :torn | :damaged | :missing, _)) = @event.action else return none
+  (try @before.ledger.items.get(id)).seal
+}
+
+// The bags that were damaged or went missing, and haven't been cut open.
+pub fn Ceremony.spoiled_bags(self) -> List<Seal> {
+  reported = @log.filter_map(entry => entry.spoiled_bag())
+  Set.of(reported).keys().filter(seal => not @room.ledger.broken.has(seal))
+}
+
 pub fn Ceremony.lacks_witnesses(self) -> Bool {
   @room.people.count(it => it.role == :witness and it.is_present) < @plan.witnesses_needed
 }

@@ -22,7 +22,7 @@ pub Draft is Json
 
 pub type Verdict = ready(Plan) | unfinished(List<Text>)
 
-// `retired` has the seals that were broken in earlier ceremonies.
+// `retired` has the seals that were broken, damaged or lost in earlier ceremonies.
 pub fn Draft.judge(self, retired: [Seal]) -> Verdict {
   claim if result is :ready(plan) {
     plan.threshold == @threshold and plan.witnesses_needed == @witnesses_needed
@@ -56,7 +56,7 @@ pub fn Draft.judge(self, retired: [Seal]) -> Verdict {
   }
 
   reused = retired.filter(seal => plan.has_seal(seal))
-  problems += reused.map(seal => "Seal {seal} was broken in an earlier ceremony.")
+  problems += reused.map(seal => "Seal {seal} was broken or lost in an earlier ceremony.")
   if problems.is_empty() { :ready(plan) } else { :unfinished(problems) }
 }
 

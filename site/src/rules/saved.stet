@@ -6,7 +6,7 @@ import ./seals { Seal }
 
 pub type Saved {
   pub readonly record: Record? = none,
-  // The seals that were broken in the real ceremonies that have been put away.
+  // The seals that were broken, damaged or lost in the real ceremonies that have been put away.
   pub readonly retired: List<Seal> = [],
 }
   claim every method { @retired.starts_with(old @retired) }
@@ -52,7 +52,8 @@ pub fn Saved.forget(edit self, shown: Record) -> Bool {
 
   if @record != shown { return false }
   if not shown.plan.is_rehearsal and shown.replay() is some(ceremony) {
-    @retired += ceremony.room.ledger.broken.filter(seal => not @retired.has(seal))
+    barred = ceremony.room.ledger.broken + ceremony.spoiled_bags()
+    @retired += barred.filter(seal => not @retired.has(seal))
   }
 
   @record = none

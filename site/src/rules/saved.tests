@@ -1,6 +1,6 @@
 import json
 import ./ceremony { Ceremony, Tick }
-import ./helpers { card_1, go_to }
+import ./helpers { card_1, card_2, card_3, card_4, card_5, drive, go_to, report_trouble }
 import ./plan { Plan }
 import ./rehearsal { sample_plan }
 
@@ -31,4 +31,22 @@ test "a retired number only stops a real ceremony's new bag" {
   sealing = Tick { step: :seal(card_1), signers: sample_plan.witnesses + ["Amara Okafor"], number }
   expect saved.add(record, Event { at: Clock.now(), action: :tick(sealing) })
     == (is_rehearsal or number == 801)
+}
+
+test "each bag that was damaged or missing is barred once, even if it turned up" {
+  is_rehearsal = each(false, true)
+  var ceremony = Ceremony(Plan { ..sample_plan, is_rehearsal })
+  go_to(edit ceremony, :check_seal(card_2))
+  report_trouble(edit ceremony, card_1, :torn)
+  go_to(edit ceremony, :seal(card_1))
+  report_trouble(edit ceremony, card_1, :failed)
+  report_trouble(edit ceremony, drive, :torn)
+  report_trouble(edit ceremony, card_3, :damaged)
+  for card in [card_1, card_3, card_4, card_5] { report_trouble(edit ceremony, card, :missing) }
+  report_trouble(edit ceremony, card_4, :found)
+  var saved = Saved()
+  saved.open(ceremony.to_record())
+  expect saved.forget(ceremony.to_record())
+  expect saved.retired.map(seal => Int(seal))
+    == if is_rehearsal { [] } else { [40117, 40238, 51403, 70001, 70003, 51648, 51771, 51886] }
 }

@@ -46,7 +46,7 @@ fn file_away(ceremony: Ceremony) {
   is_sure = await dialog.confirm(
     "Put this ceremony away?",
     detail: "First see that {file_name} has been saved, since that will be the only copy. Open it to carry on. "
-      + barring(ceremony.room.ledger.broken.size),
+      + barring(ceremony.room.ledger.broken.size, ceremony.spoiled_bags().size),
     accept: "It's saved, so remove it",
     is_destructive: true,
   )
@@ -54,7 +54,13 @@ fn file_away(ceremony: Ceremony) {
   if is_sure and not session.forget(record) { say_kept() }
 }
 
-fn barring(broken: Int) -> Text {
+fn barring(broken: Int, spoiled: Int) -> Text {
+  if spoiled > 0 {
+    return "{(broken + spoiled).with_noun("number", "numbers")} will be barred in this browser for good: "
+      + "{broken.with_noun("broken seal", "broken seals")} and "
+      + "{spoiled.with_noun("damaged or missing bag", "damaged or missing bags")}."
+  }
+
   if broken == 0 {
     return "It has no broken seals, so none will be barred in this browser."
   }

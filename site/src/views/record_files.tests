@@ -1,7 +1,9 @@
 import json
 import test_tabs { BrowserTab, css, open_tab, role }
-import ../driver { fill_in, fill_in_plan, heading, open_at, put_ceremony_away, sign_and_tick }
-import ../rules/helpers { drive, machine }
+import ../driver {
+  fill_in, fill_in_plan, heading, open_at, open_on, put_ceremony_away, sign_and_tick,
+}
+import ../rules/helpers { card_2, card_3, drive, finish, go_to, machine, report, report_trouble }
 import ../rules/old_records
 import ../rules/rehearsal { sample_plan }
 import ../rules/saved { Saved }
@@ -132,7 +134,8 @@ test "a seal that was broken in one ceremony can't go on a bag in the next" {
   put_ceremony_away(tab)
   fill_in(tab)
   tab.type("Its seal", "40117")
-  expect tab.texts(css(".readiness li")) == ["Seal 40117 was broken in an earlier ceremony."]
+  expect tab.texts(css(".readiness li"))
+    == ["Seal 40117 was broken or lost in an earlier ceremony."]
 
   tab.type("Its seal", "20")
   tab.click("Begin the ceremony")
@@ -164,4 +167,47 @@ test "the question before putting a ceremony away says how many seals that bars 
   tab.click("It's saved, so remove it")
   kept = json.decode<Saved>(tab.stored(:unsent, "ceremony") else panic("nothing is saved"))
   expect kept.record is none and kept.retired.size == count
+}
+
+test "a damaged bag's number is counted in that question, and barred" {
+  set_time_limit(120s)
+  var ceremony = Ceremony(Plan { ..sample_plan, is_rehearsal: false })
+  go_to(edit ceremony, :check_seal(card_3))
+  report_trouble(edit ceremony, card_3, :damaged)
+  finish(edit ceremony)
+  tab = open_on(ceremony)
+  tab.click("More")
+  tab.click("Put the ceremony away…")
+  expect tab.has_text(
+    css("dialog"),
+    " 9 numbers will be barred in this browser for good: 8 broken seals and 1 damaged or missing bag.",
+  )
+  tab.click("It's saved, so remove it")
+  fill_in(tab)
+  tab.type("Its seal", "51648")
+  expect tab.texts(css(".readiness li"))
+    == ["Seal 51648 was broken or lost in an earlier ceremony."]
+}
+
+// The minutes, with every history attached.
+fn all_records(tab: BrowserTab) -> Text {
+  tab.click("Minutes")
+  tab.click("Attach every custody history")
+  tab.texts(css(".transcript article")).join("")
+}
+
+test "a record of a loss opens in another browser with the same minutes and histories" {
+  set_time_limit(120s)
+  var ceremony = Ceremony(sample_plan)
+  go_to(edit ceremony, :check_seal(card_2))
+  report(edit ceremony, :recess)
+  go_to(edit ceremony, :adjourn)
+  report_trouble(edit ceremony, machine, :missing, note: "Gone at 10:15, said \"Zoë\"")
+  finish(edit ceremony)
+  tab = open_on(ceremony)
+  other = open_tab("/", browser: "other")
+  choose_file(other, json.encode(downloaded(tab)))
+  shown = all_records(other)
+  expect shown == all_records(tab) and shown.contains("Note: Gone at 10:15, said \"Zoë\"")
+  expect shown.contains("The Key machine is missing, and may hold a void key.")
 }

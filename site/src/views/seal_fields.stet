@@ -7,15 +7,19 @@ import ../rules/steps { Step }
 // A new bag's number is typed twice, since a slip would later pass for tampering.
 pub data Typed { number: Text = "", read_back: Text = "" }
 
-// `retired` has the seals that were broken in earlier ceremonies.
+// `retired` has the seals that were broken, damaged or lost in earlier ceremonies.
 pub fn Typed.problem(self, ceremony: Ceremony, retired: [Seal], step: Step) -> Text? {
   if step is not :check_seal(_) | :seal(_) { return none }
   number =
     read_seal(@number) else return "Type the seal's number: up to 12 digits, with no letters."
   if step is :check_seal(_) { return none }
   ledger = ceremony.room.ledger
-  if ledger.broken.has(number) or (retired.has(number) and not ceremony.plan.is_rehearsal) {
+  if ledger.broken.has(number) {
     return "Seal {number} has been broken, and can never be used again. Take another bag."
+  }
+
+  if retired.has(number) and not ceremony.plan.is_rehearsal {
+    return "Seal {number} has been broken or lost, and can never be used again. Take another bag."
   }
 
   if ledger.has_used(number) {
