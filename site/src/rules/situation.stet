@@ -7,6 +7,7 @@ import ./people { Person }
 import ./plan { Plan, card_name, is_same_name }
 import ./promises { has_left, have_own_names, is_bagged, is_given_up }
 import ./soundness { is_sound }
+import ./stays { Mark }
 
 pub type Phase = not_begun | roll_call | unpacking | issuing | packing | closed | called_off
 
@@ -148,6 +149,10 @@ pub fn Situation.is_outside(self, id: ItemId) -> Bool {
 
 pub fn Situation.is_at_hand(self, id: ItemId) -> Bool {
   not @is_outside(id) and not @missing.has(id)
+}
+
+pub fn Situation.mark(self, id: ItemId) -> Mark {
+  if @missing.has(id) { :missing } else if @struck.has(id) { :struck } else { :good }
 }
 
 // What's in the room and out of its bag.

@@ -1,7 +1,8 @@
 import csv
 import test_tabs { TestFile, css }
-import ../driver { open_at, rehearse, sign }
-import ../rules/helpers { card_2 }
+import ../driver { open_at, open_on, rehearse, sign }
+import ../rules/ceremony { Ceremony }
+import ../rules/helpers { card_1, card_2, card_3, finish, go_to, report, report_trouble }
 import ../rules/plan { Plan }
 import ../rules/rehearsal { sample_plan }
 
@@ -80,4 +81,26 @@ test "a rehearsal's spreadsheet says so in its name and on every row, and a real
   for at, row in practice_rows {
     expect row[0] == real_rows[at][0] and row[3..] == real_rows[at][3..] + ["Rehearsal"]
   }
+}
+
+// Card 1 goes missing after step 12, and Card 3 is carried off later.
+fn unlucky() -> Ceremony {
+  var ceremony = Ceremony(sample_plan)
+  go_to(edit ceremony, :check_seal(card_2))
+  report_trouble(edit ceremony, card_1, :missing)
+  go_to(edit ceremony, :write_share(card_3))
+  report(edit ceremony, :left("Chen Wei", true))
+  finish(edit ceremony)
+  ceremony
+}
+
+test "the chart marks a card from when it went missing or was carried off" {
+  set_time_limit(120s)
+  tab = open_on(unlucky())
+  tab.click("Custody")
+  last_good = css(`[aria-label="Where Card 1 has been"] > :nth-last-child(2)`)
+  expect tab.attribute(last_good, "aria-label") == "With Amara Okafor. In bag 70001."
+  expect tab.texts(css(".track .missing")) == ["Missing · Amara Okafor · 70001"]
+  expect tab.texts(css(".track .struck")) == ["Struck · Chen Wei"]
+  expect tab.attribute(css(".track .struck"), "aria-label") == "Struck · With Chen Wei. Exposed."
 }

@@ -84,7 +84,7 @@ view Things(room: Situation, place: Place) {
         name={item.name}
         shape={shape_of(room, id)}
         seal={item.seal}
-        is_struck={room.struck.has(id)}
+        mark={room.mark(id)}
         is_subject={step?.subject() == id}
         is_number_hidden={step == :check_seal(id)}
       />

@@ -2,7 +2,7 @@ import test_tabs { css }
 import ../driver { heading, open_at, open_on, saved_text, sign, sign_and_tick }
 import ../rules/ceremony { Ceremony }
 import ../rules/chance { random_ceremony }
-import ../rules/helpers { card_1, card_2, card_5, go_to, next_step, report, tick }
+import ../rules/helpers { card_1, card_2, card_5, go_to, next_step, report, report_trouble, tick }
 import ../rules/rehearsal { sample_plan }
 
 with test_tabs
@@ -88,4 +88,16 @@ test "whatever bag is being checked, and wherever it is, its number alone is off
       expect screen.contains("{seal}") == (next_step(ceremony) != :check_seal(id))
     }
   }
+}
+
+test "what's missing is drawn where it was last seen, and stamped" {
+  var ceremony = Ceremony(sample_plan)
+  go_to(edit ceremony, :write_share(card_2))
+  for card in [card_1, card_5] { report_trouble(edit ceremony, card, :missing) }
+  report_trouble(edit ceremony, card_2, :failed)
+  report(edit ceremony, :left("Amara Okafor", false))
+  tab = open_on(ceremony)
+  expect tab.texts(css(".outside .missing .name")) == ["Card 1"]
+  expect tab.texts(css(".safe .missing .name")) == ["Card 5"]
+  expect tab.texts(css(".room .stamp")) == ["struck", "missing", "missing"]
 }

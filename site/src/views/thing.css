@@ -59,6 +59,8 @@
 .name { padding-inline: 0.2em; font-weight: 600; text-align: center; overflow-wrap: anywhere }
 .subject { outline: 3px solid var(--gold); outline-offset: 2px }
 .struck .smart-card, .struck .device { opacity: 0.45 }
+.missing { border: 2px dotted; background: none; box-shadow: none; color: inherit }
+.missing .tape { opacity: 0.7 }
 
 .stamp {
   position: absolute;

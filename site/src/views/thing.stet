@@ -1,5 +1,6 @@
 import icons { Icon }
 import ../rules/seals { Seal }
+import ../rules/stays { Mark }
 
 pub type Shape = blank_card | written_card | machine | other_equipment
 
@@ -8,14 +9,15 @@ pub view Thing(
   name: Str,
   shape: Shape,
   seal: Seal?,
-  is_struck: Bool = false,
+  mark: Mark = :good,
   is_subject: Bool = false,
   is_number_hidden: Bool = false,
 ) {
   <div
     class="thing"
     class.bagged={seal is not none}
-    class.struck={is_struck}
+    class.struck={mark != :good}
+    class.missing={mark == :missing}
     class.subject={is_subject}
   >
     if is_number_hidden {
@@ -38,6 +40,6 @@ pub view Thing(
       :other_equipment => <span class="device"><Icon name={icons.hard_drive}/></span>
     }
     <span class="name">{name}</span>
-    if is_struck { <span class="stamp">"struck"</span> }
+    if mark != :good { <span class="stamp">{mark.name}</span> }
   </div>
 }

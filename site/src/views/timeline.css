@@ -27,6 +27,11 @@ button[aria-pressed="true"] { background: var(--selected); font-weight: 600 }
 .at-machine { background: var(--gold); color: #2b2105 }
 .at-evidence { background: repeating-linear-gradient(-45deg, #0000 0 6px, #0002 6px 12px) #75562b }
 
+/* A bar that's crossed out or hollow can be told from a good one without their colors. */
+.stay.struck { background-image: repeating-linear-gradient(45deg, #0000 0 6px, var(--paper) 6px 8px), repeating-linear-gradient(-45deg, #0000 0 6px, var(--paper) 6px 8px) }
+.struck .caption { width: fit-content; max-width: 100%; background: var(--paper); color: var(--destructive) }
+.stay.missing { outline: 2px dashed var(--destructive); outline-offset: -2px; border-top-color: transparent; background: none; color: var(--destructive) }
+
 @container (max-width: 2.9rem) {
   .caption { display: none }
 }

@@ -3,7 +3,7 @@ import widgets/tooltips
 import ../rules/ceremony { Ceremony }
 import ../rules/ledger { Item, Place }
 import ../rules/script { Part }
-import ../rules/stays { Stay }
+import ../rules/stays { Mark, Stay }
 import ../words/histories { item_stays, sealing }
 import ../words/minutes { minutes }
 import ../words/phrases { whereabouts }
@@ -22,6 +22,12 @@ table shade_of(place: Place) -> Shade {
   :held_by(_)   => :person
   :inside(_)    => :machine
   :evidence_box => :evidence
+}
+
+table prefix_for(mark: Mark) -> Str {
+  :good    => ""
+  :struck  => "Struck · "
+  :missing => "Missing · "
 }
 
 pub view Timeline(ceremony: Ceremony, edit chosen: Text) {
@@ -57,23 +63,28 @@ pub view Timeline(ceremony: Ceremony, edit chosen: Text) {
       <li><span class="stay at-{shade.name}"></span>{shade.label}</li>
     }
     <li><span class="stay sealed"></span>"Under seal"</li>
+    <li><span class="stay at-person struck"></span>"Struck"</li>
+    <li><span class="stay missing"></span>"Missing"</li>
   </ul>
   <tooltips.Tooltips/>
 }
 
 view Bar(stay: Stay, items: [Item]) {
   shade = shade_of(stay.place)
-  summary = "{whereabouts(stay.place, items)}. {sealing(stay.seal)}."
+  summary = "{prefix_for(stay.mark)}{whereabouts(stay.place, items)}. {sealing(stay.seal)}."
 
   <span
     class="stay at-{shade.name}"
     class.sealed={stay.seal is not none}
+    class.struck={stay.mark == :struck}
+    class.missing={stay.mark == :missing}
     style.flex-grow={stay.until - stay.from}
     role="img"
     aria-label={summary}
     data-tip={summary}
   >
     <span class="caption">
+      {prefix_for(stay.mark)}
       if stay.place is :held_by(name) { {name} } else { {shade.label} }
       if stay.seal is some(seal) { " · {seal}" }
     </span>

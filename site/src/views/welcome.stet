@@ -52,7 +52,7 @@ view StillLife() {
     <div class="bags">
       <div><Thing name="Key machine" shape={:machine} seal={40117}/></div>
       <div><Thing name="Card 1" shape={:written_card} seal={70001}/></div>
-      <div><Thing name="Card 2" shape={:blank_card} seal={51592} is_struck/></div>
+      <div><Thing name="Card 2" shape={:blank_card} seal={51592} mark={:struck}/></div>
     </div>
     <p class="slip">
       <small>"Detour · Read aloud"</small>

@@ -5,7 +5,7 @@ import ../rules/ceremony { Ceremony }
 import ../rules/ledger { ItemId }
 import ../rules/seals { Seal }
 import ../rules/situation { Situation }
-import ../rules/stays { Stay, stays_of }
+import ../rules/stays { Snapshot, Stay, stays_of }
 import ./minutes { Minute, minutes }
 import ./phrases { place_of, the }
 
@@ -25,7 +25,11 @@ pub Change is fields.Fields
 pub data History { name: Text, changes: List<Change> }
 
 pub fn item_stays(ceremony: Ceremony, id: ItemId) -> List<Stay> {
-  stays_of(ceremony.log.map(entry => copy entry.before.item(id)) + [ceremony.room.item(id)])
+  stays_of(ceremony.log.map(entry => snapshot(entry.before, id)) + [snapshot(ceremony.room, id)])
+}
+
+fn snapshot(room: Situation, id: ItemId) -> Snapshot {
+  Snapshot { place: room.item(id).place, seal: room.item(id).seal, mark: room.mark(id) }
 }
 
 // The items come first, in the ledger's order, and then the bags.
@@ -97,14 +101,13 @@ fn room_at(ceremony: Ceremony, moment: Int) -> read Situation {
   if moment < ceremony.log.size { ceremony.log[moment].before } else { ceremony.room }
 }
 
-// An item can leave the room, come back or be reported without changing hands.
+// An item can leave the room, come back or be reported torn, which no stay shows.
 fn turning_points(ceremony: Ceremony, id: ItemId) -> List<Int> {
   var found = List<Int>()
   for moment in 1..=ceremony.log.size {
     was = room_at(ceremony, moment - 1)
     now = room_at(ceremony, moment)
     if (was.is_outside(id) != now.is_outside(id) and not now.missing.has(id))
-        or was.struck.has(id) != now.struck.has(id)
         or trouble_with(was, id) != trouble_with(now, id) {
       found.push(moment)
     }
