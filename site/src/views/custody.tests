@@ -104,3 +104,24 @@ test "the chart marks a card from when it went missing or was carried off" {
   expect tab.texts(css(".track .struck")) == ["Struck · Chen Wei"]
   expect tab.attribute(css(".track .struck"), "aria-label") == "Struck · With Chen Wei. Exposed."
 }
+
+test "each of the chart's headings shows whole, or not at all" {
+  set_time_limit(120s)
+  tab = open_on(unlucky())
+  tab.resize(each(360, 1400), 900)
+  tab.click("Custody")
+  var whole = 0, hidden = 0
+  for nth in 1..=tab.count(css(".run")) {
+    frame = tab.bounding_box(css(".run:nth-child({nth})"))
+    words = css(".run:nth-child({nth}) span")
+    box = tab.bounding_box(words)
+    if box.y >= frame.y + frame.height {
+      hidden += 1
+    } else {
+      expect box.x + box.width <= frame.x + frame.width and not tab.overflows_horizontally(words)
+      whole += 1
+    }
+  }
+
+  expect whole >= 5 and hidden >= 1
+}

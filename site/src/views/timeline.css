@@ -15,8 +15,13 @@ button {
 button[aria-pressed="true"] { background: var(--selected); font-weight: 600 }
 .track { display: flex }
 .run, .stay { flex-basis: 0; min-width: 0; font-size: 0.75rem }
-.run span, .caption { display: block; padding-inline: 0.4rem; overflow: hidden; text-overflow: ellipsis; white-space: nowrap }
+.caption { display: block; padding-inline: 0.4rem; overflow: hidden; text-overflow: ellipsis; white-space: nowrap }
 .run { box-shadow: inset 1px 0 var(--input); color: var(--muted-foreground); font-weight: 600; line-height: 1.6rem }
+
+/* A heading that doesn't fit wraps below the empty first item, and so out of sight. */
+.run { display: flex; flex-wrap: wrap; height: 1.6rem; overflow: clip }
+.run::before { content: ""; width: 0.3rem; height: 100% }
+.run span { flex: none; white-space: nowrap }
 .run.detour { background: var(--detour-paper); color: var(--detour) }
 
 .stay { container-type: inline-size; align-content: center; min-height: 2rem; border-radius: 4px; box-shadow: inset -1px 0 var(--paper); color: white }
