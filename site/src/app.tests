@@ -52,3 +52,9 @@ test "random presses never crash the page" {
   tab = if each(true, false) { open_at(:seal(card_2)) } else { fill_in_plan() }
   expect tab.run_random_steps(80) succeeds
 }
+
+test "the buttons for mishaps share one row on a laptop" {
+  tab = open_at(:seal(card_2))
+  tab.resize(1366, 768)
+  expect tab.bounding_box("Call it off").y == tab.bounding_box("Someone left").y
+}
