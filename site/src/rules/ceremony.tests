@@ -1,4 +1,4 @@
-import ./chance { random_ceremony }
+import ./chance { ceremonies }
 import ./helpers { act, card_1, card_2, go_to, tick }
 import ./ledger { Breach }
 import ./rehearsal { sample_plan, stand_in_tick }
@@ -38,8 +38,9 @@ test "a saved record plays back to the same ceremony, unless a step has been cut
 
 test "any ceremony plays back from its file to just the same" (seed: u32, edition: Edition) {
   set_time_limit(120s)
-  ceremony = random_ceremony(seed, edition: edition)
-  expect json.decode<Record>(json.encode(ceremony.to_record())).replay() == ceremony
+  for ceremony in ceremonies(seed, edition) {
+    expect json.decode<Record>(json.encode(ceremony.to_record())).replay() == ceremony
+  }
 }
 
 // Two tabs can show the same step, and each adds its tick to whatever was saved last.

@@ -2,12 +2,13 @@
 import random
 import ./ceremony { Ceremony }
 import ./edition { Edition }
-import ./helpers { next_step, report, tick }
+import ./helpers { next_step, report, report_trouble, tick }
 import ./plan { Equipment, Plan }
 import ./script { next_cue }
 import ./seals { Seal }
 import ./situation { Situation }
 import ./steps { keeper_for }
+import ./troubles { Trouble, can_report }
 
 pub fn random_ceremony(seed: u32, edition: Edition = :second) -> Ceremony {
   var rng = random.new(seed)
@@ -74,6 +75,44 @@ pub fn restless_ceremony(seed: u32, edition: Edition = :second) -> Ceremony {
   }
 
   play(ceremony, edit rng)
+}
+
+// Here things also tear, fail, go missing and turn up, often inside each other's detours.
+pub fn unlucky_ceremony(seed: u32) -> Ceremony {
+  var rng = random.new(seed)
+  var ceremony = Ceremony(random_plan(edit rng))
+  for _ in 0..1 + rng.below(16) {
+    match rng.below(8) {
+      0..=4 => advance_until(edit ceremony, rng.below(7), _ => false)
+      5..=6 => advance_until(edit ceremony, rng.below(40), room => next_cue(room)?.step == :close)
+      else => advance_until(edit ceremony, 200, room => room.phase == :packing)
+    }
+
+    if ceremony.room.is_over() { break }
+    match rng.below(16) {
+      0 if ceremony.room.halt != :for_good => report(edit ceremony, :call_off)
+      1..=2 if keeper_for(ceremony.room, next_step(ceremony)) is some(keeper) =>
+        report(edit ceremony, :left(keeper, rng.below(2) == 0))
+      1..=5 => make_trouble(edit ceremony, edit rng)
+      6..=9 => befall(edit ceremony, :torn, edit rng)
+      else => befall(edit ceremony, Trouble.all[rng.below(Trouble.all.size)], edit rng)
+    }
+  }
+
+  advance_until(edit ceremony, 400, _ => false)
+  ceremony
+}
+
+fn befall(edit ceremony: Ceremony, trouble: Trouble, edit rng: random.Rng) {
+  open_to_it = ceremony.room.ids().filter(id => can_report(ceremony.room, id, trouble))
+  if rng.choice(open_to_it) is some(id) { report_trouble(edit ceremony, id, trouble) }
+}
+
+// Only the second edition has damage and loss, so it gets a ceremony of each kind.
+pub fn ceremonies(seed: u32, edition: Edition) -> List<Ceremony> {
+  var found: List<Ceremony> = [random_ceremony(seed, edition: edition)]
+  if edition == :second { found.push(unlucky_ceremony(seed)) }
+  found
 }
 
 fn make_trouble(edit ceremony: Ceremony, edit rng: random.Rng) {

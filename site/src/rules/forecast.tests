@@ -1,7 +1,7 @@
 // Looks for harm in ceremonies that have random mishaps.
 import random
 import ./ceremony { Ceremony }
-import ./chance { play, random_ceremony, restless_ceremony }
+import ./chance { play, random_ceremony, restless_ceremony, unlucky_ceremony }
 import ./edition { Edition }
 import ./helpers { report }
 import ./observer { observe }
@@ -33,6 +33,11 @@ test "and so it does for any cast, equipment and spares" (seed: u32, edition: Ed
 test "and however often its cards change hands" (seed: u32, edition: Edition) {
   set_time_limit(120s)
   expect_no_harm(restless_ceremony(seed, edition: edition))
+}
+
+test "and whatever tears, fails or goes missing" (seed: u32) {
+  set_time_limit(120s)
+  for more in 0..5 { expect_no_harm(unlucky_ceremony(seed +% u32(more))) }
 }
 
 // Few random ceremonies are called off by the chair, and fewer have a mishap after that.
@@ -72,7 +77,8 @@ fn expect_safe_step(before: Situation, step: Step, after: Situation) {
 
   // Nothing lies open while people change over or take a break.
   if step is :appoint(_, _) | :hand_over(_) | :adjourn | :call_off(_) | :close {
-    expect before.ids().all(id => before.is_sealed(id) or before.is_outside(id))
+    expect before.ids()
+      .all(id => before.is_sealed(id) or before.is_outside(id) or before.missing.has(id))
   }
 
   // Nothing that's in doubt is ever used.
@@ -81,7 +87,7 @@ fn expect_safe_step(before: Situation, step: Step, after: Situation) {
 
 fn expect_safe_end(ceremony: Ceremony) {
   room = ceremony.room
-  expect room.is_over() and room.items_at(:table).is_empty()
+  expect room.is_over() and room.items_at(:table).all(id => room.missing.has(id))
   if room.phase == :called_off { return }
 
   // Every card was written from the last key, and has been above suspicion ever since.
@@ -97,5 +103,9 @@ fn expect_safe_end(ceremony: Ceremony) {
     expect not room.struck.has(seat.card)
   }
 
-  expect room.equipment.all(id => room.item(id).place == :safe and not room.struck.has(id))
+  // The equipment is in the safe, unless it was struck after the wipe.
+  for id in room.equipment {
+    expect since.all(entry => entry.before.phase == :packing or not entry.before.struck.has(id))
+    expect (room.item(id).place == :safe and not room.missing.has(id)) != room.struck.has(id)
+  }
 }

@@ -8,6 +8,7 @@ import ./plan { Plan }
 import ./script { next_cue }
 import ./situation { Situation }
 import ./steps { Step }
+import ./troubles { Trouble, can_report }
 
 type Notes {
   plan: Plan,
@@ -19,6 +20,11 @@ type Notes {
   // Who confirmed the latest reading of each bag, unless someone has been sworn in for it since.
   listeners: Map<ItemId, List<Name>> = Map(),
   doubted: Set<ItemId> = Set(),
+  // What has been in full view since it was sealed or read, and which of those bags have torn.
+  watched: Set<ItemId> = Set(),
+  torn: Set<ItemId> = Set(),
+  failed: Set<ItemId> = Set(),
+  lost: Set<ItemId> = Set(),
   stood_down: Set<Name> = Set(),
   // All that has had a part in the present key.
   in_key: Set<ItemId> = Set(),
@@ -40,6 +46,7 @@ pub fn observe(ceremony: Ceremony) {
       expect not before.people.any(person => notes.may_take(before, person.name, card))
     }
 
+    notes.expect_offers(before)
     match entry.event.action {
       :report(report) => notes.hear(before, report, after)
       :tick(tick) => {
@@ -47,6 +54,7 @@ pub fn observe(ceremony: Ceremony) {
         expect_done(before, tick, after)
         notes.expect_safe(before, tick.step)
         notes.expect_needed(before, tick.step)
+        notes.expect_left_alone(before, tick.step)
         if ceremony.room.edition != :first {
           notes.expect_no_stray_key(before, tick.step)
           notes.expect_heard(before, after)
@@ -55,6 +63,12 @@ pub fn observe(ceremony: Ceremony) {
         notes.see(before, tick)
       }
     }
+
+    if notes.is_recess_due or notes.is_ending(after) {
+      for id in notes.torn.keys() { notes.doubt_tear(after, id) }
+    }
+
+    expect after.people.all(it => it.is_stood_down == notes.stood_down.has(it.name))
   }
 }
 
@@ -70,16 +84,25 @@ fn Notes.machine(self) -> ItemId { @in_use[0] }
 
 fn Notes.hear(edit self, before: Situation, report: Report, after: Situation) {
   @unannounced += 1
-  if report == :recess { (@trusted, @is_recess_due) = (Set<ItemId>(), true) }
+  if report == :recess {
+    (@trusted, @watched, @is_recess_due) = (Set<ItemId>(), Set<ItemId>(), true)
+  }
+
+  if report is :trouble(id, trouble, _) { @hear_of(before, id, trouble) }
   if report == :call_off { @is_end_due = true }
   for id in before.ids() {
     var place = copy before.item(id).place
-    if report is :left(name, took_cards) and place == :held_by(name) {
+    if report is :trouble(found, :found, _) and found == id { place = :table }
+    if report is :left(name, took_cards) and place == :held_by(name) and not @lost.has(id) {
+      if took_cards { _ = @watched.swap_remove(id) }
       if not took_cards {
         place = :table
         _ = @trusted.swap_remove(id)
-      } else if not @is_wiped {
+      } else if @torn.has(id) {
+        @doubt_tear(before, id)
+      } else if not @is_wiped or not before.is_sealed(id) {
         @doubt(before, id)
+        if @failed.has(id) { @blame(before, id) }
       }
     }
 
@@ -87,9 +110,80 @@ fn Notes.hear(edit self, before: Situation, report: Report, after: Situation) {
   }
 }
 
+fn Notes.hear_of(edit self, room: Situation, id: ItemId, trouble: Trouble) {
+  match trouble {
+    :torn => {
+      _ = @torn.add(id)
+      _ = @trusted.swap_remove(id)
+    }
+    :damaged => @doubt(room, id)
+    :failed => {
+      _ = @doubted.add(id)
+      _ = @failed.add(id)
+    }
+    :missing => {
+      @doubt(room, id)
+      @blame(room, id)
+      _ = @lost.add(id)
+    }
+    :found => _ = @lost.swap_remove(id)
+  }
+}
+
+// The chair is offered just the reports that the README's table gives.
+fn Notes.expect_offers(self, room: Situation) {
+  for id, item in room.ledger.items {
+    is_here = not @is_aside(room, id)
+    is_good = is_here and not @doubted.has(id)
+    is_slotted = item.place is :inside(_) or room.ledger.items.any(it => it.place == :inside(id))
+    for trouble in Trouble.all {
+      applies = match trouble {
+        :torn => is_good and item.seal is not none and @watched.has(id) and not @torn.has(id)
+        :damaged => is_good and item.seal is not none
+        :failed => is_good and item.seal is none
+        :missing => is_here and not is_slotted
+        :found => @lost.has(id)
+      }
+
+      expect can_report(room, id, trouble) == (applies and room.edition != :first)
+    }
+  }
+}
+
+fn Notes.is_aside(self, room: Situation, id: ItemId) -> Bool {
+  room.item(id).place == :evidence_box or room.is_outside(id) or @lost.has(id)
+}
+
+// What's in doubt is only taken out, bagged and set aside, and what's lost isn't even that.
+fn Notes.expect_left_alone(self, room: Situation, step: Step) {
+  if step.subject() is some(id) and @doubted.has(id) {
+    expect not @lost.has(id) and step is :withdraw(_) | :seal(_) | :quarantine(_)
+  }
+
+  if step is :make_key | :write_share(_) | :wipe { expect not @in_use.any(id => @doubted.has(id)) }
+
+  if step is :hand_over(_) | :adjourn | :resume | :call_off(_) | :close { expect @torn.is_empty() }
+}
+
+// After the wipe, the equipment is only needed again if the key is in doubt.
+fn Notes.is_needed(self, room: Situation, id: ItemId) -> Bool {
+  @in_use.has(id)
+    and (room.item(id).is_card or not @is_wiped or @doubted.any(it => @in_key.has(it)))
+}
+
 fn Notes.doubt(edit self, room: Situation, id: ItemId) {
   if @doubted.has(id) { return }
   _ = @doubted.add(id)
+  _ = @torn.swap_remove(id)
+  @blame(room, id)
+}
+
+fn Notes.doubt_tear(edit self, room: Situation, id: ItemId) {
+  @doubt(room, id)
+  @unannounced += 1
+}
+
+fn Notes.blame(edit self, room: Situation, id: ItemId) {
   if room.holder_of(id) is some(holder) { _ = @stood_down.add(holder) }
 }
 
@@ -98,13 +192,19 @@ fn Notes.see(edit self, before: Situation, tick: Tick) {
     :announce(_) => @unannounced -= 1
     :check_seal(id) if tick.number == before.item(id).seal => {
       _ = @trusted.add(id)
+      _ = @watched.add(id)
       @listeners[id] = tick.signers
     }
     :check_seal(id) => {
       @doubt(before, id)
       @unannounced += 1
     }
-    :seal(id) | :surrender(id) => _ = @trusted.swap_remove(id)
+    :unseal(id) => _ = @torn.swap_remove(id)
+    :seal(id) => {
+      _ = @trusted.swap_remove(id)
+      _ = @watched.add(id)
+    }
+    :surrender(id) => _ = @trusted.swap_remove(id)
     :make_key => {
       @in_key = Set.of(@in_use.filter(id => not before.item(id).is_card))
       _ = @loaded.add(@machine())
@@ -112,6 +212,7 @@ fn Notes.see(edit self, before: Situation, tick: Tick) {
     :write_share(card) => _ = @in_key.add(card)
     :wipe => {
       @is_wiped = true
+      @in_key = Set.of(@in_key.keys().filter(id => before.item(id).is_card))
       _ = @loaded.swap_remove(@machine())
     }
     :erase(id) => _ = @loaded.swap_remove(id)
@@ -210,7 +311,7 @@ fn Notes.expect_safe(self, room: Situation, step: Step) {
   // A call-off opens one bag, to erase its key, once all that's in doubt is out of the way.
   if step is :unseal(id) and room.edition != :first and @is_ending(room) {
     expect id == @machine() and @loaded.has(id) and room.exposed().is_empty()
-    expect @doubted.all(it => room.item(it).place == :evidence_box or room.is_outside(it))
+    expect @doubted.all(it => @is_aside(room, it))
     return
   }
 
@@ -218,8 +319,7 @@ fn Notes.expect_safe(self, room: Situation, step: Step) {
   if step is :unseal(_) | :resume or (next_cue(room)?.part != :detour and step != :open) {
     expect not @is_recess_due and not @is_end_due
     for id in @doubted {
-      expect not @in_use.has(id) and not @in_key.has(id)
-      expect room.item(id).place == :evidence_box or room.is_outside(id)
+      expect not @is_needed(room, id) and not @in_key.has(id) and @is_aside(room, id)
     }
 
     for card, custodian in @custodians {
@@ -232,10 +332,10 @@ fn Notes.expect_safe(self, room: Situation, step: Step) {
 fn Notes.expect_no_stray_key(self, room: Situation, step: Step) {
   match step {
     :make_key => expect not @loaded.has(@machine())
-    :seal(id) if @is_ending(room) => expect not @loaded.has(id)
+    :seal(id) if @is_ending(room) => expect not @loaded.has(id) or @doubted.has(id)
     :stow(id) => expect not @loaded.has(id)
     :close | :call_off(_) => for id in @loaded {
-      expect @doubted.has(id) and room.item(id).place == :evidence_box
+      expect @doubted.has(id) and (room.item(id).place == :evidence_box or @lost.has(id))
     }
     else => {}
   }
@@ -262,10 +362,11 @@ fn Notes.expect_needed(self, room: Situation, step: Step) {
       expect @is_ending(room) or (@in_key.is_empty() and is_unpacked)
     }
     :adjourn => expect @is_recess_due
-    :bring_spare(struck, spare) => expect @doubted.has(struck) and @can_replace(room, struck, spare)
+    :bring_spare(struck, spare) =>
+      expect @doubted.has(struck) and @is_needed(room, struck) and @can_replace(room, struck, spare)
     :call_off(none) => expect @is_end_due
     :call_off(some(lacking)) => {
-      expect @doubted.has(lacking) and @in_use.has(lacking)
+      expect @doubted.has(lacking) and @is_needed(room, lacking)
       expect not room.ids().any(spare => @can_replace(room, lacking, spare))
     }
     :appoint(card, successor) => {
@@ -292,8 +393,8 @@ fn others_held(room: Situation, card: ItemId, name: Name) -> Int {
 }
 
 fn Notes.is_ending(self, room: Situation) -> Bool {
-  lost = @in_use.filter(id => @doubted.has(id))
-  @is_end_due or lost.any(id => not room.ids().any(spare => @can_replace(room, id, spare)))
+  wanting = @in_use.filter(id => @doubted.has(id) and @is_needed(room, id))
+  @is_end_due or wanting.any(id => not room.ids().any(spare => @can_replace(room, id, spare)))
 }
 
 fn Notes.can_replace(self, room: Situation, struck: ItemId, spare: ItemId) -> Bool {

@@ -1,6 +1,6 @@
 import codec
 import sha256
-import ../rules/chance { random_ceremony }
+import ../rules/chance { ceremonies, random_ceremony }
 import ../rules/edition { Edition }
 import ../rules/helpers { card_1, card_2, go_to, report, report_trouble, tick }
 import ../rules/rehearsal { sample_plan }
@@ -83,20 +83,21 @@ test "after any mishaps, each history says how its object stood at every moment"
   edition: Edition,
 ) {
   set_time_limit(120s)
-  ceremony = random_ceremony(seed, edition: edition)
-  rooms = ceremony.log.map(entry => entry.before) + [ceremony.room]
-  all = Map.of(histories(ceremony), history => (history.name, history.changes))
-  for moment, room in rooms {
-    truth = stocktake(room)
-    for name, changes in all {
-      latest = changes.last_where(change => change.moment <= moment)
-      expect latest?.place == truth.get(name)?.0
-      if latest is some(change) and not change.state.starts_with("Wrong seal") {
-        expect change.state == truth[name].1
+  for ceremony in ceremonies(seed, edition) {
+    rooms = ceremony.log.map(entry => entry.before) + [ceremony.room]
+    all = Map.of(histories(ceremony), history => (history.name, history.changes))
+    for moment, room in rooms {
+      truth = stocktake(room)
+      for name, changes in all {
+        latest = changes.last_where(change => change.moment <= moment)
+        expect latest?.place == truth.get(name)?.0
+        if latest is some(change) and not change.state.starts_with("Wrong seal") {
+          expect change.state == truth[name].1
+        }
       }
-    }
 
-    expect truth.all((name, _) => all.has(name))
+      expect truth.all((name, _) => all.has(name))
+    }
   }
 }
 
@@ -106,11 +107,17 @@ fn stocktake(room: Situation) -> Map<Text, (Text, Text)> {
   for seal in room.ledger.broken { found["Bag {seal}"] = ("In the evidence box", "Cut open") }
   for id, item in room.ledger.items {
     is_away = room.people.any(it => not it.is_present and item.place == :held_by(it.name))
-    place = whereabouts(item.place, room.ledger.items)
-      + if is_away { ", out of the room" } else { "" }
+    last_seen = whereabouts(item.place, room.ledger.items)
+    place = if room.missing.has(id) {
+      "Missing, last {last_seen[..1].lower_ascii()}{last_seen[1..]}"
+    } else {
+      last_seen + if is_away { ", out of the room" } else { "" }
+    }
+
+    flag = trouble_with(room, id).map(trouble => " ({trouble})") else ""
     state = item.seal.map(seal => "In bag {seal}") else "Exposed"
-    found[item.name] = (place, state + if room.struck.has(id) { ", struck" } else { "" })
-    if item.seal is some(seal) { found["Bag {seal}"] = (place, "Holds {the(item)}") }
+    found[item.name] = (place, state + if room.struck.has(id) { ", struck{flag}" } else { flag })
+    if item.seal is some(seal) { found["Bag {seal}"] = (place, "Holds {the(item)}{flag}") }
   }
 
   found

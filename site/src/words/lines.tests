@@ -1,5 +1,5 @@
 import ../rules/ceremony { Ceremony }
-import ../rules/chance { random_ceremony }
+import ../rules/chance { ceremonies }
 import ../rules/edition { Edition }
 import ../rules/helpers { card_1, card_2, go_to, machine, next_step, report, tick }
 import ../rules/rehearsal { sample_plan }
@@ -63,23 +63,28 @@ test "after any mishaps, a step's words name what it touches, and whose hands th
   edition: Edition,
 ) {
   set_time_limit(120s)
-  ceremony = random_ceremony(seed, edition: edition)
-  for at, entry in ceremony.log {
-    :tick(ticked) = entry.event.action else continue
-    (before, after) = (entry.before, ceremony.log.get(at + 1)?.before else ceremony.room)
-    line = line_for(ceremony.plan, before, ticked.step)
-    for id in before.ids().filter(it => before.item(it) != after.item(it)) {
-      expect line.title.contains(before.item(id).name)
-        and line.speech.contains(before.item(id).name)
-      if (before.holder_of(id) else after.holder_of(id)) is some(holder) {
-        expect line.speech.contains("{holder}, ")
+  for ceremony in ceremonies(seed, edition) {
+    for at, entry in ceremony.log {
+      :tick(ticked) = entry.event.action else continue
+      (before, after) = (entry.before, ceremony.log.get(at + 1)?.before else ceremony.room)
+      line = line_for(ceremony.plan, before, ticked.step)
+      for id in before.ids().filter(it => before.item(it) != after.item(it)) {
+        expect line.title.contains(before.item(id).name)
+          and line.speech.contains(before.item(id).name)
+        if (before.holder_of(id) else after.holder_of(id)) is some(holder) {
+          expect line.speech.contains("{holder}, ")
+        }
       }
-    }
 
-    for person in before.people {
-      if line.speech.starts_with("{person.name}, ") { expect ticked.signers.has(person.name) }
-      if line.speech.starts_with("{person.name}, you now stand down") {
-        expect person.is_stood_down
+      expect not line.speech.contains("your card belongs to a key that is void")
+        or ceremony.log[..at].any(it => it.event.action is :tick(past) and past.step == :void_key)
+
+      for person in before.people {
+        if line.speech.contains("{person.name} was holding it") { expect person.is_stood_down }
+        if line.speech.starts_with("{person.name}, ") { expect ticked.signers.has(person.name) }
+        if line.speech.starts_with("{person.name}, you now stand down") {
+          expect person.is_stood_down
+        }
       }
     }
   }

@@ -1,4 +1,4 @@
-import ../rules/chance { random_ceremony }
+import ../rules/chance { ceremonies }
 import ../rules/edition { Edition }
 import ../rules/helpers { card_2, go_to, next_step, report, tick }
 import ../rules/rehearsal { sample_plan }
@@ -25,17 +25,18 @@ test "before any mishap, the chair is warned of just what comes of it" (
   edition: Edition,
 ) {
   set_time_limit(120s)
-  whole = random_ceremony(seed, edition: edition)
-  var ceremony = Ceremony(whole.plan, edition: edition)
-  for entry in whole.log {
-    before = copy ceremony
-    ceremony.record(entry.event)
-    if ceremony.room.unannounced.size <= before.room.unannounced.size { continue }
-    consequence = consequence_of(before, entry.event.action) else panic("it was accepted")
-    warned = consequence.warning else ""
-    expected = outcomes(ceremony)
-    for outcome in ["written again", "on hold", "end without a key"] {
-      expect warned.contains(outcome) == expected.has(outcome)
+  for whole in ceremonies(seed, edition) {
+    var ceremony = Ceremony(whole.plan, edition: edition)
+    for entry in whole.log {
+      before = copy ceremony
+      ceremony.record(entry.event)
+      if ceremony.room.unannounced.size <= before.room.unannounced.size { continue }
+      consequence = consequence_of(before, entry.event.action) else panic("it was accepted")
+      warned = consequence.warning else ""
+      expected = outcomes(ceremony)
+      for outcome in ["written again", "on hold", "end without a key"] {
+        expect warned.contains(outcome) == expected.has(outcome)
+      }
     }
   }
 }
