@@ -9,7 +9,8 @@ import ./plan { Plan }
 import ./promises {
   earns_phase, follows_the_door, has_consent, has_same_people, holds_key, is_bagged, is_key_live,
   is_read, is_safe, is_vouched_for, leaves_no_key, only_puts_down, takes_no_bag_unheard, was_heard,
-  was_written,
+  was_written, closes_on_a_good_key, handles_nothing_missing, has_no_overdue_tear, heeds_report,
+  holds_latest_key, is_finding, uses_nothing_struck, waits_for_tears,
 }
 import ./script { next_cue }
 import ./seals { Seal }
@@ -63,6 +64,8 @@ pub type Ceremony {
   claim @plan.witnesses_needed >= 1 and @room.chair == @plan.chair
   claim @room.seats.size == @plan.custodians.size
   claim is_sound(@room)
+  // No bag stays torn once a recess is called, or the ceremony is being called off.
+  claim has_no_overdue_tear(@room)
   claim every entry in @log { is_sound(entry.before) }
   // No method takes anything back, even one that's added later.
   claim every method { @plan == old @plan and @log.starts_with(old @log) }
@@ -71,6 +74,11 @@ pub type Ceremony {
   claim every card: ItemId { @room.written.has(card) == was_written(@log, card) }
   claim (@room.phase == :issuing) == is_key_live(@log)
   claim every id: ItemId { @room.keyed.has(id) == holds_key(@log, id) }
+  claim every id: ItemId {
+    if holds_latest_key(@log, id) {
+      @room.phase != :packing and (@room.phase != :issuing or @room.equipment.first() == id)
+    }
+  }
   claim every id in @room.checked {
     if is_bagged(@room, id) { is_read(@log, @room, id) }
   }
@@ -136,6 +144,31 @@ pub fn Ceremony.record(edit self, event: Event) {
     every id, item in @room.ledger.items { item.place != :held_by(name) or @room.struck.has(id) }
   }
 
+  // So does damage, failure or loss, and nothing that's struck is used or has a part in the result.
+  claim if succeeds and event.action is :report(report) { heeds_report(old @room, report, @room) }
+  claim if succeeds and event.action is :tick(tick) { uses_nothing_struck(old @room, tick.step) }
+  claim if succeeds and event.action is :tick(tick) and tick.step == :close {
+    closes_on_a_good_key(old @log, old @room)
+  }
+
+  // Until what's missing is found, nothing moves it and nobody is asked to handle it.
+  claim if event.action is :tick(_) { @room.missing == old @room.missing }
+  claim every id in old @room.missing {
+    (event.action is :report(report) and is_finding(report, id))
+      or (@room.missing.has(id) and @room.item(id) == (old @room).item(id))
+  }
+
+  claim if succeeds and event.action is :tick(tick) {
+    handles_nothing_missing(old @room, tick.step)
+  }
+
+  // The script waits until a torn bag has been cut open, or else struck.
+  claim if succeeds and event.action is :tick(tick) {
+    waits_for_tears(old @room, tick.step) and every id in old @room.torn {
+      @room.torn.has(id) or @room.struck.has(id) or tick.step == :unseal(id)
+    }
+  }
+
   // No step is ticked at a time when it could do harm.
   claim if succeeds and event.action is :tick(tick) { is_safe(old @room, tick.step) }
   claim if succeeds and event.action is :tick(tick) {
@@ -194,8 +227,17 @@ pub fn Entry.spoiled_bag(self) -> Seal? {
 
 // The bags that were damaged or went missing, and haven't been cut open.
 pub fn Ceremony.spoiled_bags(self) -> List<Seal> {
-  reported = @log.filter_map(entry => entry.spoiled_bag())
-  Set.of(reported).keys().filter(seal => not @room.ledger.broken.has(seal))
+  claim every entry in @log {
+    if entry.spoiled_bag() is some(seal) { result.has(seal) or @room.ledger.broken.has(seal) }
+  }
+
+  var found = List<Seal>()
+  for entry in @log {
+    seal = entry.spoiled_bag() else continue
+    if not found.has(seal) and not @room.ledger.broken.has(seal) { found.push(seal) }
+  }
+
+  found
 }
 
 pub fn Ceremony.lacks_witnesses(self) -> Bool {

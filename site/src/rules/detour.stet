@@ -1,16 +1,16 @@
 // Chooses the next step while the planned script is halted. Each line of `mend` looks for one kind
 // of trouble, the most urgent first, so a mishap in the middle of a detour needs no special case.
 import ./ledger { ItemId, Name }
-import ./promises { is_all_clear, is_secured }
+import ./promises { is_secured }
 import ./script { open_bag }
 import ./situation { Situation }
-import ./soundness { is_breaking_off, is_halted, is_sound, may_ask_for }
+import ./soundness { is_halted, is_on_course, is_sound, may_ask_for }
 import ./steps { Step, has_good_reading }
 
 // Returns none when nothing is left to put right.
 pub fn mend(room: Situation) -> Step? {
   claim if is_halted(room) { may_ask_for(room, result) }
-  claim if is_sound(room) and result is none { is_all_clear(room) and not is_breaking_off(room) }
+  claim if is_sound(room) and result is none { is_on_course(room) }
 
   secure(room)
     else quarantine(room)

@@ -4,7 +4,9 @@ import json { Json }
 import ./ledger { Item, ItemId, Name }
 import ./people { Person, Role }
 import ./plan { is_nameless }
-import ./promises { follows_the_door, has_same_people, only_puts_down }
+import ./promises {
+  follows_the_door, has_no_overdue_tear, has_same_people, heeds_report, may_go_home, only_puts_down,
+}
 import ./seals { Seal }
 import ./situation { Situation }
 import ./soundness { is_breaking_off, is_halted, is_sound }
@@ -43,6 +45,11 @@ pub fn take_report(edit room: Situation, report: Report) {
   claim if succeeds and report == :recess { room.checked.is_empty() }
   claim every id in room.checked { (old room.checked).has(id) }
   claim if succeeds and (report == :recess or is_breaking_off(old room)) { is_breaking_off(room) }
+  claim if succeeds {
+    has_no_overdue_tear(room) and heeds_report(old room, report, room)
+  }
+
+  claim every id in old room.struck { room.struck.has(id) }
 
   if room.is_over() { fail BadReport.not_now }
   room.unannounced.push(:reported(report))
@@ -70,16 +77,20 @@ fn note_departure(edit room: Situation, name: Name, took_cards: Bool) {
     every id, item in room.ledger.items { item.place != :held_by(name) or room.struck.has(id) }
   }
 
+  claim if succeeds { heeds_report(old room, :left(name, took_cards), room) }
+
   at = room.people.find_where(p => p.name == name and p.is_present) else fail BadReport.not_here
-  room.people[at].is_present = false
   held = room.found_at(:held_by(name))
   for done, card in held {
     invariant is_sound(room) and room.phase == old room.phase
-    invariant if took_cards and room.phase != :packing {
-      every id in held[..done] { room.struck.has(id) }
+    invariant every id in held[..done] {
+      not took_cards or room.struck.has(id) or may_go_home(old room, id)
     }
 
-    invariant follows_the_door(old room, :left(name, took_cards), room)
+    invariant every id in old room.struck { room.struck.has(id) }
+    invariant every id in old room.torn { room.torn.has(id) or room.struck.has(id) }
+    invariant every id in room.torn { (old room.torn).has(id) }
+    invariant has_same_people(old room, room)
     invariant if is_breaking_off(old room) { is_breaking_off(room) }
     invariant is_halted(room) or every id in held { took_cards or not room.struck.has(id) }
     invariant room.ledger.items.size == (old room).ledger.items.size
@@ -95,11 +106,14 @@ fn note_departure(edit room: Situation, name: Name, took_cards: Bool) {
     if took_cards { carry_off(edit room, card) } else { room.put_down(card) }
   }
 
+  room.people[at].is_present = false
   if room.seats.any(seat => room.is_vacant(seat)) { room.stop() }
 }
 
 // A card may only go home after the wipe, and in a bag that's whole.
 fn carry_off(edit room: Situation, card: ItemId) {
+  proved require is_sound(room), card < room.ledger.items.size
+
   room.in_view.retain(other => other != card)
   if room.torn.has(card) {
     give_up_on_tear(edit room, card)
@@ -134,13 +148,15 @@ fn call_recess(edit room: Situation) {
 // keeping it stands down, unless it has only failed.
 pub fn strike(edit room: Situation, id: ItemId, cause: Cause) {
   proved require is_sound(room), id < room.ledger.items.size
+  claim if is_halted(old room) { room.halt == old room.halt }
   claim is_sound(room) and identical(room.ledger, old room.ledger)
   claim has_same_people(old room, room)
   claim every other: ItemId {
     room.struck.has(other) == (other == id or (old room.struck).has(other))
+      and room.torn.has(other) == (other != id and (old room.torn).has(other))
   }
 
-  if cause == :carried_off and room.struck_for.get(id) == :gone_home { return }
+  if cause == :carried_off and room.struck.has(id) and room.struck_for.get(id) != :failed { return }
   if not room.struck.has(id) {
     room.struck.push(id)
     room.struck_for[id] = cause

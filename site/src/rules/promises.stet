@@ -66,43 +66,86 @@ spec fn is_signed_for(item: Item, signers: [Name]) -> Bool {
   if item.place is :held_by(name) { signers.has(name) } else { true }
 }
 
-// Nobody confirms a report, so all that it can do is move what someone left behind to the table.
+// Nobody confirms a report, so all that it can move is what someone left behind or what has turned
+// up, and only to the table.
 pub spec fn only_puts_down(before: Situation, report: Report, after: Situation) -> Bool {
   (were, are) = (before.ledger.items, after.ledger.items)
   after.seats == before.seats
     and after.ledger.broken == before.ledger.broken
     and are.size == were.size
     and every id, was in were {
-      is_left_behind = report is :left(name, false) and was.place == :held_by(name)
-      are[id] == if is_left_behind { Item { ..was, place: :table } } else { was }
+      is_left_behind =
+        report is :left(name, false) and was.place == :held_by(name) and not before.missing.has(id)
+      are[id]
+        == if is_left_behind or is_finding(report, id) {
+          Item { ..was, place: :table }
+        } else {
+          was
+        }
     }
+}
+
+pub spec fn is_finding(report: Report, id: ItemId) -> Bool {
+  report is :trouble(found, :found, _) and found == id
+}
+
+// Whatever is reported damaged, failed or missing is struck. Only a report makes something
+// missing or found, a torn bag stays so unless it's struck, and a card that may not go home is
+// struck.
+pub spec fn heeds_report(before: Situation, report: Report, after: Situation) -> Bool {
+  is_heeded = match report {
+    :trouble(id, :torn, _) => after.torn.has(id) or after.struck.has(id)
+    :trouble(id, :damaged | :failed, _) => after.struck.has(id)
+    :trouble(id, :missing, _) => after.struck.has(id) and after.missing.has(id)
+    :left(name, true) => every id, item in before.ledger.items {
+      item.place != :held_by(name) or after.struck.has(id) or may_go_home(before, id)
+    }
+    else => true
+  }
+
+  is_heeded
+    and (every id in before.missing { after.missing.has(id) or is_finding(report, id) })
+    and (every id in after.missing {
+      before.missing.has(id) or (report is :trouble(lost, :missing, _) and lost == id)
+    })
+    and every id in before.torn { after.torn.has(id) or after.struck.has(id) }
+}
+
+pub spec fn may_go_home(room: Situation, card: ItemId) -> Bool {
+  room.phase == :packing and is_bagged(room, card) and not room.torn.has(card)
 }
 
 // Each item that's been struck is out of use, and set aside.
 pub spec fn is_all_clear(room: Situation) -> Bool {
   not room.is_key_spoiled
     and are_struck_set_aside(room)
-    and every id in room.struck { not is_in_use(room, id) }
+    and every id in room.struck { not is_needed(room, id) }
 }
 
-// Each is in the evidence box, unless it has left the room.
+// Each is in the evidence box, unless it has left the room or is missing.
 spec fn are_struck_set_aside(room: Situation) -> Bool {
   every id in room.struck {
     id < room.ledger.items.size
-      and (has_left(room, id) or room.ledger.items[id].place == :evidence_box)
+      and (is_gone(room, id) or room.ledger.items[id].place == :evidence_box)
   }
 }
 
 // The chair has called the ceremony off, or something that it needs is struck and has no spare.
 pub spec fn is_given_up(room: Situation) -> Bool {
   room.halt == :for_good
-    or any id in room.struck { is_in_use(room, id) and not has_spare(room, id) }
+    or any id in room.struck { is_needed(room, id) and not has_spare(room, id) }
 }
 
 spec fn has_spare(room: Situation, id: ItemId) -> Bool {
-  if id < room.ledger.items.size and not room.ledger.items[id].is_card { return room.twins.has(id) }
+  if id < room.ledger.items.size and not room.ledger.items[id].is_card {
+    return room.twins.get(id) is some(twin) and not room.struck.has(twin)
+  }
+
   any spare, item in room.ledger.items {
-    item.is_card and item.place == :safe and every seat in room.seats { seat.card != spare }
+    item.is_card
+      and item.place == :safe
+      and not room.struck.has(spare)
+      and every seat in room.seats { seat.card != spare }
   }
 }
 
@@ -120,6 +163,16 @@ pub spec fn has_left(room: Situation, id: ItemId) -> Bool {
   id < room.ledger.items.size and any person in room.people {
     not person.is_present and room.ledger.items[id].place == :held_by(person.name)
   }
+}
+
+pub spec fn is_gone(room: Situation, id: ItemId) -> Bool {
+  has_left(room, id) or room.missing.has(id)
+}
+
+// After the wipe, the equipment is finished with, unless there has to be another key.
+pub spec fn is_needed(room: Situation, id: ItemId) -> Bool {
+  (any seat in room.seats { seat.card == id })
+    or (room.equipment.has(id) and (room.phase is not :packing | :closed or room.is_key_spoiled))
 }
 
 pub spec fn is_in_use(room: Situation, id: ItemId) -> Bool {
@@ -144,6 +197,40 @@ pub spec fn is_safe(room: Situation, step: Step) -> Bool {
   }
 }
 
+// What's struck is only ever taken out of the machine, bagged and set aside.
+pub spec fn uses_nothing_struck(room: Situation, step: Step) -> Bool {
+  match step {
+    :withdraw(_) | :seal(_) | :quarantine(_) => true
+    :make_key | :wipe => is_equipment_good(room)
+    :write_share(card) => is_equipment_good(room) and not room.struck.has(card)
+    else => if step.subject() is some(id) { not room.struck.has(id) } else { true }
+  }
+}
+
+spec fn is_equipment_good(room: Situation) -> Bool {
+  every id in room.equipment { not room.struck.has(id) }
+}
+
+// No step is about something that's missing, or about a card that's in such a thing.
+pub spec fn handles_nothing_missing(room: Situation, step: Step) -> Bool {
+  id = step.subject() else return true
+  not room.missing.has(id)
+    and every host in room.missing { room.ledger.items.get(id)?.place != :inside(host) }
+}
+
+// A bag is only torn while a detour is on its way to change it.
+pub spec fn waits_for_tears(room: Situation, step: Step) -> Bool {
+  match step {
+    :make_key | :write_share(_) | :hand_over(_) | :wipe | :resume | :close => room.torn.is_empty()
+    :unseal(id) => room.torn.is_empty() or room.torn.has(id) or is_given_up(room)
+    else => true
+  }
+}
+
+pub spec fn has_no_overdue_tear(room: Situation) -> Bool {
+  room.torn.is_empty() or (room.halt != :recess and not is_given_up(room))
+}
+
 // Only the wipe counts as one, and only the closing step or the call-off ends the ceremony.
 pub spec fn earns_phase(before: Situation, step: Step, after: Situation) -> Bool {
   match after.phase {
@@ -166,13 +253,13 @@ pub spec fn has_part_in_key(room: Situation, id: ItemId) -> Bool {
 
 // All that's in the room is in a bag.
 pub spec fn is_secured(room: Situation) -> Bool {
-  every id, item in room.ledger.items { item.seal is not none or has_left(room, id) }
+  every id, item in room.ledger.items { item.seal is not none or is_gone(room, id) }
 }
 
-// The equipment that was used is in its bags, and off the table.
+// The equipment that was used is in its bags and off the table, unless it's missing.
 spec fn is_packed(room: Situation) -> Bool {
   every id in room.equipment {
-    is_bagged(room, id) and room.ledger.items[id].place != :table
+    room.missing.has(id) or (is_bagged(room, id) and room.ledger.items[id].place != :table)
   }
 }
 
@@ -210,6 +297,11 @@ pub spec fn leaves_no_key(log: [Entry], room: Situation, step: Step) -> Bool {
     :close | :call_off(_) => every id: ItemId { room.struck.has(id) or not holds_key(log, id) }
     else => true
   }
+}
+
+// Nothing that's struck has a share of the key that the ceremony closes on, or the whole of it.
+pub spec fn closes_on_a_good_key(log: [Entry], room: Situation) -> Bool {
+  every id in room.struck { not was_written(log, id) and not holds_latest_key(log, id) }
 }
 
 // Whoever comes to hold what was in a bag has confirmed the reading of that bag.
@@ -258,6 +350,17 @@ pub spec fn holds_key(log: [Entry], id: ItemId?) -> Bool {
     :tick(tick) if tick.step == :wipe and is_machine => false
     :tick(tick) if tick.step is :erase(erased) and id == erased => false
     else => holds_key(log[..log.size - 1], id)
+  }
+}
+
+// The latest key was made on this machine, which hasn't been wiped since.
+pub spec fn holds_latest_key(log: [Entry], id: ItemId) -> Bool {
+  latest = log.last() else return false
+  is_machine = latest.before.equipment.first() == id
+  match latest.event.action {
+    :tick(tick) if tick.step == :make_key => is_machine
+    :tick(tick) if tick.step == :wipe and is_machine => false
+    else => holds_latest_key(log[..log.size - 1], id)
   }
 }
 

@@ -50,6 +50,15 @@ pub fn Saved.forget(edit self, shown: Record) -> Bool {
     every seal in ceremony.room.ledger.broken { @retired.has(seal) }
   }
 
+  claim if result and not shown.plan.is_rehearsal and shown.replay() is some(ceremony) {
+    every entry in ceremony.log {
+      if entry.event.action is :report(:trouble(id, :torn | :damaged | :missing, _))
+          and entry.before.ledger.items.get(id)?.seal is some(seal) {
+        @retired.has(seal)
+      }
+    }
+  }
+
   if @record != shown { return false }
   if not shown.plan.is_rehearsal and shown.replay() is some(ceremony) {
     barred = ceremony.room.ledger.broken + ceremony.spoiled_bags()

@@ -2,9 +2,9 @@
 // finds at most one of them exposed.
 import ./detour { mend }
 import ./ledger { ItemId }
-import ./promises { are_all_issued, is_all_clear }
+import ./promises { are_all_issued }
 import ./situation { Situation }
-import ./soundness { is_breaking_off, is_unpacked, may_ask_for }
+import ./soundness { is_on_course, is_unpacked, may_ask_for }
 import ./steps { Step, has_good_reading }
 
 pub table Part | title: Str {
@@ -47,7 +47,7 @@ fn reopen(room: Situation) -> Step? {
 }
 
 fn planned_cue(room: Situation) -> Cue? {
-  claim if is_all_clear(room) and not is_breaking_off(room) { may_ask_for(room, result?.step) }
+  claim if is_on_course(room) { may_ask_for(room, result?.step) }
 
   match room.phase {
     :not_begun => Cue { part: :opening, step: :open }
@@ -78,10 +78,7 @@ fn erase(room: Situation) -> Cue? {
 
 fn issue(room: Situation) -> Cue? {
   claim if result is none { are_all_issued(room) }
-  claim if room.phase == :issuing
-      and is_unpacked(room)
-      and is_all_clear(room)
-      and not is_breaking_off(room) {
+  claim if room.phase == :issuing and is_unpacked(room) and is_on_course(room) {
     may_ask_for(room, result?.step)
   }
 

@@ -5,7 +5,7 @@ import ./incidents { Cause, Halt, Incident }
 import ./ledger { Item, ItemId, Ledger, Name, Place, Threshold }
 import ./people { Person }
 import ./plan { Plan, card_name, is_same_name }
-import ./promises { has_left, have_own_names, is_bagged, is_given_up }
+import ./promises { has_left, have_own_names, is_bagged, is_given_up, is_gone }
 import ./soundness { is_sound }
 import ./stays { Mark }
 
@@ -119,6 +119,14 @@ pub fn Situation.items_at(self, place: Place) -> List<ItemId> {
 
 // What's really there, and not just on the record.
 pub fn Situation.found_at(self, place: Place) -> List<ItemId> {
+  claim every id in result {
+    id < @ledger.items.size and @item(id).place == place and not @missing.has(id)
+  }
+
+  claim every id, item in @ledger.items {
+    if item.place == place and not @missing.has(id) { result.has(id) }
+  }
+
   @items_at(place).filter(id => not @missing.has(id))
 }
 
@@ -158,11 +166,11 @@ pub fn Situation.mark(self, id: ItemId) -> Mark {
 // What's in the room and out of its bag.
 pub fn Situation.exposed(self) -> List<ItemId> {
   claim every id in result {
-    id < @ledger.items.size and not is_bagged(self, id) and not has_left(self, id)
+    id < @ledger.items.size and not is_bagged(self, id) and not is_gone(self, id)
   }
 
   claim every id in 0..@ledger.items.size {
-    is_bagged(self, id) or has_left(self, id) or result.has(id)
+    is_bagged(self, id) or is_gone(self, id) or result.has(id)
   }
 
   @ids().filter(id => not @is_sealed(id) and @is_at_hand(id))
@@ -187,6 +195,9 @@ pub fn Situation.is_vacant(self, seat: Seat) -> Bool {
 
 // Whoever picks it up will have its seal checked afresh.
 pub fn Situation.put_down(edit self, card: ItemId) {
+  proved require card < @ledger.items.size
+  claim never panics
+
   @ledger.carry(card, :table)
   @checked.retain(other => other != card)
 }

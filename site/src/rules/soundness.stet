@@ -4,7 +4,8 @@
 import ./ledger { ItemId }
 import ./promises {
   are_all_issued, can_be_custodian, has_left, has_one_share_a_card, has_part_in_key,
-  has_roles_apart, is_all_clear, is_bagged, is_given_up, is_issued, is_safe,
+  has_roles_apart, is_all_clear, is_bagged, is_given_up, is_issued, is_safe, is_in_use,
+  handles_nothing_missing, uses_nothing_struck, waits_for_tears,
 }
 import ./seals { Seal }
 import ./situation { Situation }
@@ -18,6 +19,9 @@ pub spec fn is_sound(room: Situation) -> Bool {
     and has_one_share_a_card(room)
     and is_wary(room)
     and is_key_in_place(room)
+    and are_losses_known(room)
+    and are_tears_watched(room)
+    and are_spares_untouched(room)
 }
 
 // There's a machine, and each list names the kind of item that it should.
@@ -38,7 +42,8 @@ spec fn is_tidy(room: Situation) -> Bool {
   }
 }
 
-// The cards are written one at a time, and all are written and bagged by the wipe.
+// The cards are written one at a time, and all are written by the wipe. After that, one is only
+// out of its bag in a detour, and is struck if it leaves the room like that.
 spec fn is_in_turn(room: Situation) -> Bool {
   is_slot_right = every id, item in room.ledger.items {
     if item.place is :inside(_) { room.written.has(id) and has_turn(room, id) }
@@ -46,7 +51,37 @@ spec fn is_in_turn(room: Situation) -> Bool {
 
   is_slot_right
     and (not is_before_key(room) or room.written.is_empty())
-    and (room.phase != :packing or are_all_issued(room))
+    and (room.phase != :packing or every seat in room.seats { is_kept(room, seat.card) })
+}
+
+spec fn is_kept(room: Situation, card: ItemId) -> Bool {
+  room.written.has(card)
+    and (is_bagged(room, card)
+      or (is_halted(room) and (room.struck.has(card) or not has_left(room, card))))
+}
+
+// What's missing is struck, and is neither in the machine nor has a card in it.
+spec fn are_losses_known(room: Situation) -> Bool {
+  (every id in room.missing { room.struck.has(id) }) and every id, item in room.ledger.items {
+    if item.place is :inside(host) { not room.missing.has(id) and not room.missing.has(host) }
+  }
+}
+
+spec fn are_tears_watched(room: Situation) -> Bool {
+  every id in room.torn {
+    is_halted(room)
+      and is_in_use(room, id)
+      and is_bagged(room, id)
+      and not room.struck.has(id)
+      and not has_left(room, id)
+  }
+}
+
+// A spare isn't read or opened until it's brought in.
+spec fn are_spares_untouched(room: Situation) -> Bool {
+  every id, item in room.ledger.items {
+    if item.seal is none or room.in_view.has(id) { is_in_use(room, id) or room.struck.has(id) }
+  }
 }
 
 // Whatever is struck halts the script, and spoils the key if it had a part in that.
@@ -68,6 +103,14 @@ pub spec fn is_halted(room: Situation) -> Bool { room.halt is some(:mishap | :re
 
 pub spec fn is_breaking_off(room: Situation) -> Bool { room.halt is some(:recess | :for_good) }
 
+// Nothing is left for a detour to put right.
+pub spec fn is_on_course(room: Situation) -> Bool {
+  is_all_clear(room)
+    and not is_breaking_off(room)
+    and room.torn.is_empty()
+    and (room.phase != :packing or are_all_issued(room))
+}
+
 pub spec fn may_ask_for(room: Situation, step: Step?) -> Bool {
   if is_sound(room) and step is some(next) { is_due(room, next) } else { true }
 }
@@ -78,12 +121,15 @@ pub spec fn is_due(room: Situation, step: Step) -> Bool {
     and fits_halt(room, step)
     and fits_readings(room, step)
     and fits_keys(room, step)
+    and uses_nothing_struck(room, step)
+    and handles_nothing_missing(room, step)
+    and waits_for_tears(room, step)
 }
 
 // Only a detour changes who and what is in use, or touches something that's struck.
 spec fn fits_halt(room: Situation, step: Step) -> Bool {
   match step {
-    :void_key | :bring_spare(_, _) | :appoint(_, _) => is_halted(room)
+    :void_key | :bring_spare(_, _) | :appoint(_, _) | :call_off(_) => is_halted(room)
     else => is_halted(room)
       or if step.subject() is some(id) { not room.struck.has(id) } else { true }
   }
@@ -114,20 +160,24 @@ spec fn fits_keys(room: Situation, step: Step) -> Bool {
 spec fn is_possible(room: Situation, step: Step) -> Bool {
   match step {
     :open | :call_roll | :make_key => is_slot_empty(room) and is_before_key(room)
-    :wipe | :void_key | :close | :call_off(_) => is_slot_empty(room)
+    :wipe => is_slot_empty(room) and room.phase == :issuing
+    :void_key | :close | :call_off(_) => is_slot_empty(room)
     :erase(id) => is_equipment(room, id)
-    :check_seal(id) | :quarantine(id) => is_bagged(room, id)
+    :check_seal(id) => is_bagged(room, id) and is_in_use(room, id)
+    :quarantine(id) => is_bagged(room, id)
     :stow(id) => is_bagged(room, id) and room.ledger.items[id].place == :table
-    :unseal(id) => is_bagged(room, id) and room.phase != :packing and is_slot_empty(room)
+    :unseal(id) =>
+      is_bagged(room, id) and is_slot_empty(room) and (room.phase != :packing or room.torn.has(id))
     :write_share(card) =>
       is_card(room, card) and is_bare(room, card) and has_turn(room, card) and is_slot_empty(room)
-    :withdraw(card) => is_card(room, card) and is_bare(room, card)
+    :withdraw(card) => is_card(room, card) and is_bare(room, card) and room.phase == :issuing
     :surrender(card) | :hand_over(card) => is_card(room, card)
     :seal(id) => is_bare(room, id)
       and room.ledger.items[id].place is not :inside(_)
       and (is_card(room, id) or is_slot_empty(room))
     :announce(incident) => room.unannounced.first() == incident
     :bring_spare(struck, spare) => is_slot_empty(room)
+      and room.phase != :packing
       and room.struck.has(struck)
       and is_bagged(room, spare)
       and (every seat in room.seats { seat.card != spare })
@@ -135,7 +185,8 @@ spec fn is_possible(room: Situation, step: Step) -> Bool {
     :appoint(card, successor) =>
       is_card(room, card) and is_slot_empty(room) and can_be_custodian(room, successor)
     :await_deputy(card) => is_card(room, card)
-    :adjourn | :resume => true
+    :resume => room.phase != :packing or are_all_issued(room)
+    :adjourn => true
   }
 }
 
@@ -177,4 +228,16 @@ pub spec fn is_unpacked(room: Situation) -> Bool {
 
 spec fn is_slot_empty(room: Situation) -> Bool {
   every item in room.ledger.items { item.place is not :inside(_) }
+}
+
+pub spec fn only_strikes(before: Situation, after: Situation) -> Bool {
+  identical(after, Situation {
+    ..before,
+    people: after.people,
+    torn: after.torn,
+    unannounced: after.unannounced,
+    struck: after.struck,
+    struck_for: after.struck_for,
+    is_key_spoiled: after.is_key_spoiled,
+  })
 }

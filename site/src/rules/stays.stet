@@ -21,7 +21,9 @@ pub fn stays_of(moments: [Snapshot]) -> List<Stay> {
 
   // Each is true for as long as it lasts.
   claim every stay in result {
-    every at in stay.from..stay.until { moments[at] == stay.snapshot() }
+    every at in stay.from..stay.until {
+      moments[at] == Snapshot { place: stay.place, seal: stay.seal, mark: stay.mark }
+    }
   }
 
   var stays = List<Stay>()

@@ -2,7 +2,7 @@
 import json { Json }
 import ./incidents { Incident, strike }
 import ./ledger { Breach, ItemId, Name, Place }
-import ./promises { earns_phase, has_same_people, is_bagged }
+import ./promises { earns_phase, has_no_overdue_tear, has_same_people, is_bagged }
 import ./seals { Seal }
 import ./situation { Seat, Situation }
 import ./soundness { can_be_taken, is_breaking_off, is_due, is_equipment, is_sound }
@@ -84,6 +84,13 @@ pub fn perform(edit room: Situation, step: Step, number: Seal?) {
   }
 
   claim has_same_people(old room, room) and earns_phase(old room, step, room)
+  claim room.missing == old room.missing
+  claim if succeeds { has_no_overdue_tear(room) }
+  claim every id in old room.torn {
+    room.torn.has(id) or room.struck.has(id) or step == :unseal(id)
+  }
+
+  claim if old room.phase == :issuing or step == :make_key { room.equipment == old room.equipment }
 
   // How it keeps the notes of what's been made, written and read.
   claim if succeeds {
@@ -182,6 +189,8 @@ pub fn perform(edit room: Situation, step: Step, number: Seal?) {
     :call_off(_) => room.phase = :called_off
   }
 
+  prove is_sound(room) by { cases step }
+
   // A step may have shown that the spares have run out.
   settle_tears(edit room)
 }
@@ -189,6 +198,7 @@ pub fn perform(edit room: Situation, step: Step, number: Seal?) {
 fn check_seal(edit room: Situation, id: ItemId, reading: Seal) {
   proved require is_sound(room), is_due(room, :check_seal(id))
   claim succeeds and is_sound(room)
+  claim never panics
   claim if is_breaking_off(old room) { is_breaking_off(room) }
   claim reading == (old room).ledger.items[id].seal or room.struck.has(id)
   claim every other in room.checked {
@@ -211,6 +221,7 @@ fn check_seal(edit room: Situation, id: ItemId, reading: Seal) {
 fn unseal(edit room: Situation, id: ItemId) {
   proved require is_sound(room), is_due(room, :unseal(id))
   claim succeeds and is_sound(room)
+  claim never panics
 
   place = rightful_place(room, id)
 
@@ -226,6 +237,9 @@ fn unseal(edit room: Situation, id: ItemId) {
 }
 
 fn make_key(edit room: Situation) {
+  proved require room.equipment.size > 0
+  claim never panics
+
   room.phase = :issuing
   room.keyed.push(room.machine())
 }
@@ -250,6 +264,9 @@ fn seal(edit room: Situation, id: ItemId, number: Seal) {
 }
 
 fn wipe(edit room: Situation) {
+  proved require room.equipment.size > 0
+  claim never panics
+
   machine = room.machine()
   room.phase = :packing
   room.keyed.retain(other => other != machine)
@@ -265,7 +282,17 @@ fn erase(edit room: Situation, machine: ItemId) {
 // Every card has to be written again, so those that have gone home are of no more use.
 fn void_key(edit room: Situation) {
   proved require is_sound(room), is_due(room, :void_key)
-  claim is_sound(room)
+  claim is_sound(room) and room.written.is_empty() and room.checked.is_empty()
+  claim every id in old room.struck { room.struck.has(id) }
+  claim identical(room, Situation {
+    ..old room,
+    phase: :unpacking,
+    is_key_spoiled: false,
+    written: room.written,
+    checked: room.checked,
+    struck: room.struck,
+    struck_for: room.struck_for,
+  })
 
   room.phase = :unpacking
   room.is_key_spoiled = false
@@ -280,6 +307,7 @@ fn void_key(edit room: Situation) {
 fn bring_spare(edit room: Situation, struck: ItemId, spare: ItemId) {
   proved require is_sound(room), is_due(room, :bring_spare(struck, spare))
   claim is_sound(room)
+  claim if room.phase == :issuing { room.equipment == old room.equipment }
 
   for edit piece in room.equipment {
     if piece == struck { piece = spare }
@@ -322,6 +350,7 @@ fn resume(edit room: Situation) {
 
 fn rightful_place(room: Situation, id: ItemId) -> Place {
   proved require id < room.ledger.items.size
+  claim never panics
   claim result == :table or result is :held_by(name) and room.ledger.may_hold(name, id)
   claim if is_equipment(room, id) and is_sound(room) { result == :table }
 

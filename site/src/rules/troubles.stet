@@ -1,7 +1,9 @@
 // Damage, failure and loss: what can be reported of an object, and what that changes at once.
 import ./incidents { BadReport, strike }
 import ./ledger { ItemId }
+import ./promises { has_no_overdue_tear, has_same_people, only_puts_down }
 import ./situation { Situation }
+import ./soundness { is_breaking_off, is_sound, only_strikes }
 
 pub table Trouble | label: Str {
   torn            | "Its bag tore in full view"
@@ -31,6 +33,12 @@ pub fn troubles_for(room: Situation, id: ItemId) -> List<Trouble> {
 }
 
 pub fn note_trouble(edit room: Situation, id: ItemId, trouble: Trouble) {
+  proved require is_sound(room)
+  claim if succeeds { is_sound(room) and has_same_people(old room, room) }
+  claim if succeeds { only_puts_down(old room, :trouble(id, trouble, ""), room) }
+  claim if is_breaking_off(old room) { is_breaking_off(room) }
+  claim every other in old room.struck { room.struck.has(other) }
+
   if not can_report(room, id, trouble) { fail BadReport.not_now }
   match trouble {
     :torn => {
@@ -55,11 +63,27 @@ pub fn note_trouble(edit room: Situation, id: ItemId, trouble: Trouble) {
 // A torn bag is only trusted while the room is watching it, and neither a recess nor a call-off
 // stops to change one.
 pub fn settle_tears(edit room: Situation) {
+  proved require is_sound(room)
+  claim is_sound(room) and has_no_overdue_tear(room) and has_same_people(old room, room)
+  claim only_strikes(old room, room)
+  claim every id in old room.struck { room.struck.has(id) }
+  claim every id in old room.torn { room.torn.has(id) or room.struck.has(id) }
+  claim never panics
+
   if room.torn.is_empty() or not (room.halt == :recess or room.is_winding_up()) { return }
-  for id in copy room.torn { give_up_on_tear(edit room, id) }
+  torn = copy room.torn
+  for done, id in torn {
+    invariant is_sound(room) and has_same_people(old room, room) and only_strikes(old room, room)
+    invariant every other in old room.struck + torn[..done] { room.struck.has(other) }
+    invariant every other in room.torn { torn.has(other) }
+
+    give_up_on_tear(edit room, id)
+  }
 }
 
 pub fn give_up_on_tear(edit room: Situation, id: ItemId) {
+  proved require is_sound(room), id < room.ledger.items.size
+
   strike(edit room, id, :torn)
   room.unannounced.push(:left_torn(id))
 }
