@@ -190,6 +190,11 @@ pub fn perform(edit room: Situation, step: Step, number: Seal?) {
   }
 
   prove is_sound(room) by { cases step }
+  prove every id in old room.torn {
+    room.torn.has(id) or room.struck.has(id) or step == :unseal(id)
+  } by {
+    cases step
+  }
 
   // A step may have shown that the spares have run out.
   settle_tears(edit room)
