@@ -7,7 +7,7 @@ import codec
 import json
 import sha256
 import ./ceremony { Ceremony, Record }
-import ./chance { random_ceremony, restless_ceremony }
+import ./chance { random_ceremony, restless_ceremony, unlucky_ceremony }
 import ./edition { Edition }
 import ./helpers { drive, machine, next_step, report, tick }
 import ./steps { Step }
@@ -20,8 +20,9 @@ pub const on_hold: Str = embed "old_records/on_hold.json"
 pub const unwiped: Str = embed "old_records/unwiped.json"
 pub const second_key: Str = embed "old_records/second_key.json"
 
-// This one has the second edition of the script, and those above have the first.
+// These have the second edition of the script, and those above have the first.
 pub const erased_twice: Str = embed "old_records/erased_twice.json"
+pub const damage_and_loss: Str = embed "old_records/damage_and_loss.json"
 
 // What the planner saved while there was only the first.
 pub const draft: Str = embed "old_records/draft.json"
@@ -114,6 +115,14 @@ test "a record in which a key is erased after a void, and another in a call-off"
   expect steps_of(ceremony).count(step => step == :erase(machine)) == 2
 }
 
+test "a record with every kind of damage and loss" {
+  ceremony = opened(damage_and_loss)
+  expect ceremony.room.phase == :closed and ceremony.room.missing.is_empty()
+  expect ceremony.room.struck_for.values() == [:failed, :missing, :damaged, :torn]
+  expect ceremony.room.seats.map(seat => ceremony.room.item(seat.card).name)
+    == ["Card 1", "Card 5", "Card 6", "Card 4"]
+}
+
 // The files above can't have every detour, so this stands for a thousand more. If it fails, the
 // script has changed, and records that were saved before may no longer open. The only other reason
 // is an edit to chance.tests or helpers.tests. Then take the new value, in a commit that leaves the
@@ -130,6 +139,11 @@ test "and so they do when the cards keep changing hands" {
   (edition, expected) =
     each((Edition.first, "47ee5cf0456f40ba"), (Edition.second, "fe7dbf556bc42aec"))
   expect fingerprint(300, seed => restless_ceremony(seed, edition: edition)) == expected
+}
+
+test "and when things tear, fail or go missing" {
+  set_time_limit(120s)
+  expect fingerprint(1000, seed => unlucky_ceremony(seed)) == "b26675e913d97420"
 }
 
 fn fingerprint(count: u32, make: fn(u32) -> Ceremony) -> Text {
