@@ -11,7 +11,7 @@ A read-aloud script for an election key ceremony. It leads the chair one spoken 
 
 **Try a rehearsal** with a made-up cast, which can play itself, or **plan a ceremony** with your own people and seal numbers. Read each step aloud, type any number that's read from a bag, mark who confirms it, and tick it. While a seal is being checked, its number is hidden on the Script screen. If something happens, say so with the buttons below the step. There's no undo, so you see each detour before it goes on the record.
 
-**Custody** has the history of every card, piece of equipment and bag, and **Minutes** has the proceedings to print and sign. The plan and the ceremony are saved in the browser, and a second tab follows along. The ⋯ menu downloads the record, which another browser can open. It also puts a ceremony away, which downloads the record and then asks before removing it. For a real ceremony, the question says how many broken seals that bars in this browser for good. A rehearsal's custody CSV says that it's one in its file name, and in a last column on every row.
+**Custody** has the history of every card, piece of equipment and bag, with a chart that marks what's struck or missing. **Minutes** has the proceedings and a table of every card and piece of equipment, to print and sign. The plan and the ceremony are saved in the browser, and a second tab follows along. The ⋯ menu downloads the record, which another browser can open. It also puts a ceremony away, which downloads the record and then asks before removing it. For a real ceremony, the question says how many numbers that bars in this browser for good: its broken seals, and its damaged and missing bags. A rehearsal's custody CSV says that it's one in its file name, and in a last column on every row.
 
 **There are two editions of the script.** Every ceremony that's begun now has the second, even from a plan that was saved earlier. A record that was saved under the first opens as it was ticked, and goes on by the first. That edition never erases a void key, may hand a deputy a bag on an earlier reading, and gives a free card to the first person listed who has none.
 
@@ -21,9 +21,9 @@ The proofs cover every plan that's accepted, and any run of steps and mishaps, i
 
 | Rule | Proved | Only tested |
 |-|-|-|
-| Every object has exactly one holder or container. | A card or piece of equipment has one place, by its type, and no event adds or loses one. A bag is round one item or has been cut open, never both. Only a bare card can be inside something, and that's open equipment on the table. A step touches one item at most, and a report only moves the cards that someone left behind. | That a step moves the object that its words name, to where they say, and that the room is drawn to match. |
+| Every object has exactly one holder or container. | A card or piece of equipment has one place, by its type, and no event adds or loses one. A bag is round one item or has been cut open, never both. Only a bare card can be inside something, and that's open equipment on the table. A step touches one item at most, and a report only moves the cards that someone left behind, or something that has turned up. | That a step moves the object that its words name, to where they say, and that the room is drawn to match. |
 | No step gives one person enough cards to act alone. | Nobody holds as many cards as the plan's threshold, or has held that many one after another. Blank and struck cards count too. No witness holds a card, and nor does the chair. | That the script finds someone who may take a card if there's anyone, and never picks someone who stood down. |
-| A broken seal's number is never reused. | A number that comes off an item is listed as broken, stays listed, and is never on a bag again in that ceremony. Putting a real ceremony away retires its broken seals in that browser, and a retired number can't go into a plan, or onto a real ceremony's new bag. Nor can a new bag take a number that was read from a wrong seal. | That "0042" and "4-2" are read as 42, and that the planner is given the retired numbers. |
+| A broken seal's number is never reused. | A number that comes off an item is listed as broken, stays listed, and is never on a bag again in that ceremony. Putting a real ceremony away retires its broken seals in that browser, with the number of every bag that was reported torn, damaged or missing, and a retired number can't go into a plan, or onto a real ceremony's new bag. Nor can a new bag take a number that was read from a wrong seal. | That "0042" and "4-2" are read as 42, and that the planner is given the retired numbers. |
 | A step can't be ticked without its witnesses. | Each ticked step was confirmed by the plan's number of witnesses, which is at least one. They have different names, and none was reported to be out of the room. No step moves a card to or from someone's hands, or reads, cuts or changes its bag there, unless they confirm it. Nobody is sworn in unless they confirm that. | That a custodian also confirms the reading or sealing of their card while nobody holds it. That names count as one person if they differ only in capitals, spaces, invisible characters or the form of a letter, apostrophe or hyphen. That the boxes that were marked are the names that are recorded. |
 
 These are proved of the script and its detours:
@@ -33,18 +33,21 @@ These are proved of the script and its detours:
 - **In the second edition, nobody takes a bag on a reading that they didn't confirm.** Whoever comes to hold a bag, or what was in it, confirmed that bag's right number, with no recess since and nobody sworn in for the card since.
 - **In the second edition, no key is made on a machine that holds one.** Nor is a machine put in the safe with a key, and when the ceremony is closed or called off, any machine that still has one is struck.
 - **Only a void key is erased,** or that of a ceremony that's being called off. The machine is open, holds a key and isn't struck. Erasing never counts as the wipe, and the first edition never erases.
-- **At the wipe and at the close, each of the plan's shares has a card of its own.** Each card was written since the key was last made, is in a bag, and isn't struck. Each has had its seal read since the last recess, unless it's out of the room. The close only comes after a wipe, and with the equipment bagged and off the table.
-- **A wrong seal strikes an item for good,** and so does carrying a card off before the wipe. Until all that's struck is out of use, and is in the evidence box or out of the room, no bag is opened, no key is made or written, and the ceremony can't close. That goes for a struck card that's brought back, too. The one exception is in a call-off, which may open a machine that has a key to erase, and no other bag. By then all else in the room is in a bag, and all that's struck is in the evidence box or out of the room.
+- **At the wipe and at the close, each of the plan's shares has a card of its own.** Each card was written since the key was last made, is in a bag, and isn't struck. Each has had its seal read since the last recess, unless it's out of the room. The close only comes after a wipe, and with the equipment bagged and off the table, unless it's missing.
+- **A wrong seal strikes an item for good,** and so does carrying a card off before the wipe. Until all that's struck is in the evidence box, out of the room or missing, and has been replaced if it's still needed, no bag is opened, no key is made or written, and the ceremony can't close. That goes for a struck card that's brought back, too. The one exception is in a call-off, which may open a machine that has a key to erase, and no other bag. By then all else in the room is in a bag, and all that's struck is in the evidence box, out of the room or missing.
+- **Nothing that was found damaged, failed or went missing is used again.** Each such report strikes it for good. A step can take what's struck out of the machine, seal it, quarantine it or name its replacement, and do nothing else with it. No key is made, written or wiped while any equipment in use is struck. At the close, nothing that's struck has a share of the latest key, or is a machine that made that key and wasn't wiped.
+- **While an object is missing, nothing moves it and no step handles it.** Its place and its bag stay as they were until it's reported found, and no card is taken out of a machine that's missing. Nothing counts as missing unless it was reported so.
+- **A torn bag is cut open or struck before the script goes on.** Until then no key is made, written or wiped, no card is handed over, and the ceremony can't close. None stays torn and unstruck once a recess is called, the ceremony is being called off, or its holder leaves with it. A card that's carried off with no bag is struck too, even after the wipe.
 - **A written card, or the equipment that's making the key, is only replaced once that key is void.** A share is only written while a key has been made, and not voided, wiped or erased since.
-- **Everything in the room is in a bag** when someone is sworn in, a card is handed over, a recess is taken or the ceremony is called off.
+- **Everything in the room is in a bag** when someone is sworn in, a card is handed over, a recess is taken or the ceremony is called off. What's missing doesn't count as being in the room.
 
-It's also proved that a ceremony's log only grows, that it keeps its record's edition, that a refused event changes nothing, that adding to a record only appends an event that the rules have just accepted, and that playing one back skips nothing. What's saved is only added to or removed if it's the record that the tab names. The stand-in cast is proved to offer no confirmation for a real ceremony, and the planner to keep the threshold and the number of witnesses that were chosen. The page is proved to ask before it puts a ceremony away, and to have started a download of that very record if it's a real one. Given an item's place and seal at each moment, the stays in its chart are proved to match them, with no gap or overlap.
+It's also proved that a ceremony's log only grows, that it keeps its record's edition, that a refused event changes nothing, that adding to a record only appends an event that the rules have just accepted, and that playing one back skips nothing. What's saved is only added to or removed if it's the record that the tab names. The stand-in cast is proved to offer no confirmation for a real ceremony, and the planner to keep the threshold and the number of witnesses that were chosen. The page is proved to ask before it puts a ceremony away, and to have started a download of that very record if it's a real one. Given an item's place, its seal and whether it's struck or missing at each moment, the stays in its chart are proved to match them, with no gap or overlap.
 
 All the rest is only tested:
 
-- **Random ceremonies** have random casts, equipment, spares and mishaps, also inside detours. An observer who keeps their own notes checks each against the decisions below. These tests are what show that a ceremony comes to an end, that a departure brings in a deputy, that the right person is chosen, that erasing waits for the cards to be sealed and, after a void, for all the equipment to be open, that each card ends with its custodian, that nothing is voided or called off needlessly, and that choosing a step never looks up an item that isn't there. They also check each step's words, the warning before each mishap, the machines that the minutes' outcome names, and every history at every moment, with what's out of the room or struck.
-- **Older records.** Seven records of the first edition and one of the second, in site/src/rules/old_records, have to go on opening. Fingerprints of 1,300 random ceremonies in each edition change if their order of steps does, and another covers 200 of the first edition's histories. A change to a detour that's rarer than that could still get by. The compiler checks the saved types against saved/.
-- **The page** is tested for saving each step that the rules accept, a second tab, one that has fallen behind, the planner, the edition that a new ceremony gets, the hidden number, the question before putting a ceremony away, and the chart, tables, dates and CSV.
+- **Random ceremonies** have random casts, equipment, spares and mishaps, damage and loss among them, also inside detours. An observer who keeps their own notes checks each against the decisions below. These tests are what show that a ceremony comes to an end, that a departure brings in a deputy, that the right person is chosen, that the right people stand down, that just the right reports are offered, that a tear strikes nothing needlessly, that erasing waits for the cards to be sealed and, after a void, for all the equipment to be open, that each card ends with its custodian, that nothing is voided or called off needlessly, and that choosing a step never looks up an item that isn't there. They also check each step's words, the warning before each mishap, the machines and missing objects that the minutes' outcome names, and every history at every moment, with what's out of the room or struck.
+- **Older records.** Seven records of the first edition and two of the second, in site/src/rules/old_records, have to go on opening. Fingerprints of 1,300 random ceremonies in each edition, and of 1,000 with damage and loss, change if their order of steps does, and another covers 200 of the first edition's histories. A change to a detour that's rarer than that could still get by. The compiler checks the saved types against saved/.
+- **The page** is tested for saving each step that the rules accept, a second tab, one that has fallen behind, the planner, the edition that a new ceremony gets, the hidden number, the reports of damage or loss, the question before putting a ceremony away, and the chart, tables, dates and CSV.
 
 A plan, and each event of a record that's opened, is checked at run time. The proofs say what follows once those checks have passed.
 
@@ -57,7 +60,7 @@ Check these against your own election's procedures. They describe the second edi
 - **A card leaves the room before the machine is wiped.** It's struck and replaced in the same way, and so is its custodian. After the wipe, a custodian may take their card home.
 - **Something that had a part in the key is struck.** The key is void, and every card is written again. A card that has gone home is struck then too, but its custodian doesn't stand down. If the machine still holds the key, that's erased once the equipment is open again, as the last step before returning to the script.
 - **The ceremony is called off,** by the chair or for lack of a spare. If the machine holds a key, that's erased before it goes in the safe. An open one is erased once the cards are sealed. A bagged one is opened once all that's struck is set aside and its seal has been read, and is then bagged afresh. No other bag is opened, and whoever holds a card keeps it. Erasing isn't the closing wipe, so a card that leaves the room afterward is still struck. With too few spare cards for several that are lost, the lack is only acted on once those spares have been brought in.
-- **A machine that's struck** is never opened, so it keeps any key that it has. Once it's in the evidence box, the minutes' outcome says so, in either edition.
+- **A machine that's struck** is never opened, so it keeps any key that it has. The minutes' outcome says so, in either edition.
 - **A witness leaves.** That's announced. While there are too few, nothing can be ticked, not even a step that seals something, or a call-off. An observer can be signed in as a witness.
 - **A recess** seals everything, and the seals of all that's in use are read again afterward, apart from equipment that's finished with.
 - **The safe, the table and the evidence box count as containers.** The chair bags and fetches things in full view, and is never recorded as holding one.
@@ -74,7 +77,7 @@ The chair can report any object that's in the room and not in the evidence box, 
 | It's missing | Anything but a card in the machine, or the machine with a card in it | It's struck and replaced, and whoever held it stands down. It stays on the record where it last was. |
 | It has turned up | Anything that's missing | It's put on the table, sealed if it's bare, and quarantined. |
 
-The key is void just when it would be for a wrong seal. What's already struck can only be reported missing or found. A struck spare that wasn't in use isn't replaced, and no longer counts as a spare. Equipment that's struck after the wipe voids nothing, and needs no spare unless a new key has to be made. Putting a real ceremony away bars the numbers of its damaged and missing bags.
+The key is void just when it would be for a wrong seal. What's already struck can only be reported missing or found. A struck spare that wasn't in use isn't replaced, and no longer counts as a spare. Equipment that's struck after the wipe voids nothing, and needs no spare unless a new key has to be made. Putting a real ceremony away bars the numbers of its damaged and missing bags. The histories and the CSV say what was wrong, and the minutes' outcome names all that's still missing, with its last place.
 
 Two rules must always hold. Nothing that was found damaged, failed or went missing is ever used again, and no ceremony closes on a key that such an object holds, whole or in part. While an object is missing, nothing moves it and no step asks anyone to handle it.
 
@@ -84,19 +87,19 @@ The ticket left these open, so check them too:
 - **A bag that was sealed for a recess** was sealed after that was called, so it can be reported torn in full view after the break, even before it's read again.
 - **A torn bag is changed** after any deputy is sworn in, and before any card is handed over. A card that leaves the room while it's out of its bag is struck, even after the wipe.
 - **A bag that went missing** is barred even if it turns up, and so is a torn one that was never changed.
-- **Whoever loses a card that's already struck,** or carries off one that failed before the wipe, stands down.
+- **Whoever loses a card that's already struck** stands down, and so does whoever carries off a failed card before the wipe. The minutes' table gives the first reason for which something was struck.
 
 ## What it can't do
 
-There's no button for replacing the chair, for someone who takes one of their two cards, or for a thing that goes missing from the table or the machine. A seal's number has up to 12 digits, and one with letters is refused, since leaving them out would make A17 and B17 one seal.
+There's no button for replacing the chair, for someone who takes one of their two cards, or for a card that goes missing from inside the machine. What turns up is taken to be in the bag that it was lost in, if it had one. Nothing can be reported once the ceremony is over. A seal's number has up to 12 digits, and one with letters is refused, since leaving them out would make A17 and B17 one seal.
 
-In a first-edition record, the chair still starts the machine "with nothing stored on it" after a void, and the minutes don't say that a call-off left a key on the machine in the safe. A version of the page from before the second edition can't open what this one has saved. A number is only hidden during its own check, and only on the Script screen.
+In a first-edition record, the chair still starts the machine "with nothing stored on it" after a void, and the minutes don't say that a call-off left a key on the machine in the safe. A version of the page from before the second edition can't open what this one has saved, and one from before “Damage or loss” can't open a record that has such a report. A number is only hidden during its own check, and only on the Script screen.
 
-It takes the chair's word for who confirmed a step, so the signed minutes are the evidence. A record that's opened is played back through the rules, and refused if it breaks one, but it isn't signed, so an edit that keeps the rules goes unnoticed. A record doesn't keep the words that were read, so its minutes are printed in the current version's. Only the browser that put a ceremony away knows its broken seals, until its storage is cleared, and the plan in a record that's opened isn't checked against them. So practice with **Rehearse it first**, which retires nothing. One person under two different names, or with a look-alike letter from another alphabet, counts as two.
+It takes the chair's word for who confirmed a step, so the signed minutes are the evidence. A record that's opened is played back through the rules, and refused if it breaks one, but it isn't signed, so an edit that keeps the rules goes unnoticed. A record doesn't keep the words that were read, so its minutes are printed in the current version's. Only the browser that put a ceremony away knows its barred numbers, until its storage is cleared, and the plan in a record that's opened isn't checked against them. So practice with **Rehearse it first**, which retires nothing. One person under two different names, or with a look-alike letter from another alphabet, counts as two.
 
 ## The code
 
-In site/src, rules/ has the ledger, the steps and the detours, words/ turns those into sentences and histories, and views/ draws them. session.stet keeps the record, by the rules in rules/saved.stet. Begin with rules/ledger.stet and rules/script.stet. What's proved of the script is in rules/promises.stet and the claims in rules/ceremony.stet, and rules/soundness.stet has the facts that those proofs rest on.
+In site/src, rules/ has the ledger, the steps and the detours, words/ turns those into sentences and histories, and views/ draws them. session.stet keeps the record, by the rules in rules/saved.stet. Begin with rules/ledger.stet and rules/script.stet. Damage and loss are in rules/troubles.stet. What's proved of the script is in rules/promises.stet and the claims in rules/ceremony.stet, and rules/soundness.stet has the facts that those proofs rest on.
 
 The page uses Stet's look, data table, dialogs, tabs, menus, toasts, tooltips, avatars, icons and file button. It leaves out these:
 
