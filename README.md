@@ -35,7 +35,7 @@ These are proved of the script and its detours:
 - **Only a void key is erased,** or that of a ceremony that's being called off. The machine is open, holds a key and isn't struck. Erasing never counts as the wipe, and the first edition never erases.
 - **At the wipe and at the close, each of the plan's shares has a card of its own.** Each card was written since the key was last made, is in a bag, and isn't struck. Each has had its seal read since the last recess, unless it's out of the room. The close only comes after a wipe, and with the equipment bagged and off the table, unless it's missing.
 - **A wrong seal strikes an item for good,** and so does carrying a card off before the wipe. Until all that's struck is in the evidence box, out of the room or missing, and has been replaced if it's still needed, no bag is opened, no key is made or written, and the ceremony can't close. That goes for a struck card that's brought back, too. The one exception is in a call-off, which may open a machine that has a key to erase, and no other bag. By then all else in the room is in a bag, and all that's struck is in the evidence box, out of the room or missing.
-- **Nothing that was found damaged, failed or went missing is used again.** Each such report strikes it for good. A step can take what's struck out of the machine, seal it, quarantine it or name its replacement, and do nothing else with it. No key is made, written or wiped while any equipment in use is struck. At the close, nothing that's struck has a share of the latest key, or is a machine that made that key and wasn't wiped.
+- **Nothing that was found damaged, failed or went missing is used again.** Each such report strikes it for good. The only steps that handle what's struck are taking a card out of the machine, sealing and quarantining. No key is made, written or wiped while any equipment in use is struck. At the close, nothing that's struck has a share of the latest key, or is a machine that made that key and wasn't wiped.
 - **While an object is missing, nothing moves it and no step handles it.** Its place and its bag stay as they were until it's reported found, and no card is taken out of a machine that's missing. Nothing counts as missing unless it was reported so.
 - **A torn bag is cut open or struck before the script goes on.** Until then no key is made, written or wiped, no card is handed over, and the ceremony can't close. None stays torn and unstruck once a recess is called, the ceremony is being called off, or its holder leaves with it. A card that's carried off with no bag is struck too, even after the wipe.
 - **A written card, or the equipment that's making the key, is only replaced once that key is void.** A share is only written while a key has been made, and not voided, wiped or erased since.

@@ -156,6 +156,7 @@ pub fn strike(edit room: Situation, id: ItemId, cause: Cause) {
       and room.torn.has(other) == (other != id and (old room.torn).has(other))
   }
 
+  // Carrying off a card that's already in doubt changes nothing, but a failed one wasn't in doubt.
   if cause == :carried_off and room.struck.has(id) and room.struck_for.get(id) != :failed { return }
   if not room.struck.has(id) {
     room.struck.push(id)

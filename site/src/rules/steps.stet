@@ -190,11 +190,6 @@ pub fn perform(edit room: Situation, step: Step, number: Seal?) {
   }
 
   prove is_sound(room) by { cases step }
-  prove every id in old room.torn {
-    room.torn.has(id) or room.struck.has(id) or step == :unseal(id)
-  } by {
-    cases step
-  }
 
   // A step may have shown that the spares have run out.
   settle_tears(edit room)
@@ -204,6 +199,7 @@ fn check_seal(edit room: Situation, id: ItemId, reading: Seal) {
   proved require is_sound(room), is_due(room, :check_seal(id))
   claim succeeds and is_sound(room)
   claim never panics
+  claim every other in old room.torn { room.torn.has(other) or room.struck.has(other) }
   claim if is_breaking_off(old room) { is_breaking_off(room) }
   claim reading == (old room).ledger.items[id].seal or room.struck.has(id)
   claim every other in room.checked {
@@ -227,6 +223,7 @@ fn unseal(edit room: Situation, id: ItemId) {
   proved require is_sound(room), is_due(room, :unseal(id))
   claim succeeds and is_sound(room)
   claim never panics
+  claim every other in old room.torn { room.torn.has(other) or other == id }
 
   place = rightful_place(room, id)
 
