@@ -15,6 +15,16 @@ A read-aloud script for an election key ceremony. It leads the chair one spoken 
 
 **There are two editions of the script.** Every ceremony that's begun now has the second, even from a plan that was saved earlier. A record that was saved under the first opens as it was ticked, and goes on by the first. That edition never erases a void key, may hand a deputy a bag on an earlier reading, and gives a free card to the first person listed who has none.
 
+## Seal numbers
+
+A seal's number has up to 16 letters and digits, with spaces or dashes anywhere. The letters are A to Z, in either case, and at least one digit is from 1 to 9. Anything else is refused wherever it's typed, and can't go on the record as a wrong seal.
+
+A bag keeps its number as it was typed in the plan, or under "Number on the new bag", with its zeros and dashes. It's only put in capitals and trimmed, and each run of spaces is made one. The spoken lines, the room, the histories, the minutes and the CSV show it that way, whole. The chart may shorten it.
+
+Two numbers are the same if they have the same letters and digits in the same order, whatever their capitals, spaces and dashes. Zeros at the front of a number with no letters don't matter. Every other letter and digit does, and O isn't 0. That decides whether a reading or a read-back is right, and whether a number has been used or barred. The minutes give a right reading as the bag's own number is written, and a wrong one as it was typed, tidied in the same way.
+
+Two rules must always hold. A bag's number is written the same way wherever it's shown whole. Every saved plan and record still opens, and a record has the minutes and histories that it had.
+
 ## The rules, and what's proved
 
 The proofs cover every plan that's accepted, and any run of steps and mishaps, in both editions unless they say otherwise. They're about what's on the record, and stop where that's turned into words, pictures or JSON.
@@ -71,7 +81,7 @@ The chair can report any object that's in the room and not in the evidence box, 
 
 | What's wrong | It's offered for | What follows |
 |-|-|-|
-| Its bag tore in full view | A bag that was sealed or read right since the last recess was called, and hasn't left the room since | Nothing is struck. Once all that's struck is dealt with, its seal is read, and it's unsealed and sealed afresh. If a recess or a call-off comes before it's unsealed, or it leaves the room, it counts as found damaged. |
+| Its bag tore in full view | A bag that was sealed or read right since the last recess was called, and hasn't left the room since. Once that recess has been taken, it has to have been sealed or read right since the break | Nothing is struck. Once all that's struck is dealt with, its seal is read, and it's unsealed and sealed afresh. If a recess or a call-off comes before it's unsealed, or it leaves the room, it counts as found damaged. |
 | Its bag was found damaged | Any bag | All that follows a wrong seal. |
 | It doesn't work | Anything that's out of its bag | It's struck, sealed, quarantined and replaced. Nobody stands down, but a card still counts among those that its custodian has held. A machine is never wiped or erased. |
 | It's missing | Anything but a card in the machine, or the machine with a card in it | It's struck and replaced, and whoever held it stands down. It stays on the record where it last was. |
@@ -84,14 +94,14 @@ Two rules must always hold. Nothing that was found damaged, failed or went missi
 The ticket left these open, so check them too:
 
 - **A bag that tears once a recess or a call-off is under way** counts as found damaged at once. That includes a call-off for lack of a spare. Whenever a tear comes to count as damage, that's announced as a step of its own.
-- **A bag that was sealed for a recess** was sealed after that was called, so it can be reported torn in full view after the break, even before it's read again.
+- **A bag that was sealed for a recess** wasn't watched during the break, so it can't be reported torn in full view until it has been read right or sealed again. An earlier version allowed that report, and a record that has one still opens.
 - **A torn bag is changed** after any deputy is sworn in, and before any card is handed over. A card that leaves the room while it's out of its bag is struck, even after the wipe.
 - **A bag that went missing** is barred even if it turns up, and so is a torn one that was never changed.
 - **Whoever loses a card that's already struck** stands down, and so does whoever carries off a failed card before the wipe. The minutes' table gives the first reason for which something was struck.
 
 ## What it can't do
 
-There's no button for replacing the chair, for someone who takes one of their two cards, or for a card that goes missing from inside the machine. What turns up is taken to be in the bag that it was lost in, if it had one. Nothing can be reported once the ceremony is over. A seal's number has up to 12 digits, and one with letters is refused, since leaving them out would make A17 and B17 one seal.
+There's no button for replacing the chair, for someone who takes one of their two cards, or for a card that goes missing from inside the machine. What turns up is taken to be in the bag that it was lost in, if it had one. Nothing can be reported once the ceremony is over.
 
 In a first-edition record, the chair still starts the machine "with nothing stored on it" after a void, and the minutes don't say that a call-off left a key on the machine in the safe. A version of the page from before the second edition can't open what this one has saved, and one from before “Damage or loss” can't open a record that has such a report. A number is only hidden during its own check, and only on the Script screen.
 
