@@ -23,11 +23,12 @@ pub const second_key: Str = embed "old_records/second_key.json"
 // These have the second edition of the script, and those above have the first.
 pub const erased_twice: Str = embed "old_records/erased_twice.json"
 pub const damage_and_loss: Str = embed "old_records/damage_and_loss.json"
+pub const torn_after_recess: Str = embed "old_records/torn_after_recess.json"
 
 // What the planner saved while there was only the first.
 pub const draft: Str = embed "old_records/draft.json"
 
-fn opened(saved: Str) -> Ceremony {
+pub fn opened(saved: Str) -> Ceremony {
   json.decode<Record>(saved).replay() else panic("the rules refuse an old record")
 }
 
@@ -121,6 +122,14 @@ test "a record with every kind of damage and loss" {
   expect ceremony.room.struck_for.values() == [:failed, :missing, :damaged, :torn]
   expect ceremony.room.seats.map(seat => ceremony.room.item(seat.card).name)
     == ["Card 1", "Card 5", "Card 6", "Card 4"]
+}
+
+test "a record in which a bag tore in full view just after a recess still has its key" {
+  ceremony = opened(torn_after_recess)
+  expect ceremony.log[16].event.action is :tick(ticked) and ticked.step == :adjourn
+  expect ceremony.log[17].event.action == :report(:trouble(machine, :torn, ""))
+  expect ceremony.room.phase == :closed and ceremony.room.struck.is_empty()
+  expect steps_of(ceremony).count(step => step == :make_key) == 1
 }
 
 // The files above can't have every detour, so this stands for a thousand more. If it fails, the

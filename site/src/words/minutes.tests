@@ -1,5 +1,11 @@
+import codec
+import sha256
 import ../rules/chance { ceremonies }
 import ../rules/edition { Edition }
+import ../rules/helpers { card_1, finish }
+import ../rules/old_records { opened }
+import ../rules/rehearsal { sample_plan }
+import ./histories { as_csv, histories }
 
 test "the outcome names what's missing, and each struck machine that wasn't cleared of its key" (
   seed: u32,
@@ -26,4 +32,37 @@ test "the outcome names what's missing, and each struck machine that wasn't clea
       expect said.contains("{name} is missing") == is_missing
     }
   }
+}
+
+// Stands for every word of the minutes, their table and the histories.
+fn fingerprint(ceremony: Ceremony) -> Text {
+  var hash = sha256.Sha256()
+  for it in minutes(ceremony) {
+    hash.add("{it.number else 0}|{it.title}|{it.speech}|{it.reading}|{it.signers}|{it.note}\n")
+  }
+
+  for it in inventory(ceremony.room) {
+    hash.add("{it.name}|{it.place}|{it.seal}|{it.why_struck}\n")
+  }
+
+  hash.add(outcome(ceremony.room) + as_csv(histories(ceremony), false))
+  codec.hex(hash.digest()[..4])
+}
+
+// These were taken while a seal's number could only be digits.
+test "each record that was saved earlier has the minutes and histories that it had" {
+  records = [
+    old_records.smooth, old_records.eventful, old_records.no_spare, old_records.called_off,
+    old_records.on_hold, old_records.unwiped, old_records.second_key, old_records.erased_twice,
+    old_records.damage_and_loss, old_records.torn_after_recess,
+  ]
+  expect records.map(saved => fingerprint(opened(saved))).join(" ")
+    == "11b01e9e 30c70fe4 a69fae31 1015b85a f556f1a6 328f3962 9bfd4fab b5b853ea 0fa30e33 5ce0a19b"
+}
+
+test "and so has a smooth rehearsal" {
+  var ceremony = Ceremony(sample_plan)
+  finish(edit ceremony)
+  expect ceremony.steps_done() == 37 and inventory(ceremony.room)[card_1].seal == "70001"
+  expect fingerprint(ceremony) == "7c3971f7"
 }
