@@ -10,13 +10,14 @@ import ./promises {
   earns_phase, follows_the_door, has_consent, has_same_people, holds_key, is_bagged, is_key_live,
   is_read, is_safe, is_vouched_for, leaves_no_key, only_puts_down, takes_no_bag_unheard, was_heard,
   was_written, closes_on_a_good_key, handles_nothing_missing, has_no_overdue_tear, heeds_report,
-  holds_latest_key, is_finding, uses_nothing_struck, waits_for_tears,
+  holds_latest_key, is_finding, uses_nothing_struck, waits_for_tears, was_watched,
 }
 import ./script { next_cue }
 import ./seals { Seal }
 import ./situation { Situation }
 import ./soundness { can_be_taken, is_sound }
 import ./steps { Step, keeper_for, perform }
+import ./troubles { Trouble, can_report }
 
 pub data Tick { step: Step, signers: List<Name>, number: Seal? = none }
 pub type Action = tick(Tick) | report(Report)
@@ -240,6 +241,28 @@ pub fn Ceremony.spoiled_bags(self) -> List<Seal> {
   found
 }
 
+// Nobody watches a bag during a recess, even one that was sealed for it.
+fn Ceremony.is_unwatched(self, id: ItemId) -> Bool {
+  claim result == not was_watched(@log, id)
+
+  for entry in reverse @log {
+    :tick(tick) = entry.event.action else continue
+    if tick.step == :adjourn { return true }
+    if tick.step == :seal(id) { return false }
+    if tick.step == :check_seal(id) and tick.number == entry.before.item(id).seal { return false }
+  }
+
+  false
+}
+
+pub fn Ceremony.offers(self, id: ItemId, trouble: Trouble) -> Bool {
+  can_report(@room, id, trouble) and not (trouble == :torn and @is_unwatched(id))
+}
+
+pub fn Ceremony.troubles_for(self, id: ItemId) -> List<Trouble> {
+  Trouble.all.filter(trouble => @offers(id, trouble))
+}
+
 pub fn Ceremony.lacks_witnesses(self) -> Bool {
   @room.people.count(it => it.role == :witness and it.is_present) < @plan.witnesses_needed
 }
@@ -285,10 +308,19 @@ pub fn Record.add(edit self, event: Event) -> Bool {
     }
   }
 
+  // A bag that was left for a recess can't tear in full view until it's been read right or sealed.
+  claim if result and event.action is :report(:trouble(id, :torn, _)) {
+    (old self).replay() is some(before) and was_watched(before.log, id)
+  }
+
   var ceremony = @replay() else return false
 
-  // This isn't one of `Ceremony.record`'s rules, since older records may break it and have to open.
+  // These aren't among `Ceremony.record`'s rules, since older records may break them and must open.
   if event.new_seal() is some(seal) and ceremony.numbers_read().has(seal) { return false }
+  if event.action is :report(:trouble(id, trouble, _)) and not ceremony.offers(id, trouble) {
+    return false
+  }
+
   ceremony.record(event) catch _ { return false }
   @events.push(event)
   true

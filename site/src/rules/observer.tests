@@ -23,6 +23,8 @@ type Notes {
   // What has been in full view since it was sealed or read, and which of those bags have torn.
   watched: Set<ItemId> = Set(),
   torn: Set<ItemId> = Set(),
+  // What was sealed for a recess, and hasn't been read right or sealed since the break.
+  left_alone: Set<ItemId> = Set(),
   failed: Set<ItemId> = Set(),
   lost: Set<ItemId> = Set(),
   stood_down: Set<Name> = Set(),
@@ -40,13 +42,15 @@ type Notes {
 pub fn observe(ceremony: Ceremony) {
   rooms = ceremony.log.map(entry => entry.before) + [ceremony.room]
   var notes = Notes(ceremony.plan, rooms[0])
+  var so_far = Ceremony(ceremony.plan, edition: ceremony.room.edition)
   for at, entry in ceremony.log {
     (before, after) = (rooms[at], rooms[at + 1])
     if next_cue(before)?.step is some(:await_deputy(card)) {
       expect not before.people.any(person => notes.may_take(before, person.name, card))
     }
 
-    notes.expect_offers(before)
+    notes.expect_offers(so_far)
+    so_far.record(entry.event)
     match entry.event.action {
       :report(report) => notes.hear(before, report, after)
       :tick(tick) => {
@@ -130,8 +134,10 @@ fn Notes.hear_of(edit self, room: Situation, id: ItemId, trouble: Trouble) {
   }
 }
 
-// The chair is offered just the reports that the README's table gives.
-fn Notes.expect_offers(self, room: Situation) {
+// The chair is offered just the reports that the README's table gives. An older record may also
+// have a tear in a bag that was left alone for a recess.
+fn Notes.expect_offers(self, ceremony: Ceremony) {
+  room = ceremony.room
   for id, item in room.ledger.items {
     is_here = not @is_aside(room, id)
     is_good = is_here and not @doubted.has(id)
@@ -146,6 +152,8 @@ fn Notes.expect_offers(self, room: Situation) {
       }
 
       expect can_report(room, id, trouble) == (applies and room.edition != :first)
+      is_unseen = trouble == :torn and @left_alone.has(id)
+      expect ceremony.offers(id, trouble) == (applies and room.edition != :first and not is_unseen)
     }
   }
 }
@@ -193,6 +201,7 @@ fn Notes.see(edit self, before: Situation, tick: Tick) {
     :check_seal(id) if tick.number == before.item(id).seal => {
       _ = @trusted.add(id)
       _ = @watched.add(id)
+      _ = @left_alone.swap_remove(id)
       @listeners[id] = tick.signers
     }
     :check_seal(id) => {
@@ -203,6 +212,7 @@ fn Notes.see(edit self, before: Situation, tick: Tick) {
     :seal(id) => {
       _ = @trusted.swap_remove(id)
       _ = @watched.add(id)
+      _ = @left_alone.swap_remove(id)
     }
     :surrender(id) => _ = @trusted.swap_remove(id)
     :make_key => {
@@ -228,7 +238,7 @@ fn Notes.see(edit self, before: Situation, tick: Tick) {
       @custodians[card] = successor
       @listeners[card] = []
     }
-    :adjourn => (@trusted, @is_recess_due) = (Set<ItemId>(), false)
+    :adjourn => (@trusted, @left_alone, @is_recess_due) = (Set<ItemId>(), @watched, false)
     else => {}
   }
 }

@@ -341,6 +341,21 @@ pub spec fn was_heard(log: [Entry], id: ItemId, seal: Seal?, name: Name) -> Bool
   }
 }
 
+// After each recess that was taken, the item's bag was read right, or it was sealed in a new one.
+pub spec fn was_watched(log: [Entry], id: ItemId) -> Bool {
+  every at, entry in log {
+    if entry.event.action is :tick(tick) and tick.step == :adjourn {
+      any later in at + 1..log.size { shows_bag_whole(log[later], id) }
+    }
+  }
+}
+
+spec fn shows_bag_whole(entry: Entry, id: ItemId) -> Bool {
+  :tick(tick) = entry.event.action else return false
+  tick.step == :seal(id)
+    or (tick.step == :check_seal(id) and tick.number == entry.before.ledger.items.get(id)?.seal)
+}
+
 // A key was made on this machine, which hasn't been wiped or erased since.
 pub spec fn holds_key(log: [Entry], id: ItemId?) -> Bool {
   latest = log.last() else return false

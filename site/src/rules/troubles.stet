@@ -13,6 +13,7 @@ pub table Trouble | label: Str {
   found           | "It has turned up"
 }
 
+// Whether a record may have this report. `Ceremony.offers` says whether one can be made now.
 pub fn can_report(room: Situation, id: ItemId, trouble: Trouble) -> Bool {
   if room.edition == :first or id >= room.ledger.items.size { return false }
   if room.missing.has(id) { return trouble == :found }
@@ -26,10 +27,6 @@ pub fn can_report(room: Situation, id: ItemId, trouble: Trouble) -> Bool {
     :damaged => room.is_sealed(id)
     :failed => not room.is_sealed(id)
   }
-}
-
-pub fn troubles_for(room: Situation, id: ItemId) -> List<Trouble> {
-  Trouble.all.filter(trouble => can_report(room, id, trouble))
 }
 
 pub fn note_trouble(edit room: Situation, id: ItemId, trouble: Trouble) {

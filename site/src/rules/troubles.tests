@@ -1,7 +1,7 @@
 import ../words/lines { Line, line_for }
 import ../words/minutes { outcome }
 import ../words/outline { consequence_of }
-import ./ceremony { Ceremony }
+import ./ceremony { Ceremony, Event }
 import ./forecast { forecast }
 import ./helpers {
   card_1, card_2, card_3, card_4, card_5, card_6, drive, finish, go_to, machine, next_step, report,
@@ -49,7 +49,7 @@ fn stood_down(ceremony: Ceremony) -> List<Text> {
   ceremony.room.people.filter(person => person.is_stood_down).map(person => person.name)
 }
 
-fn offered(ceremony: Ceremony, id: ItemId) -> List<Trouble> { troubles_for(ceremony.room, id) }
+fn offered(ceremony: Ceremony, id: ItemId) -> List<Trouble> { ceremony.troubles_for(id) }
 
 test "a card that fails at its writing is replaced, and still counts for its custodian" {
   var ceremony = after(:write_share(card_2), card_2, :failed)
@@ -313,12 +313,30 @@ test "a tear is only in full view if the bag has been watched since it was seale
   expect offered(ceremony, card_3) == [:damaged, :missing]
   report(edit ceremony, :recess)
   go_to(edit ceremony, :check_seal(machine))
-  expect not offered(ceremony, card_1).has(:torn) and offered(ceremony, machine).has(:torn)
+  expect not offered(ceremony, card_1).has(:torn) and not offered(ceremony, machine).has(:torn)
   go_to(edit ceremony, :close)
   expect offered(ceremony, card_1).has(:torn)
   report(edit ceremony, :left("Amara Okafor", true))
   report(edit ceremony, :returned("Amara Okafor"))
   expect not offered(ceremony, card_1).has(:torn)
+}
+
+fn can_add_tear(ceremony: Ceremony, id: ItemId) -> Bool {
+  var record = ceremony.to_record()
+  record.add(Event { at: Clock.now(), action: :report(:trouble(id, :torn, "")) })
+}
+
+test "after a recess, a tear can only be added once the bag has been read right or sealed" {
+  var ceremony = at_step(:check_seal(card_2))
+  report(edit ceremony, :recess)
+  go_to(edit ceremony, :adjourn)
+  expect can_add_tear(ceremony, machine)
+  tick(edit ceremony)
+  expect not can_add_tear(ceremony, machine) and not can_add_tear(ceremony, drive)
+  tick(edit ceremony)
+  expect can_add_tear(ceremony, machine) and not can_add_tear(ceremony, drive)
+  go_to(edit ceremony, :check_seal(card_3))
+  expect can_add_tear(ceremony, card_2) and not can_add_tear(ceremony, card_1)
 }
 
 test "a recess before a torn bag is opened strikes its card, and the chair is warned" {

@@ -188,6 +188,30 @@ test "a recess's preview warns that a torn bag will count as damaged" {
   expect tab.has_text(css("dialog .alert"), "The key will be void")
 }
 
+fn offers_for(tab: BrowserTab, object: Str) -> Text {
+  tab.click("Damage or loss")
+  tab.type("Which object?", object)
+  offered = tab.texts(css("dialog fieldset label")).join("|")
+  tab.click("Cancel")
+  offered
+}
+
+test "a bag that was sealed for a recess can't tear in full view until it's been read again" {
+  set_time_limit(120s)
+  var ceremony = Ceremony(sample_plan)
+  go_to(edit ceremony, :check_seal(card_2))
+  report(edit ceremony, :recess)
+  go_to(edit ceremony, :adjourn)
+  tab = open_on(ceremony)
+  sign_and_tick(tab)
+  unwatched = "Its bag was found damaged|It's missing"
+  expect offers_for(tab, "Key machine") == unwatched
+  tab.click("Hear the right number")
+  sign_and_tick(tab)
+  expect offers_for(tab, "Key machine") == "Its bag tore in full view|{unwatched}"
+  expect offers_for(tab, "Boot drive") == unwatched
+}
+
 test "a report that another tab has overtaken can't be made" {
   set_time_limit(120s)
   tab = open_at(:check_seal(card_2))
