@@ -7,6 +7,10 @@ import ./rules/plan { Plan }
 import ./rules/rehearsal { sample_plan }
 import ./rules/steps { Step }
 
+// How each refusal of a seal's number ends.
+pub const allowed = "up to 16 letters (A to Z) and digits, with at least one digit from 1 to 9. "
+  + "Spaces and dashes may go anywhere."
+
 pub fn saved_text(ceremony: Ceremony) -> Text {
   `{"record":` + json.encode(ceremony.to_record()) + "}"
 }

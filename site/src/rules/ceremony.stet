@@ -13,7 +13,7 @@ import ./promises {
   holds_latest_key, is_finding, uses_nothing_struck, waits_for_tears, was_watched,
 }
 import ./script { next_cue }
-import ./seals { Seal }
+import ./seals { Seal, is_same_seal }
 import ./situation { Situation }
 import ./soundness { can_be_taken, is_sound }
 import ./steps { Step, keeper_for, perform }
@@ -138,7 +138,7 @@ pub fn Ceremony.record(edit self, event: Event) {
   // A wrong seal, or being carried off before the wipe, strikes an item for good.
   claim every id in old @room.struck { @room.struck.has(id) }
   claim if succeeds and event.action is :tick(tick) and tick.step is :check_seal(id) {
-    tick.number == (old @room).item(id).seal or @room.struck.has(id)
+    is_same_seal(tick.number, (old @room).item(id).seal) or @room.struck.has(id)
   }
 
   claim if succeeds and event.action is :report(:left(name, true)) and old @room.phase != :packing {
@@ -249,7 +249,9 @@ fn Ceremony.is_unwatched(self, id: ItemId) -> Bool {
     :tick(tick) = entry.event.action else continue
     if tick.step == :adjourn { return true }
     if tick.step == :seal(id) { return false }
-    if tick.step == :check_seal(id) and tick.number == entry.before.item(id).seal { return false }
+    if tick.step == :check_seal(id) and is_same_seal(tick.number, entry.before.item(id).seal) {
+      return false
+    }
   }
 
   false
@@ -304,7 +306,7 @@ pub fn Record.add(edit self, event: Event) -> Bool {
   // A new bag's number hasn't been read out before, even from a bag that should have had another.
   claim if result and event.action is :tick(sealing) and sealing.step is :seal(_) {
     every earlier in old @events {
-      if earlier.action is :tick(tick) { tick.number != sealing.number }
+      if earlier.action is :tick(tick) { not is_same_seal(tick.number, sealing.number) }
     }
   }
 
@@ -316,7 +318,7 @@ pub fn Record.add(edit self, event: Event) -> Bool {
   var ceremony = @replay() else return false
 
   // These aren't among `Ceremony.record`'s rules, since older records may break them and must open.
-  if event.new_seal() is some(seal) and ceremony.numbers_read().has(seal) { return false }
+  if event.new_seal() is some(seal) and seal.is_among(ceremony.numbers_read()) { return false }
   if event.action is :report(:trouble(id, trouble, _)) and not ceremony.offers(id, trouble) {
     return false
   }

@@ -1,5 +1,5 @@
 import ./chance { ceremonies }
-import ./helpers { act, card_1, card_2, go_to, tick }
+import ./helpers { numbered, act, card_1, card_2, go_to, tick }
 import ./ledger { Breach }
 import ./rehearsal { sample_plan, stand_in_tick }
 
@@ -23,7 +23,10 @@ test "a step can't be skipped, or ticked twice" {
 test "a card can't go back under the number that it came out of" {
   var ceremony = Ceremony(sample_plan)
   go_to(edit ceremony, :seal(card_1))
-  expect tick(edit ceremony, number: 51403) fails Breach.seal_used(51403)
+  expect tick(edit ceremony, number: Seal(51403)) fails Breach.seal_used(Seal {
+    printed: "51403",
+    ..,
+  })
 }
 
 test "a saved record plays back to the same ceremony, unless a step has been cut out of it" {
@@ -62,7 +65,7 @@ test "a record with an unsound plan neither opens nor grows" {
     Plan { ..sample_plan, threshold: 1 },
     Plan { ..sample_plan, witnesses_needed: 0 },
     Plan { ..sample_plan, witnesses: ["Grace Tan", "Grace Tan"] },
-    Plan { ..sample_plan, card_seals: [1, 2, 3, 40117] },
+    Plan { ..sample_plan, card_seals: numbered([1, 2, 3, 40117]) },
   )
   var record = Record { plan: unsound }
   expect record.replay() is none
@@ -72,10 +75,10 @@ test "a record with an unsound plan neither opens nor grows" {
 test "a wrong seal's number can't be added for a new bag, but a record that has one still opens" {
   var ceremony = Ceremony(sample_plan)
   go_to(edit ceremony, :check_seal(card_1))
-  tick(edit ceremony, number: 70001)
+  tick(edit ceremony, number: Seal(70001))
   tick(edit ceremony)
   offered = stand_in_tick(ceremony) else panic("the machine is to be sealed")
-  reusing = Event { at: Clock.now(), action: :tick(Tick { ..offered, number: 70001 }) }
+  reusing = Event { at: Clock.now(), action: :tick(Tick { ..offered, number: Seal(70001) }) }
   var record = ceremony.to_record()
   expect Record { ..record, events: record.events + [reusing] }.replay() is not none
   expect not record.add(reusing)

@@ -123,7 +123,7 @@ fn make_trouble(edit ceremony: Ceremony, edit rng: random.Rng) {
     0 if room.halt != :for_good => report(edit ceremony, :call_off)
     1..=6 if room.can_recess() => report(edit ceremony, :recess)
     7..=14 if away is some(absentee) => report(edit ceremony, :returned(absentee.name))
-    15..=30 if next_step(ceremony) is :check_seal(_) => tick(edit ceremony, number: 1)
+    15..=30 if next_step(ceremony) is :check_seal(_) => tick(edit ceremony, number: Seal(1))
     _ if person.is_present => report(edit ceremony, :left(person.name, rng.below(2) == 0))
     else => report(edit ceremony, :returned(person.name))
   }

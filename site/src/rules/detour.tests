@@ -7,6 +7,7 @@ import ./helpers {
 import ./plan { Plan }
 import ./rehearsal { sample_plan }
 import ./steps { NotReady, keeper_for }
+import ./seals { Seal }
 
 fn steps_ahead(ceremony: Ceremony) -> List<Step> { forecast(ceremony.room).map(it => it.cue.step) }
 
@@ -34,20 +35,20 @@ test "a custodian leaves while their card is in the machine" {
 
 test "the machine's seal is wrong, and then so is its spare's" {
   var ceremony = at_step(:check_seal(machine))
-  tick(edit ceremony, number: 1)
+  tick(edit ceremony, number: Seal(1))
   expect detour(ceremony) == [
     :quarantine(machine), :bring_spare(machine, spare_machine),
     :check_seal(spare_machine), :unseal(spare_machine), :resume,
   ]
   go_to(edit ceremony, :check_seal(spare_machine))
-  tick(edit ceremony, number: 2)
+  tick(edit ceremony, number: Seal(2))
   expect detour(ceremony) == [:quarantine(spare_machine), :call_off(spare_machine)]
 }
 
 test "a wrong seal on a written card voids the key, and its custodian stands down" {
   var ceremony = at_step(:seal(card_3))
   go_to(edit ceremony, :check_seal(card_2))
-  tick(edit ceremony, number: 1)
+  tick(edit ceremony, number: Seal(1))
   expect detour(ceremony)[..6] == [
     :seal(machine), :seal(drive), :quarantine(card_2), :void_key,
     :bring_spare(card_2, card_5), :appoint(card_5, "Elif Demir"),
@@ -101,7 +102,7 @@ test "a custodian who stands down gives up their second card too" {
   go_to(edit ceremony, :wipe)
   report(edit ceremony, :recess)
   go_to(edit ceremony, :check_seal(card_1))
-  tick(edit ceremony, number: 1)
+  tick(edit ceremony, number: Seal(1))
   expect detour(ceremony)[5..8]
     == [:appoint(card_5, "Ben Lindqvist"), :surrender(card_3), :appoint(card_3, "Dara Murphy")]
 }
@@ -111,7 +112,7 @@ test "a card that has gone home is replaced if the key has to be made again" {
   report(edit ceremony, :left("Amara Okafor", true))
   report(edit ceremony, :left("Ben Lindqvist", false))
   go_to(edit ceremony, :check_seal(card_2))
-  tick(edit ceremony, number: 1)
+  tick(edit ceremony, number: Seal(1))
   go_to(edit ceremony, :close)
   expect ceremony.room.struck == [card_2, card_1]
   expect ceremony.room.seats[..2].map(seat => seat.custodian) == ["Farid Haddad", "Elif Demir"]
@@ -178,7 +179,7 @@ test "a custodian for whom a spare would be one card too many keeps the card tha
   report(edit ceremony, :left("Amara Okafor", false))
   report(edit ceremony, :returned("Amara Okafor"))
   go_to(edit ceremony, :check_seal(card_3))
-  tick(edit ceremony, number: 1)
+  tick(edit ceremony, number: Seal(1))
   expect detour(ceremony) == [
     :quarantine(card_3), :void_key, :bring_spare(card_3, card_5), :appoint(card_5, "Ben Lindqvist"),
     :check_seal(machine), :unseal(machine), :check_seal(drive), :unseal(drive),
@@ -206,7 +207,7 @@ test "a card that goes home after the wipe voids nothing, and erases nothing" {
 test "a struck machine keeps its key, unopened, and its spare has none to erase" {
   var ceremony = in_recess()
   go_to(edit ceremony, :check_seal(machine))
-  tick(edit ceremony, number: 999)
+  tick(edit ceremony, number: Seal(999))
   expect detour(ceremony) == [
     :quarantine(machine), :void_key, :bring_spare(machine, spare_machine),
     :check_seal(spare_machine), :unseal(spare_machine), :check_seal(drive), :unseal(drive), :resume,
@@ -229,14 +230,14 @@ test "a call-off opens the machine's bag to erase it, and no other" {
     :stow(machine), :stow(drive), :call_off(none),
   ]
   go_to(edit ceremony, :call_off(none))
-  expect [machine, drive].map(id => ceremony.room.item(id).seal) == [70004, 70003]
+  expect [machine, drive].map(id => ceremony.room.item(id).seal) == [Seal(70004), Seal(70003)]
 }
 
 test "if the machine's seal is wrong then, it's set aside, and the call-off goes on" {
   var ceremony = in_recess()
   report(edit ceremony, :call_off)
   go_to(edit ceremony, :check_seal(machine))
-  tick(edit ceremony, number: 999)
+  tick(edit ceremony, number: Seal(999))
   expect detour(ceremony) == [:quarantine(machine), :stow(drive), :call_off(none)]
 }
 

@@ -1,7 +1,7 @@
 // A plan while it's being typed, when any field may be blank or wrong.
 import json { Json }
 import ./plan { Equipment, Plan, card_name }
-import ./seals { Seal, read_seal }
+import ./seals { Seal, is_same_seal, read_seal, what_is_allowed }
 
 pub data CustodianRow { name: Text = "", seal: Text = "" }
 pub data EquipmentRow { name: Text = "", seal: Text = "", spare_seal: Text = "" }
@@ -30,8 +30,9 @@ pub fn Draft.judge(self, retired: [Seal]) -> Verdict {
 
   claim if result is :ready(plan) {
     every seal in retired {
-      not plan.card_seals.has(seal)
-        and every piece in plan.equipment { piece.seal != seal and piece.spare_seal != seal }
+      not seal.is_among(plan.card_seals) and every piece in plan.equipment {
+        not is_same_seal(piece.seal, seal) and not is_same_seal(piece.spare_seal, seal)
+      }
     }
   }
 
@@ -52,7 +53,8 @@ pub fn Draft.judge(self, retired: [Seal]) -> Verdict {
   var problems = if unread.is_empty() {
     plan.problems()
   } else {
-    plan.cast_problems() + ["Give a seal number, in digits, for: {unread.join(", ")}."]
+    plan.cast_problems()
+      + ["Give a seal number for: {unread.join(", ")}. It can have {what_is_allowed}."]
   }
 
   reused = retired.filter(seal => plan.has_seal(seal))
@@ -71,7 +73,7 @@ pub fn Draft.drop_seals(edit self, broken: [Seal]) {
 }
 
 fn drop_seal(edit typed: Text, broken: [Seal]) {
-  if read_seal(typed) is some(seal) and broken.has(seal) { typed = "" }
+  if read_seal(typed) is some(seal) and seal.is_among(broken) { typed = "" }
 }
 
 fn Draft.read_cards(self, edit unread: List<Text>) -> List<Seal> {

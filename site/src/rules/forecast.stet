@@ -1,6 +1,6 @@
 // Looks ahead by playing the rest of the ceremony on a copy of the room, with nothing going wrong.
 import ./script { Cue, next_cue }
-import ./seals { Seal }
+import ./seals { PlainNumber, Seal }
 import ./situation { Situation }
 import ./soundness { is_sound }
 import ./steps { Step, perform }
@@ -37,7 +37,7 @@ pub fn good_number(room: Situation, step: Step, avoiding: [Seal] = []) -> Seal? 
 }
 
 fn unused_number(room: Situation, avoiding: [Seal]) -> Seal {
-  var number: Seal = 70001
-  while room.ledger.has_used(number) or avoiding.has(number) { number += 1 }
-  number
+  var number: PlainNumber = 70001
+  while room.ledger.has_used(Seal(number)) or Seal(number).is_among(avoiding) { number += 1 }
+  Seal(number)
 }

@@ -3,7 +3,7 @@ import ./forecast { good_number }
 import ./incidents { Report }
 import ./ledger { ItemId }
 import ./script { next_cue }
-import ./seals { Seal }
+import ./seals { PlainNumber, Seal, read_seal }
 import ./steps { Step, keeper_for }
 import ./troubles { Trouble }
 
@@ -18,6 +18,10 @@ pub const card_3 = 6
 pub const card_4 = 7
 pub const card_5 = 8
 pub const card_6 = 9
+
+pub fn numbered(numbers: [PlainNumber]) -> List<Seal> { numbers.map(number => Seal(number)) }
+
+pub fn typed_seal(typed: Str) -> Seal { read_seal(typed) else panic("{typed} isn't a seal") }
 
 pub fn act(edit ceremony: Ceremony, action: Action) {
   ceremony.record(Event { at: Clock.now(), action })

@@ -39,8 +39,8 @@ test "a custodian may take their card home once the machine has been wiped" {
 test "a wrong seal on a bag from the safe is nobody's fault" {
   var ceremony = Ceremony(sample_plan)
   go_to(edit ceremony, :check_seal(card_2))
-  tick(edit ceremony, number: 99)
-  expect ceremony.room.unannounced == [:wrong_seal(card_2, 51529, 99)]
+  tick(edit ceremony, number: Seal(99))
+  expect ceremony.room.unannounced == [:wrong_seal(card_2, Seal(51529), Seal(99))]
   expect ceremony.room.struck == [card_2] and not ceremony.room.is_key_spoiled
   expect not ceremony.room.people.any(person => person.is_stood_down)
 }

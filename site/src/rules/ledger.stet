@@ -1,6 +1,6 @@
 // The ledger says where every object is. Only this file can change one, so the claims on `Ledger`
 // hold whatever the script asks for.
-import ./seals { Seal }
+import ./seals { Seal, is_same_seal }
 
 // People are known by their names, and items by their positions in the ledger.
 pub type Name = Text
@@ -37,10 +37,10 @@ pub type Ledger {
 }
   // A bag is in one place: it's never round two items, nor round one after it has been cut open.
   claim every i, a in @items {
-    every j, b in @items { i == j or a.seal is none or a.seal != b.seal }
+    every j, b in @items { i == j or a.seal is none or not is_same_seal(a.seal, b.seal) }
   }
   claim every item in @items {
-    if item.seal is some(seal) { not @broken.has(seal) }
+    if item.seal is some(seal) { not seal.is_among(@broken) }
   }
   // What holds a card is open equipment on the table, so nothing is inside itself, and nobody can
   // come by a card by carrying off what it's in.
@@ -83,9 +83,9 @@ proof fn held_cards_were_handled(items: [Item], name: Name) {
 
 pub fn Ledger.new(threshold: Threshold) -> Ledger { Ledger { threshold } }
 
-// Whether any bag has had this number, be it whole or cut open.
+// Whether any bag has had this number, be it whole or cut open, and however it's written.
 pub fn Ledger.has_used(self, seal: Seal) -> Bool {
-  @broken.has(seal) or @items.any(item => item.seal == seal)
+  seal.is_among(@broken) or @items.any(item => is_same_seal(item.seal, seal))
 }
 
 fn Ledger.is_hosting(self, id: ItemId) -> Bool { @items.any(item => item.place == :inside(id)) }

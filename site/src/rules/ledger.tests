@@ -3,8 +3,8 @@ const machine = 0
 // A machine under seal 10, and cards 1 to 3 under seals 11 to 13.
 fn stocked(threshold: Threshold) -> Ledger {
   var ledger = Ledger(threshold)
-  ledger.stock("Machine", false, 10)
-  for n in 1..=3 { ledger.stock("Card {n}", true, 10 + n) }
+  ledger.stock("Machine", false, Seal(10))
+  for n in 1..=3 { ledger.stock("Card {n}", true, Seal(10 + n)) }
   ledger
 }
 
@@ -28,11 +28,11 @@ test "a new bag needs a number that no bag has had" {
   var ledger = stocked(2)
   ledger.unseal(1)
   expect ledger.unseal(1) fails Breach.not_sealed
-  expect ledger.seal(1, 11) fails Breach.seal_used(11)
-  expect ledger.seal(1, 12) fails Breach.seal_used(12)
-  ledger.seal(1, 20)
-  expect ledger.seal(1, 21) fails Breach.already_sealed
-  expect ledger.broken == [11] and ledger.items[1].seal == 20
+  expect ledger.seal(1, Seal(11)) fails Breach.seal_used(Seal { printed: "11", .. })
+  expect ledger.seal(1, Seal(12)) fails Breach.seal_used(Seal { printed: "12", .. })
+  ledger.seal(1, Seal(20))
+  expect ledger.seal(1, Seal(21)) fails Breach.already_sealed
+  expect ledger.broken == [Seal(11)] and ledger.items[1].seal == Seal(20)
 }
 
 test "the machine takes one bare card, and stays open on the table while it has it" {
@@ -44,5 +44,5 @@ test "the machine takes one bare card, and stays open on the table while it has 
   ledger.carry(1, :inside(machine))
   expect ledger.carry(2, :inside(machine)) fails Breach.in_use
   expect ledger.carry(machine, :held_by("Ann")) fails Breach.in_use
-  expect ledger.seal(each(machine, 1), 20) fails Breach.in_use
+  expect ledger.seal(each(machine, 1), Seal(20)) fails Breach.in_use
 }

@@ -198,7 +198,7 @@ fn Notes.blame(edit self, room: Situation, id: ItemId) {
 fn Notes.see(edit self, before: Situation, tick: Tick) {
   match tick.step {
     :announce(_) => @unannounced -= 1
-    :check_seal(id) if tick.number == before.item(id).seal => {
+    :check_seal(id) if tick.number?.identity == before.item(id).seal?.identity => {
       _ = @trusted.add(id)
       _ = @watched.add(id)
       _ = @left_alone.swap_remove(id)

@@ -50,7 +50,7 @@ fn whereabouts(ceremony: Ceremony) -> List<Text> {
       :inside(_) => "machine"
     }
 
-    "{item.name}: {place}, {item.seal else 0}"
+    "{item.name}: {place}, {item.seal?.printed else "0"}"
   })
 }
 
@@ -82,7 +82,7 @@ test "old records of ceremonies that were called off" {
     each((no_spare, false, [10][..]), (called_off, true, [10, 999_999_999_999, 21][..]))
   ceremony = opened(saved)
   expect ceremony.room.phase == :called_off and ceremony.plan.is_rehearsal == is_rehearsal
-  expect ceremony.room.ledger.broken.map(seal => Int(seal)) == broken
+  expect ceremony.room.ledger.broken.map(seal => seal.printed) == broken.map(number => "{number}")
 }
 
 test "an old record that stops in a detour can be carried on to the end" {
@@ -130,6 +130,11 @@ test "a record in which a bag tore in full view just after a recess still has it
   expect ceremony.log[17].event.action == :report(:trouble(machine, :torn, ""))
   expect ceremony.room.phase == :closed and ceremony.room.struck.is_empty()
   expect steps_of(ceremony).count(step => step == :make_key) == 1
+}
+
+test "a record whose seals are plain numbers is saved again just as it was" {
+  saved = each(erased_twice, damage_and_loss, torn_after_recess)
+  expect json.encode(opened(saved).to_record()) == saved.replace("\n", "")
 }
 
 // The files above can't have every detour, so this stands for a thousand more. If it fails, the

@@ -4,7 +4,7 @@ import unicode
 import ./ledger { Name }
 import ./people { Person }
 import ./promises { have_own_names }
-import ./seals { Seal }
+import ./seals { Seal, is_same_seal }
 
 // `spare_seal` is on the bag of its twin, if it has one.
 pub data Equipment { name: Text, seal: Seal, spare_seal: Seal? = none }
@@ -37,7 +37,10 @@ pub fn card_name(index: Int) -> Text { "Card {index + 1}" }
 pub fn Equipment.spare_name(self) -> Text { "{@name} (spare)" }
 
 pub fn Plan.has_seal(self, seal: Seal) -> Bool {
-  @card_seals.has(seal) or @equipment.any(piece => piece.seal == seal or piece.spare_seal == seal)
+  seal.is_among(@card_seals)
+    or @equipment.any(
+      piece => is_same_seal(piece.seal, seal) or is_same_seal(piece.spare_seal, seal)
+    )
 }
 
 // Returns a sentence for each thing that stops the ceremony from being held.
@@ -87,19 +90,24 @@ fn Plan.stock_problems(self) -> List<Text> {
   if @equipment.is_empty() { found.push("List the machine that makes the key.") }
   if @card_seals.size < @custodians.size { found.push("Each custodian needs a card.") }
   var names = List.filled_by(@card_seals.size, card_name)
-  var seals = @card_seals.map(seal => "{seal}")
+  var seals = @card_seals
   for piece in @equipment {
     names.push(piece.name)
-    seals.push("{piece.seal}")
+    seals.push(piece.seal)
     if piece.spare_seal is some(seal) {
       names.push(piece.spare_name())
-      seals.push("{seal}")
+      seals.push(seal)
     }
   }
 
   if names.any(is_nameless) { found.push("Give each piece of equipment a name.") }
   for name in repeated(names) { found.push("More than one object is called {name}.") }
-  for seal in repeated(seals) { found.push("Seal {seal} is on more than one bag.") }
+  for at, seal in seals {
+    if not seal.is_among(seals[..at]) and seal.is_among(seals[at + 1..]) {
+      found.push("Seal {seal} is on more than one bag.")
+    }
+  }
+
   found
 }
 

@@ -1,5 +1,5 @@
 import ./ceremony { Ceremony }
-import ./helpers { report }
+import ./helpers { numbered, report }
 import ./incidents { BadReport }
 import ./rehearsal { sample_plan }
 
@@ -22,14 +22,14 @@ test "it takes from two cards to all of them, and from one witness to all of the
 test "no two objects share a name or a seal" {
   plan = Plan {
     ..sample_plan,
-    equipment: [Equipment { name: "card 2", seal: 7, spare_seal: 51403 }],
+    equipment: [Equipment { name: "card 2", seal: Seal(7), spare_seal: Seal(51403) }],
   }
 
   expect plan.problems()
     == ["More than one object is called Card 2.", "Seal 51403 is on more than one bag."]
 }
 
-expect Plan { ..sample_plan, equipment: [Equipment { name: " ", seal: 7 }] }.problems()
+expect Plan { ..sample_plan, equipment: [Equipment { name: " ", seal: Seal(7) }] }.problems()
   == ["Give each piece of equipment a name."]
 
 test "a plan says all that it lacks" {
@@ -38,7 +38,7 @@ test "a plan says all that it lacks" {
     title: " ",
     deputies: ["", ""],
     equipment: [],
-    card_seals: [1, 2, 3],
+    card_seals: numbered([1, 2, 3]),
   }
 
   expect plan.problems() == [

@@ -4,7 +4,7 @@ import ./ceremony { Entry }
 import ./incidents { Report }
 import ./ledger { Item, ItemId, Name }
 import ./people { Person }
-import ./seals { Seal }
+import ./seals { Seal, is_same_seal }
 import ./situation { Situation }
 import ./steps { Step }
 
@@ -322,7 +322,7 @@ pub spec fn is_read(log: [Entry], room: Situation, id: ItemId) -> Bool {
 pub spec fn was_read(log: [Entry], id: ItemId, seal: Seal?) -> Bool {
   latest = log.last() else return false
   match latest.event.action {
-    :tick(tick) if tick.step == :check_seal(id) and tick.number == seal => true
+    :tick(tick) if tick.step == :check_seal(id) and is_same_seal(tick.number, seal) => true
     :tick(tick) if tick.step == :adjourn => false
     :report(:recess) => false
     else => was_read(log[..log.size - 1], id, seal)
@@ -333,7 +333,8 @@ pub spec fn was_read(log: [Entry], id: ItemId, seal: Seal?) -> Bool {
 pub spec fn was_heard(log: [Entry], id: ItemId, seal: Seal?, name: Name) -> Bool {
   latest = log.last() else return false
   match latest.event.action {
-    :tick(tick) if tick.step == :check_seal(id) and tick.number == seal => tick.signers.has(name)
+    :tick(tick) if tick.step == :check_seal(id) and is_same_seal(tick.number, seal) =>
+      tick.signers.has(name)
     :tick(tick) if tick.step is :appoint(card, _) and card == id => false
     :tick(tick) if tick.step == :adjourn => false
     :report(:recess) => false
@@ -353,7 +354,8 @@ pub spec fn was_watched(log: [Entry], id: ItemId) -> Bool {
 spec fn shows_bag_whole(entry: Entry, id: ItemId) -> Bool {
   :tick(tick) = entry.event.action else return false
   tick.step == :seal(id)
-    or (tick.step == :check_seal(id) and tick.number == entry.before.ledger.items.get(id)?.seal)
+    or (tick.step == :check_seal(id)
+      and is_same_seal(tick.number, entry.before.ledger.items.get(id)?.seal))
 }
 
 // A key was made on this machine, which hasn't been wiped or erased since.

@@ -2,6 +2,7 @@ import ./ceremony { Ceremony, Tick }
 import ./forecast { good_number }
 import ./plan { Equipment, Plan }
 import ./script { next_cue }
+import ./seals { Seal }
 import ./steps { keeper_for }
 
 // A made-up ceremony to practice on.
@@ -14,10 +15,10 @@ pub const sample_plan = Plan {
   threshold: 3,
   witnesses_needed: 2,
   equipment: [
-    Equipment { name: "Key machine", seal: 40117, spare_seal: 40562 },
-    Equipment { name: "Boot drive", seal: 40238, spare_seal: 40674 },
+    Equipment { name: "Key machine", seal: Seal(40117), spare_seal: Seal(40562) },
+    Equipment { name: "Boot drive", seal: Seal(40238), spare_seal: Seal(40674) },
   ],
-  card_seals: [51403, 51529, 51648, 51771, 51886, 51995],
+  card_seals: [Seal(51403), Seal(51529), Seal(51648), Seal(51771), Seal(51886), Seal(51995)],
   is_rehearsal: true,
 }
 

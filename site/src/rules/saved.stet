@@ -2,7 +2,7 @@
 // tab was showing. It's refused, and returns false, if that isn't the one that's saved.
 import json { Json }
 import ./ceremony { Event, Record }
-import ./seals { Seal }
+import ./seals { Seal, is_same_seal }
 
 pub type Saved {
   pub readonly record: Record? = none,
@@ -33,10 +33,10 @@ pub fn Saved.add(edit self, shown: Record, event: Event) -> Bool {
       and not shown.plan.is_rehearsal
       and event.action is :tick(tick)
       and tick.step is :seal(_) {
-    every seal in @retired { tick.number != seal }
+    every seal in @retired { not is_same_seal(tick.number, seal) }
   }
 
-  if not shown.plan.is_rehearsal and event.new_seal() is some(seal) and @retired.has(seal) {
+  if not shown.plan.is_rehearsal and event.new_seal() is some(seal) and seal.is_among(@retired) {
     return false
   }
 
@@ -47,14 +47,14 @@ pub fn Saved.forget(edit self, shown: Record) -> Bool {
   claim result == (old @record == shown)
   claim if result { @record is none } else { identical(self, old self) }
   claim if result and not shown.plan.is_rehearsal and shown.replay() is some(ceremony) {
-    every seal in ceremony.room.ledger.broken { @retired.has(seal) }
+    every seal in ceremony.room.ledger.broken { seal.is_among(@retired) }
   }
 
   claim if result and not shown.plan.is_rehearsal and shown.replay() is some(ceremony) {
     every entry in ceremony.log {
       if entry.event.action is :report(:trouble(id, :torn | :damaged | :missing, _))
           and entry.before.ledger.items.get(id)?.seal is some(seal) {
-        @retired.has(seal)
+        seal.is_among(@retired)
       }
     }
   }
@@ -62,7 +62,7 @@ pub fn Saved.forget(edit self, shown: Record) -> Bool {
   if @record != shown { return false }
   if not shown.plan.is_rehearsal and shown.replay() is some(ceremony) {
     barred = ceremony.room.ledger.broken + ceremony.spoiled_bags()
-    @retired += barred.filter(seal => not @retired.has(seal))
+    @retired += barred.filter(seal => not seal.is_among(@retired))
   }
 
   @record = none

@@ -1,6 +1,6 @@
 import json
 import ./ceremony { Ceremony, Tick }
-import ./helpers { card_1, card_2, card_3, card_4, card_5, drive, go_to, report_trouble }
+import ./helpers { numbered, card_1, card_2, card_3, card_4, card_5, drive, go_to, report_trouble }
 import ./plan { Plan }
 import ./rehearsal { sample_plan }
 
@@ -19,8 +19,7 @@ test "a real ceremony retires each broken seal once, however often it's put away
     expect saved.forget(record)
   }
 
-  expect saved.retired.map(seal => Int(seal))
-    == if is_rehearsal { [] } else { [40117, 40238, 51403] }
+  expect saved.retired == if is_rehearsal { [] } else { numbered([40117, 40238, 51403]) }
 }
 
 test "a retired number only stops a real ceremony's new bag" {
@@ -30,7 +29,7 @@ test "a retired number only stops a real ceremony's new bag" {
   saved.open(record)
   sealing = Tick { step: :seal(card_1), signers: sample_plan.witnesses + ["Amara Okafor"], number }
   expect saved.add(record, Event { at: Clock.now(), action: :tick(sealing) })
-    == (is_rehearsal or number == 801)
+    == (is_rehearsal or number == Seal(801))
 }
 
 test "each bag that was damaged or missing is barred once, even if it turned up" {
@@ -47,6 +46,10 @@ test "each bag that was damaged or missing is barred once, even if it turned up"
   var saved = Saved()
   saved.open(ceremony.to_record())
   expect saved.forget(ceremony.to_record())
-  expect saved.retired.map(seal => Int(seal))
-    == if is_rehearsal { [] } else { [40117, 40238, 51403, 70001, 70003, 51648, 51771, 51886] }
+  expect saved.retired
+    == if is_rehearsal {
+      []
+    } else {
+      numbered([40117, 40238, 51403, 70001, 70003, 51648, 51771, 51886])
+    }
 }

@@ -1,15 +1,17 @@
+import ./helpers { numbered }
 import ./forecast { forecast }
 import ./plan { Equipment, Plan }
 import ./rehearsal { sample_plan }
 import ./situation { UnsoundPlan }
+import ./seals { Seal }
 
 // The machine is item 0, and the cards are items 1 and 2.
 const smallest = Plan {
   ..sample_plan,
   custodians: ["Ann", "Bo"],
   threshold: 2,
-  equipment: [Equipment { name: "Machine", seal: 70001 }],
-  card_seals: [11, 12],
+  equipment: [Equipment { name: "Machine", seal: Seal(70001) }],
+  card_seals: numbered([11, 12]),
 }
 
 test "the script when nothing goes wrong" {
@@ -25,8 +27,8 @@ test "it ends with the machine in the safe and a card with each custodian, all n
   ahead = forecast(Situation(smallest))
   ledger = ahead[ahead.size - 1].room.ledger
   expect ledger.items.map(item => item.place) == [:safe, :held_by("Ann"), :held_by("Bo")]
-  expect ledger.items.filter_map(item => item.seal) == [70004, 70002, 70003]
-  expect ledger.broken == [70001, 11, 12]
+  expect ledger.items.filter_map(item => item.seal) == numbered([70004, 70002, 70003])
+  expect ledger.broken == numbered([70001, 11, 12])
 }
 
 expect Situation(Plan { ..smallest, witnesses_needed: 0 }) fails UnsoundPlan {}

@@ -3,7 +3,7 @@ import json { Json }
 import ./incidents { Incident, strike }
 import ./ledger { Breach, ItemId, Name, Place }
 import ./promises { earns_phase, has_no_overdue_tear, has_same_people, is_bagged }
-import ./seals { Seal }
+import ./seals { Seal, is_same_seal }
 import ./situation { Seat, Situation }
 import ./soundness { can_be_taken, is_breaking_off, is_due, is_equipment, is_sound }
 import ./troubles { settle_tears }
@@ -80,7 +80,7 @@ pub fn perform(edit room: Situation, step: Step, number: Seal?) {
   claim never panics
   claim every id in old room.struck { room.struck.has(id) }
   claim if succeeds and step is :check_seal(id) {
-    number == (old room).ledger.items[id].seal or room.struck.has(id)
+    is_same_seal(number, (old room).ledger.items[id].seal) or room.struck.has(id)
   }
 
   claim has_same_people(old room, room) and earns_phase(old room, step, room)
@@ -116,7 +116,7 @@ pub fn perform(edit room: Situation, step: Step, number: Seal?) {
 
   claim if succeeds {
     every id, name in room.heard_by {
-      if step == :check_seal(id) and number == (old room).ledger.items[id].seal {
+      if step == :check_seal(id) and is_same_seal(number, (old room).ledger.items[id].seal) {
         keeper_for(old room, step) == name
       } else {
         (old room.heard_by).get(id) == name and not (step is :appoint(card, _) and card == id)
@@ -129,7 +129,7 @@ pub fn perform(edit room: Situation, step: Step, number: Seal?) {
     every id in room.checked {
       if is_bagged(room, id) {
         seal = room.ledger.items[id].seal
-        (step == :check_seal(id) and number == seal)
+        (step == :check_seal(id) and is_same_seal(number, seal))
           or (step != :adjourn
             and (old room.checked).has(id)
             and (old room).ledger.items[id].seal == seal)
@@ -201,15 +201,16 @@ fn check_seal(edit room: Situation, id: ItemId, reading: Seal) {
   claim never panics
   claim every other in old room.torn { room.torn.has(other) or room.struck.has(other) }
   claim if is_breaking_off(old room) { is_breaking_off(room) }
-  claim reading == (old room).ledger.items[id].seal or room.struck.has(id)
+  claim is_same_seal(reading, (old room).ledger.items[id].seal) or room.struck.has(id)
   claim every other in room.checked {
-    (old room.checked).has(other) or (other == id and reading == room.ledger.items[id].seal)
+    (old room.checked).has(other)
+      or (other == id and is_same_seal(reading, room.ledger.items[id].seal))
   }
 
   keeper = keeper_of(room, id)
   if room.item(id).place == :safe { room.ledger.carry(id, :table) }
   on_record = room.item(id).seal else fail Breach.not_sealed
-  if reading == on_record {
+  if is_same_seal(reading, on_record) {
     room.checked.push(id)
     room.in_view.push(id)
     if keeper is some(name) { room.heard_by[id] = name } else { _ = room.heard_by.swap_remove(id) }

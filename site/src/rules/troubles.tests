@@ -11,6 +11,7 @@ import ./incidents { Report }
 import ./ledger { Breach }
 import ./rehearsal { sample_plan }
 import ./steps { Step, keeper_for }
+import ./seals { Seal }
 
 const reopening: List<Text> = [
   "Check the seal on the Key machine",
@@ -153,7 +154,7 @@ test "a damaged bag at the read-back has the detour of a wrong seal" {
   var ceremony = at_step(:seal(card_4))
   go_to(edit ceremony, :check_seal(card_1))
   var misread = copy ceremony
-  tick(edit misread, number: 1)
+  tick(edit misread, number: Seal(1))
   report_trouble(edit ceremony, card_1, :damaged)
   expect lines_ahead(ceremony)[1..] == lines_ahead(misread)[1..]
   expect will_say(ceremony, "Amara Okafor, you now stand down")
@@ -301,7 +302,11 @@ test "a bag that tears in full view is read and changed, and nothing is struck" 
     expect keeper_for(ceremony.room, step) == "Amara Okafor"
   }
 
-  expect tick(edit ceremony, number: 70001) fails Breach.seal_used(70001)
+  expect tick(edit ceremony, number: Seal(70001)) fails Breach.seal_used(Seal {
+    printed: "70001",
+    ..,
+  })
+
   expect count_ahead(ceremony, "Declare") == 0
   finish(edit ceremony)
   expect ceremony.room.holder_of(card_1) == "Amara Okafor" and ceremony.room.struck.is_empty()

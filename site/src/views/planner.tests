@@ -1,6 +1,6 @@
 import random
 import test_tabs { css, open_tab }
-import ../driver { fill_in_plan }
+import ../driver { allowed, fill_in_plan }
 
 with test_tabs
 
@@ -10,7 +10,7 @@ test "an empty plan says what it needs, and can't begin" {
   expect tab.texts(css(".readiness li")) == [
     "Say which election this is for.",
     "Give everyone a name.",
-    "Give a seal number, in digits, for: Card 1, Card 2, Card 3, Card 4, Key machine.",
+    "Give a seal number for: Card 1, Card 2, Card 3, Card 4, Key machine. It can have {allowed}",
   ]
   expect tab.is_disabled("Begin the ceremony") and tab.is_disabled("Rehearse it first")
 }
@@ -31,7 +31,11 @@ test "slips in a plan are caught" {
   (field, typed, complaint) = each(
     ("Seal on spare card 1", "0-11", "Seal 11 is on more than one bag."),
     ("Witness 2", " ann", "Ann is listed more than once. Each person has one role."),
-    ("Spare's seal, if any", "2l", "Give a seal number, in digits, for: Key machine (spare)."),
+    (
+      "Spare's seal, if any",
+      "2/",
+      "Give a seal number for: Key machine (spare). It can have {allowed}",
+    ),
   )
   tab = fill_in_plan()
   tab.type(field, typed)

@@ -5,7 +5,7 @@ import widgets/toasts
 import ../rules/ceremony { Action, Ceremony, Tick, quorum_for }
 import ../rules/ledger { Name }
 import ../rules/script { Cue }
-import ../rules/seals { read_seal }
+import ../rules/seals { is_same_seal, read_seal }
 import ../session
 import ../words/lines { line_for }
 import ./preview { DetourPreview }
@@ -62,7 +62,8 @@ view TickForm(ceremony: Ceremony, cue: Cue) {
   fn submit() {
     @has_tried = true
     if @problem is not none { return }
-    @is_doubting = cue.step is :check_seal(id) and ceremony.room.item(id).seal != @tick.number
+    @is_doubting =
+      cue.step is :check_seal(id) and not is_same_seal(ceremony.room.item(id).seal, @tick.number)
     if not @is_doubting { record() }
   }
 

@@ -62,7 +62,8 @@ view EvidenceBox(room: Situation) {
       <p class="bare">"No seal has been broken yet."</p>
     } else {
       <p class="spent">
-        "Broken seals:" for seal in room.ledger.broken { <s class="digits">"{seal}"</s> }
+        "Broken seals:"
+        for seal in room.ledger.broken key seal.identity { <s class="digits">"{seal}"</s> }
       </p>
     }
   </div>

@@ -4,6 +4,7 @@ import ../rules/ceremony { Ceremony }
 import ../rules/chance { random_ceremony }
 import ../rules/helpers { card_1, card_2, card_5, go_to, next_step, report, report_trouble, tick }
 import ../rules/rehearsal { sample_plan }
+import ../rules/seals { Seal }
 
 with test_tabs
 
@@ -23,7 +24,7 @@ test "each object is drawn once, where it is" {
 test "a struck card is drawn in the evidence box, or with whoever carried it off" {
   var ceremony = Ceremony(sample_plan)
   go_to(edit ceremony, :check_seal(card_1))
-  tick(edit ceremony, number: 9)
+  tick(edit ceremony, number: Seal(9))
   go_to(edit ceremony, :write_share(card_5))
   report(edit ceremony, :left("Amara Okafor", true))
   go_to(edit ceremony, :resume)

@@ -1,7 +1,7 @@
 // Where the chair types the numbers that are read out from bags.
 import icons { Icon }
 import ../rules/ceremony { Ceremony }
-import ../rules/seals { Seal, read_seal }
+import ../rules/seals { Seal, is_same_seal, read_seal, what_is_allowed }
 import ../rules/steps { Step }
 
 // A new bag's number is typed twice, since a slip would later pass for tampering.
@@ -10,27 +10,31 @@ pub data Typed { number: Text = "", read_back: Text = "" }
 // `retired` has the seals that were broken, damaged or lost in earlier ceremonies.
 pub fn Typed.problem(self, ceremony: Ceremony, retired: [Seal], step: Step) -> Text? {
   if step is not :check_seal(_) | :seal(_) { return none }
-  number =
-    read_seal(@number) else return "Type the seal's number: up to 12 digits, with no letters."
+  number = read_seal(@number) else return "Type the seal's number: {what_is_allowed}."
   if step is :check_seal(_) { return none }
+
+  // Each of these names the other bag as that one's number is written.
   ledger = ceremony.room.ledger
-  if ledger.broken.has(number) {
-    return "Seal {number} has been broken, and can never be used again. Take another bag."
+  if number.as_in(ledger.broken) is some(used) {
+    return "Seal {used} has been broken, and can never be used again. Take another bag."
   }
 
-  if retired.has(number) and not ceremony.plan.is_rehearsal {
-    return "Seal {number} has been broken or lost, and can never be used again. Take another bag."
+  if number.as_in(retired) is some(used) and not ceremony.plan.is_rehearsal {
+    return "Seal {used} has been broken or lost, and can never be used again. Take another bag."
   }
 
-  if ledger.has_used(number) {
-    return "Seal {number} is already on another bag. Take a new one."
+  if number.as_in(ledger.items.filter_map(item => item.seal)) is some(used) {
+    return "Seal {used} is already on another bag. Take a new one."
   }
 
-  if ceremony.numbers_read().has(number) {
-    return "Seal {number} was read from a bag that can't be trusted. Take another bag."
+  if number.as_in(ceremony.numbers_read()) is some(used) {
+    return "Seal {used} was read from a bag that can't be trusted. Take another bag."
   }
 
-  if read_seal(@read_back) != number { return "The two readings differ. Have the bag read again." }
+  if not is_same_seal(read_seal(@read_back), number) {
+    return "The two readings differ. Have the bag read again."
+  }
+
   none
 }
 
@@ -38,7 +42,7 @@ pub view SealFields(ceremony: Ceremony, step: Step, edit typed: Typed) {
   match step {
     :check_seal(id) => <div class="fields">
       <SealField label="Number on the bag" text={edit @typed.number}/>
-      if read_seal(@typed.number) == ceremony.room.item(id).seal {
+      if is_same_seal(read_seal(@typed.number), ceremony.room.item(id).seal) {
         <p class="match"><Icon name={icons.shield_check}/>"Matches the record"</p>
       }
     </div>

@@ -3,6 +3,7 @@ import icons { Icon }
 import ../rules/ceremony { Ceremony }
 import ../rules/forecast { good_number }
 import ../rules/rehearsal { stand_in_tick }
+import ../rules/seals { Seal }
 import ../rules/steps { Step }
 import ../session
 import ./seal_fields { Typed }
@@ -43,13 +44,20 @@ pub view PropBag(ceremony: Ceremony, step: Step, edit typed: Typed) {
         "Take a new bag"
       </button>
     } else {
-      misread = if number > 1 { number - 1 } else { 2 }
       <button type="button" class="link" on.click={@typed.number = "{number}"}>
         "Hear the right number"
       </button>
-      <button type="button" class="link" on.click={@typed.number = "{misread}"}>
+      <button type="button" class="link" on.click={@typed.number = misread(number)}>
         "Hear a wrong one"
       </button>
     }
   </p>
+}
+
+// A number that's just one out, and that a bag could have.
+fn misread(seal: Seal) -> Text {
+  if seal.plain_number() is some(number) and number > 1 { return "{number - 1}" }
+  printed = seal.printed
+  at = printed.bytes.find_last_where(c => c is '1'..='9') else panic("every seal has such a digit")
+  "{printed[..at]}{if printed[at] == '1' { '2' } else { Char(printed[at] - 1) }}{printed[at + 1..]}"
 }

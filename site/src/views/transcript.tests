@@ -108,7 +108,7 @@ test "the outcome says that a machine was set aside with a key on it" {
   go_to(edit ceremony, :check_seal(card_2))
   report(edit ceremony, :recess)
   go_to(edit ceremony, :check_seal(machine))
-  tick(edit ceremony, number: 999)
+  tick(edit ceremony, number: Seal(999))
   while not ceremony.room.is_over() { tick(edit ceremony) }
   tab = open_on(ceremony)
   tab.click("Minutes")
@@ -139,14 +139,15 @@ test "the minutes of a call-off have the erasing, unless they're from before the
 }
 
 test "a table before the signatures has each object's place and seal, and why it was struck" {
-  var ceremony = Ceremony(Plan { ..sample_plan, card_seals: sample_plan.card_seals + [52000] })
+  var ceremony =
+    Ceremony(Plan { ..sample_plan, card_seals: sample_plan.card_seals + [Seal(52000)] })
   go_to(edit ceremony, :write_share(card_1))
   report(edit ceremony, :left("Amara Okafor", true))
   go_to(edit ceremony, :close)
   report(edit ceremony, :left("Chen Wei", true))
   report(edit ceremony, :recess)
   go_to(edit ceremony, :check_seal(card_2))
-  tick(edit ceremony, number: 9)
+  tick(edit ceremony, number: Seal(9))
   go_to(edit ceremony, :void_key)
   tick(edit ceremony)
   tab = open_on(ceremony)

@@ -1,6 +1,7 @@
 import icons { Drawing, Icon }
 import ../rules/ceremony { Record }
 import ../rules/rehearsal { sample_plan }
+import ../rules/seals { Seal }
 import ../session
 import ./record_files { OpenRecord }
 import ./thing { Thing }
@@ -50,9 +51,9 @@ view Promise(icon: Drawing, title: Str, children: view()) {
 view StillLife() {
   <div class="still-life" aria-hidden="true">
     <div class="bags">
-      <div><Thing name="Key machine" shape={:machine} seal={40117}/></div>
-      <div><Thing name="Card 1" shape={:written_card} seal={70001}/></div>
-      <div><Thing name="Card 2" shape={:blank_card} seal={51592} mark={:struck}/></div>
+      <div><Thing name="Key machine" shape={:machine} seal={Seal(40117)}/></div>
+      <div><Thing name="Card 1" shape={:written_card} seal={Seal(70001)}/></div>
+      <div><Thing name="Card 2" shape={:blank_card} seal={Seal(51592)} mark={:struck}/></div>
     </div>
     <p class="slip">
       <small>"Detour · Read aloud"</small>

@@ -3,7 +3,7 @@ import csv
 import fields
 import ../rules/ceremony { Ceremony }
 import ../rules/ledger { ItemId }
-import ../rules/seals { Seal }
+import ../rules/seals { Seal, is_same_seal }
 import ../rules/situation { Situation }
 import ../rules/stays { Snapshot, Stay, stays_of }
 import ./minutes { Minute, minutes }
@@ -121,7 +121,10 @@ fn wrong_reading(ceremony: Ceremony, events: [Minute], id: ItemId) -> Change? {
   for index, entry in ceremony.log {
     :tick(tick) = entry.event.action else continue
     reading = tick.number else continue
-    if tick.step != :check_seal(id) or entry.before.item(id).seal == reading { continue }
+    if tick.step != :check_seal(id) or is_same_seal(entry.before.item(id).seal, reading) {
+      continue
+    }
+
     place = state_at(ceremony, id, index + 1).place
     return change_at(events, index + 1, place, "Wrong seal: it read {reading}")
   }

@@ -57,7 +57,7 @@ test "a wrong seal shows in the history of the card and of its bag" {
   var ceremony = Ceremony(sample_plan)
   go_to(edit ceremony, :seal(card_1))
   go_to(edit ceremony, :check_seal(card_1))
-  tick(edit ceremony, number: 99)
+  tick(edit ceremony, number: Seal(99))
   go_to(edit ceremony, :void_key)
   name = each("Card 1", "Bag 70001")
   history = histories(ceremony).first_where(it => it.name == name) else panic("no history")

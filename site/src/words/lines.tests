@@ -3,6 +3,7 @@ import ../rules/chance { ceremonies }
 import ../rules/edition { Edition }
 import ../rules/helpers { card_1, card_2, go_to, machine, next_step, report, tick }
 import ../rules/rehearsal { sample_plan }
+import ../rules/seals { Seal }
 
 fn speech_at(edit ceremony: Ceremony, step: Step) -> Text {
   go_to(edit ceremony, step)
@@ -12,7 +13,7 @@ fn speech_at(edit ceremony: Ceremony, step: Step) -> Text {
 test "a check doesn't give the number away, and a wrong one is announced with both numbers" {
   var ceremony = Ceremony(sample_plan)
   expect not speech_at(edit ceremony, :check_seal(machine)).contains("40117")
-  tick(edit ceremony, number: 40711)
+  tick(edit ceremony, number: Seal(40711))
   step = next_step(ceremony)
   expect speech_at(edit ceremony, step)
     .contains("the Key machine reads 40711, and the record says 40117.")
@@ -47,7 +48,7 @@ test "someone who took their card home isn't told to stand down when its key is 
   report(edit ceremony, :left("Amara Okafor", true))
   report(edit ceremony, :recess)
   go_to(edit ceremony, :check_seal(card_2))
-  tick(edit ceremony, number: 1)
+  tick(edit ceremony, number: Seal(1))
   expect speech_at(edit ceremony, :quarantine(card_2))
     .starts_with("Ben Lindqvist, you now stand down.")
   go_to(edit ceremony, :void_key)

@@ -3,6 +3,7 @@ import fields
 import ../rules/ceremony { Ceremony, Tick }
 import ../rules/ledger { ItemId, Name }
 import ../rules/script { Part, next_cue }
+import ../rules/seals { as_recorded }
 import ../rules/situation { Phase, Situation }
 import ./detour_lines { describe }
 import ./lines { line_for }
@@ -40,7 +41,7 @@ pub fn minutes(ceremony: Ceremony) -> List<Minute> {
           part: next_cue(entry.before)?.part else panic("a step was ticked in its turn"),
           title: line.title,
           speech: line.speech,
-          reading: reading_in(tick),
+          reading: reading_in(entry.before, tick),
           signers: tick.signers,
         })
       }
@@ -50,9 +51,9 @@ pub fn minutes(ceremony: Ceremony) -> List<Minute> {
   found
 }
 
-fn reading_in(tick: Tick) -> Text {
+fn reading_in(room: Situation, tick: Tick) -> Text {
   match (tick.step, tick.number) {
-    (:check_seal(_), some(number)) => "The seal read {number}."
+    (:check_seal(id), some(number)) => "The seal read {as_recorded(number, room.item(id).seal)}."
     (:seal(_), some(number)) => "The new bag is {number}."
     else => ""
   }
