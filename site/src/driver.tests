@@ -11,6 +11,8 @@ import ./rules/steps { Step }
 pub const allowed = "up to 16 letters (A to Z) and digits, with at least one digit from 1 to 9. "
   + "Spaces and dashes may go anywhere."
 
+pub const not_seals: List<Text> = ["ABC", "000", "A0", "4.2", "A/17", "É17", "ABCDEFGH123456789"]
+
 pub fn saved_text(ceremony: Ceremony) -> Text {
   `{"record":` + json.encode(ceremony.to_record()) + "}"
 }
@@ -45,6 +47,11 @@ pub fn sign(tab: BrowserTab, keeper: Str? = none) {
 pub fn sign_and_tick(tab: BrowserTab, keeper: Str? = none) {
   sign(tab, keeper: keeper)
   tab.click("Tick this step")
+}
+
+pub fn type_new_bag(tab: BrowserTab, number: Str, read_back: Str) {
+  tab.type("Number on the new bag", number)
+  tab.type("As it's read back", read_back)
 }
 
 pub fn report_damage(tab: BrowserTab, object: Str, trouble: Str, note: Str = "") {

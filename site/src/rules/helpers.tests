@@ -2,6 +2,8 @@ import ./ceremony { Action, Ceremony, Event, Tick }
 import ./forecast { good_number }
 import ./incidents { Report }
 import ./ledger { ItemId }
+import ./plan { Plan }
+import ./rehearsal { sample_plan }
 import ./script { next_cue }
 import ./seals { PlainNumber, Seal, read_seal }
 import ./steps { Step, keeper_for }
@@ -22,6 +24,14 @@ pub const card_6 = 9
 pub fn numbered(numbers: [PlainNumber]) -> List<Seal> { numbers.map(number => Seal(number)) }
 
 pub fn typed_seal(typed: Str) -> Seal { read_seal(typed) else panic("{typed} isn't a seal") }
+
+// A real ceremony with the rehearsal's people, in which two seals aren't plain numbers.
+pub fn lettered_plan() -> Plan {
+  var plan = Plan { ..sample_plan, is_rehearsal: false }
+  plan.equipment[0].seal = typed_seal("BB 4658-4614")
+  plan.card_seals[0] = typed_seal("004-1170")
+  plan
+}
 
 pub fn act(edit ceremony: Ceremony, action: Action) {
   ceremony.record(Event { at: Clock.now(), action })

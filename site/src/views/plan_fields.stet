@@ -34,11 +34,15 @@ pub view EquipmentList(edit rows: List<EquipmentRow>) {
   </div>
 }
 
-pub view Rows(label: Str, adding: Str, least: Int, edit rows: List<Text>) {
+pub view Rows(label: Str, adding: Str, least: Int, edit rows: List<Text>, are_seals: Bool = false) {
   <div class="rows" tabindex="-1">
     for i in 0..@rows.size {
       <div class="entry">
-        <label>"{label} {i + 1}" <input value={edit @rows[i]}/></label>
+        if are_seals {
+          <SealInput label="{label} {i + 1}" text={edit @rows[i]}/>
+        } else {
+          <label>"{label} {i + 1}" <input value={edit @rows[i]}/></label>
+        }
         <Remove
           label="{label} {i + 1}"
           is_needed={@rows.size <= least}
@@ -62,7 +66,8 @@ pub view Count(label: Str, least: Int, most: Int, edit count: Int) {
 
 view SealInput(label: Str, edit text: Text) {
   <label class="seal">
-    {label} <input class="digits" inputmode="numeric" autocomplete="off" value={edit @text}/>
+    {label}
+    <input class="digits" autocapitalize="characters" autocomplete="off" autocorrect="off" spellcheck="false" value={edit @text}/>
   </label>
 }
 

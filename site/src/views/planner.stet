@@ -76,6 +76,7 @@ pub view Planner(on.back) {
         adding="Add a spare card"
         least={0}
         rows={edit @draft.spare_card_seals}
+        are_seals={true}
       />
     </section>
     <Readiness verdict={@draft.judge(session.retired)}/>

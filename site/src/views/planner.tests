@@ -1,6 +1,10 @@
+import json
 import random
 import test_tabs { css, open_tab }
-import ../driver { allowed, fill_in_plan }
+import ../driver { allowed, fill_in_plan, not_seals }
+import ../rules/draft { CustodianRow, EquipmentRow }
+import ../rules/helpers { lettered_plan }
+import ../rules/saved { Saved }
 
 with test_tabs
 
@@ -83,4 +87,57 @@ test "whichever tab each change is made in, both end with the plan that one tab 
 
   for tab in tabs { expect tab.screen() == alone.screen() }
   expect tabs[0].stored(:local, "draft") == alone.stored(:local, "draft")
+}
+
+test "a plan keeps each number as it was typed, only tidied" {
+  set_time_limit(120s)
+  plan = lettered_plan()
+  tab = open_tab("/")
+  tab.store(:local, "draft", json.encode(Draft {
+    title: plan.title,
+    chair: plan.chair,
+    custodians: List.filled_by(4, at => CustodianRow {
+      name: plan.custodians[at],
+      seal: "{plan.card_seals[at]}",
+    }),
+    deputies: plan.deputies,
+    witnesses: plan.witnesses,
+    threshold: 3,
+    equipment: [
+      EquipmentRow { name: "Key machine", spare_seal: "40562" },
+      EquipmentRow { name: "Boot drive", seal: "40238", spare_seal: "40674" },
+    ],
+    spare_card_seals: ["51886", "51995"],
+  }))
+
+  tab.click("Plan a ceremony")
+  tab.type(
+    css(".entry:has([aria-label='Remove Equipment 1']) label:nth-child(2) input"),
+    " bb  4658-4614 ",
+  )
+  tab.type("Seal on Card 1", "004-1170")
+  tab.click("Begin the ceremony")
+  expect tab.texts(css(".safe .tape"))[..5]
+    == ["Seal BB 4658-4614", "Seal 40562", "Seal 40238", "Seal 40674", "Seal 004-1170"]
+  expect json.decode<Saved>(tab.stored(:unsent, "ceremony") else "").record?.plan == plan
+}
+
+test "each of the planner's fields takes letters, refuses what isn't a seal, and says what is" {
+  set_time_limit(120s)
+  (field, object) = each(
+    ("Seal on Card 2", "Card 2"),
+    ("Seal on spare card 1", "Card 4"),
+    ("Its seal", "Key machine"),
+    ("Spare's seal, if any", "Key machine (spare)"),
+  )
+  tab = fill_in_plan()
+  for typed in not_seals {
+    tab.type(field, typed)
+    expect tab.texts(css(".readiness li"))
+      == ["Give a seal number for: {object}. It can have {allowed}"]
+    expect tab.is_disabled("Begin the ceremony")
+  }
+
+  tab.type(field, "a11")
+  expect not tab.is_disabled("Begin the ceremony") and tab.attribute(field, "inputmode") is none
 }

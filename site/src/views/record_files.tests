@@ -3,7 +3,10 @@ import test_tabs { BrowserTab, css, open_tab, role }
 import ../driver {
   fill_in, fill_in_plan, heading, open_at, open_on, put_ceremony_away, sign_and_tick,
 }
-import ../rules/helpers { card_2, card_3, drive, finish, go_to, machine, report, report_trouble }
+import ../rules/helpers {
+  card_1, card_2, card_3, drive, finish, go_to, lettered_plan, machine, report, report_trouble,
+  tick, typed_seal,
+}
 import ../rules/old_records
 import ../rules/rehearsal { sample_plan }
 import ../rules/saved { Saved }
@@ -210,4 +213,43 @@ test "a record of a loss opens in another browser with the same minutes and hist
   shown = all_records(other)
   expect shown == all_records(tab) and shown.contains("Note: Gone at 10:15, said \"Zoë\"")
   expect shown.contains("The Key machine is missing, and may hold a void key.")
+}
+
+test "a bag's number is written as it was typed in every record, and in another browser" {
+  set_time_limit(120s)
+  var ceremony = Ceremony(lettered_plan())
+  go_to(edit ceremony, :seal(card_1))
+  tick(edit ceremony, number: typed_seal("teb-000731"))
+  go_to(edit ceremony, :check_seal(card_1))
+  tick(edit ceremony, number: typed_seal("TEB 000731"))
+  go_to(edit ceremony, :close)
+  tab = open_on(ceremony)
+  expect tab.has_text(css("blockquote"), "Amara Okafor holds Card 1, in bag TEB-000731.")
+  sign_and_tick(tab)
+  other = open_tab("/", browser: "other")
+  choose_file(other, json.encode(downloaded(tab)))
+  shown = all_records(other)
+  expect shown == all_records(tab) and shown.contains("History of Bag TEB-000731")
+  expect other.texts(css(".inventory td"))[16..19] == ["Card 1", "With Amara Okafor", "TEB-000731"]
+  other.click("Custody")
+  other.click("Download all as CSV")
+  spreadsheet = other.downloads()[0].text()
+  expect spreadsheet.contains("\r\nBag TEB-000731,12,")
+    and spreadsheet.contains(",In bag TEB-000731,")
+  expect not (shown + spreadsheet).contains("TEB 000731")
+}
+
+test "a barred number stays barred under any spelling" {
+  set_time_limit(120s)
+  tab = open_at(:seal(card_1), plan: lettered_plan())
+  put_ceremony_away(tab)
+  tab.reload()
+  fill_in(tab)
+  tab.type("Its seal", "bb46584614")
+  tab.type("Seal on Card 1", "41170")
+  tab.type("Seal on Card 2", "46584614")
+  expect tab.texts(css(".readiness li")) == [
+    "Seal BB 4658-4614 was broken or lost in an earlier ceremony.",
+    "Seal 004-1170 was broken or lost in an earlier ceremony.",
+  ]
 }

@@ -2,7 +2,7 @@ import json
 import test_tabs { css, wait }
 import ../driver { heading, open_at, rehearse, saved_text, sign_and_tick }
 import ../rules/ceremony { Ceremony, Record }
-import ../rules/helpers { card_1, go_to, machine }
+import ../rules/helpers { card_1, go_to, machine, typed_seal }
 import ../rules/plan { Plan }
 import ../rules/rehearsal { sample_plan }
 
@@ -69,4 +69,10 @@ test "a rehearsal can be ended while its cast plays on" {
   wait(5s)
   tab.click("End it")
   expect tab.is_visible("Try a rehearsal")
+}
+
+test "the wrong number that a rehearsal hears is a seal's, and isn't the bag's" {
+  (on_bag, heard) =
+    each(("1", "2"), ("51400", "51399"), ("004-1170", "004-1160"), ("A10 B", "A20 B"))
+  expect misread(typed_seal(on_bag)) == heard
 }
