@@ -1,6 +1,6 @@
 import test_tabs { css }
 import ./driver { fill_in_plan, open_at, sign_and_tick }
-import ./rules/helpers { card_2, machine }
+import ./rules/helpers { card_2, lettered_plan, machine, typed_seal }
 
 with test_tabs
 
@@ -11,6 +11,26 @@ test "a ceremony fits a phone" {
     tab.click(sheet)
     expect not tab.overflows_horizontally(css("html"))
   }
+}
+
+test "and so does one with the widest of numbers" {
+  set_time_limit(120s)
+  widest = "WWWWWWWWWWWWWWW8"
+  var plan = lettered_plan()
+  plan.card_seals[0] = typed_seal(widest)
+  tab = open_at(:check_seal(card_2), plan: plan)
+  tab.resize(360, 740)
+  expect not tab.overflows_horizontally(css("html"))
+  tab.click("Custody")
+  tab.type("Object or bag", "Bag {widest}")
+  expect not tab.overflows_horizontally(css("html"))
+  tab.click("Minutes")
+  tab.click("Attach every custody history")
+  expect not tab.overflows_horizontally(css("html"))
+  tab.click("Script")
+  tab.type("Number on the bag", widest)
+  sign_and_tick(tab, keeper: "Ben Lindqvist")
+  expect not tab.overflows_horizontally(css("dialog"))
 }
 
 test "the planner and the front page fit a phone" {

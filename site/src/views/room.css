@@ -20,8 +20,11 @@ p { margin: 0 }
 .safe h3 { color: #dde2e6 }
 .evidence { background: light-dark(#e9dcc0, #30291c) }
 .evidence h3 { color: light-dark(#5e4a22, #d4c092) }
-.spent { display: flex; flex-wrap: wrap; gap: 0.1rem 0.6rem; align-items: baseline; font-size: 0.8rem }
-s { text-decoration-color: var(--destructive) }
+.spent { display: flex; flex-wrap: wrap; gap: 0.25rem 0.4rem; align-items: baseline; font-size: 0.8rem }
+
+/* A line through a number would hide its dashes, so each is in a cut outline. */
+s { padding-inline: 0.25rem; border: 1px dashed var(--destructive); border-radius: 3px; text-decoration: none; overflow-wrap: anywhere }
+
 .outside { border: 1px dashed var(--input) }
 
 ul { display: grid; grid-template-columns: repeat(2, minmax(0, 1fr)); gap: 0.6rem; margin: 0; padding: 0; list-style: none }

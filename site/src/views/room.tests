@@ -1,8 +1,12 @@
-import test_tabs { css }
-import ../driver { heading, open_at, open_on, saved_text, sign, sign_and_tick }
+import test_tabs { BrowserTab, css, wait }
+import ../driver {
+  heading, open_at, open_on, report_damage, saved_text, sign, sign_and_tick, type_new_bag,
+}
 import ../rules/ceremony { Ceremony }
 import ../rules/chance { random_ceremony }
-import ../rules/helpers { card_1, card_2, card_5, go_to, next_step, report, report_trouble, tick }
+import ../rules/helpers {
+  card_1, card_2, card_5, go_to, lettered_plan, next_step, report, report_trouble, tick,
+}
 import ../rules/rehearsal { sample_plan }
 import ../rules/seals { Seal }
 
@@ -101,4 +105,39 @@ test "what's missing is drawn where it was last seen, and stamped" {
   expect tab.texts(css(".outside .missing .name")) == ["Card 1"]
   expect tab.texts(css(".safe .missing .name")) == ["Card 5"]
   expect tab.texts(css(".room .stamp")) == ["struck", "missing", "missing"]
+}
+
+fn is_inside(tab: BrowserTab, part: Str, whole: Str) -> Bool {
+  (inner, outer) = (tab.bounding_box(css(part)), tab.bounding_box(css(whole)))
+  outer.x <= inner.x
+    and inner.x + inner.width <= outer.x + outer.width
+    and outer.y <= inner.y
+    and inner.y + inner.height <= outer.y + outer.height
+}
+
+fn are_apart(tab: BrowserTab, one: Str, other: Str) -> Bool {
+  (a, b) = (tab.bounding_box(css(one)), tab.bounding_box(css(other)))
+  a.x + a.width <= b.x or b.x + b.width <= a.x or a.y + a.height <= b.y or b.y + b.height <= a.y
+}
+
+test "a long number shows whole on its bag, covers nothing, and isn't covered by a stamp" {
+  set_time_limit(120s)
+  number =
+    each("ABCDEFGH-12345678", "W - W - W - W - W - W - W - W - 1 - 2 - 3 - 4 - 5 - 6 - 7 - 8")
+  tab = open_at(:seal(card_2), plan: lettered_plan())
+  type_new_bag(tab, number, number)
+  sign_and_tick(tab, keeper: "Ben Lindqvist")
+  report_damage(tab, "Card 2", "Its bag was found damaged")
+  wait(1s)
+  seat = ".seats li:nth-child(2)"
+  tape = "{seat} .tape"
+  expect tab.texts(css(tape)) == ["Seal {number}"]
+  for width in [360, 390, 1366] {
+    tab.resize(width, 800)
+    expect not tab.overflows_horizontally(css(tape)) and not tab.overflows_horizontally(css("html"))
+    expect is_inside(tab, tape, "{seat} .thing") and is_inside(tab, "{seat} .thing", seat)
+    for other in [".who", ".smart-card", ".name", ".stamp"] {
+      expect are_apart(tab, tape, "{seat} {other}")
+    }
+  }
 }

@@ -24,7 +24,12 @@
 
 .tape { justify-self: stretch; padding: 0.25em; text-align: center; font-style: italic }
 
+/* A bag widens to fit its number, as far as a seat on a phone allows, and then the number wraps. */
 .bagged .tape {
+  width: max-content;
+  min-width: 100%;
+  max-width: 11.5em;
+  overflow-wrap: anywhere;
   border-radius: 0.22em 0.22em 0 0;
   background: repeating-linear-gradient(-45deg, #0000 0 0.4em, #0002 0.4em 0.8em) var(--tape);
   color: white;
@@ -64,7 +69,8 @@
 
 .stamp {
   position: absolute;
-  top: 2.3em;
+  grid-row: 2;
+  top: 0.35em;
   padding: 0.1em 0.3em;
   border: 2px solid;
   background: #fffd;
