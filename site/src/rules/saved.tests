@@ -1,6 +1,8 @@
 import json
 import ./ceremony { Ceremony, Tick }
-import ./helpers { numbered, card_1, card_2, card_3, card_4, card_5, drive, go_to, report_trouble }
+import ./helpers {
+  numbered, card_1, card_2, card_3, card_4, card_5, drive, go_to, report_trouble, typed_seal,
+}
 import ./plan { Plan }
 import ./rehearsal { sample_plan }
 
@@ -30,6 +32,16 @@ test "a retired number only stops a real ceremony's new bag" {
   sealing = Tick { step: :seal(card_1), signers: sample_plan.witnesses + ["Amara Okafor"], number }
   expect saved.add(record, Event { at: Clock.now(), action: :tick(sealing) })
     == (is_rehearsal or number == Seal(801))
+}
+
+test "and it does so however either is spelled" {
+  (typed, is_barred) = each(("0 800", true), ("ab1", true), ("A800", false), ("AB01", false))
+  record = record_at_sealing(Plan { ..sample_plan, is_rehearsal: false })
+  var saved = json.decode<Saved>(`{"retired":[800,"A-B 1"]}`)
+  saved.open(record)
+  signers = sample_plan.witnesses + ["Amara Okafor"]
+  sealing = Tick { step: :seal(card_1), signers, number: typed_seal(typed) }
+  expect saved.add(record, Event { at: Clock.now(), action: :tick(sealing) }) != is_barred
 }
 
 test "each bag that was damaged or missing is barred once, even if it turned up" {

@@ -1,10 +1,13 @@
 import codec
+import json
 import sha256
+import ../rules/ceremony { Record }
 import ../rules/chance { ceremonies }
 import ../rules/edition { Edition }
-import ../rules/helpers { card_1, finish }
+import ../rules/helpers { card_1, finish, typed_seal }
 import ../rules/old_records { opened }
 import ../rules/rehearsal { sample_plan }
+import ../rules/seals { Seal }
 import ./histories { as_csv, histories }
 
 test "the outcome names what's missing, and each struck machine that wasn't cleared of its key" (
@@ -34,20 +37,21 @@ test "the outcome names what's missing, and each struck machine that wasn't clea
   }
 }
 
-// Stands for every word of the minutes, their table and the histories.
-fn fingerprint(ceremony: Ceremony) -> Text {
-  var hash = sha256.Sha256()
+// Every word of the minutes, their table and the histories.
+fn all_words(ceremony: Ceremony) -> Text {
+  var words = ""
   for it in minutes(ceremony) {
-    hash.add("{it.number else 0}|{it.title}|{it.speech}|{it.reading}|{it.signers}|{it.note}\n")
+    words.add("{it.number else 0}|{it.title}|{it.speech}|{it.reading}|{it.signers}|{it.note}\n")
   }
 
   for it in inventory(ceremony.room) {
-    hash.add("{it.name}|{it.place}|{it.seal}|{it.why_struck}\n")
+    words.add("{it.name}|{it.place}|{it.seal}|{it.why_struck}\n")
   }
 
-  hash.add(outcome(ceremony.room) + as_csv(histories(ceremony), false))
-  codec.hex(hash.digest()[..4])
+  words + outcome(ceremony.room) + as_csv(histories(ceremony), false)
 }
+
+fn fingerprint(ceremony: Ceremony) -> Text { codec.hex(sha256.sha256(all_words(ceremony))[..4]) }
 
 // These were taken while a seal's number could only be digits.
 test "each record that was saved earlier has the minutes and histories that it had" {
@@ -65,4 +69,54 @@ test "and so has a smooth rehearsal" {
   finish(edit ceremony)
   expect ceremony.steps_done() == 37 and inventory(ceremony.room)[card_1].seal == "70001"
   expect fingerprint(ceremony) == "7c3971f7"
+}
+
+// The only wrong reading in a random ceremony is 1, which keeps its spelling.
+fn with_prefix(prefix: Str, seal: Seal) -> Seal {
+  if seal == Seal(1) { seal } else { typed_seal("{prefix}{seal}") }
+}
+
+// The same ceremony, with one prefix on each bag's number, and another on each right reading.
+fn respelled(take record: Record, on_bag: Str, as_read: Str) -> Record {
+  for edit seal in record.plan.card_seals { seal = with_prefix(on_bag, seal) }
+  for edit piece in record.plan.equipment {
+    piece.seal = with_prefix(on_bag, piece.seal)
+    piece.spare_seal = piece.spare_seal.map(seal => with_prefix(on_bag, seal))
+  }
+
+  for edit event in record.events {
+    if edit event.action is :tick(tick) {
+      prefix = if tick.step is :seal(_) { on_bag } else { as_read }
+      tick.number = tick.number.map(seal => with_prefix(prefix, seal))
+      if edit tick.step is :announce(:wrong_seal(_, on_record, _)) {
+        on_record = with_prefix(on_bag, on_record)
+      }
+    }
+  }
+
+  record
+}
+
+test "after any mishaps, a bag's number is written one way, however it was read out" (
+  seed: u32,
+  edition: Edition,
+  has_letters: Bool,
+) {
+  set_time_limit(120s)
+  (on_bag, printed, as_read) = if has_letters {
+    (" bb  0-", "BB 0-", "b-B0")
+  } else {
+    ("00-0 ", "00-0 ", "0 ")
+  }
+
+  for plain in ceremonies(seed, edition) {
+    ceremony = opened(json.encode(respelled(plain.to_record(), on_bag, as_read)))
+
+    // The plain numbers are from 69990 up, and no other figure in the words begins as they do.
+    expected = all_words(plain)
+      .replace("6999", "{printed}6999")
+      .replace("700", "{printed}700")
+      .replace("701", "{printed}701")
+    expect all_words(ceremony) == expected
+  }
 }
