@@ -141,6 +141,15 @@ pub fn Ceremony.record(edit self, event: Event) {
     is_same_seal(tick.number, (old @room).item(id).seal) or @room.struck.has(id)
   }
 
+  // A right reading counts however it's spelled, and a new bag has its number just as it was given.
+  claim if succeeds and event.action is :tick(tick) and tick.step is :check_seal(id) {
+    if is_same_seal(tick.number, (old @room).item(id).seal) { @room.checked.has(id) }
+  }
+
+  claim if succeeds and event.action is :tick(tick) and tick.step is :seal(id) {
+    @room.item(id).seal == tick.number
+  }
+
   claim if succeeds and event.action is :report(:left(name, true)) and old @room.phase != :packing {
     every id, item in @room.ledger.items { item.place != :held_by(name) or @room.struck.has(id) }
   }

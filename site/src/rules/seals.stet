@@ -52,6 +52,8 @@ pub fn Seal.as_in(self, seals: [Seal]) -> Seal? {
 
 // A right reading is written as the bag's own number is, and a wrong one as it was typed.
 pub fn as_recorded(reading: Seal, on_bag: Seal?) -> Seal {
+  claim if on_bag?.identity == reading.identity { on_bag == result } else { result == reading }
+
   if on_bag is some(seal) and is_same_seal(reading, seal) { seal } else { reading }
 }
 

@@ -83,6 +83,11 @@ pub fn perform(edit room: Situation, step: Step, number: Seal?) {
     is_same_seal(number, (old room).ledger.items[id].seal) or room.struck.has(id)
   }
 
+  claim if succeeds and step is :check_seal(id) {
+    if is_same_seal(number, (old room).ledger.items[id].seal) { room.checked.has(id) }
+  }
+
+  claim if succeeds and step is :seal(id) { room.ledger.items[id].seal == number }
   claim has_same_people(old room, room) and earns_phase(old room, step, room)
   claim room.missing == old room.missing
   claim if succeeds { has_no_overdue_tear(room) }

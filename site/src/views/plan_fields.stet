@@ -67,7 +67,14 @@ pub view Count(label: Str, least: Int, most: Int, edit count: Int) {
 view SealInput(label: Str, edit text: Text) {
   <label class="seal">
     {label}
-    <input class="digits" autocapitalize="characters" autocomplete="off" autocorrect="off" spellcheck="false" value={edit @text}/>
+    <input
+      class="digits"
+      autocapitalize="characters"
+      autocomplete="off"
+      autocorrect="off"
+      spellcheck="false"
+      value={edit @text}
+    />
   </label>
 }
 

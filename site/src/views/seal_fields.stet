@@ -31,7 +31,8 @@ pub fn Typed.problem(self, ceremony: Ceremony, retired: [Seal], step: Step) -> T
     return "Seal {used} was read from a bag that can't be trusted. Take another bag."
   }
 
-  read_back = read_seal(@read_back) else return "Type the number as it's read back: {what_is_allowed}."
+  read_back =
+    read_seal(@read_back) else return "Type the number as it's read back: {what_is_allowed}."
   if not is_same_seal(read_back, number) {
     return "The two readings differ. Have the bag read again."
   }
@@ -58,6 +59,13 @@ pub view SealFields(ceremony: Ceremony, step: Step, edit typed: Typed) {
 view SealField(label: Str, edit text: Text) {
   <label>
     {label}
-    <input class="digits" autocapitalize="characters" autocomplete="off" autocorrect="off" spellcheck="false" value={edit @text}/>
+    <input
+      class="digits"
+      autocapitalize="characters"
+      autocomplete="off"
+      autocorrect="off"
+      spellcheck="false"
+      value={edit @text}
+    />
   </label>
 }
