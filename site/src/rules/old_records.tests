@@ -24,6 +24,7 @@ pub const second_key: Str = embed "old_records/second_key.json"
 pub const erased_twice: Str = embed "old_records/erased_twice.json"
 pub const damage_and_loss: Str = embed "old_records/damage_and_loss.json"
 pub const torn_after_recess: Str = embed "old_records/torn_after_recess.json"
+pub const lettered: Str = embed "old_records/lettered.json"
 
 // What the planner saved while there was only the first.
 pub const draft: Str = embed "old_records/draft.json"
@@ -130,6 +131,14 @@ test "a record in which a bag tore in full view just after a recess still has it
   expect ceremony.log[17].event.action == :report(:trouble(machine, :torn, ""))
   expect ceremony.room.phase == :closed and ceremony.room.struck.is_empty()
   expect steps_of(ceremony).count(step => step == :make_key) == 1
+}
+
+test "a record whose seals have letters, zeros and dashes" {
+  ceremony = opened(lettered)
+  expect ceremony.room.phase == :closed and ceremony.room.struck == [machine]
+  expect whereabouts(ceremony)[machine] == "Key machine: evidence, BB 4658-4614"
+  expect whereabouts(ceremony)[4] == "Card 1: Amara Okafor, TEB-000731"
+  expect ceremony.room.ledger.broken[2].printed == "004-1170"
 }
 
 test "a record whose seals are plain numbers is saved again just as it was" {
