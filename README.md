@@ -23,6 +23,8 @@ A bag keeps its number as it was typed in the plan, or under "Number on the new 
 
 Two numbers are the same if they have the same letters and digits in the same order, whatever their capitals, spaces and dashes. Zeros at the front of a number with no letters don't matter. Every other letter and digit does, and O isn't 0. That decides whether a reading or a read-back is right, and whether a number has been used or barred. The minutes give a right reading as the bag's own number is written, and a wrong one as it was typed, tidied in the same way.
 
+When a new bag is refused because its number is taken or barred, the page names the earlier bag as that one's number is written. A dash is the keyboard's hyphen, so a pasted en dash or tab is refused. A record that was saved before numbers kept their spelling still shows 004-1170 as 41170, and a plan that hasn't been begun shows it as it was typed.
+
 Two rules must always hold. A bag's number is written the same way wherever it's shown whole. Every saved plan and record still opens, and a record has the minutes and histories that it had.
 
 ## The rules, and what's proved
@@ -33,13 +35,15 @@ The proofs cover every plan that's accepted, and any run of steps and mishaps, i
 |-|-|-|
 | Every object has exactly one holder or container. | A card or piece of equipment has one place, by its type, and no event adds or loses one. A bag is round one item or has been cut open, never both. Only a bare card can be inside something, and that's open equipment on the table. A step touches one item at most, and a report only moves the cards that someone left behind, or something that has turned up. | That a step moves the object that its words name, to where they say, and that the room is drawn to match. |
 | No step gives one person enough cards to act alone. | Nobody holds as many cards as the plan's threshold, or has held that many one after another. Blank and struck cards count too. No witness holds a card, and nor does the chair. | That the script finds someone who may take a card if there's anyone, and never picks someone who stood down. |
-| A broken seal's number is never reused. | A number that comes off an item is listed as broken, stays listed, and is never on a bag again in that ceremony. Putting a real ceremony away retires its broken seals in that browser, with the number of every bag that was reported torn, damaged or missing, and a retired number can't go into a plan, or onto a real ceremony's new bag. Nor can a new bag take a number that was read from a wrong seal. | That "0042" and "4-2" are read as 42, and that the planner is given the retired numbers. |
+| A broken seal's number is never reused. | A number that comes off an item is listed as broken, stays listed, and is never on a bag again in that ceremony, in any spelling. Putting a real ceremony away retires its broken seals in that browser, with the number of every bag that was reported torn, damaged or missing, and a retired number can't go into a plan, or onto a real ceremony's new bag. Nor can a new bag take a number that was read from a wrong seal. | Which spellings are the same number, such as "0042" and "4-2", and that the planner is given the retired numbers. |
 | A step can't be ticked without its witnesses. | Each ticked step was confirmed by the plan's number of witnesses, which is at least one. They have different names, and none was reported to be out of the room. No step moves a card to or from someone's hands, or reads, cuts or changes its bag there, unless they confirm it. Nobody is sworn in unless they confirm that. | That a custodian also confirms the reading or sealing of their card while nobody holds it. That names count as one person if they differ only in capitals, spaces, invisible characters or the form of a letter, apostrophe or hyphen. That the boxes that were marked are the names that are recorded. |
 
 These are proved of the script and its detours:
 
 - **It never asks for a step that the ledger refuses.** Its next step is accepted once that has its confirmations and any number that it needs, which for a new bag is an unused one. The exception is "Find a deputy", which waits. So looking ahead never meets a refusal.
 - **No bag is cut open or handed over unread.** Its number was read, and was right, since the last recess was called.
+- **A bag keeps one spelling on the record.** A new bag has its number just as it was given, and nothing changes a bag's number, before or after it's cut open. A reading of the same number counts as right, however it's spelled.
+- **A bag that was left for a recess isn't reported torn in full view.** No such report is added to a record unless the bag has been read right or sealed since each recess that was taken. One that's already in a record is played back.
 - **In the second edition, nobody takes a bag on a reading that they didn't confirm.** Whoever comes to hold a bag, or what was in it, confirmed that bag's right number, with no recess since and nobody sworn in for the card since.
 - **In the second edition, no key is made on a machine that holds one.** Nor is a machine put in the safe with a key, and when the ceremony is closed or called off, any machine that still has one is struck.
 - **Only a void key is erased,** or that of a ceremony that's being called off. The machine is open, holds a key and isn't struck. Erasing never counts as the wipe, and the first edition never erases.
@@ -56,8 +60,9 @@ It's also proved that a ceremony's log only grows, that it keeps its record's ed
 All the rest is only tested:
 
 - **Random ceremonies** have random casts, equipment, spares and mishaps, damage and loss among them, also inside detours. An observer who keeps their own notes checks each against the decisions below. These tests are what show that a ceremony comes to an end, that a departure brings in a deputy, that the right person is chosen, that the right people stand down, that just the right reports are offered, that a tear strikes nothing needlessly, that erasing waits for the cards to be sealed and, after a void, for all the equipment to be open, that each card ends with its custodian, that nothing is voided or called off needlessly, and that choosing a step never looks up an item that isn't there. They also check each step's words, the warning before each mishap, the machines and missing objects that the minutes' outcome names, and every history at every moment, with what's out of the room or struck.
-- **Older records.** Seven records of the first edition and two of the second, in site/src/rules/old_records, have to go on opening. Fingerprints of 1,300 random ceremonies in each edition, and of 1,000 with damage and loss, change if their order of steps does, and another covers 200 of the first edition's histories. A change to a detour that's rarer than that could still get by. The compiler checks the saved types against saved/.
-- **The page** is tested for saving each step that the rules accept, a second tab, one that has fallen behind, the planner, the edition that a new ceremony gets, the hidden number, the reports of damage or loss, the question before putting a ceremony away, and the chart, tables, dates and CSV.
+- **Seal numbers.** What's accepted, how it's tidied and which numbers are the same are checked against a plain model, on random typing. Random ceremonies are played again with letters, or zeros and dashes, on every bag and another spelling in every right reading. Their minutes, histories and CSV have to give each bag's own spelling throughout.
+- **Older records.** Seven records of the first edition and four of the second, in site/src/rules/old_records, have to go on opening. The ten whose seals are plain numbers also have to keep their minutes and histories, word for word, as does a smooth rehearsal. Fingerprints of 1,300 random ceremonies in each edition, and of 1,000 with damage and loss, change if their order of steps does, and another covers 200 of the first edition's histories. A change to a detour that's rarer than that could still get by. The compiler checks the saved types against saved/, except for a seal's number, whose reader is written by hand and only tested.
+- **The page** is tested for saving each step that the rules accept, a second tab, one that has fallen behind, the planner, the edition that a new ceremony gets, the hidden number, each field that takes a seal, long numbers on a phone, the reports of damage or loss, the question before putting a ceremony away, and the chart, tables, dates and CSV.
 
 A plan, and each event of a record that's opened, is checked at run time. The proofs say what follows once those checks have passed.
 
@@ -103,13 +108,13 @@ The ticket left these open, so check them too:
 
 There's no button for replacing the chair, for someone who takes one of their two cards, or for a card that goes missing from inside the machine. What turns up is taken to be in the bag that it was lost in, if it had one. Nothing can be reported once the ceremony is over.
 
-In a first-edition record, the chair still starts the machine "with nothing stored on it" after a void, and the minutes don't say that a call-off left a key on the machine in the safe. A version of the page from before the second edition can't open what this one has saved, and one from before “Damage or loss” can't open a record that has such a report. A number is only hidden during its own check, and only on the Script screen.
+In a first-edition record, the chair still starts the machine "with nothing stored on it" after a void, and the minutes don't say that a call-off left a key on the machine in the safe. A version of the page from before the second edition can't open what this one has saved, and one from before “Damage or loss” can't open a record that has such a report. One from before seals kept their spelling can't read a record, or a list of barred numbers, that has a number with a letter, a space, a dash, a zero in front or over 12 digits. A number is only hidden during its own check, and only on the Script screen.
 
 It takes the chair's word for who confirmed a step, so the signed minutes are the evidence. A record that's opened is played back through the rules, and refused if it breaks one, but it isn't signed, so an edit that keeps the rules goes unnoticed. A record doesn't keep the words that were read, so its minutes are printed in the current version's. Only the browser that put a ceremony away knows its barred numbers, until its storage is cleared, and the plan in a record that's opened isn't checked against them. So practice with **Rehearse it first**, which retires nothing. One person under two different names, or with a look-alike letter from another alphabet, counts as two.
 
 ## The code
 
-In site/src, rules/ has the ledger, the steps and the detours, words/ turns those into sentences and histories, and views/ draws them. session.stet keeps the record, by the rules in rules/saved.stet. Begin with rules/ledger.stet and rules/script.stet. Damage and loss are in rules/troubles.stet. What's proved of the script is in rules/promises.stet and the claims in rules/ceremony.stet, and rules/soundness.stet has the facts that those proofs rest on.
+In site/src, rules/ has the ledger, the steps and the detours, words/ turns those into sentences and histories, and views/ draws them. session.stet keeps the record, by the rules in rules/saved.stet. Begin with rules/ledger.stet and rules/script.stet. Damage and loss are in rules/troubles.stet, and seal numbers in rules/seals.stet. What's proved of the script is in rules/promises.stet and the claims in rules/ceremony.stet, and rules/soundness.stet has the facts that those proofs rest on.
 
 The page uses Stet's look, data table, dialogs, tabs, menus, toasts, tooltips, avatars, icons and file button. It leaves out these:
 
