@@ -1,6 +1,7 @@
 import codec
 import json
 import sha256
+import time
 import ../rules/ceremony { Record }
 import ../rules/chance { ceremonies }
 import ../rules/edition { Edition }
@@ -64,11 +65,19 @@ test "each record that was saved earlier has the minutes and histories that it h
     == "11b01e9e 30c70fe4 a69fae31 1015b85a f556f1a6 328f3962 9bfd4fab b5b853ea 0fa30e33 5ce0a19b"
 }
 
+// The CSV gives each time to the microsecond, and the simulated clock's differ from run to run.
+fn at_fixed_time(ceremony: Ceremony) -> Ceremony {
+  at = time.parse("2027-03-01T09:00:00.000252Z") else panic("that's a time")
+  var record = ceremony.to_record()
+  for edit event in record.events { event.at = at }
+  record.replay() else panic("only the times differ")
+}
+
 test "and so has a smooth rehearsal" {
   var ceremony = Ceremony(sample_plan)
   finish(edit ceremony)
   expect ceremony.steps_done() == 37 and inventory(ceremony.room)[card_1].seal == "70001"
-  expect fingerprint(ceremony) == "7c3971f7"
+  expect fingerprint(at_fixed_time(ceremony)) == "7c3971f7"
 }
 
 // The only wrong reading in a random ceremony is 1, which keeps its spelling.
@@ -109,7 +118,7 @@ test "after any mishaps, a bag's number is written one way, however it was read 
     ("00-0 ", "00-0 ", "0 ")
   }
 
-  for plain in ceremonies(seed, edition) {
+  for plain in ceremonies(seed, edition).map(at_fixed_time) {
     ceremony = opened(json.encode(respelled(plain.to_record(), on_bag, as_read)))
 
     // The plain numbers are from 69990 up, and no other figure in the words begins as they do.
