@@ -29,33 +29,47 @@ Two rules must always hold. A bag's number is written the same way wherever it's
 
 ## The rules, and what's proved
 
-The proofs cover every plan that's accepted, and any run of steps and mishaps, in both editions unless they say otherwise. They're about what's on the record, and stop where that's turned into words, pictures or JSON.
+The proofs cover every plan that's accepted, and any run of steps and mishaps, in both editions unless they say otherwise. Three gaps apply throughout:
+
+- **The proofs are about what's on the record.** The words, pictures and files that are made from it are only tested, and so is that a step does just what its words say.
+- **They begin with the safe already stocked.** That it has the plan's objects, in bags with the numbers that were typed, is only tested.
+- **Three rules are only applied as the chair enters something:** no barred number, no new bag with a number that was read from a wrong seal, and no tear in full view after a recess. A record that's opened from a file may break these.
+
+Below, an *item* is a card or a piece of equipment, and one that's *struck* is out of use for good. A *share* is one card's part of the key. The *wipe* clears the machine once all the cards are written, and a *void* key is one that has been given up.
 
 | Rule | Proved | Only tested |
 |-|-|-|
-| Every object has exactly one holder or container. | A card or piece of equipment has one place, by its type, and no event adds or loses one. A bag is round one item or has been cut open, never both. Only a bare card can be inside something, and that's open equipment on the table. A step touches one item at most, and a report only moves the cards that someone left behind, or something that has turned up. | That a step moves the object that its words name, to where they say, and that the room is drawn to match. |
-| No step gives one person enough cards to act alone. | Nobody holds as many cards as the plan's threshold, or has held that many one after another. Blank and struck cards count too. No witness holds a card, and nor does the chair. | That the script finds someone who may take a card if there's anyone, and never picks someone who stood down. |
-| A broken seal's number is never reused. | A number that comes off an item is listed as broken, stays listed, and is never on a bag again in that ceremony, in any spelling. Putting a real ceremony away retires its broken seals in that browser, with the number of every bag that was reported torn, damaged or missing, and a retired number can't go into a plan, or onto a real ceremony's new bag. Nor can a new bag take a number that was read from a wrong seal. | Which spellings are the same number, such as "0042" and "4-2", and that the planner is given the retired numbers. |
+| Every object has exactly one holder or container. | A card or piece of equipment has just one place, and nothing that happens adds or loses one. A bag is round one item or has been cut open, never both. Only a card that's out of its bag can be inside equipment, which is then open and on the table. A step moves, seals or unseals one item at most, and a report only moves the cards that someone left behind, or something that has turned up. | That a step moves the right object to the right place. |
+| No step gives one person enough cards to act alone. | Nobody holds enough cards to open the count, or has held that many one after another. Blank and struck cards count too. No witness holds a card, and nor does the chair. Cards on the table or in the safe count for nobody, even while the chair bags or fetches them. | That the script finds someone who may take a card if there's anyone, and never picks someone who stood down. |
+| A broken seal's number is never reused. | A number that comes off an item is listed as broken, stays listed, and is never on a bag again in that ceremony, in any spelling. A new bag can't take a number that was read from a wrong seal in that ceremony either. Putting a real ceremony away bars its broken seals in that browser, and every bag that was reported torn, damaged or missing. The planner refuses a barred number, and so does a real ceremony for a new bag. | Which spellings are the same number, such as "0042" and "4-2", and that the planner is given the barred numbers. |
 | A step can't be ticked without its witnesses. | Each ticked step was confirmed by the plan's number of witnesses, which is at least one. They have different names, and none was reported to be out of the room. No step moves a card to or from someone's hands, or reads, cuts or changes its bag there, unless they confirm it. Nobody is sworn in unless they confirm that. | That a custodian also confirms the reading or sealing of their card while nobody holds it. That names count as one person if they differ only in capitals, spaces, invisible characters or the form of a letter, apostrophe or hyphen. That the boxes that were marked are the names that are recorded. |
 
 These are proved of the script and its detours:
 
-- **It never asks for a step that the ledger refuses.** Its next step is accepted once that has its confirmations and any number that it needs, which for a new bag is an unused one. The exception is "Find a deputy", which waits. So looking ahead never meets a refusal.
-- **No bag is cut open or handed over unread.** Its number was read, and was right, since the last recess was called.
-- **A bag keeps one spelling on the record.** A new bag has its number just as it was given, and nothing changes a bag's number, before or after it's cut open. A reading of the same number counts as right, however it's spelled.
-- **A bag that was left for a recess isn't reported torn in full view.** No such report is added to a record unless the bag has been read right or sealed since each recess that was taken. One that's already in a record is played back.
+- **The script never asks for a step that would break these rules.** The rules accept its next step once that has its confirmations and any number that it needs, which for a new bag is an unused one. The exception is "Find a deputy", which waits. That the page then saves the step is only tested.
+- **No bag is cut open or handed over unread.** Before each "Unseal" or "Hand" step, the bag's number was read, and was right, since the last recess was called. That no other step cuts a bag open is only tested.
+- **A bag keeps one spelling on the record.** A new bag has its number just as it was given, and nothing changes a bag's number, before or after it's cut open. A reading of the same number is noted as right, however it's spelled. That a right reading never strikes the item is only tested.
+- **A bag that was left for a recess isn't reported torn in full view.** No such report is added to a record unless the bag has been read right or sealed since the last recess was taken.
 - **In the second edition, nobody takes a bag on a reading that they didn't confirm.** Whoever comes to hold a bag, or what was in it, confirmed that bag's right number, with no recess since and nobody sworn in for the card since.
 - **In the second edition, no key is made on a machine that holds one.** Nor is a machine put in the safe with a key, and when the ceremony is closed or called off, any machine that still has one is struck.
 - **Only a void key is erased,** or that of a ceremony that's being called off. The machine is open, holds a key and isn't struck. Erasing never counts as the wipe, and the first edition never erases.
-- **At the wipe and at the close, each of the plan's shares has a card of its own.** Each card was written since the key was last made, is in a bag, and isn't struck. Each has had its seal read since the last recess, unless it's out of the room. The close only comes after a wipe, and with the equipment bagged and off the table, unless it's missing.
-- **A wrong seal strikes an item for good,** and so does carrying a card off before the wipe. Until all that's struck is in the evidence box, out of the room or missing, and has been replaced if it's still needed, no bag is opened, no key is made or written, and the ceremony can't close. That goes for a struck card that's brought back, too. The one exception is in a call-off, which may open a machine that has a key to erase, and no other bag. By then all else in the room is in a bag, and all that's struck is in the evidence box, out of the room or missing.
+- **At the wipe and at the close, each of the plan's shares has a card of its own.** Each card was written since the key was last made, is in a bag, and isn't struck. Each has had its seal read since the last recess, unless it's out of the room. For a card that went home and came back, that reading may be from before it left. The close only comes after a wipe, and with the equipment bagged and off the table, unless it's missing.
+- **A wrong seal strikes an item for good,** and so does carrying a card off before the wipe.
+- **The script waits for whatever is struck to be set aside,** which means in the evidence box, out of the room or missing. It also has to be replaced, if it's still needed. Until then no bag is opened, no key is made or written, and the ceremony can't close. That goes for a struck card that's brought back, too. The one exception is a call-off, which may open the machine to erase its key, once everything in the room is in a bag and all that's struck is set aside.
 - **Nothing that was found damaged, failed or went missing is used again.** Each such report strikes it for good. The only steps that handle what's struck are taking a card out of the machine, sealing and quarantining. No key is made, written or wiped while any equipment in use is struck. At the close, nothing that's struck has a share of the latest key, or is a machine that made that key and wasn't wiped.
 - **While an object is missing, nothing moves it and no step handles it.** Its place and its bag stay as they were until it's reported found, and no card is taken out of a machine that's missing. Nothing counts as missing unless it was reported so.
-- **A torn bag is cut open or struck before the script goes on.** Until then no key is made, written or wiped, no card is handed over, and the ceremony can't close. None stays torn and unstruck once a recess is called, the ceremony is being called off, or its holder leaves with it. A card that's carried off with no bag is struck too, even after the wipe.
+- **A torn bag is cut open or struck before the script goes on.** Until then no key is made, written or wiped, no card is handed over, and the ceremony can't close. What's in it is struck if a recess is called, the ceremony is being called off, or its holder leaves with it. A card that's carried off with no bag is struck too, even after the wipe.
 - **A written card, or the equipment that's making the key, is only replaced once that key is void.** A share is only written while a key has been made, and not voided, wiped or erased since.
-- **Everything in the room is in a bag** when someone is sworn in, a card is handed over, a recess is taken or the ceremony is called off. What's missing doesn't count as being in the room.
+- **Everything in the room is in a bag** when someone is sworn in, a card is handed over, a recess is taken or the ceremony is called off. A torn bag still counts as a bag, and what's missing doesn't count as being in the room.
 
-It's also proved that a ceremony's log only grows, that it keeps its record's edition, that a refused event changes nothing, that adding to a record only appends an event that the rules have just accepted, and that playing one back skips nothing. What's saved is only added to or removed if it's the record that the tab names. The stand-in cast is proved to offer no confirmation for a real ceremony, and the planner to keep the threshold and the number of witnesses that were chosen. The page is proved to ask before it puts a ceremony away, and to have started a download of that very record if it's a real one. Given an item's place, its seal and whether it's struck or missing at each moment, the stays in its chart are proved to match them, with no gap or overlap.
+These are proved of the record and the page:
+
+- **A record only grows,** by one step or report that the rules have just accepted. One that's refused changes nothing. A record keeps its edition, and opening it skips nothing.
+- **The saved ceremony is only added to or removed if it's the record that the tab says it's showing.** That a tab says so rightly is only tested. Beginning or opening another only replaces one that can no longer be played back.
+- **The page asks before it puts a ceremony away.** For a real one, it starts a download first. That the file has the whole record is only tested.
+- **The rehearsal's cast offers no confirmation in a real ceremony.**
+- **The planner doesn't change how many cards or witnesses are needed.**
+- **The chart's bars have no gap or overlap,** and match the places, seals and marks that they're given. Finding those for each moment is only tested.
 
 All the rest is only tested:
 
@@ -110,7 +124,7 @@ There's no button for replacing the chair, for someone who takes one of their tw
 
 In a first-edition record, the chair still starts the machine "with nothing stored on it" after a void, and the minutes don't say that a call-off left a key on the machine in the safe. A version of the page from before the second edition can't open what this one has saved, and one from before “Damage or loss” can't open a record that has such a report. One from before seals kept their spelling can't read a record, or a list of barred numbers, that has a number with a letter, a space, a dash, a zero in front or over 12 digits. A number is only hidden during its own check, and only on the Script screen.
 
-It takes the chair's word for who confirmed a step, so the signed minutes are the evidence. A record that's opened is played back through the rules, and refused if it breaks one, but it isn't signed, so an edit that keeps the rules goes unnoticed. A record doesn't keep the words that were read, so its minutes are printed in the current version's. Only the browser that put a ceremony away knows its barred numbers, until its storage is cleared, and the plan in a record that's opened isn't checked against them. So practice with **Rehearse it first**, which retires nothing. One person under two different names, or with a look-alike letter from another alphabet, counts as two.
+It takes the chair's word for who confirmed a step, so the signed minutes are the evidence. A record that's opened is played back through the rules, and refused if it breaks one, but it isn't signed, so an edit that keeps the rules goes unnoticed. A record doesn't keep the words that were read, so its minutes are printed in the current version's. Only the browser that put a ceremony away knows its barred numbers, until its storage is cleared or can't be read, and the plan in a record that's opened isn't checked against them. So practice with **Rehearse it first**, which bars nothing. One person under two different names, or with a look-alike letter from another alphabet, counts as two.
 
 ## The code
 
