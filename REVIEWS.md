@@ -45,3 +45,32 @@ Each of these was seen. They follow README.md or aren't ruled out by it, but cou
 ### What's called proved
 
 Three slips were planted in a copy, and each left all 223 claims proved: a right reading in another spelling was announced as wrong and struck, Card 1 began in a bag that wasn't the plan's, and the downloaded record had only the plan. README.md now says that these are only tested.
+
+## 2027-01-08, of 75604fd
+
+This second review looked where the first didn't, and found no new bug. The code hasn't changed, so the two bugs above still stand.
+
+### What was tried
+
+The built page was worked in Chromium:
+
+- 66 rehearsals, played by a script through the page's own buttons, most with random mishaps. None panicked, stuck or had a step refused, and every history ended where the minutes' table says. The minutes of four were read for untrue words.
+- 30 of those were played in the page as it was before the ticket (1af0fa6), with zeros and dashes in the new bags. Each record opened in today's page with the same minutes and CSV.
+- Storage that's full or blocked, a browser that's killed just after a tick and just after a ceremony is put away, going back to a page that another tab has overtaken, and a record that's opened three days later.
+- Whether a double click could strike a card, call a recess or call the ceremony off. In twelve window sizes, the confirming button was never under the first one.
+- Very long names and 16-character seals, on a phone 360 pixels wide and printed on A4. A browser set to Arabic, and one set to Thai.
+- 25 custodians and three void keys, which make 639 events. The slowest press, which attaches all 165 histories, took about a second.
+
+### For the owner to decide
+
+Each of these was seen. They follow README.md or aren't ruled out by it, but could hurt. They're numbered on from those above.
+
+10. **What becomes of a PIN when a deputy takes a written card?** "Write a share" has everyone look away while a PIN is chosen. Have Amara Okafor leave Card 1 on the table once it's sealed. Elif Demir is sworn in and handed the bag, and the ceremony closes on that share, with no word about its PIN. If the cards have PINs, she can't use it, and nobody learns that until the count.
+11. **Should a ceremony that's put away partway need a recess?** One was put away at "Unseal Card 2", with the machine open and holding the key. The question only said "Open it to carry on." Opened with the clock three days on, it went straight to "The seal on bag 12 matches the record", and closed on the same key. Only the dates in the minutes show the gap.
+12. **Should something that turns up out of its bag be sealed?** Report Card 1 missing once it's sealed, and then found, with the note "Bag cut open, card loose". There's no other way to say that. The chair reads "We now put the bag with Card 1 in the evidence box, unopened", and the minutes' table gives its old seal. A torn bag that counts as damaged also goes in the box with no new bag round it, and a call-off then says "Everything in this room is under seal."
+13. **Should the minutes' table give the number that a wrong seal really has?** Read Card 2 as 99999, and say that the seal is wrong. The table has it in the evidence box under 51529, and there's a history of "Bag 51529" but none of "Bag 99999". Whoever checks the box against the table finds no such bag, though the proceedings have both numbers.
+14. **Should the page keep saying that it can't save?** With storage full, it says "Your changes couldn't be saved on this device." Once that was dismissed, three more steps were ticked with no warning. A reload in that state went back to "Make the key", with Card 1's cut bag whole again. "Download the record" does have the unsaved steps, but nothing suggests it.
+15. **Should someone who was signed in with the wrong role be able to change it?** Under "Someone arrived", typing a name and pressing Enter records a deputy at once, before "Joining as" is reached. When the witnesses then ran short, that person was refused as one: "Someone in this ceremony already has that name."
+16. **Should the minutes say how few people can open the count?** With both deputies and two custodians gone, the rehearsal closes with Ben Lindqvist and Chen Wei holding two cards each. The chair tells them to "keep them apart", and nothing says that two people now suffice for a 3-of-4 key.
+17. **Should the sheet that's signed say what it belongs to?** The signatures printed on a page with no election, date or count of steps. A rehearsal's minutes say "rehearsal" once, at the very top, so its signatures and histories look like the real ones when it uses the real plan.
+18. **Should a first-edition call-off warn of the key that it leaves?** Open old_records/on_hold.json and call it off. The Laptop goes in the safe with its key, and neither the chair nor the minutes say so.
