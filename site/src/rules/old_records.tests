@@ -9,7 +9,7 @@ import sha256
 import ./ceremony { Ceremony, Record }
 import ./chance { random_ceremony, restless_ceremony, unlucky_ceremony }
 import ./edition { Edition }
-import ./helpers { drive, machine, next_step, report, tick }
+import ./helpers { card_2, card_3, card_6, drive, finish, machine, next_step, report, tick }
 import ./steps { Step }
 
 pub const smooth: Str = embed "old_records/smooth.json"
@@ -25,6 +25,10 @@ pub const erased_twice: Str = embed "old_records/erased_twice.json"
 pub const damage_and_loss: Str = embed "old_records/damage_and_loss.json"
 pub const torn_after_recess: Str = embed "old_records/torn_after_recess.json"
 pub const lettered: Str = embed "old_records/lettered.json"
+pub const carried_off_bare: Str = embed "old_records/carried_off_bare.json"
+pub const too_few_spares: Str = embed "old_records/too_few_spares.json"
+pub const one_spare_in: Str = embed "old_records/one_spare_in.json"
+pub const gone_home: Str = embed "old_records/gone_home.json"
 
 // What the planner saved while there was only the first.
 pub const draft: Str = embed "old_records/draft.json"
@@ -139,6 +143,14 @@ test "a record whose seals have letters, zeros and dashes" {
   expect whereabouts(ceremony)[machine] == "Key machine: evidence, BB 4658-4614"
   expect whereabouts(ceremony)[4] == "Card 1: Amara Okafor, TEB-000731"
   expect ceremony.room.ledger.broken[2].printed == "004-1170"
+}
+
+test "a record that has brought in one of too few spares goes on to bring in the other" {
+  var ceremony = opened(one_spare_in)
+  expect next_step(ceremony) == :bring_spare(card_2, card_6)
+  finish(edit ceremony)
+  expect steps_of(ceremony) == steps_of(opened(too_few_spares))
+  expect steps_of(ceremony).last() == :call_off(card_3)
 }
 
 test "a record whose seals are plain numbers is saved again just as it was" {

@@ -65,6 +65,28 @@ test "each record that was saved earlier has the minutes and histories that it h
     == "11b01e9e 30c70fe4 a69fae31 1015b85a f556f1a6 328f3962 9bfd4fab b5b853ea 0fa30e33 5ce0a19b"
 }
 
+// These were taken while the second edition was the latest.
+test "and so has each in which the chair said more than was so" {
+  records = [old_records.carried_off_bare, old_records.too_few_spares, old_records.gone_home]
+  expect records.map(saved => fingerprint(opened(saved))).join(" ") == "58166668 983f501e b0f09072"
+}
+
+// This goes with the fingerprints of the steps in old_records.tests, and changes for the same
+// reasons.
+test "a ceremony of an earlier edition has the words that were read, whatever went wrong" {
+  set_time_limit(120s)
+  (edition, expected) =
+    each((Edition.first, "924127cd35390126"), (Edition.second, "6c575b0fc0dcc2dc"))
+  var hash = sha256.Sha256()
+  for seed in 0..200 {
+    for ceremony in ceremonies(u32(seed), edition) {
+      for minute in minutes(ceremony) { hash.add(minute.title + minute.speech) }
+    }
+  }
+
+  expect codec.hex(hash.digest()[..8]) == expected
+}
+
 // The CSV gives each time to the microsecond, and the simulated clock's differ from run to run.
 fn at_fixed_time(ceremony: Ceremony) -> Ceremony {
   at = time.parse("2027-03-01T09:00:00.000252Z") else panic("that's a time")
