@@ -1,6 +1,6 @@
 import json
-import test_tabs { BrowserTab, css }
-import ./driver { open_on, sign }
+import test_tabs { BrowserTab, css, role }
+import ./driver { heading, open_at, open_on, sign, sign_and_tick }
 import ./rules/ceremony { Ceremony }
 import ./rules/helpers { go_to, machine, report }
 import ./rules/plan { Plan }
@@ -71,4 +71,47 @@ test "a tab that has missed some steps changes nothing" {
     each(Deed.tick, Deed.report, Deed.put_away),
     false,
   )
+}
+
+fn warns(tab: BrowserTab) -> Bool {
+  tab.texts(role(:alert))
+    .any(it => it.contains("Not saved.") and it.contains("Download the record"))
+}
+
+fn expect_warning_on_each_sheet(tab: BrowserTab) {
+  for sheet in ["Custody", "Minutes", "Script"] {
+    tab.click(sheet)
+    expect warns(tab)
+  }
+}
+
+test "steps that couldn't be saved bring a warning, until they have been" {
+  set_time_limit(120s)
+  tab = open_at(:make_key, plan: Plan { ..sample_plan, is_rehearsal: false })
+  tab.set_storage_full(true)
+  expect not warns(tab)
+  sign_and_tick(tab)
+  tab.click("Dismiss")
+  expect_warning_on_each_sheet(tab)
+  tab.type("Number on the bag", "51403")
+  for _ in 0..3 {
+    sign_and_tick(tab, keeper: "Amara Okafor")
+    tab.press("escape")
+    expect_warning_on_each_sheet(tab)
+  }
+
+  expect heading(tab) == "Take Card 1 out"
+  tab.click("Download the record")
+  expect json.decode<Record>(tab.downloads()[0].text()).replay()?.steps_done() == 10
+  tab.click("Minutes")
+  tab.set_printing(true)
+  expect tab.is_visible("Proceedings") and not warns(tab)
+  tab.set_printing(false)
+
+  tab.click("Script")
+  tab.set_storage_full(false)
+  sign_and_tick(tab, keeper: "Amara Okafor")
+  expect not warns(tab)
+  tab.reload()
+  expect heading(tab) == "Seal Card 1" and not warns(tab)
 }
