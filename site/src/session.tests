@@ -1,4 +1,5 @@
 import json
+import random
 import test_tabs { BrowserTab, css, role }
 import ./driver { heading, open_at, open_on, sign, sign_and_tick }
 import ./rules/ceremony { Ceremony }
@@ -114,4 +115,52 @@ test "steps that couldn't be saved bring a warning, until they have been" {
   expect not warns(tab)
   tab.reload()
   expect heading(tab) == "Seal Card 1" and not warns(tab)
+}
+
+type Happening = fill | free | tick | report | begin_again | reload | save_in_another_tab
+
+fn bring_about(tab: BrowserTab, happening: Happening, turn: Int) {
+  match happening {
+    :fill => tab.set_storage_full(true)
+    :free => tab.set_storage_full(false)
+    :tick => {
+      tab.click("Let the cast play")
+      tab.click("Pause")
+    }
+    :report => {
+      tab.click("Someone arrived")
+      tab.type("Their name", "{turn}")
+      tab.click("Put it on the record")
+    }
+    :begin_again => {
+      tab.click(prepare(tab, :put_away))
+      tab.click("Try a rehearsal")
+    }
+    :reload => {
+      tab.reload()
+      if tab.is_visible("Try a rehearsal") { tab.click("Try a rehearsal") }
+    }
+    :save_in_another_tab => {
+      other = at_unsealing(Plan { ..sample_plan, title: "Election {turn}" })
+      tab.store(:unsent, "ceremony", driver.saved_text(other))
+    }
+  }
+}
+
+fn record_shown(tab: BrowserTab) -> Record {
+  tab.click("More")
+  tab.click(role(:menuitem, "Download the record"))
+  json.decode<Record>(tab.downloads().last()?.text() else panic("nothing was downloaded"))
+}
+
+test "whatever happens, the page warns just when the record that it shows isn't the saved one" {
+  set_time_limit(120s)
+  var rng = random.new(u32(each(0..3)))
+  tab = open_on(at_unsealing(sample_plan))
+  for turn in 0..24 {
+    bring_about(tab, Happening.all[rng.below(Happening.all.size)], turn)
+    if tab.is_visible("Dismiss") { tab.click("Dismiss") }
+    kept = json.decode<Saved>(tab.stored(:unsent, "ceremony") else panic("nothing is saved"))
+    expect warns(tab) == (kept.record != record_shown(tab))
+  }
 }
