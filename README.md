@@ -13,6 +13,8 @@ A read-aloud script for an election key ceremony. It leads the chair one spoken 
 
 **Custody** has the history of every card, piece of equipment and bag, with a chart that marks what's struck or missing. **Minutes** has the proceedings and a table of every card and piece of equipment, to print and sign. The plan and the ceremony are saved in the browser, and a second tab follows along. The ⋯ menu downloads the record, which another browser can open. It also puts a ceremony away, which downloads the record and then asks before removing it. For a real ceremony, the question says how many numbers that bars in this browser for good: its broken seals, and its damaged and missing bags. A rehearsal's custody CSV says that it's one in its file name, and in a last column on every row.
 
+**If the browser can't save,** as when its storage is full, Script, Custody and Minutes show a warning that can't be dismissed and offers to download the record. It isn't printed. Ticking goes on, and each tick or report tries to save everything again, which ends the warning. If another tab has saved in the meantime, its record is never overwritten, so the warning stays: download the record before reloading. One rule must always hold: the page never shows an unsaved step without saying so.
+
 **There are two editions of the script.** Every ceremony that's begun now has the second, even from a plan that was saved earlier. A record that was saved under the first opens as it was ticked, and goes on by the first. That edition never erases a void key, may hand a deputy a bag on an earlier reading, and gives a free card to the first person listed who has none.
 
 ## Seal numbers

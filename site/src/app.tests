@@ -1,6 +1,6 @@
 import test_tabs { css }
-import ./driver { fill_in_plan, open_at, sign_and_tick }
-import ./rules/helpers { card_2, lettered_plan, machine, typed_seal }
+import ./driver { fill_in_plan, open_at, sign_and_tick, type_new_bag }
+import ./rules/helpers { card_2, drive, lettered_plan, machine, typed_seal }
 
 with test_tabs
 
@@ -77,4 +77,20 @@ test "the buttons for mishaps share one row on a laptop" {
   tab = open_at(:seal(card_2))
   tab.resize(1366, 768)
   expect tab.bounding_box("Call it off").y == tab.bounding_box("Someone left").y
+}
+
+test "the warning of unsaved steps stays in sight, and pushes nothing off the screen" {
+  set_time_limit(120s)
+  tab = open_at(:seal(drive))
+  tab.set_storage_full(true)
+  type_new_bag(tab, "8", "8")
+  sign_and_tick(tab)
+  tab.click("Dismiss")
+  tab.resize(1200, 700)
+  expect tab.bounding_box(css("html")).height == 700.0
+  tab.resize(360, 740)
+  expect not tab.overflows_horizontally(css("html"))
+  tab.click("Minutes")
+  tab.hover(css(".signatures"))
+  expect tab.bounding_box(css(".unsaved")).y == 0.0
 }

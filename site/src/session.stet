@@ -14,6 +14,9 @@ pub live ceremony: Ceremony? = @saved.value.record?.replay()
 pub live is_damaged =
   @saved.is_unreadable or (@saved.value.record is not none and @ceremony is none)
 
+// A change that couldn't be saved is still shown, and is saved along with the next one that can be.
+pub live is_unsaved = @saved.has_failed
+
 pub live retired = @saved.value.retired
 
 pub fn saved_text() -> Text { Storage.get(:unsent, "ceremony") else "" }

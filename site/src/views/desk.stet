@@ -2,8 +2,9 @@
 import icons { Icon }
 import widgets/tabs
 import ../rules/ceremony { Ceremony }
+import ../session
 import ./custody { Custody }
-import ./record_files { RecordMenu }
+import ./record_files { RecordMenu, UnsavedWarning }
 import ./stage { Stage }
 import ./transcript { Transcript }
 
@@ -35,6 +36,9 @@ pub view Desk(ceremony: Ceremony) {
     </div>
     <RecordMenu ceremony={ceremony}/>
   </header>
+  if session.is_unsaved {
+    <div class="unsaved"><UnsavedWarning ceremony={ceremony}/></div>
+  }
   <main>
     <tabs.Panel id="sheets" class="panel">
       // The script is only hidden, so that a glance at the records doesn't undo a half-ticked step.

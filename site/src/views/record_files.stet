@@ -109,6 +109,17 @@ pub view OpenRecord() {
   </uploads.FileButton>
 }
 
+pub view UnsavedWarning(ceremony: Ceremony) {
+  <div class="alert danger" role="alert">
+    <Icon name={icons.triangle_alert}/>
+    <span>
+      <b>"Not saved. "</b>
+      "This browser couldn't keep the latest changes. They'll be lost if the page is reloaded or closed."
+    </span>
+    <button on.click={download(ceremony.to_record())}>"Download the record"</button>
+  </div>
+}
+
 pub view DamageNotice() {
   <p class="alert danger" role="alert">
     <span>
