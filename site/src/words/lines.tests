@@ -1,9 +1,12 @@
 import ../rules/ceremony { Ceremony }
 import ../rules/chance { ceremonies }
 import ../rules/edition { Edition }
-import ../rules/helpers { card_1, card_2, go_to, machine, next_step, report, tick }
+import ../rules/helpers {
+  card_1, card_2, card_3, finish, go_to, machine, next_step, report, report_trouble, tick,
+}
 import ../rules/rehearsal { sample_plan }
 import ../rules/seals { Seal }
+import ./minutes { minutes }
 
 fn speech_at(edit ceremony: Ceremony, step: Step) -> Text {
   go_to(edit ceremony, step)
@@ -57,6 +60,52 @@ test "someone who took their card home isn't told to stand down when its key is 
   expect speech_at(edit ceremony, :quarantine(card_1))
     .starts_with("Amara Okafor, your card belongs to a key that is void. Please put the bag")
   expect speech_at(edit ceremony, :close).contains("Amara Okafor holds Card 6")
+}
+
+const all_but_struck = "Everything in this room that has not been struck is under seal"
+const cards_in_use = "Every card that is in use is sealed and accounted for."
+
+fn minuted(ceremony: Ceremony, title: Str) -> Text {
+  minutes(ceremony).last_where(it => it.title == title)?.speech else panic("{title} wasn't ticked")
+}
+
+test "a card that was carried off with no bag isn't said to be sealed" {
+  var ceremony = Ceremony(sample_plan)
+  go_to(edit ceremony, :seal(card_2))
+  report(edit ceremony, :left("Ben Lindqvist", true))
+  go_to(edit ceremony, :resume)
+  report(edit ceremony, :recess)
+  (at_recess, at_wipe) = (speech_at(edit ceremony, :adjourn), speech_at(edit ceremony, :wipe))
+  expect at_recess.starts_with(all_but_struck) and at_wipe.starts_with(cards_in_use)
+  finish(edit ceremony)
+  expect minuted(ceremony, "Take the recess") == at_recess
+  expect minuted(ceremony, "Wipe the Key machine") == at_wipe
+}
+
+test "nor is one that was carried off in its bag said to be accounted for" {
+  var ceremony = Ceremony(sample_plan)
+  go_to(edit ceremony, :check_seal(card_3))
+  report(edit ceremony, :left("Amara Okafor", true))
+  expect speech_at(edit ceremony, :wipe).starts_with(cards_in_use)
+}
+
+test "a call-off doesn't say that a torn bag is under seal" {
+  var ceremony = Ceremony(sample_plan)
+  go_to(edit ceremony, :check_seal(card_2))
+  report_trouble(edit ceremony, card_1, :torn)
+  report(edit ceremony, :call_off)
+  expect speech_at(edit ceremony, :call_off(none)).starts_with("{all_but_struck}. Any key")
+}
+
+test "with nothing struck or out of the room, everything is said to be sealed" {
+  var ceremony = Ceremony(sample_plan)
+  go_to(edit ceremony, :check_seal(card_2))
+  report(edit ceremony, :recess)
+  expect speech_at(edit ceremony, :adjourn).starts_with("Everything is under seal, and")
+  expect speech_at(edit ceremony, :wipe).starts_with("Every card is sealed and accounted for.")
+  report(edit ceremony, :call_off)
+  expect speech_at(edit ceremony, :call_off(none))
+    .starts_with("Everything in this room is under seal.")
 }
 
 test "after any mishaps, a step's words name what it touches, and whose hands that's in" (
