@@ -1,10 +1,11 @@
 import ../rules/ceremony { Ceremony }
-import ../rules/chance { ceremonies }
+import ../rules/chance { ceremonies, random_ceremony, unlucky_ceremony }
 import ../rules/edition { Edition }
 import ../rules/helpers {
   card_1, card_2, card_3, finish, go_to, machine, next_step, report, report_trouble, tick,
 }
 import ../rules/rehearsal { sample_plan }
+import ../rules/script { next_cue }
 import ../rules/seals { Seal }
 import ./minutes { minutes }
 
@@ -134,6 +135,52 @@ test "after any mishaps, a step's words name what it touches, and whose hands th
         if line.speech.starts_with("{person.name}, ") { expect ticked.signers.has(person.name) }
         if line.speech.starts_with("{person.name}, you now stand down") {
           expect person.is_stood_down
+        }
+      }
+    }
+  }
+}
+
+// The items that a sentence says are sealed. A new sentence of that kind has to be added here.
+fn called_sealed(room: Situation, step: Step, sentence: Str) -> List<ItemId> {
+  in_room = room.ids().filter(id => room.is_at_hand(id))
+  for (words, ids) in [
+    ("Everything is under seal", room.ids()),
+    ("Everything that is not missing is", room.ids().filter(id => not room.missing.has(id))),
+    ("Everything in this room is under seal", in_room),
+    (all_but_struck, in_room.filter(id => not room.struck.has(id))),
+    ("Every card is sealed", room.ids().filter(id => room.item(id).is_card)),
+    ("Every card that is in use is sealed", room.seats.map(seat => seat.card)),
+    ("Keep them sealed", room.seats.map(seat => seat.card)),
+  ] {
+    if sentence.starts_with(words) { return ids }
+  }
+
+  // An oath is about what's to come.
+  if sentence.contains("will you take charge") { return [] }
+  [step.subject() else panic("it isn't known what this is about: {sentence}")]
+}
+
+fn is_under_seal(room: Situation, id: ItemId) -> Bool {
+  room.is_sealed(id)
+    and not room.torn.has(id)
+    and not room.missing.has(id)
+    and room.struck_for.get(id) is not some(:torn | :damaged | :wrong_seal)
+}
+
+test "whatever goes wrong, the chair never calls something sealed that isn't" (seed: u32) {
+  set_time_limit(120s)
+  var all = List.filled_by(5, more => unlucky_ceremony(seed +% u32(more)))
+  all.push(random_ceremony(seed))
+  for ceremony in all {
+    for entry in ceremony.log {
+      room = entry.before
+      step = next_cue(room)?.step else continue
+      for sentence in line_for(ceremony.plan, room, step).speech.split_text(". ") {
+        if not sentence.contains("sealed") and not sentence.contains("under seal") { continue }
+        for id in called_sealed(room, step, sentence) {
+          expect is_under_seal(room, id)
+          expect room.is_at_hand(id) or not sentence.contains("accounted for")
         }
       }
     }
