@@ -1,7 +1,7 @@
 // A ceremony is its plan and all that has happened since. `Ceremony.record` is the only way to add
 // to that, and there's no way to take anything back.
 import json { Json }
-import ./edition { Edition }
+import ./edition { Edition, latest_edition }
 import ./incidents { Report, take_report }
 import ./ledger { ItemId, Name }
 import ./people { Quorum }
@@ -33,7 +33,8 @@ pub fn Event.new_seal(self) -> Seal? {
   if @action is :tick(tick) and tick.step is :seal(_) { tick.number } else { none }
 }
 
-// What's saved. Everything else is worked out again from this, by the same rules.
+// What's saved. Everything else is worked out again from this, by the same rules. The default
+// edition is part of the saved form, so begin a ceremony with `Record(plan)`.
 pub data Record { plan: Plan, events: List<Event> = [], edition: Edition = :second }
 
 pub Record is Json {
@@ -43,6 +44,8 @@ pub Record is Json {
     Record { plan: old.plan, events: old.events, edition: :first }
   }
 }
+
+pub fn Record.new(plan: Plan) -> Record { Record { plan, edition: latest_edition } }
 
 // A record that was saved while there was only one script.
 data RecordV1 { plan: Plan, events: List<Event> = [] }
@@ -104,7 +107,7 @@ fn is_witnessed(plan: Plan, room: Situation, tick: Tick) -> Bool {
   quorum_for(plan, room, tick.step).is_met(room.people, tick.signers)
 }
 
-pub fn Ceremony.new(plan: Plan, edition: Edition = :second) -> Ceremony {
+pub fn Ceremony.new(plan: Plan, edition: Edition = latest_edition) -> Ceremony {
   Ceremony { plan, room: Situation(plan, edition: edition) }
 }
 

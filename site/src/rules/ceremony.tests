@@ -53,7 +53,7 @@ test "a saved record takes a step once, and takes nothing that would make it unr
     action: :tick(Tick { step: :open, signers: sample_plan.witnesses }),
   }
 
-  var record = Record { plan: sample_plan }
+  var record = Record(sample_plan)
   expect not record.add(Event { ..opening, action: :tick(Tick { step: :open, signers: [] }) })
   expect record.add(opening)
   expect not record.add(opening)
@@ -67,7 +67,7 @@ test "a record with an unsound plan neither opens nor grows" {
     Plan { ..sample_plan, witnesses: ["Grace Tan", "Grace Tan"] },
     Plan { ..sample_plan, card_seals: numbered([1, 2, 3, 40117]) },
   )
-  var record = Record { plan: unsound }
+  var record = Record(unsound)
   expect record.replay() is none
   expect not record.add(Event { at: Clock.now(), action: :report(:recess) })
 }

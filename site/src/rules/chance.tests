@@ -1,7 +1,7 @@
 // Makes up whole ceremonies in which anything may go wrong at any time.
 import random
 import ./ceremony { Ceremony }
-import ./edition { Edition }
+import ./edition { Edition, latest_edition }
 import ./helpers { next_step, report, report_trouble, tick }
 import ./plan { Equipment, Plan }
 import ./script { next_cue }
@@ -10,7 +10,7 @@ import ./situation { Situation }
 import ./steps { keeper_for }
 import ./troubles { Trouble, can_report }
 
-pub fn random_ceremony(seed: u32, edition: Edition = :second) -> Ceremony {
+pub fn random_ceremony(seed: u32, edition: Edition = latest_edition) -> Ceremony {
   var rng = random.new(seed)
   play(Ceremony(random_plan(edit rng), edition: edition), edit rng)
 }
@@ -60,7 +60,7 @@ pub fn play(take ceremony: Ceremony, edit rng: random.Rng) -> Ceremony {
 
 // Here cards change hands far more often: whoever is wanted for a step walks out, and others
 // return.
-pub fn restless_ceremony(seed: u32, edition: Edition = :second) -> Ceremony {
+pub fn restless_ceremony(seed: u32, edition: Edition = latest_edition) -> Ceremony {
   var rng = random.new(seed)
   var ceremony = Ceremony(random_plan(edit rng), edition: edition)
   for _ in 0..30 {
@@ -78,9 +78,9 @@ pub fn restless_ceremony(seed: u32, edition: Edition = :second) -> Ceremony {
 }
 
 // Here things also tear, fail, go missing and turn up, often inside each other's detours.
-pub fn unlucky_ceremony(seed: u32) -> Ceremony {
+pub fn unlucky_ceremony(seed: u32, edition: Edition = latest_edition) -> Ceremony {
   var rng = random.new(seed)
-  var ceremony = Ceremony(random_plan(edit rng))
+  var ceremony = Ceremony(random_plan(edit rng), edition: edition)
   for _ in 0..1 + rng.below(16) {
     match rng.below(8) {
       0..=4 => advance_until(edit ceremony, rng.below(7), _ => false)
@@ -108,10 +108,10 @@ fn befall(edit ceremony: Ceremony, trouble: Trouble, edit rng: random.Rng) {
   if rng.choice(open_to_it) is some(id) { report_trouble(edit ceremony, id, trouble) }
 }
 
-// Only the second edition has damage and loss, so it gets a ceremony of each kind.
+// The first edition has no damage or loss. The others get a ceremony of each kind.
 pub fn ceremonies(seed: u32, edition: Edition) -> List<Ceremony> {
   var found: List<Ceremony> = [random_ceremony(seed, edition: edition)]
-  if edition == :second { found.push(unlucky_ceremony(seed)) }
+  if edition != :first { found.push(unlucky_ceremony(seed, edition: edition)) }
   found
 }
 

@@ -37,7 +37,10 @@ test "and however often its cards change hands" (seed: u32, edition: Edition) {
 
 test "and whatever tears, fails or goes missing" (seed: u32) {
   set_time_limit(120s)
-  for more in 0..5 { expect_no_harm(unlucky_ceremony(seed +% u32(more))) }
+  edition = each(Edition.second, Edition.third)
+  for more in 0..5 {
+    expect_no_harm(unlucky_ceremony(seed +% u32(more), edition: edition))
+  }
 }
 
 // Few random ceremonies are called off by the chair, and fewer have a mishap after that.

@@ -178,7 +178,7 @@ test "and so they do when the cards keep changing hands" {
 
 test "and when things tear, fail or go missing" {
   set_time_limit(120s)
-  expect fingerprint(1000, seed => unlucky_ceremony(seed)) == "b26675e913d97420"
+  expect fingerprint(1000, seed => unlucky_ceremony(seed, edition: :second)) == "b26675e913d97420"
 }
 
 fn fingerprint(count: u32, make: fn(u32) -> Ceremony) -> Text {

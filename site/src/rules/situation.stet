@@ -1,6 +1,6 @@
 // How things stand in the room. The script keeps no place of its own: it works out each step from
 // this, which is what lets it find its way back after any number of mishaps.
-import ./edition { Edition }
+import ./edition { Edition, latest_edition }
 import ./incidents { Cause, Halt, Incident }
 import ./ledger { Item, ItemId, Ledger, Name, Place, Threshold }
 import ./people { Person }
@@ -52,7 +52,7 @@ pub data Situation {
 
 pub data UnsoundPlan {}
 
-pub fn Situation.new(plan: Plan, edition: Edition = :second) -> Situation {
+pub fn Situation.new(plan: Plan, edition: Edition = latest_edition) -> Situation {
   claim if succeeds {
     is_sound(result) and result.seats.size == plan.custodians.size and result.edition == edition
   }

@@ -85,7 +85,7 @@ pub view Planner(on.back) {
 
 view Readiness(verdict: Verdict) {
   fn begin(is_rehearsal: Bool) {
-    if verdict is :ready(plan) { session.open(Record { plan: Plan { ..plan, is_rehearsal } }) }
+    if verdict is :ready(plan) { session.open(Record(Plan { ..plan, is_rehearsal })) }
   }
 
   <section class="paper readiness">

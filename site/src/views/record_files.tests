@@ -77,7 +77,7 @@ test "however a ceremony is begun, it has the new script, even from a plan that 
   if start != "Try a rehearsal" { tab.click("Plan a ceremony") }
   tab.click(start)
   tab.reload()
-  expect downloaded(tab).edition == :second
+  expect downloaded(tab).edition == :third
 }
 
 test "a real ceremony is downloaded as it's put away, and its broken seals leave the plan" {

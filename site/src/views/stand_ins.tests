@@ -43,7 +43,7 @@ test "a real ceremony has no stand-ins" {
 test "the cast stops if another tab puts a real ceremony in the rehearsal's place" {
   tab = rehearse()
   tab.click("Let the cast play")
-  real = Record { plan: Plan { ..sample_plan, is_rehearsal: false } }
+  real = Record(Plan { ..sample_plan, is_rehearsal: false })
   tab.store(:unsent, "ceremony", `{"record":` + json.encode(real) + "}")
   wait(1m)
   expect heading(tab) == "Open the ceremony"

@@ -17,7 +17,7 @@ pub view Welcome(on.plan) {
           "when something goes wrong, it writes the detour."
         </p>
         <div class="row">
-          <button class="try" on.click={session.open(Record { plan: sample_plan })}>
+          <button class="try" on.click={session.open(Record(sample_plan))}>
             "Try a rehearsal"
           </button>
           <button on.click={on.plan()}>"Plan a ceremony"</button>
