@@ -15,7 +15,7 @@ A read-aloud script for an election key ceremony. It leads the chair one spoken 
 
 **If the browser can't save,** as when its storage is full, Script, Custody and Minutes show a warning that can't be dismissed and offers to download the record. It isn't printed. Ticking goes on, and each tick or report tries to save everything again, which ends the warning. If another tab has saved in the meantime, its record is never overwritten, so the warning stays: download the record before reloading. One rule must always hold: the page never shows an unsaved step without saying so.
 
-**There are two editions of the script.** Every ceremony that's begun now has the second, even from a plan that was saved earlier. A record that was saved under the first opens as it was ticked, and goes on by the first. That edition never erases a void key, may hand a deputy a bag on an earlier reading, and gives a free card to the first person listed who has none.
+**There are three editions of the script.** Every ceremony that's begun now has the third, even from a plan that was saved earlier. A record that was saved under an earlier one opens as it was ticked, keeps its words, and goes on by its own script. Both earlier editions may say that everything is sealed when something that's struck or out of the room isn't. The first also never erases a void key, may hand a deputy a bag on an earlier reading, and gives a free card to the first person listed who has none.
 
 ## Seal numbers
 
@@ -84,7 +84,7 @@ A plan, and each event of a record that's opened, is checked at run time. The pr
 
 ## What was decided where the brief is silent
 
-Check these against your own election's procedures. They describe the second edition.
+Check these against your own election's procedures. They describe the third edition.
 
 - **A custodian leaves.** Everything that's exposed is sealed. Someone who's custodian of no card is sworn in, be it a deputy or a former custodian who has come back. That's whoever would then have held the fewest different cards, and on a tie whoever is listed first. They take the bag once they've confirmed a fresh reading of it on the table. With nobody like that, another custodian takes it if they'd still be short of the threshold. Otherwise the ceremony waits for someone to arrive.
 - **A seal is wrong.** The chair is asked to have it read again. If it's still wrong, the bag goes unopened into the evidence box, and a spare takes its place. With no spare, the ceremony is called off. A deputy only comes in if the bag was in a custodian's keeping, or the spare would be one card too many for them.
@@ -94,6 +94,7 @@ Check these against your own election's procedures. They describe the second edi
 - **A machine that's struck** is never opened, so it keeps any key that it has. The minutes' outcome says so, in either edition.
 - **A witness leaves.** That's announced. While there are too few, nothing can be ticked, not even a step that seals something, or a call-off. An observer can be signed in as a witness.
 - **A recess** seals everything, and the seals of all that's in use are read again afterward, apart from equipment that's finished with.
+- **The chair never calls something sealed that isn't.** Once any card is struck, the wipe speaks only of "every card that is in use". While anything is struck or out of the room, a recess and a call-off speak only of "everything in this room that has not been struck". A torn bag that waits for a deputy is called torn.
 - **The safe, the table and the evidence box count as containers.** The chair bags and fetches things in full view, and is never recorded as holding one.
 
 ## Damage or loss

@@ -8,6 +8,7 @@ pub type Edition =
   // This one erases a void key, has whoever takes a bag hear it read, and gives a free card to
   // whoever would then have held the fewest.
   | second
+  // This one only calls something sealed if it is.
   | third
 
 pub const latest_edition = Edition.third

@@ -275,7 +275,7 @@ test "a machine that goes missing in a recess may hold a void key" {
     "Declare the key void",
     "Replace the Key machine with the Key machine (spare)",
   ]
-  expect will_say(ceremony, "Everything that is not missing is under seal")
+  expect will_say(ceremony, "Everything in this room that has not been struck is under seal")
   expect will_say(ceremony, "I am starting the Key machine (spare)")
   finish(edit ceremony)
   expect outcome(ceremony.room)

@@ -1,6 +1,7 @@
 import icons { Icon }
 import ../rules/ceremony { Ceremony }
 import ../words/outline { outline, sections }
+import ../words/phrases { must_qualify_sealed }
 import ./desk { Sheet }
 import ./record_files
 
@@ -20,7 +21,9 @@ pub view Ending(ceremony: Ceremony, on.show: Sheet) {
         "The key is under seal with its custodians. It will take {ceremony.plan.threshold} of their "
         "{ceremony.room.seats.size} cards to open the count."
       } else {
-        "Everything in the room is under seal, and no key from this ceremony may be used."
+        "Everything in the room "
+        if must_qualify_sealed(ceremony.room) { "that has not been struck " }
+        "is under seal, and no key from this ceremony may be used."
       }
     </p>
     <dl>

@@ -1,7 +1,7 @@
 import test_tabs { css, open_blank_tab, open_tab, wait }
 import time
 import ../driver { open_at, open_on, saved_text, sign_and_tick }
-import ../rules/helpers { card_1, card_2, go_to, machine, report, tick }
+import ../rules/helpers { card_1, card_2, finish, go_to, machine, report, report_trouble, tick }
 import ../rules/old_records
 import ../rules/plan { Plan }
 import ../rules/rehearsal { sample_plan }
@@ -101,6 +101,18 @@ test "whenever a ceremony is called off, its minutes forbid the key, and don't s
   tab.click("Minutes")
   expect tab.texts(css(".summary b"))
     == ["The ceremony was called off, and no key from it may be used."]
+}
+
+test "after a call-off, the last screen doesn't say that a torn bag is under seal" {
+  set_time_limit(120s)
+  (is_torn, what) = each((true, "in the room that has not been struck"), (false, "in the room"))
+  var ceremony = Ceremony(sample_plan)
+  go_to(edit ceremony, :check_seal(card_2))
+  if is_torn { report_trouble(edit ceremony, card_1, :torn) }
+  report(edit ceremony, :call_off)
+  finish(edit ceremony)
+  expect open_on(ceremony).texts(css(".ending p"))
+    == ["Everything {what} is under seal, and no key from this ceremony may be used."]
 }
 
 test "the outcome says that a machine was set aside with a key on it" {

@@ -3,8 +3,10 @@ import ../rules/incidents { Incident, Report }
 import ../rules/ledger { Item, ItemId }
 import ../rules/situation { Situation }
 import ./lines { Line, bag_of }
-import ./phrases { the }
+import ./phrases { must_qualify_sealed, the }
 import ./trouble_lines
+
+const all_but_struck = "Everything in this room that has not been struck"
 
 pub fn describe(room: Situation, report: Report) -> Text {
   match report {
@@ -111,11 +113,15 @@ pub fn appoint(room: Situation, id: ItemId, successor: Str) -> Line {
   }
 }
 
-pub fn await_deputy(card: Item) -> Line {
+// A torn bag isn't changed until someone has been sworn in for it.
+pub fn await_deputy(room: Situation, id: ItemId) -> Line {
+  card = room.item(id)
+  is_torn = room.torn.has(id) and room.edition is not :first | :second
+  stays = if is_torn { "in its torn bag, where everyone can see it," } else { "sealed where it is" }
   Line {
     title: "Find a deputy for {card.name}",
     speech: "No deputy is free to take {card.name}, and no custodian may take it, since nobody may "
-      + "handle enough cards to act alone. It stays sealed where it is until someone comes.",
+      + "handle enough cards to act alone. It stays {stays} until someone comes.",
   }
 }
 
@@ -127,7 +133,14 @@ pub fn hand_over(card: Item, keeper: Str) -> Line {
 }
 
 pub fn adjourn(room: Situation) -> Line {
-  secured = if room.missing.is_empty() { "Everything" } else { "Everything that is not missing" }
+  secured = if must_qualify_sealed(room) {
+    all_but_struck
+  } else if room.missing.is_empty() {
+    "Everything"
+  } else {
+    "Everything that is not missing"
+  }
+
   Line {
     title: "Take the recess",
     speech: "{secured} is under seal, and we are in recess. No bag is to leave this room.",
@@ -144,10 +157,11 @@ pub fn resume() -> Line {
 
 pub fn call_off(room: Situation, lacking: ItemId?) -> Line {
   reason = lacking.map(id => "There is no spare left for {the(room.item(id))}. ") else ""
+  secured = if must_qualify_sealed(room) { all_but_struck } else { "Everything in this room" }
   Line {
     title: "Call the ceremony off",
-    speech: "{reason}Everything in this room is under seal. Any key that was made today is void, "
-      + "and must not be used. This ceremony is called off.",
+    speech: "{reason}{secured} is under seal. Any key that was made today is void, and must not be "
+      + "used. This ceremony is called off.",
     aside: "Lock the safe.",
   }
 }

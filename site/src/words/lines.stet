@@ -33,7 +33,7 @@ pub fn line_for(plan: Plan, room: Situation, step: Step) -> Line {
     :bring_spare(struck, spare) => detour_lines.bring_spare(room.item(struck), room.item(spare))
     :surrender(card) => detour_lines.surrender(room.item(card), addressee(keeper))
     :appoint(card, successor) => detour_lines.appoint(room, card, successor)
-    :await_deputy(card) => detour_lines.await_deputy(room.item(card))
+    :await_deputy(card) => detour_lines.await_deputy(room, card)
     :hand_over(card) => detour_lines.hand_over(room.item(card), addressee(keeper))
     :adjourn => detour_lines.adjourn(room)
     :resume => detour_lines.resume()
@@ -152,7 +152,9 @@ fn seal(room: Situation, id: ItemId) -> Line {
 }
 
 fn wipe(room: Situation, machine: Item) -> Line {
-  cards = if room.missing.any(id => room.item(id).is_card) { "card that is in use" } else { "card" }
+  // The earlier editions only allowed for a card that's missing.
+  left_out = if room.edition is :first | :second { room.missing } else { room.struck }
+  cards = if left_out.any(id => room.item(id).is_card) { "card that is in use" } else { "card" }
   Line {
     title: "Wipe {the(machine)}",
     speech: "Every {cards} is sealed and accounted for. I am erasing {the(machine)} and switching it "

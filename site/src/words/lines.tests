@@ -2,7 +2,8 @@ import ../rules/ceremony { Ceremony }
 import ../rules/chance { ceremonies, random_ceremony, unlucky_ceremony }
 import ../rules/edition { Edition }
 import ../rules/helpers {
-  card_1, card_2, card_3, finish, go_to, machine, next_step, report, report_trouble, tick,
+  card_1, card_2, card_3, card_6, drive, finish, go_to, machine, next_step, report, report_trouble,
+  tick,
 }
 import ../rules/rehearsal { sample_plan }
 import ../rules/script { next_cue }
@@ -96,6 +97,33 @@ test "a call-off doesn't say that a torn bag is under seal" {
   report_trouble(edit ceremony, card_1, :torn)
   report(edit ceremony, :call_off)
   expect speech_at(edit ceremony, :call_off(none)).starts_with("{all_but_struck}. Any key")
+}
+
+test "nor is a torn bag that waits for a deputy said to stay sealed" {
+  var ceremony = Ceremony(Plan { ..sample_plan, deputies: [], threshold: 2 })
+  go_to(edit ceremony, :check_seal(card_2))
+  is_torn = each(true, false)
+  if is_torn { report_trouble(edit ceremony, card_1, :torn) }
+  report(edit ceremony, :left("Amara Okafor", false))
+  stays = if is_torn { "It stays in its torn bag," } else { "It stays sealed where it is" }
+  expect speech_at(edit ceremony, :await_deputy(card_1)).contains(stays)
+}
+
+test "a recess leaves out a card that has gone home, until it comes back" {
+  var ceremony = Ceremony(sample_plan)
+  go_to(edit ceremony, :close)
+  report(edit ceremony, :left("Amara Okafor", true))
+  report(edit ceremony, :recess)
+  expect speech_at(edit ceremony, :adjourn).starts_with(all_but_struck)
+  report(edit ceremony, :returned("Amara Okafor"))
+  expect speech_at(edit ceremony, :adjourn).starts_with("Everything is under seal")
+}
+
+test "the wipe leaves out a struck spare card, but says nothing of struck equipment" {
+  var ceremony = Ceremony(sample_plan)
+  (id, start) = each((card_6, cards_in_use), (drive, "Every card is sealed"))
+  report_trouble(edit ceremony, id, :damaged)
+  expect speech_at(edit ceremony, :wipe).starts_with(start)
 }
 
 test "with nothing struck or out of the room, everything is said to be sealed" {

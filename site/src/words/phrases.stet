@@ -41,6 +41,12 @@ pub fn place_of(room: Situation, id: ItemId) -> Text {
   if room.is_outside(id) { "{place}, out of the room" } else { place }
 }
 
+// Whether it's too much to say that everything is under seal. The earlier editions said so anyway.
+pub fn must_qualify_sealed(room: Situation) -> Bool {
+  room.edition is not :first | :second
+    and room.ids().any(id => room.struck.has(id) or room.is_outside(id))
+}
+
 pub table reason_for(cause: Cause) -> Str {
   :wrong_seal  => "Its seal was wrong"
   :carried_off => "It was taken out of the room"
