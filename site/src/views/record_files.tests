@@ -1,8 +1,10 @@
 import json
 import test_tabs { BrowserTab, css, open_tab, role }
 import ../driver {
-  fill_in, fill_in_plan, heading, open_at, open_on, put_ceremony_away, sign_and_tick,
+  fill_in, fill_in_plan, heading, open_at, open_on, put_ceremony_away, sign, sign_and_tick,
+  type_new_bag,
 }
+import ../rules/draft { CustodianRow, Draft, EquipmentRow }
 import ../rules/helpers {
   card_1, card_2, card_3, drive, finish, go_to, lettered_plan, machine, report, report_trouble,
   tick, typed_seal,
@@ -131,6 +133,19 @@ test "a ceremony that has gone on in another tab isn't removed for a file that l
   expect heading(tab) == "Check the seal on Card 1"
 }
 
+// Begins the plan that `fill_in` types, and calls a recess once the machine is open.
+fn go_as_far_as_a_new_bag(tab: BrowserTab) {
+  tab.click("Begin the ceremony")
+  for step in 1..=4 {
+    if step == 3 { tab.type("Number on the bag", "20") }
+    sign_and_tick(tab)
+  }
+
+  tab.click("Recess")
+  tab.click("Put it on the record")
+  sign_and_tick(tab)
+}
+
 test "a seal that was broken in one ceremony can't go on a bag in the next" {
   set_time_limit(120s)
   tab = open_at(:make_key, plan: Plan { ..sample_plan, is_rehearsal: false })
@@ -141,15 +156,7 @@ test "a seal that was broken in one ceremony can't go on a bag in the next" {
     == ["Seal 40117 was broken or lost in an earlier ceremony."]
 
   tab.type("Its seal", "20")
-  tab.click("Begin the ceremony")
-  for step in 1..=4 {
-    if step == 3 { tab.type("Number on the bag", "20") }
-    sign_and_tick(tab)
-  }
-
-  tab.click("Recess")
-  tab.click("Put it on the record")
-  sign_and_tick(tab)
+  go_as_far_as_a_new_bag(tab)
   tab.type("Number on the new bag", "40238")
   tab.type("As it's read back", "40238")
   sign_and_tick(tab)
@@ -190,6 +197,92 @@ test "a damaged bag's number is counted in that question, and barred" {
   tab.type("Its seal", "51648")
   expect tab.texts(css(".readiness li"))
     == ["Seal 51648 was broken or lost in an earlier ceremony."]
+}
+
+// The rehearsal's plan, as it would be typed.
+fn sample_draft() -> Draft {
+  plan = sample_plan
+  seals = plan.card_seals.map(seal => "{seal}")
+  Draft {
+    title: plan.title,
+    chair: plan.chair,
+    custodians: List.filled_by(4, at => CustodianRow {
+      name: plan.custodians[at],
+      seal: seals[at],
+    }),
+    deputies: plan.deputies,
+    witnesses: plan.witnesses,
+    threshold: plan.threshold,
+    equipment: plan.equipment.map(it => EquipmentRow { name: it.name, seal: "{it.seal}" }),
+    spare_card_seals: seals[4..],
+  }
+}
+
+// Asks to put away a real ceremony in which Card 2's seal was wrong.
+fn after_wrong_seal(reading: Str) -> BrowserTab {
+  var ceremony = Ceremony(Plan { ..sample_plan, is_rehearsal: false })
+  go_to(edit ceremony, :check_seal(card_2))
+  tick(edit ceremony, number: typed_seal(reading))
+  finish(edit ceremony)
+  tab = open_on(ceremony)
+  tab.store(:local, "draft", json.encode(sample_draft()))
+  tab.click("More")
+  tab.click("Put the ceremony away…")
+  tab
+}
+
+test "both numbers of a wrong seal are barred, from the planner and from a new bag" {
+  set_time_limit(120s)
+  tab = after_wrong_seal("99999")
+  expect tab.has_text(
+    css("dialog"),
+    " 10 numbers will be barred in this browser for good: 8 broken seals and 2 numbers from a wrong seal.",
+  )
+  tab.click("It's saved, so remove it")
+  tab.click("Plan a ceremony")
+  expect tab.value("Seal on Card 2") == "" and tab.value("Seal on spare card 2") == "51995"
+
+  tab.store(:local, "draft", none)
+  tab.click("Back")
+  fill_in(tab)
+  for (typed, barred) in [("51529", "51529"), ("99-999", "99999")] {
+    tab.type("Its seal", typed)
+    expect tab.texts(css(".readiness li"))
+      == ["Seal {barred} was broken or lost in an earlier ceremony."]
+  }
+
+  tab.type("Its seal", "20")
+  go_as_far_as_a_new_bag(tab)
+  sign(tab)
+  for number in ["51529", "99999"] {
+    type_new_bag(tab, number, number)
+    tab.click("Tick this step")
+    expect tab.has_text(role(:alert), "Seal {number} has been broken or lost")
+  }
+}
+
+test "a wrong reading that's another bag's number is barred, and counted once" {
+  set_time_limit(120s)
+  (reading, count, left) = each(("51-886", 9, "51995"), ("51995", 10, ""))
+  tab = after_wrong_seal(reading)
+  expect tab.has_text(css("dialog"), " {count} numbers will be barred")
+  tab.click("It's saved, so remove it")
+  tab.click("Plan a ceremony")
+  expect tab.value("Seal on spare card 2") == left
+}
+
+test "a slip that's put right at the second reading bars nothing" {
+  set_time_limit(120s)
+  tab = open_at(:check_seal(machine), plan: Plan { ..sample_plan, is_rehearsal: false })
+  tab.type("Number on the bag", "99999")
+  sign_and_tick(tab)
+  tab.click("Read it again")
+  tab.type("Number on the bag", "40117")
+  tab.click("Tick this step")
+  expect heading(tab) == "Unseal the Key machine"
+  put_ceremony_away(tab)
+  kept = json.decode<Saved>(tab.stored(:unsent, "ceremony") else panic("nothing is saved"))
+  expect kept.record is none and kept.retired.is_empty()
 }
 
 // The minutes, with every history attached.
