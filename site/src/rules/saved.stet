@@ -59,6 +59,19 @@ pub fn Saved.forget(edit self, shown: Record) -> Bool {
     }
   }
 
+  // When a bag was read, the number that was heard and the one on record agreed, or both are
+  // barred.
+  claim if result and not shown.plan.is_rehearsal and shown.replay() is some(ceremony) {
+    every entry in ceremony.log {
+      if entry.event.action is :tick(tick)
+          and tick.step is :check_seal(id)
+          and tick.number is some(reading)
+          and entry.before.ledger.items.get(id)?.seal is some(seal) {
+        is_same_seal(reading, seal) or (reading.is_among(@retired) and seal.is_among(@retired))
+      }
+    }
+  }
+
   if @record != shown { return false }
   if not shown.plan.is_rehearsal and shown.replay() is some(ceremony) {
     barred = ceremony.room.ledger.broken + ceremony.spoiled_bags()

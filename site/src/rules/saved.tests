@@ -1,7 +1,9 @@
 import json
+import random
 import ./ceremony { Ceremony, Tick }
+import ./chance { play, unlucky_ceremony }
 import ./helpers {
-  numbered, card_1, card_2, card_3, card_4, card_5, drive, go_to, report_trouble, typed_seal,
+  numbered, card_1, card_2, card_3, card_4, card_5, drive, go_to, report_trouble, tick, typed_seal,
 }
 import ./plan { Plan }
 import ./rehearsal { sample_plan }
@@ -64,4 +66,54 @@ test "each bag that was damaged or missing is barred once, even if it turned up"
     } else {
       numbered([40117, 40238, 51403, 70001, 70003, 51648, 51771, 51886])
     }
+}
+
+// Somewhere in a random ceremony, a bag is read as any number that it has had, in another spelling.
+// Some are put away at once, before that's even announced.
+fn misread_ceremony(seed: u32) -> Ceremony {
+  var rng = random.new(seed)
+  whole = unlucky_ceremony(seed)
+  var ceremony = Ceremony(whole.plan)
+  bags = whole.room.ledger.broken + whole.room.ledger.items.filter_map(item => item.seal)
+  for entry in whole.log {
+    if entry.event.action is :tick(ticked) and ticked.step is :check_seal(_) and rng.below(6) == 0 {
+      tick(edit ceremony, number: typed_seal("0-{bags[rng.below(bags.size)]}"))
+      return if rng.below(4) == 0 { ceremony } else { play(ceremony, edit rng) }
+    }
+
+    ceremony.record(entry.event)
+  }
+
+  ceremony
+}
+
+// Each number that was cut from a bag, or that anything was ever found to be amiss with.
+fn numbers_in_doubt(ceremony: Ceremony) -> List<Text> {
+  var found = ceremony.room.ledger.broken.map(seal => seal.identity)
+  for entry in ceremony.log {
+    numbers = entry.before.ledger.items.map(item => item.seal?.identity)
+    match entry.event.action {
+      :report(:trouble(id, trouble, _)) if trouble != :found and numbers[id] is some(number) =>
+        found.push(number)
+      :tick(ticked) if ticked.step is :check_seal(id) and ticked.number?.identity != numbers[id] =>
+        found += [numbers[id], ticked.number?.identity].filter_map(number => number)
+      else => {}
+    }
+  }
+
+  Set.of(found).keys().sorted()
+}
+
+test "whatever went wrong, just the numbers that are in doubt are barred, once each" (
+  seed: u32,
+  is_rehearsal: Bool,
+) {
+  set_time_limit(120s)
+  ceremony = misread_ceremony(seed)
+  record = Record { ..ceremony.to_record(), plan: Plan { ..ceremony.plan, is_rehearsal } }
+  var saved = Saved()
+  saved.open(record)
+  expect saved.forget(record)
+  expect saved.retired.map(seal => seal.identity).sorted()
+    == if is_rehearsal { [] } else { numbers_in_doubt(ceremony) }
 }
