@@ -11,7 +11,7 @@ A read-aloud script for an election key ceremony. It leads the chair one spoken 
 
 **Try a rehearsal** with a made-up cast, which can play itself, or **plan a ceremony** with your own people and seal numbers. Read each step aloud, type any number that's read from a bag, mark who confirms it, and tick it. While a seal is being checked, its number is hidden on the Script screen. If something happens, say so with the buttons below the step. There's no undo, so you see each detour before it goes on the record.
 
-**Custody** has the history of every card, piece of equipment and bag, with a chart that marks what's struck or missing. **Minutes** has the proceedings and a table of every card and piece of equipment, to print and sign. The plan and the ceremony are saved in the browser, and a second tab follows along. The ⋯ menu downloads the record, which another browser can open. It also puts a ceremony away, which downloads the record and then asks before removing it. For a real ceremony, the question says how many numbers that bars in this browser for good: its broken seals, and its damaged and missing bags. A rehearsal's custody CSV says that it's one in its file name, and in a last column on every row.
+**Custody** has the history of every card, piece of equipment and bag, with a chart that marks what's struck or missing. **Minutes** has the proceedings and a table of every card and piece of equipment, to print and sign. The plan and the ceremony are saved in the browser, and a second tab follows along. The ⋯ menu downloads the record, which another browser can open. It also puts a ceremony away, which downloads the record and then asks before removing it. For a real ceremony, the question says how many numbers that bars in this browser for good: its broken seals, its damaged and missing bags, and both numbers of each wrong seal, counting each number once. A rehearsal's custody CSV says that it's one in its file name, and in a last column on every row.
 
 **If the browser can't save,** as when its storage is full, Script, Custody and Minutes show a warning that can't be dismissed and offers to download the record. It isn't printed. Ticking goes on, and each tick or report tries to save everything again, which ends the warning. If another tab has saved in the meantime, its record is never overwritten, so the warning stays: download the record before reloading. One rule must always hold: the page never shows an unsaved step without saying so.
 
@@ -43,7 +43,7 @@ Below, an *item* is a card or a piece of equipment, and one that's *struck* is o
 |-|-|-|
 | Every object has exactly one holder or container. | A card or piece of equipment has just one place, and nothing that happens adds or loses one. A bag is round one item or has been cut open, never both. Only a card that's out of its bag can be inside equipment, which is then open and on the table. A step moves, seals or unseals one item at most, and a report only moves the cards that someone left behind, or something that has turned up. | That a step moves the right object to the right place. |
 | No step gives one person enough cards to act alone. | Nobody holds enough cards to open the count, or has held that many one after another. Blank and struck cards count too. No witness holds a card, and nor does the chair. Cards on the table or in the safe count for nobody, even while the chair bags or fetches them. | That the script finds someone who may take a card if there's anyone, and never picks someone who stood down. |
-| A broken seal's number is never reused. | A number that comes off an item is listed as broken, stays listed, and is never on a bag again in that ceremony, in any spelling. A new bag can't take a number that was read from a wrong seal in that ceremony either. Putting a real ceremony away bars its broken seals in that browser, and every bag that was reported torn, damaged or missing. The planner refuses a barred number, and so does a real ceremony for a new bag. | Which spellings are the same number, such as "0042" and "4-2", and that the planner is given the barred numbers. |
+| A broken seal's number is never reused. | A number that comes off an item is listed as broken, stays listed, and is never on a bag again in that ceremony, in any spelling. A new bag can't take a number that was read from a wrong seal in that ceremony either. Putting a real ceremony away bars its broken seals in that browser, every bag that was reported torn, damaged or missing, and both numbers of every wrong seal. The planner refuses a barred number, and so does a real ceremony for a new bag. | Which spellings are the same number, such as "0042" and "4-2", that nothing else is barred, and that the planner is given the barred numbers. |
 | A step can't be ticked without its witnesses. | Each ticked step was confirmed by the plan's number of witnesses, which is at least one. They have different names, and none was reported to be out of the room. No step moves a card to or from someone's hands, or reads, cuts or changes its bag there, unless they confirm it. Nobody is sworn in unless they confirm that. | That a custodian also confirms the reading or sealing of their card while nobody holds it. That names count as one person if they differ only in capitals, spaces, invisible characters or the form of a letter, apostrophe or hyphen. That the boxes that were marked are the names that are recorded. |
 
 These are proved of the script and its detours:
@@ -87,7 +87,7 @@ A plan, and each event of a record that's opened, is checked at run time. The pr
 Check these against your own election's procedures. They describe the third edition.
 
 - **A custodian leaves.** Everything that's exposed is sealed. Someone who's custodian of no card is sworn in, be it a deputy or a former custodian who has come back. That's whoever would then have held the fewest different cards, and on a tie whoever is listed first. They take the bag once they've confirmed a fresh reading of it on the table. With nobody like that, another custodian takes it if they'd still be short of the threshold. Otherwise the ceremony waits for someone to arrive.
-- **A seal is wrong.** The chair is asked to have it read again. If it's still wrong, the bag goes unopened into the evidence box, and a spare takes its place. With no spare, the ceremony is called off. A deputy only comes in if the bag was in a custodian's keeping, or the spare would be one card too many for them.
+- **A seal is wrong.** The chair is asked to have it read again. If it's still wrong, the bag goes unopened into the evidence box, and a spare takes its place. With no spare, the ceremony is called off. A deputy only comes in if the bag was in a custodian's keeping, or the spare would be one card too many for them. Putting a real ceremony away bars the number on record and the one that was read, even if that's also another bag's, and in any edition. A slip that's put right at the second reading isn't recorded, and bars nothing.
 - **A card leaves the room before the machine is wiped.** It's struck and replaced in the same way, and so is its custodian. After the wipe, a custodian may take their card home.
 - **Something that had a part in the key is struck.** The key is void, and every card is written again. A card that has gone home is struck then too, but its custodian doesn't stand down. If the machine still holds the key, that's erased once the equipment is open again, as the last step before returning to the script.
 - **The ceremony is called off,** by the chair or for lack of a spare. If the machine holds a key, that's erased before it goes in the safe. An open one is erased once the cards are sealed. A bagged one is opened once all that's struck is set aside and its seal has been read, and is then bagged afresh. No other bag is opened, and whoever holds a card keeps it. Erasing isn't the closing wipe, so a card that leaves the room afterward is still struck. With too few spare cards for several that are lost, the lack is only acted on once those spares have been brought in.

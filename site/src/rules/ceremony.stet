@@ -239,7 +239,7 @@ pub fn Entry.spoiled_bag(self) -> Seal? {
 }
 
 // The bags that were damaged or went missing, and haven't been cut open.
-pub fn Ceremony.spoiled_bags(self) -> List<Seal> {
+fn Ceremony.spoiled_bags(self) -> List<Seal> {
   claim every entry in @log {
     if entry.spoiled_bag() is some(seal) { result.has(seal) or @room.ledger.broken.has(seal) }
   }
@@ -251,6 +251,41 @@ pub fn Ceremony.spoiled_bags(self) -> List<Seal> {
   }
 
   found
+}
+
+// If this is a wrong reading, the number on record and the one that was read.
+fn Entry.wrong_numbers(self) -> List<Seal> {
+  :tick(tick) = @event.action else return []
+  :check_seal(id) = tick.step else return []
+  on_record = @before.ledger.items.get(id)?.seal else return []
+  reading = tick.number else return []
+  if is_same_seal(reading, on_record) { [] } else { [on_record, reading] }
+}
+
+// The numbers of the wrong seals, once each, apart from those that are already `counted`.
+fn Ceremony.wrong_numbers(self, counted: [Seal]) -> List<Seal> {
+  claim every entry in @log {
+    every seal in entry.wrong_numbers() { seal.is_among(result) or seal.is_among(counted) }
+  }
+
+  var found = List<Seal>()
+  for entry in @log {
+    for seal in entry.wrong_numbers() {
+      if not seal.is_among(found) and not seal.is_among(counted) { found.push(seal) }
+    }
+  }
+
+  found
+}
+
+// The numbers that no later ceremony may use. Each is in just one of the lists.
+pub data Barred { broken: List<Seal>, spoiled: List<Seal>, wrong: List<Seal> }
+
+pub fn Barred.all(self) -> List<Seal> { @broken + @spoiled + @wrong }
+
+pub fn Ceremony.barred(self) -> Barred {
+  (broken, spoiled) = (@room.ledger.broken, @spoiled_bags())
+  Barred { broken, spoiled, wrong: @wrong_numbers(broken + spoiled) }
 }
 
 // Nobody watches a bag during a recess, even one that was sealed for it.

@@ -22,7 +22,7 @@ pub Draft is Json
 
 pub type Verdict = ready(Plan) | unfinished(List<Text>)
 
-// `retired` has the seals that were broken, damaged or lost in earlier ceremonies.
+// `retired` has the seals that were broken, damaged, lost or wrong in earlier ceremonies.
 pub fn Draft.judge(self, retired: [Seal]) -> Verdict {
   claim if result is :ready(plan) {
     plan.threshold == @threshold and plan.witnesses_needed == @witnesses_needed

@@ -6,7 +6,8 @@ import ./seals { Seal, is_same_seal }
 
 pub type Saved {
   pub readonly record: Record? = none,
-  // The seals that were broken, damaged or lost in the real ceremonies that have been put away.
+  // The seals that were broken, damaged, lost or wrong in the real ceremonies that have been put
+  // away.
   pub readonly retired: List<Seal> = [],
 }
   claim every method { @retired.starts_with(old @retired) }
@@ -74,8 +75,7 @@ pub fn Saved.forget(edit self, shown: Record) -> Bool {
 
   if @record != shown { return false }
   if not shown.plan.is_rehearsal and shown.replay() is some(ceremony) {
-    barred = ceremony.room.ledger.broken + ceremony.spoiled_bags()
-    @retired += barred.filter(seal => not seal.is_among(@retired))
+    @retired += ceremony.barred().all().filter(seal => not seal.is_among(@retired))
   }
 
   @record = none

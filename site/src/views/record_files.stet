@@ -6,9 +6,10 @@ import uploads
 import widgets/dialog
 import widgets/menus
 import widgets/toasts
-import ../rules/ceremony { Ceremony, Record }
+import ../rules/ceremony { Barred, Ceremony, Record }
 import ../rules/plan { Plan }
 import ../session
+import ../words/phrases { listed }
 
 const file_name = "ceremony-record.json"
 
@@ -46,7 +47,7 @@ fn file_away(ceremony: Ceremony) {
   is_sure = await dialog.confirm(
     "Put this ceremony away?",
     detail: "First see that {file_name} has been saved, since that will be the only copy. Open it to carry on. "
-      + barring(ceremony.room.ledger.broken.size, ceremony.spoiled_bags().size),
+      + barring(ceremony.barred()),
     accept: "It's saved, so remove it",
     is_destructive: true,
   )
@@ -54,11 +55,20 @@ fn file_away(ceremony: Ceremony) {
   if is_sure and not session.forget(record) { say_kept() }
 }
 
-fn barring(broken: Int, spoiled: Int) -> Text {
-  if spoiled > 0 {
-    return "{(broken + spoiled).with_noun("number", "numbers")} will be barred in this browser for good: "
-      + "{broken.with_noun("broken seal", "broken seals")} and "
-      + "{spoiled.with_noun("damaged or missing bag", "damaged or missing bags")}."
+fn barring(barred: Barred) -> Text {
+  (broken, spoiled, wrong) = (barred.broken.size, barred.spoiled.size, barred.wrong.size)
+  if spoiled + wrong > 0 {
+    var kinds: List<Text> = [broken.with_noun("broken seal", "broken seals")]
+    if spoiled > 0 {
+      kinds.push(spoiled.with_noun("damaged or missing bag", "damaged or missing bags"))
+    }
+
+    if wrong > 0 {
+      kinds.push("{wrong.with_noun("number", "numbers")} from a wrong seal")
+    }
+
+    return "{barred.all().size.with_noun("number", "numbers")} will be barred in this "
+      + "browser for good: {listed(kinds)}."
   }
 
   if broken == 0 {

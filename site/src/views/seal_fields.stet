@@ -7,7 +7,7 @@ import ../rules/steps { Step }
 // A new bag's number is typed twice, since a slip would later pass for tampering.
 pub data Typed { number: Text = "", read_back: Text = "" }
 
-// `retired` has the seals that were broken, damaged or lost in earlier ceremonies.
+// `retired` has the seals that were broken, damaged, lost or wrong in earlier ceremonies.
 pub fn Typed.problem(self, ceremony: Ceremony, retired: [Seal], step: Step) -> Text? {
   if step is not :check_seal(_) | :seal(_) { return none }
   number = read_seal(@number) else return "Type the seal's number: {what_is_allowed}."
