@@ -1,6 +1,8 @@
 import ../rules/chance { ceremonies }
 import ../rules/edition { Edition }
-import ../rules/helpers { card_2, go_to, next_step, report, tick }
+import ../rules/helpers {
+  card_2, card_3, card_4, go_to, machine, next_step, report, report_trouble, tick,
+}
 import ../rules/rehearsal { sample_plan }
 
 // What comes of the ceremony if it's played on, with nothing more going wrong.
@@ -83,4 +85,68 @@ test "a ceremony that's called off erases its key before the machine goes in the
     "Put the Boot drive in the safe",
     "Call the ceremony off",
   ]
+}
+
+fn all_speech(ceremony: Ceremony) -> Text {
+  forecast(ceremony.room).map(it => line_for(ceremony.plan, it.room, it.cue.step).speech).join(" ")
+}
+
+// The first few custodians leave with their written cards, and the rehearsal has two spares.
+fn after_walkout(count: Int) -> Ceremony {
+  var ceremony = Ceremony(sample_plan)
+  go_to(edit ceremony, :check_seal(card_4))
+  for name in sample_plan.custodians[..count] { report(edit ceremony, :left(name, true)) }
+  ceremony
+}
+
+test "with too few spares, the call-off begins at once, and the chair says why" {
+  ceremony = after_walkout(3)
+  expect titles_ahead(ceremony)[3..] == [
+    "Erase the void key from the Key machine",
+    "Seal the Key machine",
+    "Seal the Boot drive",
+    "Put the Key machine in the safe",
+    "Put the Boot drive in the safe",
+    "Call the ceremony off",
+  ]
+  expect all_speech(ceremony).contains("There are too few spares for all that must be replaced.")
+}
+
+test "with just enough, both are brought in" {
+  titles = titles_ahead(after_walkout(2))
+  expect titles[2..7] == [
+    "Seal the Key machine",
+    "Seal the Boot drive",
+    "Declare the key void",
+    "Replace Card 1 with Card 5",
+    "Replace Card 2 with Card 6",
+  ]
+  expect titles.last() == "Close the ceremony"
+}
+
+// Two cards go home after the wipe, and then a third spoils the key.
+fn after_going_home() -> Ceremony {
+  var ceremony = Ceremony(sample_plan)
+  go_to(edit ceremony, :seal(machine))
+  for name in sample_plan.custodians[..2] {
+    report(edit ceremony, :left(name, true))
+    tick(edit ceremony)
+  }
+
+  report_trouble(edit ceremony, card_3, :damaged)
+  ceremony
+}
+
+test "the cards that voiding the key would strike need spares too" {
+  ceremony = after_going_home()
+  expect titles_ahead(ceremony)[1..] == [
+    "Seal the Key machine",
+    "Seal the Boot drive",
+    "Quarantine Card 3",
+    "Put the Key machine in the safe",
+    "Put the Boot drive in the safe",
+    "Call the ceremony off",
+  ]
+  said = all_speech(ceremony)
+  expect said.contains("too few spares") and not said.contains("We will make a new key")
 }
