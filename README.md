@@ -15,7 +15,7 @@ A read-aloud script for an election key ceremony. It leads the chair one spoken 
 
 **If the browser can't save,** as when its storage is full, Script, Custody and Minutes show a warning that can't be dismissed and offers to download the record. It isn't printed. Ticking goes on, and each tick or report tries to save everything again, which ends the warning. If another tab has saved in the meantime, its record is never overwritten, so the warning stays: download the record before reloading. One rule must always hold: the page never shows an unsaved step without saying so.
 
-**There are three editions of the script.** Every ceremony that's begun now has the third, even from a plan that was saved earlier. A record that was saved under an earlier one opens as it was ticked, keeps its words, and goes on by its own script. Both earlier editions may say that everything is sealed when something that's struck or out of the room isn't. The first also never erases a void key, may hand a deputy a bag on an earlier reading, and gives a free card to the first person listed who has none.
+**There are three editions of the script.** Every ceremony that's begun now has the third, even from a plan that was saved earlier. A record that was saved under an earlier one opens as it was ticked, keeps its words, and goes on by its own script. Both earlier editions may call something sealed that isn't, and only find that there are too few spares once they've brought in those that there are. The first also never erases a void key, may hand a deputy a bag on an earlier reading, and gives a free card to the first person listed who has none.
 
 ## Seal numbers
 
@@ -31,7 +31,7 @@ Two rules must always hold. A bag's number is written the same way wherever it's
 
 ## The rules, and what's proved
 
-The proofs cover every plan that's accepted, and any run of steps and mishaps, in both editions unless they say otherwise. Three gaps apply throughout:
+The proofs cover every plan that's accepted, and any run of steps and mishaps, in every edition unless they say otherwise. Three gaps apply throughout:
 
 - **The proofs are about what's on the record.** The words, pictures and files that are made from it are only tested, and so is that a step does just what its words say.
 - **They begin with the safe already stocked.** That it has the plan's objects, in bags with the numbers that were typed, is only tested.
@@ -52,8 +52,8 @@ These are proved of the script and its detours:
 - **No bag is cut open or handed over unread.** Before each "Unseal" or "Hand" step, the bag's number was read, and was right, since the last recess was called. That no other step cuts a bag open is only tested.
 - **A bag keeps one spelling on the record.** A new bag has its number just as it was given, and nothing changes a bag's number, before or after it's cut open. A reading of the same number is noted as right, however it's spelled. That a right reading never strikes the item is only tested.
 - **A bag that was left for a recess isn't reported torn in full view.** No such report is added to a record unless the bag has been read right or sealed since the last recess was taken.
-- **In the second edition, nobody takes a bag on a reading that they didn't confirm.** Whoever comes to hold a bag, or what was in it, confirmed that bag's right number, with no recess since and nobody sworn in for the card since.
-- **In the second edition, no key is made on a machine that holds one.** Nor is a machine put in the safe with a key, and when the ceremony is closed or called off, any machine that still has one is struck.
+- **From the second edition on, nobody takes a bag on a reading that they didn't confirm.** Whoever comes to hold a bag, or what was in it, confirmed that bag's right number, with no recess since and nobody sworn in for the card since.
+- **From the second edition on, no key is made on a machine that holds one.** Nor is a machine put in the safe with a key, and when the ceremony is closed or called off, any machine that still has one is struck.
 - **Only a void key is erased,** or that of a ceremony that's being called off. The machine is open, holds a key and isn't struck. Erasing never counts as the wipe, and the first edition never erases.
 - **At the wipe and at the close, each of the plan's shares has a card of its own.** Each card was written since the key was last made, is in a bag, and isn't struck. Each has had its seal read since the last recess, unless it's out of the room. For a card that went home and came back, that reading may be from before it left. The close only comes after a wipe, and with the equipment bagged and off the table, unless it's missing.
 - **A wrong seal strikes an item for good,** and so does carrying a card off before the wipe.
@@ -61,6 +61,7 @@ These are proved of the script and its detours:
 - **Nothing that was found damaged, failed or went missing is used again.** Each such report strikes it for good. The only steps that handle what's struck are taking a card out of the machine, sealing and quarantining. No key is made, written or wiped while any equipment in use is struck. At the close, nothing that's struck has a share of the latest key, or is a machine that made that key and wasn't wiped.
 - **While an object is missing, nothing moves it and no step handles it.** Its place and its bag stay as they were until it's reported found, and no card is taken out of a machine that's missing. Nothing counts as missing unless it was reported so.
 - **A torn bag is cut open or struck before the script goes on.** Until then no key is made, written or wiped, no card is handed over, and the ceremony can't close. What's in it is struck if a recess is called, the ceremony is being called off, or its holder leaves with it. A card that's carried off with no bag is struck too, even after the wipe.
+- **In the third edition, no key is voided and no spare is brought in unless there are enough spares** for all that's struck and still needed, and for the cards that the voiding strikes. That such a ceremony then closes, if nothing more goes wrong, is only tested.
 - **A written card, or the equipment that's making the key, is only replaced once that key is void.** A share is only written while a key has been made, and not voided, wiped or erased since.
 - **Everything in the room is in a bag** when someone is sworn in, a card is handed over, a recess is taken or the ceremony is called off. A torn bag still counts as a bag, and what's missing doesn't count as being in the room.
 
@@ -90,8 +91,9 @@ Check these against your own election's procedures. They describe the third edit
 - **A seal is wrong.** The chair is asked to have it read again. If it's still wrong, the bag goes unopened into the evidence box, and a spare takes its place. With no spare, the ceremony is called off. A deputy only comes in if the bag was in a custodian's keeping, or the spare would be one card too many for them. Putting a real ceremony away bars the number on record and the one that was read, even if that's also another bag's, and in any edition. A slip that's put right at the second reading isn't recorded, and bars nothing.
 - **A card leaves the room before the machine is wiped.** It's struck and replaced in the same way, and so is its custodian. After the wipe, a custodian may take their card home.
 - **Something that had a part in the key is struck.** The key is void, and every card is written again. A card that has gone home is struck then too, but its custodian doesn't stand down. If the machine still holds the key, that's erased once the equipment is open again, as the last step before returning to the script.
-- **The ceremony is called off,** by the chair or for lack of a spare. If the machine holds a key, that's erased before it goes in the safe. An open one is erased once the cards are sealed. A bagged one is opened once all that's struck is set aside and its seal has been read, and is then bagged afresh. No other bag is opened, and whoever holds a card keeps it. Erasing isn't the closing wipe, so a card that leaves the room afterward is still struck. With too few spare cards for several that are lost, the lack is only acted on once those spares have been brought in.
-- **A machine that's struck** is never opened, so it keeps any key that it has. The minutes' outcome says so, in either edition.
+- **The ceremony is called off,** by the chair or for lack of a spare. If the machine holds a key, that's erased before it goes in the safe. An open one is erased once the cards are sealed. A bagged one is opened once all that's struck is set aside and its seal has been read, and is then bagged afresh. No other bag is opened, and whoever holds a card keeps it. Erasing isn't the closing wipe, so a card that leaves the room afterward is still struck.
+- **There are too few spares** for all that must be replaced, counting the cards that have gone home if the key is to be voided. The call-off begins at once, no further spare is brought in, and its last step says that there are too few. The chair never promises a key that the spares can't make. The spares are counted afresh for each step, so if a card that went home is brought back before that last step, and there are then enough, the ceremony goes on with a new key. To end it anyway, press "Call it off".
+- **A machine that's struck** is never opened, so it keeps any key that it has. The minutes' outcome says so, in every edition.
 - **A witness leaves.** That's announced. While there are too few, nothing can be ticked, not even a step that seals something, or a call-off. An observer can be signed in as a witness.
 - **A recess** seals everything, and the seals of all that's in use are read again afterward, apart from equipment that's finished with.
 - **The chair never calls something sealed that isn't.** Once any card is struck, the wipe speaks only of "every card that is in use". While anything is struck or out of the room, a recess and a call-off speak only of "everything in this room that has not been struck". A torn bag that waits for a deputy is called torn.

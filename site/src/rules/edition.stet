@@ -8,7 +8,7 @@ pub type Edition =
   // This one erases a void key, has whoever takes a bag hear it read, and gives a free card to
   // whoever would then have held the fewest.
   | second
-  // This one only calls something sealed if it is.
+  // This one only calls something sealed if it is, and counts the spares before it uses any.
   | third
 
 pub const latest_edition = Edition.third

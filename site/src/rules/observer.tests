@@ -364,7 +364,7 @@ fn Notes.expect_heard(self, before: Situation, after: Situation) {
 fn Notes.expect_needed(self, room: Situation, step: Step) {
   match step {
     :quarantine(id) => expect @doubted.has(id) and room.is_sealed(id)
-    :void_key => expect @doubted.any(id => @in_key.has(id))
+    :void_key => expect @doubted.any(id => @in_key.has(id)) and not @is_ending(room)
     :erase(id) => {
       expect room.edition != :first and @loaded.has(id) and not @doubted.has(id)
       expect not room.is_sealed(id) and not room.exposed().any(it => room.item(it).is_card)
@@ -372,9 +372,12 @@ fn Notes.expect_needed(self, room: Situation, step: Step) {
       expect @is_ending(room) or (@in_key.is_empty() and is_unpacked)
     }
     :adjourn => expect @is_recess_due
-    :bring_spare(struck, spare) =>
+    :bring_spare(struck, spare) => {
       expect @doubted.has(struck) and @is_needed(room, struck) and @can_replace(room, struck, spare)
+      expect not @is_ending(room)
+    }
     :call_off(none) => expect @is_end_due
+    :call_off(some(lacking)) if @has_too_few_cards(room) and @cards_wanted(room).has(lacking) => {}
     :call_off(some(lacking)) => {
       expect @doubted.has(lacking) and @is_needed(room, lacking)
       expect not room.ids().any(spare => @can_replace(room, lacking, spare))
@@ -404,7 +407,24 @@ fn others_held(room: Situation, card: ItemId, name: Name) -> Int {
 
 fn Notes.is_ending(self, room: Situation) -> Bool {
   wanting = @in_use.filter(id => @doubted.has(id) and @is_needed(room, id))
-  @is_end_due or wanting.any(id => not room.ids().any(spare => @can_replace(room, id, spare)))
+  @is_end_due
+    or wanting.any(id => not room.ids().any(spare => @can_replace(room, id, spare)))
+    or @has_too_few_cards(room)
+}
+
+// The cards in use that are in doubt, or that have gone home with a share of a key that is.
+fn Notes.cards_wanted(self, room: Situation) -> List<ItemId> {
+  is_key_doubted = @doubted.any(id => @in_key.has(id))
+  @custodians.keys()
+    .filter(card => @doubted.has(card) or (is_key_doubted and room.is_outside(card)))
+}
+
+// The first two editions didn't count them.
+fn Notes.has_too_few_cards(self, room: Situation) -> Bool {
+  wanted = @cards_wanted(room)
+  card = wanted.first() else return false
+  room.edition is not :first | :second
+    and room.ids().count(spare => @can_replace(room, card, spare)) < wanted.size
 }
 
 fn Notes.can_replace(self, room: Situation, struck: ItemId, spare: ItemId) -> Bool {

@@ -130,10 +130,27 @@ spec fn are_struck_set_aside(room: Situation) -> Bool {
   }
 }
 
-// The chair has called the ceremony off, or something that it needs is struck and has no spare.
+// The chair has called the ceremony off, or the spares can't replace all that it needs.
 pub spec fn is_given_up(room: Situation) -> Bool {
   room.halt == :for_good
-    or any id in room.struck { is_needed(room, id) and not has_spare(room, id) }
+    or (any id in room.struck { is_needed(room, id) and not has_spare(room, id) })
+    or has_too_few_spares(room)
+}
+
+// The first two editions didn't count them.
+pub spec fn has_too_few_spares(room: Situation) -> Bool {
+  room.edition is not :first | :second and cards_wanted(room) > spare_cards(room)
+}
+
+// The shares whose cards are struck, or will be when the key is voided.
+pub spec fn cards_wanted(room: Situation) -> Int {
+  room.seats.count(
+    seat => room.struck.has(seat.card) or (room.is_key_spoiled and has_left(room, seat.card))
+  )
+}
+
+pub spec fn spare_cards(room: Situation) -> Int {
+  range_list(0, room.ledger.items.size).count(id => is_spare_card(room, id))
 }
 
 spec fn has_spare(room: Situation, id: ItemId) -> Bool {
@@ -141,12 +158,15 @@ spec fn has_spare(room: Situation, id: ItemId) -> Bool {
     return room.twins.get(id) is some(twin) and not room.struck.has(twin)
   }
 
-  any spare, item in room.ledger.items {
-    item.is_card
-      and item.place == :safe
-      and not room.struck.has(spare)
-      and every seat in room.seats { seat.card != spare }
-  }
+  any spare in 0..room.ledger.items.size { is_spare_card(room, spare) }
+}
+
+spec fn is_spare_card(room: Situation, id: Int) -> Bool {
+  item = room.ledger.items.get(id) else return false
+  item.is_card
+    and item.place == :safe
+    and not room.struck.has(id)
+    and every seat in room.seats { seat.card != id }
 }
 
 // It's the machine that's in use, it can be trusted, and it holds a key that's of no more use.
@@ -191,8 +211,11 @@ pub spec fn is_safe(room: Situation, step: Step) -> Bool {
     :close =>
       is_all_clear(room) and are_all_issued(room) and room.phase == :packing and is_packed(room)
     :appoint(_, _) | :hand_over(_) | :adjourn | :call_off(_) => is_secured(room)
+    // Voiding a key promises a new one.
+    :void_key => not is_given_up(room)
     // Nothing that had a part in the key is replaced until that key has been voided.
-    :bring_spare(struck, _) => is_secured(room) and not has_part_in_key(room, struck)
+    :bring_spare(struck, _) =>
+      is_secured(room) and not has_part_in_key(room, struck) and not is_given_up(room)
     else => true
   }
 }

@@ -5,7 +5,10 @@ import ./incidents { Cause, Halt, Incident }
 import ./ledger { Item, ItemId, Ledger, Name, Place, Threshold }
 import ./people { Person }
 import ./plan { Plan, card_name, is_same_name }
-import ./promises { has_left, have_own_names, is_bagged, is_given_up, is_gone }
+import ./promises {
+  cards_wanted, has_too_few_spares, spare_cards, has_left, have_own_names, is_bagged, is_given_up,
+  is_gone,
+}
 import ./soundness { is_sound }
 import ./stays { Mark }
 
@@ -218,13 +221,31 @@ pub fn Situation.spare_for(self, id: ItemId) -> ItemId? {
     return if @struck.has(twin) { none } else { twin }
   }
 
-  @items_at(:safe)
-    .first_where(it => @item(it).is_card and @custodian_of(it) is none and not @struck.has(it))
+  @ids().first_where(it => @is_spare_card(it))
 }
 
-// The ceremony can't go on without something that has no spare.
+fn Situation.is_spare_card(self, id: ItemId) -> Bool {
+  item = @item(id)
+  item.is_card and item.place == :safe and @custodian_of(id) is none and not @struck.has(id)
+}
+
+// The ceremony can't go on without something that has no spare, or would be left with none.
 pub fn Situation.lacking(self) -> ItemId? {
-  @to_replace().first_where(id => @spare_for(id) is none)
+  @to_replace().first_where(id => @spare_for(id) is none) else @card_left_over()
+}
+
+// The first card to go without, once the spares are shared out. Those that have gone home need one
+// too if the key is to be voided.
+fn Situation.card_left_over(self) -> ItemId? {
+  claim (result is not none) == has_too_few_spares(self)
+
+  if @edition is :first | :second { return none }
+  wanting =
+    @seats.filter(seat => @struck.has(seat.card) or (@is_key_spoiled and @is_outside(seat.card)))
+  spares = @ids().count(id => @is_spare_card(id))
+  prove wanting.size == cards_wanted(self)
+  prove spares == spare_cards(self)
+  wanting.get(spares)?.card
 }
 
 pub fn Situation.is_winding_up(self) -> Bool {

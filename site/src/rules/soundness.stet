@@ -161,7 +161,8 @@ spec fn is_possible(room: Situation, step: Step) -> Bool {
   match step {
     :open | :call_roll | :make_key => is_slot_empty(room) and is_before_key(room)
     :wipe => is_slot_empty(room) and room.phase == :issuing
-    :void_key | :close | :call_off(_) => is_slot_empty(room)
+    :void_key => is_slot_empty(room) and room.is_key_spoiled
+    :close | :call_off(_) => is_slot_empty(room)
     :erase(id) => is_equipment(room, id)
     :check_seal(id) => is_bagged(room, id) and is_in_use(room, id)
     :quarantine(id) => is_bagged(room, id)

@@ -2,7 +2,10 @@
 import json { Json }
 import ./incidents { Incident, strike }
 import ./ledger { Breach, ItemId, Name, Place }
-import ./promises { earns_phase, has_no_overdue_tear, has_same_people, is_bagged }
+import ./promises {
+  earns_phase, has_no_overdue_tear, has_same_people, has_too_few_spares, is_bagged, has_left,
+  cards_wanted, spare_cards,
+}
 import ./seals { Seal, is_same_seal }
 import ./situation { Seat, Situation }
 import ./soundness { can_be_taken, is_breaking_off, is_due, is_equipment, is_sound }
@@ -302,6 +305,9 @@ fn void_key(edit room: Situation) {
     struck_for: room.struck_for,
   })
 
+  // The chair has just promised a new key, and there are spares for all that this strikes.
+  claim not has_too_few_spares(room)
+
   room.phase = :unpacking
   room.is_key_spoiled = false
   room.written.clear()
@@ -310,6 +316,13 @@ fn void_key(edit room: Situation) {
     room.struck.push(card)
     room.struck_for[card] = :gone_home
   }
+
+  prove every id in 0..room.ledger.items.size {
+    room.struck.has(id) == ((old room.struck).has(id) or has_left(old room, id))
+  }
+
+  prove cards_wanted(room) == cards_wanted(old room)
+  prove spare_cards(room) == spare_cards(old room)
 }
 
 fn bring_spare(edit room: Situation, struck: ItemId, spare: ItemId) {

@@ -2,6 +2,7 @@ import ../words/lines { Line, line_for }
 import ../words/minutes { outcome }
 import ../words/outline { consequence_of }
 import ./ceremony { Ceremony, Event }
+import ./edition { Edition }
 import ./forecast { forecast }
 import ./helpers {
   card_1, card_2, card_3, card_4, card_5, card_6, drive, finish, go_to, machine, next_step, report,
@@ -373,10 +374,15 @@ test "a bag that tears once a recess or a call-off is under way counts as damage
 }
 
 test "and so does one that's still torn when the spares run out" {
-  var ceremony = after(:check_seal(card_4), card_4, :damaged)
+  // The second edition only finds that out once it has brought them in.
+  (edition, is_still_torn) = each((Edition.second, true), (Edition.third, false))
+  var ceremony = Ceremony(sample_plan, edition: edition)
+  go_to(edit ceremony, :check_seal(card_4))
+  report_trouble(edit ceremony, card_4, :damaged)
   report_trouble(edit ceremony, card_1, :torn)
   for card in [card_2, card_3] { report_trouble(edit ceremony, card, :missing) }
-  expect ceremony.room.torn == [card_1] and titles(ceremony).has("Quarantine Card 1")
+  expect ceremony.room.torn == if is_still_torn { [card_1] } else { [] }
+  expect titles(ceremony).has("Quarantine Card 1")
   go_to(edit ceremony, :call_off(card_3))
   expect ceremony.room.struck_for.get(card_1) == :torn
 }

@@ -156,7 +156,12 @@ pub fn resume() -> Line {
 }
 
 pub fn call_off(room: Situation, lacking: ItemId?) -> Line {
-  reason = lacking.map(id => "There is no spare left for {the(room.item(id))}. ") else ""
+  reason = match lacking {
+    none => ""
+    some(id) if room.spare_for(id) is none => "There is no spare left for {the(room.item(id))}. "
+    else => "There are too few spares for all that must be replaced. "
+  }
+
   secured = if must_qualify_sealed(room) { all_but_struck } else { "Everything in this room" }
   Line {
     title: "Call the ceremony off",

@@ -1,8 +1,10 @@
 import ../rules/chance { ceremonies }
 import ../rules/edition { Edition }
 import ../rules/helpers {
-  card_2, card_3, card_4, go_to, machine, next_step, report, report_trouble, tick,
+  card_2, card_3, card_4, finish, go_to, machine, next_step, report, report_trouble, tick,
 }
+import ../rules/observer { observe }
+import ../rules/plan { Plan }
 import ../rules/rehearsal { sample_plan }
 
 // What comes of the ceremony if it's played on, with nothing more going wrong.
@@ -149,4 +151,22 @@ test "the cards that voiding the key would strike need spares too" {
   ]
   said = all_speech(ceremony)
   expect said.contains("too few spares") and not said.contains("We will make a new key")
+}
+
+test "a card that comes back before the last step may leave enough, and then a new key is made" {
+  var ceremony = after_going_home()
+  report(edit ceremony, :left("Dara Murphy", false))
+  go_to(edit ceremony, each(Step.quarantine(card_3), Step.call_off(card_3)))
+  expect consequence_of(ceremony, :report(:returned("Amara Okafor")))?.warning
+    == "The key will be void, and every card will have to be written again."
+  report(edit ceremony, :returned("Amara Okafor"))
+  finish(edit ceremony)
+  expect ceremony.room.phase == :closed and ceremony.room.struck == [card_3, card_2]
+  observe(ceremony)
+}
+
+test "with no spare at all, the chair still says which card has none" {
+  var ceremony = Ceremony(Plan { ..sample_plan, card_seals: sample_plan.card_seals[..4] })
+  report_trouble(edit ceremony, card_3, :damaged)
+  expect all_speech(ceremony).contains("There is no spare left for Card 3. Everything")
 }
