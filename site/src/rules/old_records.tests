@@ -30,6 +30,9 @@ pub const too_few_spares: Str = embed "old_records/too_few_spares.json"
 pub const one_spare_in: Str = embed "old_records/one_spare_in.json"
 pub const gone_home: Str = embed "old_records/gone_home.json"
 
+// This has the third.
+pub const spares_counted: Str = embed "old_records/spares_counted.json"
+
 // What the planner saved while there was only the first.
 pub const draft: Str = embed "old_records/draft.json"
 
@@ -153,6 +156,12 @@ test "a record that has brought in one of too few spares goes on to bring in the
   expect steps_of(ceremony).last() == :call_off(card_3)
 }
 
+test "a record that was called off as soon as its spares were too few" {
+  ceremony = opened(spares_counted)
+  expect ceremony.room.edition == :third and ceremony.room.phase == :called_off
+  expect not steps_of(ceremony).any(step => step is :void_key | :bring_spare(_, _))
+}
+
 test "a record whose seals are plain numbers is saved again just as it was" {
   saved = each(erased_twice, damage_and_loss, torn_after_recess)
   expect json.encode(opened(saved).to_record()) == saved.replace("\n", "")
@@ -164,21 +173,29 @@ test "a record whose seals are plain numbers is saved again just as it was" {
 // rules alone.
 test "the steps come in the order that they always have, and ask for the same people" {
   set_time_limit(120s)
-  (edition, expected) =
-    each((Edition.first, "817925dccd6b5f57"), (Edition.second, "1a7c764da8cbc5f8"))
+  (edition, expected) = each(
+    (Edition.first, "817925dccd6b5f57"),
+    (Edition.second, "1a7c764da8cbc5f8"),
+    (Edition.third, "a4ecb82ae1f00e64"),
+  )
   expect fingerprint(1000, seed => random_ceremony(seed, edition: edition)) == expected
 }
 
 test "and so they do when the cards keep changing hands" {
   set_time_limit(120s)
-  (edition, expected) =
-    each((Edition.first, "47ee5cf0456f40ba"), (Edition.second, "fe7dbf556bc42aec"))
+  (edition, expected) = each(
+    (Edition.first, "47ee5cf0456f40ba"),
+    (Edition.second, "fe7dbf556bc42aec"),
+    (Edition.third, "b93278a7a1cc0581"),
+  )
   expect fingerprint(300, seed => restless_ceremony(seed, edition: edition)) == expected
 }
 
 test "and when things tear, fail or go missing" {
   set_time_limit(120s)
-  expect fingerprint(1000, seed => unlucky_ceremony(seed, edition: :second)) == "b26675e913d97420"
+  (edition, expected) =
+    each((Edition.second, "b26675e913d97420"), (Edition.third, "cb24996da95a0c20"))
+  expect fingerprint(1000, seed => unlucky_ceremony(seed, edition: edition)) == expected
 }
 
 fn fingerprint(count: u32, make: fn(u32) -> Ceremony) -> Text {

@@ -73,10 +73,13 @@ test "and so has each in which the chair said more than was so" {
 
 // This goes with the fingerprints of the steps in old_records.tests, and changes for the same
 // reasons.
-test "a ceremony of an earlier edition has the words that were read, whatever went wrong" {
+test "a ceremony of each edition has the words that were read, whatever went wrong" {
   set_time_limit(120s)
-  (edition, expected) =
-    each((Edition.first, "924127cd35390126"), (Edition.second, "6c575b0fc0dcc2dc"))
+  (edition, expected) = each(
+    (Edition.first, "924127cd35390126"),
+    (Edition.second, "6c575b0fc0dcc2dc"),
+    (Edition.third, "7761eaa19cf53683"),
+  )
   var hash = sha256.Sha256()
   for seed in 0..200 {
     for ceremony in ceremonies(u32(seed), edition) {
