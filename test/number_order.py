@@ -14,6 +14,11 @@ import tempfile
 import threading
 import time
 
+SHAPES = ["004-{}", "4658 {}", "{} AB-7", "-7{}", "7{}-"]
+
+# The last two were pasted with an invisible mark of direction that nothing ends.
+NAME_FORMS = ["{} عبد الله", "{} לוי 2", "\u202b{} לוי", "\u202e{} Levi"]
+
 # Returns each place where one of the numbers shows, and whether it runs from left to right there.
 MEASURE = """(numbers, selector) => {
   const found = [], range = document.createRange();
@@ -156,8 +161,40 @@ def read_record(path):
         return json.load(file)
 
 
+def recast(record, name_form):
+    """Returns the record with all its names in this form and its numbers in every shape, and those.
+
+    It stops before the close, so that the Script screen has the step that names every bag.
+    """
+    plan, numbers = record["plan"], {}
+    names = [plan["chair"], *plan["custodians"], *plan["deputies"], *plan["witnesses"]]
+    names += [piece["name"] for piece in plan["equipment"]]
+
+    def reshaped(number):
+        shape = SHAPES[len(numbers) % len(SHAPES)]
+        return numbers.setdefault(number, shape.format(100 + len(numbers)))
+
+    def changed(value, key=None):
+        if key == "wrong_seal":
+            return [value[0], reshaped(value[1]), reshaped(value[2])]
+        if key == "step" and "seal" in value:
+            return value
+        if isinstance(value, dict):
+            return {field: changed(inner, field) for field, inner in value.items()}
+        if isinstance(value, list):
+            return [changed(inner, key) for inner in value]
+        if key in ("seal", "spare_seal", "card_seals", "number"):
+            return reshaped(value)
+        return name_form.format(chr(ord("א") + names.index(value))) if value in names else value
+
+    return changed({**record, "events": record["events"][:-1]}), list(numbers.values())
+
+
 def cases():
     yield read_record("test/records/right_to_left.json"), ["004-1170", "4658 4614"]
+    for name in ["eventful", "damage_and_loss"]:
+        for name_form in NAME_FORMS:
+            yield recast(read_record(f"site/src/rules/old_records/{name}.json"), name_form)
 
 
 class QuietHandler(http.server.SimpleHTTPRequestHandler):
