@@ -21,7 +21,7 @@ A read-aloud script for an election key ceremony. It leads the chair one spoken 
 
 A seal's number has up to 16 letters and digits, with spaces or dashes anywhere. The letters are A to Z, in either case, and at least one digit is from 1 to 9. Anything else is refused wherever it's typed, and can't go on the record as a wrong seal.
 
-A bag keeps its number as it was typed in the plan, or under "Number on the new bag", with its zeros and dashes. It's only put in capitals and trimmed, and each run of spaces is made one. The spoken lines, the room, the histories, the minutes and the CSV show it that way, whole. The chart may shorten it.
+A bag keeps its number as it was typed in the plan, or under "Number on the new bag", with its zeros and dashes. It's only put in capitals and trimmed, and each run of spaces is made one. The spoken lines, the room, the histories, the minutes and the CSV show it that way, whole. The chart may shorten it. It runs from left to right wherever it's shown, even beside a name that runs the other way.
 
 Two numbers are the same if they have the same letters and digits in the same order, whatever their capitals, spaces and dashes. Zeros at the front of a number with no letters don't matter. Every other letter and digit does, and O isn't 0. That decides whether a reading or a read-back is right, and whether a number has been used or barred. The minutes give a right reading as the bag's own number is written, and a wrong one as it was typed, tidied in the same way.
 

@@ -8,6 +8,7 @@ import ../rules/script { Cue }
 import ../rules/seals { is_same_seal, read_seal }
 import ../session
 import ../words/lines { line_for }
+import ../words/phrases { left_to_right }
 import ./preview { DetourPreview }
 import ./seal_fields { SealFields, Typed }
 import ./signers { Signers, waiting_for }
@@ -26,7 +27,7 @@ pub view Prompter(ceremony: Ceremony, cue: Cue, is_watched: Bool) {
     </header>
     <div class="reading">
       <p class="eyebrow"><Icon name={icons.speech}/>"Read aloud"</p>
-      <blockquote>{@line.speech}</blockquote>
+      <blockquote>{left_to_right(@line.speech)}</blockquote>
       if not @line.aside.is_empty() { <p class="aside">{@line.aside}</p> }
     </div>
     if ceremony.lacks_witnesses() {

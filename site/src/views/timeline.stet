@@ -6,7 +6,7 @@ import ../rules/script { Part }
 import ../rules/stays { Mark, Stay }
 import ../words/histories { item_stays, sealing }
 import ../words/minutes { minutes }
-import ../words/phrases { whereabouts }
+import ../words/phrases { left_to_right, whereabouts }
 
 table Shade | label: Str {
   safe      | "Safe"
@@ -81,12 +81,13 @@ view Bar(stay: Stay, items: [Item]) {
     style.flex-grow={stay.until - stay.from}
     role="img"
     aria-label={summary}
-    data-tip={summary}
+    data-tip={left_to_right(summary)}
   >
     <span class="caption">
       {prefix_for(stay.mark)}
       if stay.place is :held_by(name) { {name} } else { {shade.label} }
-      if stay.seal is some(seal) { " · {seal}" }
+      // A right-to-left name would otherwise swap the parts of the number.
+      if stay.seal is some(seal) { " · " <bdi dir="ltr">"{seal}"</bdi> }
     </span>
   </span>
 }

@@ -6,7 +6,7 @@ import ../rules/ceremony { Ceremony }
 import ../rules/situation { Situation }
 import ../words/histories { histories }
 import ../words/minutes { Minute, inventory, minutes, outcome }
-import ../words/phrases { listed, standing }
+import ../words/phrases { left_to_right, listed, standing }
 import ./custody { HistoryTable }
 
 pub view Transcript(ceremony: Ceremony) {
@@ -106,7 +106,7 @@ view Proceeding(minute: Minute, began: Moment) {
     <div>
       if minute.number is some(number) {
         <h4>"{number}. {minute.title}"</h4>
-        <p class="speech">"“{minute.speech}”"</p>
+        <p class="speech">"“{left_to_right(minute.speech)}”"</p>
         <p class="attested">{"{minute.reading} Confirmed by {listed(minute.signers)}.".trim()}</p>
       } else {
         <h4>"Reported: {minute.title}"</h4>
