@@ -3,7 +3,7 @@
 A read-aloud script for an election key ceremony. It leads the chair one spoken step at a time, follows every sealed bag, card and custodian, and writes the detour when something goes wrong. It has no server, and never sees a key. It's written in Stet, whose pages are experimental.
 
     stet run --watch    # serves it at http://127.0.0.1:8080, with Node 22.15 or later
-    stet test           # some of the page tests need Chromium
+    stet test           # some of the page tests need Chromium, and --scripts needs Python too
     stet prove
     stet release        # writes the site to site/dist
 
@@ -76,10 +76,10 @@ These are proved of the record and the page:
 
 All the rest is only tested:
 
-- **Random ceremonies** have random casts, equipment, spares and mishaps, damage and loss among them, also inside detours. An observer who keeps their own notes checks each against the decisions below. These tests are what show that a ceremony comes to an end, that a departure brings in a deputy, that the right person is chosen, that the right people stand down, that just the right reports are offered, that a tear strikes nothing needlessly, that erasing waits for the cards to be sealed and, after a void, for all the equipment to be open, that each card ends with its custodian, that nothing is voided or called off needlessly, and that choosing a step never looks up an item that isn't there. They also check each step's words, the warning before each mishap, the machines and missing objects that the minutes' outcome names, and every history at every moment, with what's out of the room or struck.
-- **Seal numbers.** What's accepted, how it's tidied and which numbers are the same are checked against a plain model, on random typing. Random ceremonies are played again with letters, or zeros and dashes, on every bag and another spelling in every right reading. Their minutes, histories and CSV have to give each bag's own spelling throughout.
-- **Older records.** Seven records of the first edition and four of the second, in site/src/rules/old_records, have to go on opening. The ten whose seals are plain numbers also have to keep their minutes and histories, word for word, as does a smooth rehearsal. Fingerprints of 1,300 random ceremonies in each edition, and of 1,000 with damage and loss, change if their order of steps does, and another covers 200 of the first edition's histories. A change to a detour that's rarer than that could still get by. The compiler checks the saved types against saved/, except for a seal's number, whose reader is written by hand and only tested.
-- **The page** is tested for saving each step that the rules accept, a second tab, one that has fallen behind, the planner, the edition that a new ceremony gets, the hidden number, each field that takes a seal, long numbers on a phone, the reports of damage or loss, the question before putting a ceremony away, and the chart, tables, dates and CSV.
+- **Random ceremonies** have random casts, equipment, spares and mishaps, damage and loss among them, also inside detours. An observer who keeps their own notes checks each against the decisions below. These tests are what show that a ceremony comes to an end, that a departure brings in a deputy, that the right person is chosen, that the right people stand down, that just the right reports are offered, that a tear strikes nothing needlessly, that erasing waits for the cards to be sealed and, after a void, for all the equipment to be open, that each card ends with its custodian, that nothing is voided or called off needlessly, and that choosing a step never looks up an item that isn't there. They also check each step's words, that nothing is called sealed that isn't, that no key is promised on the way to a call-off, the warning before each mishap, the machines and missing objects that the minutes' outcome names, and every history at every moment, with what's out of the room or struck.
+- **Seal numbers.** What's accepted, how it's tidied and which numbers are the same are checked against a plain model, on random typing. Random ceremonies are played again with letters, or zeros and dashes, on every bag and another spelling in every right reading. Their minutes, histories and CSV have to give each bag's own spelling throughout. test/number_order.py measures the order in which Chromium draws each number, in the room, the spoken lines, the chart, its tips, the histories and the minutes, beside names in Arabic and Hebrew.
+- **Older records.** Seven records of the first edition, eight of the second and one of the third, in site/src/rules/old_records, have to go on opening. Thirteen of them also have to keep their minutes and histories, word for word, as does a smooth rehearsal. In each edition, fingerprints of 1,300 random ceremonies change if their order of steps does, and so do those of 1,000 with damage and loss from the second on. Others cover the words of 200 or more in each edition, and 200 of the first edition's histories. A change to a detour that's rarer than that could still get by. The compiler checks the saved types against saved/, except for a seal's number, whose reader is written by hand and only tested.
+- **The page** is tested for saving each step that the rules accept, warning just when what it shows isn't what's saved, a second tab, one that has fallen behind, the planner, the edition that a new ceremony gets, the hidden number, each field that takes a seal, long numbers on a phone, the reports of damage or loss, the question before putting a ceremony away, and the chart, tables, dates and CSV.
 
 A plan, and each event of a record that's opened, is checked at run time. The proofs say what follows once those checks have passed.
 
@@ -125,11 +125,36 @@ The ticket left these open, so check them too:
 
 ## What it can't do
 
-There's no button for replacing the chair, for someone who takes one of their two cards, or for a card that goes missing from inside the machine. What turns up is taken to be in the bag that it was lost in, if it had one. Nothing can be reported once the ceremony is over.
+Three limits matter most:
 
-In a first-edition record, the chair still starts the machine "with nothing stored on it" after a void, and the minutes don't say that a call-off left a key on the machine in the safe. A version of the page from before the second edition can't open what this one has saved, and one from before “Damage or loss” can't open a record that has such a report. One from before seals kept their spelling can't read a record, or a list of barred numbers, that has a number with a letter, a space, a dash, a zero in front or over 12 digits. A number is only hidden during its own check, and only on the Script screen.
+- **A deputy isn't given a card's PIN.** If the cards have PINs, only the custodian who chose one knows it. Have it passed on by your own procedure before they leave, or the deputy can't use that share at the count.
+- **A ceremony that's carried on later needs a recess called first.** Putting it away or closing the page seals nothing, and it carries on with no fresh reading. So call a recess, tick until "Take the recess" is next, and tick that when everyone is back. If something was left open and unwatched, call the ceremony off.
+- **An earlier download opens with no warning,** without the mishaps and broken seals that came after it. Every download has the same name, so rename each with its time, and check the last step under Minutes before going on.
 
-It takes the chair's word for who confirmed a step, so the signed minutes are the evidence. A record that's opened is played back through the rules, and refused if it breaks one, but it isn't signed, so an edit that keeps the rules goes unnoticed. A record doesn't keep the words that were read, so its minutes are printed in the current version's. Only the browser that put a ceremony away knows its barred numbers, until its storage is cleared or can't be read, and the plan in a record that's opened isn't checked against them. So practice with **Rehearse it first**, which bars nothing. One person under two different names, or with a look-alike letter from another alphabet, counts as two.
+These are the others, with what the chair should do:
+
+| Limit | What to do |
+|-|-|
+| A card that went home and came back isn't read again. | Call a recess, after which it is. |
+| Nothing is said when a wrong reading is another bag's number, or a broken seal's. | Compare it with the numbers in the room, and report any bag that shares it as found damaged. |
+| The minutes' table and the histories list a wrong seal's bag under its number on record. | When checking the evidence box, take the number that was read from the proceedings. |
+| What turns up is taken to be in the bag that it was lost in, if it had one. A torn bag that counts as damaged gets no new one. | Put it in a further bag for the evidence box, and give that number in the report's note or write it on the minutes. |
+| With too few witnesses, nothing can be sealed or called off. | Keep what's open in view, and sign an observer in as a witness. |
+| The table may hold enough cards to open the count, and the chair's handling of bags isn't counted. | Keep the witnesses at the table until those cards are handed over. |
+| A custodian may end with several cards, and nothing says that fewer people can then open the count. | Sign in more deputies before a card falls free, or say so and write it on the minutes. |
+| A card that's taken from inside the machine can't be reported missing there. | Report that it doesn't work, with a note, which voids the key. Report it missing once the record has it out of the machine. |
+| There's no button for replacing the chair, or for someone who takes one of their two cards. Nothing can be reported once the ceremony is over. | Report the card that was taken as missing. Write the rest on the minutes before they're signed. |
+| A newcomer's role can't be changed, and Enter records them at once. | Choose "Joining as" before typing the name. |
+| The opening gives the plan's number of cards, even if too many have already been reported lost. | Read on, since the losses are announced next and the call-off follows. |
+| The sheet of signatures doesn't say which ceremony it belongs to, and a rehearsal's minutes only say so at the top. | Write the election, the date and the number of steps on that sheet, and "rehearsal" on each sheet of one. |
+| A number is only hidden during its own check, and only on the Script screen. | Stay on that screen until it has been typed. |
+| It takes the chair's word for who confirmed a step. One person under two names, or with a look-alike letter from another alphabet, counts as two. | Check each person's identification, and keep the signed minutes as the evidence. |
+| A record that's opened is refused if it breaks a rule, but it isn't signed, so an edit that keeps the rules goes unnoticed. | Compare it with the signed minutes. |
+| Only the browser that put a ceremony away knows its barred numbers, until its storage is cleared or can't be read. The plan in a record that's opened isn't checked against them. | Keep each record, and check new bags against it by hand in another browser or after a damaged save. Practice with **Rehearse it first**, which bars nothing. |
+| Outside a ceremony, a failed save only brings a notice that can be dismissed. | Free some storage, reload, and see that the plan is there, or that the ceremony was put away. |
+| A first-edition ceremony never erases a void key. The chair still starts the machine "with nothing stored on it", and the minutes don't say that a call-off left a key on it. | Have the machine erased before a new key is made or it's sealed for the safe, and write that on the minutes. |
+
+A version of the page from before the third edition can't open a ceremony that this one has begun. One from before seals kept their spelling can't read a list of barred numbers that has a number with a letter, a space, a dash, a zero in front or over 12 digits. A record doesn't keep the words that were read, so its minutes are written afresh in its edition's.
 
 ## The code
 
