@@ -54,6 +54,18 @@ pub fn type_new_bag(tab: BrowserTab, number: Str, read_back: Str) {
   tab.type("As it's read back", read_back)
 }
 
+pub fn report_departure(tab: BrowserTab, name: Str) {
+  tab.click("Someone left")
+  tab.type("Who left?", name)
+  tab.click("Put it on the record")
+}
+
+pub fn report_return(tab: BrowserTab, name: Str) {
+  tab.click("Someone arrived")
+  tab.type("Who arrived?", name)
+  tab.click("Put it on the record")
+}
+
 pub fn report_damage(tab: BrowserTab, object: Str, trouble: Str, note: Str = "") {
   tab.click("Damage or loss")
   tab.type("Which object?", object)

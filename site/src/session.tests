@@ -1,7 +1,7 @@
 import json
 import random
 import test_tabs { BrowserTab, css, role }
-import ./driver { heading, open_at, open_on, sign, sign_and_tick }
+import ./driver { heading, open_at, open_on, report_departure, report_return, sign, sign_and_tick }
 import ./rules/ceremony { Ceremony }
 import ./rules/helpers { go_to, machine, report }
 import ./rules/plan { Plan }
@@ -115,6 +115,27 @@ test "steps that couldn't be saved bring a warning, until they have been" {
   expect not warns(tab)
   tab.reload()
   expect heading(tab) == "Seal Card 1" and not warns(tab)
+}
+
+test "a report that couldn't be saved brings the warning too, and is saved with the next" {
+  set_time_limit(120s)
+  tab = open_at(:make_key, plan: Plan { ..sample_plan, is_rehearsal: false })
+  tab.click(prepare(tab, :report))
+  tab.set_storage_full(true)
+  expect not warns(tab)
+  report_departure(tab, "Ines Moreau")
+  expect warns(tab)
+
+  tab.set_storage_full(false)
+  report_return(tab, "Ines Moreau")
+  expect not warns(tab)
+  tab.reload()
+  tab.click("Minutes")
+  expect tab.texts(css(".events h4"))[6..] == [
+    "Reported: A recess has been called",
+    "Reported: Ines Moreau has left the room",
+    "Reported: Ines Moreau has come back",
+  ]
 }
 
 type Happening = fill | free | tick | report | begin_again | reload | save_in_another_tab

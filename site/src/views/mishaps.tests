@@ -1,6 +1,8 @@
 import json
 import test_tabs { BrowserTab, css, open_tab, role }
-import ../driver { heading, open_at, open_on, report_damage, sign_and_tick }
+import ../driver {
+  heading, open_at, open_on, report_damage, report_departure, report_return, sign_and_tick,
+}
 import ../rules/ceremony { Ceremony, Record }
 import ../rules/helpers { card_1, card_2, card_3, go_to, machine, report, report_trouble }
 import ../rules/old_records
@@ -8,12 +10,6 @@ import ../rules/plan { Plan }
 import ../rules/rehearsal { sample_plan }
 
 with test_tabs
-
-fn report_departure(tab: BrowserTab, name: Str) {
-  tab.click("Someone left")
-  tab.type("Who left?", name)
-  tab.click("Put it on the record")
-}
 
 test "a deputy is sworn in, checks the bag and takes it" {
   tab = open_at(:close)
@@ -49,9 +45,7 @@ test "with too few witnesses, nothing can be ticked until one comes back" {
   expect tab.is_visible("Tick this step")
   report_departure(tab, "Ines Moreau")
   expect tab.has_text(css(".hold"), "too few witnesses") and not tab.is_visible("Tick this step")
-  tab.click("Someone arrived")
-  tab.type("Who arrived?", "Grace Tan")
-  tab.click("Put it on the record")
+  report_return(tab, "Grace Tan")
   for _ in 0..3 { sign_and_tick(tab) }
   expect heading(tab) == "Make the key"
 }

@@ -6,8 +6,8 @@ import ../driver {
 }
 import ../rules/draft { CustodianRow, Draft, EquipmentRow }
 import ../rules/helpers {
-  card_1, card_2, card_3, drive, finish, go_to, lettered_plan, machine, report, report_trouble,
-  tick, typed_seal,
+  card_1, card_2, card_3, card_6, drive, finish, go_to, lettered_plan, machine, report,
+  report_trouble, tick, typed_seal,
 }
 import ../rules/old_records
 import ../rules/rehearsal { sample_plan }
@@ -269,6 +269,39 @@ test "a wrong reading that's another bag's number is barred, and counted once" {
   tab.click("It's saved, so remove it")
   tab.click("Plan a ceremony")
   expect tab.value("Seal on spare card 2") == left
+}
+
+test "the question counts broken seals, missing bags and a wrong seal's numbers apart" {
+  set_time_limit(120s)
+  var ceremony = Ceremony(Plan { ..sample_plan, is_rehearsal: false })
+  go_to(edit ceremony, :check_seal(card_2))
+  tick(edit ceremony, number: typed_seal("99999"))
+  go_to(edit ceremony, :resume)
+  report_trouble(edit ceremony, card_6, :missing)
+  finish(edit ceremony)
+  expect last_question(open_on(ceremony)).ends_with(
+    " 14 numbers will be barred in this browser for good: "
+      + "11 broken seals, 1 damaged or missing bag and 2 numbers from a wrong seal."
+  )
+}
+
+test "a wrong reading that's also a damaged bag's number is counted as the damaged bag" {
+  set_time_limit(120s)
+  var ceremony = Ceremony(Plan { ..sample_plan, is_rehearsal: false })
+  go_to(edit ceremony, :check_seal(machine))
+  tick(edit ceremony, number: typed_seal("40238"))
+  report_trouble(edit ceremony, drive, :damaged)
+  expect last_question(open_on(ceremony)).ends_with(
+    " 2 numbers will be barred in this browser for good: "
+      + "0 broken seals, 1 damaged or missing bag and 1 number from a wrong seal."
+  )
+}
+
+// What the chair is asked before a real ceremony is put away.
+fn last_question(tab: BrowserTab) -> Text {
+  tab.click("More")
+  tab.click("Put the ceremony away…")
+  tab.texts(css("dialog p")).join(" ")
 }
 
 test "a slip that's put right at the second reading bars nothing" {

@@ -126,6 +126,19 @@ test "the wipe leaves out a struck spare card, but says nothing of struck equipm
   expect speech_at(edit ceremony, :wipe).starts_with(start)
 }
 
+test "with a spare missing, a recess has its edition's words, and the wipe leaves the spare out" {
+  (edition, start) = each(
+    (Edition.third, all_but_struck),
+    (Edition.second, "Everything that is not missing is under seal"),
+  )
+  var ceremony = Ceremony(Plan { ..sample_plan, is_rehearsal: false }, edition: edition)
+  go_to(edit ceremony, :check_seal(card_2))
+  report_trouble(edit ceremony, card_6, :missing)
+  report(edit ceremony, :recess)
+  expect speech_at(edit ceremony, :adjourn).starts_with(start)
+  expect speech_at(edit ceremony, :wipe).starts_with(cards_in_use)
+}
+
 test "with nothing struck or out of the room, everything is said to be sealed" {
   var ceremony = Ceremony(sample_plan)
   go_to(edit ceremony, :check_seal(card_2))

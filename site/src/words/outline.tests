@@ -1,11 +1,13 @@
 import ../rules/chance { ceremonies }
 import ../rules/edition { Edition }
 import ../rules/helpers {
-  card_2, card_3, card_4, finish, go_to, machine, next_step, report, report_trouble, tick,
+  card_1, card_2, card_3, card_4, card_5, finish, go_to, machine, next_step, report, report_trouble,
+  tick,
 }
 import ../rules/observer { observe }
 import ../rules/plan { Plan }
 import ../rules/rehearsal { sample_plan }
+import ./minutes { minutes, outcome }
 
 // What comes of the ceremony if it's played on, with nothing more going wrong.
 fn outcomes(take ceremony: Ceremony) -> List<Text> {
@@ -38,8 +40,8 @@ test "before any mishap, the chair is warned of just what comes of it" (
       consequence = consequence_of(before, entry.event.action) else panic("it was accepted")
       warned = consequence.warning else ""
       expected = outcomes(ceremony)
-      for outcome in ["written again", "on hold", "end without a key"] {
-        expect warned.contains(outcome) == expected.has(outcome)
+      for upshot in ["written again", "on hold", "end without a key"] {
+        expect warned.contains(upshot) == expected.has(upshot)
       }
     }
   }
@@ -169,4 +171,62 @@ test "with no spare at all, the chair still says which card has none" {
   var ceremony = Ceremony(Plan { ..sample_plan, card_seals: sample_plan.card_seals[..4] })
   report_trouble(edit ceremony, card_3, :damaged)
   expect all_speech(ceremony).contains("There is no spare left for Card 3. Everything")
+}
+
+fn last_words(ceremony: Ceremony) -> Text {
+  minutes(ceremony).last()?.speech else panic("nothing has been ticked")
+}
+
+test "a spare that's damaged can leave too few for the cards that were carried off or lost" {
+  var ceremony = Ceremony(Plan { ..sample_plan, is_rehearsal: false })
+  go_to(edit ceremony, :check_seal(card_2))
+  report(edit ceremony, :left("Amara Okafor", true))
+  report_trouble(edit ceremony, card_5, :damaged)
+  report_trouble(edit ceremony, card_3, :missing)
+  expect titles_ahead(ceremony)[3..] == [
+    "Erase the void key from the Key machine",
+    "Seal the Key machine",
+    "Seal the Boot drive",
+    "Quarantine Card 5",
+    "Put the Key machine in the safe",
+    "Put the Boot drive in the safe",
+    "Call the ceremony off",
+  ]
+  finish(edit ceremony)
+  expect last_words(ceremony).starts_with("There are too few spares for all that must be replaced.")
+  expect outcome(ceremony.room).ends_with("Card 3 is missing, and was last in the safe.")
+}
+
+test "once the chair calls it off, a card that comes back doesn't save the ceremony" {
+  var ceremony = Ceremony(Plan { ..sample_plan, is_rehearsal: false })
+  go_to(edit ceremony, :seal(machine))
+  for name in sample_plan.custodians[..2] { report(edit ceremony, :left(name, true)) }
+  go_to(edit ceremony, :seal(machine))
+  report_trouble(edit ceremony, card_3, :damaged)
+  go_to(edit ceremony, :stow(machine))
+  report(edit ceremony, :call_off)
+  report(edit ceremony, :returned("Amara Okafor"))
+  expect titles_ahead(ceremony)[2..] == [
+    "Put the Key machine in the safe",
+    "Put the Boot drive in the safe",
+    "Call the ceremony off",
+  ]
+  finish(edit ceremony)
+  expect not last_words(ceremony).contains("spare")
+}
+
+test "with too many cards lost before the first step, the opening still gives the plan's number" {
+  var ceremony = Ceremony(Plan { ..sample_plan, is_rehearsal: false })
+  for card in [card_1, card_2, card_3] { report_trouble(edit ceremony, card, :missing) }
+  expect titles_ahead(ceremony) == [
+    "Open the ceremony",
+    "Announce: Card 1 is missing",
+    "Announce: Card 2 is missing",
+    "Announce: Card 3 is missing",
+    "Call the ceremony off",
+  ]
+  tick(edit ceremony)
+  expect last_words(ceremony).contains("Today we hand out 4 cards")
+  finish(edit ceremony)
+  expect last_words(ceremony).contains("too few spares")
 }
