@@ -77,7 +77,7 @@ fn successor(room: Situation, card: ItemId) -> Name? {
 // Of those who have no card, the lowest is the one who would then have held the fewest.
 fn rank(room: Situation, name: Name, card: ItemId) -> (Int, Int) {
   seats = room.seats.count(seat => seat.custodian == name)
-  if seats > 0 or room.edition == :first { return (seats, 0) }
+  if seats > 0 or not room.edition.has(:free_card_to_fewest) { return (seats, 0) }
   (0, room.ids().count(id => id == card or room.item(id).handlers.has(name)))
 }
 

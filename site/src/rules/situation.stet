@@ -239,7 +239,7 @@ pub fn Situation.lacking(self) -> ItemId? {
 fn Situation.card_left_over(self) -> ItemId? {
   claim (result is not none) == has_too_few_spares(self)
 
-  if @edition is :first | :second { return none }
+  if not @edition.has(:spares_counted) { return none }
   wanting =
     @seats.filter(seat => @struck.has(seat.card) or (@is_key_spoiled and @is_outside(seat.card)))
   spares = @ids().count(id => @is_spare_card(id))
@@ -257,7 +257,8 @@ pub fn Situation.is_winding_up(self) -> Bool {
 // A key is erased once it's void, or the ceremony is being called off. A machine that's struck is
 // never opened, so it keeps its key.
 pub fn Situation.machine_to_erase(self) -> ItemId? {
-  if @edition == :first or (@phase == :issuing and not @is_winding_up()) { return none }
+  if not @edition.has(:key_erasing) { return none }
+  if @phase == :issuing and not @is_winding_up() { return none }
   @keyed.first_where(id => not @struck.has(id))
 }
 

@@ -71,7 +71,8 @@ fn keeper_of(room: Situation, id: ItemId) -> Name? {
 
 // Whether a bag can be cut open or handed over without being read again.
 pub fn has_good_reading(room: Situation, id: ItemId) -> Bool {
-  room.checked.has(id) and (room.edition == :first or room.heard_by.get(id) == keeper_of(room, id))
+  room.checked.has(id)
+    and (not room.edition.has(:taker_hears_reading) or room.heard_by.get(id) == keeper_of(room, id))
 }
 
 // `number` is what was read from the bag, in a step that checks one or seals one.

@@ -15,7 +15,7 @@ pub table Trouble | label: Str {
 
 // Whether a record may have this report. `Ceremony.offers` says whether one can be made now.
 pub fn can_report(room: Situation, id: ItemId, trouble: Trouble) -> Bool {
-  if room.edition == :first or id >= room.ledger.items.size { return false }
+  if not room.edition.has(:damage_and_loss) or id >= room.ledger.items.size { return false }
   if room.missing.has(id) { return trouble == :found }
   place = room.item(id).place
   if room.is_outside(id) or place == :evidence_box { return false }

@@ -26,7 +26,7 @@ pub view Mishaps(ceremony: Ceremony, on.interrupt) {
     <div class="row">
       <button on.click={ask(:departure)}><Icon name={icons.log_out}/>"Someone left"</button>
       <button on.click={ask(:arrival)}><Icon name={icons.log_in}/>"Someone arrived"</button>
-      if ceremony.room.edition != :first {
+      if ceremony.room.edition.has(:damage_and_loss) {
         <button on.click={ask(:trouble)}>
           <Icon name={icons.triangle_alert}/>"Damage or loss"
         </button>

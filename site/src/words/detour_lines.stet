@@ -116,7 +116,7 @@ pub fn appoint(room: Situation, id: ItemId, successor: Str) -> Line {
 // A torn bag isn't changed until someone has been sworn in for it.
 pub fn await_deputy(room: Situation, id: ItemId) -> Line {
   card = room.item(id)
-  is_torn = room.torn.has(id) and room.edition is not :first | :second
+  is_torn = room.torn.has(id) and room.edition.has(:torn_bag_called_torn)
   stays = if is_torn { "in its torn bag, where everyone can see it," } else { "sealed where it is" }
   Line {
     title: "Find a deputy for {card.name}",
@@ -138,6 +138,8 @@ pub fn adjourn(room: Situation) -> Line {
   } else if room.missing.is_empty() {
     "Everything"
   } else {
+    // Only the second edition gets here. Nothing goes missing before `damage_and_loss`, and since
+    // what's missing is struck, `under_seal_omits_struck` takes the first branch.
     "Everything that is not missing"
   }
 

@@ -152,8 +152,7 @@ fn seal(room: Situation, id: ItemId) -> Line {
 }
 
 fn wipe(room: Situation, machine: Item) -> Line {
-  // The earlier editions only allowed for a card that's missing.
-  left_out = if room.edition is :first | :second { room.missing } else { room.struck }
+  left_out = if room.edition.has(:wipe_omits_struck) { room.struck } else { room.missing }
   cards = if left_out.any(id => room.item(id).is_card) { "card that is in use" } else { "card" }
   Line {
     title: "Wipe {the(machine)}",

@@ -53,9 +53,9 @@ pub fn place_of(room: Situation, id: ItemId) -> Text {
   if room.is_outside(id) { "{place}, out of the room" } else { place }
 }
 
-// Whether it's too much to say that everything is under seal. The earlier editions said so anyway.
+// Whether it's too much to say that everything is under seal.
 pub fn must_qualify_sealed(room: Situation) -> Bool {
-  room.edition is not :first | :second
+  room.edition.has(:under_seal_omits_struck)
     and room.ids().any(id => room.struck.has(id) or room.is_outside(id))
 }
 
