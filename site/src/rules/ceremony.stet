@@ -10,14 +10,14 @@ import ./promises {
   earns_phase, follows_the_door, has_consent, has_same_people, holds_key, is_bagged, is_key_live,
   is_read, is_safe, is_vouched_for, leaves_no_key, only_puts_down, takes_no_bag_unheard, was_heard,
   was_written, closes_on_a_good_key, handles_nothing_missing, has_no_overdue_tear, heeds_report,
-  holds_latest_key, is_finding, uses_nothing_struck, waits_for_tears, was_watched,
+  holds_latest_key, is_finding, uses_nothing_struck, waits_for_tears, was_watched, watch_follows,
 }
 import ./script { next_cue }
 import ./seals { Seal, is_same_seal }
 import ./situation { Situation }
 import ./soundness { can_be_taken, is_sound }
 import ./steps { Step, keeper_for, perform }
-import ./troubles { Trouble, can_report }
+import ./troubles { is_offered }
 
 pub data Tick { step: Step, signers: List<Name>, number: Seal? = none }
 pub type Action = tick(Tick) | report(Report)
@@ -83,6 +83,7 @@ pub type Ceremony {
       @room.phase != :packing and (@room.phase != :issuing or @room.equipment.first() == id)
     }
   }
+  claim every id, watch in @room.watch { (watch == :in_view) == was_watched(@log, id) }
   claim every id in @room.checked {
     if is_bagged(@room, id) { is_read(@log, @room, id) }
   }
@@ -225,6 +226,12 @@ pub fn Ceremony.record(edit self, event: Event) {
     }
   }
 
+  prove every id, watch in room.watch {
+    (watch == :in_view) == was_watched(@log + [Entry { event, before: @room }], id)
+  } by {
+    watch_follows(@log, Entry { event, before: @room }, id)
+  }
+
   @log.push(Entry { event, before: replace(edit @room, room) })
 }
 
@@ -288,30 +295,6 @@ pub fn Ceremony.barred(self) -> Barred {
   Barred { broken, spoiled, wrong: @wrong_numbers(broken + spoiled) }
 }
 
-// Nobody watches a bag during a recess, even one that was sealed for it.
-fn Ceremony.is_unwatched(self, id: ItemId) -> Bool {
-  claim result == not was_watched(@log, id)
-
-  for entry in reverse @log {
-    :tick(tick) = entry.event.action else continue
-    if tick.step == :adjourn { return true }
-    if tick.step == :seal(id) { return false }
-    if tick.step == :check_seal(id) and is_same_seal(tick.number, entry.before.item(id).seal) {
-      return false
-    }
-  }
-
-  false
-}
-
-pub fn Ceremony.offers(self, id: ItemId, trouble: Trouble) -> Bool {
-  can_report(@room, id, trouble) and not (trouble == :torn and @is_unwatched(id))
-}
-
-pub fn Ceremony.troubles_for(self, id: ItemId) -> List<Trouble> {
-  Trouble.all.filter(trouble => @offers(id, trouble))
-}
-
 pub fn Ceremony.lacks_witnesses(self) -> Bool {
   @room.people.count(it => it.role == :witness and it.is_present) < @plan.witnesses_needed
 }
@@ -366,7 +349,8 @@ pub fn Record.add(edit self, event: Event) -> Bool {
 
   // These aren't among `Ceremony.record`'s rules, since older records may break them and must open.
   if event.new_seal() is some(seal) and seal.is_among(ceremony.numbers_read()) { return false }
-  if event.action is :report(:trouble(id, trouble, _)) and not ceremony.offers(id, trouble) {
+  if event.action is :report(:trouble(id, trouble, _))
+      and not is_offered(ceremony.room, id, trouble) {
     return false
   }
 

@@ -8,7 +8,7 @@ import ./script { next_cue }
 import ./seals { Seal }
 import ./situation { Situation }
 import ./steps { keeper_for }
-import ./troubles { Trouble, can_report }
+import ./troubles { Trouble, may_be_on_record }
 
 pub fn random_ceremony(seed: u32, edition: Edition = latest_edition) -> Ceremony {
   var rng = random.new(seed)
@@ -104,7 +104,7 @@ pub fn unlucky_ceremony(seed: u32, edition: Edition = latest_edition) -> Ceremon
 }
 
 fn befall(edit ceremony: Ceremony, trouble: Trouble, edit rng: random.Rng) {
-  open_to_it = ceremony.room.ids().filter(id => can_report(ceremony.room, id, trouble))
+  open_to_it = ceremony.room.ids().filter(id => may_be_on_record(ceremony.room, id, trouble))
   if rng.choice(open_to_it) is some(id) { report_trouble(edit ceremony, id, trouble) }
 }
 

@@ -44,6 +44,7 @@ pub fn take_report(edit room: Situation, report: Report) {
   claim room.keyed == old room.keyed and identical(room.heard_by, old room.heard_by)
   claim if succeeds and report == :recess { room.checked.is_empty() }
   claim every id in room.checked { (old room.checked).has(id) }
+  claim every id, watch in room.watch { (old room.watch).get(id) == watch }
   claim if succeeds and (report == :recess or is_breaking_off(old room)) { is_breaking_off(room) }
   claim if succeeds {
     has_no_overdue_tear(room) and heeds_report(old room, report, room)
@@ -114,7 +115,7 @@ fn note_departure(edit room: Situation, name: Name, took_cards: Bool) {
 fn carry_off(edit room: Situation, card: ItemId) {
   proved require is_sound(room), card < room.ledger.items.size
 
-  room.in_view.retain(other => other != card)
+  _ = room.watch.swap_remove(card)
   if room.torn.has(card) {
     give_up_on_tear(edit room, card)
   } else if room.phase != :packing or not room.is_sealed(card) {
@@ -141,7 +142,7 @@ fn sign_in(edit room: Situation, name: Name, role: Role) {
 fn call_recess(edit room: Situation) {
   room.halt = :recess
   room.checked.clear()
-  room.in_view.clear()
+  room.watch.clear()
 }
 
 // Takes an item out of use for good. That spoils the key if it had any part in it, and whoever was

@@ -8,7 +8,7 @@ import ./plan { Plan }
 import ./script { next_cue }
 import ./situation { Situation }
 import ./steps { Step }
-import ./troubles { Trouble, can_report }
+import ./troubles { Trouble, is_offered, may_be_on_record }
 
 type Notes {
   plan: Plan,
@@ -42,15 +42,13 @@ type Notes {
 pub fn observe(ceremony: Ceremony) {
   rooms = ceremony.log.map(entry => entry.before) + [ceremony.room]
   var notes = Notes(ceremony.plan, rooms[0])
-  var so_far = Ceremony(ceremony.plan, edition: ceremony.room.edition)
   for at, entry in ceremony.log {
     (before, after) = (rooms[at], rooms[at + 1])
     if next_cue(before)?.step is some(:await_deputy(card)) {
       expect not before.people.any(person => notes.may_take(before, person.name, card))
     }
 
-    notes.expect_offers(so_far)
-    so_far.record(entry.event)
+    notes.expect_offers(before)
     match entry.event.action {
       :report(report) => notes.hear(before, report, after)
       :tick(tick) => {
@@ -136,8 +134,7 @@ fn Notes.hear_of(edit self, room: Situation, id: ItemId, trouble: Trouble) {
 
 // The chair is offered just the reports that the README's table gives. An older record may also
 // have a tear in a bag that was left alone for a recess.
-fn Notes.expect_offers(self, ceremony: Ceremony) {
-  room = ceremony.room
+fn Notes.expect_offers(self, room: Situation) {
   for id, item in room.ledger.items {
     is_here = not @is_aside(room, id)
     is_good = is_here and not @doubted.has(id)
@@ -151,9 +148,9 @@ fn Notes.expect_offers(self, ceremony: Ceremony) {
         :found => @lost.has(id)
       }
 
-      expect can_report(room, id, trouble) == (applies and room.edition != :first)
+      expect may_be_on_record(room, id, trouble) == (applies and room.edition != :first)
       is_unseen = trouble == :torn and @left_alone.has(id)
-      expect ceremony.offers(id, trouble) == (applies and room.edition != :first and not is_unseen)
+      expect is_offered(room, id, trouble) == (applies and room.edition != :first and not is_unseen)
     }
   }
 }

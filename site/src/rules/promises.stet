@@ -374,6 +374,13 @@ pub spec fn was_watched(log: [Entry], id: ItemId) -> Bool {
   }
 }
 
+// What one more entry does to `was_watched`.
+pub proof fn watch_follows(log: [Entry], latest: Entry, id: ItemId) {
+  spec is_recess = latest.event.action is :tick(tick) and tick.step == :adjourn
+  claim was_watched(log + [latest], id)
+    == (shows_bag_whole(latest, id) or (was_watched(log, id) and not is_recess))
+}
+
 spec fn shows_bag_whole(entry: Entry, id: ItemId) -> Bool {
   :tick(tick) = entry.event.action else return false
   tick.step == :seal(id)

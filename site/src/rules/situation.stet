@@ -11,6 +11,7 @@ import ./promises {
 }
 import ./soundness { is_sound }
 import ./stays { Mark }
+import ./troubles { Watch }
 
 pub type Phase = not_begun | roll_call | unpacking | issuing | packing | closed | called_off
 
@@ -37,7 +38,7 @@ pub data Situation {
   // Who confirmed each card's latest reading as its keeper, unless someone has been sworn in since.
   heard_by: Map<ItemId, Name> = Map(),
   // The items that were sealed or read right since the last recess was called, and haven't left.
-  in_view: List<ItemId> = [],
+  watch: Map<ItemId, Watch> = Map(),
   // The items whose bags tore in full view, and are yet to be changed.
   torn: List<ItemId> = [],
   unannounced: List<Incident> = [],

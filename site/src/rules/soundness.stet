@@ -80,7 +80,7 @@ spec fn are_tears_watched(room: Situation) -> Bool {
 // A spare isn't read or opened until it's brought in.
 spec fn are_spares_untouched(room: Situation) -> Bool {
   every id, item in room.ledger.items {
-    if item.seal is none or room.in_view.has(id) { is_in_use(room, id) or room.struck.has(id) }
+    if item.seal is none or room.watch.has(id) { is_in_use(room, id) or room.struck.has(id) }
   }
 }
 

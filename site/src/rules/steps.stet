@@ -133,6 +133,20 @@ pub fn perform(edit room: Situation, step: Step, number: Seal?) {
     }
   }
 
+  claim if succeeds {
+    every id, watch in room.watch {
+      is_seen_whole = step == :seal(id)
+        or (step == :check_seal(id) and is_same_seal(number, (old room).ledger.items[id].seal))
+      if is_seen_whole {
+        watch == :in_view
+      } else if step == :adjourn {
+        watch == :left_for_recess
+      } else {
+        (old room.watch).get(id) == watch
+      }
+    }
+  }
+
   claim if succeeds and step != :adjourn and is_breaking_off(old room) { is_breaking_off(room) }
   claim if succeeds {
     every id in room.checked {
@@ -221,7 +235,7 @@ fn check_seal(edit room: Situation, id: ItemId, reading: Seal) {
   on_record = room.item(id).seal else fail Breach.not_sealed
   if is_same_seal(reading, on_record) {
     room.checked.push(id)
-    room.in_view.push(id)
+    room.watch[id] = :in_view
     if keeper is some(name) { room.heard_by[id] = name } else { _ = room.heard_by.swap_remove(id) }
   } else {
     room.unannounced.push(:wrong_seal(id, on_record, reading))
@@ -270,7 +284,7 @@ fn seal(edit room: Situation, id: ItemId, number: Seal) {
   claim if succeeds { is_sound(room) }
 
   room.ledger.seal(id, number)
-  room.in_view.push(id)
+  room.watch[id] = :in_view
   room.checked.retain(other => other != id)
   if room.halt is not none and not room.written.has(id) { room.to_reopen.push(id) }
 }
@@ -363,6 +377,7 @@ fn appoint(edit room: Situation, card: ItemId, successor: Name) {
 fn adjourn(edit room: Situation) {
   room.halt = :mishap
   room.checked.clear()
+  for _, edit watch in room.watch { watch = :left_for_recess }
 }
 
 fn resume(edit room: Situation) {

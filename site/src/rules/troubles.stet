@@ -13,8 +13,22 @@ pub table Trouble | label: Str {
   found           | "It has turned up"
 }
 
-// Whether a record may have this report. `Ceremony.offers` says whether one can be made now.
-pub fn can_report(room: Situation, id: ItemId, trouble: Trouble) -> Bool {
+// How a bag has been watched since it was last sealed or read right. Nobody watches one during a
+// recess, even if it was sealed for that.
+pub type Watch = in_view | left_for_recess
+
+// Whether the chair may make this report now.
+pub fn is_offered(room: Situation, id: ItemId, trouble: Trouble) -> Bool {
+  may_be_on_record(room, id, trouble) and (trouble != :torn or room.watch.get(id) == :in_view)
+}
+
+pub fn troubles_offered(room: Situation, id: ItemId) -> List<Trouble> {
+  Trouble.all.filter(trouble => is_offered(room, id, trouble))
+}
+
+// This is looser than `is_offered` in one way, which is only there so that older records still
+// open: they may have a tear in full view in a bag that was left for a recess.
+pub fn may_be_on_record(room: Situation, id: ItemId, trouble: Trouble) -> Bool {
   if not room.edition.has(:damage_and_loss) or id >= room.ledger.items.size { return false }
   if room.missing.has(id) { return trouble == :found }
   place = room.item(id).place
@@ -23,7 +37,7 @@ pub fn can_report(room: Situation, id: ItemId, trouble: Trouble) -> Bool {
     :found => false
     :missing => place is not :inside(_) and room.items_at(:inside(id)).is_empty()
     _ if room.struck.has(id) => false
-    :torn => room.in_view.has(id) and room.is_sealed(id) and not room.torn.has(id)
+    :torn => room.watch.has(id) and room.is_sealed(id) and not room.torn.has(id)
     :damaged => room.is_sealed(id)
     :failed => not room.is_sealed(id)
   }
@@ -36,7 +50,7 @@ pub fn note_trouble(edit room: Situation, id: ItemId, trouble: Trouble) {
   claim if is_breaking_off(old room) { is_breaking_off(room) }
   claim every other in old room.struck { room.struck.has(other) }
 
-  if not can_report(room, id, trouble) { fail BadReport.not_now }
+  if not may_be_on_record(room, id, trouble) { fail BadReport.not_now }
   match trouble {
     :torn => {
       room.torn.push(id)

@@ -51,7 +51,7 @@ fn stood_down(ceremony: Ceremony) -> List<Text> {
   ceremony.room.people.filter(person => person.is_stood_down).map(person => person.name)
 }
 
-fn offered(ceremony: Ceremony, id: ItemId) -> List<Trouble> { ceremony.troubles_for(id) }
+fn offered(ceremony: Ceremony, id: ItemId) -> List<Trouble> { troubles_offered(ceremony.room, id) }
 
 test "a card that fails at its writing is replaced, and still counts for its custodian" {
   var ceremony = after(:write_share(card_2), card_2, :failed)

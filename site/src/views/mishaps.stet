@@ -6,7 +6,7 @@ import ../rules/ceremony { Ceremony }
 import ../rules/incidents { Report }
 import ../rules/people { Role }
 import ../rules/plan { is_nameless }
-import ../rules/troubles { Trouble }
+import ../rules/troubles { Trouble, troubles_offered }
 import ../session
 import ../words/phrases { listed, standing }
 import ./preview { DetourPreview }
@@ -164,9 +164,9 @@ view DamageOrLoss(ceremony: Ceremony, on.close) {
   var note = ""
 
   live room = ceremony.room
-  live candidates = @room.ids().filter(id => not ceremony.troubles_for(id).is_empty())
+  live candidates = @room.ids().filter(id => not troubles_offered(@room, id).is_empty())
   live chosen = @candidates.first_where(id => @room.item(id).name == @name)
-  live offered = @chosen.map(id => ceremony.troubles_for(id)) else []
+  live offered = @chosen.map(id => troubles_offered(@room, id)) else []
   live report: Report? = match (@chosen, @trouble) {
     (some(id), some(what)) if @offered.has(what) => :trouble(id, what, @note.trim())
     else => none
