@@ -4,6 +4,7 @@ import test_tabs { BrowserTab, css, open_tab }
 import ./rules/ceremony { Ceremony }
 import ./rules/helpers { go_to }
 import ./rules/plan { Plan }
+import ./rules/record { Record }
 import ./rules/rehearsal { sample_plan }
 import ./rules/steps { Step }
 
@@ -14,7 +15,7 @@ pub const allowed = "up to 16 letters (A to Z) and digits, with at least one dig
 pub const not_seals: List<Text> = ["ABC", "000", "A0", "4.2", "A/17", "É17", "ABCDEFGH123456789"]
 
 pub fn saved_text(ceremony: Ceremony) -> Text {
-  `{"record":` + json.encode(ceremony.to_record()) + "}"
+  `{"record":` + json.encode(Record.of(ceremony)) + "}"
 }
 
 pub fn open_on(ceremony: Ceremony) -> BrowserTab {

@@ -1,8 +1,9 @@
 // The ceremony that this browser has open. Only its record is saved, and the rest is played back
 // from that, so a reload or a second tab shows just the same.
 import storage
-import ./rules/ceremony { Action, Ceremony, Event, Record }
+import ./rules/ceremony { Action, Ceremony, Event }
 import ./rules/draft { Draft }
+import ./rules/record { Record }
 import ./rules/saved { Saved }
 
 // What's in the `unsent` area outlives a browser that crashes.

@@ -51,7 +51,7 @@ fn expect_untouched(other: Ceremony, deed: Deed, is_heard: Bool) {
   tab.store(:unsent, "ceremony", driver.saved_text(other), is_heard: is_heard)
   if tab.count(css("button:enabled", text: last_press)) > 0 { tab.click(last_press) }
   kept = json.decode<Saved>(tab.stored(:unsent, "ceremony") else panic("nothing is saved"))
-  expect kept.record == other.to_record()
+  expect kept.record == Record.of(other)
 }
 
 // In these the other record has the same step next, so the rules alone would accept the press.

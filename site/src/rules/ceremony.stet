@@ -1,6 +1,5 @@
 // A ceremony is its plan and all that has happened since. `Ceremony.record` is the only way to add
 // to that, and there's no way to take anything back.
-import json { Json }
 import ./edition { Edition, latest_edition }
 import ./incidents { Report, take_report }
 import ./ledger { ItemId, Name }
@@ -17,7 +16,6 @@ import ./seals { Seal, is_same_seal }
 import ./situation { Situation }
 import ./soundness { can_be_taken, is_sound }
 import ./steps { Step, keeper_for, perform }
-import ./troubles { is_offered }
 
 pub data Tick { step: Step, signers: List<Name>, number: Seal? = none }
 pub type Action = tick(Tick) | report(Report)
@@ -32,24 +30,6 @@ fn Event.number(self) -> Seal? {
 pub fn Event.new_seal(self) -> Seal? {
   if @action is :tick(tick) and tick.step is :seal(_) { tick.number } else { none }
 }
-
-// What's saved. Everything else is worked out again from this, by the same rules. The default
-// edition is part of the saved form, so begin a ceremony with `Record(plan)`.
-pub data Record { plan: Plan, events: List<Event> = [], edition: Edition = :second }
-
-pub Record is Json {
-  is_saved = true
-  version = 2
-  fn upgrade(take old: RecordV1) -> Record {
-    Record { plan: old.plan, events: old.events, edition: :first }
-  }
-}
-
-pub fn Record.new(plan: Plan) -> Record { Record { plan, edition: latest_edition } }
-
-// A record that was saved while there was only one script.
-data RecordV1 { plan: Plan, events: List<Event> = [] }
-pub RecordV1 is Json
 
 pub data Entry { event: Event, before: Situation }
 
@@ -297,64 +277,4 @@ pub fn Ceremony.barred(self) -> Barred {
 
 pub fn Ceremony.lacks_witnesses(self) -> Bool {
   @room.people.count(it => it.role == :witness and it.is_present) < @plan.witnesses_needed
-}
-
-pub fn Ceremony.to_record(self) -> Record {
-  claim result.plan == @plan and result.events == @log.map(entry => entry.event)
-  claim result.edition == @room.edition
-
-  Record { plan: @plan, events: @log.map(entry => entry.event), edition: @room.edition }
-}
-
-// Returns none if the plan or any event breaks a rule, as one that was edited by hand may.
-pub fn Record.replay(self) -> Ceremony? {
-  // No event is skipped or altered on the way in.
-  claim if result is some(ceremony) {
-    ceremony.plan == @plan and ceremony.log.map(entry => entry.event) == @events
-  }
-
-  claim if result is some(ceremony) { ceremony.room.edition == @edition }
-
-  var ceremony = Ceremony(@plan, edition: @edition) catch _ { return none }
-  for event in @events {
-    ceremony.record(event) catch _ { return none }
-  }
-
-  ceremony
-}
-
-// Returns false if the rules refuse the event.
-pub fn Record.add(edit self, event: Event) -> Bool {
-  claim if result {
-    identical(self, Record { ..old self, events: old @events + [event] })
-  } else {
-    identical(self, old self)
-  }
-
-  claim if result { Ceremony.record(event: event) returned _ }
-
-  // A new bag's number hasn't been read out before, even from a bag that should have had another.
-  claim if result and event.action is :tick(sealing) and sealing.step is :seal(_) {
-    every earlier in old @events {
-      if earlier.action is :tick(tick) { not is_same_seal(tick.number, sealing.number) }
-    }
-  }
-
-  // A bag that was left for a recess can't tear in full view until it's been read right or sealed.
-  claim if result and event.action is :report(:trouble(id, :torn, _)) {
-    (old self).replay() is some(before) and was_watched(before.log, id)
-  }
-
-  var ceremony = @replay() else return false
-
-  // These aren't among `Ceremony.record`'s rules, since older records may break them and must open.
-  if event.new_seal() is some(seal) and seal.is_among(ceremony.numbers_read()) { return false }
-  if event.action is :report(:trouble(id, trouble, _))
-      and not is_offered(ceremony.room, id, trouble) {
-    return false
-  }
-
-  ceremony.record(event) catch _ { return false }
-  @events.push(event)
-  true
 }

@@ -7,6 +7,7 @@ import ./helpers { report }
 import ./incidents { take_report }
 import ./observer { observe }
 import ./plan { Plan }
+import ./record { Record }
 import ./rehearsal { sample_plan }
 import ./steps { keeper_for }
 
@@ -48,7 +49,7 @@ test "and whatever tears, fails or goes missing" (seed: u32) {
 test "and wherever it's called off" (seed: u32, edition: Edition) {
   set_time_limit(120s)
   var rng = random.new(seed)
-  var record = random_ceremony(seed, edition: edition).to_record()
+  var record = Record.of(random_ceremony(seed, edition: edition))
   record.events.truncate(rng.below(record.events.size))
   var ceremony = record.replay() else panic("a record can stop anywhere")
   if ceremony.room.halt != :for_good { report(edit ceremony, :call_off) }

@@ -6,10 +6,11 @@
 import codec
 import json
 import sha256
-import ./ceremony { Ceremony, Record }
+import ./ceremony { Ceremony }
 import ./chance { random_ceremony, restless_ceremony, unlucky_ceremony }
 import ./edition { Edition }
 import ./helpers { card_2, card_3, card_6, drive, finish, machine, next_step, report, tick }
+import ./record { Record }
 import ./steps { Step }
 
 pub const smooth: Str = embed "old_records/smooth.json"
@@ -164,7 +165,7 @@ test "a record that was called off as soon as its spares were too few" {
 
 test "a record whose seals are plain numbers is saved again just as it was" {
   saved = each(erased_twice, damage_and_loss, torn_after_recess)
-  expect json.encode(opened(saved).to_record()) == saved.replace("\n", "")
+  expect json.encode(Record.of(opened(saved))) == saved.replace("\n", "")
 }
 
 // The files above can't have every detour, so this stands for a thousand more. If it fails, the

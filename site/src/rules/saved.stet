@@ -1,7 +1,8 @@
 // What a browser keeps. A tab may be behind the others, so each change names the record that its
 // tab was showing. It's refused, and returns false, if that isn't the one that's saved.
 import json { Json }
-import ./ceremony { Event, Record }
+import ./ceremony { Event }
+import ./record { Record }
 import ./seals { Seal, is_same_seal }
 
 pub type Saved {

@@ -11,7 +11,7 @@ import ./rehearsal { sample_plan }
 fn record_at_sealing(plan: Plan) -> Record {
   var ceremony = Ceremony(plan)
   go_to(edit ceremony, :seal(card_1))
-  ceremony.to_record()
+  Record.of(ceremony)
 }
 
 test "a real ceremony retires each broken seal once, however often it's put away" {
@@ -58,8 +58,8 @@ test "each bag that was damaged or missing is barred once, even if it turned up"
   for card in [card_1, card_3, card_4, card_5] { report_trouble(edit ceremony, card, :missing) }
   report_trouble(edit ceremony, card_4, :found)
   var saved = Saved()
-  saved.open(ceremony.to_record())
-  expect saved.forget(ceremony.to_record())
+  saved.open(Record.of(ceremony))
+  expect saved.forget(Record.of(ceremony))
   expect saved.retired
     == if is_rehearsal {
       []
@@ -110,7 +110,7 @@ test "whatever went wrong, just the numbers that are in doubt are barred, once e
 ) {
   set_time_limit(120s)
   ceremony = misread_ceremony(seed)
-  record = Record { ..ceremony.to_record(), plan: Plan { ..ceremony.plan, is_rehearsal } }
+  record = Record { ..Record.of(ceremony), plan: Plan { ..ceremony.plan, is_rehearsal } }
   var saved = Saved()
   saved.open(record)
   expect saved.forget(record)

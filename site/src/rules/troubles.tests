@@ -5,14 +5,15 @@ import ./ceremony { Ceremony, Event }
 import ./edition { Edition }
 import ./forecast { forecast }
 import ./helpers {
-  card_1, card_2, card_3, card_4, card_5, card_6, drive, finish, go_to, machine, next_step, report,
+  card_1, card_2, card_3, card_4, card_5, card_6, drive, finish, go_to, machine, report,
   report_trouble, spare_drive, spare_machine, tick,
 }
 import ./incidents { Report }
 import ./ledger { Breach }
+import ./record { Record }
 import ./rehearsal { sample_plan }
-import ./steps { Step, keeper_for }
 import ./seals { Seal }
+import ./steps { Step, keeper_for }
 
 const reopening: List<Text> = [
   "Check the seal on the Key machine",
@@ -328,7 +329,7 @@ test "a tear is only in full view if the bag has been watched since it was seale
 }
 
 fn can_add_tear(ceremony: Ceremony, id: ItemId) -> Bool {
-  var record = ceremony.to_record()
+  var record = Record.of(ceremony)
   record.add(Event { at: Clock.now(), action: :report(:trouble(id, :torn, "")) })
 }
 

@@ -3,10 +3,11 @@ import test_tabs { BrowserTab, css, open_tab, role }
 import ../driver {
   heading, open_at, open_on, report_damage, report_departure, report_return, sign_and_tick,
 }
-import ../rules/ceremony { Ceremony, Record }
+import ../rules/ceremony { Ceremony }
 import ../rules/helpers { card_1, card_2, card_3, go_to, machine, report, report_trouble }
 import ../rules/old_records
 import ../rules/plan { Plan }
+import ../rules/record { Record }
 import ../rules/rehearsal { sample_plan }
 
 with test_tabs

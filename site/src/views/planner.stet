@@ -1,8 +1,8 @@
 import icons { Icon }
 import storage
-import ../rules/ceremony { Record }
 import ../rules/draft { Draft, Verdict }
 import ../rules/plan { Plan }
+import ../rules/record { Record }
 import ../session
 import ./plan_fields { Count, Custodians, EquipmentList, Rows }
 

@@ -6,8 +6,9 @@ import uploads
 import widgets/dialog
 import widgets/menus
 import widgets/toasts
-import ../rules/ceremony { Barred, Ceremony, Record }
+import ../rules/ceremony { Barred, Ceremony }
 import ../rules/plan { Plan }
+import ../rules/record { Record }
 import ../session
 import ../words/phrases { listed }
 
@@ -36,13 +37,13 @@ fn end_rehearsal(plan: Plan) {
   if not is_sure { return }
 
   // The cast may have played on while the question was up.
-  latest = session.ceremony?.to_record() else return
+  latest = Record.of(session.ceremony else return)
   if latest.plan != plan or not session.forget(latest) { say_kept() }
 }
 
 // The page can't tell whether a download was blocked or canceled, so the chair has to look.
 fn file_away(ceremony: Ceremony) {
-  record = ceremony.to_record()
+  record = Record.of(ceremony)
   download(record)
   is_sure = await dialog.confirm(
     "Put this ceremony away?",
@@ -102,7 +103,7 @@ action open_file(file: File) {
 pub view RecordMenu(ceremony: Ceremony) {
   <menus.Menu class="ghost icon" aria-label="More">
     view label() { <Icon name={icons.ellipsis}/> }
-    <menus.MenuItem on.click={download(ceremony.to_record())}>"Download the record"</menus.MenuItem>
+    <menus.MenuItem on.click={download(Record.of(ceremony))}>"Download the record"</menus.MenuItem>
     <menus.MenuItem on.click={put_away()}>
       if ceremony.plan.is_rehearsal { "End the rehearsal…" } else { "Put the ceremony away…" }
     </menus.MenuItem>
@@ -126,7 +127,7 @@ pub view UnsavedWarning(ceremony: Ceremony) {
       <b>"Not saved. "</b>
       "This browser couldn't keep the latest changes. They'll be lost if the page is reloaded or closed."
     </span>
-    <button on.click={download(ceremony.to_record())}>"Download the record"</button>
+    <button on.click={download(Record.of(ceremony))}>"Download the record"</button>
   </div>
 }
 

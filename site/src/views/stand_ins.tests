@@ -1,9 +1,10 @@
 import json
 import test_tabs { css, wait }
 import ../driver { heading, open_at, rehearse, saved_text, sign_and_tick }
-import ../rules/ceremony { Ceremony, Record }
+import ../rules/ceremony { Ceremony }
 import ../rules/helpers { card_1, go_to, machine, typed_seal }
 import ../rules/plan { Plan }
+import ../rules/record { Record }
 import ../rules/rehearsal { sample_plan }
 
 with test_tabs

@@ -4,6 +4,7 @@ import ../driver { open_at, open_on, saved_text, sign_and_tick }
 import ../rules/helpers { card_1, card_2, finish, go_to, machine, report, report_trouble, tick }
 import ../rules/old_records
 import ../rules/plan { Plan }
+import ../rules/record { Record }
 import ../rules/rehearsal { sample_plan }
 import ../rules/seals { Seal }
 import ../rules/steps { Step }
@@ -65,7 +66,7 @@ test "the minutes and the histories give each step's own day, where the ceremony
   go_to(edit ceremony, :make_key)
 
   // These cross midnight in each zone and in UTC, and come round to the same day a year later.
-  var record = ceremony.to_record()
+  var record = Record.of(ceremony)
   for index, hours in [0, 1, 3, 16, 24, 366 * 24] { record.events[index].at += 1h * hours }
   days = record.events.map(event => time.date(event.at + offset))
   dates = days.map(day => "Mar {day.day}, {day.year}")

@@ -1,5 +1,5 @@
 import icons { Drawing, Icon }
-import ../rules/ceremony { Record }
+import ../rules/record { Record }
 import ../rules/rehearsal { sample_plan }
 import ../rules/seals { Seal }
 import ../session

@@ -2,11 +2,11 @@ import codec
 import json
 import sha256
 import time
-import ../rules/ceremony { Record }
 import ../rules/chance { ceremonies }
 import ../rules/edition { Edition }
 import ../rules/helpers { card_1, finish, typed_seal }
 import ../rules/old_records { opened }
+import ../rules/record { Record }
 import ../rules/rehearsal { sample_plan }
 import ../rules/seals { Seal }
 import ./histories { as_csv, histories }
@@ -93,7 +93,7 @@ test "a ceremony of each edition has the words that were read, whatever went wro
 // The CSV gives each time to the microsecond, and the simulated clock's differ from run to run.
 fn at_fixed_time(ceremony: Ceremony) -> Ceremony {
   at = time.parse("2027-03-01T09:00:00.000252Z") else panic("that's a time")
-  var record = ceremony.to_record()
+  var record = Record.of(ceremony)
   for edit event in record.events { event.at = at }
   record.replay() else panic("only the times differ")
 }
@@ -144,7 +144,7 @@ test "after any mishaps, a bag's number is written one way, however it was read 
   }
 
   for plain in ceremonies(seed, edition).map(at_fixed_time) {
-    ceremony = opened(json.encode(respelled(plain.to_record(), on_bag, as_read)))
+    ceremony = opened(json.encode(respelled(Record.of(plain), on_bag, as_read)))
 
     // The plain numbers are from 69990 up, and no other figure in the words begins as they do.
     expected = all_words(plain)
