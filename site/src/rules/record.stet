@@ -1,11 +1,11 @@
 // A ceremony as it's saved and downloaded.
 import json { Json }
+import ./admission { admits }
 import ./ceremony { Ceremony, Event }
 import ./edition { Edition, latest_edition }
 import ./plan { Plan }
 import ./promises { was_watched }
-import ./seals { is_same_seal }
-import ./troubles { is_offered }
+import ./seals { Seal, is_same_seal }
 
 // Everything else is worked out again from this, by the same rules. The default edition is part of
 // the saved form, so begin a ceremony with `Record(plan)`.
@@ -53,8 +53,8 @@ pub fn Record.replay(self) -> Ceremony? {
   ceremony
 }
 
-// Returns false if the rules refuse the event.
-pub fn Record.add(edit self, event: Event) -> Bool {
+// Returns false if the ceremony's rules refuse the event, or the rules of admission do.
+pub fn Record.add(edit self, event: Event, barred: [Seal]) -> Bool {
   claim if result {
     identical(self, Record { ..old self, events: old @events + [event] })
   } else {
@@ -76,14 +76,7 @@ pub fn Record.add(edit self, event: Event) -> Bool {
   }
 
   var ceremony = @replay() else return false
-
-  // These aren't among `Ceremony.record`'s rules, since older records may break them and must open.
-  if event.new_seal() is some(seal) and seal.is_among(ceremony.numbers_read()) { return false }
-  if event.action is :report(:trouble(id, trouble, _))
-      and not is_offered(ceremony.room, id, trouble) {
-    return false
-  }
-
+  if not admits(ceremony, event, barred) { return false }
   ceremony.record(event) catch _ { return false }
   @events.push(event)
   true

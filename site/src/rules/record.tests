@@ -29,9 +29,9 @@ test "a saved record takes a step once, and takes nothing that would make it unr
   }
 
   var record = Record(sample_plan)
-  expect not record.add(Event { ..opening, action: :tick(Tick { step: :open, signers: [] }) })
-  expect record.add(opening)
-  expect not record.add(opening)
+  expect not record.add(Event { ..opening, action: :tick(Tick { step: :open, signers: [] }) }, [])
+  expect record.add(opening, [])
+  expect not record.add(opening, [])
   expect record.events == [opening] and record.replay()?.steps_done() == 1
 }
 
@@ -44,7 +44,7 @@ test "a record with an unsound plan neither opens nor grows" {
   )
   var record = Record(unsound)
   expect record.replay() is none
-  expect not record.add(Event { at: Clock.now(), action: :report(:recess) })
+  expect not record.add(Event { at: Clock.now(), action: :report(:recess) }, [])
 }
 
 test "a wrong seal's number can't be added for a new bag, but a record that has one still opens" {
@@ -56,6 +56,6 @@ test "a wrong seal's number can't be added for a new bag, but a record that has 
   reusing = Event { at: Clock.now(), action: :tick(Tick { ..offered, number: Seal(70001) }) }
   var record = Record.of(ceremony)
   expect Record { ..record, events: record.events + [reusing] }.replay() is not none
-  expect not record.add(reusing)
-  expect record.add(Event { ..reusing, action: :tick(offered) })
+  expect not record.add(reusing, [])
+  expect record.add(Event { ..reusing, action: :tick(offered) }, [])
 }

@@ -38,11 +38,7 @@ pub fn Saved.add(edit self, shown: Record, event: Event) -> Bool {
     every seal in @retired { not is_same_seal(tick.number, seal) }
   }
 
-  if not shown.plan.is_rehearsal and event.new_seal() is some(seal) and seal.is_among(@retired) {
-    return false
-  }
-
-  @record == shown and edit @record is some(record) and record.add(event)
+  @record == shown and edit @record is some(record) and record.add(event, @retired)
 }
 
 pub fn Saved.forget(edit self, shown: Record) -> Bool {

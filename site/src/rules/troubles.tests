@@ -330,7 +330,7 @@ test "a tear is only in full view if the bag has been watched since it was seale
 
 fn can_add_tear(ceremony: Ceremony, id: ItemId) -> Bool {
   var record = Record.of(ceremony)
-  record.add(Event { at: Clock.now(), action: :report(:trouble(id, :torn, "")) })
+  record.add(Event { at: Clock.now(), action: :report(:trouble(id, :torn, "")) }, [])
 }
 
 test "after a recess, a tear can only be added once the bag has been read right or sealed" {
