@@ -33,6 +33,16 @@ pub fn Event.new_seal(self) -> Seal? {
 
 pub data Entry { event: Event, before: Situation }
 
+pub data WrongSeal { id: ItemId, on_record: Seal, reading: Seal }
+
+// Returns none unless this is the check of a seal, and its reading was wrong.
+pub fn Entry.wrong_seal(self) -> WrongSeal? {
+  :tick(tick) = @event.action else return none
+  :check_seal(id) = tick.step else return none
+  (on_record, reading) = (try @before.ledger.items.get(id)?.seal, try tick.number)
+  if is_same_seal(reading, on_record) { none } else { WrongSeal { id, on_record, reading } }
+}
+
 pub type Refusal = out_of_turn | unwitnessed
 
 pub type Ceremony {
@@ -218,62 +228,6 @@ pub fn Ceremony.record(edit self, event: Event) {
 pub fn Ceremony.steps_done(self) -> Int { @log.count(entry => entry.event.action is :tick(_)) }
 
 pub fn Ceremony.numbers_read(self) -> List<Seal> { @log.filter_map(entry => entry.event.number()) }
-
-// The number of the bag that this reports as torn, damaged or missing.
-pub fn Entry.spoiled_bag(self) -> Seal? {
-  :report(:trouble(id, :torn | :damaged | :missing, _)) = @event.action else return none
-  (try @before.ledger.items.get(id)).seal
-}
-
-// The bags that were damaged or went missing, and haven't been cut open.
-fn Ceremony.spoiled_bags(self) -> List<Seal> {
-  claim every entry in @log {
-    if entry.spoiled_bag() is some(seal) { result.has(seal) or @room.ledger.broken.has(seal) }
-  }
-
-  var found = List<Seal>()
-  for entry in @log {
-    seal = entry.spoiled_bag() else continue
-    if not found.has(seal) and not @room.ledger.broken.has(seal) { found.push(seal) }
-  }
-
-  found
-}
-
-// If this is a wrong reading, the number on record and the one that was read.
-fn Entry.wrong_numbers(self) -> List<Seal> {
-  :tick(tick) = @event.action else return []
-  :check_seal(id) = tick.step else return []
-  on_record = @before.ledger.items.get(id)?.seal else return []
-  reading = tick.number else return []
-  if is_same_seal(reading, on_record) { [] } else { [on_record, reading] }
-}
-
-// The numbers of the wrong seals, once each, apart from those that are already `counted`.
-fn Ceremony.wrong_numbers(self, counted: [Seal]) -> List<Seal> {
-  claim every entry in @log {
-    every seal in entry.wrong_numbers() { seal.is_among(result) or seal.is_among(counted) }
-  }
-
-  var found = List<Seal>()
-  for entry in @log {
-    for seal in entry.wrong_numbers() {
-      if not seal.is_among(found) and not seal.is_among(counted) { found.push(seal) }
-    }
-  }
-
-  found
-}
-
-// The numbers that no later ceremony may use. Each is in just one of the lists.
-pub data Barred { broken: List<Seal>, spoiled: List<Seal>, wrong: List<Seal> }
-
-pub fn Barred.all(self) -> List<Seal> { @broken + @spoiled + @wrong }
-
-pub fn Ceremony.barred(self) -> Barred {
-  (broken, spoiled) = (@room.ledger.broken, @spoiled_bags())
-  Barred { broken, spoiled, wrong: @wrong_numbers(broken + spoiled) }
-}
 
 pub fn Ceremony.lacks_witnesses(self) -> Bool {
   @room.people.count(it => it.role == :witness and it.is_present) < @plan.witnesses_needed

@@ -1,6 +1,7 @@
 // What a browser keeps. A tab may be behind the others, so each change names the record that its
 // tab was showing. It's refused, and returns false, if that isn't the one that's saved.
 import json { Json }
+import ./barred { Barred }
 import ./ceremony { Event }
 import ./record { Record }
 import ./seals { Seal, is_same_seal }
@@ -72,7 +73,7 @@ pub fn Saved.forget(edit self, shown: Record) -> Bool {
 
   if @record != shown { return false }
   if not shown.plan.is_rehearsal and shown.replay() is some(ceremony) {
-    @retired += ceremony.barred().all().filter(seal => not seal.is_among(@retired))
+    @retired += Barred.of(ceremony).all().filter(seal => not seal.is_among(@retired))
   }
 
   @record = none

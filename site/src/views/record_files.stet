@@ -6,7 +6,8 @@ import uploads
 import widgets/dialog
 import widgets/menus
 import widgets/toasts
-import ../rules/ceremony { Barred, Ceremony }
+import ../rules/barred { Barred }
+import ../rules/ceremony { Ceremony }
 import ../rules/plan { Plan }
 import ../rules/record { Record }
 import ../session
@@ -48,7 +49,7 @@ fn file_away(ceremony: Ceremony) {
   is_sure = await dialog.confirm(
     "Put this ceremony away?",
     detail: "First see that {file_name} has been saved, since that will be the only copy. Open it to carry on. "
-      + barring(ceremony.barred()),
+      + barring(Barred.of(ceremony)),
     accept: "It's saved, so remove it",
     is_destructive: true,
   )
@@ -57,7 +58,7 @@ fn file_away(ceremony: Ceremony) {
 }
 
 fn barring(barred: Barred) -> Text {
-  (broken, spoiled, wrong) = (barred.broken.size, barred.spoiled.size, barred.wrong.size)
+  (broken, spoiled, wrong) = (barred.broken.size, barred.damaged_or_missing.size, barred.wrong.size)
   if spoiled + wrong > 0 {
     var kinds: List<Text> = [broken.with_noun("broken seal", "broken seals")]
     if spoiled > 0 {

@@ -3,7 +3,7 @@ import csv
 import fields
 import ../rules/ceremony { Ceremony }
 import ../rules/ledger { ItemId }
-import ../rules/seals { Seal, is_same_seal }
+import ../rules/seals { Seal }
 import ../rules/situation { Situation }
 import ../rules/stays { Snapshot, Stay, stays_of }
 import ./minutes { Minute, minutes }
@@ -35,10 +35,11 @@ fn snapshot(room: Situation, id: ItemId) -> Snapshot {
 // The items come first, in the ledger's order, and then the bags.
 pub fn histories(ceremony: Ceremony) -> List<History> {
   events = minutes(ceremony)
+  doubts = wrong_seal_rows(ceremony, events)
   var of_items = List<History>(), of_bags = List<History>()
   for id, item in ceremony.room.ledger.items {
     stays = item_stays(ceremony, id)
-    doubt = wrong_reading(ceremony, events, id)
+    doubt = copy doubts.get(id)
     moments = Set.of(stays.map(stay => Int(stay.from)) + turning_points(ceremony, id))
     states = moments.keys().sorted().map(moment => state_at(ceremony, id, moment))
     changes = states.map(it => change_at(events, it.moment, it.place, it.condition()))
@@ -116,20 +117,17 @@ fn turning_points(ceremony: Ceremony, id: ItemId) -> List<Int> {
   found
 }
 
-// A wrong seal belongs in an object's history, even if nothing moved when it was found.
-fn wrong_reading(ceremony: Ceremony, events: [Minute], id: ItemId) -> Change? {
+// A wrong seal belongs in an object's history, even if nothing moved when it was found. An item has
+// one at most, since what's struck is never read again.
+fn wrong_seal_rows(ceremony: Ceremony, events: [Minute]) -> Map<ItemId, Change> {
+  var rows = Map<ItemId, Change>()
   for index, entry in ceremony.log {
-    :tick(tick) = entry.event.action else continue
-    reading = tick.number else continue
-    if tick.step != :check_seal(id) or is_same_seal(entry.before.item(id).seal, reading) {
-      continue
-    }
-
-    place = state_at(ceremony, id, index + 1).place
-    return change_at(events, index + 1, place, "Wrong seal: it read {reading}")
+    wrong = entry.wrong_seal() else continue
+    place = state_at(ceremony, wrong.id, index + 1).place
+    rows[wrong.id] = change_at(events, index + 1, place, "Wrong seal: it read {wrong.reading}")
   }
 
-  none
+  rows
 }
 
 fn merged(take changes: List<Change>, take extra: Change?) -> List<Change> {
