@@ -11,7 +11,7 @@ import ../rules/ceremony { Ceremony }
 import ../rules/plan { Plan }
 import ../rules/record { Record }
 import ../session
-import ../words/phrases { listed }
+import ../words/barring { barring }
 
 const file_name = "ceremony-record.json"
 
@@ -55,30 +55,6 @@ fn file_away(ceremony: Ceremony) {
   )
 
   if is_sure and not session.forget(record) { say_kept() }
-}
-
-fn barring(barred: Barred) -> Text {
-  (broken, spoiled, wrong) = (barred.broken.size, barred.damaged_or_missing.size, barred.wrong.size)
-  if spoiled + wrong > 0 {
-    var kinds: List<Text> = [broken.with_noun("broken seal", "broken seals")]
-    if spoiled > 0 {
-      kinds.push(spoiled.with_noun("damaged or missing bag", "damaged or missing bags"))
-    }
-
-    if wrong > 0 {
-      kinds.push("{wrong.with_noun("number", "numbers")} from a wrong seal")
-    }
-
-    return "{barred.all().size.with_noun("number", "numbers")} will be barred in this "
-      + "browser for good: {listed(kinds)}."
-  }
-
-  if broken == 0 {
-    return "It has no broken seals, so none will be barred in this browser."
-  }
-
-  "Its {broken.with_noun("broken seal", "broken seals")} will be barred in this browser for good, "
-    + "so no other ceremony here can use the same {if broken == 1 { "number" } else { "numbers" }}."
 }
 
 fn say_kept() {
