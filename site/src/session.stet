@@ -18,7 +18,7 @@ pub live is_damaged =
 // A change that couldn't be saved is still shown, and is saved along with the next one that can be.
 pub live is_unsaved = @saved.has_failed
 
-pub live retired = @saved.value.retired
+pub live barred = @saved.value.barred
 
 pub fn saved_text() -> Text { Storage.get(:unsent, "ceremony") else "" }
 
@@ -27,8 +27,8 @@ pub fn open(record: Record) { @saved.change(it => it.open(record)) }
 // Returns false, and changes nothing, if what's saved is no longer this record.
 pub fn forget(record: Record) -> Bool {
   if not @saved.change(it => it.forget(record)) { return false }
-  broken = copy @retired
-  @saved_draft.change(it => it.drop_seals(broken))
+  numbers = copy @barred
+  @saved_draft.change(it => it.blank_barred(numbers))
   true
 }
 

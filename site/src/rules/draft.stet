@@ -22,14 +22,14 @@ pub Draft is Json
 
 pub type Verdict = ready(Plan) | unfinished(List<Text>)
 
-// `retired` has the seals that were broken, damaged, lost or wrong in earlier ceremonies.
-pub fn Draft.judge(self, retired: [Seal]) -> Verdict {
+// `barred` has the numbers that earlier ceremonies have barred in this browser.
+pub fn Draft.judge(self, barred: [Seal]) -> Verdict {
   claim if result is :ready(plan) {
     plan.threshold == @threshold and plan.witnesses_needed == @witnesses_needed
   }
 
   claim if result is :ready(plan) {
-    every seal in retired {
+    every seal in barred {
       not seal.is_among(plan.card_seals) and every piece in plan.equipment {
         not is_same_seal(piece.seal, seal) and not is_same_seal(piece.spare_seal, seal)
       }
@@ -57,23 +57,23 @@ pub fn Draft.judge(self, retired: [Seal]) -> Verdict {
       + ["Give a seal number for: {unread.join(", ")}. It can have {what_is_allowed}."]
   }
 
-  reused = retired.filter(seal => plan.has_seal(seal))
+  reused = barred.filter(seal => plan.has_seal(seal))
   problems += reused.map(seal => "Seal {seal} was broken or lost in an earlier ceremony.")
   if problems.is_empty() { :ready(plan) } else { :unfinished(problems) }
 }
 
-// Blanks these numbers, so that the next ceremony isn't planned with bags that were cut open.
-pub fn Draft.drop_seals(edit self, broken: [Seal]) {
-  for edit row in @custodians { drop_seal(edit row.seal, broken) }
-  for edit typed in @spare_card_seals { drop_seal(edit typed, broken) }
+// Clears each field that has a barred number, so that the next ceremony isn't planned with it.
+pub fn Draft.blank_barred(edit self, barred: [Seal]) {
+  for edit row in @custodians { blank_if_barred(edit row.seal, barred) }
+  for edit typed in @spare_card_seals { blank_if_barred(edit typed, barred) }
   for edit row in @equipment {
-    drop_seal(edit row.seal, broken)
-    drop_seal(edit row.spare_seal, broken)
+    blank_if_barred(edit row.seal, barred)
+    blank_if_barred(edit row.spare_seal, barred)
   }
 }
 
-fn drop_seal(edit typed: Text, broken: [Seal]) {
-  if read_seal(typed) is some(seal) and seal.is_among(broken) { typed = "" }
+fn blank_if_barred(edit typed: Text, barred: [Seal]) {
+  if read_seal(typed) is some(seal) and seal.is_among(barred) { typed = "" }
 }
 
 fn Draft.read_cards(self, edit unread: List<Text>) -> List<Seal> {

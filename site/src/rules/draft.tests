@@ -1,6 +1,6 @@
 import ./helpers { numbered }
 
-test "every broken seal leaves a draft, however it was typed, and the others stay" {
+test "every barred number leaves a draft, however it was typed, and the others stay" {
   var draft = Draft {
     custodians: [
       CustodianRow { name: "Ann", seal: "0-11" },
@@ -10,7 +10,7 @@ test "every broken seal leaves a draft, however it was typed, and the others sta
     spare_card_seals: ["13", "014"],
   }
 
-  draft.drop_seals(numbered([11, 14, 20, 21]))
+  draft.blank_barred(numbered([11, 14, 20, 21]))
   expect draft.custodians.map(row => row.seal) == ["", "12"]
   expect draft.equipment == [EquipmentRow { name: "Machine" }]
   expect draft.spare_card_seals == ["13", ""]

@@ -123,7 +123,7 @@ pub fn Ledger.seal(edit self, id: ItemId, seal: Seal) {
   @items[id].seal = seal
 }
 
-// Cuts an item's bag open, which retires its number for good.
+// Cuts an item's bag open, which lists its number as broken for good.
 pub fn Ledger.unseal(edit self, id: ItemId) {
   require id < @items.size
   claim changes_only(old self, self, id)

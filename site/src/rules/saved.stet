@@ -8,13 +8,15 @@ import ./seals { Seal, is_same_seal }
 
 pub type Saved {
   pub readonly record: Record? = none,
-  // The seals that were broken, damaged, lost or wrong in the real ceremonies that have been put
-  // away.
-  pub readonly retired: List<Seal> = [],
+  // All the numbers that the real ceremonies that have been put away have barred.
+  pub readonly barred: List<Seal> = [],
 }
-  claim every method { @retired.starts_with(old @retired) }
+  claim every method { @barred.starts_with(old @barred) }
 
-pub Saved is Json { is_saved = true }
+pub Saved is Json {
+  is_saved = true
+  barred as "retired"
+}
 
 pub fn Saved.new() -> Saved { Saved {} }
 
@@ -36,24 +38,24 @@ pub fn Saved.add(edit self, shown: Record, event: Event) -> Bool {
       and not shown.plan.is_rehearsal
       and event.action is :tick(tick)
       and tick.step is :seal(_) {
-    every seal in @retired { not is_same_seal(tick.number, seal) }
+    every seal in @barred { not is_same_seal(tick.number, seal) }
   }
 
-  @record == shown and edit @record is some(record) and record.add(event, @retired)
+  @record == shown and edit @record is some(record) and record.add(event, @barred)
 }
 
 pub fn Saved.forget(edit self, shown: Record) -> Bool {
   claim result == (old @record == shown)
   claim if result { @record is none } else { identical(self, old self) }
   claim if result and not shown.plan.is_rehearsal and shown.replay() is some(ceremony) {
-    every seal in ceremony.room.ledger.broken { seal.is_among(@retired) }
+    every seal in ceremony.room.ledger.broken { seal.is_among(@barred) }
   }
 
   claim if result and not shown.plan.is_rehearsal and shown.replay() is some(ceremony) {
     every entry in ceremony.log {
       if entry.event.action is :report(:trouble(id, :torn | :damaged | :missing, _))
           and entry.before.ledger.items.get(id)?.seal is some(seal) {
-        seal.is_among(@retired)
+        seal.is_among(@barred)
       }
     }
   }
@@ -66,14 +68,14 @@ pub fn Saved.forget(edit self, shown: Record) -> Bool {
           and tick.step is :check_seal(id)
           and tick.number is some(reading)
           and entry.before.ledger.items.get(id)?.seal is some(seal) {
-        is_same_seal(reading, seal) or (reading.is_among(@retired) and seal.is_among(@retired))
+        is_same_seal(reading, seal) or (reading.is_among(@barred) and seal.is_among(@barred))
       }
     }
   }
 
   if @record != shown { return false }
   if not shown.plan.is_rehearsal and shown.replay() is some(ceremony) {
-    @retired += Barred.of(ceremony).all().filter(seal => not seal.is_among(@retired))
+    @barred += Barred.of(ceremony).all().filter(seal => not seal.is_among(@barred))
   }
 
   @record = none

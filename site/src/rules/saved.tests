@@ -14,7 +14,7 @@ fn record_at_sealing(plan: Plan) -> Record {
   Record.of(ceremony)
 }
 
-test "a real ceremony retires each broken seal once, however often it's put away" {
+test "a real ceremony bars each broken seal once, however often it's put away" {
   is_rehearsal = each(false, true)
   record = record_at_sealing(Plan { ..sample_plan, is_rehearsal })
   var saved = Saved()
@@ -23,10 +23,14 @@ test "a real ceremony retires each broken seal once, however often it's put away
     expect saved.forget(record)
   }
 
-  expect saved.retired == if is_rehearsal { [] } else { numbered([40117, 40238, 51403]) }
+  expect saved.barred == if is_rehearsal { [] } else { numbered([40117, 40238, 51403]) }
 }
 
-test "a retired number only stops a real ceremony's new bag" {
+test "the barred numbers are saved under the name that they have always had" {
+  expect json.encode(Saved { barred: numbered([800]) }) == `{"retired":[800]}`
+}
+
+test "a barred number only stops a real ceremony's new bag" {
   (is_rehearsal, number) = (each(false, true), Seal(each(800, 801)))
   record = record_at_sealing(Plan { ..sample_plan, is_rehearsal })
   var saved = json.decode<Saved>(`{"retired":[800]}`)
@@ -60,7 +64,7 @@ test "each bag that was damaged or missing is barred once, even if it turned up"
   var saved = Saved()
   saved.open(Record.of(ceremony))
   expect saved.forget(Record.of(ceremony))
-  expect saved.retired
+  expect saved.barred
     == if is_rehearsal {
       []
     } else {
@@ -114,6 +118,6 @@ test "whatever went wrong, just the numbers that are in doubt are barred, once e
   var saved = Saved()
   saved.open(record)
   expect saved.forget(record)
-  expect saved.retired.map(seal => seal.identity).sorted()
+  expect saved.barred.map(seal => seal.identity).sorted()
     == if is_rehearsal { [] } else { numbers_in_doubt(ceremony) }
 }

@@ -79,7 +79,7 @@ pub view Planner(on.back) {
         are_seals={true}
       />
     </section>
-    <Readiness verdict={@draft.judge(session.retired)}/>
+    <Readiness verdict={@draft.judge(session.barred)}/>
   </main>
 }
 

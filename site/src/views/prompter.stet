@@ -57,7 +57,7 @@ view TickForm(ceremony: Ceremony, cue: Cue) {
 
   live quorum = quorum_for(ceremony.plan, ceremony.room, cue.step)
   live is_witnessed = @quorum.is_met(ceremony.room.people, @signers)
-  live problem = @typed.problem(ceremony, session.retired, cue.step)
+  live problem = @typed.problem(ceremony, session.barred, cue.step)
   live tick = Tick { step: cue.step, signers: @signers, number: read_seal(@typed.number) }
 
   fn submit() {

@@ -176,7 +176,7 @@ test "the question before putting a ceremony away says how many seals that bars 
   expect tab.has_text(css("dialog"), warning)
   tab.click("It's saved, so remove it")
   kept = json.decode<Saved>(tab.stored(:unsent, "ceremony") else panic("nothing is saved"))
-  expect kept.record is none and kept.retired.size == count
+  expect kept.record is none and kept.barred.size == count
 }
 
 test "a damaged bag's number is counted in that question, and barred" {
@@ -315,7 +315,7 @@ test "a slip that's put right at the second reading bars nothing" {
   expect heading(tab) == "Unseal the Key machine"
   put_ceremony_away(tab)
   kept = json.decode<Saved>(tab.stored(:unsent, "ceremony") else panic("nothing is saved"))
-  expect kept.record is none and kept.retired.is_empty()
+  expect kept.record is none and kept.barred.is_empty()
 }
 
 // The minutes, with every history attached.

@@ -7,8 +7,8 @@ import ../rules/steps { Step }
 // A new bag's number is typed twice, since a slip would later pass for tampering.
 pub data Typed { number: Text = "", read_back: Text = "" }
 
-// `retired` has the seals that were broken, damaged, lost or wrong in earlier ceremonies.
-pub fn Typed.problem(self, ceremony: Ceremony, retired: [Seal], step: Step) -> Text? {
+// `barred` has the numbers that earlier ceremonies have barred in this browser.
+pub fn Typed.problem(self, ceremony: Ceremony, barred: [Seal], step: Step) -> Text? {
   if step is not :check_seal(_) | :seal(_) { return none }
   number = read_seal(@number) else return "Type the seal's number: {what_is_allowed}."
   if step is :check_seal(_) { return none }
@@ -19,7 +19,7 @@ pub fn Typed.problem(self, ceremony: Ceremony, retired: [Seal], step: Step) -> T
     return "Seal {used} has been broken, and can never be used again. Take another bag."
   }
 
-  if number.as_in(retired) is some(used) and not ceremony.plan.is_rehearsal {
+  if number.as_in(barred) is some(used) and not ceremony.plan.is_rehearsal {
     return "Seal {used} has been broken or lost, and can never be used again. Take another bag."
   }
 
