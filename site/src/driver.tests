@@ -2,7 +2,7 @@
 import json
 import test_tabs { BrowserTab, css, open_tab }
 import ./rules/ceremony { Ceremony }
-import ./rules/helpers { go_to }
+import ./rules/helpers { at_step }
 import ./rules/plan { Plan }
 import ./rules/record { Record }
 import ./rules/rehearsal { sample_plan }
@@ -26,9 +26,7 @@ pub fn open_on(ceremony: Ceremony) -> BrowserTab {
 
 // Opens the page on a ceremony that has gone smoothly as far as this step.
 pub fn open_at(step: Step, plan: Plan = sample_plan) -> BrowserTab {
-  var ceremony = Ceremony(plan)
-  go_to(edit ceremony, step)
-  open_on(ceremony)
+  open_on(at_step(step, plan: plan))
 }
 
 pub fn rehearse() -> BrowserTab {

@@ -3,17 +3,13 @@ import random
 import test_tabs { BrowserTab, css, role }
 import ./driver { heading, open_at, open_on, report_departure, report_return, sign, sign_and_tick }
 import ./rules/ceremony { Ceremony }
-import ./rules/helpers { go_to, machine, report }
+import ./rules/helpers { at_step, go_to, machine, real_plan, report }
 import ./rules/plan { Plan }
 import ./rules/rehearsal { sample_plan }
 
 with test_tabs
 
-fn at_unsealing(plan: Plan) -> Ceremony {
-  var begun = Ceremony(plan)
-  go_to(edit begun, :unseal(machine))
-  begun
-}
+fn at_unsealing(plan: Plan) -> Ceremony { at_step(:unseal(machine), plan: plan) }
 
 // The machine has been sealed for a recess, and is about to be opened for a second time.
 fn at_second_unsealing(plan: Plan) -> Ceremony {
@@ -57,7 +53,7 @@ fn expect_untouched(other: Ceremony, deed: Deed, is_heard: Bool) {
 // In these the other record has the same step next, so the rules alone would accept the press.
 test "what was agreed to for one ceremony never changes another" {
   set_time_limit(120s)
-  plan = each(Plan { ..sample_plan, is_rehearsal: false }, Plan { ..sample_plan, title: "Other" })
+  plan = each(real_plan, Plan { ..sample_plan, title: "Other" })
   expect_untouched(
     at_unsealing(plan),
     each(Deed.tick, Deed.report, Deed.put_away),
@@ -88,7 +84,7 @@ fn expect_warning_on_each_sheet(tab: BrowserTab) {
 
 test "steps that couldn't be saved bring a warning, until they have been" {
   set_time_limit(120s)
-  tab = open_at(:make_key, plan: Plan { ..sample_plan, is_rehearsal: false })
+  tab = open_at(:make_key, plan: real_plan)
   tab.set_storage_full(true)
   expect not warns(tab)
   sign_and_tick(tab)
@@ -119,7 +115,7 @@ test "steps that couldn't be saved bring a warning, until they have been" {
 
 test "a report that couldn't be saved brings the warning too, and is saved with the next" {
   set_time_limit(120s)
-  tab = open_at(:make_key, plan: Plan { ..sample_plan, is_rehearsal: false })
+  tab = open_at(:make_key, plan: real_plan)
   tab.click(prepare(tab, :report))
   tab.set_storage_full(true)
   expect not warns(tab)

@@ -1,11 +1,10 @@
-import ./helpers { act, card_1, card_2, go_to, tick }
+import ./helpers { act, at_step, card_1, card_2, tick }
 import ./ledger { Breach }
 import ./rehearsal { sample_plan }
 
 test "a step needs two witnesses, and the custodian whose card it's about" {
-  var ceremony = Ceremony(sample_plan)
   step = Step.unseal(card_2)
-  go_to(edit ceremony, step)
+  var ceremony = at_step(step)
   too_few: List<Name> = ["Grace Tan", "Amara Okafor", each("Ben Lindqvist", "Hugo Silva")]
   expect act(edit ceremony, :tick(Tick { step, signers: too_few })) fails Refusal.unwitnessed
   act(edit ceremony, :tick(Tick { step, signers: ["Grace Tan", "Ben Lindqvist", "Ines Moreau"] }))
@@ -20,8 +19,7 @@ test "a step can't be skipped, or ticked twice" {
 }
 
 test "a card can't go back under the number that it came out of" {
-  var ceremony = Ceremony(sample_plan)
-  go_to(edit ceremony, :seal(card_1))
+  var ceremony = at_step(:seal(card_1))
   expect tick(edit ceremony, number: Seal(51403)) fails Breach.seal_used(Seal {
     printed: "51403",
     ..,

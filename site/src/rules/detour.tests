@@ -1,13 +1,13 @@
 import ./ceremony { Ceremony }
 import ./forecast { forecast }
 import ./helpers {
-  card_1, card_2, card_3, card_4, card_5, drive, go_to, machine, next_step, report, spare_machine,
-  tick,
+  at_step, card_1, card_2, card_3, card_4, card_5, drive, go_to, machine, next_step, report,
+  spare_machine, tick,
 }
 import ./plan { Plan }
 import ./rehearsal { sample_plan }
-import ./steps { NotReady, keeper_for }
 import ./seals { Seal }
+import ./steps { NotReady, keeper_for }
 
 fn steps_ahead(ceremony: Ceremony) -> List<Step> { forecast(ceremony.room).map(it => it.cue.step) }
 
@@ -15,12 +15,6 @@ fn steps_ahead(ceremony: Ceremony) -> List<Step> { forecast(ceremony.room).map(i
 fn detour(ceremony: Ceremony) -> List<Step> {
   ahead = forecast(ceremony.room).filter(it => it.cue.part == :detour)
   ahead.map(it => it.cue.step).filter(step => step is not :announce(_))
-}
-
-fn at_step(step: Step, plan: Plan = sample_plan) -> Ceremony {
-  var ceremony = Ceremony(plan)
-  go_to(edit ceremony, step)
-  ceremony
 }
 
 test "a custodian leaves while their card is in the machine" {

@@ -1,4 +1,5 @@
 import ./ceremony { Action, Ceremony, Event, Tick }
+import ./edition { Edition, latest_edition }
 import ./forecast { good_number }
 import ./incidents { Report }
 import ./ledger { ItemId }
@@ -25,9 +26,12 @@ pub fn numbered(numbers: [PlainNumber]) -> List<Seal> { numbers.map(number => Se
 
 pub fn typed_seal(typed: Str) -> Seal { read_seal(typed) else panic("{typed} isn't a seal") }
 
-// A real ceremony with the rehearsal's people, in which two seals aren't plain numbers.
+// A real ceremony, with the rehearsal's people and seals.
+pub const real_plan = Plan { ..sample_plan, is_rehearsal: false }
+
+// The same, but two of its seals aren't plain numbers.
 pub fn lettered_plan() -> Plan {
-  var plan = Plan { ..sample_plan, is_rehearsal: false }
+  var plan = real_plan
   plan.equipment[0].seal = typed_seal("BB 4658-4614")
   plan.card_seals[0] = typed_seal("004-1170")
   plan
@@ -63,6 +67,17 @@ pub fn tick(edit ceremony: Ceremony, number: Seal? = none) {
 // Ticks steps until this one is next.
 pub fn go_to(edit ceremony: Ceremony, step: Step) {
   while next_step(ceremony) != step { tick(edit ceremony) }
+}
+
+// A ceremony that has gone smoothly until this step is next.
+pub fn at_step(
+  step: Step,
+  plan: Plan = sample_plan,
+  edition: Edition = latest_edition,
+) -> Ceremony {
+  var ceremony = Ceremony(plan, edition: edition)
+  go_to(edit ceremony, step)
+  ceremony
 }
 
 pub fn finish(edit ceremony: Ceremony) {

@@ -1,11 +1,10 @@
 import ./ceremony { Ceremony }
-import ./helpers { card_1, card_2, go_to, report, tick }
+import ./helpers { at_step, card_1, card_2, report, tick }
 import ./rehearsal { sample_plan }
 import ./steps { Step }
 
 test "a card that's left behind goes on the table, and is still good" {
-  var ceremony = Ceremony(sample_plan)
-  go_to(edit ceremony, :seal(card_1))
+  var ceremony = at_step(:seal(card_1))
   report(edit ceremony, :left("Amara Okafor", false))
   expect ceremony.room.item(card_1).place == :table
   expect ceremony.room.halt == :mishap and ceremony.room.struck.is_empty()
@@ -13,16 +12,14 @@ test "a card that's left behind goes on the table, and is still good" {
 
 test "a card that's carried off is struck, and spoils the key if it has a share" {
   (step, has_share) = each((Step.write_share(card_1), false), (Step.seal(card_1), true))
-  var ceremony = Ceremony(sample_plan)
-  go_to(edit ceremony, step)
+  var ceremony = at_step(step)
   report(edit ceremony, :left("Amara Okafor", true))
   expect ceremony.room.item(card_1).place == :held_by("Amara Okafor")
   expect ceremony.room.struck == [card_1] and ceremony.room.is_key_spoiled == has_share
 }
 
 test "a struck card that's carried off again is struck only once" {
-  var ceremony = Ceremony(sample_plan)
-  go_to(edit ceremony, :seal(card_1))
+  var ceremony = at_step(:seal(card_1))
   report(edit ceremony, :left("Amara Okafor", true))
   report(edit ceremony, :returned("Amara Okafor"))
   report(edit ceremony, :left("Amara Okafor", true))
@@ -30,15 +27,13 @@ test "a struck card that's carried off again is struck only once" {
 }
 
 test "a custodian may take their card home once the machine has been wiped" {
-  var ceremony = Ceremony(sample_plan)
-  go_to(edit ceremony, :close)
+  var ceremony = at_step(:close)
   report(edit ceremony, :left("Amara Okafor", true))
   expect ceremony.room.halt is none
 }
 
 test "a wrong seal on a bag from the safe is nobody's fault" {
-  var ceremony = Ceremony(sample_plan)
-  go_to(edit ceremony, :check_seal(card_2))
+  var ceremony = at_step(:check_seal(card_2))
   tick(edit ceremony, number: Seal(99))
   expect ceremony.room.unannounced == [:wrong_seal(card_2, Seal(51529), Seal(99))]
   expect ceremony.room.struck == [card_2] and not ceremony.room.is_key_spoiled
@@ -61,8 +56,7 @@ test "a report that can't be true is refused" {
 }
 
 test "nothing can be reported once the ceremony is over" {
-  var ceremony = Ceremony(sample_plan)
-  go_to(edit ceremony, :close)
+  var ceremony = at_step(:close)
   tick(edit ceremony)
   late = each(Report.left("Chen Wei", false), Report.joined("Zed", :witness), Report.recess)
   expect report(edit ceremony, late) fails BadReport.not_now

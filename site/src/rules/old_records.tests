@@ -9,7 +9,7 @@ import sha256
 import ./ceremony { Ceremony }
 import ./chance { random_ceremony, restless_ceremony, unlucky_ceremony }
 import ./edition { Edition }
-import ./helpers { card_2, card_3, card_6, drive, finish, machine, next_step, report, tick }
+import ./helpers { card_2, card_3, card_6, drive, finish, machine, next_step, report }
 import ./record { Record }
 import ./steps { Step }
 
@@ -98,7 +98,7 @@ test "an old record that stops in a detour can be carried on to the end" {
   var ceremony = opened(on_hold)
   expect next_step(ceremony) == :await_deputy(6)
   report(edit ceremony, :joined("Eve", :deputy))
-  while not ceremony.room.is_over() { tick(edit ceremony) }
+  finish(edit ceremony)
   expect ceremony.room.phase == :closed
   expect ceremony.room.seats.map(seat => seat.custodian) == ["Eve", "Bo", "Cy"]
 }
@@ -115,7 +115,7 @@ test "an old record that was called off just before the wipe" {
 test "an old record that stops before its second key goes on by the script that it began with" {
   var ceremony = opened(second_key)
   expect steps_of(ceremony)[21..] == [:unseal(drive), :resume] and next_step(ceremony) == :make_key
-  while not ceremony.room.is_over() { tick(edit ceremony) }
+  finish(edit ceremony)
   expect ceremony.room.phase == :closed and ceremony.steps_done() == 23 + 31
 }
 

@@ -1,12 +1,11 @@
 import ./ceremony { Tick }
 import ./chance { ceremonies }
-import ./helpers { card_1, go_to, numbered, tick }
+import ./helpers { at_step, card_1, numbered, tick }
 import ./rehearsal { sample_plan, stand_in_tick }
 import ./seals { Seal }
 
 test "a saved record plays back to the same ceremony, unless a step has been cut out of it" {
-  var ceremony = Ceremony(sample_plan)
-  go_to(edit ceremony, :close)
+  var ceremony = at_step(:close)
   saved = json.encode(Record.of(ceremony))
   var record = json.decode<Record>(saved)
   expect record.replay() == ceremony
@@ -48,8 +47,7 @@ test "a record with an unsound plan neither opens nor grows" {
 }
 
 test "a wrong seal's number can't be added for a new bag, but a record that has one still opens" {
-  var ceremony = Ceremony(sample_plan)
-  go_to(edit ceremony, :check_seal(card_1))
+  var ceremony = at_step(:check_seal(card_1))
   tick(edit ceremony, number: Seal(70001))
   tick(edit ceremony)
   offered = stand_in_tick(ceremony) else panic("the machine is to be sealed")

@@ -1,4 +1,4 @@
-import ./helpers { act, go_to, report, tick }
+import ./helpers { act, at_step, report, tick }
 
 test "the stand-in cast confirms a whole ceremony, and only those who are needed sign" {
   var ceremony = Ceremony(sample_plan)
@@ -11,8 +11,8 @@ test "the stand-in cast confirms a whole ceremony, and only those who are needed
 }
 
 test "the stand-in cast waits for a witness or a deputy, as a real one would" {
-  var ceremony = Ceremony(Plan { ..sample_plan, deputies: [], threshold: 2, witnesses_needed: 3 })
-  go_to(edit ceremony, :close)
+  var ceremony =
+    at_step(:close, plan: Plan { ..sample_plan, deputies: [], threshold: 2, witnesses_needed: 3 })
   leaver = each("Grace Tan", "Chen Wei")
   report(edit ceremony, :left(leaver, false))
   if leaver == "Chen Wei" { tick(edit ceremony) }

@@ -3,16 +3,13 @@ import random
 import ./ceremony { Ceremony, Tick }
 import ./chance { play, unlucky_ceremony }
 import ./helpers {
-  numbered, card_1, card_2, card_3, card_4, card_5, drive, go_to, report_trouble, tick, typed_seal,
+  at_step, card_1, card_2, card_3, card_4, card_5, drive, go_to, numbered, real_plan,
+  report_trouble, tick, typed_seal,
 }
 import ./plan { Plan }
 import ./rehearsal { sample_plan }
 
-fn record_at_sealing(plan: Plan) -> Record {
-  var ceremony = Ceremony(plan)
-  go_to(edit ceremony, :seal(card_1))
-  Record.of(ceremony)
-}
+fn record_at_sealing(plan: Plan) -> Record { Record.of(at_step(:seal(card_1), plan: plan)) }
 
 test "a real ceremony bars each broken seal once, however often it's put away" {
   is_rehearsal = each(false, true)
@@ -42,7 +39,7 @@ test "a barred number only stops a real ceremony's new bag" {
 
 test "and it does so however either is spelled" {
   (typed, is_barred) = each(("0 800", true), ("ab1", true), ("A800", false), ("AB01", false))
-  record = record_at_sealing(Plan { ..sample_plan, is_rehearsal: false })
+  record = record_at_sealing(real_plan)
   var saved = json.decode<Saved>(`{"retired":[800,"A-B 1"]}`)
   saved.open(record)
   signers = sample_plan.witnesses + ["Amara Okafor"]
@@ -52,8 +49,7 @@ test "and it does so however either is spelled" {
 
 test "each bag that was damaged or missing is barred once, even if it turned up" {
   is_rehearsal = each(false, true)
-  var ceremony = Ceremony(Plan { ..sample_plan, is_rehearsal })
-  go_to(edit ceremony, :check_seal(card_2))
+  var ceremony = at_step(:check_seal(card_2), plan: Plan { ..sample_plan, is_rehearsal })
   report_trouble(edit ceremony, card_1, :torn)
   go_to(edit ceremony, :seal(card_1))
   report_trouble(edit ceremony, card_1, :failed)

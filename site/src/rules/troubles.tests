@@ -5,7 +5,7 @@ import ./ceremony { Ceremony, Event }
 import ./edition { Edition }
 import ./forecast { forecast }
 import ./helpers {
-  card_1, card_2, card_3, card_4, card_5, card_6, drive, finish, go_to, machine, report,
+  at_step, card_1, card_2, card_3, card_4, card_5, card_6, drive, finish, go_to, machine, report,
   report_trouble, spare_drive, spare_machine, tick,
 }
 import ./incidents { Report }
@@ -21,12 +21,6 @@ const reopening: List<Text> = [
   "Check the seal on the Boot drive",
   "Unseal the Boot drive",
 ]
-
-fn at_step(step: Step) -> Ceremony {
-  var ceremony = Ceremony(sample_plan)
-  go_to(edit ceremony, step)
-  ceremony
-}
 
 fn after(step: Step, id: ItemId, trouble: Trouble) -> Ceremony {
   var ceremony = at_step(step)
@@ -377,8 +371,7 @@ test "a bag that tears once a recess or a call-off is under way counts as damage
 test "and so does one that's still torn when the spares run out" {
   // The second edition only finds that out once it has brought them in.
   (edition, is_still_torn) = each((Edition.second, true), (Edition.third, false))
-  var ceremony = Ceremony(sample_plan, edition: edition)
-  go_to(edit ceremony, :check_seal(card_4))
+  var ceremony = at_step(:check_seal(card_4), edition: edition)
   report_trouble(edit ceremony, card_4, :damaged)
   report_trouble(edit ceremony, card_1, :torn)
   for card in [card_2, card_3] { report_trouble(edit ceremony, card, :missing) }

@@ -2,7 +2,7 @@ import csv
 import test_tabs { TestFile, css }
 import ../driver { open_at, open_on, rehearse, sign }
 import ../rules/ceremony { Ceremony }
-import ../rules/helpers { card_1, card_2, card_3, finish, go_to, report, report_trouble }
+import ../rules/helpers { at_step, card_1, card_2, card_3, finish, go_to, report, report_trouble }
 import ../rules/plan { Plan }
 import ../rules/rehearsal { sample_plan }
 
@@ -85,8 +85,7 @@ test "a rehearsal's spreadsheet says so in its name and on every row, and a real
 
 // Card 1 goes missing after step 12, and Card 3 is carried off later.
 fn unlucky() -> Ceremony {
-  var ceremony = Ceremony(sample_plan)
-  go_to(edit ceremony, :check_seal(card_2))
+  var ceremony = at_step(:check_seal(card_2))
   report_trouble(edit ceremony, card_1, :missing)
   go_to(edit ceremony, :write_share(card_3))
   report(edit ceremony, :left("Chen Wei", true))

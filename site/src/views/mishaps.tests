@@ -3,8 +3,7 @@ import test_tabs { BrowserTab, css, open_tab, role }
 import ../driver {
   heading, open_at, open_on, report_damage, report_departure, report_return, sign_and_tick,
 }
-import ../rules/ceremony { Ceremony }
-import ../rules/helpers { card_1, card_2, card_3, go_to, machine, report, report_trouble }
+import ../rules/helpers { at_step, card_1, card_2, card_3, go_to, machine, report, report_trouble }
 import ../rules/old_records
 import ../rules/plan { Plan }
 import ../rules/record { Record }
@@ -78,8 +77,8 @@ test "a recess can't be called twice over, and nor can the ceremony be called of
 }
 
 test "a mishap that ends the ceremony says so, even if it voids the key first" {
-  var ceremony = Ceremony(Plan { ..sample_plan, card_seals: sample_plan.card_seals[..5] })
-  go_to(edit ceremony, :close)
+  var ceremony =
+    at_step(:close, plan: Plan { ..sample_plan, card_seals: sample_plan.card_seals[..5] })
   report(edit ceremony, :left("Amara Okafor", true))
   report(edit ceremony, :recess)
   go_to(edit ceremony, :check_seal(card_2))
@@ -91,8 +90,7 @@ test "a mishap that ends the ceremony says so, even if it voids the key first" {
 
 test "even a call-off waits for witnesses, and the notice says that an observer can be one" {
   set_time_limit(120s)
-  var ceremony = Ceremony(sample_plan)
-  go_to(edit ceremony, :seal(card_1))
+  var ceremony = at_step(:seal(card_1))
   for name in sample_plan.witnesses[1..] { report(edit ceremony, :left(name, false)) }
   report(edit ceremony, :call_off)
   tab = open_on(ceremony)
@@ -150,8 +148,7 @@ test "only what applies is offered, and a choice doesn't carry over to another o
 
 test "what's out of the room or set aside isn't offered, and what's missing can turn up" {
   set_time_limit(120s)
-  var ceremony = Ceremony(sample_plan)
-  go_to(edit ceremony, :check_seal(card_3))
+  var ceremony = at_step(:check_seal(card_3))
   report(edit ceremony, :left("Ben Lindqvist", true))
   report_trouble(edit ceremony, machine, :failed)
   report_trouble(edit ceremony, card_1, :missing)
@@ -193,8 +190,7 @@ fn offers_for(tab: BrowserTab, object: Str) -> Text {
 
 test "a bag that was sealed for a recess can't tear in full view until it's been read again" {
   set_time_limit(120s)
-  var ceremony = Ceremony(sample_plan)
-  go_to(edit ceremony, :check_seal(card_2))
+  var ceremony = at_step(:check_seal(card_2))
   report(edit ceremony, :recess)
   go_to(edit ceremony, :adjourn)
   tab = open_on(ceremony)

@@ -6,8 +6,8 @@ import ../driver {
 }
 import ../rules/draft { CustodianRow, Draft, EquipmentRow }
 import ../rules/helpers {
-  card_1, card_2, card_3, card_6, drive, finish, go_to, lettered_plan, machine, report,
-  report_trouble, tick, typed_seal,
+  at_step, card_1, card_2, card_3, card_6, drive, finish, go_to, lettered_plan, machine, real_plan,
+  report, report_trouble, tick, typed_seal,
 }
 import ../rules/old_records
 import ../rules/rehearsal { sample_plan }
@@ -112,7 +112,7 @@ test "a damaged save isn't passed over in silence" {
 
 // A page isn't told if its download was blocked, or if "Save as" was canceled.
 test "a real ceremony stays in the browser if its file didn't arrive" {
-  tab = open_at(:make_key, plan: Plan { ..sample_plan, is_rehearsal: false })
+  tab = open_at(:make_key, plan: real_plan)
   tab.click("More")
   tab.click("Put the ceremony away…")
   expect tab.downloads().size == 1
@@ -122,7 +122,7 @@ test "a real ceremony stays in the browser if its file didn't arrive" {
 }
 
 test "a ceremony that has gone on in another tab isn't removed for a file that lacks its steps" {
-  tab = open_at(:make_key, plan: Plan { ..sample_plan, is_rehearsal: false })
+  tab = open_at(:make_key, plan: real_plan)
   other = open_tab("/")
   tab.click("More")
   tab.click("Put the ceremony away…")
@@ -148,7 +148,7 @@ fn go_as_far_as_a_new_bag(tab: BrowserTab) {
 
 test "a seal that was broken in one ceremony can't go on a bag in the next" {
   set_time_limit(120s)
-  tab = open_at(:make_key, plan: Plan { ..sample_plan, is_rehearsal: false })
+  tab = open_at(:make_key, plan: real_plan)
   put_ceremony_away(tab)
   fill_in(tab)
   tab.type("Its seal", "40117")
@@ -170,7 +170,7 @@ test "the question before putting a ceremony away says how many seals that bars 
     (Step.unseal(drive), 1, "Its 1 broken seal will be barred in this browser for good"),
     (Step.close, 6, "Its 6 broken seals will be barred in this browser for good"),
   )
-  tab = open_at(step, plan: Plan { ..sample_plan, is_rehearsal: false })
+  tab = open_at(step, plan: real_plan)
   tab.click("More")
   tab.click("Put the ceremony away…")
   expect tab.has_text(css("dialog"), warning)
@@ -181,8 +181,7 @@ test "the question before putting a ceremony away says how many seals that bars 
 
 test "a damaged bag's number is counted in that question, and barred" {
   set_time_limit(120s)
-  var ceremony = Ceremony(Plan { ..sample_plan, is_rehearsal: false })
-  go_to(edit ceremony, :check_seal(card_3))
+  var ceremony = at_step(:check_seal(card_3), plan: real_plan)
   report_trouble(edit ceremony, card_3, :damaged)
   finish(edit ceremony)
   tab = open_on(ceremony)
@@ -220,8 +219,7 @@ fn sample_draft() -> Draft {
 
 // Asks to put away a real ceremony in which Card 2's seal was wrong.
 fn after_wrong_seal(reading: Str) -> BrowserTab {
-  var ceremony = Ceremony(Plan { ..sample_plan, is_rehearsal: false })
-  go_to(edit ceremony, :check_seal(card_2))
+  var ceremony = at_step(:check_seal(card_2), plan: real_plan)
   tick(edit ceremony, number: typed_seal(reading))
   finish(edit ceremony)
   tab = open_on(ceremony)
@@ -273,8 +271,7 @@ test "a wrong reading that's another bag's number is barred, and counted once" {
 
 test "the question counts broken seals, missing bags and a wrong seal's numbers apart" {
   set_time_limit(120s)
-  var ceremony = Ceremony(Plan { ..sample_plan, is_rehearsal: false })
-  go_to(edit ceremony, :check_seal(card_2))
+  var ceremony = at_step(:check_seal(card_2), plan: real_plan)
   tick(edit ceremony, number: typed_seal("99999"))
   go_to(edit ceremony, :resume)
   report_trouble(edit ceremony, card_6, :missing)
@@ -287,8 +284,7 @@ test "the question counts broken seals, missing bags and a wrong seal's numbers 
 
 test "a wrong reading that's also a damaged bag's number is counted as the damaged bag" {
   set_time_limit(120s)
-  var ceremony = Ceremony(Plan { ..sample_plan, is_rehearsal: false })
-  go_to(edit ceremony, :check_seal(machine))
+  var ceremony = at_step(:check_seal(machine), plan: real_plan)
   tick(edit ceremony, number: typed_seal("40238"))
   report_trouble(edit ceremony, drive, :damaged)
   expect last_question(open_on(ceremony)).ends_with(
@@ -306,7 +302,7 @@ fn last_question(tab: BrowserTab) -> Text {
 
 test "a slip that's put right at the second reading bars nothing" {
   set_time_limit(120s)
-  tab = open_at(:check_seal(machine), plan: Plan { ..sample_plan, is_rehearsal: false })
+  tab = open_at(:check_seal(machine), plan: real_plan)
   tab.type("Number on the bag", "99999")
   sign_and_tick(tab)
   tab.click("Read it again")
@@ -327,8 +323,7 @@ fn all_records(tab: BrowserTab) -> Text {
 
 test "a record of a loss opens in another browser with the same minutes and histories" {
   set_time_limit(120s)
-  var ceremony = Ceremony(sample_plan)
-  go_to(edit ceremony, :check_seal(card_2))
+  var ceremony = at_step(:check_seal(card_2))
   report(edit ceremony, :recess)
   go_to(edit ceremony, :adjourn)
   report_trouble(edit ceremony, machine, :missing, note: "Gone at 10:15, said \"Zoë\"")
@@ -343,8 +338,7 @@ test "a record of a loss opens in another browser with the same minutes and hist
 
 test "a bag's number is written as it was typed in every record, and in another browser" {
   set_time_limit(120s)
-  var ceremony = Ceremony(lettered_plan())
-  go_to(edit ceremony, :seal(card_1))
+  var ceremony = at_step(:seal(card_1), plan: lettered_plan())
   tick(edit ceremony, number: typed_seal("teb-000731"))
   go_to(edit ceremony, :check_seal(card_1))
   tick(edit ceremony, number: typed_seal("TEB 000731"))

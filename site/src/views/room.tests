@@ -5,9 +5,8 @@ import ../driver {
 import ../rules/ceremony { Ceremony }
 import ../rules/chance { random_ceremony }
 import ../rules/helpers {
-  card_1, card_2, card_5, go_to, lettered_plan, next_step, report, report_trouble, tick,
+  at_step, card_1, card_2, card_5, go_to, lettered_plan, next_step, report, report_trouble, tick,
 }
-import ../rules/rehearsal { sample_plan }
 import ../rules/seals { Seal }
 
 with test_tabs
@@ -26,8 +25,7 @@ test "each object is drawn once, where it is" {
 }
 
 test "a struck card is drawn in the evidence box, or with whoever carried it off" {
-  var ceremony = Ceremony(sample_plan)
-  go_to(edit ceremony, :check_seal(card_1))
+  var ceremony = at_step(:check_seal(card_1))
   tick(edit ceremony, number: Seal(9))
   go_to(edit ceremony, :write_share(card_5))
   report(edit ceremony, :left("Amara Okafor", true))
@@ -43,8 +41,7 @@ test "a struck card is drawn in the evidence box, or with whoever carried it off
 
 test "a deputy has to confirm a reading, and its number is hidden until that's ticked" {
   set_time_limit(120s)
-  var ceremony = Ceremony(sample_plan)
-  go_to(edit ceremony, :unseal(card_1))
+  var ceremony = at_step(:unseal(card_1))
   report(edit ceremony, :left("Amara Okafor", false))
   go_to(edit ceremony, :appoint(card_1, "Elif Demir"))
   tab = open_on(ceremony)
@@ -96,8 +93,7 @@ test "whatever bag is being checked, and wherever it is, its number alone is off
 }
 
 test "what's missing is drawn where it was last seen, and stamped" {
-  var ceremony = Ceremony(sample_plan)
-  go_to(edit ceremony, :write_share(card_2))
+  var ceremony = at_step(:write_share(card_2))
   for card in [card_1, card_5] { report_trouble(edit ceremony, card, :missing) }
   report_trouble(edit ceremony, card_2, :failed)
   report(edit ceremony, :left("Amara Okafor", false))

@@ -1,11 +1,7 @@
-import json
 import test_tabs { css, wait }
 import ../driver { heading, open_at, rehearse, saved_text, sign_and_tick }
 import ../rules/ceremony { Ceremony }
-import ../rules/helpers { card_1, go_to, machine, typed_seal }
-import ../rules/plan { Plan }
-import ../rules/record { Record }
-import ../rules/rehearsal { sample_plan }
+import ../rules/helpers { at_step, card_1, machine, real_plan, typed_seal }
 
 with test_tabs
 
@@ -36,7 +32,7 @@ test "a rehearsal reads its own bags" {
 }
 
 test "a real ceremony has no stand-ins" {
-  tab = open_at(:check_seal(machine), plan: Plan { ..sample_plan, is_rehearsal: false })
+  tab = open_at(:check_seal(machine), plan: real_plan)
   expect tab.is_visible("Tick this step")
   expect not tab.is_visible(each("Let the cast play", "Hear the right number"))
 }
@@ -44,8 +40,7 @@ test "a real ceremony has no stand-ins" {
 test "the cast stops if another tab puts a real ceremony in the rehearsal's place" {
   tab = rehearse()
   tab.click("Let the cast play")
-  real = Record(Plan { ..sample_plan, is_rehearsal: false })
-  tab.store(:unsent, "ceremony", `{"record":` + json.encode(real) + "}")
+  tab.store(:unsent, "ceremony", saved_text(Ceremony(real_plan)))
   wait(1m)
   expect heading(tab) == "Open the ceremony"
 }
@@ -54,8 +49,7 @@ test "the cast stops if another tab puts a real ceremony in the rehearsal's plac
 test "a cast that was left playing in a sleeping tab confirms nothing in a real ceremony" {
   tab = rehearse()
   tab.click("Let the cast play")
-  var real = Ceremony(Plan { ..sample_plan, is_rehearsal: false })
-  go_to(edit real, :call_roll)
+  var real = at_step(:call_roll, plan: real_plan)
   tab.store(:unsent, "ceremony", saved_text(real), is_heard: false)
   wait(1m)
   tab.reload()

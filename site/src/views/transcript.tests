@@ -1,7 +1,9 @@
 import test_tabs { css, open_blank_tab, open_tab, wait }
 import time
 import ../driver { open_at, open_on, saved_text, sign_and_tick }
-import ../rules/helpers { card_1, card_2, finish, go_to, machine, report, report_trouble, tick }
+import ../rules/helpers {
+  at_step, card_1, card_2, finish, go_to, machine, report, report_trouble, tick,
+}
 import ../rules/old_records
 import ../rules/plan { Plan }
 import ../rules/record { Record }
@@ -28,8 +30,7 @@ test "the end of a smooth ceremony" {
 }
 
 test "the minutes of one that was called off have its mishaps, and every history" {
-  var ceremony = Ceremony(sample_plan)
-  go_to(edit ceremony, :seal(card_1))
+  var ceremony = at_step(:seal(card_1))
   report(edit ceremony, :call_off)
   go_to(edit ceremony, :call_off(none))
   tick(edit ceremony)
@@ -62,8 +63,7 @@ test "a step that's taken after an overnight recess is dated the next day" {
 test "the minutes and the histories give each step's own day, where the ceremony is held" {
   set_time_limit(120s)
   (zone, offset) = each(("Pacific/Auckland", 13h), ("America/Los_Angeles", -8h))
-  var ceremony = Ceremony(sample_plan)
-  go_to(edit ceremony, :make_key)
+  var ceremony = at_step(:make_key)
 
   // These cross midnight in each zone and in UTC, and come round to the same day a year later.
   var record = Record.of(ceremony)
@@ -94,10 +94,9 @@ test "the minutes and the histories give each step's own day, where the ceremony
 // Only the machine is erased, so a key that has been made may still be on the cards.
 test "whenever a ceremony is called off, its minutes forbid the key, and don't say that it's gone" {
   set_time_limit(120s)
-  var ceremony = Ceremony(sample_plan)
-  go_to(edit ceremony, each(Step.make_key, Step.seal(card_1), Step.wipe, Step.close))
+  var ceremony = at_step(each(Step.make_key, Step.seal(card_1), Step.wipe, Step.close))
   report(edit ceremony, :call_off)
-  while not ceremony.room.is_over() { tick(edit ceremony) }
+  finish(edit ceremony)
   tab = open_on(ceremony)
   tab.click("Minutes")
   expect tab.texts(css(".summary b"))
@@ -107,8 +106,7 @@ test "whenever a ceremony is called off, its minutes forbid the key, and don't s
 test "after a call-off, the last screen doesn't say that a torn bag is under seal" {
   set_time_limit(120s)
   (is_torn, what) = each((true, "in the room that has not been struck"), (false, "in the room"))
-  var ceremony = Ceremony(sample_plan)
-  go_to(edit ceremony, :check_seal(card_2))
+  var ceremony = at_step(:check_seal(card_2))
   if is_torn { report_trouble(edit ceremony, card_1, :torn) }
   report(edit ceremony, :call_off)
   finish(edit ceremony)
@@ -117,12 +115,11 @@ test "after a call-off, the last screen doesn't say that a torn bag is under sea
 }
 
 test "the outcome says that a machine was set aside with a key on it" {
-  var ceremony = Ceremony(sample_plan)
-  go_to(edit ceremony, :check_seal(card_2))
+  var ceremony = at_step(:check_seal(card_2))
   report(edit ceremony, :recess)
   go_to(edit ceremony, :check_seal(machine))
   tick(edit ceremony, number: Seal(999))
-  while not ceremony.room.is_over() { tick(edit ceremony) }
+  finish(edit ceremony)
   tab = open_on(ceremony)
   tab.click("Minutes")
   expect tab.texts(css(".summary b")) == [
@@ -132,10 +129,9 @@ test "the outcome says that a machine was set aside with a key on it" {
 
 test "the minutes of a call-off have the erasing, unless they're from before there was one" {
   set_time_limit(120s)
-  var ceremony = Ceremony(sample_plan)
-  go_to(edit ceremony, :wipe)
+  var ceremony = at_step(:wipe)
   report(edit ceremony, :call_off)
-  while not ceremony.room.is_over() { tick(edit ceremony) }
+  finish(edit ceremony)
   is_new = each(true, false)
   tab = open_tab("/")
   saved = if is_new { saved_text(ceremony) } else { `{"record":` + old_records.unwiped + "}" }
@@ -152,9 +148,11 @@ test "the minutes of a call-off have the erasing, unless they're from before the
 }
 
 test "a table before the signatures has each object's place and seal, and why it was struck" {
-  var ceremony =
-    Ceremony(Plan { ..sample_plan, card_seals: sample_plan.card_seals + [Seal(52000)] })
-  go_to(edit ceremony, :write_share(card_1))
+  var ceremony = at_step(:write_share(card_1), plan: Plan {
+    ..sample_plan,
+    card_seals: sample_plan.card_seals + [Seal(52000)],
+  })
+
   report(edit ceremony, :left("Amara Okafor", true))
   go_to(edit ceremony, :close)
   report(edit ceremony, :left("Chen Wei", true))

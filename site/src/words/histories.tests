@@ -2,14 +2,12 @@ import codec
 import sha256
 import ../rules/chance { ceremonies, random_ceremony }
 import ../rules/edition { Edition }
-import ../rules/helpers { card_1, card_2, go_to, report, report_trouble, tick }
-import ../rules/rehearsal { sample_plan }
+import ../rules/helpers { at_step, card_1, card_2, go_to, report, report_trouble, tick }
 import ./phrases { whereabouts }
 
 // Amara leaves after step 11, with Card 1 written and in her hand.
 fn interrupted() -> List<History> {
-  var ceremony = Ceremony(sample_plan)
-  go_to(edit ceremony, :seal(card_1))
+  var ceremony = at_step(:seal(card_1))
   report(edit ceremony, :left("Amara Okafor", false))
   go_to(edit ceremony, :resume)
   histories(ceremony)
@@ -54,8 +52,7 @@ test "the spreadsheet has a row for each change" {
 }
 
 test "a wrong seal shows in the history of the card and of its bag" {
-  var ceremony = Ceremony(sample_plan)
-  go_to(edit ceremony, :seal(card_1))
+  var ceremony = at_step(:seal(card_1))
   go_to(edit ceremony, :check_seal(card_1))
   tick(edit ceremony, number: Seal(99))
   go_to(edit ceremony, :void_key)
@@ -68,8 +65,7 @@ test "a wrong seal shows in the history of the card and of its bag" {
 }
 
 test "a card's history shows that it was carried off, and struck for it" {
-  var ceremony = Ceremony(sample_plan)
-  go_to(edit ceremony, :check_seal(card_2))
+  var ceremony = at_step(:check_seal(card_2))
   report(edit ceremony, :left("Amara Okafor", true))
   go_to(edit ceremony, :close)
   history = histories(ceremony).first_where(it => it.name == "Card 1") else panic("no history")
@@ -145,8 +141,7 @@ fn rows_since(ceremony: Ceremony, moment: Int, name: Str) -> List<Text> {
 }
 
 test "a failure shows in the histories of the card and of the bag that it's put in" {
-  var ceremony = Ceremony(sample_plan)
-  go_to(edit ceremony, :write_share(card_2))
+  var ceremony = at_step(:write_share(card_2))
   report_trouble(edit ceremony, card_2, :failed)
   go_to(edit ceremony, :resume)
   expect rows_since(ceremony, 14, "Card 2") == [
@@ -158,8 +153,7 @@ test "a failure shows in the histories of the card and of the bag that it's put 
 }
 
 test "a bag's history says that it tore, and the next bag's doesn't" {
-  var ceremony = Ceremony(sample_plan)
-  go_to(edit ceremony, :check_seal(card_2))
+  var ceremony = at_step(:check_seal(card_2))
   report_trouble(edit ceremony, card_1, :torn)
   go_to(edit ceremony, :resume)
   expect rows_since(ceremony, 12, "Bag 70001") == [
@@ -170,8 +164,7 @@ test "a bag's history says that it tore, and the next bag's doesn't" {
 }
 
 test "what's missing doesn't leave the room with its last holder" {
-  var ceremony = Ceremony(sample_plan)
-  go_to(edit ceremony, :check_seal(card_2))
+  var ceremony = at_step(:check_seal(card_2))
   report_trouble(edit ceremony, card_1, :damaged)
   report_trouble(edit ceremony, card_1, :missing)
   report(edit ceremony, :left("Amara Okafor", false))

@@ -2,8 +2,8 @@ import ../rules/ceremony { Ceremony }
 import ../rules/chance { ceremonies, random_ceremony, unlucky_ceremony }
 import ../rules/edition { Edition }
 import ../rules/helpers {
-  card_1, card_2, card_3, card_6, drive, finish, go_to, machine, next_step, report, report_trouble,
-  tick,
+  at_step, card_1, card_2, card_3, card_6, drive, finish, go_to, machine, next_step, real_plan,
+  report, report_trouble, tick,
 }
 import ../rules/rehearsal { sample_plan }
 import ../rules/script { next_cue }
@@ -48,8 +48,7 @@ test "the opening gives the plan's numbers, and the roll has people as they now 
 }
 
 test "someone who took their card home isn't told to stand down when its key is voided" {
-  var ceremony = Ceremony(sample_plan)
-  go_to(edit ceremony, :close)
+  var ceremony = at_step(:close)
   report(edit ceremony, :left("Amara Okafor", true))
   report(edit ceremony, :recess)
   go_to(edit ceremony, :check_seal(card_2))
@@ -72,8 +71,7 @@ fn minuted(ceremony: Ceremony, title: Str) -> Text {
 }
 
 test "a card that was carried off with no bag isn't said to be sealed" {
-  var ceremony = Ceremony(sample_plan)
-  go_to(edit ceremony, :seal(card_2))
+  var ceremony = at_step(:seal(card_2))
   report(edit ceremony, :left("Ben Lindqvist", true))
   go_to(edit ceremony, :resume)
   report(edit ceremony, :recess)
@@ -85,23 +83,21 @@ test "a card that was carried off with no bag isn't said to be sealed" {
 }
 
 test "nor is one that was carried off in its bag said to be accounted for" {
-  var ceremony = Ceremony(sample_plan)
-  go_to(edit ceremony, :check_seal(card_3))
+  var ceremony = at_step(:check_seal(card_3))
   report(edit ceremony, :left("Amara Okafor", true))
   expect speech_at(edit ceremony, :wipe).starts_with(cards_in_use)
 }
 
 test "a call-off doesn't say that a torn bag is under seal" {
-  var ceremony = Ceremony(sample_plan)
-  go_to(edit ceremony, :check_seal(card_2))
+  var ceremony = at_step(:check_seal(card_2))
   report_trouble(edit ceremony, card_1, :torn)
   report(edit ceremony, :call_off)
   expect speech_at(edit ceremony, :call_off(none)).starts_with("{all_but_struck}. Any key")
 }
 
 test "nor is a torn bag that waits for a deputy said to stay sealed" {
-  var ceremony = Ceremony(Plan { ..sample_plan, deputies: [], threshold: 2 })
-  go_to(edit ceremony, :check_seal(card_2))
+  var ceremony =
+    at_step(:check_seal(card_2), plan: Plan { ..sample_plan, deputies: [], threshold: 2 })
   is_torn = each(true, false)
   if is_torn { report_trouble(edit ceremony, card_1, :torn) }
   report(edit ceremony, :left("Amara Okafor", false))
@@ -110,8 +106,7 @@ test "nor is a torn bag that waits for a deputy said to stay sealed" {
 }
 
 test "a recess leaves out a card that has gone home, until it comes back" {
-  var ceremony = Ceremony(sample_plan)
-  go_to(edit ceremony, :close)
+  var ceremony = at_step(:close)
   report(edit ceremony, :left("Amara Okafor", true))
   report(edit ceremony, :recess)
   expect speech_at(edit ceremony, :adjourn).starts_with(all_but_struck)
@@ -131,8 +126,7 @@ test "with a spare missing, a recess has its edition's words, and the wipe leave
     (Edition.third, all_but_struck),
     (Edition.second, "Everything that is not missing is under seal"),
   )
-  var ceremony = Ceremony(Plan { ..sample_plan, is_rehearsal: false }, edition: edition)
-  go_to(edit ceremony, :check_seal(card_2))
+  var ceremony = at_step(:check_seal(card_2), plan: real_plan, edition: edition)
   report_trouble(edit ceremony, card_6, :missing)
   report(edit ceremony, :recess)
   expect speech_at(edit ceremony, :adjourn).starts_with(start)
@@ -140,8 +134,7 @@ test "with a spare missing, a recess has its edition's words, and the wipe leave
 }
 
 test "with nothing struck or out of the room, everything is said to be sealed" {
-  var ceremony = Ceremony(sample_plan)
-  go_to(edit ceremony, :check_seal(card_2))
+  var ceremony = at_step(:check_seal(card_2))
   report(edit ceremony, :recess)
   expect speech_at(edit ceremony, :adjourn).starts_with("Everything is under seal, and")
   expect speech_at(edit ceremony, :wipe).starts_with("Every card is sealed and accounted for.")

@@ -1,8 +1,8 @@
 import ../rules/chance { ceremonies }
 import ../rules/edition { Edition }
 import ../rules/helpers {
-  card_1, card_2, card_3, card_4, card_5, finish, go_to, machine, next_step, report, report_trouble,
-  tick,
+  at_step, card_1, card_2, card_3, card_4, card_5, finish, go_to, machine, next_step, real_plan,
+  report, report_trouble, tick,
 }
 import ../rules/observer { observe }
 import ../rules/plan { Plan }
@@ -52,8 +52,7 @@ fn titles_ahead(ceremony: Ceremony) -> List<Text> {
 }
 
 test "a void key is erased before the next one is made, and the closing wipe still comes" {
-  var ceremony = Ceremony(sample_plan)
-  go_to(edit ceremony, :check_seal(card_2))
+  var ceremony = at_step(:check_seal(card_2))
   report(edit ceremony, :left("Amara Okafor", true))
   titles = titles_ahead(ceremony)
   expect titles[1..13] == [
@@ -75,8 +74,7 @@ test "a void key is erased before the next one is made, and the closing wipe sti
 }
 
 test "a ceremony that's called off erases its key before the machine goes in the safe" {
-  var ceremony = Ceremony(sample_plan)
-  go_to(edit ceremony, :withdraw(card_2))
+  var ceremony = at_step(:withdraw(card_2))
   report(edit ceremony, :call_off)
   expect titles_ahead(ceremony) == [
     "Announce: The chair is calling the ceremony off",
@@ -97,8 +95,7 @@ fn all_speech(ceremony: Ceremony) -> Text {
 
 // The first few custodians leave with their written cards, and the rehearsal has two spares.
 fn after_walkout(count: Int) -> Ceremony {
-  var ceremony = Ceremony(sample_plan)
-  go_to(edit ceremony, :check_seal(card_4))
+  var ceremony = at_step(:check_seal(card_4))
   for name in sample_plan.custodians[..count] { report(edit ceremony, :left(name, true)) }
   ceremony
 }
@@ -130,8 +127,7 @@ test "with just enough, both are brought in" {
 
 // Two cards go home after the wipe, and then a third spoils the key.
 fn after_going_home() -> Ceremony {
-  var ceremony = Ceremony(sample_plan)
-  go_to(edit ceremony, :seal(machine))
+  var ceremony = at_step(:seal(machine))
   for name in sample_plan.custodians[..2] {
     report(edit ceremony, :left(name, true))
     tick(edit ceremony)
@@ -178,8 +174,7 @@ fn last_words(ceremony: Ceremony) -> Text {
 }
 
 test "a spare that's damaged can leave too few for the cards that were carried off or lost" {
-  var ceremony = Ceremony(Plan { ..sample_plan, is_rehearsal: false })
-  go_to(edit ceremony, :check_seal(card_2))
+  var ceremony = at_step(:check_seal(card_2), plan: real_plan)
   report(edit ceremony, :left("Amara Okafor", true))
   report_trouble(edit ceremony, card_5, :damaged)
   report_trouble(edit ceremony, card_3, :missing)
@@ -198,8 +193,7 @@ test "a spare that's damaged can leave too few for the cards that were carried o
 }
 
 test "once the chair calls it off, a card that comes back doesn't save the ceremony" {
-  var ceremony = Ceremony(Plan { ..sample_plan, is_rehearsal: false })
-  go_to(edit ceremony, :seal(machine))
+  var ceremony = at_step(:seal(machine), plan: real_plan)
   for name in sample_plan.custodians[..2] { report(edit ceremony, :left(name, true)) }
   go_to(edit ceremony, :seal(machine))
   report_trouble(edit ceremony, card_3, :damaged)
@@ -216,7 +210,7 @@ test "once the chair calls it off, a card that comes back doesn't save the cerem
 }
 
 test "with too many cards lost before the first step, the opening still gives the plan's number" {
-  var ceremony = Ceremony(Plan { ..sample_plan, is_rehearsal: false })
+  var ceremony = Ceremony(real_plan)
   for card in [card_1, card_2, card_3] { report_trouble(edit ceremony, card, :missing) }
   expect titles_ahead(ceremony) == [
     "Open the ceremony",
