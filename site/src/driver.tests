@@ -6,6 +6,7 @@ import ./rules/helpers { at_step }
 import ./rules/plan { Plan }
 import ./rules/record { Record }
 import ./rules/rehearsal { sample_plan }
+import ./rules/saved { Saved }
 import ./rules/steps { Step }
 
 // How each refusal of a seal's number ends.
@@ -16,6 +17,10 @@ pub const not_seals: List<Text> = ["ABC", "000", "A0", "4.2", "A/17", "É17", "A
 
 pub fn saved_text(ceremony: Ceremony) -> Text {
   `{"record":` + json.encode(Record.of(ceremony)) + "}"
+}
+
+pub fn kept_by(tab: BrowserTab) -> Saved {
+  json.decode<Saved>(tab.stored(:unsent, "ceremony") else panic("nothing is saved"))
 }
 
 pub fn open_on(ceremony: Ceremony) -> BrowserTab {
@@ -73,9 +78,15 @@ pub fn report_damage(tab: BrowserTab, object: Str, trouble: Str, note: Str = "")
   tab.click("Put it on the record")
 }
 
-pub fn put_ceremony_away(tab: BrowserTab) {
+// Returns the question that the chair is then asked.
+pub fn ask_to_put_away(tab: BrowserTab) -> ignorable Text {
   tab.click("More")
   tab.click("Put the ceremony away…")
+  tab.texts(css("dialog p")).join(" ")
+}
+
+pub fn put_ceremony_away(tab: BrowserTab) {
+  ask_to_put_away(tab)
   tab.click("It's saved, so remove it")
 }
 

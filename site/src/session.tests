@@ -1,7 +1,9 @@
 import json
 import random
 import test_tabs { BrowserTab, css, role }
-import ./driver { heading, open_at, open_on, report_departure, report_return, sign, sign_and_tick }
+import ./driver {
+  heading, kept_by, open_at, open_on, report_departure, report_return, sign, sign_and_tick,
+}
 import ./rules/ceremony { Ceremony }
 import ./rules/helpers { at_step, go_to, machine, real_plan, report }
 import ./rules/plan { Plan }
@@ -46,7 +48,7 @@ fn expect_untouched(other: Ceremony, deed: Deed, is_heard: Bool) {
   last_press = prepare(tab, deed)
   tab.store(:unsent, "ceremony", driver.saved_text(other), is_heard: is_heard)
   if tab.count(css("button:enabled", text: last_press)) > 0 { tab.click(last_press) }
-  kept = json.decode<Saved>(tab.stored(:unsent, "ceremony") else panic("nothing is saved"))
+  kept = kept_by(tab)
   expect kept.record == Record.of(other)
 }
 
@@ -165,7 +167,7 @@ fn bring_about(tab: BrowserTab, happening: Happening, turn: Int) {
 }
 
 fn shows_what_is_saved(tab: BrowserTab) -> Bool {
-  kept = json.decode<Saved>(tab.stored(:unsent, "ceremony") else panic("nothing is saved"))
+  kept = kept_by(tab)
   record = kept.record else return false
   tab.click("Minutes")
   shown = (tab.texts(css(".transcript h2")), tab.count(css(".events li")))

@@ -51,7 +51,7 @@ pub fn play(take ceremony: Ceremony, edit rng: random.Rng) -> Ceremony {
       else => advance_until(edit ceremony, 200, room => room.phase == :packing)
     }
 
-    if not ceremony.room.is_over() { make_trouble(edit ceremony, edit rng) }
+    if not ceremony.room.is_over() { cause_mishap(edit ceremony, edit rng) }
   }
 
   advance_until(edit ceremony, 200, _ => false)
@@ -93,9 +93,9 @@ pub fn unlucky_ceremony(seed: u32, edition: Edition = latest_edition) -> Ceremon
       0 if ceremony.room.halt != :for_good => report(edit ceremony, :call_off)
       1..=2 if keeper_for(ceremony.room, next_step(ceremony)) is some(keeper) =>
         report(edit ceremony, :left(keeper, rng.below(2) == 0))
-      1..=5 => make_trouble(edit ceremony, edit rng)
-      6..=9 => befall(edit ceremony, :torn, edit rng)
-      else => befall(edit ceremony, Trouble.all[rng.below(Trouble.all.size)], edit rng)
+      1..=5 => cause_mishap(edit ceremony, edit rng)
+      6..=9 => cause_trouble(edit ceremony, :torn, edit rng)
+      else => cause_trouble(edit ceremony, Trouble.all[rng.below(Trouble.all.size)], edit rng)
     }
   }
 
@@ -103,7 +103,8 @@ pub fn unlucky_ceremony(seed: u32, edition: Edition = latest_edition) -> Ceremon
   ceremony
 }
 
-fn befall(edit ceremony: Ceremony, trouble: Trouble, edit rng: random.Rng) {
+// Reports this damage or loss of something, if there's anything that it could happen to.
+fn cause_trouble(edit ceremony: Ceremony, trouble: Trouble, edit rng: random.Rng) {
   open_to_it = ceremony.room.ids().filter(id => may_be_on_record(ceremony.room, id, trouble))
   if rng.choice(open_to_it) is some(id) { report_trouble(edit ceremony, id, trouble) }
 }
@@ -115,7 +116,8 @@ pub fn ceremonies(seed: u32, edition: Edition) -> List<Ceremony> {
   found
 }
 
-fn make_trouble(edit ceremony: Ceremony, edit rng: random.Rng) {
+// Someone comes or goes, a seal is wrong, or a recess or the end is called.
+fn cause_mishap(edit ceremony: Ceremony, edit rng: random.Rng) {
   room = ceremony.room
   person = room.people[rng.below(room.people.size)]
   away = rng.choice(room.people.filter(it => not it.is_present))

@@ -1,6 +1,8 @@
+import ../words/lines { Line, line_for }
+import ../words/outline { outline }
 import ./ceremony { Action, Ceremony, Event, Tick }
 import ./edition { Edition, latest_edition }
-import ./forecast { good_number }
+import ./forecast { forecast, good_number }
 import ./incidents { Report }
 import ./ledger { ItemId }
 import ./plan { Plan }
@@ -82,4 +84,17 @@ pub fn at_step(
 
 pub fn finish(edit ceremony: Ceremony) {
   while not ceremony.room.is_over() { tick(edit ceremony) }
+}
+
+// These three are about the steps that are still to come, if nothing more goes wrong.
+pub fn titles_ahead(ceremony: Ceremony) -> List<Text> {
+  outline(ceremony)[ceremony.steps_done()..].map(heading => heading.title)
+}
+
+pub fn lines_ahead(ceremony: Ceremony) -> List<Line> {
+  forecast(ceremony.room).map(it => line_for(ceremony.plan, it.room, it.cue.step))
+}
+
+pub fn will_say(ceremony: Ceremony, words: Str) -> Bool {
+  lines_ahead(ceremony).any(line => line.speech.contains(words))
 }

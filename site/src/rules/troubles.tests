@@ -1,12 +1,10 @@
-import ../words/lines { Line, line_for }
 import ../words/minutes { outcome }
 import ../words/outline { consequence_of }
 import ./ceremony { Ceremony, Event }
 import ./edition { Edition }
-import ./forecast { forecast }
 import ./helpers {
-  at_step, card_1, card_2, card_3, card_4, card_5, card_6, drive, finish, go_to, machine, report,
-  report_trouble, spare_drive, spare_machine, tick,
+  at_step, card_1, card_2, card_3, card_4, card_5, card_6, drive, finish, go_to, lines_ahead,
+  machine, report, report_trouble, spare_drive, spare_machine, tick, titles_ahead, will_say,
 }
 import ./incidents { Report }
 import ./ledger { Breach }
@@ -28,18 +26,8 @@ fn after(step: Step, id: ItemId, trouble: Trouble) -> Ceremony {
   ceremony
 }
 
-fn lines_ahead(ceremony: Ceremony) -> List<Line> {
-  forecast(ceremony.room).map(it => line_for(ceremony.plan, it.room, it.cue.step))
-}
-
-fn titles(ceremony: Ceremony) -> List<Text> { lines_ahead(ceremony).map(line => line.title) }
-
-fn will_say(ceremony: Ceremony, words: Str) -> Bool {
-  lines_ahead(ceremony).any(line => line.speech.contains(words))
-}
-
 fn count_ahead(ceremony: Ceremony, start: Str) -> Int {
-  titles(ceremony).count(title => title.starts_with(start))
+  titles_ahead(ceremony).count(title => title.starts_with(start))
 }
 
 fn stood_down(ceremony: Ceremony) -> List<Text> {
@@ -50,7 +38,7 @@ fn offered(ceremony: Ceremony, id: ItemId) -> List<Trouble> { troubles_offered(c
 
 test "a card that fails at its writing is replaced, and still counts for its custodian" {
   var ceremony = after(:write_share(card_2), card_2, :failed)
-  expect titles(ceremony)[..14]
+  expect titles_ahead(ceremony)[..14]
     == [
       "Announce: Card 2 doesn't work",
       "Seal Card 2",
@@ -71,7 +59,8 @@ test "a card that fails at its writing is replaced, and still counts for its cus
   expect will_say(ceremony, "Ben Lindqvist, please put the bag with Card 2 in the evidence box")
   go_to(edit ceremony, :write_share(card_5))
   report_trouble(edit ceremony, card_5, :failed)
-  expect titles(ceremony)[5..7] == ["Replace Card 5 with Card 6", "Swear in Elif Demir for Card 6"]
+  expect titles_ahead(ceremony)[5..7]
+    == ["Replace Card 5 with Card 6", "Swear in Elif Demir for Card 6"]
   expect stood_down(ceremony).is_empty()
 }
 
@@ -89,7 +78,7 @@ test "whoever carries off a card that has failed stands down after all" {
 
 test "a machine that fails with a card in it is set aside with its key" {
   var ceremony = after(:withdraw(card_2), machine, :failed)
-  expect titles(ceremony)[..8] == [
+  expect titles_ahead(ceremony)[..8] == [
     "Announce: The Key machine doesn't work",
     "Take Card 2 out",
     "Seal Card 2",
@@ -120,7 +109,7 @@ test "a machine that fails at a call-off's erasing keeps its key, and the call-o
   report(edit ceremony, :call_off)
   go_to(edit ceremony, :erase(machine))
   report_trouble(edit ceremony, machine, :failed)
-  expect titles(ceremony)[1..] == [
+  expect titles_ahead(ceremony)[1..] == [
     "Seal the Key machine",
     "Seal the Boot drive",
     "Quarantine the Key machine",
@@ -135,7 +124,8 @@ test "a machine that fails at the wipe voids the key, and its spare writes every
   var ceremony = after(:wipe, machine, :failed)
   expect count_ahead(ceremony, "Declare the key void") == 1
   expect lines_ahead(ceremony).count(it => it.speech.contains("into the Key machine (spare),")) == 4
-  expect titles(ceremony).filter(it => it.starts_with("Wipe")) == ["Wipe the Key machine (spare)"]
+  expect titles_ahead(ceremony).filter(it => it.starts_with("Wipe"))
+    == ["Wipe the Key machine (spare)"]
 }
 
 test "a damaged bag from the safe is set aside unopened, and the key stands" {
@@ -154,7 +144,7 @@ test "a damaged bag at the read-back has the detour of a wrong seal" {
   report_trouble(edit ceremony, card_1, :damaged)
   expect lines_ahead(ceremony)[1..] == lines_ahead(misread)[1..]
   expect will_say(ceremony, "Amara Okafor, you now stand down")
-  expect titles(ceremony)[4..7]
+  expect titles_ahead(ceremony)[4..7]
     == ["Declare the key void", "Replace Card 1 with Card 5", "Swear in Elif Demir for Card 5"]
 }
 
@@ -162,10 +152,12 @@ test "equipment that's struck after the wipe needs a spare only for another key"
   var ceremony = after(:seal(machine), drive, :failed)
   has_spare = each(true, false)
   if not has_spare { report_trouble(edit ceremony, spare_drive, :damaged) }
-  expect count_ahead(ceremony, "Replace") == 0 and titles(ceremony).last() == "Close the ceremony"
+  expect count_ahead(ceremony, "Replace") == 0
+    and titles_ahead(ceremony).last() == "Close the ceremony"
   go_to(edit ceremony, :close)
   report_trouble(edit ceremony, card_1, :damaged)
-  expect titles(ceremony).has("Replace the Boot drive with the Boot drive (spare)") == has_spare
+  expect titles_ahead(ceremony).has("Replace the Boot drive with the Boot drive (spare)")
+    == has_spare
   expect will_say(ceremony, "There is no spare left for the Boot drive.") == not has_spare
 }
 
@@ -183,14 +175,14 @@ test "a card that's missing stays with its last holder, who stands down" {
   var ceremony = after(:check_seal(card_2), card_1, :missing)
   expect will_say(ceremony, "Amara Okafor was holding it, and now stands down.")
   expect stood_down(ceremony) == ["Amara Okafor"] and count_ahead(ceremony, "Quarantine") == 0
-  expect titles(ceremony)[3..6]
+  expect titles_ahead(ceremony)[3..6]
     == ["Declare the key void", "Replace Card 1 with Card 5", "Swear in Elif Demir for Card 5"]
   expect will_say(ceremony, "Every card that is in use is sealed and accounted for.")
   go_to(edit ceremony, :make_key)
   report(edit ceremony, :left("Amara Okafor", each(false, true)))
   expect offered(ceremony, card_1) == [:found]
   report(edit ceremony, :returned("Amara Okafor"))
-  expect titles(ceremony)[2] == "Make the key"
+  expect titles_ahead(ceremony)[2] == "Make the key"
   finish(edit ceremony)
   expect outcome(ceremony.room)
     == "The ceremony was completed. Card 1 is missing, and was last with Amara Okafor."
@@ -202,7 +194,7 @@ test "one that turns up is put on the table and set aside, and the second key st
   tick(edit ceremony)
   report_trouble(edit ceremony, card_1, :found)
   expect ceremony.room.item(card_1).place == :table
-  expect titles(ceremony)[..9]
+  expect titles_ahead(ceremony)[..9]
     == [
       "Announce: Card 1 has turned up",
       "Seal the Key machine",
@@ -221,7 +213,7 @@ test "what turns up bare is sealed first" {
   expect count_ahead(ceremony, "Seal the Boot drive") == 1 and count_ahead(ceremony, "Quar") == 0
   go_to(edit ceremony, :close)
   report_trouble(edit ceremony, drive, :found)
-  expect titles(ceremony)[1..4]
+  expect titles_ahead(ceremony)[1..4]
     == ["Seal the Boot drive", "Quarantine the Boot drive", "Return to the script"]
 }
 
@@ -241,11 +233,11 @@ test "what's struck can only go missing, and then its holder stands down" {
 test "a spare that's struck isn't replaced, and no longer counts as one" {
   var ceremony = after(:call_roll, card_5, :missing)
   report_trouble(edit ceremony, spare_machine, :damaged)
-  expect titles(ceremony)[2..5]
+  expect titles_ahead(ceremony)[2..5]
     == ["Quarantine the Key machine (spare)", "Return to the script", "Call the roll"]
   go_to(edit ceremony, :write_share(card_2))
   report_trouble(edit ceremony, card_2, :failed)
-  expect titles(ceremony).has("Replace Card 2 with Card 6")
+  expect titles_ahead(ceremony).has("Replace Card 2 with Card 6")
   go_to(edit ceremony, :write_share(card_6))
   report_trouble(edit ceremony, machine, :failed)
   go_to(edit ceremony, :call_off(machine))
@@ -254,7 +246,7 @@ test "a spare that's struck isn't replaced, and no longer counts as one" {
 test "a drive that's missing after the wipe changes nothing else" {
   var ceremony = after(:seal(drive), drive, :missing)
   cards = ceremony.room.ledger.items[card_1..].map(card => card)
-  expect titles(ceremony)[1..] == ["Return to the script", "Close the ceremony"]
+  expect titles_ahead(ceremony)[1..] == ["Return to the script", "Close the ceremony"]
   finish(edit ceremony)
   expect ceremony.room.ledger.items[card_1..] == cards
   expect outcome(ceremony.room)
@@ -266,7 +258,7 @@ test "a machine that goes missing in a recess may hold a void key" {
   report(edit ceremony, :recess)
   go_to(edit ceremony, :adjourn)
   report_trouble(edit ceremony, machine, :missing)
-  expect titles(ceremony)[1..4] == [
+  expect titles_ahead(ceremony)[1..4] == [
     "Take the recess",
     "Declare the key void",
     "Replace the Key machine with the Key machine (spare)",
@@ -283,7 +275,7 @@ const changing_card_1: List<Text> = ["Check the seal on Card 1", "Unseal Card 1"
 
 test "a bag that tears in full view is read and changed, and nothing is struck" {
   var ceremony = after(:check_seal(card_2), card_1, :torn)
-  expect titles(ceremony)[..11]
+  expect titles_ahead(ceremony)[..11]
     == [
       "Announce: The bag with Card 1 tore in full view",
       "Seal the Key machine",
@@ -347,7 +339,7 @@ test "a recess before a torn bag is opened strikes its card, and the chair is wa
     == "The torn bag will count as found damaged, so Card 1 will be struck and Amara Okafor will "
       + "stand down. The key will be void, and every card will have to be written again."
   report(edit ceremony, :recess)
-  expect titles(ceremony)[1] == "Announce that the torn bag with Card 1 counts as damaged"
+  expect titles_ahead(ceremony)[1] == "Announce that the torn bag with Card 1 counts as damaged"
   expect ceremony.room.struck == [card_1] and stood_down(ceremony) == ["Amara Okafor"]
   expect count_ahead(ceremony, "Declare") == 1 and count_ahead(ceremony, "Unseal Card 1") == 0
 }
@@ -356,7 +348,7 @@ test "a recess once it's open only has it sealed" {
   var ceremony = after(:check_seal(card_2), card_1, :torn)
   go_to(edit ceremony, :seal(card_1))
   report(edit ceremony, :recess)
-  expect titles(ceremony)[1..3] == ["Seal Card 1", "Take the recess"]
+  expect titles_ahead(ceremony)[1..3] == ["Seal Card 1", "Take the recess"]
   expect ceremony.room.struck.is_empty()
 }
 
@@ -376,7 +368,7 @@ test "and so does one that's still torn when the spares run out" {
   report_trouble(edit ceremony, card_1, :torn)
   for card in [card_2, card_3] { report_trouble(edit ceremony, card, :missing) }
   expect ceremony.room.torn == if is_still_torn { [card_1] } else { [] }
-  expect titles(ceremony).has("Quarantine Card 1")
+  expect titles_ahead(ceremony).has("Quarantine Card 1")
   go_to(edit ceremony, :call_off(card_3))
   expect ceremony.room.struck_for.get(card_1) == :torn
 }
@@ -384,14 +376,14 @@ test "and so does one that's still torn when the spares run out" {
 test "what's struck is dealt with before a torn bag is opened" {
   var ceremony = after(:check_seal(card_2), card_1, :torn)
   report_trouble(edit ceremony, card_2, :damaged)
-  expect titles(ceremony)[4..9]
+  expect titles_ahead(ceremony)[4..9]
     == ["Quarantine Card 2", "Replace Card 2 with Card 5"] + changing_card_1
 }
 
 test "a torn bag that's left behind isn't handed over, but changed by the deputy" {
   var ceremony = after(:close, card_1, :torn)
   report(edit ceremony, :left("Amara Okafor", false))
-  expect titles(ceremony)[2..]
+  expect titles_ahead(ceremony)[2..]
     == ["Swear in Elif Demir for Card 1"]
       + changing_card_1
       + ["Return to the script", "Check the seal on Card 1", "Close the ceremony"]
@@ -405,7 +397,7 @@ test "even after the wipe, a card can't go home in a torn bag, or in none" {
 }
 
 test "equipment whose bag tears in the safe goes back there in a new one" {
-  expect titles(after(:close, drive, :torn))[1..] == [
+  expect titles_ahead(after(:close, drive, :torn))[1..] == [
     "Check the seal on the Boot drive",
     "Unseal the Boot drive",
     "Seal the Boot drive",

@@ -1,10 +1,9 @@
 import json
 import random
 import test_tabs { css, open_tab }
-import ../driver { allowed, fill_in_plan, not_seals }
+import ../driver { allowed, fill_in_plan, kept_by, not_seals }
 import ../rules/draft { CustodianRow, EquipmentRow }
 import ../rules/helpers { lettered_plan }
-import ../rules/saved { Saved }
 
 with test_tabs
 
@@ -119,7 +118,7 @@ test "a plan keeps each number as it was typed, only tidied" {
   tab.click("Begin the ceremony")
   expect tab.texts(css(".safe .tape"))[..5]
     == ["Seal BB 4658-4614", "Seal 40562", "Seal 40238", "Seal 40674", "Seal 004-1170"]
-  expect json.decode<Saved>(tab.stored(:unsent, "ceremony") else "").record?.plan == plan
+  expect kept_by(tab).record?.plan == plan
 }
 
 test "each of the planner's fields takes letters, refuses what isn't a seal, and says what is" {

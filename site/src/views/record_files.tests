@@ -1,8 +1,8 @@
 import json
 import test_tabs { BrowserTab, css, open_tab, role }
 import ../driver {
-  fill_in, fill_in_plan, heading, open_at, open_on, put_ceremony_away, sign, sign_and_tick,
-  type_new_bag,
+  ask_to_put_away, fill_in, fill_in_plan, heading, kept_by, open_at, open_on, put_ceremony_away,
+  sign, sign_and_tick, type_new_bag,
 }
 import ../rules/draft { CustodianRow, Draft, EquipmentRow }
 import ../rules/helpers {
@@ -11,7 +11,6 @@ import ../rules/helpers {
 }
 import ../rules/old_records
 import ../rules/rehearsal { sample_plan }
-import ../rules/saved { Saved }
 import ../rules/steps { Step }
 
 with test_tabs
@@ -113,8 +112,7 @@ test "a damaged save isn't passed over in silence" {
 // A page isn't told if its download was blocked, or if "Save as" was canceled.
 test "a real ceremony stays in the browser if its file didn't arrive" {
   tab = open_at(:make_key, plan: real_plan)
-  tab.click("More")
-  tab.click("Put the ceremony away…")
+  ask_to_put_away(tab)
   expect tab.downloads().size == 1
   tab.press("escape")
   tab.reload()
@@ -124,8 +122,7 @@ test "a real ceremony stays in the browser if its file didn't arrive" {
 test "a ceremony that has gone on in another tab isn't removed for a file that lacks its steps" {
   tab = open_at(:make_key, plan: real_plan)
   other = open_tab("/")
-  tab.click("More")
-  tab.click("Put the ceremony away…")
+  ask_to_put_away(tab)
   sign_and_tick(other)
   tab.click("It's saved, so remove it")
   expect tab.is_visible("The ceremony has changed in another tab, so it's been kept.")
@@ -171,11 +168,10 @@ test "the question before putting a ceremony away says how many seals that bars 
     (Step.close, 6, "Its 6 broken seals will be barred in this browser for good"),
   )
   tab = open_at(step, plan: real_plan)
-  tab.click("More")
-  tab.click("Put the ceremony away…")
+  ask_to_put_away(tab)
   expect tab.has_text(css("dialog"), warning)
   tab.click("It's saved, so remove it")
-  kept = json.decode<Saved>(tab.stored(:unsent, "ceremony") else panic("nothing is saved"))
+  kept = kept_by(tab)
   expect kept.record is none and kept.barred.size == count
 }
 
@@ -185,8 +181,7 @@ test "a damaged bag's number is counted in that question, and barred" {
   report_trouble(edit ceremony, card_3, :damaged)
   finish(edit ceremony)
   tab = open_on(ceremony)
-  tab.click("More")
-  tab.click("Put the ceremony away…")
+  ask_to_put_away(tab)
   expect tab.has_text(
     css("dialog"),
     " 9 numbers will be barred in this browser for good: 8 broken seals and 1 damaged or missing bag.",
@@ -224,8 +219,7 @@ fn after_wrong_seal(reading: Str) -> BrowserTab {
   finish(edit ceremony)
   tab = open_on(ceremony)
   tab.store(:local, "draft", json.encode(sample_draft()))
-  tab.click("More")
-  tab.click("Put the ceremony away…")
+  ask_to_put_away(tab)
   tab
 }
 
@@ -276,7 +270,7 @@ test "the question counts broken seals, missing bags and a wrong seal's numbers 
   go_to(edit ceremony, :resume)
   report_trouble(edit ceremony, card_6, :missing)
   finish(edit ceremony)
-  expect last_question(open_on(ceremony)).ends_with(
+  expect ask_to_put_away(open_on(ceremony)).ends_with(
     " 14 numbers will be barred in this browser for good: "
       + "11 broken seals, 1 damaged or missing bag and 2 numbers from a wrong seal."
   )
@@ -287,17 +281,10 @@ test "a wrong reading that's also a damaged bag's number is counted as the damag
   var ceremony = at_step(:check_seal(machine), plan: real_plan)
   tick(edit ceremony, number: typed_seal("40238"))
   report_trouble(edit ceremony, drive, :damaged)
-  expect last_question(open_on(ceremony)).ends_with(
+  expect ask_to_put_away(open_on(ceremony)).ends_with(
     " 2 numbers will be barred in this browser for good: "
       + "0 broken seals, 1 damaged or missing bag and 1 number from a wrong seal."
   )
-}
-
-// What the chair is asked before a real ceremony is put away.
-fn last_question(tab: BrowserTab) -> Text {
-  tab.click("More")
-  tab.click("Put the ceremony away…")
-  tab.texts(css("dialog p")).join(" ")
 }
 
 test "a slip that's put right at the second reading bars nothing" {
@@ -310,7 +297,7 @@ test "a slip that's put right at the second reading bars nothing" {
   tab.click("Tick this step")
   expect heading(tab) == "Unseal the Key machine"
   put_ceremony_away(tab)
-  kept = json.decode<Saved>(tab.stored(:unsent, "ceremony") else panic("nothing is saved"))
+  kept = kept_by(tab)
   expect kept.record is none and kept.barred.is_empty()
 }
 

@@ -2,7 +2,7 @@ import ../rules/chance { ceremonies }
 import ../rules/edition { Edition }
 import ../rules/helpers {
   at_step, card_1, card_2, card_3, card_4, card_5, finish, go_to, machine, next_step, real_plan,
-  report, report_trouble, tick,
+  report, report_trouble, tick, titles_ahead, will_say,
 }
 import ../rules/observer { observe }
 import ../rules/plan { Plan }
@@ -47,10 +47,6 @@ test "before any mishap, the chair is warned of just what comes of it" (
   }
 }
 
-fn titles_ahead(ceremony: Ceremony) -> List<Text> {
-  outline(ceremony)[ceremony.steps_done()..].map(heading => heading.title)
-}
-
 test "a void key is erased before the next one is made, and the closing wipe still comes" {
   var ceremony = at_step(:check_seal(card_2))
   report(edit ceremony, :left("Amara Okafor", true))
@@ -89,10 +85,6 @@ test "a ceremony that's called off erases its key before the machine goes in the
   ]
 }
 
-fn all_speech(ceremony: Ceremony) -> Text {
-  forecast(ceremony.room).map(it => line_for(ceremony.plan, it.room, it.cue.step).speech).join(" ")
-}
-
 // The first few custodians leave with their written cards, and the rehearsal has two spares.
 fn after_walkout(count: Int) -> Ceremony {
   var ceremony = at_step(:check_seal(card_4))
@@ -110,7 +102,7 @@ test "with too few spares, the call-off begins at once, and the chair says why" 
     "Put the Boot drive in the safe",
     "Call the ceremony off",
   ]
-  expect all_speech(ceremony).contains("There are too few spares for all that must be replaced.")
+  expect will_say(ceremony, "There are too few spares for all that must be replaced.")
 }
 
 test "with just enough, both are brought in" {
@@ -147,8 +139,7 @@ test "the cards that voiding the key would strike need spares too" {
     "Put the Boot drive in the safe",
     "Call the ceremony off",
   ]
-  said = all_speech(ceremony)
-  expect said.contains("too few spares") and not said.contains("We will make a new key")
+  expect will_say(ceremony, "too few spares") and not will_say(ceremony, "We will make a new key")
 }
 
 test "a card that comes back before the last step may leave enough, and then a new key is made" {
@@ -166,7 +157,7 @@ test "a card that comes back before the last step may leave enough, and then a n
 test "with no spare at all, the chair still says which card has none" {
   var ceremony = Ceremony(Plan { ..sample_plan, card_seals: sample_plan.card_seals[..4] })
   report_trouble(edit ceremony, card_3, :damaged)
-  expect all_speech(ceremony).contains("There is no spare left for Card 3. Everything")
+  expect will_say(ceremony, "There is no spare left for Card 3. Everything")
 }
 
 fn last_words(ceremony: Ceremony) -> Text {
