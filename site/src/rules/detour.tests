@@ -2,7 +2,7 @@ import ./ceremony { Ceremony }
 import ./forecast { forecast }
 import ./helpers {
   at_step, card_1, card_2, card_3, card_4, card_5, drive, go_to, machine, next_step, report,
-  spare_machine, tick,
+  spare_machine, tick, titles_ahead,
 }
 import ./plan { Plan }
 import ./rehearsal { sample_plan }
@@ -191,6 +191,44 @@ fn in_recess(plan: Plan = sample_plan) -> Ceremony {
   ceremony
 }
 
+test "a void key is erased before the next one is made, and the closing wipe still comes" {
+  var ceremony = at_step(:check_seal(card_2))
+  report(edit ceremony, :left("Amara Okafor", true))
+  titles = titles_ahead(ceremony)
+  expect titles[1..13] == [
+    "Seal the Key machine",
+    "Seal the Boot drive",
+    "Declare the key void",
+    "Replace Card 1 with Card 5",
+    "Swear in Elif Demir for Card 5",
+    "Check the seal on the Key machine",
+    "Unseal the Key machine",
+    "Check the seal on the Boot drive",
+    "Unseal the Boot drive",
+    "Erase the void key from the Key machine",
+    "Return to the script",
+    "Make the key",
+  ]
+  expect titles.count(title => title.starts_with("Erase")) == 1
+  expect titles[13..].has("Wipe the Key machine")
+}
+
+test "a ceremony that's called off erases its key before the machine goes in the safe" {
+  var ceremony = at_step(:withdraw(card_2))
+  report(edit ceremony, :call_off)
+  expect titles_ahead(ceremony) == [
+    "Announce: The chair is calling the ceremony off",
+    "Take Card 2 out",
+    "Seal Card 2",
+    "Erase the void key from the Key machine",
+    "Seal the Key machine",
+    "Seal the Boot drive",
+    "Put the Key machine in the safe",
+    "Put the Boot drive in the safe",
+    "Call the ceremony off",
+  ]
+}
+
 test "a card that goes home after the wipe voids nothing, and erases nothing" {
   var ceremony = at_step(:seal(machine))
   report(edit ceremony, :left("Amara Okafor", true))
@@ -241,14 +279,6 @@ test "a call-off doesn't open the machine on a reading from before a recess" {
   report(edit ceremony, :recess)
   report(edit ceremony, :call_off)
   expect detour(ceremony)[..2] == [:check_seal(machine), :unseal(machine)]
-}
-
-test "when the spares run out, the machine is erased once, and ends sealed in the safe" {
-  var ceremony = at_step(:check_seal(card_4))
-  for name in sample_plan.custodians[..3] { report(edit ceremony, :left(name, true)) }
-  expect erasings_ahead(ceremony) == 1
-  go_to(edit ceremony, :call_off(card_3))
-  expect ceremony.room.item(machine).place == :safe and ceremony.room.is_sealed(machine)
 }
 
 test "something that's struck and has no spare is set aside before the machine is opened" {

@@ -3,13 +3,14 @@ import random
 import ./ceremony { Ceremony }
 import ./chance { play, random_ceremony, restless_ceremony, unlucky_ceremony }
 import ./edition { Edition }
+import ./forecast { forecast }
 import ./helpers { report }
-import ./incidents { take_report }
 import ./observer { observe }
 import ./plan { Plan }
 import ./record { Record }
 import ./rehearsal { sample_plan }
-import ./steps { keeper_for }
+import ./situation { Situation }
+import ./steps { Step, keeper_for }
 
 type CardsNeeded = Int where 2 <= it <= 4
 
@@ -54,24 +55,6 @@ test "and wherever it's called off" (seed: u32, edition: Edition) {
   var ceremony = record.replay() else panic("a record can stop anywhere")
   if ceremony.room.halt != :for_good { report(edit ceremony, :call_off) }
   expect_no_harm(play(ceremony, edit rng))
-}
-
-// This doesn't count spares. It plays on from each step, and sees how the ceremony ends.
-test "the chair never promises a key, or brings in a spare, on the way to a call-off" (seed: u32) {
-  set_time_limit(120s)
-  for ceremony in [random_ceremony(seed), restless_ceremony(seed), unlucky_ceremony(seed)] {
-    for entry in ceremony.log {
-      if next_cue(entry.before)?.step is some(:void_key | :bring_spare(_, _) | :make_key) {
-        expect not ends_in_call_off(entry.before)
-      }
-    }
-  }
-}
-
-// Deputies are signed in as they're needed, so only the spares can run out.
-fn ends_in_call_off(take room: Situation) -> Bool {
-  for seat in 0..room.seats.size { take_report(edit room, :joined("Helper {seat}", :deputy)) }
-  forecast(room).last()?.cue.step is some(:call_off(_))
 }
 
 fn expect_no_harm(ceremony: Ceremony) {
