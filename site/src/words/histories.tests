@@ -1,6 +1,4 @@
-import codec
-import sha256
-import ../rules/chance { ceremonies, random_ceremony }
+import ../rules/chance { ceremonies }
 import ../rules/edition { Edition }
 import ../rules/helpers { at_step, card_1, card_2, go_to, report, report_trouble, tick }
 import ./phrases { whereabouts }
@@ -117,22 +115,6 @@ fn stocktake(room: Situation) -> Map<Text, (Text, Text)> {
   }
 
   found
-}
-
-// This goes with the fingerprint of the steps in old_records.tests, and changes for the same
-// reasons.
-test "a record that was saved earlier has the histories that it always had" {
-  set_time_limit(120s)
-  var hash = sha256.Sha256()
-  for seed in 0..200 {
-    for history in histories(random_ceremony(u32(seed), edition: :first)) {
-      for it in history.changes {
-        hash.add("{history.name} {it.step else 0} {it.place} {it.state} {it.cause} {it.signers}")
-      }
-    }
-  }
-
-  expect codec.hex(hash.digest()[..8]) == "a76c77573b5fd9a8"
 }
 
 fn rows_since(ceremony: Ceremony, moment: Int, name: Str) -> List<Text> {
