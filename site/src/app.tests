@@ -13,7 +13,7 @@ test "a ceremony fits a phone" {
   }
 }
 
-test "and so does one with the widest of numbers" {
+test "a ceremony with the widest of numbers fits a phone" {
   set_time_limit(120s)
   widest = "WWWWWWWWWWWWWWW8"
   var plan = lettered_plan()

@@ -115,7 +115,7 @@ test "steps that couldn't be saved bring a warning, until they have been" {
   expect heading(tab) == "Seal Card 1" and not warns(tab)
 }
 
-test "a report that couldn't be saved brings the warning too, and is saved with the next" {
+test "a report that couldn't be saved brings a warning, and is saved with the next" {
   set_time_limit(120s)
   tab = open_at(:make_key, plan: real_plan)
   tab.click(prepare(tab, :report))

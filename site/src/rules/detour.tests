@@ -17,7 +17,7 @@ fn detour(ceremony: Ceremony) -> List<Step> {
   ahead.map(it => it.cue.step).filter(step => step is not :announce(_))
 }
 
-test "a custodian leaves while their card is in the machine" {
+test "if a custodian leaves while their card is in the machine, it's sealed and a deputy takes it" {
   var ceremony = at_step(:withdraw(card_2))
   report(edit ceremony, :left("Ben Lindqvist", false))
   expect detour(ceremony) == [
@@ -27,7 +27,7 @@ test "a custodian leaves while their card is in the machine" {
   ]
 }
 
-test "the machine's seal is wrong, and then so is its spare's" {
+test "a wrong seal on the machine brings in its spare, and one on the spare ends the ceremony" {
   var ceremony = at_step(:check_seal(machine))
   tick(edit ceremony, number: Seal(1))
   expect detour(ceremony) == [
@@ -122,7 +122,7 @@ test "after a recess that follows the wipe, every card's seal is read again" {
   ]
 }
 
-test "a card that has gone home misses that reading, unless it comes back" {
+test "a card that has gone home misses the reading after a recess, unless it comes back" {
   var ceremony = at_step(:close)
   report(edit ceremony, :left("Ben Lindqvist", true))
   report(edit ceremony, :recess)
@@ -265,7 +265,7 @@ test "a call-off opens the machine's bag to erase it, and no other" {
   expect [machine, drive].map(id => ceremony.room.item(id).seal) == [Seal(70004), Seal(70003)]
 }
 
-test "if the machine's seal is wrong then, it's set aside, and the call-off goes on" {
+test "if the machine's seal is wrong in a call-off, it's set aside, and the call-off goes on" {
   var ceremony = in_recess()
   report(edit ceremony, :call_off)
   go_to(edit ceremony, :check_seal(machine))
@@ -312,7 +312,7 @@ test "each deputy hears the seal read before taking a bag that was read to someo
   }
 }
 
-test "so does a custodian who's sworn in again for a bag that they once heard read" {
+test "a custodian who's sworn in again hears the seal read, even if they once heard it before" {
   var ceremony = at_step(:unseal(card_1))
   report(edit ceremony, :left("Amara Okafor", false))
   go_to(edit ceremony, :appoint(card_1, "Elif Demir"))

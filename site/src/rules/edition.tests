@@ -36,7 +36,7 @@ fn whereabouts(ceremony: Ceremony) -> List<Text> {
   })
 }
 
-test "an old record of a smooth ceremony" {
+test "an old record of a smooth ceremony opens with everything where it was" {
   ceremony = opened(old_records.smooth)
   expect ceremony.room.phase == :closed and ceremony.steps_done() == 31
   expect ceremony.plan.title == "Élection du conseil" and not ceremony.plan.is_rehearsal
@@ -48,7 +48,7 @@ test "an old record of a smooth ceremony" {
   ]
 }
 
-test "an old record with two wrong seals, two recesses and a second key" {
+test "an old record with two wrong seals, two recesses and a second key still opens" {
   ceremony = opened(old_records.eventful)
   expect ceremony.room.phase == :closed and ceremony.log.size == 117
   expect whereabouts(ceremony) == [
@@ -59,7 +59,7 @@ test "an old record with two wrong seals, two recesses and a second key" {
   expect ceremony.room.item(4).handlers == ["Bo", "Di", "Ann", "Cy"]
 }
 
-test "old records of ceremonies that were called off" {
+test "old records of ceremonies that were called off open with the seals that they broke" {
   (saved, is_rehearsal, broken) = each(
     (old_records.no_spare, false, [10][..]),
     (old_records.called_off, true, [10, 999_999_999_999, 21][..]),
@@ -78,7 +78,7 @@ test "an old record that stops in a detour can be carried on to the end" {
   expect ceremony.room.seats.map(seat => seat.custodian) == ["Eve", "Bo", "Cy"]
 }
 
-test "an old record that was called off just before the wipe" {
+test "an old record that was called off just before the wipe has no erasing" {
   ceremony = opened(old_records.unwiped)
   expect ceremony.room.phase == :called_off
   expect steps_of(ceremony)[31..] == [
@@ -94,13 +94,13 @@ test "an old record that stops before its second key goes on by the script that 
   expect ceremony.room.phase == :closed and ceremony.steps_done() == 23 + 31
 }
 
-test "a record in which a key is erased after a void, and another in a call-off" {
+test "a record in which one key is erased after a void, and another in a call-off, still opens" {
   ceremony = opened(old_records.erased_twice)
   expect ceremony.room.edition == :second and ceremony.room.phase == :called_off
   expect steps_of(ceremony).count(step => step == :erase(machine)) == 2
 }
 
-test "a record with every kind of damage and loss" {
+test "a record with every kind of damage and loss still opens" {
   ceremony = opened(old_records.damage_and_loss)
   expect ceremony.room.phase == :closed and ceremony.room.missing.is_empty()
   expect ceremony.room.struck_for.values() == [:failed, :missing, :damaged, :torn]
@@ -116,7 +116,7 @@ test "a record in which a bag tore in full view just after a recess still has it
   expect steps_of(ceremony).count(step => step == :make_key) == 1
 }
 
-test "a record whose seals have letters, zeros and dashes" {
+test "a record whose seals have letters, zeros and dashes keeps their spelling" {
   ceremony = opened(old_records.lettered)
   expect ceremony.room.phase == :closed and ceremony.room.struck == [machine]
   expect whereabouts(ceremony)[machine] == "Key machine: evidence, BB 4658-4614"
@@ -132,7 +132,7 @@ test "a record that has brought in one of too few spares goes on to bring in the
   expect steps_of(ceremony).last() == :call_off(card_3)
 }
 
-test "a record that was called off as soon as its spares were too few" {
+test "a record that was called off as soon as its spares were too few still opens" {
   ceremony = opened(old_records.spares_counted)
   expect ceremony.room.edition == :third and ceremony.room.phase == :called_off
   expect not steps_of(ceremony).any(step => step is :void_key | :bring_spare(_, _))

@@ -13,7 +13,7 @@ test "nobody has two roles, however their name is typed" {
   ]
 }
 
-test "it takes from two cards to all of them, and from one witness to all of them" {
+test "a plan needs from two cards to all of them, and from one witness to all of them" {
   n = each(-1..=6)
   expect Plan { ..sample_plan, threshold: n }.problems().is_empty() == (2 <= n <= 4)
   expect Plan { ..sample_plan, witnesses_needed: n }.problems().is_empty() == (1 <= n <= 3)
@@ -83,7 +83,7 @@ test "nothing that leaves no mark makes a name, or a new person out of an old on
   }
 }
 
-test "nor does the form that a keyboard gives a letter, an apostrophe or a hyphen" {
+test "the form that a keyboard gives a letter, an apostrophe or a hyphen makes no new person" {
   (apostrophe, hyphen) = (each("'", "’", "‘", "ʼ"), each("-", "\u{2010}", "\u{2011}", "–"))
   first = each("Sofia", "Soﬁa", "Ｓｏｆｉａ")
   expect_one_person("Sofia O'Neil-Hart", "{first} O{apostrophe}Neil{hyphen}Hart")

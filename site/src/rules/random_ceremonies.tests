@@ -28,17 +28,23 @@ test "whatever goes wrong, the script reaches a safe end" (
   )
 }
 
-test "and so it does for any cast, equipment and spares" (seed: u32, edition: Edition) {
+test "the script reaches a safe end for any cast, equipment and spares" (
+  seed: u32,
+  edition: Edition,
+) {
   set_time_limit(120s)
   expect_no_harm(random_ceremony(seed, edition: edition))
 }
 
-test "and however often its cards change hands" (seed: u32, edition: Edition) {
+test "the script reaches a safe end however often the cards change hands" (
+  seed: u32,
+  edition: Edition,
+) {
   set_time_limit(120s)
   expect_no_harm(restless_ceremony(seed, edition: edition))
 }
 
-test "and whatever tears, fails or goes missing" (seed: u32) {
+test "the script reaches a safe end whatever tears, fails or goes missing" (seed: u32) {
   set_time_limit(120s)
   edition = each(Edition.second, Edition.third)
   for more in 0..5 {
@@ -47,7 +53,7 @@ test "and whatever tears, fails or goes missing" (seed: u32) {
 }
 
 // Few random ceremonies are called off by the chair, and fewer have a mishap after that.
-test "and wherever it's called off" (seed: u32, edition: Edition) {
+test "the script reaches a safe end wherever it's called off" (seed: u32, edition: Edition) {
   set_time_limit(120s)
   var rng = random.new(seed)
   var record = Record.of(random_ceremony(seed, edition: edition))

@@ -37,7 +37,7 @@ test "a barred number only stops a real ceremony's new bag" {
     == (is_rehearsal or number == Seal(801))
 }
 
-test "and it does so however either is spelled" {
+test "a barred number stops a new bag, however either is spelled" {
   (typed, is_barred) = each(("0 800", true), ("ab1", true), ("A800", false), ("AB01", false))
   record = record_at_sealing(real_plan)
   var saved = json.decode<Saved>(`{"retired":[800,"A-B 1"]}`)

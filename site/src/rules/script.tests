@@ -14,7 +14,7 @@ const smallest = Plan {
   card_seals: numbered([11, 12]),
 }
 
-test "the script when nothing goes wrong" {
+test "with nothing going wrong, each card is opened, written and sealed in turn, and read back" {
   expect forecast(Situation(smallest)).map(it => it.cue.step) == [
     :open, :call_roll, :check_seal(0), :unseal(0), :make_key,
     :check_seal(1), :unseal(1), :write_share(1), :withdraw(1), :seal(1),
@@ -23,7 +23,7 @@ test "the script when nothing goes wrong" {
   ]
 }
 
-test "it ends with the machine in the safe and a card with each custodian, all newly sealed" {
+test "the script ends with the machine in the safe and each card with its custodian, in new bags" {
   ahead = forecast(Situation(smallest))
   ledger = ahead[ahead.size - 1].room.ledger
   expect ledger.items.map(item => item.place) == [:safe, :held_by("Ann"), :held_by("Bo")]

@@ -35,7 +35,7 @@ table Keystroke | typed: Str | shown: Str {
   dash          | "-"        | "-"
 }
 
-// The ticket's words, a keystroke at a time.
+// The README's rules for a number, a keystroke at a time.
 test "whatever is typed is tidied, and known by its letters and digits" (keys: List<Keystroke>) {
   var printed = "", marks = List<Keystroke>(), is_spaced = false
   for key in keys {

@@ -43,7 +43,7 @@ test "when the spares run out, the machine is erased once, and ends sealed in th
   expect ceremony.room.item(machine).place == :safe and ceremony.room.is_sealed(machine)
 }
 
-test "with just enough, both are brought in" {
+test "with just enough spares, both are brought in" {
   titles = titles_ahead(after_walkout(2))
   expect titles[2..7] == [
     "Seal the Key machine",
@@ -80,7 +80,7 @@ test "the cards that voiding the key would strike need spares too" {
   expect will_say(ceremony, "too few spares") and not will_say(ceremony, "We will make a new key")
 }
 
-test "a card that comes back before the last step may leave enough, and then a new key is made" {
+test "a card that comes back before a call-off's last step may leave enough spares for a new key" {
   var ceremony = after_going_home()
   report(edit ceremony, :left("Dara Murphy", false))
   go_to(edit ceremony, each(Step.quarantine(card_3), Step.call_off(card_3)))

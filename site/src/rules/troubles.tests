@@ -70,7 +70,7 @@ test "a card that fails once it's written voids the key, and nobody stands down"
   expect count_ahead(ceremony, "Write") == 4 and count_ahead(ceremony, "Swear") == 0
 }
 
-test "whoever carries off a card that has failed stands down after all" {
+test "whoever carries off a card that has failed stands down" {
   var ceremony = after(:write_share(card_2), card_2, :failed)
   report(edit ceremony, :left("Ben Lindqvist", true))
   expect stood_down(ceremony) == ["Ben Lindqvist"] and ceremony.room.struck == [card_2]
@@ -94,7 +94,7 @@ test "a machine that fails with a card in it is set aside with its key" {
     == "The ceremony was completed. The Key machine in the evidence box may still hold a void key."
 }
 
-test "a drive that fails voids the key too, which is erased once" {
+test "a drive that fails voids the key, which is erased once" {
   ceremony = after(:withdraw(card_2), drive, :failed)
   expect count_ahead(ceremony, "Declare the key void") == 1
   expect count_ahead(ceremony, "Erase the void key from the Key machine") == 1
@@ -188,7 +188,7 @@ test "a card that's missing stays with its last holder, who stands down" {
     == "The ceremony was completed. Card 1 is missing, and was last with Amara Okafor."
 }
 
-test "one that turns up is put on the table and set aside, and the second key stands" {
+test "a missing card that turns up is put on the table and set aside, and the second key stands" {
   var ceremony = after(:check_seal(card_2), card_1, :missing)
   go_to(edit ceremony, :make_key)
   tick(edit ceremony)
@@ -344,7 +344,7 @@ test "a recess before a torn bag is opened strikes its card, and the chair is wa
   expect count_ahead(ceremony, "Declare") == 1 and count_ahead(ceremony, "Unseal Card 1") == 0
 }
 
-test "a recess once it's open only has it sealed" {
+test "a recess once a torn bag is open only has its card sealed" {
   var ceremony = after(:check_seal(card_2), card_1, :torn)
   go_to(edit ceremony, :seal(card_1))
   report(edit ceremony, :recess)
@@ -360,7 +360,7 @@ test "a bag that tears once a recess or a call-off is under way counts as damage
   expect ceremony.room.struck == [card_2] and count_ahead(ceremony, "Unseal Card 2") == 0
 }
 
-test "and so does one that's still torn when the spares run out" {
+test "a bag that's still torn when the spares run out counts as damaged" {
   // The second edition only finds that out once it has brought them in.
   (edition, is_still_torn) = each((Edition.second, true), (Edition.third, false))
   var ceremony = at_step(:check_seal(card_4), edition: edition)

@@ -127,7 +127,7 @@ test "a failure is previewed, announced, and noted in the minutes" {
     == ["Card 2", "In the evidence box", "70002", "It didn't work"]
 }
 
-test "only what applies is offered, and a choice doesn't carry over to another object" {
+test "only the troubles that apply are offered, and a choice doesn't carry over to another object" {
   set_time_limit(120s)
   tab = open_at(:withdraw(card_2))
   tab.click("Damage or loss")
@@ -215,7 +215,7 @@ test "a report that another tab has overtaken can't be made" {
   expect tab.is_disabled("Put it on the record")
 }
 
-test "an unfinished record gets the button, unless it follows the first edition" {
+test "an unfinished record can report damage or loss, unless it follows the first edition" {
   (saved, has_button) = each((old_records.erased_twice, true), (old_records.second_key, false))
   var record = json.decode<Record>(saved)
   record.events.truncate(20)

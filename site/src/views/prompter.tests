@@ -18,7 +18,7 @@ test "a step waits for its witnesses, and their word doesn't carry over to the n
   expect heading(tab) == "Call the roll" and tab.is_disabled("Tick this step")
 }
 
-test "a step about a card waits for its custodian too" {
+test "a step about a card waits for its custodian as well as the witnesses" {
   tab = open_at(:check_seal(card_1))
   expect tab.texts(css(".signers b")) == ["Amara Okafor", "Grace Tan", "Hugo Silva", "Ines Moreau"]
   sign(tab)

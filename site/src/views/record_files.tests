@@ -175,7 +175,7 @@ test "the question before putting a ceremony away says how many seals that bars 
   expect kept.record is none and kept.barred.size == count
 }
 
-test "a damaged bag's number is counted in that question, and barred" {
+test "putting a ceremony away counts a damaged bag's number, and bars it" {
   set_time_limit(120s)
   var ceremony = at_step(:check_seal(card_3), plan: real_plan)
   report_trouble(edit ceremony, card_3, :damaged)
@@ -263,7 +263,7 @@ test "a wrong reading that's another bag's number is barred, and counted once" {
   expect tab.value("Seal on spare card 2") == left
 }
 
-test "the question counts broken seals, missing bags and a wrong seal's numbers apart" {
+test "putting a ceremony away counts broken seals, missing bags and wrong seals apart" {
   set_time_limit(120s)
   var ceremony = at_step(:check_seal(card_2), plan: real_plan)
   tick(edit ceremony, number: typed_seal("99999"))

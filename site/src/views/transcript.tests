@@ -13,7 +13,7 @@ import ../rules/steps { Step }
 
 with test_tabs
 
-test "the end of a smooth ceremony" {
+test "a smooth ceremony ends with its counts, and with minutes that attest each step" {
   tab = open_at(:close)
   sign_and_tick(tab)
   expect tab.is_visible("The ceremony is closed") and not tab.is_visible("Someone left")
@@ -29,7 +29,7 @@ test "the end of a smooth ceremony" {
     == "The new bag is 70001. Confirmed by Amara Okafor, Grace Tan and Hugo Silva."
 }
 
-test "the minutes of one that was called off have its mishaps, and every history" {
+test "the minutes of a ceremony that was called off have its mishaps, and every history" {
   var ceremony = at_step(:seal(card_1))
   report(edit ceremony, :call_off)
   go_to(edit ceremony, :call_off(none))
@@ -174,7 +174,7 @@ test "a table before the signatures has each object's place and seal, and why it
   ]
 }
 
-test "that table has every row, however far down the page it is" {
+test "the minutes' table of objects has every row, however far down the page it is" {
   set_time_limit(120s)
   card_seals = List.filled_by(120, index => Seal(index + 1))
   tab = open_at(:close, plan: Plan { ..sample_plan, card_seals })

@@ -9,7 +9,7 @@ fn said_of(broken: Size, bags: Size, wrong: Size) -> Text {
   })
 }
 
-test "broken seals alone have a sentence of their own" {
+test "if only broken seals are barred, the chair is told so with no total" {
   expect said_of(0, 0, 0) == "It has no broken seals, so none will be barred in this browser."
   expect said_of(1, 0, 0)
     == "Its 1 broken seal {for_good}, so no other ceremony here can use the same number."
@@ -17,7 +17,7 @@ test "broken seals alone have a sentence of their own" {
     == "Its 2 broken seals {for_good}, so no other ceremony here can use the same numbers."
 }
 
-test "any other kind of barred number brings a total, and a count of each kind that there is" {
+test "if more than broken seals are barred, the chair is given a total and a count of each kind" {
   expect said_of(0, 1, 0) == "1 number {for_good}: 0 broken seals and 1 damaged or missing bag."
   expect said_of(1, 0, 1) == "2 numbers {for_good}: 1 broken seal and 1 number from a wrong seal."
   expect said_of(1000, 2, 3)

@@ -82,7 +82,7 @@ test "a card that was carried off with no bag isn't said to be sealed" {
   expect minuted(ceremony, "Wipe the Key machine") == at_wipe
 }
 
-test "nor is one that was carried off in its bag said to be accounted for" {
+test "a card that was carried off in its bag isn't said to be accounted for" {
   var ceremony = at_step(:check_seal(card_3))
   report(edit ceremony, :left("Amara Okafor", true))
   expect speech_at(edit ceremony, :wipe).starts_with(cards_in_use)
@@ -95,7 +95,7 @@ test "a call-off doesn't say that a torn bag is under seal" {
   expect speech_at(edit ceremony, :call_off(none)).starts_with("{all_but_struck}. Any key")
 }
 
-test "nor is a torn bag that waits for a deputy said to stay sealed" {
+test "a torn bag that waits for a deputy isn't said to stay sealed" {
   var ceremony =
     at_step(:check_seal(card_2), plan: Plan { ..sample_plan, deputies: [], threshold: 2 })
   is_torn = each(true, false)
