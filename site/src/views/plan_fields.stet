@@ -2,6 +2,7 @@
 import icons { Icon }
 import ../rules/draft { CustodianRow, EquipmentRow }
 import ../rules/plan { card_name }
+import ./seal_input { SealInput }
 
 pub view Custodians(edit rows: List<CustodianRow>) {
   <div class="rows" tabindex="-1">
@@ -61,20 +62,6 @@ pub view Count(label: Str, least: Int, most: Int, edit count: Int) {
     <select value={edit @count}>
       for n in least..=max(most, @count) { <option value="{n}">"{n} of {most}"</option> }
     </select>
-  </label>
-}
-
-view SealInput(label: Str, edit text: Text) {
-  <label class="seal">
-    {label}
-    <input
-      class="digits"
-      autocapitalize="characters"
-      autocomplete="off"
-      autocorrect="off"
-      spellcheck="false"
-      value={edit @text}
-    />
   </label>
 }
 

@@ -3,6 +3,7 @@ import icons { Icon }
 import ../rules/ceremony { Ceremony }
 import ../rules/seals { Seal, is_same_seal, read_seal, what_is_allowed }
 import ../rules/steps { Step }
+import ./seal_input { SealInput }
 
 // A new bag's number is typed twice, since a slip would later pass for tampering.
 pub data Typed { number: Text = "", read_back: Text = "" }
@@ -43,29 +44,15 @@ pub fn Typed.problem(self, ceremony: Ceremony, barred: [Seal], step: Step) -> Te
 pub view SealFields(ceremony: Ceremony, step: Step, edit typed: Typed) {
   match step {
     :check_seal(id) => <div class="fields">
-      <SealField label="Number on the bag" text={edit @typed.number}/>
+      <SealInput label="Number on the bag" text={edit @typed.number}/>
       if is_same_seal(read_seal(@typed.number), ceremony.room.item(id).seal) {
         <p class="match"><Icon name={icons.shield_check}/>"Matches the record"</p>
       }
     </div>
     :seal(_) => <div class="fields">
-      <SealField label="Number on the new bag" text={edit @typed.number}/>
-      <SealField label="As it's read back" text={edit @typed.read_back}/>
+      <SealInput label="Number on the new bag" text={edit @typed.number}/>
+      <SealInput label="As it's read back" text={edit @typed.read_back}/>
     </div>
     else => {}
   }
-}
-
-view SealField(label: Str, edit text: Text) {
-  <label>
-    {label}
-    <input
-      class="digits"
-      autocapitalize="characters"
-      autocomplete="off"
-      autocorrect="off"
-      spellcheck="false"
-      value={edit @text}
-    />
-  </label>
 }
