@@ -2,13 +2,13 @@
 // from that, so a reload or a second tab shows just the same.
 import storage
 import ./rules/ceremony { Action, Ceremony, Event }
-import ./rules/draft { Draft }
 import ./rules/record { Record }
 import ./rules/saved { Saved }
+import ./saved_draft { saved_draft }
 
 // What's in the `unsent` area outlives a browser that crashes.
 live saved = storage.slot("ceremony", Saved(), area: :unsent)
-live saved_draft = storage.slot("draft", Draft {})
+live draft = saved_draft()
 
 pub live ceremony: Ceremony? = @saved.value.record?.replay()
 
@@ -27,8 +27,7 @@ pub fn open(record: Record) { @saved.change(it => it.open(record)) }
 // Returns false, and changes nothing, if what's saved is no longer this record.
 pub fn forget(record: Record) -> Bool {
   if not @saved.change(it => it.forget(record)) { return false }
-  numbers = copy @barred
-  @saved_draft.change(it => it.blank_barred(numbers))
+  @draft.blank_barred(@barred)
   true
 }
 

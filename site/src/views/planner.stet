@@ -1,14 +1,14 @@
 import icons { Icon }
-import storage
 import ../rules/draft { Draft, Verdict }
 import ../rules/plan { Plan }
 import ../rules/record { Record }
+import ../saved_draft { saved_draft }
 import ../session
 import ./plan_fields { Count, Custodians, EquipmentList, Rows }
 
 pub view Planner(on.back) {
   // The fields are tied to a copy, which has to follow other tabs or it would save over their work.
-  live saved = storage.slot("draft", Draft {}, on.outside_change: catch_up())
+  live saved = saved_draft(on.outside_change: catch_up())
   var draft: Draft = @saved.value
 
   fn catch_up() { @draft = @saved.value }
