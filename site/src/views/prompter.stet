@@ -8,7 +8,7 @@ import ../rules/script { Cue }
 import ../rules/seals { is_same_seal, read_seal }
 import ../session
 import ../words/lines { line_for }
-import ../words/phrases { left_to_right }
+import ./direction { left_to_right }
 import ./preview { DetourPreview }
 import ./seal_fields { SealFields, Typed }
 import ./signers { Signers, waiting_for }

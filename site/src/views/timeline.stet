@@ -6,7 +6,8 @@ import ../rules/script { Part }
 import ../rules/stays { Mark, Stay }
 import ../words/histories { item_stays, sealing }
 import ../words/minutes { minutes }
-import ../words/phrases { left_to_right, whereabouts }
+import ../words/phrases { whereabouts }
+import ./direction { left_to_right }
 
 table Shade | label: Str {
   safe      | "Safe"

@@ -6,8 +6,9 @@ import ../rules/ceremony { Ceremony }
 import ../rules/situation { Situation }
 import ../words/histories { histories }
 import ../words/minutes { Minute, inventory, minutes, outcome }
-import ../words/phrases { left_to_right, listed, standing }
+import ../words/phrases { listed, standing }
 import ./custody { HistoryTable }
+import ./direction { left_to_right }
 
 pub view Transcript(ceremony: Ceremony) {
   var has_histories = false

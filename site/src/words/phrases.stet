@@ -19,18 +19,6 @@ pub fn the_at_start(item: Item) -> Text {
   if item.is_card { item.name } else { "The {item.name}" }
 }
 
-// A pasted name may have an invisible mark that turns all that follows it right to left. Show a
-// sentence through this if a bag's number may come after a name. It also needs an English word just
-// before the number, as in "bag 004-1170", or else the number goes in a <bdi>.
-pub fn left_to_right(sentence: Str) -> Text {
-  var shown = ""
-  for c in sentence.chars {
-    if c is not '\u{202b}' | '\u{202e}' | '\u{2067}' | '\u{2068}' { shown.push_char(c) }
-  }
-
-  shown
-}
-
 pub fn whereabouts(place: Place, items: [Item]) -> Text {
   match place {
     :safe => "In the safe"
