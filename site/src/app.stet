@@ -4,7 +4,7 @@ import widgets/toasts
 import ./session
 import ./views/desk { Desk }
 import ./views/planner { Planner }
-import ./views/record_files { DamageNotice }
+import ./views/record_files { UnreadableSaveNotice }
 import ./views/welcome { Welcome }
 
 const config = site.Config { base: "./" }
@@ -22,7 +22,7 @@ claim before dialog.confirm(_, _, _, _, is_destructive) {
 view Page() {
   var is_planning = false
 
-  if session.is_damaged { <DamageNotice/> }
+  if session.is_save_unreadable { <UnreadableSaveNotice/> }
   if session.ceremony is some(ceremony) {
     // Nothing that was marked or typed for one ceremony carries over to another.
     <Desk key={ceremony.plan} ceremony={ceremony}/>

@@ -12,7 +12,7 @@ live draft = saved_draft()
 
 pub live ceremony: Ceremony? = @saved.value.record?.replay()
 
-pub live is_damaged =
+pub live is_save_unreadable =
   @saved.is_unreadable or (@saved.value.record is not none and @ceremony is none)
 
 // A change that couldn't be saved is still shown, and is saved along with the next one that can be.

@@ -108,7 +108,7 @@ pub view UnsavedWarning(ceremony: Ceremony) {
   </div>
 }
 
-pub view DamageNotice() {
+pub view UnreadableSaveNotice() {
   <p class="alert danger" role="alert">
     <span>
       "The ceremony that was saved in this browser can't be played back, and starting another will replace it. "

@@ -102,7 +102,7 @@ test "a real ceremony is downloaded as it's put away, and its broken seals leave
   expect tab.value("Its seal") == seal and tab.value("Seal on Card 1") == "11"
 }
 
-test "a damaged save isn't passed over in silence" {
+test "an unreadable save isn't passed over in silence" {
   tab = open_tab("/")
   tab.store(:unsent, "ceremony", "torn")
   tab.click("Download what was saved")
