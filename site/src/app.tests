@@ -1,8 +1,26 @@
-import test_tabs { css }
-import ./driver { fill_in_plan, open_at, sign_and_tick, type_new_bag }
+import test_tabs { css, wait }
+import ./driver { fill_in_plan, heading, open_at, rehearse, sign_and_tick, type_new_bag }
 import ./rules/helpers { card_2, drive, lettered_plan, machine, typed_seal }
 
 with test_tabs
+
+test "the README's example runs as it's shown" {
+  set_time_limit(120s)
+  tab = rehearse()
+  expect heading(tab) == "Open the ceremony"
+  sign_and_tick(tab)
+  tab.click("Someone left")
+  tab.type("Who left?", "Chen Wei")
+  detour = tab.texts(css(".preview li"))
+  expect detour.size == 3 and detour.has("Swear in Elif Demir for Card 3")
+  tab.click("Put it on the record")
+  tab.click("Let the cast play")
+  wait(59s)
+  expect tab.is_visible("The ceremony is closed")
+  tab.click("Read the minutes")
+  expect tab.count(css(".attested")) == 40
+  expect tab.texts(css(".inventory td"))[24..26] == ["Card 3", "With Elif Demir"]
+}
 
 test "a ceremony fits a phone" {
   tab = open_at(:seal(card_2))
